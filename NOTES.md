@@ -1,0 +1,28 @@
+# Notes
+
+## Open questions
+- **Should notes follow a case to its next adviser?** Today they don't. Otherwise a coordinator could read them by moving the case to an account of their own, and notes written under a conflict would pass it on.
+- **What if a match is confirmed after one adviser has taken both cases?** That takes a corrected name, or a coordinator who changes their mind. Today the match is recorded, and the adviser at once loses whichever of the cases are still open. Closed ones stay as they are.
+- **Is a namesake with another birth year and another district worth a review?** Today that's the only namesake who isn't reviewed.
+- **May a returning caller ever go to someone else?** Today they may if their adviser has a conflict, has left or has handed the case back, or if a coordinator opens the case to everyone.
+
+## Rules that always hold
+Who may do what:
+- **An intake worker** records calls, corrects them, cancels a case that is waiting, and sees every case and who may take it.
+- **A coordinator** does all that, decides matches, opens a returning caller's case to everyone, and manages the team.
+- **An adviser** sees the cases that they hold or may take. They take a case, write notes on it, and close it or hand it back.
+- **Anyone else** sees nothing. Nobody joins without an invitation.
+
+What never happens:
+1. No adviser takes a case if they've heard from its opposing party, or from someone who was against its caller. That counts closed cases, cases that they handed back, and two cases taken at once.
+2. No adviser keeps an open case once a confirmed match shows that they've heard its other side.
+3. No case is taken while a match about its caller or its opposing party is unreviewed.
+4. Only a coordinator decides a match, and no match is ever deleted.
+5. Two parties in a confirmed match are one person, and so is anyone confirmed to be either of them.
+6. A returning caller's case is taken only by the adviser it's kept for.
+7. A case has one adviser at a time, who took it themselves.
+8. Nobody reads or writes a case's notes but the adviser who holds it. That includes coordinators.
+9. No adviser reads a caller's question or phone number without holding the case.
+10. No case, note or line of history is ever deleted, and the desk never forgets who has heard a case.
+
+## Other rules
