@@ -1,0 +1,14 @@
+// What a call is recorded with. A form shows the message that follows each `where`.
+
+pub type PartyName = Text
+  where not it.is_blank() and it.char_count() <= 100, "Enter a name of up to 100 characters."
+
+pub type BirthYear = Int where 1900 <= it <= 9999, "Enter a year of four digits, from 1900 on."
+pub type District = Text where it.char_count() <= 80, "Keep the district to 80 characters."
+
+// A caller or an opposing party, as one call described them. Callers often know nothing of the
+// other side but a name, and a company has no birth year.
+pub data Party { name: PartyName, birth_year: BirthYear? = none, district: District = "" }
+
+pub type Side = caller | opponent
+pub type Topic = land | family | work | debt | inheritance | housing | other

@@ -1,0 +1,31 @@
+// The form that an intake worker fills in during a call.
+import editing { Draft }
+import messages { translate }
+import ../../src/account
+import ../../src/intake { CallDetails }
+import ./call_fields { CallFields }
+import ./layout { Layout }
+
+view NewCall() at "/" in Layout {
+  live name = await Server.account.my_name()
+  var draft = Draft<CallDetails>.blank()
+
+  <title>{translate("New call")}</title>
+  <header>
+    <h1>{translate("New call")}</h1>
+    <a href="/account">{@name}</a>
+    <button on.click={Server.sign_out("/")}>{translate("Sign out")}</button>
+  </header>
+  <form
+    edits={edit @draft}
+    key={1}
+    autocomplete="off"
+    on.submit={
+      _ = await Server.intake.record(form)
+      form.reset()
+    }
+  >
+    <CallFields call={edit @draft}/>
+    <footer><button class="primary">{translate("Record the call")}</button></footer>
+  </form>
+}

@@ -1,0 +1,37 @@
+// Recording a call.
+import calls
+import time
+import server/backend { Tx, User }
+import ../share/terms { Party, Topic }
+import ./case { Case }
+import ./state { State }
+
+pub data CallDetails { caller: Party, opponent: Party, topic: Topic = :other }
+
+// Returns the new case's number.
+export mutation record(user: User, edit db: State, edit tx: Tx, details: CallDetails) -> Int {
+  check_details(details, tx.now)
+  number = db.cases.size() + 1
+  db.cases.insert(number, Case {
+    caller: details.caller,
+    opponent: details.opponent,
+    topic: details.topic,
+    recorded_by: user.id,
+    recorded_at: tx.now,
+  })
+
+  number
+}
+
+fn check_details(details: CallDetails, now: Moment) {
+  check_party(details.caller, "caller", now)
+  check_party(details.opponent, "opponent", now)
+}
+
+const vietnam_utc_offset = 7h
+
+fn check_party(party: Party, field: Str, now: Moment) {
+  if party.birth_year is some(year) and year > time.date(now + vietnam_utc_offset).year {
+    fail calls.invalid("That year hasn't come yet.", field: "{field}.birth_year")
+  }
+}

@@ -1,0 +1,33 @@
+import test_tabs { css }
+import server/scenarios { kill, start }
+import ./account { joined }
+import ./main { play }
+
+test "a call gets one number, even if it's sent again after a crash" with scenarios {
+  play(() => {
+    hoa = joined("hoa")
+    details = CallDetails { caller: Party { name: "Lan" }, opponent: Party { name: "Hùng" } }
+    same_call = hoa.with_header("idempotency-key", "k1")
+    expect same_call.send(Server.intake.record(details)) == 1
+    kill()
+    start([])
+    expect same_call.send(Server.intake.record(details)) == 1
+    expect hoa.send(Server.intake.record(details)) == 2
+  })
+}
+
+test "a birth year that can't be right is explained, and what was typed stays"
+    with scenarios, test_tabs {
+  play(() => {
+    tab = joined("hoa").open_tab("/")
+    tab.type("Caller's full name", "Nguyễn Thị Lan")
+    tab.type("Opposing party's full name", "Trần Văn Hùng")
+    tab.type(css(".opponent .year input"), "75")
+    tab.click("Record the call")
+    expect tab.is_visible("Enter a year of four digits, from 1900 on.")
+    tab.type(css(".opponent .year input"), "2028")
+    tab.click("Record the call")
+    expect tab.has_text(css(".opponent"), "That year hasn't come yet.")
+    expect tab.value("Caller's full name") == "Nguyễn Thị Lan"
+  })
+}
