@@ -1,56 +1,47 @@
 import server/access_test { Customer }
 import server/scenarios { anonymous }
 import server/two_worlds
-import ./account { joined, signed_in }
+import ./account { signed_in }
 import ./main { play }
-import ./people { invited }
+import ./people { colleague, invited }
 
-// This fails if a user can see or change what's another's, or use what's only for staff. It finds
-// each export by itself, so keep it when you replace the example. If the app is meant to share
-// something, list that here.
-test "each route keeps users apart" with scenarios {
+// Everyone works on the same cases, so this tests the roles. It finds each export by itself.
+test "each route refuses the roles that it isn't for" with scenarios {
   set_time_limit(5m)
-  access_test.run(play, set_up_users, [
-    :shared("/_calls/account/join"),
-    :shared("/_calls/reset/*"),
-    :shared("/_calls/intake/record"),
-  ])
+  access_test.run(play, set_up_team, [:shared("/*")])
 }
 
-// The test above lets a `:shared` route send anything. This one plays a scene twice, changing only
-// a secret, and fails if any route then sends an outsider something different. Copy it for each
-// thing that your app hides, such as a private title or a bid.
-test "only staff can tell what a member's email address is" with scenarios {
+test "only a coordinator can tell what a colleague's email address is" with scenarios {
   set_time_limit(5m)
   two_worlds.run(play, worlds => {
-    (admin, (bo, _)) = (signed_in("admin"), invited("bo"))
+    (admin, hoa) = (signed_in("admin"), colleague("hoa", :intake))
     _ = worlds.secretly_either(
       owner: admin,
-      outsiders: [bo, anonymous()],
-      () => admin.post_call(Server.people.invite("Ann", "ann@example.com", :member)),
-      () => admin.post_call(Server.people.invite("Ann", "amy@example.com", :member)),
+      outsiders: [hoa, anonymous()],
+      () => admin.post_call(Server.people.invite("Ann", "ann@example.com", :adviser)),
+      () => admin.post_call(Server.people.invite("Ann", "amy@example.com", :adviser)),
     )
   })
 }
 
-// List what a lower role may use after `except`, so that a route that's added later is refused too.
-const only_for_admins = """
-  /_calls/people/* except /_calls/people/list /_calls/people/invite /_calls/people/withdraw
-  /_calls/people/set_disabled
-  """
+// Each role's list says what it may use, so a route that's added later has to refuse it too.
+fn all_routes_except(allowed: Str) -> Text {
+  "/_calls/* except /_calls/account/* /_calls/reset/* /_calls/session /_calls/sign_out {allowed}"
+}
 
-// This is called for each of two users, on one server. If the test can't make an export work, it
-// prints a line to add here, and a release waits for that.
-fn set_up_users(name: Str) -> Customer {
-  (user, signed_out, admin) = (joined(name), joined("old-{name}"), signed_in("admin"))
-  expect signed_out.post("/_calls/sign_out", "").status() == 204
-  ((clerk, _), (leaver, leaver_id)) =
-    (invited("clerk-{name}", :staff), invited("left-{name}", :staff))
+fn set_up_team(name: Str) -> Customer {
+  admin = signed_in("admin")
+  (worker, adviser) = (colleague("desk-{name}", :intake), colleague(name, :adviser))
+  (leaver, leaver_id) = invited("left-{name}", :coordinator)
+  admin.send(Server.people.set_disabled(leaver_id, true))
   Customer {
-    people: [user],
-    staff: [copy admin, copy clerk],  // They may see every user's data.
+    people: [copy worker, copy adviser],
+    staff: [copy admin],
     staff_only: ["/_calls/people/*"],
-    refused: [(signed_out, "/_calls/account/my_name"), (clerk, only_for_admins)],
-    leavers: [(leaver, admin.new_call(Server.people.set_disabled(leaver_id, true)))],
+    refused: [
+      (worker, all_routes_except("/_calls/intake/*")),
+      (adviser, all_routes_except("")),
+      (leaver, all_routes_except("")),
+    ],
   }
 }

@@ -3,6 +3,7 @@ import calls
 import time
 import server/backend { Tx, User }
 import ../share/terms { Party, Topic }
+import ./access
 import ./case { Case }
 import ./state { State }
 
@@ -10,6 +11,7 @@ pub data CallDetails { caller: Party, opponent: Party, topic: Topic = :other }
 
 // Returns the new case's number.
 export mutation record(user: User, edit db: State, edit tx: Tx, details: CallDetails) -> Int {
+  access.permit(user, :answer_calls)
   check_details(details, tx.now)
   number = db.cases.size() + 1
   db.cases.insert(number, Case {

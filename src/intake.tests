@@ -1,11 +1,11 @@
 import test_tabs { css }
 import server/scenarios { kill, start }
-import ./account { joined }
 import ./main { play }
+import ./people { colleague }
 
 test "a call gets one number, even if it's sent again after a crash" with scenarios {
   play(() => {
-    hoa = joined("hoa")
+    hoa = colleague("hoa", :intake)
     details = CallDetails { caller: Party { name: "Lan" }, opponent: Party { name: "Hùng" } }
     same_call = hoa.with_header("idempotency-key", "k1")
     expect same_call.send(Server.intake.record(details)) == 1
@@ -19,7 +19,7 @@ test "a call gets one number, even if it's sent again after a crash" with scenar
 test "a birth year that can't be right is explained, and what was typed stays"
     with scenarios, test_tabs {
   play(() => {
-    tab = joined("hoa").open_tab("/")
+    tab = colleague("hoa", :intake).open_tab("/")
     tab.type("Caller's full name", "Nguyễn Thị Lan")
     tab.type("Opposing party's full name", "Trần Văn Hùng")
     tab.type(css(".opponent .year input"), "75")

@@ -19,7 +19,7 @@ fn sample_state() -> State {
 }
 
 // Returns the name of the rule that this edit of the sample breaks, if any.
-fn broken_rule(user_id: Str, role: Role = :member, make_edit: fn(edit State)) -> Text? {
+fn broken_rule(user_id: Str, role: Role = :adviser, make_edit: fn(edit State)) -> Text? {
   before = sample_state()
   var after = copy before, tx = saved_state.fake_tx(user_id, Moment.epoch(), role.rank())
   make_edit(edit after)
@@ -27,11 +27,11 @@ fn broken_rule(user_id: Str, role: Role = :member, make_edit: fn(edit State)) ->
   tx.broken_rule.map(rule => "{rule.text()}")
 }
 
-test "only staff can set someone else's name" {
+test "only a coordinator can set someone else's name" {
   expect broken_rule("mai", db => db.names.put("mai", "Mai")) is none
-  expect broken_rule("son", :staff, db => db.names.put("mai", "Mai")) is none
+  expect broken_rule("son", :coordinator, db => db.names.put("mai", "Mai")) is none
   expect broken_rule("son", db => db.names.put("mai", "Mai"))
-    == "only staff can set someone else's name"
+    == "only a coordinator can set someone else's name"
 }
 
 test "no case is ever deleted" {

@@ -7,13 +7,13 @@ import ./call_fields { CallFields }
 import ./layout { Layout }
 
 view NewCall() at "/" in Layout {
-  live name = await Server.account.my_name()
+  live me = await Server.account.me()
   var draft = Draft<CallDetails>.blank()
 
   <title>{translate("New call")}</title>
   <header>
     <h1>{translate("New call")}</h1>
-    <a href="/account">{@name}</a>
+    <a href="/account">{@me.name}</a>
     <button on.click={Server.sign_out("/")}>{translate("Sign out")}</button>
   </header>
   <form
