@@ -1,4 +1,5 @@
 // Signing in, and a user's own account.
+import calls { Edit }
 import server/backend { Password, Session, User }
 import ./access { Duty }
 import ./roles { Role }
@@ -6,9 +7,9 @@ import ./state { database, State }
 
 pub type UserName = state.UserName
 
-pub fn name_of(db: State, user_id: Str) -> Text { db.names.get(user_id) else "" }
+pub fn name_of(db: State, user_id: Str) -> UserName { db.names.get(user_id) else "?" }
 
-pub data Profile { name: Text, role: Role, duties: List<Duty> }
+pub data Profile { name: UserName, role: Role, duties: List<Duty> }
 
 export query me(user: User, db: State) -> Profile {
   Profile {
@@ -16,6 +17,12 @@ export query me(user: User, db: State) -> Profile {
     role: roles.with_rank(user.role),
     duties: Duty.all.filter(duty => access.may(user, duty)),
   }
+}
+
+export mutation rename(user: User, edit db: State, name: Edit<UserName>) -> UserName {
+  new_name = name.over(name_of(db, user.id))
+  db.names.put(user.id, new_name)
+  new_name
 }
 
 export mutation sign_in(edit session: Session, email: Text, password: Password) by anyone {

@@ -1,5 +1,5 @@
 // Scenes get their users from `signed_in`, and from people.tests.
-import test_tabs { BrowserTab, open_tab }
+import test_tabs { BrowserTab, css, open_tab }
 import server/scenarios { Checkpoint, TestClient, anonymous, as_user, becomes_true, last_as_reply }
 import ./main { play }
 import ./people { colleague }
@@ -35,5 +35,14 @@ test "signing in takes the right password, which its owner can change" with scen
     tab.type("New password", "another-password")
     tab.click("Change password")
     expect tab.is_visible("Your password has been changed.")
+  })
+}
+
+test "the first coordinator can put their own name in place of Admin" with scenarios, test_tabs {
+  play(() => {
+    tab = signed_in("admin").open_tab("/account")
+    tab.type("Your name", "Đỗ Thu Hà")
+    tab.click("Save name")
+    expect tab.has_text(css(".account"), "Đỗ Thu Hà")
   })
 }

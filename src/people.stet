@@ -3,6 +3,7 @@
 //
 // Nothing here sets a password or an address, since whoever can do that can sign in as an adviser
 // and read their notes. People choose their own passwords, by a link that's mailed to them.
+import fields
 import server/backend { After, Staff, Tx }
 import server/members
 import server/password_reset
@@ -34,6 +35,8 @@ pub data Colleague {
   is_disabled: Bool,
   may_change: Bool,
 }
+
+pub Colleague is fields.Fields
 
 export query list(staff: Staff) -> List<Colleague> {
   database.members().list().items.map(member => Colleague {

@@ -24,7 +24,8 @@ pub fn id_of(staff: TestClient, name: Str) -> Text {
 test "a coordinator invites another, demotes them, and disables them" with scenarios, test_tabs {
   play(() => {
     (office, since) = (signed_in("admin").open_tab("/account"), checkpoint())
-    office.click("People")
+    office.click("Team")
+    office.click("Invite someone")
     office.type("Their name", "ann")
     office.type("Their email", "ann@example.com")
     office.type("Their role", "coordinator")
@@ -33,9 +34,11 @@ test "a coordinator invites another, demotes them, and disables them" with scena
 
     ann = signed_in("ann")
     expect ann.send(Server.people.list()).size == 2
-    office.click("Make ann@example.com intake")
+    office.click("Manage ann")
+    office.click("Change role to Intake worker")
     expect ann.send(Server.people.list()) fails e and e.kind is :forbidden
-    office.click("Disable ann@example.com")
+    office.click("Manage ann")
+    office.click("Disable account")
     expect ann.send(Server.people.list()) fails e and e.kind is :signed_out
   })
 }

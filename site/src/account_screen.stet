@@ -1,19 +1,19 @@
 // A user's own account.
+import editing { Draft }
+import messages { translate }
+import widgets/toasts
 import ../../src/account
-import ./layout { Field, Layout }
+import ./layout { Field, Shell }
 
-view AccountScreen() at "/account" in Layout {
+view AccountScreen() at "/account" in Shell {
   live me = await Server.account.me()
   var is_changed = false
 
-  <title>"Your account"</title>
-  <nav class="row">
-    <a href="/">"Back"</a>
-    if @me.duties.has(:coordinate) { <a href="/people">"People"</a> }
-  </nav>
-  <h1>"Your account"</h1>
+  <title>{translate("Your account")}</title>
+  <h1>{translate("Your account")}</h1>
+  <NameForm name={@me.name}/>
   <form
-    class="card"
+    class="card short"
     on.submit={
       @is_changed = false
       await Server.account.change_password(form)
@@ -22,22 +22,39 @@ view AccountScreen() at "/account" in Layout {
     }
   >
     <Field
-      label="Current password"
+      label={translate("Current password")}
       name="old_password"
       type="password"
       required
       autocomplete="current-password"
     />
     <Field
-      label="New password"
+      label={translate("New password")}
       name="new_password"
       type="password"
       required
       autocomplete="new-password"
     />
-    <button class="primary">"Change password"</button>
+    <button class="primary">{translate("Change password")}</button>
     <p role="status">
-      if @is_changed { "Your password has been changed." }
+      if @is_changed { {translate("Your password has been changed.")} }
     </p>
+  </form>
+}
+
+view NameForm(name: account.UserName) {
+  var draft = Draft.of(name)
+
+  <form
+    class="card short"
+    edits={edit @draft}
+    key={1}
+    on.submit={
+      await Server.account.rename(form)
+      toasts.show(translate("Your name has been saved."), kind: :success)
+    }
+  >
+    <Field label={translate("Your name")} value={edit @draft} required/>
+    <button>{translate("Save name")}</button>
   </form>
 }

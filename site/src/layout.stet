@@ -1,18 +1,86 @@
 // What the screens share.
+import avatar { Avatar }
+import icons { Icon }
+import messages { translate }
+import router
+import widgets/dialog
+import widgets/toasts
+import ../../src/account { Profile }
 import ./sign_in { SignInAgain }
+import ./words
 
-// Goes around every screen.
+// Goes around every screen. A hotline's computers are shared, so nothing typed is stored on them.
 pub view Layout(children: view()) {
   <title>"Never Both Sides"</title>
   if Server.session_ended { <SignInAgain/> }
 
-  // Put any header in here too. An invisible screen keeps its typing and its scroll position.
-  <div class.signed-out={Server.session_ended}>
-    <main class="flow narrow">children()</main>
-  </div>
+  // An invisible screen keeps its typing and its scroll position.
+  <div class.signed-out={Server.session_ended} data-never-store="">children()</div>
 
   // The last title wins, and the screen's may be private.
-  if Server.session_ended { <title>"Sign in again"</title> }
+  if Server.session_ended { <title>{translate("Sign in again")}</title> }
+}
+
+// Goes around the screens that need an account.
+pub view Shell(children: view()) in Layout {
+  live me = await Server.account.me()
+
+  task live { await Server.follow_changes() }
+
+  <div class="shell side">
+    <header>
+      <a class="brand" href="/"><Icon name={icons.scale}/>"Never Both Sides"</a>
+      <Navigation me={@me}/>
+      <div class="row account">
+        <a href="/account" aria-label={translate("Your account")}>
+          <Avatar name={@me.name}/>
+          <span class="wide-only">{@me.name}<small>{words.role_name(@me.role)}</small></span>
+        </a>
+        <button
+          class="ghost icon"
+          aria-label={translate("Sign out")}
+          title={translate("Sign out")}
+          on.click={Server.sign_out("/")}
+        >
+          <Icon name={icons.log_out}/>
+        </button>
+      </div>
+    </header>
+    <main class="flow">children()</main>
+  </div>
+  <dialog.ConfirmDialog/>
+  <toasts.ToastList/>
+}
+
+view Navigation(me: Profile) {
+  live section = Text(router.segments().first() else "")
+
+  <nav>
+    <a href="/" aria-current={if @section == "" { "page" }}>
+      <Icon name={icons.inbox}/>{translate("Desk")}
+    </a>
+    if me.duties.has(:coordinate) {
+      <a href="/people" aria-current={if @section == "people" { "page" }}>
+        <Icon name={icons.users}/>{translate("Team")}
+      </a>
+    }
+  </nav>
+}
+
+// Goes around a screen that someone can reach without signing in.
+pub view Doorway(children: view()) {
+  <main class="doorway">
+    <div class="stack">
+      <Icon name={icons.scale}/>
+      <p class="name">"Never Both Sides"</p>
+      <p>
+        {translate(
+          "The legal aid hotline's intake desk. Every caller gets an adviser who hasn't heard from the other side."
+        )}
+      </p>
+    </div>
+    <div class="stack">children()</div>
+  </main>
 }
 
 // An input and its label. If what's typed is refused, Stet puts the reason after the label, inside

@@ -1,72 +1,127 @@
-// The staff's list of accounts. For anyone else the query is refused, and they get the error page.
+// The coordinators' list of accounts.
+import icons { Icon }
+import messages { translate }
+import extra/data_table
+import widgets/dialog
+import widgets/menus
+import widgets/toasts
 import ../../src/people { Colleague }
 import ../../src/roles { Role }
-import ./layout { Field, Layout }
+import ./layout { Field, Shell }
+import ./words
 
-view PeopleScreen() at "/people" in Layout {
-  live everyone = await Server.people.list()
-
-  <title>"People"</title>
-  <nav><a href="/account">"Back"</a></nav>
-  <h1>"People"</h1>
-  <ul class="list">
-    for person in @everyone { <PersonRow person={person}/> }
-  </ul>
-  <h2>"Invite someone"</h2>
-  <form
-    class="card"
-    on.submit={
-      await Server.people.invite(form)
-      form.reset()
-    }
-  >
-    <Field label="Their name" name="name" required autocomplete="off"/>
-    <Field label="Their email" name="email" type="email" required autocomplete="off"/>
-    <label>
-      "Their role"
-      <select name="role">
-        for role in Role.all key role {
-          <option value={role}>{role.name}</option>
-        }
-      </select>
-    </label>
-    <button class="primary">"Invite"</button>
-  </form>
+table Say               | text: Literal? {
+  manage(name: Text)    | `Manage {name}`
+  give_role(role: Text) | `Change role to {role}`
 }
 
-view PersonRow(person: Colleague) {
-  <li tabindex="-1">
-    <div>
-      "{person.name} ({person.email})"
-      <small>
-        {person.role.name}
-        if person.is_invited { ", invited" }
-      </small>
-    </div>
-    if person.may_change {
-      for role in Role.all.filter(it => it != person.role) key role {
-        <button
-          aria-label="Make {person.email} {role.name}"
-          on.click={await Server.people.set_role(person.id, role)}
-        >
-          "Make {role.name}"
-        </button>
-      }
-      verb = if person.is_disabled { "Enable" } else { "Disable" }
-      <button
-        aria-label="{verb} {person.email}"
-        on.click={await Server.people.set_disabled(person.id, not person.is_disabled)}
-      >
-        {verb}
-      </button>
-      if person.is_invited {
-        <button
-          aria-label="Delete {person.email}"
-          on.click={await Server.people.withdraw(person.id)}
-        >
-          "Delete"
-        </button>
+Say is translated
+
+view PeopleScreen() at "/people" in Shell {
+  live everyone = await Server.people.list()
+  live columns = [
+    data_table.column("name", translate("Name")),
+    data_table.column("email", translate("Email")),
+    data_table.column("role", translate("Role")),
+    data_table.actions_column(translate("Actions")),
+  ]
+  live team = data_table.table(
+    @everyone,
+    person => person.id,
+    @columns,
+    default_sort: "role",
+    is_paged: false,
+  )
+  var is_inviting = false
+
+  <title>{translate("Team")}</title>
+  <header>
+    <h1>{translate("Team")}</h1>
+    <button class="primary" on.click={@is_inviting = true}>{translate("Invite someone")}</button>
+  </header>
+  <data_table.Table table={@team} label={translate("Team")}>
+    view cell(person, field) {
+      match field {
+        "name" => <NameCell person={person}/>
+        "email" => "{person.email}"
+        "role" => "{words.role_name(person.role)}"
+        else => if person.may_change { <PersonMenu person={person}/> }
       }
     }
-  </li>
+  </data_table.Table>
+  if @is_inviting { <InviteDialog on.close={@is_inviting = false}/> }
+}
+
+view NameCell(person: Colleague) {
+  <span class="row">
+    {person.name}
+    if person.is_invited { <span class="badge">{translate("Invited")}</span> }
+    if person.is_disabled { <span class="badge danger">{translate("Disabled")}</span> }
+  </span>
+}
+
+view PersonMenu(person: Colleague) {
+  <menus.Menu class="ghost icon" aria-label={say(:manage(person.name))}>
+    view label() { <Icon name={icons.ellipsis}/> }
+    for role in Role.all if role != person.role {
+      <menus.MenuItem on.click={give_role(person, role)}>
+        {say(:give_role(words.role_name(role)))}
+      </menus.MenuItem>
+    }
+    <menus.MenuItem on.click={set_disabled(person, not person.is_disabled)}>
+      {if person.is_disabled { translate("Enable account") } else { translate("Disable account") }}
+    </menus.MenuItem>
+    if person.is_invited {
+      <menus.MenuItem on.click={Server.people.withdraw(person.id)}>
+        {translate("Withdraw invitation")}
+      </menus.MenuItem>
+    }
+  </menus.Menu>
+}
+
+action give_role(person: Colleague, role: Role) {
+  queue if running
+
+  await Server.people.set_role(person.id, role)
+}
+
+action set_disabled(person: Colleague, is_disabled: Bool) {
+  queue if running
+
+  await Server.people.set_disabled(person.id, is_disabled)
+}
+
+view InviteDialog(on.close) {
+  <dialog.Dialog aria-label={translate("Invite someone")} on.close={on.close()}>
+    <form
+      on.submit={
+        await Server.people.invite(form)
+        toasts.show(translate("The invitation is on its way."), kind: :success)
+        on.close()
+      }
+    >
+      <h2>{translate("Invite someone")}</h2>
+      <Field label={translate("Their name")} name="name" required autocomplete="off"/>
+      <Field
+        label={translate("Their email")}
+        name="email"
+        type="email"
+        required
+        autocomplete="off"
+      />
+      <label>
+        {translate("Their role")}
+        <select name="role">
+          for role in Role.all { <option value={role}>{words.role_name(role)}</option> }
+        </select>
+      </label>
+      <p class="muted">
+        {translate("A coordinator can demote or disable any other, including you.")}
+      </p>
+      <footer>
+        <button type="button" on.click={on.close()}>{translate("Cancel")}</button>
+        <button class="primary">{translate("Invite")}</button>
+      </footer>
+    </form>
+  </dialog.Dialog>
 }

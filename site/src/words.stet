@@ -1,6 +1,15 @@
 // What the page calls things, in the reader's language.
 import messages { translate }
 import ../../share/terms { Side, Topic }
+import ../../src/roles { Role }
+
+pub fn role_name(role: Role) -> Text {
+  match role {
+    :intake => translate("Intake worker")
+    :adviser => translate("Adviser")
+    :coordinator => translate("Coordinator")
+  }
+}
 
 pub fn side_name(side: Side) -> Text {
   match side {
