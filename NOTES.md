@@ -26,3 +26,6 @@ What never happens:
 10. No case, note or line of history is ever deleted, and the desk never forgets who has heard a case.
 
 ## Other rules
+- Two names are alike if they have the same family and given names, in either order, and one has all of the other's middle names. Accents, case, punctuation, i or y, and a title before a full name are ignored.
+- Birth years one apart count as close. A district may be written with or without "Quận", "Huyện" or its province. A missing year or district rules nobody out.
+- A birth year can't be before 1900, or after the present year in Vietnam.

@@ -1,0 +1,74 @@
+// Compares two parties, to find those that a coordinator should look at.
+import ../share/terms { BirthYear, Party }
+import ./spelling { Word }
+
+pub type NameLikeness = same | without_accents | other_accents | other_form | different
+pub type Clue = same | close | unknown | different
+pub type Strength = strong | possible | weak | unlike
+pub data Likeness { name: NameLikeness, birth_year: Clue, district: Clue, strength: Strength }
+
+pub fn compare(a: Party, b: Party) -> Likeness {
+  name = compare_names(spelling.name_words(a.name), spelling.name_words(b.name))
+  birth_year = compare_years(a.birth_year, b.birth_year)
+  district = compare_districts(spelling.district_key(a.district), spelling.district_key(b.district))
+  Likeness { name, birth_year, district, strength: strength(name, birth_year, district) }
+}
+
+pub fn may_be_same(a: Party, b: Party) -> Bool { compare(a, b).strength is not :unlike }
+
+table strength(name: NameLikeness, birth_year: Clue, district: Clue) -> Strength {
+  :different                | _          | _          => :unlike
+  _                         | :different | :different => :unlike
+  _                         | :different | _          => :weak
+  _                         | _          | :different => :weak
+  :same or :without_accents | :same      | :same      => :strong
+  _                         | _          | _          => :possible
+}
+
+// People move, and callers guess at each other's ages, so one clue never rules a namesake out.
+claim every name: NameLikeness {
+  every year: Clue {
+    every district: Clue {
+      (strength(name, year, district) is :unlike)
+        == (name is :different or (year is :different and district is :different))
+    }
+  }
+}
+
+fn compare_names(a: [Word], b: [Word]) -> NameLikeness {
+  if spelling.ends(a) != spelling.ends(b) { return :different }
+  (bare_a, bare_b) = (a.map(word => word.bare), b.map(word => word.bare))
+  if a == b { return :same }
+  if bare_a == bare_b {
+    for i, word in a {
+      if accents_clash(word, b[i]) { return :other_accents }
+    }
+
+    return :without_accents
+  }
+
+  one_has_the_other = bare_a.all(word => bare_b.has(word)) or bare_b.all(word => bare_a.has(word))
+  if one_has_the_other { :other_form } else { :different }
+}
+
+fn accents_clash(a: Word, b: Word) -> Bool {
+  a.marked != b.marked and a.marked != a.bare and b.marked != b.bare
+}
+
+// A year either way is close, since an age may be counted from conception or by the lunar calendar.
+fn compare_years(a: BirthYear?, b: BirthYear?) -> Clue {
+  (some(first), some(second)) = (a, b) else return :unknown
+  match (first - second).abs() {
+    0 => :same
+    1 => :close
+    else => :different
+  }
+}
+
+fn compare_districts(a: Str, b: Str) -> Clue {
+  if a.is_empty() or b.is_empty() { return :unknown }
+  if a == b { return :same }
+
+  // One may have its province too, as "Đống Đa - Hà Nội" does.
+  if a.starts_with("{b} ") or b.starts_with("{a} ") { :close } else { :different }
+}

@@ -1,0 +1,62 @@
+fn names(a: Str, b: Str) -> NameLikeness {
+  likeness = compare(Party { name: a }, Party { name: b }).name
+
+  // The search finds namesakes by their key, so it would miss a pair whose keys differ.
+  if likeness is not :different { expect spelling.name_key(a) == spelling.name_key(b) }
+  likeness
+}
+
+test "case, spacing and the way that accents are typed make no difference" {
+  expect names("Nguyễn Văn An", "  NGUYỄN  văn\u{a0}An. ") is :same
+  expect names("Nguyễn Văn An", "Nguye\u{302}\u{303}n Va\u{306}n A\u{200b}n") is :same
+  expect names("Lê Thị Hòa", "Lê Thị Hoà") is :same
+  expect names("Vũ Thúy", "Vũ Thuý") is :same
+  expect names("Đỗ Mỹ Lệ", "\u{d0}ỗ Mĩ Lệ") is :same
+  expect names("Ông Trần Văn Hùng", "Trần Văn Hùng") is :same
+}
+
+test "a name without its accents is told from one with other accents" {
+  expect names("Đặng Thị Phượng", "Dang Thi Phuong") is :without_accents
+  expect names("Trần Van Hùng", "Tran Văn Hùng") is :without_accents
+  expect names("Trần Văn Hùng", "Trần Văn Hưng") is :other_accents
+  expect names("Vũ Thúy", "Vũ Thủy") is :other_accents
+}
+
+test "a middle name may be left out, but not be another" {
+  expect names("Nguyễn Thị Lan", each("Nguyễn Lan", "Lan Nguyen", "Nguyễn Thị Ngọc Lan"))
+    is :other_form
+  expect names("Nguyễn Thị An", each("Nguyễn Văn An", "Nguyễn Thị Anh", "Nguyễn Thị An Hà"))
+    is :different
+}
+
+fn districts(a: Str, b: Str) -> Clue {
+  compare(Party { name: "An", district: a }, Party { name: "An", district: b }).district
+}
+
+test "a district is the same however it's written" {
+  expect districts("Đống Đa", each("dong da", "Q. Đống Đa", "Quận Đống Đa, Hà Nội")) is :same
+  expect districts("Quận 1", each("Q1", "q.1", "1")) is :same
+  expect districts("Quan Hóa", "Huyện Quan Hoá") is :same
+  expect districts("Đống Đa", "Đống Đa - Hà Nội") is :close
+  expect districts("Quận 1", "Quận 10") is :different
+  expect districts(each("Ba Vì", ""), " ") is :unknown
+}
+
+fn against_hung(name: Str, birth_year: BirthYear?, district: Str) -> Strength {
+  hung = Party { name: "Trần Văn Hùng", birth_year: 1968, district: "Ba Vì" }
+  compare(hung, Party { name, birth_year, district }).strength
+}
+
+expect against_hung("Tran Van Hung", 1968, "Ba Vi") is :strong
+expect against_hung("Trần Văn Hùng", 1969, "Ba Vì") is :possible
+expect against_hung("Trần Văn Hưng", 1968, "Ba Vì") is :possible
+expect against_hung("Trần Văn Hùng", none, "") is :possible
+expect against_hung("Trần Văn Hùng", 1970, "Ba Vì") is :weak
+expect against_hung("Trần Văn Hùng", 1967, "Gò Vấp") is :weak
+expect against_hung("Trần Văn Hùng", 1970, "Gò Vấp") is :unlike
+expect against_hung("Trần Văn Dũng", 1968, "Ba Vì") is :unlike
+
+test "it doesn't matter who called first" (a: Party, b: Party) {
+  expect compare(a, b) == compare(b, a)
+  expect may_be_same(a, a)
+}

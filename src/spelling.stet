@@ -1,0 +1,66 @@
+// Reduces the many ways of typing a Vietnamese name or district to ones that can be compared.
+import unicode
+
+// `marked` has the word's accents, and `bare` has none. Neither is for showing to anyone.
+pub data Word { marked: Text, bare: Text }
+
+// Case, punctuation, invisible characters and Unicode's normal form make no difference.
+pub fn words(text: Str) -> List<Word> {
+  var cleaned = ""
+  for c in unicode.lower(unicode.nfkd(text)).chars {
+    if unicode.is_default_ignorable(c) { continue }
+    cleaned.push_char(if unicode.is_word_char(c) { usual_letter(c) } else { ' ' })
+  }
+
+  cleaned.split(' ').list().filter(word => not word.is_empty()).map(word => read_word(word))
+}
+
+table usual_letter(c: Char) -> Char {
+  'ð'  => 'đ'  // Their capitals look the same, and old documents mix them up.
+  'y'  => 'i'  // Mỹ and Mĩ are two spellings of one name.
+  else => c
+}
+
+// The tone goes last, since keyboards disagree on which vowel carries it, as in Hòa and Hoà.
+fn read_word(letters: Str) -> Word {
+  var marked = "", tone = "", bare = ""
+  for c in letters.chars {
+    if is_tone_mark(c) { tone.push_char(c) } else { marked.push_char(c) }
+    if unicode.mark_category(c) is none {
+      bare.push_char(if c == 'đ' { 'd' } else { c })
+    }
+  }
+
+  Word { marked: marked + tone, bare }
+}
+
+fn is_tone_mark(c: Char) -> Bool {
+  c is '\u{300}' | '\u{301}' | '\u{303}' | '\u{309}' | '\u{323}'
+}
+
+// A name's words, without a title such as "ông" or "bà" in front of a full name.
+pub fn name_words(name: Str) -> List<Word> {
+  all = words(name)
+  if all.size > 3 and all[0].bare is "ong" | "ba" | "anh" | "chi" { all[1..] } else { all }
+}
+
+// The family name and the given name, in either order.
+pub fn ends(name: [Word]) -> Text {
+  [name.first()?.bare else "", name.last()?.bare else ""].sorted().join(" ")
+}
+
+// Names that are alike have the same key.
+pub fn name_key(name: Str) -> Text { ends(name_words(name)) }
+
+// These are spelled as `Word.bare` is, so "huyện" has an i.
+const kinds_of_district: [Str] = [
+  "thanh pho ", "tp ", "thi xa ", "tx ", "huien ", "h ", "quan ", "q ",
+]
+
+// "Quận Đống Đa, Hà Nội" and "dong da" have the same key. It's empty if no district was given.
+pub fn district_key(district: Str) -> Text {
+  var key = words(district.cut(',').0).map(word => word.bare).join(" ")
+  for kind in kinds_of_district { key = Text(key.strip_prefix(kind) else key) }
+  if key.strip_prefix("q") is some(number) and number.to_int() is not none { return number }
+  key
+}
