@@ -12,3 +12,9 @@ pub data Party { name: PartyName, birth_year: BirthYear? = none, district: Distr
 
 pub type Side = caller | opponent
 pub type Topic = land | family | work | debt | inheritance | housing | other
+
+pub type Question = Text
+  where not it.is_blank() and it.char_count() <= 1_000,
+    "Enter a question of up to 1,000 characters."
+
+pub type Phone = Text where it.char_count() <= 30, "Keep the phone number to 30 characters."

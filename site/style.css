@@ -14,6 +14,8 @@ h1 { font-size: 2rem }
 h2 { font-size: 1.3rem }
 .eyebrow { font: 600 .75rem var(--font-sans); letter-spacing: .07em; text-transform: uppercase; color: var(--side, var(--muted-foreground)) }
 form.short { max-width: 28rem }
+form.call { max-width: none }
+.written { white-space: pre-wrap; overflow-wrap: anywhere }
 
 /* The frame */
 .account { flex-wrap: nowrap; justify-content: space-between }
@@ -39,3 +41,9 @@ form.short { max-width: 28rem }
 .sides { display: grid; grid-template-columns: repeat(auto-fit, minmax(min(17rem, 100%), 1fr)); gap: 1rem }
 .party { padding: 1rem 1.25rem 1.25rem; border-top: 3px solid var(--side); border-radius: 0 0 var(--radius) var(--radius); background: color-mix(in srgb, var(--side) 7%, var(--background)); overflow-wrap: anywhere }
 .year-and-district { display: grid; grid-template-columns: 7rem 1fr; gap: .75rem }
+.party-name { margin-block: .3rem .1rem; font: 700 1.5rem/1.3 var(--font-heading) }
+
+/* A case */
+.inquiry { display: grid; gap: .4rem }
+.inquiry .written { max-width: 46rem; font-size: 1.1rem }
+.phone { --gap: .4rem; font-weight: 600 }

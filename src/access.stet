@@ -2,7 +2,10 @@
 // test the user themselves.
 import calls
 import server/backend { User }
+import server/private_rows
+import ./case { Case, Inquiry }
 import ./roles { Role }
+import ./state { State }
 
 pub type Duty = answer_calls | coordinate | advise
 
@@ -27,4 +30,17 @@ pub fn permit(user: User, duty: Duty) {
     :coordinate => fail calls.forbidden("That's only for coordinators.")
     :advise => fail calls.forbidden("That's only for advisers.")
   }
+}
+
+pub fn case(db: State, user: User, number: Int) -> Case {
+  permit(user, :answer_calls)
+  db.cases.get(number) else fail calls.not_found("That case doesn't exist, or isn't open to you.")
+}
+
+pub fn inquiry(db: State, user: User, number: Int) -> Inquiry? {
+  claim if result is not none { user.role != Role.adviser.rank() }
+
+  if not may(user, :answer_calls) { return none }
+  stored = try db.inquiries.get(number)
+  stored.read(private_rows.read_as(stored.owner))
 }

@@ -2,8 +2,10 @@ import server/access_test { Customer }
 import server/scenarios { anonymous }
 import server/two_worlds
 import ./account { signed_in }
+import ./hotline { call, hung, lan }
 import ./main { play }
 import ./people { colleague, invited }
+import ./intake
 
 // Everyone works on the same cases, so this tests the roles. It finds each export by itself.
 test "each route refuses the roles that it isn't for" with scenarios {
@@ -34,12 +36,13 @@ fn set_up_team(name: Str) -> Customer {
   (worker, adviser) = (colleague("desk-{name}", :intake), colleague(name, :adviser))
   (leaver, leaver_id) = invited("left-{name}", :coordinator)
   admin.send(Server.people.set_disabled(leaver_id, true))
+  _ = worker.send(Server.intake.record(call(lan, hung)))
   Customer {
     people: [copy worker, copy adviser],
     staff: [copy admin],
     staff_only: ["/_calls/people/*"],
     refused: [
-      (worker, all_routes_except("/_calls/intake/*")),
+      (worker, all_routes_except("/_calls/intake/* /_calls/cases/*")),
       (adviser, all_routes_except("")),
       (leaver, all_routes_except("")),
     ],

@@ -1,5 +1,5 @@
 // A case as it's saved.
-import ../share/terms { Party, Topic }
+import ../share/terms { Party, Phone, Question, Topic }
 
 pub data Case {
   caller: Party,
@@ -8,3 +8,6 @@ pub data Case {
   recorded_by: Text,
   recorded_at: Moment,
 }
+
+// What the caller said, and how to call them back. Whoever reads this has heard from their side.
+pub data Inquiry { question: Question, phone: Phone }

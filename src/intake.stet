@@ -2,12 +2,21 @@
 import calls
 import time
 import server/backend { Tx, User }
-import ../share/terms { Party, Topic }
+import server/private_rows { Private }
+import ../share/terms { Party, Phone, Question, Topic }
 import ./access
-import ./case { Case }
+import ./case { Case, Inquiry }
 import ./state { State }
 
-pub data CallDetails { caller: Party, opponent: Party, topic: Topic = :other }
+pub data CallDetails {
+  caller: Party,
+  opponent: Party,
+  topic: Topic = :other,
+  question: Question,
+  phone: Phone = "",
+}
+
+fn CallDetails.inquiry(self) -> Inquiry { Inquiry { question: @question, phone: @phone } }
 
 // Returns the new case's number.
 export mutation record(user: User, edit db: State, edit tx: Tx, details: CallDetails) -> Int {
@@ -22,6 +31,7 @@ export mutation record(user: User, edit db: State, edit tx: Tx, details: CallDet
     recorded_at: tx.now,
   })
 
+  db.inquiries.insert(number, Private(user.id, details.inquiry()))
   number
 }
 

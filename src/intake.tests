@@ -1,12 +1,13 @@
 import test_tabs { css }
 import server/scenarios { kill, start }
+import ./hotline { call, hung, lan }
 import ./main { play }
 import ./people { colleague }
 
 test "a call gets one number, even if it's sent again after a crash" with scenarios {
   play(() => {
     hoa = colleague("hoa", :intake)
-    details = CallDetails { caller: Party { name: "Lan" }, opponent: Party { name: "Hùng" } }
+    details = call(lan, hung)
     same_call = hoa.with_header("idempotency-key", "k1")
     expect same_call.send(Server.intake.record(details)) == 1
     kill()
@@ -22,6 +23,7 @@ test "a birth year that can't be right is explained, and what was typed stays"
     tab = colleague("hoa", :intake).open_tab("/")
     tab.type("Caller's full name", "Nguyễn Thị Lan")
     tab.type("Opposing party's full name", "Trần Văn Hùng")
+    tab.type("Question", "Whose land is it?")
     tab.type(css(".opponent .year input"), "75")
     tab.click("Record the call")
     expect tab.is_visible("Enter a year of four digits, from 1900 on.")
@@ -29,5 +31,23 @@ test "a birth year that can't be right is explained, and what was typed stays"
     tab.click("Record the call")
     expect tab.has_text(css(".opponent"), "That year hasn't come yet.")
     expect tab.value("Caller's full name") == "Nguyễn Thị Lan"
+  })
+}
+
+test "a recorded call opens as a case that shows what was typed" with scenarios, test_tabs {
+  play(() => {
+    tab = colleague("hoa", :intake).open_tab("/")
+    tab.type("Caller's full name", "Nguyễn Thị Lan")
+    tab.type(css(".caller .year input"), "1975")
+    tab.type(css(".caller .year + div input"), "Đống Đa")
+    tab.type("Opposing party's full name", "Trần Văn Hùng")
+    tab.type("Number to call back", "0912 345 678")
+    tab.type("Topic", "debt")
+    tab.type("Question", "He won't repay me.")
+    tab.click("Record the call")
+    expect tab.address() == "/cases/1" and tab.has_text(css("hgroup"), "Loans and debts")
+    expect tab.texts(css(".party.caller p")) == ["Nguyễn Thị Lan", "Born 1975 · Đống Đa"]
+    expect tab.texts(css(".party.opponent p")) == ["Trần Văn Hùng", "No birth year or district"]
+    expect tab.texts(css(".inquiry p")) == ["He won't repay me.", "0912 345 678"]
   })
 }

@@ -1,9 +1,10 @@
 // What the server saves, and the rules that it follows. Rows are held in memory, and each change is
 // synced to a log on disk before the reply is sent.
 import server/members
+import server/private_rows { Private }
 import server/saved_state
 import server/store
-import ./case { Case }
+import ./case { Case, Inquiry }
 import ./roles { Role }
 
 // A form shows the message that follows each `where`.
@@ -13,7 +14,8 @@ pub type UserName = Text
 pub type State {
   // By user id. Show these to others, and not email addresses.
   pub names: store.Table<Text, UserName> = store.Table(),
-  pub cases: store.Table<Int, Case> = store.Table(),  // by number
+  pub cases: store.Table<Int, Case> = store.Table(),                  // by number
+  pub inquiries: store.Table<Int, Private<Inquiry>> = store.Table(),  // by case
 }
 
 pub State is store.Tables
@@ -39,7 +41,7 @@ pub State is saved_state.Stored {
   // nothing is saved. To add a rule, copy one of these, and test it in state.tests.
   fn rules(before: State, after: State, edit tx: saved_state.Tx) {
     // A new table won't compile until it's listed here. Give it a rule, or write `name: _`.
-    State { names, cases } = after
+    State { names, cases, inquiries: _ } = after
 
     only_own_name = names.all_changes(before.names, (member_id, _, _) => member_id == tx.user_id)
     tx.guard_rule(

@@ -3,9 +3,10 @@
 import calls { CallError }
 import messages { translate }
 import site
-import ./layout { Doorway, Layout }
 import ./account_screen
+import ./case_screen
 import ./intake_screens
+import ./layout { Doorway, Layout }
 import ./people_screen
 import ./reset_screens
 import ./sign_in { SignInForm }

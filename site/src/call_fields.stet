@@ -11,14 +11,23 @@ pub view CallFields(edit call: Draft<CallDetails>) {
     <PartyFields side={:caller} party={edit @call.caller}/>
     <PartyFields side={:opponent} party={edit @call.opponent}/>
   </div>
-  <label>
-    {translate("Topic")}
-    <select value={edit @call.topic}>
-      for topic in Topic.all {
-        <option value={topic.name}>{words.topic_name(topic)}</option>
-      }
-    </select>
-  </label>
+  <div class="sides">
+    <Field label={translate("Number to call back")} type="tel" value={edit @call.phone}/>
+    <label>
+      {translate("Topic")}
+      <select value={edit @call.topic}>
+        for topic in Topic.all {
+          <option value={topic.name}>{words.topic_name(topic)}</option>
+        }
+      </select>
+    </label>
+  </div>
+  <div>
+    <label>
+      {translate("Question")}
+      <textarea value={edit @call.question} required></textarea>
+    </label>
+  </div>
 }
 
 view PartyFields(side: Side, edit party: Draft<Party>) {

@@ -1,7 +1,25 @@
 // What the page calls things, in the reader's language.
 import messages { translate }
-import ../../share/terms { Side, Topic }
+import ../../share/terms { Party, Side, Topic }
 import ../../src/roles { Role }
+
+// Numbers are passed as text, so that a case's number or a year gets no thousands separator.
+table Say                 | text: Literal? {
+  case_name(number: Text) | `Case {number}`
+  born(year: Text)        | `Born {year}`
+}
+
+Say is translated
+
+pub fn case_name(number: Int) -> Text { say(:case_name("{number}")) }
+
+// Whichever of a party's birth year and district are known.
+pub fn particulars(party: Party) -> Text? {
+  var known = List<Text>()
+  if party.birth_year is some(year) { known.push(say(:born("{year}"))) }
+  if not party.district.is_blank() { known.push(party.district) }
+  if known.is_empty() { none } else { known.join(" · ") }
+}
 
 pub fn role_name(role: Role) -> Text {
   match role {
