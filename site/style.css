@@ -47,3 +47,19 @@ form.call { max-width: none }
 .inquiry { display: grid; gap: .4rem }
 .inquiry .written { max-width: 46rem; font-size: 1.1rem }
 .phone { --gap: .4rem; font-weight: 600 }
+
+/* Matches */
+.match-group { display: grid; grid-template-columns: minmax(0, 2fr) minmax(0, 3fr); border: 1px solid var(--border); border-radius: var(--radius); background: var(--card); overflow: clip }
+.match-group > .party { border: 0; border-inline-start: 3px solid var(--side); border-radius: 0 }
+.match-group ul { margin: 0; padding: 0; list-style: none }
+.match-group .eyebrow a { color: inherit }
+.candidate { display: grid; gap: .75rem; margin: 0; padding: 1rem 1.25rem; overflow-wrap: anywhere }
+.candidate + .candidate { border-top: 1px solid var(--border) }
+.context { margin-top: .4rem; font-size: .9rem }
+.verdict { float: inline-end; font-size: .9rem }
+.clues { --gap: .35rem }
+
+@media (width < 48rem) {
+  .match-group { grid-template-columns: minmax(0, 1fr) }
+  .verdict { float: none; display: block; margin-bottom: .4rem }
+}

@@ -32,7 +32,7 @@ pub fn permit(user: User, duty: Duty) {
   }
 }
 
-pub fn case(db: State, user: User, number: Int) -> Case {
+pub fn desk_case(db: State, user: User, number: Int) -> Case {
   permit(user, :answer_calls)
   db.cases.get(number) else fail calls.not_found("That case doesn't exist, or isn't open to you.")
 }

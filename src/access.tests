@@ -42,7 +42,7 @@ fn set_up_team(name: Str) -> Customer {
     staff: [copy admin],
     staff_only: ["/_calls/people/*"],
     refused: [
-      (worker, all_routes_except("/_calls/intake/* /_calls/cases/*")),
+      (worker, all_routes_except("/_calls/intake/* /_calls/cases/* /_calls/matches/of_case")),
       (adviser, all_routes_except("")),
       (leaver, all_routes_except("")),
     ],

@@ -1,13 +1,63 @@
-// A case as it's saved.
-import ../share/terms { Party, Phone, Question, Topic }
+// Cases, and the matches between their parties, as they're saved.
+import server/store
+import ../share/terms { Party, Phone, Question, Side, Topic }
+import ./spelling
 
+// Two parties are the same person exactly when they have the same id.
 pub data Case {
   caller: Party,
   opponent: Party,
+  caller_id: Text,
+  opponent_id: Text,
   topic: Topic,
   recorded_by: Text,
   recorded_at: Moment,
+} where caller_id != opponent_id
+
+pub fn Case.party(self, side: Side) -> Party {
+  if side is :caller { @caller } else { @opponent }
+}
+
+pub fn Case.person(self, side: Side) -> Text {
+  if side is :caller { @caller_id } else { @opponent_id }
+}
+
+pub data CaseIndexes {
+  name: store.Index<Text>,
+  caller: store.Index<Text>,
+  opponent: store.Index<Text>,
+}
+
+pub CaseIndexes is store.Indexes<Int, Case> {
+  fn add_keys(edit self, _number: Int, case: Case) {
+    @name.add(spelling.name_key(case.caller.name))
+    @name.add(spelling.name_key(case.opponent.name))
+    @caller.add(case.caller_id)
+    @opponent.add(case.opponent_id)
+  }
 }
 
 // What the caller said, and how to call them back. Whoever reads this has heard from their side.
 pub data Inquiry { question: Question, phone: Phone }
+
+// One side of one case.
+pub data Mention { case_number: Int, side: Side }
+
+pub fn Mention.key(self) -> (Int, Int) { (@case_number, Int(@side)) }
+
+pub type Verdict = unreviewed | same | different
+
+// `candidate` is a party who was found to resemble `subject`.
+pub data Match { subject: Mention, candidate: Mention, verdict: Verdict = :unreviewed }
+
+pub fn Match.names(self, mention: Mention) -> Bool { @subject == mention or @candidate == mention }
+
+pub data MatchIndexes { mention: store.Index<(Int, Int)>, unreviewed: store.Index<Int> }
+
+pub MatchIndexes is store.Indexes<Text, Match> {
+  fn add_keys(edit self, _id: Text, saved: Match) {
+    @mention.add(saved.subject.key())
+    @mention.add(saved.candidate.key())
+    if saved.verdict is :unreviewed { @unreviewed.add(saved.subject.case_number) }
+  }
+}

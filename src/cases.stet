@@ -26,7 +26,7 @@ pub fn summarize(number: Int, case: Case) -> Summary {
 pub data CaseFile { summary: Summary, question: Text?, phone: Text }
 
 export query file(user: User, db: State, number: Int) -> CaseFile {
-  case = access.case(db, user, number)
+  case = access.desk_case(db, user, number)
   inquiry = access.inquiry(db, user, number)
   CaseFile {
     summary: summarize(number, case),

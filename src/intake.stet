@@ -3,9 +3,10 @@ import calls
 import time
 import server/backend { Tx, User }
 import server/private_rows { Private }
-import ../share/terms { Party, Phone, Question, Topic }
+import ../share/terms { Party, Phone, Question, Side, Topic }
 import ./access
-import ./case { Case, Inquiry }
+import ./case { Case, Inquiry, Mention }
+import ./identity
 import ./state { State }
 
 pub data CallDetails {
@@ -26,12 +27,18 @@ export mutation record(user: User, edit db: State, edit tx: Tx, details: CallDet
   db.cases.insert(number, Case {
     caller: details.caller,
     opponent: details.opponent,
+    caller_id: tx.new_id(),
+    opponent_id: tx.new_id(),
     topic: details.topic,
     recorded_by: user.id,
     recorded_at: tx.now,
   })
 
   db.inquiries.insert(number, Private(user.id, details.inquiry()))
+  for side in Side.all {
+    identity.suggest_matches(edit db, edit tx, Mention { case_number: number, side })
+  }
+
   number
 }
 

@@ -4,7 +4,7 @@ import server/members
 import server/private_rows { Private }
 import server/saved_state
 import server/store
-import ./case { Case, Inquiry }
+import ./case { Case, CaseIndexes, Inquiry, Match, MatchIndexes }
 import ./roles { Role }
 
 // A form shows the message that follows each `where`.
@@ -14,8 +14,9 @@ pub type UserName = Text
 pub type State {
   // By user id. Show these to others, and not email addresses.
   pub names: store.Table<Text, UserName> = store.Table(),
-  pub cases: store.Table<Int, Case> = store.Table(),                  // by number
-  pub inquiries: store.Table<Int, Private<Inquiry>> = store.Table(),  // by case
+  pub cases: store.Table<Int, Case, store.InMemory, CaseIndexes> = store.Table(),  // by number
+  pub inquiries: store.Table<Int, Private<Inquiry>> = store.Table(),               // by case
+  pub matches: store.Table<Text, Match, store.InMemory, MatchIndexes> = store.Table(),
 }
 
 pub State is store.Tables
@@ -41,7 +42,7 @@ pub State is saved_state.Stored {
   // nothing is saved. To add a rule, copy one of these, and test it in state.tests.
   fn rules(before: State, after: State, edit tx: saved_state.Tx) {
     // A new table won't compile until it's listed here. Give it a rule, or write `name: _`.
-    State { names, cases, inquiries: _ } = after
+    State { names, cases, inquiries: _, matches } = after
 
     only_own_name = names.all_changes(before.names, (member_id, _, _) => member_id == tx.user_id)
     tx.guard_rule(
@@ -52,5 +53,14 @@ pub State is saved_state.Stored {
     cases_stay = cases.all_changes(before.cases, (_, _, case) => case is not none)
     kept_cases = tx.keeps_rule("no case is ever deleted", cases_stay)
     proved require kept_cases
+
+    is_coordinator = tx.role >= Role.coordinator.rank()
+    decided_properly = matches.all_changes(before.matches, (_, _, saved) => {
+      saved is some(changed) and (changed.verdict is :unreviewed or is_coordinator)
+    })
+
+    kept_matches =
+      tx.keeps_rule("only a coordinator decides a match, and none is deleted", decided_properly)
+    proved require kept_matches
   }
 }

@@ -1,11 +1,14 @@
 // These tests break each rule on purpose. The mutations never do, so nothing else would notice if a
 // rule were weakened or removed.
 import ../share/terms { Party }
+import ./case { Mention, Verdict }
 
 fn dispute(caller: Str, opponent: Str) -> Case {
   Case {
     caller: Party { name: caller },
     opponent: Party { name: opponent },
+    caller_id: caller,
+    opponent_id: opponent,
     topic: :land,
     recorded_by: "hoa",
     recorded_at: Moment.epoch(),
@@ -15,7 +18,17 @@ fn dispute(caller: Str, opponent: Str) -> Case {
 fn sample_state() -> State {
   var sample = State {}
   sample.cases.insert(1, dispute("Lan", "Hùng"))
+  sample.cases.insert(2, dispute("Hung", "Tâm"))
+  sample.matches.insert("m", hung_match(:unreviewed))
   sample
+}
+
+fn hung_match(verdict: Verdict) -> Match {
+  Match {
+    subject: Mention { case_number: 2, side: :caller },
+    candidate: Mention { case_number: 1, side: :opponent },
+    verdict,
+  }
 }
 
 // Returns the name of the rule that this edit of the sample breaks, if any.
@@ -36,4 +49,13 @@ test "only a coordinator can set someone else's name" {
 
 test "no case is ever deleted" {
   expect broken_rule("mai", db => db.cases.remove(1)) == "no case is ever deleted"
+}
+
+test "only a coordinator decides a match, and none is deleted" {
+  rule = "only a coordinator decides a match, and none is deleted"
+  dismissed = hung_match(:different)
+  expect broken_rule("ha", :coordinator, db => db.matches.put("m", dismissed)) is none
+  expect broken_rule("hoa", each(Role.intake, Role.adviser), db => db.matches.put("m", dismissed))
+    == rule
+  expect broken_rule("ha", :coordinator, db => db.matches.remove("m")) == rule
 }

@@ -7,6 +7,7 @@ import ./account_screen
 import ./case_screen
 import ./intake_screens
 import ./layout { Doorway, Layout }
+import ./matches_screen
 import ./people_screen
 import ./reset_screens
 import ./sign_in { SignInForm }

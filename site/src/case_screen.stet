@@ -4,6 +4,7 @@ import locale
 import messages { translate }
 import ../../src/cases
 import ./case_parts { PartyCard }
+import ./desk_panels { CaseMatches }
 import ./layout { Shell }
 import ./words
 
@@ -23,6 +24,7 @@ view CaseScreen(number: Int) at "/cases/{number}" in Shell {
     <PartyCard side={:opponent} party={@case.opponent}/>
   </div>
   if @file.question is some(question) { <Inquiry question={question} phone={@file.phone}/> }
+  <CaseMatches number={number}/>
 }
 
 view Inquiry(question: Str, phone: Str) {

@@ -6,6 +6,7 @@ import router
 import widgets/dialog
 import widgets/toasts
 import ../../src/account { Profile }
+import ../../src/matches
 import ./sign_in { SignInAgain }
 import ./words
 
@@ -60,11 +61,20 @@ view Navigation(me: Profile) {
       <Icon name={icons.inbox}/>{translate("Desk")}
     </a>
     if me.duties.has(:coordinate) {
+      <a href="/matches" aria-current={if @section == "matches" { "page" }}>
+        <Icon name={icons.user_round_search}/>{translate("Matches")}<MatchCount/>
+      </a>
       <a href="/people" aria-current={if @section == "people" { "page" }}>
         <Icon name={icons.users}/>{translate("Team")}
       </a>
     }
   </nav>
+}
+
+view MatchCount() {
+  live waiting = Server.matches.count_to_review()
+
+  if @waiting is some(count) and count > 0 { <span class="badge warning end">{count}</span> }
 }
 
 // Goes around a screen that someone can reach without signing in.

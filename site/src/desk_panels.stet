@@ -1,0 +1,18 @@
+// The parts of a case that are for intake workers and coordinators.
+import messages { translate }
+import ../../src/matches
+import ./match_list { MatchList }
+
+pub view CaseMatches(number: Int) {
+  live found = Server.matches.of_case(number)
+
+  reviews = @found else return
+
+  <section class="stack">
+    <header><h2>{translate("Matches")}</h2></header>
+    if reviews.is_empty() {
+      <p class="muted">{translate("Neither party looks like anyone else on file.")}</p>
+    }
+    <MatchList reviews={reviews}/>
+  </section>
+}

@@ -1,0 +1,66 @@
+// Matches, with each party on the left and the people that they may be on the right.
+import locale
+import messages { translate }
+import ../../src/matches { Appearance, Review }
+import ./clues { Clues, VerdictBadge }
+import ./words
+
+table Say                  | text: Literal? {
+  called_about(name: Text) | `Called about {name}`
+  named_by(name: Text)     | `Named by {name}`
+  also_in(numbers: Text)   | `Also in cases: {numbers}`
+}
+
+Say is translated
+
+pub view MatchList(reviews: List<Review>) {
+  for group in by_subject(reviews) key group_key(group[0]) {
+    <div class="match-group">
+      <div class="party {group[0].pair.subject.side.name}">
+        <AppearanceText seen={group[0].pair.subject} other_cases={group[0].subject_cases}/>
+      </div>
+      <ul>
+        for review in group key review.pair.id { <Candidate review={review}/> }
+      </ul>
+    </div>
+  }
+}
+
+fn group_key(review: Review) -> Text {
+  "{review.pair.subject.case_number} {review.pair.subject.side.name}"
+}
+
+fn by_subject(reviews: [Review]) -> List<List<Review>> {
+  var groups = Map<Text, List<Review>>()
+  for review in reviews { groups.get_or_insert(group_key(review), []).push(review) }
+  groups.values()
+}
+
+view Candidate(review: Review) {
+  <li class="candidate" tabindex="-1">
+    <div class={review.pair.candidate.side.name}>
+      <VerdictBadge review={review}/>
+      <AppearanceText seen={review.pair.candidate} other_cases={review.candidate_cases}/>
+    </div>
+    <Clues review={review}/>
+  </li>
+}
+
+view AppearanceText(seen: Appearance, other_cases: List<Int>) {
+  <p class="eyebrow">
+    "{words.side_name(seen.side)} · "
+    <a href="/cases/{seen.case_number}">{words.case_name(seen.case_number)}</a>
+  </p>
+  <p class="party-name">{seen.party.name}</p>
+  <p>{words.particulars(seen.party) else translate("No birth year or district")}</p>
+  <p class="context muted">
+    match seen.side {
+      :caller => "{say(:called_about(seen.against.name))}"
+      :opponent => "{say(:named_by(seen.against.name))}"
+    }
+    ": “{seen.question}”"
+  </p>
+  if not other_cases.is_empty() {
+    <p class="context muted">{say(:also_in(locale.list(other_cases.map(number => "{number}"))))}</p>
+  }
+}

@@ -1,0 +1,81 @@
+// Works out which parties are one person. Each party starts as a person of their own, and only a
+// confirmed match joins two people.
+import server/backend { Tx }
+import ../share/terms { Party, Side }
+import ./case { Case, Match, Mention }
+import ./likeness
+import ./spelling
+import ./state { State }
+
+pub fn case_of(db: State, mention: Mention) -> Case {
+  db.cases.get(mention.case_number) else panic("no case is ever deleted")
+}
+
+pub fn party_of(db: State, mention: Mention) -> Party { case_of(db, mention).party(mention.side) }
+pub fn person_of(db: State, mention: Mention) -> Text { case_of(db, mention).person(mention.side) }
+
+// Every place where this person appears, oldest first.
+pub fn mentions_of(db: State, person: Str) -> List<Mention> {
+  calls = db.cases.all_with_key(it => it.caller, person).keys()
+  disputes = db.cases.all_with_key(it => it.opponent, person).keys()
+  all = calls.map(case_number => Mention { case_number, side: :caller })
+    + disputes.map(case_number => Mention { case_number, side: :opponent })
+  all.sorted_by(mention => mention.case_number)
+}
+
+// Every match that names this person, by id.
+pub fn matches_of(db: State, person: Str) -> Map<Text, Match> {
+  var found = Map<Text, Match>()
+  for mention in mentions_of(db, person) {
+    for row in db.matches.all_with_key(it => it.mention, mention.key()) {
+      found[row.key()] = row.value()
+    }
+  }
+
+  found
+}
+
+// The parties in any case who might be this one, the likeliest and then the newest first.
+pub fn lookalikes(db: State, party: Party) -> List<Mention> {
+  var found = List<Mention>()
+  for row in db.cases.all_with_key(it => it.name, spelling.name_key(party.name)).reversed() {
+    case = row.value()
+    for side in Side.all {
+      if likeness.may_be_same(party, case.party(side)) {
+        found.push(Mention { case_number: row.key(), side })
+      }
+    }
+  }
+
+  found.sorted_by(mention => Int(likeness.compare(party, party_of(db, mention)).strength))
+}
+
+// Adds one match for each person whom `subject` resembles, and hasn't yet been compared with.
+pub fn suggest_matches(edit db: State, edit tx: Tx, subject: Mention) {
+  for candidate in new_candidates(db, subject) {
+    db.matches.insert(tx.new_id(), Match { subject, candidate })
+  }
+}
+
+fn new_candidates(db: State, subject: Mention) -> List<Mention> {
+  var compared = compared_with(db, person_of(db, subject)), candidates = List<Mention>()
+  for other in lookalikes(db, party_of(db, subject)) {
+    if other.case_number != subject.case_number and compared.add(person_of(db, other)) {
+      candidates.push(other)
+    }
+  }
+
+  candidates
+}
+
+// This person, and everyone who shares a match with them.
+pub fn compared_with(db: State, person: Str) -> Set<Text> {
+  var people = Set<Text>()
+  _ = people.add(person)
+  for _, found in matches_of(db, person) {
+    _ = people.add(person_of(db, found.subject))
+    _ = people.add(person_of(db, found.candidate))
+  }
+
+  people
+}

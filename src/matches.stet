@@ -1,0 +1,79 @@
+// Possible matches, which a coordinator reviews.
+import server/backend { User }
+import ../share/terms { Party, Side }
+import ./access
+import ./case { Match, Mention, Verdict }
+import ./identity
+import ./likeness { Likeness }
+import ./state { State }
+
+// A party, with as much of their case as helps to recognize them.
+pub data Appearance { case_number: Int, side: Side, party: Party, against: Party, question: Text }
+
+pub data Pair { key id: Text, verdict: Verdict, subject: Appearance, candidate: Appearance }
+
+// The lists have the other cases that each of the two is already known to be in.
+pub data Review {
+  pair: Pair,
+  likeness: Likeness,
+  opponents_are_alike: Bool,
+  subject_cases: List<Int>,
+  candidate_cases: List<Int>,
+}
+
+const max_reviews_shown = 100
+
+// The oldest unreviewed matches.
+export query to_review(user: User, db: State) -> List<Review> {
+  access.permit(user, :coordinate)
+  oldest = db.matches.all_by(it => it.unreviewed).limit(max_reviews_shown)
+  oldest.map(row => review(db, user, row.key(), row.value()))
+}
+
+export query count_to_review(user: User, db: State) -> Int {
+  access.permit(user, :coordinate)
+  db.matches.all_by(it => it.unreviewed).count()
+}
+
+// A case's own matches, and any others that are holding it up.
+export query of_case(user: User, db: State, number: Int) -> List<Review> {
+  case = access.desk_case(db, user, number)
+  var reviews = Map<Text, Review>()
+  for side in Side.all {
+    for id, found in identity.matches_of(db, case.person(side)) {
+      if found.verdict is :unreviewed or found.names(Mention { case_number: number, side }) {
+        reviews[id] = review(db, user, id, found)
+      }
+    }
+  }
+
+  reviews.values()
+}
+
+fn review(db: State, user: User, id: Str, saved: Match) -> Review {
+  (subject, candidate) =
+    (appearance(db, user, saved.subject), appearance(db, user, saved.candidate))
+  Review {
+    likeness: likeness.compare(subject.party, candidate.party),
+    opponents_are_alike: likeness.may_be_same(subject.against, candidate.against),
+    subject_cases: other_cases(db, saved.subject),
+    candidate_cases: other_cases(db, saved.candidate),
+    pair: Pair { id, verdict: saved.verdict, subject, candidate },
+  }
+}
+
+fn appearance(db: State, user: User, mention: Mention) -> Appearance {
+  case = identity.case_of(db, mention)
+  Appearance {
+    case_number: mention.case_number,
+    side: mention.side,
+    party: case.party(mention.side),
+    against: case.party(if mention.side is :caller { :opponent } else { :caller }),
+    question: access.inquiry(db, user, mention.case_number)?.question else "",
+  }
+}
+
+fn other_cases(db: State, mention: Mention) -> List<Int> {
+  all = identity.mentions_of(db, identity.person_of(db, mention))
+  all.filter(other => other != mention).map(other => other.case_number)
+}
