@@ -29,3 +29,5 @@ What never happens:
 - Two names are alike if they have the same family and given names, in either order, and one has all of the other's middle names. Accents, case, punctuation, i or y, and a title before a full name are ignored.
 - Birth years one apart count as close. A district may be written with or without "Quận", "Huyện" or its province. A missing year or district rules nobody out.
 - A birth year can't be before 1900, or after the present year in Vietnam.
+- A verdict is about two people, so it settles every match between them. Two people who oppose each other in some case can't be confirmed as one.
+- The review screen shows the 100 oldest matches.

@@ -11,6 +11,11 @@ pub type District = Text where it.char_count() <= 80, "Keep the district to 80 c
 pub data Party { name: PartyName, birth_year: BirthYear? = none, district: District = "" }
 
 pub type Side = caller | opponent
+
+pub fn Side.other(self) -> Side {
+  if self is :caller { :opponent } else { :caller }
+}
+
 pub type Topic = land | family | work | debt | inheritance | housing | other
 
 pub type Question = Text

@@ -3,7 +3,7 @@
 import calls
 import server/backend { User }
 import server/private_rows
-import ./case { Case, Inquiry }
+import ./case { Case, Inquiry, Match }
 import ./roles { Role }
 import ./state { State }
 
@@ -35,6 +35,11 @@ pub fn permit(user: User, duty: Duty) {
 pub fn desk_case(db: State, user: User, number: Int) -> Case {
   permit(user, :answer_calls)
   db.cases.get(number) else fail calls.not_found("That case doesn't exist, or isn't open to you.")
+}
+
+pub fn match_to_decide(db: State, user: User, id: Str) -> Match {
+  permit(user, :coordinate)
+  db.matches.get(id) else fail calls.not_found()
 }
 
 pub fn inquiry(db: State, user: User, number: Int) -> Inquiry? {

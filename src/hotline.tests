@@ -1,9 +1,11 @@
 // The team, the callers and the steps that the scenes share.
+import calls { Seen }
 import server/scenarios { TestClient }
 import ../share/terms { Party }
 import ./account { signed_in }
 import ./cases { Summary }
 import ./intake { CallDetails }
+import ./matches { Review }
 import ./people { colleague }
 
 // Hoa is an intake worker, and Mai and Son are advisers.
@@ -20,6 +22,8 @@ pub fn new_team() -> Team {
 
 pub const lan = Party { name: "Nguyễn Thị Lan", birth_year: 1975, district: "Đống Đa" }
 pub const hung = Party { name: "Trần Văn Hùng", birth_year: 1968, district: "Ba Vì" }
+pub const tam = Party { name: "Vũ Minh Tâm", birth_year: 1990, district: "Gò Vấp" }
+pub const binh = Party { name: "Lê Thanh Bình", birth_year: 1983, district: "Hà Đông" }
 
 pub fn call(caller: Party, opponent: Party, question: Str = "Whose land is it?") -> CallDetails {
   CallDetails { caller, opponent, topic: :land, question, phone: "0912 345 678" }
@@ -31,4 +35,21 @@ pub fn Team.record(self, caller: Party, opponent: Party) -> Int {
 
 pub fn Team.summary(self, number: Int) -> Summary {
   @coordinator.send(Server.cases.file(number)).summary
+}
+
+pub fn Team.to_review(self) -> List<Review> { @coordinator.send(Server.matches.to_review()) }
+
+pub fn Team.confirm(self, review: Review) {
+  @coordinator.send(Server.matches.confirm(Seen.of(review)))
+}
+
+pub fn Team.dismiss(self, review: Review) {
+  @coordinator.send(Server.matches.dismiss(Seen.of(review.pair)))
+}
+
+// Records a call, and confirms every match that it brings up.
+pub fn Team.record_confirmed(self, caller: Party, opponent: Party) -> Int {
+  number = @record(caller, opponent)
+  while @to_review().first() is some(review) { @confirm(review) }
+  number
 }

@@ -1,4 +1,5 @@
 // Possible matches, which a coordinator reviews.
+import calls { Seen }
 import server/backend { User }
 import ../share/terms { Party, Side }
 import ./access
@@ -6,6 +7,7 @@ import ./case { Match, Mention, Verdict }
 import ./identity
 import ./likeness { Likeness }
 import ./state { State }
+import ./verdicts
 
 // A party, with as much of their case as helps to recognize them.
 pub data Appearance { case_number: Int, side: Side, party: Party, against: Party, question: Text }
@@ -50,6 +52,26 @@ export query of_case(user: User, db: State, number: Int) -> List<Review> {
   reviews.values()
 }
 
+// This joins every case that either of the two is in, so it checks that those were shown too.
+export mutation confirm(user: User, edit db: State, seen: Seen<Review>) {
+  id = seen.value.pair.id
+  saved = undecided(db, user, id)
+  seen.check_unchanged(review(db, user, id, saved))
+  verdicts.confirm(edit db, saved)
+}
+
+export mutation dismiss(user: User, edit db: State, seen: Seen<Pair>) {
+  saved = undecided(db, user, seen.value.id)
+  seen.check_unchanged(review(db, user, seen.value.id, saved).pair)
+  verdicts.dismiss(edit db, saved)
+}
+
+fn undecided(db: State, user: User, id: Str) -> Match {
+  saved = access.match_to_decide(db, user, id)
+  if saved.verdict is not :unreviewed { fail calls.invalid("That match has already been decided.") }
+  saved
+}
+
 fn review(db: State, user: User, id: Str, saved: Match) -> Review {
   (subject, candidate) =
     (appearance(db, user, saved.subject), appearance(db, user, saved.candidate))
@@ -68,7 +90,7 @@ fn appearance(db: State, user: User, mention: Mention) -> Appearance {
     case_number: mention.case_number,
     side: mention.side,
     party: case.party(mention.side),
-    against: case.party(if mention.side is :caller { :opponent } else { :caller }),
+    against: case.party(mention.side.other()),
     question: access.inquiry(db, user, mention.case_number)?.question else "",
   }
 }

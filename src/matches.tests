@@ -1,6 +1,6 @@
 import test_tabs { css }
 import server/scenarios
-import ./hotline { hung, lan, new_team }
+import ./hotline { binh, hung, lan, new_team, tam }
 import ./main { play }
 
 test "a new party is shown beside each namesake, the likeliest first" with scenarios, test_tabs {
@@ -33,5 +33,69 @@ test "a caller isn't matched with their own opponent" with scenarios {
     team = new_team()
     number = team.record(hung, hung)
     expect team.hoa.send(Server.matches.of_case(number)).is_empty()
+  })
+}
+
+test "a coordinator decides each match, and the case shows the verdicts" with scenarios, test_tabs {
+  play(() => {
+    team = new_team()
+    _ = (team.record(lan, hung), team.record(hung, lan))
+    tab = team.coordinator.open_tab("/matches")
+    expect tab.count(css(".badge", text: "Their opponents look alike too")) == 2
+    tab.click(css(".party.caller + ul button", text: "Same person"))
+    tab.click("Different people")
+    expect tab.is_visible("Every match has been reviewed.")
+
+    desk = team.hoa.open_tab("/cases/2")
+    expect desk.texts(css(".verdict"))
+      == ["Confirmed as one person", "Judged to be different people"]
+  })
+}
+
+test "someone who is already in two cases is reviewed once" with scenarios {
+  play(() => {
+    team = new_team()
+    _ = (team.record(lan, hung), team.record_confirmed(hung, tam), team.record(binh, hung))
+    [review] = team.to_review() else panic("there should be one match")
+    expect review.pair.candidate.case_number == 2 and review.candidate_cases == [1]
+  })
+}
+
+test "if the first is the second and the second is the third, the first is the third"
+    with scenarios {
+  play(() => {
+    team = new_team()
+    _ = (team.record(lan, hung), team.record(hung, tam), team.record(binh, hung))
+    expect team.to_review().size == 3
+    for _ in 0..2 { team.confirm(team.to_review()[0]) }
+    expect team.to_review().is_empty()
+    expect team.hoa.send(Server.matches.of_case(1)).map(it => it.pair.verdict) == [:same, :same]
+  })
+}
+
+test "a father and son with one name can't be joined through a third case" with scenarios {
+  play(() => {
+    team = new_team()
+    _ = (team.record(hung, Party { ..hung, birth_year: 1995 }), team.record(lan, hung))
+    team.confirm(team.to_review()[0])
+    expect team.confirm(team.to_review()[0]) fails e
+      and e.message == "They can't be one person, since they oppose each other in case 1."
+    team.dismiss(team.to_review()[0])
+  })
+}
+
+test "a match is decided once, and only by a coordinator" with scenarios {
+  play(() => {
+    team = new_team()
+    _ = (team.record(lan, hung), team.record(hung, tam))
+    review = copy team.to_review()[0]
+    for other in [copy team.hoa, copy team.mai] {
+      expect other.send(Server.matches.confirm(Seen.of(review))) fails e and e.kind is :forbidden
+      expect other.send(Server.matches.dismiss(Seen.of(review.pair))) fails e
+        and e.kind is :forbidden
+    }
+
+    team.confirm(review)
+    expect team.dismiss(review) fails e and e.message == "That match has already been decided."
   })
 }

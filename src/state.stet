@@ -1,5 +1,7 @@
-// What the server saves, and the rules that it follows. Rows are held in memory, and each change is
-// synced to a log on disk before the reply is sent.
+// What the server saves. Rows are held in memory, and each change is synced to a log on disk before
+// the reply is sent.
+part state_rules
+
 import server/members
 import server/private_rows { Private }
 import server/saved_state
@@ -31,36 +33,4 @@ pub const store_options: saved_state.Options = saved_state.Options {
     // So that a coordinator who leaves can be removed by another.
     top_role: Role.coordinator.rank(),
   },
-}
-
-pub State is saved_state.Stored {
-  keeps_members = true
-  keeps_jobs = true
-  staff_role = Role.coordinator.rank()  // The lowest rank for an export that takes `Staff`.
-
-  // This runs after every change, whichever mutation, job or sign-up made it. If a rule is broken,
-  // nothing is saved. To add a rule, copy one of these, and test it in state.tests.
-  fn rules(before: State, after: State, edit tx: saved_state.Tx) {
-    // A new table won't compile until it's listed here. Give it a rule, or write `name: _`.
-    State { names, cases, inquiries: _, matches } = after
-
-    only_own_name = names.all_changes(before.names, (member_id, _, _) => member_id == tx.user_id)
-    tx.guard_rule(
-      "only a coordinator can set someone else's name",
-      only_own_name or tx.role >= Role.coordinator.rank(),
-    )
-
-    cases_stay = cases.all_changes(before.cases, (_, _, case) => case is not none)
-    kept_cases = tx.keeps_rule("no case is ever deleted", cases_stay)
-    proved require kept_cases
-
-    is_coordinator = tx.role >= Role.coordinator.rank()
-    decided_properly = matches.all_changes(before.matches, (_, _, saved) => {
-      saved is some(changed) and (changed.verdict is :unreviewed or is_coordinator)
-    })
-
-    kept_matches =
-      tx.keeps_rule("only a coordinator decides a match, and none is deleted", decided_properly)
-    proved require kept_matches
-  }
 }

@@ -59,3 +59,15 @@ test "only a coordinator decides a match, and none is deleted" {
     == rule
   expect broken_rule("ha", :coordinator, db => db.matches.remove("m")) == rule
 }
+
+fn make_case_2_hungs(edit db: State) { db.cases.put(2, dispute("Hùng", "Tâm")) }
+
+test "a match's parties are one person exactly if it's confirmed" {
+  rule = "a match's parties are one person exactly if it's confirmed"
+  expect broken_rule("ha", :coordinator, db => db.matches.put("m", hung_match(:same))) == rule
+  expect broken_rule("ha", :coordinator, db => make_case_2_hungs(edit db)) == rule
+  expect broken_rule("ha", :coordinator, db => {
+    db.matches.put("m", hung_match(:same))
+    make_case_2_hungs(edit db)
+  }) is none
+}

@@ -2,6 +2,7 @@
 import icons { Icon }
 import locale
 import messages { translate }
+import ../../src/account
 import ../../src/cases
 import ./case_parts { PartyCard }
 import ./desk_panels { CaseMatches }
@@ -9,6 +10,7 @@ import ./layout { Shell }
 import ./words
 
 view CaseScreen(number: Int) at "/cases/{number}" in Shell {
+  live me = await Server.account.me()
   live file = await Server.cases.file(number)
   live case = @file.summary
 
@@ -24,7 +26,7 @@ view CaseScreen(number: Int) at "/cases/{number}" in Shell {
     <PartyCard side={:opponent} party={@case.opponent}/>
   </div>
   if @file.question is some(question) { <Inquiry question={question} phone={@file.phone}/> }
-  <CaseMatches number={number}/>
+  <CaseMatches number={number} may_decide={@me.duties.has(:coordinate)}/>
 }
 
 view Inquiry(question: Str, phone: Str) {

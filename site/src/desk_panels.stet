@@ -3,7 +3,7 @@ import messages { translate }
 import ../../src/matches
 import ./match_list { MatchList }
 
-pub view CaseMatches(number: Int) {
+pub view CaseMatches(number: Int, may_decide: Bool) {
   live found = Server.matches.of_case(number)
 
   reviews = @found else return
@@ -13,6 +13,6 @@ pub view CaseMatches(number: Int) {
     if reviews.is_empty() {
       <p class="muted">{translate("Neither party looks like anyone else on file.")}</p>
     }
-    <MatchList reviews={reviews}/>
+    <MatchList reviews={reviews} may_decide={may_decide}/>
   </section>
 }

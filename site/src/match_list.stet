@@ -1,6 +1,9 @@
 // Matches, with each party on the left and the people that they may be on the right.
+import calls
+import icons { Icon }
 import locale
 import messages { translate }
+import widgets/toasts
 import ../../src/matches { Appearance, Review }
 import ./clues { Clues, VerdictBadge }
 import ./words
@@ -13,14 +16,16 @@ table Say                  | text: Literal? {
 
 Say is translated
 
-pub view MatchList(reviews: List<Review>) {
+pub view MatchList(reviews: List<Review>, may_decide: Bool) {
   for group in by_subject(reviews) key group_key(group[0]) {
     <div class="match-group">
       <div class="party {group[0].pair.subject.side.name}">
         <AppearanceText seen={group[0].pair.subject} other_cases={group[0].subject_cases}/>
       </div>
       <ul>
-        for review in group key review.pair.id { <Candidate review={review}/> }
+        for review in group key review.pair.id {
+          <Candidate review={review} may_decide={may_decide}/>
+        }
       </ul>
     </div>
   }
@@ -36,14 +41,39 @@ fn by_subject(reviews: [Review]) -> List<List<Review>> {
   groups.values()
 }
 
-view Candidate(review: Review) {
+view Candidate(review: Review, may_decide: Bool) {
   <li class="candidate" tabindex="-1">
     <div class={review.pair.candidate.side.name}>
       <VerdictBadge review={review}/>
       <AppearanceText seen={review.pair.candidate} other_cases={review.candidate_cases}/>
     </div>
     <Clues review={review}/>
+    if may_decide and review.pair.verdict is :unreviewed { <VerdictButtons review={review}/> }
   </li>
+}
+
+view VerdictButtons(review: Review) {
+  live on_review = calls.deciding_on(review)
+  live on_pair = calls.deciding_on(review.pair)
+
+  <div class="row">
+    <button
+      on.click={
+        await Server.matches.confirm(@on_review.seen)
+        toasts.show(translate("Confirmed as one person"))
+      }
+    >
+      <Icon name={icons.equal}/>{translate("Same person")}
+    </button>
+    <button
+      on.click={
+        await Server.matches.dismiss(@on_pair.seen)
+        toasts.show(translate("Judged to be different people"))
+      }
+    >
+      <Icon name={icons.equal_not}/>{translate("Different people")}
+    </button>
+  </div>
 }
 
 view AppearanceText(seen: Appearance, other_cases: List<Int>) {

@@ -17,5 +17,5 @@ view MatchesScreen() at "/matches" in Shell {
   if @reviews.is_empty() {
     <p class="empty">{translate("Every match has been reviewed.")}</p>
   }
-  <MatchList reviews={@reviews}/>
+  <MatchList reviews={@reviews} may_decide={true}/>
 }

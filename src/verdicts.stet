@@ -1,0 +1,37 @@
+// What a coordinator's verdict does to the people on file.
+import calls
+import ./case { Case, Match, Mention, Verdict }
+import ./identity { case_of, matches_of, mentions_of, person_of }
+import ./state { State }
+
+// Joins the match's two people into one.
+pub fn confirm(edit db: State, saved: Match) {
+  (kept, merged) = (person_of(db, saved.candidate), person_of(db, saved.subject))
+  settle(edit db, saved, :same)
+  for mention in mentions_of(db, merged) { set_person(edit db, mention, kept) }
+}
+
+pub fn dismiss(edit db: State, saved: Match) { settle(edit db, saved, :different) }
+
+// A verdict is about two people, so it goes on every match between them.
+fn settle(edit db: State, decided: Match, verdict: Verdict) {
+  other = person_of(db, decided.candidate)
+  for id, saved in matches_of(db, person_of(db, decided.subject)) {
+    if person_of(db, saved.subject) == other or person_of(db, saved.candidate) == other {
+      db.matches.put(id, Match { ..saved, verdict })
+    }
+  }
+}
+
+fn set_person(edit db: State, mention: Mention, person: Str) {
+  case = case_of(db, mention)
+  if case.person(mention.side.other()) == person {
+    fail calls.invalid(`They can't be one person, since they oppose each other in case {number}.`)
+      .with_value("number", "{mention.case_number}")
+  }
+
+  db.cases.put(mention.case_number, match mention.side {
+    :caller => Case { ..case, caller_id: person }
+    :opponent => Case { ..case, opponent_id: person }
+  })
+}
