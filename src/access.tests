@@ -36,14 +36,14 @@ fn set_up_team(name: Str) -> Customer {
   (worker, adviser) = (colleague("desk-{name}", :intake), colleague(name, :adviser))
   (leaver, leaver_id) = invited("left-{name}", :coordinator)
   admin.send(Server.people.set_disabled(leaver_id, true))
-  _ = worker.send(Server.intake.record(call(lan, hung)))
+  for _ in 0..2 { _ = worker.send(Server.intake.record(call(lan, hung))) }
   Customer {
     people: [copy worker, copy adviser],
     staff: [copy admin],
     staff_only: ["/_calls/people/*"],
     refused: [
       (worker, all_routes_except("/_calls/intake/* /_calls/cases/* /_calls/matches/of_case")),
-      (adviser, all_routes_except("")),
+      (adviser, all_routes_except("/_calls/advising/* /_calls/cases/*")),
       (leaver, all_routes_except("")),
     ],
   }

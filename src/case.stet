@@ -3,6 +3,8 @@ import server/store
 import ../share/terms { Party, Phone, Question, Side, Topic }
 import ./spelling
 
+pub type Stage = waiting | open(adviser: Text)
+
 // Two parties are the same person exactly when they have the same id.
 pub data Case {
   caller: Party,
@@ -12,6 +14,8 @@ pub data Case {
   topic: Topic,
   recorded_by: Text,
   recorded_at: Moment,
+  stage: Stage = :waiting,
+  taken_by: List<Text> = [],  // Every adviser who has ever held it.
 } where caller_id != opponent_id
 
 pub fn Case.party(self, side: Side) -> Party {
@@ -22,18 +26,34 @@ pub fn Case.person(self, side: Side) -> Text {
   if side is :caller { @caller_id } else { @opponent_id }
 }
 
+pub fn Case.holder(self) -> Text? {
+  match @stage {
+    :open(adviser) => adviser
+    :waiting => none
+  }
+}
+
+// An intake worker hears the caller too, and may become an adviser later.
+pub fn Case.was_heard_by(self, user_id: Str) -> Bool {
+  @recorded_by == user_id or @taken_by.has(user_id)
+}
+
 pub data CaseIndexes {
   name: store.Index<Text>,
   caller: store.Index<Text>,
   opponent: store.Index<Text>,
+  waiting: store.Index<Int>,
+  open: store.Index<Text>,
 }
 
 pub CaseIndexes is store.Indexes<Int, Case> {
-  fn add_keys(edit self, _number: Int, case: Case) {
+  fn add_keys(edit self, number: Int, case: Case) {
     @name.add(spelling.name_key(case.caller.name))
     @name.add(spelling.name_key(case.opponent.name))
     @caller.add(case.caller_id)
     @opponent.add(case.opponent_id)
+    if case.stage is :waiting { @waiting.add(number) }
+    if case.stage is :open(adviser) { @open.add(adviser) }
   }
 }
 

@@ -2,8 +2,12 @@
 import server/backend { User }
 import ../share/terms { Party, Topic }
 import ./access
+import ./account
 import ./case { Case }
+import ./conflicts
 import ./state { State }
+
+pub type Status = in_review | ready | open
 
 pub data Summary {
   key number: Int,
@@ -11,25 +15,36 @@ pub data Summary {
   opponent: Party,
   topic: Topic,
   recorded_at: Moment,
+  status: Status,
+  adviser: Text?,
 }
 
-pub fn summarize(number: Int, case: Case) -> Summary {
+pub fn summarize(db: State, number: Int, case: Case) -> Summary {
   Summary {
     number,
     caller: case.caller,
     opponent: case.opponent,
     topic: case.topic,
     recorded_at: case.recorded_at,
+    status: status_of(db, case),
+    adviser: case.holder().map(id => Text(account.name_of(db, id))),
+  }
+}
+
+fn status_of(db: State, case: Case) -> Status {
+  match case.stage {
+    :waiting => if conflicts.awaits_review(db, case) { :in_review } else { :ready }
+    :open(_) => :open
   }
 }
 
 pub data CaseFile { summary: Summary, question: Text?, phone: Text }
 
 export query file(user: User, db: State, number: Int) -> CaseFile {
-  case = access.desk_case(db, user, number)
+  case = access.visible_case(db, user, number)
   inquiry = access.inquiry(db, user, number)
   CaseFile {
-    summary: summarize(number, case),
+    summary: summarize(db, number, case),
     question: inquiry?.question,
     phone: inquiry?.phone else "",
   }

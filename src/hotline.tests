@@ -3,6 +3,7 @@ import calls { Seen }
 import server/scenarios { TestClient }
 import ../share/terms { Party }
 import ./account { signed_in }
+import ./advising
 import ./cases { Summary }
 import ./intake { CallDetails }
 import ./matches { Review }
@@ -52,4 +53,13 @@ pub fn Team.record_confirmed(self, caller: Party, opponent: Party) -> Int {
   number = @record(caller, opponent)
   while @to_review().first() is some(review) { @confirm(review) }
   number
+}
+
+// The adviser sends the call whether or not their page would offer it.
+pub fn Team.take_case(self, adviser: TestClient, number: Int) {
+  adviser.send(Server.advising.take_case(Seen.of(@summary(number))))
+}
+
+pub fn available(adviser: TestClient) -> List<Int> {
+  adviser.send(Server.advising.workload()).available.map(case => case.number)
 }

@@ -3,6 +3,7 @@ import server/backend
 import server/http
 import ./account
 import ./account_mail
+import ./advising
 import ./cases
 import ./intake
 import ./matches
@@ -20,6 +21,7 @@ pub fn config() -> http.Config {
 // A file's add_routes serves its queries and mutations.
 pub fn add(edit router: backend.Router) {
   account.add_routes(edit router)
+  advising.add_routes(edit router)
   cases.add_routes(edit router)
   intake.add_routes(edit router)
   matches.add_routes(edit router)

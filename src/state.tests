@@ -15,12 +15,24 @@ fn dispute(caller: Str, opponent: Str) -> Case {
   }
 }
 
+// Cases 1 and 2 share an unreviewed match. Cases 3, 4 and 5 all oppose each other, and Mai has 3.
 fn sample_state() -> State {
   var sample = State {}
   sample.cases.insert(1, dispute("Lan", "Hùng"))
   sample.cases.insert(2, dispute("Hung", "Tâm"))
   sample.matches.insert("m", hung_match(:unreviewed))
+  sample.cases.insert(3, taken(dispute("Bình", "Cúc"), "mai"))
+  sample.cases.insert(4, dispute("Cúc", "Dũng"))
+  sample.cases.insert(5, dispute("Dũng", "Bình"))
   sample
+}
+
+fn taken(case: Case, adviser: Str) -> Case {
+  Case { ..case, stage: :open(adviser), taken_by: case.taken_by + [Text(adviser)] }
+}
+
+fn give(edit db: State, number: Int, adviser: Str) {
+  db.cases.put(number, taken(db.cases.get(number) else panic("it's in the sample"), adviser))
 }
 
 fn hung_match(verdict: Verdict) -> Match {
@@ -47,8 +59,10 @@ test "only a coordinator can set someone else's name" {
     == "only a coordinator can set someone else's name"
 }
 
-test "no case is ever deleted" {
-  expect broken_rule("mai", db => db.cases.remove(1)) == "no case is ever deleted"
+test "no case is deleted, or forgets who has heard it" {
+  rule = "no case is deleted, or forgets who has heard it"
+  expect broken_rule("mai", db => db.cases.remove(4)) == rule
+  expect broken_rule("mai", db => db.cases.put(3, dispute("Bình", "Cúc"))) == rule
 }
 
 test "only a coordinator decides a match, and none is deleted" {
@@ -70,4 +84,25 @@ test "a match's parties are one person exactly if it's confirmed" {
     db.matches.put("m", hung_match(:same))
     make_case_2_hungs(edit db)
   }) is none
+}
+
+test "an adviser takes a waiting case for themselves" {
+  rule = "an adviser takes a waiting case for themselves"
+  expect broken_rule("son", db => give(edit db, 4, "son")) is none
+  expect broken_rule("mai", db => give(edit db, 4, "son")) == rule
+  expect broken_rule("ha", :coordinator, db => give(edit db, 4, "ha")) == rule
+  expect broken_rule("son", db => give(edit db, 3, "son")) == rule
+}
+
+test "no adviser takes both sides, even in one change" {
+  expect broken_rule("mai", db => give(edit db, each(4, 5), "mai")) == "no adviser takes both sides"
+  expect broken_rule("son", db => {
+    give(edit db, 4, "son")
+    give(edit db, 5, "son")
+  }) == "no adviser takes both sides"
+}
+
+test "no case is taken with an unreviewed match" {
+  expect broken_rule("son", db => give(edit db, each(1, 2), "son"))
+    == "no case is taken with an unreviewed match"
 }

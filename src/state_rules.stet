@@ -17,8 +17,14 @@ pub State is saved_state.Stored {
       only_own_name or tx.role >= Role.coordinator.rank(),
     )
 
-    cases_stay = cases.all_changes(before.cases, (_, _, case) => case is not none)
-    kept_cases = tx.keeps_rule("no case is ever deleted", cases_stay)
+    nothing_forgotten = cases.all_changes(before.cases, (_, old_case, new_case) => {
+      was = old_case else return true
+      new_case is some(case)
+        and case.recorded_by == was.recorded_by
+        and was.taken_by.all(id => case.taken_by.has(id))
+    })
+
+    kept_cases = tx.keeps_rule("no case is deleted, or forgets who has heard it", nothing_forgotten)
     proved require kept_cases
 
     is_coordinator = tx.role >= Role.coordinator.rank()
@@ -29,6 +35,8 @@ pub State is saved_state.Stored {
     kept_matches =
       tx.keeps_rule("only a coordinator decides a match, and none is deleted", decided_properly)
     proved require kept_matches
+
+    rules_for_taking(before, after, edit tx)
   }
 
   fn invariants(before: State, after: State, edit checks: saved_state.Checks) {
@@ -48,6 +56,39 @@ pub State is saved_state.Stored {
 
     checks.guard_rule("a match's parties are one person exactly if it's confirmed", matches_agree)
   }
+}
+
+// Conflicts are looked for in `after`, so that one change can't take both sides together.
+inline fn rules_for_taking(before: State, after: State, edit tx: saved_state.Tx) {
+  taken_properly = all_takings(before, after, (adviser, old_case, case) => {
+    adviser == tx.user_id
+      and tx.role == Role.adviser.rank()
+      and old_case?.stage == :waiting
+      and case.taken_by.has(adviser)
+  })
+
+  kept_taking = tx.keeps_rule("an adviser takes a waiting case for themselves", taken_properly)
+  proved require kept_taking
+
+  one_side = all_takings(before, after, (adviser, _, case) => {
+    conflicts.conflicting_case(after, adviser, case) is none
+  })
+
+  kept_one_side = tx.keeps_rule("no adviser takes both sides", one_side)
+  proved require kept_one_side
+
+  reviewed = all_takings(before, after, (_, _, case) => not conflicts.awaits_review(after, case))
+  kept_reviewed = tx.keeps_rule("no case is taken with an unreviewed match", reviewed)
+  proved require kept_reviewed
+}
+
+// Tests each case that has a new holder. `rule` gets that adviser, and the case before and after.
+inline fn all_takings(before: State, after: State, rule: fn(Str, Case?, Case) -> Bool) -> Bool {
+  after.cases.all_changes(before.cases, (_, old_case, new_case) => {
+    case = new_case else return true
+    adviser = case.holder() else return true
+    old_case?.holder() == adviser or rule(adviser, old_case, case)
+  })
 }
 
 fn State.agrees_with(self, saved: Match) -> Bool {

@@ -1,0 +1,29 @@
+// What an adviser does with a case.
+import calls { Seen }
+import server/backend { User }
+import ./access
+import ./cases { Summary }
+import ./state { State }
+
+pub data Workload { open: List<Summary>, available: List<Summary> }
+
+// Each list has the oldest call first.
+export query workload(user: User, db: State) -> Workload {
+  access.permit(user, :advise)
+  open = db.cases.all_with_key(it => it.open, user.id).to_list()
+  waiting = db.cases.all_by(it => it.waiting).to_list()
+  available = waiting.filter(((_, case)) => access.may_see(db, user, case))
+  Workload {
+    open: open.map(((number, case)) => cases.summarize(db, number, case)),
+    available: available.map(((number, case)) => cases.summarize(db, number, case)),
+  }
+}
+
+export mutation take_case(user: User, edit db: State, seen: Seen<Summary>) {
+  number = seen.value.number
+  var case = access.case_to_take(db, user, number)
+  seen.check_unchanged(cases.summarize(db, number, case))
+  case.taken_by.push(user.id)
+  case.stage = :open(user.id)
+  db.cases.put(number, case)
+}

@@ -1,0 +1,92 @@
+import tasks
+import server/scenarios { kill, start }
+import ./hotline { available, binh, hung, lan, new_team, tam }
+import ./main { play }
+import ./people { id_of }
+
+const for_another = "That case has to go to another adviser."
+
+test "an adviser can't take both sides, whichever they take first" with scenarios {
+  play(() => {
+    team = new_team()
+    _ = (team.record(lan, hung), team.record_confirmed(hung, tam))
+    (first, second) = each((1, 2), (2, 1))
+    team.take_case(team.mai, first)
+    kill()
+    start([])
+    expect available(team.mai).is_empty() and available(team.son) == [second]
+    expect team.take_case(team.mai, second) fails e and e.message == for_another
+    expect team.mai.send(Server.cases.file(second)) fails e and e.kind is :not_found
+    team.take_case(team.son, second)
+  })
+}
+
+test "an adviser who takes both sides at once gets just one" with scenarios {
+  play(() => {
+    team = new_team()
+    _ = (team.record(lan, hung), team.record_confirmed(hung, lan))
+    takes = [1, 2].map(number => Server.advising.take_case(Seen.of(team.summary(number))))
+    simulate(only: [], () => {
+      replies = tasks.map_index(2, i => team.mai.post_call(takes[i]))
+      expect replies.count(reply => reply.contains(for_another)) == 1
+      expect team.mai.send(Server.advising.workload()).open.size == 1
+    })
+  })
+}
+
+test "of two advisers who take a case at once, one is told that it's gone" with scenarios {
+  play(() => {
+    team = new_team()
+    taking = Server.advising.take_case(Seen.of(team.summary(team.record(lan, hung))))
+    advisers = [copy team.mai, copy team.son]
+    simulate(only: [], () => {
+      replies = tasks.map_index(2, i => advisers[i].post_call(taking))
+      expect replies.count(reply => reply.contains("already been taken")) == 1
+      expect advisers.sum(adviser => adviser.send(Server.advising.workload()).open.size) == 1
+    })
+  })
+}
+
+test "an unreviewed match holds up the earlier case as well as the new one" with scenarios {
+  play(() => {
+    team = new_team()
+    _ = (team.record(lan, hung), team.record(hung, tam))
+    expect available(team.mai).is_empty()
+    for number in [1, 2] {
+      expect team.take_case(team.mai, number) fails e and e.message.contains("possible match")
+    }
+
+    team.dismiss(team.to_review()[0])
+    for number in [1, 2] { team.take_case(team.mai, number) }
+  })
+}
+
+test "two callers who are against the same person may share an adviser" with scenarios {
+  play(() => {
+    team = new_team()
+    team.take_case(team.mai, team.record(lan, hung))
+    team.take_case(team.mai, team.record_confirmed(binh, hung))
+  })
+}
+
+test "an intake worker who becomes an adviser has heard from their callers" with scenarios {
+  play(() => {
+    team = new_team()
+    _ = (team.record(lan, hung), team.record_confirmed(hung, tam))
+    expect team.take_case(team.hoa, 2) fails e and e.message == "That's only for advisers."
+    team.coordinator.send(Server.people.set_role(id_of(team.coordinator, "hoa"), :adviser))
+    expect team.take_case(team.hoa, 2) fails e and e.message == for_another
+  })
+}
+
+test "an adviser reads the question and the phone number only after taking the case"
+    with scenarios {
+  play(() => {
+    team = new_team()
+    unheard = team.mai.send(Server.cases.file(team.record(lan, hung)))
+    expect unheard.question is none and unheard.phone == ""
+    team.take_case(team.mai, 1)
+    heard = team.mai.send(Server.cases.file(1))
+    expect heard.question == "Whose land is it?" and heard.phone == "0912 345 678"
+  })
+}
