@@ -2,6 +2,7 @@
 // functions, so each has a claim that says what it means in terms of all the saved rows.
 import ../share/terms { Side }
 import ./case { Case, Mention }
+import ./identity { is_person }
 import ./state { State }
 
 pub type Obstacle = not_waiting | unreviewed_match | other_side
@@ -40,28 +41,58 @@ spec fn is_conflict(db: State, adviser: Str, case: Case, number: Int) -> Bool {
 // Whether either party has an unreviewed match, in this case or in another of theirs.
 pub fn awaits_review(db: State, case: Case) -> Bool {
   claim result == any id: Text {
-    db.matches.row(id) is some(saved)
-      and saved.verdict is :unreviewed
-      and (is_party_to(db, saved.subject, case) or is_party_to(db, saved.candidate, case))
+    doubts(db, id, case.caller_id) or doubts(db, id, case.opponent_id)
   }
 
-  is_in_doubt(db, case.caller_id) or is_in_doubt(db, case.opponent_id)
+  doubt_about(db, case.caller_id) is not none or doubt_about(db, case.opponent_id) is not none
 }
 
-fn is_in_doubt(db: State, person: Str) -> Bool {
-  as_caller = db.cases.all_with_key(it => it.caller, person).keys()
-  as_opponent = db.cases.all_with_key(it => it.opponent, person).keys()
-  as_caller.any(number => has_unreviewed_match(db, number, :caller))
-    or as_opponent.any(number => has_unreviewed_match(db, number, :opponent))
+// Returns the id of an unreviewed match that names this person.
+fn doubt_about(db: State, person: Str) -> Text? {
+  claim if result is some(id) {
+    doubts(db, id, person)
+  } else {
+    every id: Text { not doubts(db, id, person) }
+  }
+
+  doubt_on_side(db, person, :caller) else doubt_on_side(db, person, :opponent)
 }
 
-fn has_unreviewed_match(db: State, case_number: Int, side: Side) -> Bool {
-  found = db.matches.all_with_key(it => it.mention, Mention { case_number, side }.key()).values()
-  found.any(saved => saved.verdict is :unreviewed)
+fn doubt_on_side(db: State, person: Str, side: Side) -> Text? {
+  claim if result is some(id) { doubts(db, id, person) }
+  claim if result is none {
+    every case_number: Int {
+      every id: Text {
+        not (is_person(db, Mention { case_number, side }, person)
+          and is_unreviewed_at(db, id, Mention { case_number, side }))
+      }
+    }
+  }
+
+  numbers = identity.cases_of(db, person, side)
+  doubted = try numbers.first_where(
+    case_number => unreviewed_match(db, Mention { case_number, side }) is not none
+  )
+  unreviewed_match(db, Mention { case_number: doubted, side })
 }
 
-spec fn is_party_to(db: State, mention: Mention, case: Case) -> Bool {
-  db.cases.row(mention.case_number) is some(other)
-    and (other.person(mention.side) == case.caller_id
-      or other.person(mention.side) == case.opponent_id)
+fn unreviewed_match(db: State, mention: Mention) -> Text? {
+  claim if result is some(id) {
+    is_unreviewed_at(db, id, mention)
+  } else {
+    every id: Text { not is_unreviewed_at(db, id, mention) }
+  }
+
+  ids = db.matches.all_with_key(it => it.mention, mention.key()).keys()
+  ids.first_where(id => db.matches.get(id)?.verdict == :unreviewed)
+}
+
+spec fn is_unreviewed_at(db: State, id: Str, mention: Mention) -> Bool {
+  db.matches.row(id) is some(saved) and saved.verdict is :unreviewed and saved.names(mention)
+}
+
+spec fn doubts(db: State, id: Str, person: Str) -> Bool {
+  db.matches.row(id) is some(saved)
+    and saved.verdict is :unreviewed
+    and (is_person(db, saved.subject, person) or is_person(db, saved.candidate, person))
 }

@@ -14,12 +14,28 @@ pub fn case_of(db: State, mention: Mention) -> Case {
 pub fn party_of(db: State, mention: Mention) -> Party { case_of(db, mention).party(mention.side) }
 pub fn person_of(db: State, mention: Mention) -> Text { case_of(db, mention).person(mention.side) }
 
+// The numbers of the cases that have this person on this side.
+pub fn cases_of(db: State, person: Str, side: Side) -> List<Int> {
+  claim every case_number in result { is_person(db, Mention { case_number, side }, person) }
+  claim every case_number: Int {
+    if is_person(db, Mention { case_number, side }, person) { result.has(case_number) }
+  }
+
+  match side {
+    :caller => db.cases.all_with_key(it => it.caller, person).keys()
+    :opponent => db.cases.all_with_key(it => it.opponent, person).keys()
+  }
+}
+
+pub spec fn is_person(db: State, mention: Mention, person: Str) -> Bool {
+  db.cases.row(mention.case_number) is some(case)
+    and person == if mention.side is :caller { case.caller_id } else { case.opponent_id }
+}
+
 // Every place where this person appears, oldest first.
 pub fn mentions_of(db: State, person: Str) -> List<Mention> {
-  calls = db.cases.all_with_key(it => it.caller, person).keys()
-  disputes = db.cases.all_with_key(it => it.opponent, person).keys()
-  all = calls.map(case_number => Mention { case_number, side: :caller })
-    + disputes.map(case_number => Mention { case_number, side: :opponent })
+  all = Side.all.flat_map(side => cases_of(db, person, side)
+    .map(case_number => Mention { case_number, side }))
   all.sorted_by(mention => mention.case_number)
 }
 
