@@ -31,3 +31,6 @@ What never happens:
 - A birth year can't be before 1900, or after the present year in Vietnam.
 - A verdict is about two people, so it settles every match between them. Two people who oppose each other in some case can't be confirmed as one.
 - The review screen shows the 100 oldest matches.
+- Recording a call counts as hearing from its caller, should that intake worker become an adviser.
+- An adviser who is refused a case isn't told that a conflict is the reason.
+- An adviser is listed from the moment they're invited.

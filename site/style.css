@@ -11,6 +11,7 @@
 }
 
 h1 { font-size: 2rem }
+h1 .badge { font-family: var(--font-sans); letter-spacing: 0 }
 h2 { font-size: 1.3rem }
 .eyebrow { font: 600 .75rem var(--font-sans); letter-spacing: .07em; text-transform: uppercase; color: var(--side, var(--muted-foreground)) }
 form.short { max-width: 28rem }

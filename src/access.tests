@@ -42,7 +42,12 @@ fn set_up_team(name: Str) -> Customer {
     staff: [copy admin],
     staff_only: ["/_calls/people/*"],
     refused: [
-      (worker, all_routes_except("/_calls/intake/* /_calls/cases/* /_calls/matches/of_case")),
+      (
+        worker,
+        all_routes_except(
+          "/_calls/intake/* /_calls/cases/* /_calls/matches/of_case /_calls/roster/*"
+        ),
+      ),
       (adviser, all_routes_except("/_calls/advising/* /_calls/cases/*")),
       (leaver, all_routes_except("")),
     ],

@@ -17,8 +17,9 @@ pub type UserName = Text
 pub type State {
   // By user id. Show these to others, and not email addresses.
   pub names: store.Table<Text, UserName> = store.Table(),
+  pub advisers: store.Table<Text, Moment> = store.Table(),  // When each became one, by user id.
   pub cases: store.Table<Int, Case, store.InMemory, CaseIndexes> = store.Table(),  // by number
-  pub inquiries: store.Table<Int, Private<Inquiry>> = store.Table(),               // by case
+  pub inquiries: store.Table<Int, Private<Inquiry>> = store.Table(),  // by case
   pub matches: store.Table<Text, Match, store.InMemory, MatchIndexes> = store.Table(),
 }
 

@@ -4,9 +4,10 @@ import locale
 import messages { translate }
 import ../../src/account
 import ../../src/cases
-import ./case_parts { PartyCard }
+import ./case_parts { PartyCard, StatusBadge }
 import ./desk_panels { CaseMatches }
 import ./layout { Shell }
+import ./prospects { Prospects }
 import ./words
 
 view CaseScreen(number: Int) at "/cases/{number}" in Shell {
@@ -17,7 +18,7 @@ view CaseScreen(number: Int) at "/cases/{number}" in Shell {
   <title>{words.case_name(number)}</title>
   <header>
     <hgroup>
-      <h1>{words.case_name(number)}</h1>
+      <h1 class="row">{words.case_name(number)}<StatusBadge status={@case.status}/></h1>
       <p>"{words.topic_name(@case.topic)} · {locale.date_time(@case.recorded_at)}"</p>
     </hgroup>
   </header>
@@ -26,7 +27,10 @@ view CaseScreen(number: Int) at "/cases/{number}" in Shell {
     <PartyCard side={:opponent} party={@case.opponent}/>
   </div>
   if @file.question is some(question) { <Inquiry question={question} phone={@file.phone}/> }
-  <CaseMatches number={number} may_decide={@me.duties.has(:coordinate)}/>
+  if @me.duties.has(:answer_calls) {
+    if @case.status is :ready { <Prospects number={number}/> }
+    <CaseMatches number={number} may_decide={@me.duties.has(:coordinate)}/>
+  }
 }
 
 view Inquiry(question: Str, phone: Str) {

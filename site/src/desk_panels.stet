@@ -9,7 +9,7 @@ pub view CaseMatches(number: Int, may_decide: Bool) {
   reviews = @found else return
 
   <section class="stack">
-    <header><h2>{translate("Matches")}</h2></header>
+    <h2>{translate("Matches")}</h2>
     if reviews.is_empty() {
       <p class="muted">{translate("Neither party looks like anyone else on file.")}</p>
     }

@@ -1,17 +1,20 @@
 // What the page calls things, in the reader's language.
 import messages { translate }
 import ../../share/terms { Party, Side, Topic }
+import ../../src/cases { Status }
 import ../../src/roles { Role }
 
 // Numbers are passed as text, so that a case's number or a year gets no thousands separator.
 table Say                 | text: Literal? {
   case_name(number: Text) | `Case {number}`
   born(year: Text)        | `Born {year}`
+  open_cases(count: Int)  | `{count, plural, =0 {No open cases} one {# open case} other {# open cases}}`
 }
 
 Say is translated
 
 pub fn case_name(number: Int) -> Text { say(:case_name("{number}")) }
+pub fn open_cases(count: Int) -> Text { say(:open_cases(count)) }
 
 // Whichever of a party's birth year and district are known.
 pub fn particulars(party: Party) -> Text? {
@@ -45,5 +48,13 @@ pub fn topic_name(topic: Topic) -> Text {
     :inheritance => translate("Inheritance")
     :housing => translate("Housing")
     :other => translate("Other")
+  }
+}
+
+pub fn status_name(status: Status) -> Text {
+  match status {
+    :in_review => translate("Match to review")
+    :ready => translate("Needs an adviser")
+    :open => translate("Being advised")
   }
 }
