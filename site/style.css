@@ -64,3 +64,8 @@ form.call { max-width: none }
   .match-group { grid-template-columns: minmax(0, 1fr) }
   .verdict { float: none; display: block; margin-bottom: .4rem }
 }
+
+/* Lists of cases */
+.case-row a { color: var(--muted-foreground); font-weight: 400; text-decoration: none; overflow-wrap: anywhere }
+.case-row a:hover span { text-decoration: underline }
+.case-row a span { color: var(--side); font-weight: 600; font-size: 1.05rem }

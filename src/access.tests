@@ -45,7 +45,7 @@ fn set_up_team(name: Str) -> Customer {
       (
         worker,
         all_routes_except(
-          "/_calls/intake/* /_calls/cases/* /_calls/matches/of_case /_calls/roster/*"
+          "/_calls/intake/* /_calls/cases/* /_calls/matches/of_case /_calls/roster/* /_calls/overview/*"
         ),
       ),
       (adviser, all_routes_except("/_calls/advising/* /_calls/cases/*")),

@@ -1,4 +1,5 @@
 import tasks
+import test_tabs { becomes_true, css, wait }
 import server/scenarios { kill, start }
 import ./hotline { available, binh, hung, lan, new_team, tam }
 import ./main { play }
@@ -88,5 +89,38 @@ test "an adviser reads the question and the phone number only after taking the c
     team.take_case(team.mai, 1)
     heard = team.mai.send(Server.cases.file(1))
     expect heard.question == "Whose land is it?" and heard.phone == "0912 345 678"
+  })
+}
+
+// ## Through the page
+
+test "an adviser takes a case from their desk, whatever the network does"
+    with scenarios, test_tabs {
+  play(() => {
+    team = new_team()
+    _ = (team.record(lan, hung), team.record_confirmed(hung, tam), team.record_confirmed(binh, tam))
+    tab = team.mai.open_tab("/")
+    expect tab.texts(css(".available button")) == ["Take case 1", "Take case 2", "Take case 3"]
+    tab.set_network(each(:ok, :lost_request(1), :lost_reply(1)))
+    tab.click("Take case 1")
+    wait(45s)
+    expect tab.address() == "/cases/1" and tab.is_visible("Whose land is it?")
+    tab.click("Desk")
+    expect tab.texts(css(".held a")) == ["Nguyễn Thị Lan against Trần Văn Hùng"]
+    expect tab.texts(css(".available button")) == ["Take case 3"]
+  })
+}
+
+test "an adviser is told if a match has come up since their desk was drawn"
+    with scenarios, test_tabs {
+  play(() => {
+    team = new_team()
+    _ = team.record(lan, hung)
+    tab = team.mai.open_tab("/")
+    tab.set_network(:late_request(2s))
+    tab.click("Take case 1")
+    _ = team.record(hung, tam)
+    expect becomes_true(10s, () => tab.has_text(css("body"), "That case is on hold"))
+    expect team.summary(1).status is :in_review
   })
 }

@@ -38,7 +38,7 @@ fn status_of(db: State, case: Case) -> Status {
   }
 }
 
-pub data CaseFile { summary: Summary, question: Text?, phone: Text }
+pub data CaseFile { summary: Summary, question: Text?, phone: Text, may_take: Bool }
 
 export query file(user: User, db: State, number: Int) -> CaseFile {
   case = access.visible_case(db, user, number)
@@ -47,5 +47,6 @@ export query file(user: User, db: State, number: Int) -> CaseFile {
     summary: summarize(db, number, case),
     question: inquiry?.question,
     phone: inquiry?.phone else "",
+    may_take: access.may_take(db, user, case),
   }
 }

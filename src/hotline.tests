@@ -26,6 +26,9 @@ pub const hung = Party { name: "Trần Văn Hùng", birth_year: 1968, district: 
 pub const tam = Party { name: "Vũ Minh Tâm", birth_year: 1990, district: "Gò Vấp" }
 pub const binh = Party { name: "Lê Thanh Bình", birth_year: 1983, district: "Hà Đông" }
 
+// Someone who resembles nobody else.
+pub fn stranger(number: Int) -> Party { Party { name: "Khách {number}" } }
+
 pub fn call(caller: Party, opponent: Party, question: Str = "Whose land is it?") -> CallDetails {
   CallDetails { caller, opponent, topic: :land, question, phone: "0912 345 678" }
 }

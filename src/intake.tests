@@ -20,7 +20,7 @@ test "a call gets one number, even if it's sent again after a crash" with scenar
 test "a birth year that can't be right is explained, and what was typed stays"
     with scenarios, test_tabs {
   play(() => {
-    tab = colleague("hoa", :intake).open_tab("/")
+    tab = colleague("hoa", :intake).open_tab("/new-call")
     tab.type("Caller's full name", "Nguyễn Thị Lan")
     tab.type("Opposing party's full name", "Trần Văn Hùng")
     tab.type("Question", "Whose land is it?")
@@ -36,7 +36,7 @@ test "a birth year that can't be right is explained, and what was typed stays"
 
 test "a recorded call opens as a case that shows what was typed" with scenarios, test_tabs {
   play(() => {
-    tab = colleague("hoa", :intake).open_tab("/")
+    tab = colleague("hoa", :intake).open_tab("/new-call")
     tab.type("Caller's full name", "Nguyễn Thị Lan")
     tab.type(css(".caller .year input"), "1975")
     tab.type(css(".caller .year + div input"), "Đống Đa")

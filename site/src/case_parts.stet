@@ -1,8 +1,18 @@
 // The pieces of a case that several screens draw.
+import calls
 import messages { translate }
+import router
+import widgets/relative_time { RelativeTime }
 import ../../share/terms { Party, Side }
-import ../../src/cases { Status }
+import ../../src/advising
+import ../../src/cases { Status, Summary }
 import ./words
+
+table Say                 | text: Literal? {
+  take_case(number: Text) | `Take case {number}`
+}
+
+Say is translated
 
 pub view PartyCard(side: Side, party: Party) {
   <div class="party {side.name}">
@@ -20,4 +30,35 @@ table tone(status: Status) -> Literal {
 
 pub view StatusBadge(status: Status) {
   <span class="badge {tone(status)}">{words.status_name(status)}</span>
+}
+
+pub view CaseRow(case: Summary, children: view()) {
+  <li class="case-row">
+    <div>
+      <a href="/cases/{case.number}">
+        <span class="caller">{case.caller.name}</span>
+        " {translate("against")} "
+        <span class="opponent">{case.opponent.name}</span>
+      </a>
+      <small>
+        "{words.case_name(case.number)} · {words.topic_name(case.topic)} · "
+        <RelativeTime at={case.recorded_at} is_past={true}/>
+      </small>
+    </div>
+    children()
+  </li>
+}
+
+pub view TakeButton(case: Summary, ...button) {
+  live decision = calls.deciding_on(case)
+
+  <button
+    on.click={
+      await Server.advising.take_case(@decision.seen)
+      router.push("/cases/{case.number}")
+    }
+    ...
+  >
+    {say(:take_case("{case.number}"))}
+  </button>
 }

@@ -4,7 +4,7 @@ import locale
 import messages { translate }
 import ../../src/account
 import ../../src/cases
-import ./case_parts { PartyCard, StatusBadge }
+import ./case_parts { PartyCard, StatusBadge, TakeButton }
 import ./desk_panels { CaseMatches }
 import ./layout { Shell }
 import ./prospects { Prospects }
@@ -21,12 +21,21 @@ view CaseScreen(number: Int) at "/cases/{number}" in Shell {
       <h1 class="row">{words.case_name(number)}<StatusBadge status={@case.status}/></h1>
       <p>"{words.topic_name(@case.topic)} · {locale.date_time(@case.recorded_at)}"</p>
     </hgroup>
+    if @file.may_take { <TakeButton case={@case} class="primary"/> }
   </header>
   <div class="sides">
     <PartyCard side={:caller} party={@case.caller}/>
     <PartyCard side={:opponent} party={@case.opponent}/>
   </div>
-  if @file.question is some(question) { <Inquiry question={question} phone={@file.phone}/> }
+  if @file.question is some(question) {
+    <Inquiry question={question} phone={@file.phone}/>
+  } else {
+    <p class="empty">
+      {translate(
+        "Reading the question is hearing this caller's side, so it shows once you take the case."
+      )}
+    </p>
+  }
   if @me.duties.has(:answer_calls) {
     if @case.status is :ready { <Prospects number={number}/> }
     <CaseMatches number={number} may_decide={@me.duties.has(:coordinate)}/>

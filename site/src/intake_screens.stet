@@ -6,7 +6,7 @@ import ../../src/intake { CallDetails }
 import ./call_fields { CallFields }
 import ./layout { Shell }
 
-view NewCall() at "/" in Shell {
+view NewCall() at "/new-call" in Shell {
   var draft = Draft<CallDetails>.blank()
 
   <title>{translate("New call")}</title>

@@ -60,6 +60,11 @@ view Navigation(me: Profile) {
     <a href="/" aria-current={if @section == "" { "page" }}>
       <Icon name={icons.inbox}/>{translate("Desk")}
     </a>
+    if me.duties.has(:answer_calls) {
+      <a href="/new-call" aria-current={if @section == "new-call" { "page" }}>
+        <Icon name={icons.phone_incoming}/>{translate("New call")}
+      </a>
+    }
     if me.duties.has(:coordinate) {
       <a href="/matches" aria-current={if @section == "matches" { "page" }}>
         <Icon name={icons.user_round_search}/>{translate("Matches")}<MatchCount/>
