@@ -34,3 +34,4 @@ What never happens:
 - Recording a call counts as hearing from its caller, should that intake worker become an adviser.
 - An adviser who is refused a case isn't told that a conflict is the reason.
 - An adviser is listed from the moment they're invited.
+- Notes can't be edited. Closing a case is final, and its adviser still holds it and can read their notes.

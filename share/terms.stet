@@ -1,4 +1,4 @@
-// What a call is recorded with. A form shows the message that follows each `where`.
+// What people enter about a case. A form shows the message that follows each `where`.
 
 pub type PartyName = Text
   where not it.is_blank() and it.char_count() <= 100, "Enter a name of up to 100 characters."
@@ -23,3 +23,9 @@ pub type Question = Text
     "Enter a question of up to 1,000 characters."
 
 pub type Phone = Text where it.char_count() <= 30, "Keep the phone number to 30 characters."
+
+pub type NoteText = Text
+  where not it.is_blank() and it.char_count() <= 10_000, "Enter a note of up to 10,000 characters."
+
+// The desk sees how a case ended, so this is a choice and not the adviser's own words.
+pub type Outcome = advised | referred | unreachable

@@ -48,6 +48,9 @@ form.call { max-width: none }
 .inquiry { display: grid; gap: .4rem }
 .inquiry .written { max-width: 46rem; font-size: 1.1rem }
 .phone { --gap: .4rem; font-weight: 600 }
+.note, #new-note { max-width: 46rem }
+.note { padding: .8rem 1rem; border-radius: var(--radius); background: light-dark(#faf3dc, #2d2919) }
+#new-note textarea { min-height: 7rem }
 
 /* Matches */
 .match-group { display: grid; grid-template-columns: minmax(0, 2fr) minmax(0, 3fr); border: 1px solid var(--border); border-radius: var(--radius); background: var(--card); overflow: clip }

@@ -3,7 +3,7 @@
 import calls
 import server/backend { User }
 import server/private_rows
-import ./case { Case, Inquiry, Match }
+import ./case { Case, Inquiry, Match, Note }
 import ./conflicts
 import ./roles { Role }
 import ./state { State }
@@ -45,6 +45,16 @@ pub fn may_take(db: State, user: User, case: Case) -> Bool {
   may(user, :advise) and conflicts.obstacle(db, user.id, case) is none
 }
 
+pub type CaseAction = take_case | advise
+
+// What the page should offer this user on a case.
+pub fn actions(db: State, user: User, case: Case) -> List<CaseAction> {
+  CaseAction.all.filter(action => match action {
+    :take_case => may_take(db, user, case)
+    :advise => holds(user, case) and case.stage is :open(_)
+  })
+}
+
 pub fn visible_case(db: State, user: User, number: Int) -> Case {
   if db.cases.get(number) is some(case) and may_see(db, user, case) { return case }
   fail no_such_case()
@@ -71,6 +81,17 @@ pub fn case_to_take(db: State, user: User, number: Int) -> Case {
   }
 }
 
+pub fn held_case(db: State, user: User, number: Int) -> Case {
+  if db.cases.get(number) is some(case) and holds(user, case) { return case }
+  fail calls.forbidden("That's only for the adviser who holds the case.")
+}
+
+pub fn open_case(db: State, user: User, number: Int) -> Case {
+  case = held_case(db, user, number)
+  if case.stage is not :open(_) { fail calls.invalid("That case has been closed.") }
+  case
+}
+
 pub fn match_to_decide(db: State, user: User, id: Str) -> Match {
   permit(user, :coordinate)
   db.matches.get(id) else fail calls.not_found()
@@ -78,10 +99,22 @@ pub fn match_to_decide(db: State, user: User, id: Str) -> Match {
 
 pub fn inquiry(db: State, user: User, number: Int) -> Inquiry? {
   claim if result is not none and user.role == Role.adviser.rank() {
-    db.cases.row(number) is some(case) and case.holder() == user.id
+    db.cases.row(number)?.stage is some(:open(adviser) | :closed(adviser, _)) and adviser == user.id
   }
 
   if not (may(user, :answer_calls) or holds(user, try db.cases.get(number))) { return none }
   stored = try db.inquiries.get(number)
   stored.read(private_rows.read_as(stored.owner))
+}
+
+pub fn note(db: State, user: User, key: (Int, Text)) -> Note? {
+  claim (result is not none)
+    == (user.role == Role.adviser.rank()
+      and db.notes.row(key)?.owner == user.id
+      and db.cases.row(key.0)?.stage is some(:open(adviser) | :closed(adviser, _))
+      and adviser == user.id)
+
+  if not holds(user, try db.cases.get(key.0)) { return none }
+  stored = try db.notes.get(key)
+  stored.read(private_rows.read_as(user.id))
 }

@@ -48,7 +48,7 @@ fn set_up_team(name: Str) -> Customer {
           "/_calls/intake/* /_calls/cases/* /_calls/matches/of_case /_calls/roster/* /_calls/overview/*"
         ),
       ),
-      (adviser, all_routes_except("/_calls/advising/* /_calls/cases/*")),
+      (adviser, all_routes_except("/_calls/advising/* /_calls/notes/* /_calls/cases/*")),
       (leaver, all_routes_except("")),
     ],
   }

@@ -1,6 +1,7 @@
 // What an adviser does with a case.
 import calls { Seen }
 import server/backend { User }
+import ../share/terms { Outcome }
 import ./access
 import ./cases { Summary }
 import ./state { State }
@@ -25,5 +26,11 @@ export mutation take_case(user: User, edit db: State, seen: Seen<Summary>) {
   seen.check_unchanged(cases.summarize(db, number, case))
   case.taken_by.push(user.id)
   case.stage = :open(user.id)
+  db.cases.put(number, case)
+}
+
+export mutation close(user: User, edit db: State, number: Int, outcome: Outcome) {
+  var case = access.open_case(db, user, number)
+  case.stage = :closed(user.id, outcome)
   db.cases.put(number, case)
 }

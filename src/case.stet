@@ -1,9 +1,9 @@
 // Cases, and the matches between their parties, as they're saved.
 import server/store
-import ../share/terms { Party, Phone, Question, Side, Topic }
+import ../share/terms { NoteText, Outcome, Party, Phone, Question, Side, Topic }
 import ./spelling
 
-pub type Stage = waiting | open(adviser: Text)
+pub type Stage = waiting | open(adviser: Text) | closed(adviser: Text, outcome: Outcome)
 
 // Two parties are the same person exactly when they have the same id.
 pub data Case {
@@ -28,7 +28,7 @@ pub fn Case.person(self, side: Side) -> Text {
 
 pub fn Case.holder(self) -> Text? {
   match @stage {
-    :open(adviser) => adviser
+    :open(adviser) | :closed(adviser, _) => adviser
     :waiting => none
   }
 }
@@ -59,6 +59,8 @@ pub CaseIndexes is store.Indexes<Int, Case> {
 
 // What the caller said, and how to call them back. Whoever reads this has heard from their side.
 pub data Inquiry { question: Question, phone: Phone }
+
+pub data Note { text: NoteText, written_at: Moment }
 
 // One side of one case.
 pub data Mention { case_number: Int, side: Side }

@@ -1,13 +1,13 @@
 // Cases, as the page shows them.
 import server/backend { User }
-import ../share/terms { Party, Topic }
-import ./access
+import ../share/terms { Outcome, Party, Topic }
+import ./access { CaseAction }
 import ./account
 import ./case { Case }
 import ./conflicts
 import ./state { State }
 
-pub type Status = in_review | ready | open
+pub type Status = in_review | ready | open | closed
 
 pub data Summary {
   key number: Int,
@@ -35,10 +35,17 @@ fn status_of(db: State, case: Case) -> Status {
   match case.stage {
     :waiting => if conflicts.awaits_review(db, case) { :in_review } else { :ready }
     :open(_) => :open
+    :closed(_, _) => :closed
   }
 }
 
-pub data CaseFile { summary: Summary, question: Text?, phone: Text, may_take: Bool }
+pub data CaseFile {
+  summary: Summary,
+  question: Text?,
+  phone: Text,
+  outcome: Outcome?,
+  actions: List<CaseAction>,
+}
 
 export query file(user: User, db: State, number: Int) -> CaseFile {
   case = access.visible_case(db, user, number)
@@ -47,6 +54,7 @@ export query file(user: User, db: State, number: Int) -> CaseFile {
     summary: summarize(db, number, case),
     question: inquiry?.question,
     phone: inquiry?.phone else "",
-    may_take: access.may_take(db, user, case),
+    outcome: if case.stage is :closed(_, outcome) { outcome } else { none },
+    actions: access.actions(db, user, case),
   }
 }

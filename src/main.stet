@@ -17,8 +17,8 @@ import ./people
 import ./routes
 import ./state { database }
 
-// Only access.stet can look inside a caller's inquiry.
-claim never uses private_rows.read_as except [access.inquiry]
+// Only access.stet can look inside a caller's inquiry or an adviser's note.
+claim never uses private_rows.read_as except [access.inquiry, access.note]
 
 fn main() {
   system.private_file_modes()  // so that this machine's other users can't read what it saves

@@ -7,6 +7,7 @@ import ./advising
 import ./cases
 import ./intake
 import ./matches
+import ./notes
 import ./overview
 import ./people
 import ./reset
@@ -27,6 +28,7 @@ pub fn add(edit router: backend.Router) {
   cases.add_routes(edit router)
   intake.add_routes(edit router)
   matches.add_routes(edit router)
+  notes.add_routes(edit router)
   overview.add_routes(edit router)
   people.add_routes(edit router)
   reset.add_routes(edit router)

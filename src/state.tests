@@ -24,6 +24,7 @@ fn sample_state() -> State {
   sample.cases.insert(3, taken(dispute("Bình", "Cúc"), "mai"))
   sample.cases.insert(4, dispute("Cúc", "Dũng"))
   sample.cases.insert(5, dispute("Dũng", "Bình"))
+  sample.notes.insert((3, "a"), note_by("mai"))
   sample
 }
 
@@ -105,4 +106,15 @@ test "no adviser takes both sides, even in one change" {
 test "no case is taken with an unreviewed match" {
   expect broken_rule("son", db => give(edit db, each(1, 2), "son"))
     == "no case is taken with an unreviewed match"
+}
+
+fn note_by(adviser: Str) -> Private<Note> {
+  Private(adviser, Note { text: "Advised.", written_at: Moment.epoch() })
+}
+
+test "notes are only added, by the holder of an open case" {
+  rule = "notes are only added, by the holder of an open case"
+  expect broken_rule("mai", db => db.notes.put((3, "b"), note_by("mai"))) is none
+  expect broken_rule(each("mai", "son"), db => db.notes.put((3, "b"), note_by("son"))) == rule
+  expect broken_rule("mai", db => db.notes.remove((3, "a"))) == rule
 }

@@ -9,7 +9,7 @@ pub State is saved_state.Stored {
 
   // This runs after every change, whichever mutation made it.
   fn rules(before: State, after: State, edit tx: saved_state.Tx) {
-    State { names, advisers: _, cases, inquiries: _, matches } = after
+    State { names, advisers: _, cases, inquiries: _, notes, matches } = after
 
     only_own_name = names.all_changes(before.names, (member_id, _, _) => member_id == tx.user_id)
     tx.guard_rule(
@@ -35,6 +35,15 @@ pub State is saved_state.Stored {
     kept_matches =
       tx.keeps_rule("only a coordinator decides a match, and none is deleted", decided_properly)
     proved require kept_matches
+
+    own_notes = notes.all_changes(before.notes, (key, old_note, note) => {
+      old_note is none
+        and note?.owner == tx.user_id
+        and cases.get(key.0)?.stage == :open(tx.user_id)
+    })
+
+    kept_notes = tx.keeps_rule("notes are only added, by the holder of an open case", own_notes)
+    proved require kept_notes
 
     rules_for_taking(before, after, edit tx)
   }

@@ -26,6 +26,7 @@ table tone(status: Status) -> Literal {
   :in_review => "warning"
   :ready     => "hue-1"
   :open      => "success"
+  else       => "finished"
 }
 
 pub view StatusBadge(status: Status) {

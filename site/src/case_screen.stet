@@ -3,10 +3,12 @@ import icons { Icon }
 import locale
 import messages { translate }
 import ../../src/account
-import ../../src/cases
-import ./case_parts { PartyCard, StatusBadge, TakeButton }
+import ../../src/cases { CaseFile }
+import ./case_actions { CaseActions }
+import ./case_parts { PartyCard, StatusBadge }
 import ./desk_panels { CaseMatches }
 import ./layout { Shell }
+import ./notes_panel { Notes }
 import ./prospects { Prospects }
 import ./words
 
@@ -19,9 +21,9 @@ view CaseScreen(number: Int) at "/cases/{number}" in Shell {
   <header>
     <hgroup>
       <h1 class="row">{words.case_name(number)}<StatusBadge status={@case.status}/></h1>
-      <p>"{words.topic_name(@case.topic)} · {locale.date_time(@case.recorded_at)}"</p>
+      <p>{subtitle(@file)}</p>
     </hgroup>
-    if @file.may_take { <TakeButton case={@case} class="primary"/> }
+    <CaseActions file={@file}/>
   </header>
   <div class="sides">
     <PartyCard side={:caller} party={@case.caller}/>
@@ -39,7 +41,17 @@ view CaseScreen(number: Int) at "/cases/{number}" in Shell {
   if @me.duties.has(:answer_calls) {
     if @case.status is :ready { <Prospects number={number}/> }
     <CaseMatches number={number} may_decide={@me.duties.has(:coordinate)}/>
+  } else if @case.status is :open | :closed {
+    <Notes number={number} may_write={@file.actions.has(:advise)}/>
   }
+}
+
+fn subtitle(file: CaseFile) -> Text {
+  case = file.summary
+  var parts: List<Text> = [words.topic_name(case.topic), locale.date_time(case.recorded_at)]
+  if case.adviser is some(name) { parts.push(words.adviser(name)) }
+  if file.outcome is some(outcome) { parts.push(words.outcome_name(outcome)) }
+  parts.join(" · ")
 }
 
 view Inquiry(question: Str, phone: Str) {

@@ -1,6 +1,6 @@
 // What the page calls things, in the reader's language.
 import messages { translate }
-import ../../share/terms { Party, Side, Topic }
+import ../../share/terms { Outcome, Party, Side, Topic }
 import ../../src/cases { Status }
 import ../../src/roles { Role }
 
@@ -8,6 +8,7 @@ import ../../src/roles { Role }
 table Say                 | text: Literal? {
   case_name(number: Text) | `Case {number}`
   born(year: Text)        | `Born {year}`
+  adviser(name: Text)     | `Adviser: {name}`
   open_cases(count: Int)  | `{count, plural, =0 {No open cases} one {# open case} other {# open cases}}`
 }
 
@@ -15,6 +16,7 @@ Say is translated
 
 pub fn case_name(number: Int) -> Text { say(:case_name("{number}")) }
 pub fn open_cases(count: Int) -> Text { say(:open_cases(count)) }
+pub fn adviser(name: Str) -> Text { say(:adviser(name)) }
 
 // Whichever of a party's birth year and district are known.
 pub fn particulars(party: Party) -> Text? {
@@ -56,5 +58,14 @@ pub fn status_name(status: Status) -> Text {
     :in_review => translate("Match to review")
     :ready => translate("Needs an adviser")
     :open => translate("Being advised")
+    :closed => translate("Closed")
+  }
+}
+
+pub fn outcome_name(outcome: Outcome) -> Text {
+  match outcome {
+    :advised => translate("Advice given")
+    :referred => translate("Referred elsewhere")
+    :unreachable => translate("Caller couldn't be reached")
   }
 }

@@ -1,0 +1,70 @@
+import test_tabs { css, wait }
+import server/scenarios { anonymous }
+import server/two_worlds
+import ./advising
+import ./hotline { hung, lan, new_team }
+import ./main { play }
+
+test "an adviser writes notes, closes the case, and can still read them" with scenarios, test_tabs {
+  play(() => {
+    team = new_team()
+    team.take_case(team.mai, team.record(lan, hung))
+    tab = team.mai.open_tab("/cases/1")
+    tab.type("New note", "She has the land certificate.")
+    tab.set_network(:lost_reply(1))
+    tab.click("Add note")
+    wait(45s)
+    tab.type("New note", "Try the ward's mediation first.")
+    tab.click("Close case")
+    expect tab.is_visible("First add the note that you're writing, or clear it.")
+    tab.click("Add note")
+    tab.click("Close case")
+    tab.click("Referred elsewhere")
+    tab.click("Close it")
+    expect tab.is_visible("Closed") and tab.has_text(css("header hgroup"), "Referred elsewhere")
+    expect tab.texts(css(".note p"))
+      == ["She has the land certificate.", "Try the ward's mediation first."]
+    expect not tab.is_visible("Add note")
+    expect team.mai.send(Server.notes.add(1, "More")) fails e
+      and e.message == "That case has been closed."
+    expect team.mai.send(Server.advising.close(1, :advised)) fails e and e.kind is :invalid
+  })
+}
+
+test "nobody but the holder can read notes, write them or close the case" with scenarios {
+  play(() => {
+    team = new_team()
+    team.take_case(team.mai, team.record(lan, hung))
+    for other in [copy team.son, copy team.hoa, copy team.coordinator] {
+      expect other.send(Server.notes.of_case(1)) fails e and e.kind is :forbidden
+      expect other.send(Server.notes.add(1, "Mine")) fails e and e.kind is :forbidden
+      expect other.send(Server.advising.close(1, :advised)) fails e and e.kind is :forbidden
+    }
+  })
+}
+
+test "no route tells anyone else what a note says" with scenarios {
+  set_time_limit(5m)
+  two_worlds.run(play, worlds => {
+    team = new_team()
+    team.take_case(team.mai, team.record(lan, hung))
+    team.take_case(team.son, team.record_confirmed(hung, lan))
+    _ = worlds.secretly_either(
+      owner: team.mai,
+      outsiders: [copy team.son, copy team.hoa, copy team.coordinator, anonymous()],
+      () => team.mai.post_call(Server.notes.add(1, "She would settle.")),
+      () => team.mai.post_call(Server.notes.add(1, "She will go to court.")),
+    )
+  })
+}
+
+test "a note is saved once, even if the server crashes or its disk fails" with scenarios {
+  play(() => {
+    team = new_team()
+    team.take_case(team.mai, team.record(lan, hung))
+    same_call = team.mai.with_header("idempotency-key", "first-note")
+    _ = simulate(() => same_call.post_call(Server.notes.add(1, "Advised.")))
+    same_call.send(Server.notes.add(1, "Advised."))
+    expect team.mai.send(Server.notes.of_case(1)).map(note => note.text) == ["Advised."]
+  })
+}
