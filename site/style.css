@@ -51,6 +51,9 @@ form.call { max-width: none }
 .note, #new-note { max-width: 46rem }
 .note { padding: .8rem 1rem; border-radius: var(--radius); background: light-dark(#faf3dc, #2d2919) }
 #new-note textarea { min-height: 7rem }
+.history { padding: 0; list-style: none }
+.history li { position: relative; margin: 0; margin-inline-start: .3rem; padding-block: 0 .8rem; padding-inline-start: 1.2rem; border-inline-start: 1px solid var(--border) }
+.history li::before { content: ""; position: absolute; inset-inline-start: -.3rem; top: .45rem; width: .55rem; height: .55rem; border-radius: 50%; background: var(--primary) }
 
 /* Matches */
 .match-group { display: grid; grid-template-columns: minmax(0, 2fr) minmax(0, 3fr); border: 1px solid var(--border); border-radius: var(--radius); background: var(--card); overflow: clip }

@@ -1,11 +1,16 @@
+import calls { Seen }
 import server/access_test { Customer }
 import server/scenarios { anonymous }
 import server/two_worlds
+import ../share/terms { Party }
 import ./account { signed_in }
+import ./advising
+import ./cases
 import ./hotline { call, hung, lan }
-import ./main { play }
-import ./people { colleague, invited }
 import ./intake
+import ./main { play }
+import ./notes
+import ./people { colleague, invited }
 
 // Everyone works on the same cases, so this tests the roles. It finds each export by itself.
 test "each route refuses the roles that it isn't for" with scenarios {
@@ -31,24 +36,29 @@ fn all_routes_except(allowed: Str) -> Text {
   "/_calls/* except /_calls/account/* /_calls/reset/* /_calls/session /_calls/sign_out {allowed}"
 }
 
+const for_advisers = "/_calls/advising/* /_calls/notes/* /_calls/cases/*"
+const for_intake_workers = """
+  /_calls/intake/* /_calls/cases/* /_calls/overview/* /_calls/history/of_case
+  /_calls/matches/of_case /_calls/roster/for_case
+  """
+
 fn set_up_team(name: Str) -> Customer {
   admin = signed_in("admin")
   (worker, adviser) = (colleague("desk-{name}", :intake), colleague(name, :adviser))
   (leaver, leaver_id) = invited("left-{name}", :coordinator)
   admin.send(Server.people.set_disabled(leaver_id, true))
   for _ in 0..2 { _ = worker.send(Server.intake.record(call(lan, hung))) }
+  number = worker.send(Server.intake.record(call(Party { name }, Party { name: "Ms {name}" })))
+  adviser.send(Server.advising.take_case(Seen.of(adviser.send(Server.cases.file(number)).summary)))
+  adviser.send(Server.notes.add(number, "Advised {name}."))
+  _ = adviser.send(Server.notes.of_case(number))
   Customer {
     people: [copy worker, copy adviser],
     staff: [copy admin],
     staff_only: ["/_calls/people/*"],
     refused: [
-      (
-        worker,
-        all_routes_except(
-          "/_calls/intake/* /_calls/cases/* /_calls/matches/of_case /_calls/roster/* /_calls/overview/*"
-        ),
-      ),
-      (adviser, all_routes_except("/_calls/advising/* /_calls/notes/* /_calls/cases/*")),
+      (worker, all_routes_except(for_intake_workers)),
+      (adviser, all_routes_except(for_advisers)),
       (leaver, all_routes_except("")),
     ],
   }

@@ -1,9 +1,10 @@
 // What an adviser does with a case.
 import calls { Seen }
-import server/backend { User }
+import server/backend { Tx, User }
 import ../share/terms { Outcome }
 import ./access
 import ./cases { Summary }
+import ./history
 import ./state { State }
 
 pub data Workload { open: List<Summary>, available: List<Summary> }
@@ -20,17 +21,19 @@ export query workload(user: User, db: State) -> Workload {
   }
 }
 
-export mutation take_case(user: User, edit db: State, seen: Seen<Summary>) {
+export mutation take_case(user: User, edit db: State, edit tx: Tx, seen: Seen<Summary>) {
   number = seen.value.number
   var case = access.case_to_take(db, user, number)
   seen.check_unchanged(cases.summarize(db, number, case))
   case.taken_by.push(user.id)
   case.stage = :open(user.id)
   db.cases.put(number, case)
+  history.add(edit db, edit tx, number, :taken)
 }
 
-export mutation close(user: User, edit db: State, number: Int, outcome: Outcome) {
+export mutation close(user: User, edit db: State, edit tx: Tx, number: Int, outcome: Outcome) {
   var case = access.open_case(db, user, number)
   case.stage = :closed(user.id, outcome)
   db.cases.put(number, case)
+  history.add(edit db, edit tx, number, :closed)
 }

@@ -83,3 +83,12 @@ pub MatchIndexes is store.Indexes<Text, Match> {
     if saved.verdict is :unreviewed { @unreviewed.add(saved.subject.case_number) }
   }
 }
+
+pub type Happening =
+  | recorded
+  | match_confirmed(other_case: Int)
+  | match_dismissed(other_case: Int)
+  | taken
+  | closed
+
+pub data Event { what: Happening, user_id: Text, at: Moment }

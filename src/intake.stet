@@ -6,6 +6,7 @@ import server/private_rows { Private }
 import ../share/terms { Party, Phone, Question, Side, Topic }
 import ./access
 import ./case { Case, Inquiry, Mention }
+import ./history
 import ./identity
 import ./state { State }
 
@@ -35,6 +36,7 @@ export mutation record(user: User, edit db: State, edit tx: Tx, details: CallDet
   })
 
   db.inquiries.insert(number, Private(user.id, details.inquiry()))
+  history.add(edit db, edit tx, number, :recorded)
   for side in Side.all {
     identity.suggest_matches(edit db, edit tx, Mention { case_number: number, side })
   }

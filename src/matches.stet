@@ -1,6 +1,6 @@
 // Possible matches, which a coordinator reviews.
 import calls { Seen }
-import server/backend { User }
+import server/backend { Tx, User }
 import ../share/terms { Party, Side }
 import ./access
 import ./case { Match, Mention, Verdict }
@@ -53,17 +53,17 @@ export query of_case(user: User, db: State, number: Int) -> List<Review> {
 }
 
 // This joins every case that either of the two is in, so it checks that those were shown too.
-export mutation confirm(user: User, edit db: State, seen: Seen<Review>) {
+export mutation confirm(user: User, edit db: State, edit tx: Tx, seen: Seen<Review>) {
   id = seen.value.pair.id
   saved = undecided(db, user, id)
   seen.check_unchanged(review(db, user, id, saved))
-  verdicts.confirm(edit db, saved)
+  verdicts.confirm(edit db, edit tx, saved)
 }
 
-export mutation dismiss(user: User, edit db: State, seen: Seen<Pair>) {
+export mutation dismiss(user: User, edit db: State, edit tx: Tx, seen: Seen<Pair>) {
   saved = undecided(db, user, seen.value.id)
   seen.check_unchanged(review(db, user, seen.value.id, saved).pair)
-  verdicts.dismiss(edit db, saved)
+  verdicts.dismiss(edit db, edit tx, saved)
 }
 
 fn undecided(db: State, user: User, id: Str) -> Match {

@@ -5,6 +5,7 @@ import ./account
 import ./account_mail
 import ./advising
 import ./cases
+import ./history
 import ./intake
 import ./matches
 import ./notes
@@ -26,6 +27,7 @@ pub fn add(edit router: backend.Router) {
   account.add_routes(edit router)
   advising.add_routes(edit router)
   cases.add_routes(edit router)
+  history.add_routes(edit router)
   intake.add_routes(edit router)
   matches.add_routes(edit router)
   notes.add_routes(edit router)

@@ -6,7 +6,7 @@ import server/members
 import server/private_rows { Private }
 import server/saved_state
 import server/store
-import ./case { Case, CaseIndexes, Inquiry, Match, MatchIndexes, Note }
+import ./case { Case, CaseIndexes, Event, Inquiry, Match, MatchIndexes, Note }
 import ./conflicts
 import ./roles { Role }
 
@@ -21,6 +21,7 @@ pub type State {
   pub cases: store.Table<Int, Case, store.InMemory, CaseIndexes> = store.Table(),  // by number
   pub inquiries: store.Table<Int, Private<Inquiry>> = store.Table(),  // by case
   pub notes: store.Table<(Int, Text), Private<Note>> = store.Table(),  // by case and id
+  pub history: store.Table<(Int, Text), Event> = store.Table(),  // by case and id
   pub matches: store.Table<Text, Match, store.InMemory, MatchIndexes> = store.Table(),
 }
 

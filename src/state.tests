@@ -25,6 +25,7 @@ fn sample_state() -> State {
   sample.cases.insert(4, dispute("Cúc", "Dũng"))
   sample.cases.insert(5, dispute("Dũng", "Bình"))
   sample.notes.insert((3, "a"), note_by("mai"))
+  sample.history.insert((3, "a"), Event { what: :taken, user_id: "mai", at: Moment.epoch() })
   sample
 }
 
@@ -117,4 +118,9 @@ test "notes are only added, by the holder of an open case" {
   expect broken_rule("mai", db => db.notes.put((3, "b"), note_by("mai"))) is none
   expect broken_rule(each("mai", "son"), db => db.notes.put((3, "b"), note_by("son"))) == rule
   expect broken_rule("mai", db => db.notes.remove((3, "a"))) == rule
+}
+
+test "history is never rewritten" {
+  expect broken_rule("ha", :coordinator, db => db.history.remove((3, "a")))
+    == "history is never rewritten"
 }

@@ -9,7 +9,7 @@ pub State is saved_state.Stored {
 
   // This runs after every change, whichever mutation made it.
   fn rules(before: State, after: State, edit tx: saved_state.Tx) {
-    State { names, advisers: _, cases, inquiries: _, notes, matches } = after
+    State { names, advisers: _, cases, inquiries: _, notes, history, matches } = after
 
     only_own_name = names.all_changes(before.names, (member_id, _, _) => member_id == tx.user_id)
     tx.guard_rule(
@@ -44,6 +44,10 @@ pub State is saved_state.Stored {
 
     kept_notes = tx.keeps_rule("notes are only added, by the holder of an open case", own_notes)
     proved require kept_notes
+
+    history_is_fixed = history.all_old_rows(before.history, _ => false)
+    kept_history = tx.keeps_rule("history is never rewritten", history_is_fixed)
+    proved require kept_history
 
     rules_for_taking(before, after, edit tx)
   }

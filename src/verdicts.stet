@@ -1,17 +1,30 @@
 // What a coordinator's verdict does to the people on file.
 import calls
-import ./case { Case, Match, Mention, Verdict }
+import server/backend { Tx }
+import ./case { Case, Happening, Match, Mention, Verdict }
+import ./history
 import ./identity { case_of, matches_of, mentions_of, person_of }
 import ./state { State }
 
 // Joins the match's two people into one.
-pub fn confirm(edit db: State, saved: Match) {
+pub fn confirm(edit db: State, edit tx: Tx, saved: Match) {
   (kept, merged) = (person_of(db, saved.candidate), person_of(db, saved.subject))
   settle(edit db, saved, :same)
+  add_to_histories(edit db, edit tx, saved, other => :match_confirmed(other))
   for mention in mentions_of(db, merged) { set_person(edit db, mention, kept) }
 }
 
-pub fn dismiss(edit db: State, saved: Match) { settle(edit db, saved, :different) }
+pub fn dismiss(edit db: State, edit tx: Tx, saved: Match) {
+  settle(edit db, saved, :different)
+  add_to_histories(edit db, edit tx, saved, other => :match_dismissed(other))
+}
+
+// Each of the match's cases gets a line that names the other.
+fn add_to_histories(edit db: State, edit tx: Tx, saved: Match, what: fn(Int) -> Happening) {
+  (first, second) = (saved.subject.case_number, saved.candidate.case_number)
+  history.add(edit db, edit tx, first, what(second))
+  history.add(edit db, edit tx, second, what(first))
+}
 
 // A verdict is about two people, so it goes on every match between them.
 fn settle(edit db: State, decided: Match, verdict: Verdict) {

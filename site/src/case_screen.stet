@@ -7,6 +7,7 @@ import ../../src/cases { CaseFile }
 import ./case_actions { CaseActions }
 import ./case_parts { PartyCard, StatusBadge }
 import ./desk_panels { CaseMatches }
+import ./history_panel { History }
 import ./layout { Shell }
 import ./notes_panel { Notes }
 import ./prospects { Prospects }
@@ -41,6 +42,7 @@ view CaseScreen(number: Int) at "/cases/{number}" in Shell {
   if @me.duties.has(:answer_calls) {
     if @case.status is :ready { <Prospects number={number}/> }
     <CaseMatches number={number} may_decide={@me.duties.has(:coordinate)}/>
+    <History number={number}/>
   } else if @case.status is :open | :closed {
     <Notes number={number} may_write={@file.actions.has(:advise)}/>
   }

@@ -1,0 +1,40 @@
+// What has happened to a case.
+import locale
+import messages { translate }
+import ../../src/case { Happening }
+import ../../src/history
+
+table Say                 | text: Literal? {
+  confirmed(number: Text) | `Match with case {number} confirmed`
+  dismissed(number: Text) | `Match with case {number} dismissed`
+}
+
+Say is translated
+
+pub view History(number: Int) {
+  live found = Server.history.of_case(number)
+
+  lines = @found else return
+
+  <section>
+    <h2>{translate("History")}</h2>
+    <ol class="history">
+      for line in lines {
+        <li>
+          <p>{describe(line.what)}</p>
+          <small class="muted">"{line.who} · {locale.date_time(line.at)}"</small>
+        </li>
+      }
+    </ol>
+  </section>
+}
+
+fn describe(what: Happening) -> Text {
+  match what {
+    :recorded => translate("Call recorded")
+    :match_confirmed(number) => say(:confirmed("{number}"))
+    :match_dismissed(number) => say(:dismissed("{number}"))
+    :taken => translate("Taken")
+    :closed => translate("Closed")
+  }
+}

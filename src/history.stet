@@ -1,0 +1,26 @@
+// Who did what to a case. Notes leave no trace here.
+import server/backend { Tx, User }
+import ./access
+import ./account
+import ./case { Event, Happening }
+import ./state { State }
+
+pub fn add(edit db: State, edit tx: Tx, number: Int, what: Happening) {
+  db.history.insert((number, tx.new_id()), Event { what, user_id: tx.user_id, at: tx.now })
+}
+
+pub data Line { key id: Text, what: Happening, who: Text, at: Moment }
+
+// The oldest comes first.
+export query of_case(user: User, db: State, number: Int) -> List<Line> {
+  _ = access.desk_case(db, user, number)
+  db.history.all().under(number).map(row => {
+    event = row.value()
+    Line {
+      id: row.key().1,
+      what: event.what,
+      who: account.name_of(db, event.user_id),
+      at: event.at,
+    }
+  })
+}
