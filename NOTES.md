@@ -35,3 +35,5 @@ What never happens:
 - An adviser who is refused a case isn't told that a conflict is the reason.
 - An adviser is listed from the moment they're invited.
 - Notes can't be edited. Closing a case is final, and its adviser still holds it and can read their notes.
+- An adviser who is disabled or given another role loses their open cases, which go back to the queue.
+- Canceling a case is final. Its parties stay on file, and can still be matched.

@@ -45,11 +45,12 @@ pub fn may_take(db: State, user: User, case: Case) -> Bool {
   may(user, :advise) and conflicts.obstacle(db, user.id, case) is none
 }
 
-pub type CaseAction = take_case | advise
+pub type CaseAction = cancel | take_case | advise
 
 // What the page should offer this user on a case.
 pub fn actions(db: State, user: User, case: Case) -> List<CaseAction> {
   CaseAction.all.filter(action => match action {
+    :cancel => may(user, :answer_calls) and case.stage is :waiting
     :take_case => may_take(db, user, case)
     :advise => holds(user, case) and case.stage is :open(_)
   })

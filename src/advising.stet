@@ -3,6 +3,7 @@ import calls { Seen }
 import server/backend { Tx, User }
 import ../share/terms { Outcome }
 import ./access
+import ./case { Happening }
 import ./cases { Summary }
 import ./history
 import ./state { State }
@@ -36,4 +37,15 @@ export mutation close(user: User, edit db: State, edit tx: Tx, number: Int, outc
   case.stage = :closed(user.id, outcome)
   db.cases.put(number, case)
   history.add(edit db, edit tx, number, :closed)
+}
+
+export mutation hand_back(user: User, edit db: State, edit tx: Tx, number: Int) {
+  _ = access.open_case(db, user, number)
+  return_to_queue(edit db, edit tx, number, :handed_back)
+}
+
+// The adviser stays in `taken_by`, since they can't unhear the case.
+pub fn return_to_queue(edit db: State, edit tx: Tx, number: Int, why: Happening) {
+  _ = db.cases.update(number, case => { case.stage = :waiting })
+  history.add(edit db, edit tx, number, why)
 }

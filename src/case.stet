@@ -3,7 +3,7 @@ import server/store
 import ../share/terms { NoteText, Outcome, Party, Phone, Question, Side, Topic }
 import ./spelling
 
-pub type Stage = waiting | open(adviser: Text) | closed(adviser: Text, outcome: Outcome)
+pub type Stage = waiting | open(adviser: Text) | closed(adviser: Text, outcome: Outcome) | canceled
 
 // Two parties are the same person exactly when they have the same id.
 pub data Case {
@@ -29,7 +29,7 @@ pub fn Case.person(self, side: Side) -> Text {
 pub fn Case.holder(self) -> Text? {
   match @stage {
     :open(adviser) | :closed(adviser, _) => adviser
-    :waiting => none
+    :waiting | :canceled => none
   }
 }
 
@@ -89,6 +89,9 @@ pub type Happening =
   | match_confirmed(other_case: Int)
   | match_dismissed(other_case: Int)
   | taken
+  | handed_back
+  | adviser_left
   | closed
+  | canceled
 
 pub data Event { what: Happening, user_id: Text, at: Moment }

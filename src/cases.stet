@@ -7,7 +7,7 @@ import ./case { Case }
 import ./conflicts
 import ./state { State }
 
-pub type Status = in_review | ready | open | closed
+pub type Status = in_review | ready | open | closed | canceled
 
 pub data Summary {
   key number: Int,
@@ -36,6 +36,7 @@ fn status_of(db: State, case: Case) -> Status {
     :waiting => if conflicts.awaits_review(db, case) { :in_review } else { :ready }
     :open(_) => :open
     :closed(_, _) => :closed
+    :canceled => :canceled
   }
 }
 

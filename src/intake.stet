@@ -1,11 +1,12 @@
 // Recording a call.
-import calls
+import calls { Seen }
 import time
 import server/backend { Tx, User }
 import server/private_rows { Private }
 import ../share/terms { Party, Phone, Question, Side, Topic }
 import ./access
 import ./case { Case, Inquiry, Mention }
+import ./cases { Summary }
 import ./history
 import ./identity
 import ./state { State }
@@ -42,6 +43,20 @@ export mutation record(user: User, edit db: State, edit tx: Tx, details: CallDet
   }
 
   number
+}
+
+// For a caller who no longer wants advice, or a call that was recorded twice.
+export mutation cancel(user: User, edit db: State, edit tx: Tx, seen: Seen<Summary>) {
+  number = seen.value.number
+  var case = access.desk_case(db, user, number)
+  if case.stage is not :waiting {
+    fail calls.invalid("That case has already been taken, or was canceled.")
+  }
+
+  seen.check_unchanged(cases.summarize(db, number, case))
+  case.stage = :canceled
+  db.cases.put(number, case)
+  history.add(edit db, edit tx, number, :canceled)
 }
 
 fn check_details(details: CallDetails, now: Moment) {

@@ -1,6 +1,6 @@
 import test_tabs { css }
 import server/scenarios { kill, start }
-import ./hotline { call, hung, lan }
+import ./hotline { available, binh, call, hung, lan, new_team, tam }
 import ./main { play }
 import ./people { colleague }
 
@@ -49,5 +49,21 @@ test "a recorded call opens as a case that shows what was typed" with scenarios,
     expect tab.texts(css(".party.caller p")) == ["Nguyễn Thị Lan", "Born 1975 · Đống Đa"]
     expect tab.texts(css(".party.opponent p")) == ["Trần Văn Hùng", "No birth year or district"]
     expect tab.texts(css(".inquiry p")) == ["He won't repay me.", "0912 345 678"]
+  })
+}
+
+test "a case can be canceled only while it's waiting" with scenarios, test_tabs {
+  play(() => {
+    team = new_team()
+    tab = team.hoa.open_tab("/cases/{team.record(lan, hung)}")
+    tab.click("Cancel case")
+    tab.click("Cancel it")
+    expect tab.has_text(css("h1"), "Canceled") and available(team.mai).is_empty()
+    expect team.take_case(team.mai, 1) fails e and e.message.contains("canceled")
+
+    seen = team.summary(team.record(binh, tam))
+    team.take_case(team.mai, 2)
+    expect team.hoa.send(Server.intake.cancel(Seen.of(seen))) fails e
+      and e.message.contains("already been taken")
   })
 }

@@ -2,7 +2,7 @@ import test_tabs { css, wait }
 import server/scenarios { anonymous }
 import server/two_worlds
 import ./advising
-import ./hotline { hung, lan, new_team }
+import ./hotline { available, hung, lan, new_team }
 import ./main { play }
 
 test "an adviser writes notes, closes the case, and can still read them" with scenarios, test_tabs {
@@ -38,8 +38,41 @@ test "nobody but the holder can read notes, write them or close the case" with s
     for other in [copy team.son, copy team.hoa, copy team.coordinator] {
       expect other.send(Server.notes.of_case(1)) fails e and e.kind is :forbidden
       expect other.send(Server.notes.add(1, "Mine")) fails e and e.kind is :forbidden
+      expect other.send(Server.advising.hand_back(1)) fails e and e.kind is :forbidden
       expect other.send(Server.advising.close(1, :advised)) fails e and e.kind is :forbidden
     }
+  })
+}
+
+test "notes don't follow a case that's handed back, and its other side stays barred"
+    with scenarios, test_tabs {
+  play(() => {
+    team = new_team()
+    _ = (team.record(lan, hung), team.record_confirmed(hung, lan))
+    team.take_case(team.mai, 1)
+    team.mai.send(Server.notes.add(1, "She would settle."))
+    tab = team.mai.open_tab("/cases/1")
+    tab.click("Hand back")
+    tab.click("Hand it back")
+    expect tab.is_visible("You have no open cases.") and available(team.mai) == [1]
+    expect team.mai.send(Server.notes.of_case(1)) fails e and e.kind is :forbidden
+    team.take_case(team.son, 1)
+    expect team.son.send(Server.notes.of_case(1)).is_empty()
+  })
+}
+
+test "an adviser who becomes a coordinator loses their cases and their notes"
+    with scenarios, test_tabs {
+  play(() => {
+    team = new_team()
+    for _ in 0..2 { team.take_case(team.mai, team.record_confirmed(lan, hung)) }
+    team.mai.send(Server.advising.close(1, :advised))
+    tab = team.coordinator.open_tab("/people")
+    tab.click("Manage mai")
+    tab.click("Change role to Coordinator")
+    tab.click("Go ahead")
+    expect team.summary(1).status is :closed and available(team.son) == [2]
+    expect team.mai.send(Server.notes.of_case(1)) fails e and e.kind is :forbidden
   })
 }
 

@@ -2,12 +2,13 @@
 import server/backend { Tx, User }
 import ./access
 import ./account
+import ./advising
 import ./case { Case }
 import ./conflicts
 import ./roles { Role }
 import ./state { State }
 
-// Call this after changing someone's account.
+// Call this after changing someone's account. An adviser who has left loses their open cases.
 pub fn update(edit db: State, edit tx: Tx, id: Str) {
   if tx.members.get(id) is some(member)
       and member.role == Role.adviser.rank()
@@ -15,6 +16,9 @@ pub fn update(edit db: State, edit tx: Tx, id: Str) {
     db.advisers.put(id, tx.now)
   } else {
     db.advisers.remove(id)
+    for number in db.cases.all_with_key(it => it.open, id).keys() {
+      advising.return_to_queue(edit db, edit tx, number, :adviser_left)
+    }
   }
 }
 

@@ -1,10 +1,13 @@
 // The buttons at the top of a case.
+import calls
 import messages { translate }
+import router
 import widgets/dialog
 import widgets/toasts
 import ../../share/terms { Outcome }
 import ../../src/advising
-import ../../src/cases { CaseFile }
+import ../../src/cases { CaseFile, Summary }
+import ../../src/intake
 import ./case_parts { TakeButton }
 import ./notes_panel
 import ./words
@@ -12,15 +15,52 @@ import ./words
 pub view CaseActions(file: CaseFile) {
   for allowed in file.actions {
     match allowed {
+      :cancel => <CancelButton case={file.summary}/>
       :take_case => <TakeButton case={file.summary} class="primary"/>
       :advise => <HolderButtons number={file.summary.number}/>
     }
   }
 }
 
+view CancelButton(case: Summary) {
+  live decision = calls.deciding_on(case)
+
+  action cancel() {
+    skip if running
+
+    is_sure = await dialog.confirm(
+      translate("Cancel this case?"),
+      detail: translate("No adviser will be able to take it. This can't be undone."),
+      accept: translate("Cancel it"),
+      decline: translate("Keep it"),
+      is_destructive: true,
+    )
+    if is_sure { await Server.intake.cancel(@decision.seen) }
+  }
+
+  <button class="ghost" on.click={cancel()}>{translate("Cancel case")}</button>
+}
+
 view HolderButtons(number: Int) {
   var is_closing = false
 
+  action hand_back() {
+    skip if running
+
+    if not check_note_is_saved() { return }
+    is_sure = await dialog.confirm(
+      translate("Hand this case back?"),
+      detail: translate(
+        "You'll lose sight of your notes, and you still can't take the other side."
+      ),
+      accept: translate("Hand it back"),
+    )
+    if not is_sure { return }
+    await Server.advising.hand_back(number)
+    router.push("/")
+  }
+
+  <button class="ghost" on.click={hand_back()}>{translate("Hand back")}</button>
   <button on.click={@is_closing = check_note_is_saved()}>{translate("Close case")}</button>
   if @is_closing {
     <CloseDialog number={number} on.close={@is_closing = false}/>

@@ -35,6 +35,9 @@ fn describe(what: Happening) -> Text {
     :match_confirmed(number) => say(:confirmed("{number}"))
     :match_dismissed(number) => say(:dismissed("{number}"))
     :taken => translate("Taken")
+    :handed_back => translate("Handed back")
+    :adviser_left => translate("Back in the queue, because its adviser left")
     :closed => translate("Closed")
+    :canceled => translate("Canceled")
   }
 }

@@ -10,9 +10,10 @@ import ../../src/roles { Role }
 import ./layout { Field, Shell }
 import ./words
 
-table Say               | text: Literal? {
-  manage(name: Text)    | `Manage {name}`
-  give_role(role: Text) | `Change role to {role}`
+table Say                   | text: Literal? {
+  manage(name: Text)        | `Manage {name}`
+  give_role(role: Text)     | `Change role to {role}`
+  stop_advising(name: Text) | `Stop {name} from advising?`
 }
 
 Say is translated
@@ -82,13 +83,24 @@ view PersonMenu(person: Colleague) {
 action give_role(person: Colleague, role: Role) {
   queue if running
 
-  await Server.people.set_role(person.id, role)
+  if await confirm_if_adviser(person) { await Server.people.set_role(person.id, role) }
 }
 
 action set_disabled(person: Colleague, is_disabled: Bool) {
   queue if running
 
+  if is_disabled and not await confirm_if_adviser(person) { return }
   await Server.people.set_disabled(person.id, is_disabled)
+}
+
+fn confirm_if_adviser(person: Colleague) -> Bool {
+  if person.role is not :adviser { return true }
+  await dialog.confirm(
+    say(:stop_advising(person.name)),
+    detail: translate("Their open cases will go back to the queue, without their notes."),
+    accept: translate("Go ahead"),
+    is_destructive: true,
+  )
 }
 
 view InviteDialog(on.close) {

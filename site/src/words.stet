@@ -59,6 +59,7 @@ pub fn status_name(status: Status) -> Text {
     :ready => translate("Needs an adviser")
     :open => translate("Being advised")
     :closed => translate("Closed")
+    :canceled => translate("Canceled")
   }
 }
 
