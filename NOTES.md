@@ -37,3 +37,4 @@ What never happens:
 - Notes can't be edited. Closing a case is final, and its adviser still holds it and can read their notes.
 - An adviser who is disabled or given another role loses their open cases, which go back to the queue.
 - Canceling a case is final. Its parties stay on file, and can still be matched.
+- A caller who has had several advisers is kept for the one on their latest case who can take the new one.

@@ -4,7 +4,9 @@ import calls
 import server/backend { User }
 import server/private_rows
 import ./case { Case, Inquiry, Match, Note }
+import ./cases
 import ./conflicts
+import ./returning
 import ./roles { Role }
 import ./state { State }
 
@@ -36,8 +38,10 @@ pub fn permit(user: User, duty: Duty) {
 // An adviser mustn't even learn that their client's opponent has called, so they see only the cases
 // that they hold or may take.
 pub fn may_see(db: State, user: User, case: Case) -> Bool {
-  may(user, :answer_calls) or holds(user, case) or may_take(db, user, case)
+  may_list(user, case) or may_take(db, user, case)
 }
+
+pub fn may_list(user: User, case: Case) -> Bool { may(user, :answer_calls) or holds(user, case) }
 
 pub fn holds(user: User, case: Case) -> Bool { may(user, :advise) and case.holder() == user.id }
 
@@ -45,12 +49,13 @@ pub fn may_take(db: State, user: User, case: Case) -> Bool {
   may(user, :advise) and conflicts.obstacle(db, user.id, case) is none
 }
 
-pub type CaseAction = cancel | take_case | advise
+pub type CaseAction = cancel | open_to_all | take_case | advise
 
 // What the page should offer this user on a case.
 pub fn actions(db: State, user: User, case: Case) -> List<CaseAction> {
   CaseAction.all.filter(action => match action {
     :cancel => may(user, :answer_calls) and case.stage is :waiting
+    :open_to_all => may(user, :coordinate) and cases.status_of(db, case) is :kept
     :take_case => may_take(db, user, case)
     :advise => holds(user, case) and case.stage is :open(_)
   })
@@ -71,6 +76,15 @@ pub fn desk_case(db: State, user: User, number: Int) -> Case {
 }
 
 pub fn case_to_take(db: State, user: User, number: Int) -> Case {
+  // The rules would all hold if every adviser were refused, so this says exactly when one isn't.
+  claim succeeds
+    == (user.role == Role.adviser.rank()
+      and db.cases.row(number) is some(wanted)
+      and wanted.stage is :waiting
+      and not conflicts.awaits_review(db, wanted)
+      and conflicts.conflicting_case(db, user.id, wanted) is none
+      and (returning.kept_for(db, wanted) else user.id) == user.id)
+
   permit(user, :advise)
   case = db.cases.get(number) else fail no_such_case()
   obstacle = conflicts.obstacle(db, user.id, case) else return case
@@ -78,7 +92,9 @@ pub fn case_to_take(db: State, user: User, number: Int) -> Case {
     :not_waiting => fail calls.invalid("That case has already been taken, or was canceled.")
     :unreviewed_match =>
       fail calls.invalid("That case is on hold until a coordinator has reviewed a possible match.")
-    :other_side => fail calls.forbidden("That case has to go to another adviser.")
+    // These share their words, so that trying a case doesn't reveal a conflict.
+    :other_side | :kept_for_another =>
+      fail calls.forbidden("That case has to go to another adviser.")
   }
 }
 
@@ -103,7 +119,7 @@ pub fn inquiry(db: State, user: User, number: Int) -> Inquiry? {
     db.cases.row(number)?.stage is some(:open(adviser) | :closed(adviser, _)) and adviser == user.id
   }
 
-  if not (may(user, :answer_calls) or holds(user, try db.cases.get(number))) { return none }
+  if not may_list(user, try db.cases.get(number)) { return none }
   stored = try db.inquiries.get(number)
   stored.read(private_rows.read_as(stored.owner))
 }

@@ -1,6 +1,6 @@
 import calls { Seen }
 import server/access_test { Customer }
-import server/scenarios { anonymous }
+import server/scenarios { TestClient, anonymous }
 import server/two_worlds
 import ../share/terms { Party }
 import ./account { signed_in }
@@ -36,10 +36,12 @@ fn all_routes_except(allowed: Str) -> Text {
   "/_calls/* except /_calls/account/* /_calls/reset/* /_calls/session /_calls/sign_out {allowed}"
 }
 
-const for_advisers = "/_calls/advising/* /_calls/notes/* /_calls/cases/*"
+const for_advisers =
+  "/_calls/advising/* /_calls/notes/* /_calls/cases/* /_calls/returning/other_calls"
+
 const for_intake_workers = """
   /_calls/intake/* /_calls/cases/* /_calls/overview/* /_calls/history/of_case
-  /_calls/matches/of_case /_calls/roster/for_case
+  /_calls/matches/of_case /_calls/roster/for_case /_calls/returning/other_calls
   """
 
 fn set_up_team(name: Str) -> Customer {
@@ -48,8 +50,9 @@ fn set_up_team(name: Str) -> Customer {
   (leaver, leaver_id) = invited("left-{name}", :coordinator)
   admin.send(Server.people.set_disabled(leaver_id, true))
   for _ in 0..2 { _ = worker.send(Server.intake.record(call(lan, hung))) }
-  number = worker.send(Server.intake.record(call(Party { name }, Party { name: "Ms {name}" })))
-  adviser.send(Server.advising.take_case(Seen.of(adviser.send(Server.cases.file(number)).summary)))
+  adviser.send(Server.advising.close(new_case_for(adviser, worker, "{name} 1"), :advised))
+  adviser.send(Server.advising.hand_back(new_case_for(adviser, worker, "{name} 2")))
+  number = new_case_for(adviser, worker, "{name} 3")
   adviser.send(Server.notes.add(number, "Advised {name}."))
   _ = adviser.send(Server.notes.of_case(number))
   Customer {
@@ -62,4 +65,10 @@ fn set_up_team(name: Str) -> Customer {
       (leaver, all_routes_except("")),
     ],
   }
+}
+
+fn new_case_for(adviser: TestClient, worker: TestClient, name: Str) -> Int {
+  number = worker.send(Server.intake.record(call(Party { name }, Party { name: "Ms {name}" })))
+  adviser.send(Server.advising.take_case(Seen.of(adviser.send(Server.cases.file(number)).summary)))
+  number
 }

@@ -10,7 +10,7 @@ import ./state { State }
 
 pub data Workload { open: List<Summary>, available: List<Summary> }
 
-// Each list has the oldest call first.
+// Each list has the oldest call first, but returning callers go ahead of the rest.
 export query workload(user: User, db: State) -> Workload {
   access.permit(user, :advise)
   open = db.cases.all_with_key(it => it.open, user.id).to_list()
@@ -18,7 +18,9 @@ export query workload(user: User, db: State) -> Workload {
   available = waiting.filter(((_, case)) => access.may_see(db, user, case))
   Workload {
     open: open.map(((number, case)) => cases.summarize(db, number, case)),
-    available: available.map(((number, case)) => cases.summarize(db, number, case)),
+    available: available
+      .map(((number, case)) => cases.summarize(db, number, case))
+      .sorted_by(case => case.status is not :kept),
   }
 }
 

@@ -15,7 +15,8 @@ pub data Case {
   recorded_by: Text,
   recorded_at: Moment,
   stage: Stage = :waiting,
-  taken_by: List<Text> = [],  // Every adviser who has ever held it.
+  taken_by: List<Text> = [],     // Every adviser who has ever held it.
+  is_open_to_all: Bool = false,  // even if its caller has an adviser
 } where caller_id != opponent_id
 
 pub fn Case.party(self, side: Side) -> Party {
@@ -88,6 +89,7 @@ pub type Happening =
   | recorded
   | match_confirmed(other_case: Int)
   | match_dismissed(other_case: Int)
+  | opened_to_all
   | taken
   | handed_back
   | adviser_left

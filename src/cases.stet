@@ -5,9 +5,10 @@ import ./access { CaseAction }
 import ./account
 import ./case { Case }
 import ./conflicts
+import ./returning
 import ./state { State }
 
-pub type Status = in_review | ready | open | closed | canceled
+pub type Status = in_review | ready | kept | open | closed | canceled
 
 pub data Summary {
   key number: Int,
@@ -16,24 +17,27 @@ pub data Summary {
   topic: Topic,
   recorded_at: Moment,
   status: Status,
-  adviser: Text?,
+  adviser: Text?,  // Who holds it, or whom it's kept for.
 }
 
 pub fn summarize(db: State, number: Int, case: Case) -> Summary {
+  status = status_of(db, case)
+  adviser = if status is :kept { returning.kept_for(db, case) } else { case.holder() }
   Summary {
     number,
     caller: case.caller,
     opponent: case.opponent,
     topic: case.topic,
     recorded_at: case.recorded_at,
-    status: status_of(db, case),
-    adviser: case.holder().map(id => Text(account.name_of(db, id))),
+    status,
+    adviser: adviser.map(id => Text(account.name_of(db, id))),
   }
 }
 
-fn status_of(db: State, case: Case) -> Status {
+pub fn status_of(db: State, case: Case) -> Status {
   match case.stage {
-    :waiting => if conflicts.awaits_review(db, case) { :in_review } else { :ready }
+    :waiting if conflicts.awaits_review(db, case) => :in_review
+    :waiting => if returning.kept_for(db, case) is none { :ready } else { :kept }
     :open(_) => :open
     :closed(_, _) => :closed
     :canceled => :canceled

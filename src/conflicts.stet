@@ -3,15 +3,17 @@
 import ../share/terms { Side }
 import ./case { Case, Mention }
 import ./identity { is_person }
+import ./returning
 import ./state { State }
 
-pub type Obstacle = not_waiting | unreviewed_match | other_side
+pub type Obstacle = not_waiting | unreviewed_match | other_side | kept_for_another
 
 // Returns why this adviser can't take the case, or none if they can.
 pub fn obstacle(db: State, adviser: Str, case: Case) -> Obstacle? {
   if case.stage is not :waiting { return :not_waiting }
   if awaits_review(db, case) { return :unreviewed_match }
   if conflicting_case(db, adviser, case) is not none { return :other_side }
+  if returning.kept_for(db, case) is some(usual) and usual != adviser { return :kept_for_another }
   none
 }
 

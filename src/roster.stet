@@ -5,6 +5,7 @@ import ./account
 import ./advising
 import ./case { Case }
 import ./conflicts
+import ./returning
 import ./roles { Role }
 import ./state { State }
 
@@ -35,17 +36,23 @@ pub fn advisers(db: State) -> List<Adviser> {
   all.sorted_by(adviser => (adviser.open_cases, adviser.name[..]))
 }
 
-pub type Standing = clear | heard_opponent(case_number: Int) | opposed_caller(case_number: Int)
+pub type Standing =
+  | usual
+  | clear
+  | heard_opponent(case_number: Int)
+  | opposed_caller(case_number: Int)
+
 pub data Prospect { adviser: Adviser, standing: Standing }
 
 // Every adviser, with those who may take the case first.
 export query for_case(user: User, db: State, number: Int) -> List<Prospect> {
   case = access.desk_case(db, user, number)
   all = advisers(db).map(adviser => Prospect { standing: standing(db, adviser.id, case), adviser })
-  all.sorted_by(prospect => prospect.standing is not :clear)
+  all.sorted_by(prospect => (prospect.standing is not :usual, prospect.standing is not :clear))
 }
 
 fn standing(db: State, adviser: Str, case: Case) -> Standing {
+  if returning.kept_for(db, case) == adviser { return :usual }
   number = conflicts.conflicting_case(db, adviser, case) else return :clear
   if db.cases.get(number)?.caller_id == case.opponent_id {
     :heard_opponent(number)

@@ -12,6 +12,7 @@ import ./notes
 import ./overview
 import ./people
 import ./reset
+import ./returning
 import ./roster
 import ./state { database }
 
@@ -34,6 +35,7 @@ pub fn add(edit router: backend.Router) {
   overview.add_routes(edit router)
   people.add_routes(edit router)
   reset.add_routes(edit router)
+  returning.add_routes(edit router)
   roster.add_routes(edit router)
   backend.add_sign_out(edit router, database)
   router.background(() => account_mail.send_links(database))

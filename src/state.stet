@@ -8,6 +8,7 @@ import server/saved_state
 import server/store
 import ./case { Case, CaseIndexes, Event, Inquiry, Match, MatchIndexes, Note }
 import ./conflicts
+import ./returning
 import ./roles { Role }
 
 // A form shows the message that follows each `where`.

@@ -16,6 +16,7 @@ fn dispute(caller: Str, opponent: Str) -> Case {
 }
 
 // Cases 1 and 2 share an unreviewed match. Cases 3, 4 and 5 all oppose each other, and Mai has 3.
+// Its caller has come back in case 6.
 fn sample_state() -> State {
   var sample = State {}
   sample.cases.insert(1, dispute("Lan", "Hùng"))
@@ -24,6 +25,8 @@ fn sample_state() -> State {
   sample.cases.insert(3, taken(dispute("Bình", "Cúc"), "mai"))
   sample.cases.insert(4, dispute("Cúc", "Dũng"))
   sample.cases.insert(5, dispute("Dũng", "Bình"))
+  sample.cases.insert(6, dispute("Bình", "Em"))
+  sample.advisers.insert("mai", Moment.epoch())
   sample.notes.insert((3, "a"), note_by("mai"))
   sample.history.insert((3, "a"), Event { what: :taken, user_id: "mai", at: Moment.epoch() })
   sample
@@ -123,4 +126,10 @@ test "notes are only added, by the holder of an open case" {
 test "history is never rewritten" {
   expect broken_rule("ha", :coordinator, db => db.history.remove((3, "a")))
     == "history is never rewritten"
+}
+
+test "a returning caller goes to their own adviser" {
+  expect broken_rule("mai", db => give(edit db, 6, "mai")) is none
+  expect broken_rule("son", db => give(edit db, 6, "son"))
+    == "a returning caller goes to their own adviser"
 }

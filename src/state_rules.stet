@@ -93,6 +93,13 @@ inline fn rules_for_taking(before: State, after: State, edit tx: saved_state.Tx)
   reviewed = all_takings(before, after, (_, _, case) => not conflicts.awaits_review(after, case))
   kept_reviewed = tx.keeps_rule("no case is taken with an unreviewed match", reviewed)
   proved require kept_reviewed
+
+  same_adviser = all_takings(before, after, (adviser, old_case, _) => {
+    old_case is some(was) and (returning.kept_for(before, was) else adviser) == adviser
+  })
+
+  kept_adviser = tx.keeps_rule("a returning caller goes to their own adviser", same_adviser)
+  proved require kept_adviser
 }
 
 // Tests each case that has a new holder. `rule` gets that adviser, and the case before and after.

@@ -8,6 +8,7 @@ import ../../share/terms { Outcome }
 import ../../src/advising
 import ../../src/cases { CaseFile, Summary }
 import ../../src/intake
+import ../../src/returning
 import ./case_parts { TakeButton }
 import ./notes_panel
 import ./words
@@ -16,6 +17,7 @@ pub view CaseActions(file: CaseFile) {
   for allowed in file.actions {
     match allowed {
       :cancel => <CancelButton case={file.summary}/>
+      :open_to_all => <OpenToAllButton case={file.summary}/>
       :take_case => <TakeButton case={file.summary} class="primary"/>
       :advise => <HolderButtons number={file.summary.number}/>
     }
@@ -39,6 +41,14 @@ view CancelButton(case: Summary) {
   }
 
   <button class="ghost" on.click={cancel()}>{translate("Cancel case")}</button>
+}
+
+view OpenToAllButton(case: Summary) {
+  live decision = calls.deciding_on(case)
+
+  <button on.click={await Server.returning.open_to_all(@decision.seen)}>
+    {translate("Open to all advisers")}
+  </button>
 }
 
 view HolderButtons(number: Int) {

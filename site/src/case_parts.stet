@@ -25,6 +25,7 @@ pub view PartyCard(side: Side, party: Party) {
 table tone(status: Status) -> Literal {
   :in_review => "warning"
   :ready     => "hue-1"
+  :kept      => "hue-3"
   :open      => "success"
   else       => "finished"
 }

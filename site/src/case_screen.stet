@@ -4,8 +4,9 @@ import locale
 import messages { translate }
 import ../../src/account
 import ../../src/cases { CaseFile }
+import ../../src/returning
 import ./case_actions { CaseActions }
-import ./case_parts { PartyCard, StatusBadge }
+import ./case_parts { CaseRow, PartyCard, StatusBadge }
 import ./desk_panels { CaseMatches }
 import ./history_panel { History }
 import ./layout { Shell }
@@ -40,12 +41,13 @@ view CaseScreen(number: Int) at "/cases/{number}" in Shell {
     </p>
   }
   if @me.duties.has(:answer_calls) {
-    if @case.status is :ready { <Prospects number={number}/> }
+    if @case.status is :ready | :kept { <Prospects number={number}/> }
     <CaseMatches number={number} may_decide={@me.duties.has(:coordinate)}/>
-    <History number={number}/>
   } else if @case.status is :open | :closed {
     <Notes number={number} may_write={@file.actions.has(:advise)}/>
   }
+  <OtherCalls number={number}/>
+  if @me.duties.has(:answer_calls) { <History number={number}/> }
 }
 
 fn subtitle(file: CaseFile) -> Text {
@@ -64,4 +66,19 @@ view Inquiry(question: Str, phone: Str) {
       <p class="row phone"><Icon name={icons.phone}/>{phone}</p>
     }
   </div>
+}
+
+view OtherCalls(number: Int) {
+  live found = Server.returning.other_calls(number)
+
+  if @found is some(others) and not others.is_empty() {
+    <section>
+      <h2>{translate("This caller's other cases")}</h2>
+      <ul class="list other-calls">
+        for case in others {
+          <CaseRow case={case}><StatusBadge status={case.status}/></CaseRow>
+        }
+      </ul>
+    </section>
+  }
 }

@@ -108,7 +108,12 @@ view AdviserDesk() {
       <p class="empty">{translate("Nothing is waiting for you right now.")}</p>
     }
     <ul class="list available">
-      for case in workload.available { <CaseRow case={case}><TakeButton case={case}/></CaseRow> }
+      for case in workload.available {
+        <CaseRow case={case}>
+          if case.status is :kept { <StatusBadge status={case.status}/> }
+          <TakeButton case={case}/>
+        </CaseRow>
+      }
     </ul>
   </section>
 }

@@ -34,6 +34,7 @@ fn describe(what: Happening) -> Text {
     :recorded => translate("Call recorded")
     :match_confirmed(number) => say(:confirmed("{number}"))
     :match_dismissed(number) => say(:dismissed("{number}"))
+    :opened_to_all => translate("Opened to all advisers")
     :taken => translate("Taken")
     :handed_back => translate("Handed back")
     :adviser_left => translate("Back in the queue, because its adviser left")

@@ -18,7 +18,7 @@ pub view Prospects(number: Int) {
 
   <section class="stack">
     <h2>{translate("Who can advise")}</h2>
-    if prospects.all(prospect => prospect.standing is not :clear) {
+    if not prospects.any(prospect => prospect.standing is :usual | :clear) {
       <p class="alert warning">
         {translate(
           "No adviser can take this case. Refer the caller elsewhere, or invite another adviser."
@@ -38,7 +38,7 @@ view ProspectRow(prospect: Prospect) {
       <strong>{prospect.adviser.name}</strong>
       <small>
         match prospect.standing {
-          :clear => "{words.open_cases(prospect.adviser.open_cases)}"
+          :usual | :clear => "{words.open_cases(prospect.adviser.open_cases)}"
           :heard_opponent(number) => <a href="/cases/{number}">
             {say(:heard_opponent("{number}"))}
           </a>
@@ -48,10 +48,10 @@ view ProspectRow(prospect: Prospect) {
         }
       </small>
     </div>
-    if prospect.standing is :clear {
-      <span class="badge success">{translate("No conflict")}</span>
-    } else {
-      <span class="badge danger">{translate("Conflict")}</span>
+    match prospect.standing {
+      :usual => <span class="badge hue-3">{translate("Their adviser")}</span>
+      :clear => <span class="badge success">{translate("No conflict")}</span>
+      else => <span class="badge danger">{translate("Conflict")}</span>
     }
   </li>
 }

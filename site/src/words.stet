@@ -57,6 +57,7 @@ pub fn status_name(status: Status) -> Text {
   match status {
     :in_review => translate("Match to review")
     :ready => translate("Needs an adviser")
+    :kept => translate("Returning caller")
     :open => translate("Being advised")
     :closed => translate("Closed")
     :canceled => translate("Canceled")
