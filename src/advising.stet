@@ -8,7 +8,7 @@ import ./cases { Summary }
 import ./history
 import ./state { State }
 
-pub data Workload { open: List<Summary>, available: List<Summary> }
+pub data Workload { open: List<Summary>, available: List<Summary>, withdrawn: List<Int> }
 
 // Each list has the oldest call first, but returning callers go ahead of the rest.
 export query workload(user: User, db: State) -> Workload {
@@ -17,6 +17,7 @@ export query workload(user: User, db: State) -> Workload {
   waiting = db.cases.all_by(it => it.waiting).to_list()
   available = waiting.filter(((_, case)) => access.may_see(db, user, case))
   Workload {
+    withdrawn: db.withdrawals.all().under(user.id).keys().map(key => key.1),
     open: open.map(((number, case)) => cases.summarize(db, number, case)),
     available: available
       .map(((number, case)) => cases.summarize(db, number, case))
@@ -44,6 +45,11 @@ export mutation close(user: User, edit db: State, edit tx: Tx, number: Int, outc
 export mutation hand_back(user: User, edit db: State, edit tx: Tx, number: Int) {
   _ = access.open_case(db, user, number)
   return_to_queue(edit db, edit tx, number, :handed_back)
+}
+
+export mutation acknowledge_withdrawal(user: User, edit db: State, number: Int) {
+  access.permit(user, :advise)
+  db.withdrawals.remove((user.id, number))
 }
 
 // The adviser stays in `taken_by`, since they can't unhear the case.

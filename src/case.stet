@@ -93,6 +93,7 @@ pub type Happening =
   | taken
   | handed_back
   | adviser_left
+  | conflict_found
   | closed
   | canceled
 

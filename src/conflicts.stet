@@ -40,6 +40,13 @@ spec fn is_conflict(db: State, adviser: Str, case: Case, number: Int) -> Bool {
     and (other.caller_id == case.opponent_id or other.opponent_id == case.caller_id)
 }
 
+// The adviser of an open case, if they've turned out to have heard its other side.
+pub fn conflicted_holder(db: State, number: Int) -> Text? {
+  case = try db.cases.get(number)
+  :open(adviser) = case.stage else return none
+  if conflicting_case(db, adviser, case) is none { none } else { adviser }
+}
+
 // Whether either party has an unreviewed match, in this case or in another of theirs.
 pub fn awaits_review(db: State, case: Case) -> Bool {
   claim result == any id: Text {

@@ -8,6 +8,7 @@ import server/saved_state
 import server/store
 import ./case { Case, CaseIndexes, Event, Inquiry, Match, MatchIndexes, Note }
 import ./conflicts
+import ./identity
 import ./returning
 import ./roles { Role }
 
@@ -24,6 +25,10 @@ pub type State {
   pub notes: store.Table<(Int, Text), Private<Note>> = store.Table(),  // by case and id
   pub history: store.Table<(Int, Text), Event> = store.Table(),  // by case and id
   pub matches: store.Table<Text, Match, store.InMemory, MatchIndexes> = store.Table(),
+
+  // When an adviser lost a case to a conflict, by adviser and case, until they've seen that they
+  // did.
+  pub withdrawals: store.Table<(Text, Int), Moment> = store.Table(),
 }
 
 pub State is store.Tables

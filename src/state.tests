@@ -133,3 +133,13 @@ test "a returning caller goes to their own adviser" {
   expect broken_rule("son", db => give(edit db, 6, "son"))
     == "a returning caller goes to their own adviser"
 }
+
+test "no open case's adviser has heard its other side" {
+  handed_back = Case {
+    ..each(dispute("Cúc", "Giang"), dispute("Giang", "Bình")),
+    taken_by: ["mai"],
+  }
+
+  expect broken_rule("ha", :coordinator, db => db.cases.put(7, handed_back))
+    == "no open case's adviser has heard its other side"
+}

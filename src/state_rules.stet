@@ -9,7 +9,8 @@ pub State is saved_state.Stored {
 
   // This runs after every change, whichever mutation made it.
   fn rules(before: State, after: State, edit tx: saved_state.Tx) {
-    State { names, advisers: _, cases, inquiries: _, notes, history, matches } = after
+    State { names, advisers: _, cases, inquiries: _, notes, history, matches, withdrawals: _ } =
+      after
 
     only_own_name = names.all_changes(before.names, (member_id, _, _) => member_id == tx.user_id)
     tx.guard_rule(
@@ -68,6 +69,18 @@ pub State is saved_state.Stored {
       })
 
     checks.guard_rule("a match's parties are one person exactly if it's confirmed", matches_agree)
+
+    // A change to one case can put the holder of an opposing one in conflict.
+    none_conflicted = after.cases.all_changes(before.cases, (number, _, changed) => {
+      case = changed else return true
+      after.has_clear_holder(number)
+        and identity.cases_of(after, case.opponent_id, :caller)
+          .all(it => after.has_clear_holder(it))
+        and identity.cases_of(after, case.caller_id, :opponent)
+          .all(it => after.has_clear_holder(it))
+    })
+
+    checks.guard_rule("no open case's adviser has heard its other side", none_conflicted)
   }
 }
 
@@ -116,4 +129,8 @@ fn State.agrees_with(self, saved: Match) -> Bool {
   second = @cases.get(saved.candidate.case_number) else return false
   (first.person(saved.subject.side) == second.person(saved.candidate.side))
     == (saved.verdict is :same)
+}
+
+fn State.has_clear_holder(self, number: Int) -> Bool {
+  conflicts.conflicted_holder(self, number) is none
 }

@@ -1,7 +1,9 @@
 // What a coordinator's verdict does to the people on file.
 import calls
 import server/backend { Tx }
+import ./advising
 import ./case { Case, Happening, Match, Mention, Verdict }
+import ./conflicts
 import ./history
 import ./identity { case_of, matches_of, mentions_of, person_of }
 import ./state { State }
@@ -12,6 +14,16 @@ pub fn confirm(edit db: State, edit tx: Tx, saved: Match) {
   settle(edit db, saved, :same)
   add_to_histories(edit db, edit tx, saved, other => :match_confirmed(other))
   for mention in mentions_of(db, merged) { set_person(edit db, mention, kept) }
+  for mention in mentions_of(db, kept) {
+    withdraw_if_conflicted(edit db, edit tx, mention.case_number)
+  }
+}
+
+// Refusing the match instead would keep the truth off the record, and leave the adviser at work.
+fn withdraw_if_conflicted(edit db: State, edit tx: Tx, number: Int) {
+  adviser = conflicts.conflicted_holder(db, number) else return
+  advising.return_to_queue(edit db, edit tx, number, :conflict_found)
+  db.withdrawals.put((adviser, number), tx.now)
 }
 
 pub fn dismiss(edit db: State, edit tx: Tx, saved: Match) {

@@ -9,6 +9,12 @@ import ./case_parts { CaseRow, StatusBadge, TakeButton }
 import ./layout { Shell }
 import ./words
 
+table Say                 | text: Literal? {
+  withdrawn(number: Text) | `Stop work on case {number}. A conflict has been found, so it has gone back to the queue.`
+}
+
+Say is translated
+
 view DeskScreen() at "/" in Shell {
   live me = await Server.account.me()
 
@@ -83,6 +89,15 @@ view AdviserDesk() {
   <h1>{translate("Your desk")}</h1>
 
   workload = @found else return
+
+  for number in workload.withdrawn {
+    <div class="alert danger row" role="alert">
+      <p>{say(:withdrawn("{number}"))}</p>
+      <button class="end" on.click={await Server.advising.acknowledge_withdrawal(number)}>
+        {translate("Understood")}
+      </button>
+    </div>
+  }
 
   <section>
     <h2>{translate("Your open cases")}</h2>

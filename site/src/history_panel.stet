@@ -38,6 +38,7 @@ fn describe(what: Happening) -> Text {
     :taken => translate("Taken")
     :handed_back => translate("Handed back")
     :adviser_left => translate("Back in the queue, because its adviser left")
+    :conflict_found => translate("Back in the queue, because its adviser had heard the other side")
     :closed => translate("Closed")
     :canceled => translate("Canceled")
   }
