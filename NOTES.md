@@ -8,8 +8,8 @@
 
 ## Rules that always hold
 Who may do what:
-- **An intake worker** records calls, corrects them, cancels a case that is waiting, and sees every case and who may take it.
-- **A coordinator** does all that, decides matches, opens a returning caller's case to everyone, and manages the team.
+- **An intake worker** records calls, corrects them until an adviser has heard them, cancels a case that is waiting, and sees every case and who may take it.
+- **A coordinator** does all that, corrects any case, decides matches, opens a returning caller's case to everyone, and manages the team.
 - **An adviser** sees the cases that they hold or may take. They take a case, write notes on it, and close it or hand it back.
 - **Anyone else** sees nothing. Nobody joins without an invitation.
 
@@ -38,3 +38,4 @@ What never happens:
 - An adviser who is disabled or given another role loses their open cases, which go back to the queue.
 - Canceling a case is final. Its parties stay on file, and can still be matched.
 - A caller who has had several advisers is kept for the one on their latest case who can take the new one.
+- Correcting a party sends all of that party's matches back for review. Taking back a confirmation sends back all of the left-hand party's confirmed matches.

@@ -45,16 +45,22 @@ pub fn may_list(user: User, case: Case) -> Bool { may(user, :answer_calls) or ho
 
 pub fn holds(user: User, case: Case) -> Bool { may(user, :advise) and case.holder() == user.id }
 
+// Once an adviser has heard a case, its names are what keeps them from the other side.
+fn may_correct(user: User, case: Case) -> Bool {
+  may(user, if case.taken_by.is_empty() { :answer_calls } else { :coordinate })
+}
+
 pub fn may_take(db: State, user: User, case: Case) -> Bool {
   may(user, :advise) and conflicts.obstacle(db, user.id, case) is none
 }
 
-pub type CaseAction = cancel | open_to_all | take_case | advise
+pub type CaseAction = cancel | correct | open_to_all | take_case | advise
 
 // What the page should offer this user on a case.
 pub fn actions(db: State, user: User, case: Case) -> List<CaseAction> {
   CaseAction.all.filter(action => match action {
     :cancel => may(user, :answer_calls) and case.stage is :waiting
+    :correct => may_correct(user, case)
     :open_to_all => may(user, :coordinate) and cases.status_of(db, case) is :kept
     :take_case => may_take(db, user, case)
     :advise => holds(user, case) and case.stage is :open(_)
@@ -73,6 +79,12 @@ fn no_such_case() -> calls.CallError {
 pub fn desk_case(db: State, user: User, number: Int) -> Case {
   permit(user, :answer_calls)
   db.cases.get(number) else fail no_such_case()
+}
+
+pub fn case_to_correct(db: State, user: User, number: Int) -> Case {
+  case = desk_case(db, user, number)
+  if may_correct(user, case) { return case }
+  fail calls.forbidden("An adviser has heard this case, so only a coordinator can correct it.")
 }
 
 pub fn case_to_take(db: State, user: User, number: Int) -> Case {

@@ -32,6 +32,7 @@ export mutation take_case(user: User, edit db: State, edit tx: Tx, seen: Seen<Su
   case.taken_by.push(user.id)
   case.stage = :open(user.id)
   db.cases.put(number, case)
+  db.withdrawals.remove((user.id, number))  // A conflict may have been found, and then undone.
   history.add(edit db, edit tx, number, :taken)
 }
 

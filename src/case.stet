@@ -87,8 +87,10 @@ pub MatchIndexes is store.Indexes<Text, Match> {
 
 pub type Happening =
   | recorded
+  | corrected
   | match_confirmed(other_case: Int)
   | match_dismissed(other_case: Int)
+  | match_reopened(other_case: Int)
   | opened_to_all
   | taken
   | handed_back

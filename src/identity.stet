@@ -51,6 +51,20 @@ pub fn matches_of(db: State, person: Str) -> Map<Text, Match> {
   found
 }
 
+// A party, and all those that a chain of confirmed matches leads to.
+pub fn confirmed_group(db: State, start: Mention) -> List<Mention> {
+  var group = List<Mention>(), to_visit: List<Mention> = [start]
+  while to_visit.pop() is some(mention) {
+    if group.has(mention) { continue }
+    group.push(mention)
+    for saved in db.matches.all_with_key(it => it.mention, mention.key()).values() {
+      if saved.verdict is :same { to_visit.extend([saved.subject, saved.candidate]) }
+    }
+  }
+
+  group
+}
+
 // The parties in any case who might be this one, the likeliest and then the newest first.
 pub fn lookalikes(db: State, party: Party) -> List<Mention> {
   var found = List<Mention>()

@@ -1,5 +1,5 @@
 // Recording a call.
-import calls { Seen }
+import calls { Edit, Seen }
 import time
 import server/backend { Tx, User }
 import server/private_rows { Private }
@@ -10,6 +10,7 @@ import ./cases { Summary }
 import ./history
 import ./identity
 import ./state { State }
+import ./verdicts
 
 pub data CallDetails {
   caller: Party,
@@ -43,6 +44,43 @@ export mutation record(user: User, edit db: State, edit tx: Tx, details: CallDet
   }
 
   number
+}
+
+export query details_of(user: User, db: State, number: Int) -> CallDetails {
+  case = access.desk_case(db, user, number)
+  inquiry = access.inquiry(db, user, number) else panic("every case has an inquiry")
+  CallDetails {
+    caller: case.caller,
+    opponent: case.opponent,
+    topic: case.topic,
+    question: inquiry.question,
+    phone: inquiry.phone,
+  }
+}
+
+export mutation correct(
+  user: User,
+  edit db: State,
+  edit tx: Tx,
+  number: Int,
+  change: Edit<CallDetails>,
+) -> CallDetails {
+  was = access.case_to_correct(db, user, number)
+  old_details = details_of(user, db, number)
+  details = change.over(old_details)
+  if details == old_details { return details }
+  check_details(details, tx.now)
+
+  case = Case { ..was, caller: details.caller, opponent: details.opponent, topic: details.topic }
+  db.cases.put(number, case)
+  db.inquiries.put(number, Private(user.id, details.inquiry()))
+  history.add(edit db, edit tx, number, :corrected)
+  for side in Side.all {
+    if case.party(side) == was.party(side) { continue }
+    verdicts.review_afresh(edit db, edit tx, Mention { case_number: number, side })
+  }
+
+  details
 }
 
 // For a caller who no longer wants advice, or a call that was recorded twice.

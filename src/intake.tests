@@ -1,5 +1,6 @@
 import test_tabs { css }
 import server/scenarios { kill, start }
+import ./advising
 import ./hotline { available, binh, call, hung, lan, new_team, tam }
 import ./main { play }
 import ./people { colleague }
@@ -65,5 +66,66 @@ test "a case can be canceled only while it's waiting" with scenarios, test_tabs 
     team.take_case(team.mai, 2)
     expect team.hoa.send(Server.intake.cancel(Seen.of(seen))) fails e
       and e.message.contains("already been taken")
+  })
+}
+
+test "correcting a name brings up the match that the mistake hid" with scenarios, test_tabs {
+  play(() => {
+    team = new_team()
+    _ = (team.record(lan, hung), team.record(Party { ..hung, name: "Trần Văn Hùn" }, tam))
+    tab = team.hoa.open_tab("/cases/2")
+    tab.click("Correct details")
+    tab.type("Caller's full name", "Trần Văn Hùng")
+    tab.click("Save")
+    expect tab.texts(css(".verdict")) == ["Strong match"] and available(team.mai).is_empty()
+  })
+}
+
+test "changing a name doesn't get a case past the coordinator" with scenarios {
+  play(() => {
+    team = new_team()
+    _ = (team.record(lan, hung), team.record(hung, tam))
+    match each("confirmed", "dismissed", "unreviewed") {
+      "confirmed" => team.confirm(team.to_review()[0])
+      "dismissed" => team.dismiss(team.to_review()[0])
+      else => {}
+    }
+
+    _ = team.hoa.send(Server.intake.correct(2, Edit.of(call(hung, tam), call(binh, tam))))
+    expect team.to_review().size == 1 and available(team.mai).is_empty()
+  })
+}
+
+test "nobody decides a match, takes a case or corrects one from details that are out of date"
+    with scenarios {
+  play(() => {
+    team = new_team()
+    _ = (team.record(lan, hung), team.record(hung, tam))
+    review = copy team.to_review()[0]
+    correcting = Server.intake.correct(2, Edit.of(call(hung, tam), call(hung, binh)))
+    _ = team.hoa.send(correcting)
+    expect team.confirm(review) fails e and e.code == "changed_elsewhere"
+    expect team.dismiss(review) fails e and e.code == "changed_elsewhere"
+    late = Edit.of(call(hung, tam), call(hung, tam, question: "Who pays?"))
+    expect team.coordinator.send(Server.intake.correct(2, late)) fails e
+      and e.code == "changed_elsewhere"
+
+    team.dismiss(team.to_review()[0])
+    taking = Server.advising.take_case(Seen.of(team.summary(2)))
+    _ = team.hoa.send(Server.intake.correct(2, Edit.of(call(hung, binh), call(hung, tam))))
+    expect team.mai.send(taking) fails e and e.code == "changed_elsewhere"
+  })
+}
+
+test "only a coordinator corrects a case that an adviser has heard" with scenarios {
+  play(() => {
+    team = new_team()
+    team.take_case(team.mai, team.record(lan, hung))
+    correcting = Server.intake.correct(1, Edit.of(call(lan, hung), call(lan, tam)))
+    for other in [copy team.hoa, copy team.mai] {
+      expect other.send(correcting) fails e and e.kind is :forbidden
+    }
+
+    expect team.coordinator.send(correcting).opponent == tam
   })
 }

@@ -66,6 +66,13 @@ export mutation dismiss(user: User, edit db: State, edit tx: Tx, seen: Seen<Pair
   verdicts.dismiss(edit db, edit tx, saved)
 }
 
+export mutation reopen(user: User, edit db: State, edit tx: Tx, seen: Seen<Pair>) {
+  saved = access.match_to_decide(db, user, seen.value.id)
+  if saved.verdict is :unreviewed { return }
+  seen.check_unchanged(review(db, user, seen.value.id, saved).pair)
+  verdicts.reopen(edit db, edit tx, saved)
+}
+
 fn undecided(db: State, user: User, id: Str) -> Match {
   saved = access.match_to_decide(db, user, id)
   if saved.verdict is not :unreviewed { fail calls.invalid("That match has already been decided.") }

@@ -31,6 +31,46 @@ pub fn dismiss(edit db: State, edit tx: Tx, saved: Match) {
   add_to_histories(edit db, edit tx, saved, other => :match_dismissed(other))
 }
 
+// Takes a verdict back. One party may be joined to a person by several confirmed matches, so all of
+// those go back for review together.
+pub fn reopen(edit db: State, edit tx: Tx, saved: Match) {
+  if saved.verdict is :same {
+    detach(edit db, edit tx, saved.subject, [:same])
+  } else {
+    settle(edit db, saved, :unreviewed)
+    add_to_histories(edit db, edit tx, saved, other => :match_reopened(other))
+  }
+}
+
+// For a party whose details have been corrected, since every verdict rested on the old ones.
+pub fn review_afresh(edit db: State, edit tx: Tx, mention: Mention) {
+  detach(edit db, edit tx, mention, [:same, :different])
+}
+
+// Makes a party a person of their own again, and reopens their matches that have these verdicts.
+fn detach(edit db: State, edit tx: Tx, mention: Mention, undone: [Verdict]) {
+  for (id, saved) in db.matches.all_with_key(it => it.mention, mention.key()).to_list() {
+    if not undone.has(saved.verdict) { continue }
+    db.matches.put(id, Match { ..saved, verdict: :unreviewed })
+    add_to_histories(edit db, edit tx, saved, other => :match_reopened(other))
+  }
+
+  split(edit db, edit tx, person_of(db, mention))
+}
+
+// Divides a person into the groups that confirmed matches still hold together. A group may have
+// been compared with others only through a party that it has lost, so it's searched for again.
+fn split(edit db: State, edit tx: Tx, person: Str) {
+  mentions = mentions_of(db, person)
+  for mention in mentions {
+    if person_of(db, mention) != person { continue }
+    new_person = tx.new_id()
+    for member in identity.confirmed_group(db, mention) { set_person(edit db, member, new_person) }
+  }
+
+  for mention in reverse mentions { identity.suggest_matches(edit db, edit tx, mention) }
+}
+
 // Each of the match's cases gets a line that names the other.
 fn add_to_histories(edit db: State, edit tx: Tx, saved: Match, what: fn(Int) -> Happening) {
   (first, second) = (saved.subject.case_number, saved.candidate.case_number)

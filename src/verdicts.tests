@@ -1,8 +1,10 @@
+import calls { Seen }
 import test_tabs { becomes_true, css }
 import server/scenarios
 import ../share/terms { Party }
 import ./hotline { Team, available, binh, hung, lan, new_team, tam }
 import ./main { play }
+import ./matches
 import ./notes
 
 // Mai has taken case 1 against Hùng, and case 2 from a Hùng whose details were all different.
@@ -43,5 +45,37 @@ test "a late match leaves a closed case closed" with scenarios {
     team.mai.send(Server.advising.close(closed, :advised))
     for _ in 0..2 { team.confirm(team.to_review()[0]) }
     expect team.summary(closed).status is :closed and team.summary(open).status is :ready
+  })
+}
+
+test "a coordinator can take back either verdict" with scenarios, test_tabs {
+  play(() => {
+    team = new_team()
+    team.take_case(team.mai, team.record(lan, hung))
+    tab = team.coordinator.open_tab("/cases/{team.record_confirmed(hung, tam)}")
+    tab.click("Review again")
+    expect available(team.son).is_empty()
+    tab.click("Different people")
+    expect available(team.mai) == [2]
+    tab.click("Review again")
+    tab.click("Same person")
+    expect available(team.mai).is_empty() and available(team.son) == [2]
+  })
+}
+
+test "two parties who were joined only through a third are compared once it's taken away"
+    with scenarios {
+  play(() => {
+    team = new_team()
+    _ = (
+      team.record(lan, hung),
+      team.record_confirmed(hung, tam),
+      team.record_confirmed(binh, hung),
+    )
+    middle = copy team.hoa.send(Server.matches.of_case(1))[0].pair
+    expect team.hoa.send(Server.matches.reopen(Seen.of(middle))) fails e and e.kind is :forbidden
+    team.coordinator.send(Server.matches.reopen(Seen.of(middle)))
+    pairs = team.to_review().map(it => (it.pair.subject.case_number, it.pair.candidate.case_number))
+    expect pairs == [(2, 1), (3, 2), (3, 1)]
   })
 }

@@ -17,6 +17,9 @@ pub view CaseActions(file: CaseFile) {
   for allowed in file.actions {
     match allowed {
       :cancel => <CancelButton case={file.summary}/>
+      :correct => <a class="button" href="/cases/{file.summary.number}/correct">
+        {translate("Correct details")}
+      </a>
       :open_to_all => <OpenToAllButton case={file.summary}/>
       :take_case => <TakeButton case={file.summary} class="primary"/>
       :advise => <HolderButtons number={file.summary.number}/>

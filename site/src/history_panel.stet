@@ -7,6 +7,7 @@ import ../../src/history
 table Say                 | text: Literal? {
   confirmed(number: Text) | `Match with case {number} confirmed`
   dismissed(number: Text) | `Match with case {number} dismissed`
+  reopened(number: Text)  | `Match with case {number} sent back for review`
 }
 
 Say is translated
@@ -32,8 +33,10 @@ pub view History(number: Int) {
 fn describe(what: Happening) -> Text {
   match what {
     :recorded => translate("Call recorded")
+    :corrected => translate("Details corrected")
     :match_confirmed(number) => say(:confirmed("{number}"))
     :match_dismissed(number) => say(:dismissed("{number}"))
+    :match_reopened(number) => say(:reopened("{number}"))
     :opened_to_all => translate("Opened to all advisers")
     :taken => translate("Taken")
     :handed_back => translate("Handed back")

@@ -4,7 +4,7 @@ import icons { Icon }
 import locale
 import messages { translate }
 import widgets/toasts
-import ../../src/matches { Appearance, Review }
+import ../../src/matches { Appearance, Pair, Review }
 import ./clues { Clues, VerdictBadge }
 import ./words
 
@@ -48,7 +48,13 @@ view Candidate(review: Review, may_decide: Bool) {
       <AppearanceText seen={review.pair.candidate} other_cases={review.candidate_cases}/>
     </div>
     <Clues review={review}/>
-    if may_decide and review.pair.verdict is :unreviewed { <VerdictButtons review={review}/> }
+    if may_decide {
+      if review.pair.verdict is :unreviewed {
+        <VerdictButtons review={review}/>
+      } else {
+        <ReopenButton pair={review.pair}/>
+      }
+    }
   </li>
 }
 
@@ -72,6 +78,16 @@ view VerdictButtons(review: Review) {
       }
     >
       <Icon name={icons.equal_not}/>{translate("Different people")}
+    </button>
+  </div>
+}
+
+view ReopenButton(pair: Pair) {
+  live decision = calls.deciding_on(pair)
+
+  <div>
+    <button class="small" on.click={await Server.matches.reopen(@decision.seen)}>
+      <Icon name={icons.undo_2}/>{translate("Review again")}
     </button>
   </div>
 }
