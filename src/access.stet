@@ -94,7 +94,7 @@ pub fn case_to_take(db: State, user: User, number: Int) -> Case {
       and db.cases.row(number) is some(wanted)
       and wanted.stage is :waiting
       and not conflicts.awaits_review(db, wanted)
-      and conflicts.conflicting_case(db, user.id, wanted) is none
+      and conflicts.is_clear(db, user.id, wanted)
       and (returning.kept_for(db, wanted) else user.id) == user.id)
 
   permit(user, :advise)

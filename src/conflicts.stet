@@ -19,19 +19,20 @@ pub fn obstacle(db: State, adviser: Str, case: Case) -> Obstacle? {
 
 // Returns the number of a case in which the adviser has heard this one's other side.
 pub fn conflicting_case(db: State, adviser: Str, case: Case) -> Int? {
-  claim if result is some(number) {
-    is_conflict(db, adviser, case, number)
-  } else {
-    every number: Int { not is_conflict(db, adviser, case, number) }
-  }
+  claim (result is none) == is_clear(db, adviser, case)
+  claim if result is some(number) { is_conflict(db, adviser, case, number) }
 
-  from_opponent = db.cases.all_with_key(it => it.caller, case.opponent_id).keys()
-  against_caller = db.cases.all_with_key(it => it.opponent, case.caller_id).keys()
+  from_opponent = identity.cases_of(db, case.opponent_id, :caller)
+  against_caller = identity.cases_of(db, case.caller_id, :opponent)
   first_heard(db, adviser, from_opponent) else first_heard(db, adviser, against_caller)
 }
 
 fn first_heard(db: State, adviser: Str, numbers: [Int]) -> Int? {
   numbers.first_where(number => db.cases.get(number) is some(case) and case.was_heard_by(adviser))
+}
+
+pub spec fn is_clear(db: State, adviser: Str, case: Case) -> Bool {
+  every number: Int { not is_conflict(db, adviser, case, number) }
 }
 
 spec fn is_conflict(db: State, adviser: Str, case: Case, number: Int) -> Bool {

@@ -2,7 +2,7 @@
 import calls { Seen }
 import server/backend { Tx, User }
 import ./access
-import ./case { Case }
+import ./case { Case, Mention }
 import ./cases { Summary }
 import ./conflicts
 import ./history
@@ -22,28 +22,41 @@ pub fn kept_for(db: State, case: Case) -> Text? {
 
   // Nor are they left waiting for someone who can't take their case.
   claim if result is some(adviser) {
-    db.advisers.has(adviser) and conflicts.conflicting_case(db, adviser, case) is none
+    db.advisers.has(adviser) and conflicts.is_clear(db, adviser, case)
   }
 
   if case.is_open_to_all { return none }
   their_calls = identity.cases_of(db, case.caller_id, :caller)
-  latest = try their_calls.last_where(number => free_holder(db, number, case) is not none)
-  free_holder(db, latest, case)
+  for i, number in reverse their_calls {
+    invariant every later in i + 1..their_calls.size {
+      not has_free_holder(db, their_calls[later], case)
+    }
+
+    if free_holder(db, number, case) is some(adviser) { return adviser }
+  }
+
+  none
 }
 
 fn free_holder(db: State, number: Int, case: Case) -> Text? {
+  claim (result is not none) == has_free_holder(db, number, case)
+  claim if result is not none { result == db.cases.row(number)?.holder() }
+
   adviser = try db.cases.get(number)?.holder()
   if not db.advisers.has(adviser) or case.taken_by.has(adviser) { return none }
   if conflicts.conflicting_case(db, adviser, case) is none { adviser } else { none }
 }
 
 spec fn can_continue(db: State, number: Int, case: Case) -> Bool {
-  db.cases.row(number) is some(earlier)
-    and earlier.caller_id == case.caller_id
-    and earlier.holder() is some(adviser)
+  identity.is_person(db, Mention { case_number: number, side: :caller }, case.caller_id)
+    and has_free_holder(db, number, case)
+}
+
+spec fn has_free_holder(db: State, number: Int, case: Case) -> Bool {
+  db.cases.row(number)?.holder() is some(adviser)
     and db.advisers.has(adviser)
     and not case.taken_by.has(adviser)
-    and conflicts.conflicting_case(db, adviser, case) is none
+    and conflicts.is_clear(db, adviser, case)
 }
 
 // For when the caller's adviser is away, or the caller asks for someone else.

@@ -50,7 +50,8 @@ pub State is saved_state.Stored {
     kept_history = tx.keeps_rule("history is never rewritten", history_is_fixed)
     proved require kept_history
 
-    rules_for_taking(before, after, edit tx)
+    nothing_is_taken = all_takings(before, after, (_, _, _) => false)
+    if not nothing_is_taken { rules_for_taking(before, after, edit tx) }
   }
 
   fn invariants(before: State, after: State, edit checks: saved_state.Checks) {
@@ -129,6 +130,17 @@ fn State.agrees_with(self, saved: Match) -> Bool {
   second = @cases.get(saved.candidate.case_number) else return false
   (first.person(saved.subject.side) == second.person(saved.candidate.side))
     == (saved.verdict is :same)
+}
+
+// The rules speak of people, and a coordinator confirms matches. This connects the two.
+pub proof fn a_confirmed_match_bars_the_other_side(db: State, saved: Match, adviser: Text) {
+  require saved.verdict is :same and saved.subject.side != saved.candidate.side
+  require db.agrees_with(saved)
+  claim if db.cases.row(saved.subject.case_number) is some(first)
+      and db.cases.row(saved.candidate.case_number) is some(second) {
+    not (first.taken_by.has(adviser) and conflicts.is_clear(db, adviser, second))
+      and not (second.taken_by.has(adviser) and conflicts.is_clear(db, adviser, first))
+  }
 }
 
 fn State.has_clear_holder(self, number: Int) -> Bool {
