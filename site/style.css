@@ -75,3 +75,4 @@ form.call { max-width: none }
 .case-row a { color: var(--muted-foreground); font-weight: 400; text-decoration: none; overflow-wrap: anywhere }
 .case-row a:hover span { text-decoration: underline }
 .case-row a span { color: var(--side); font-weight: 600; font-size: 1.05rem }
+.two-lines small { display: block; color: var(--muted-foreground) }

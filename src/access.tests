@@ -1,4 +1,4 @@
-import calls { Seen }
+import calls { Edit, Seen }
 import server/access_test { Customer }
 import server/scenarios { TestClient, anonymous }
 import server/two_worlds
@@ -36,11 +36,13 @@ fn all_routes_except(allowed: Str) -> Text {
   "/_calls/* except /_calls/account/* /_calls/reset/* /_calls/session /_calls/sign_out {allowed}"
 }
 
-const for_advisers =
-  "/_calls/advising/* /_calls/notes/* /_calls/cases/* /_calls/returning/other_calls"
+const for_advisers = """
+  /_calls/advising/* /_calls/notes/* /_calls/cases/* /_calls/search/find
+  /_calls/returning/other_calls
+  """
 
 const for_intake_workers = """
-  /_calls/intake/* /_calls/cases/* /_calls/overview/* /_calls/history/of_case
+  /_calls/intake/* /_calls/cases/* /_calls/search/find /_calls/overview/* /_calls/history/of_case
   /_calls/matches/of_case /_calls/roster/for_case /_calls/returning/other_calls
   """
 
@@ -50,6 +52,8 @@ fn set_up_team(name: Str) -> Customer {
   (leaver, leaver_id) = invited("left-{name}", :coordinator)
   admin.send(Server.people.set_disabled(leaver_id, true))
   for _ in 0..2 { _ = worker.send(Server.intake.record(call(lan, hung))) }
+  corrected = worker.send(Server.intake.record(call(hung, lan)))
+  _ = worker.send(Server.intake.correct(corrected, Edit.of(call(hung, lan), call(lan, hung))))
   adviser.send(Server.advising.close(new_case_for(adviser, worker, "{name} 1"), :advised))
   adviser.send(Server.advising.hand_back(new_case_for(adviser, worker, "{name} 2")))
   number = new_case_for(adviser, worker, "{name} 3")

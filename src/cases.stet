@@ -1,4 +1,5 @@
 // Cases, as the page shows them.
+import fields
 import server/backend { User }
 import ../share/terms { Outcome, Party, Topic }
 import ./access { CaseAction }
@@ -19,6 +20,8 @@ pub data Summary {
   status: Status,
   adviser: Text?,  // Who holds it, or whom it's kept for.
 }
+
+pub Summary is fields.Fields
 
 pub fn summarize(db: State, number: Int, case: Case) -> Summary {
   status = status_of(db, case)

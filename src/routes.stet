@@ -14,6 +14,7 @@ import ./people
 import ./reset
 import ./returning
 import ./roster
+import ./search
 import ./state { database }
 
 // To keep one user from filling the server, add `calls_per_tenant` (`stet doc OVERLOAD`).
@@ -37,6 +38,7 @@ pub fn add(edit router: backend.Router) {
   reset.add_routes(edit router)
   returning.add_routes(edit router)
   roster.add_routes(edit router)
+  search.add_routes(edit router)
   backend.add_sign_out(edit router, database)
   router.background(() => account_mail.send_links(database))
 }

@@ -5,6 +5,7 @@ import messages { translate }
 import site
 import ./account_screen
 import ./case_screen
+import ./cases_screen
 import ./desk_screen
 import ./intake_screens
 import ./layout { Doorway, Layout }

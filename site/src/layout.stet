@@ -65,6 +65,9 @@ view Navigation(me: Profile) {
         <Icon name={icons.phone_incoming}/>{translate("New call")}
       </a>
     }
+    <a href="/cases" aria-current={if @section == "cases" { "page" }}>
+      <Icon name={icons.folder_open}/>{translate("Cases")}
+    </a>
     if me.duties.has(:coordinate) {
       <a href="/matches" aria-current={if @section == "matches" { "page" }}>
         <Icon name={icons.user_round_search}/>{translate("Matches")}<MatchCount/>

@@ -1,0 +1,62 @@
+import test_tabs { becomes_true, css }
+import server/scenarios { TestClient }
+import ../share/terms { Party }
+import ./hotline { Team, binh, call, hung, lan, new_team, tam }
+import ./intake { CallDetails }
+import ./main { play }
+
+fn with_three_cases() -> Team {
+  team = new_team()
+  team.take_case(team.mai, team.record(lan, hung))
+  _ = team.record(Party { name: "Đặng Văn An" }, Party { name: "Nguyễn Hùng" })
+  _ = team.hoa.send(Server.intake.record(CallDetails {
+    ..call(binh, tam),
+    topic: :work,
+    phone: "098-765-4321",
+  }))
+
+  team
+}
+
+fn found(client: TestClient, query: Query) -> List<Int> {
+  client.send(Server.search.find(query)).rows.map(case => case.number)
+}
+
+test "cases are found by name, district, phone or number, without accents" with scenarios {
+  play(() => {
+    hoa = with_three_cases().hoa
+    expect found(hoa, Query { search: "hung" }) == [2, 1]
+    expect found(hoa, Query { search: "nguyen hung" }) == [2]
+    expect found(hoa, Query { search: "an" }) == [2]
+    expect found(hoa, Query { search: "lan dong da" }) == [1]
+    expect found(hoa, Query { search: "0987 654" }) == [3]
+    expect found(hoa, Query { search: "2" }) == [2]
+    expect found(hoa, Query { filter: "status:ready,topic:land" }) == [2]
+    expect found(hoa, Query { sort: "number", page: 2, page_size: 2 }) == [3]
+  })
+}
+
+test "an adviser finds only their own cases" with scenarios {
+  play(() => {
+    team = with_three_cases()
+    expect found(team.mai, Query {}) == [1]
+    expect team.son.send(Server.search.find(Query { search: "hung" })).total == 0
+  })
+}
+
+test "the table shows the newest case first, and narrows as you type" with scenarios, test_tabs {
+  play(() => {
+    tab = with_three_cases().hoa.open_tab("/cases")
+    expect tab.texts(css(".row-link")) == ["3", "2", "1"]
+    tab.type(css("input[type=search]"), "tran van")
+    expect becomes_true(5s, () => tab.texts(css(".row-link")) == ["1"])
+    expect tab.texts(css(".two-lines > *")) == [
+      "Nguyễn Thị Lan",
+      "Born 1975 · Đống Đa",
+      "Trần Văn Hùng",
+      "Born 1968 · Ba Vì",
+      "Being advised",
+      "mai",
+    ]
+  })
+}
