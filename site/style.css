@@ -43,6 +43,9 @@ form.call { max-width: none }
 .party { padding: 1rem 1.25rem 1.25rem; border-top: 3px solid var(--side); border-radius: 0 0 var(--radius) var(--radius); background: color-mix(in srgb, var(--side) 7%, var(--background)); overflow-wrap: anywhere }
 .year-and-district { display: grid; grid-template-columns: 7rem 1fr; gap: .75rem }
 .party-name { margin-block: .3rem .1rem; font: 700 1.5rem/1.3 var(--font-heading) }
+.namesakes { font-size: .9rem }
+.namesakes strong { color: var(--side) }
+.namesakes ul { margin: .2rem 0 0; padding: 0; list-style: none }
 
 /* A case */
 .inquiry { display: grid; gap: .4rem }

@@ -42,7 +42,8 @@ const for_advisers = """
   """
 
 const for_intake_workers = """
-  /_calls/intake/* /_calls/cases/* /_calls/search/find /_calls/overview/* /_calls/history/of_case
+  /_calls/intake/* /_calls/hints/*
+  /_calls/cases/* /_calls/search/find /_calls/overview/* /_calls/history/of_case
   /_calls/matches/of_case /_calls/roster/for_case /_calls/returning/other_calls
   """
 

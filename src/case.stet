@@ -41,6 +41,7 @@ pub fn Case.was_heard_by(self, user_id: Str) -> Bool {
 
 pub data CaseIndexes {
   name: store.Index<Text>,
+  district: store.Index<Text>,
   caller: store.Index<Text>,
   opponent: store.Index<Text>,
   waiting: store.Index<Int>,
@@ -51,6 +52,8 @@ pub CaseIndexes is store.Indexes<Int, Case> {
   fn add_keys(edit self, number: Int, case: Case) {
     @name.add(spelling.name_key(case.caller.name))
     @name.add(spelling.name_key(case.opponent.name))
+    @district.add(spelling.district_key(case.caller.district))
+    @district.add(spelling.district_key(case.opponent.district))
     @caller.add(case.caller_id)
     @opponent.add(case.opponent_id)
     if case.stage is :waiting { @waiting.add(number) }

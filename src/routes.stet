@@ -5,6 +5,7 @@ import ./account
 import ./account_mail
 import ./advising
 import ./cases
+import ./hints
 import ./history
 import ./intake
 import ./matches
@@ -29,6 +30,7 @@ pub fn add(edit router: backend.Router) {
   account.add_routes(edit router)
   advising.add_routes(edit router)
   cases.add_routes(edit router)
+  hints.add_routes(edit router)
   history.add_routes(edit router)
   intake.add_routes(edit router)
   matches.add_routes(edit router)

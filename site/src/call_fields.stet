@@ -1,10 +1,19 @@
 // The fields of a call.
+import calls
 import editing { Draft }
 import messages { translate }
-import ../../share/terms { Party, Side, Topic }
+import widgets/combobox
+import ../../share/terms { District, Party, Side, Topic }
+import ../../src/hints
 import ../../src/intake { CallDetails }
 import ./layout { Field }
 import ./words
+
+table Say | text: Literal? {
+  on_file(count: Int) | `{count, plural, one {# possible match} other {# possible matches}} on file. Don't tell the caller.`
+}
+
+Say is translated
 
 pub view CallFields(edit call: Draft<CallDetails>) {
   <div class="sides">
@@ -43,7 +52,46 @@ view PartyFields(side: Side, edit party: Draft<Party>) {
       <div class="year">
         <Field label={translate("Birth year")} value={edit @party.birth_year} inputmode="numeric"/>
       </div>
-      <Field label={translate("District")} value={edit @party.district}/>
+      <DistrictField district={edit @party.district}/>
     </div>
+    if @party.value() is some(typed) { <Namesakes party={typed}/> }
   </div>
+}
+
+view DistrictField(edit district: Draft<District>) {
+  live known = Server.hints.districts(@district.value() else "")
+
+  <div>
+    <label>
+      {translate("District")}
+      <combobox.Combobox
+        text={@district.text()}
+        options={@known else []}
+        no_options=""
+        form-part={edit @district}
+        on.input={editing.enter(edit @district, value)}
+        on.pick={editing.enter(edit @district, value)}
+      >
+        view row(option) { "{option}" }
+      </combobox.Combobox>
+    </label>
+  </div>
+}
+
+const max_namesakes_shown = 3
+
+view Namesakes(party: Party) {
+  live latest = Server.hints.namesakes(party)
+  live shown = calls.keep_previous(@latest)
+
+  if @shown.value is some(found) and not found.is_empty() {
+    <div class="namesakes" role="status">
+      <strong>{say(:on_file(found.size))}</strong>
+      <ul>
+        for i, namesake in found[..min(found.size, max_namesakes_shown)] key i {
+          <li>"{namesake.name} · {words.particulars(namesake) else translate("No birth year or district")}"</li>
+        }
+      </ul>
+    </div>
+  }
 }

@@ -1,0 +1,40 @@
+// What's already on file, for someone who is typing in a party.
+import server/backend { User }
+import ../share/terms { District, Party }
+import ./access
+import ./identity
+import ./spelling
+import ./state { State }
+
+const max_hints = 8
+
+// Districts that have been recorded before, each as it was last spelled.
+export query districts(user: User, db: State, typed: District) -> List<Text> {
+  access.permit(user, :answer_calls)
+  start = spelling.district_key(typed)
+  if start.is_empty() { return [] }
+  var found = Map<Text, Text>()
+  for row in db.cases.all_by(it => it.district).with_prefix(start) {
+    case = row.value()
+    for party in [case.caller, case.opponent] {
+      key = spelling.district_key(party.district)
+      if key.starts_with(start) { found[key] = party.district }
+    }
+
+    if found.size >= max_hints { break }
+  }
+
+  found.values()
+}
+
+// The people whom this party might be, each once and the likeliest first.
+export query namesakes(user: User, db: State, party: Party) -> List<Party> {
+  access.permit(user, :answer_calls)
+  var people = Set<Text>(), found = List<Party>()
+  for mention in identity.lookalikes(db, party) {
+    if not people.add(identity.person_of(db, mention)) { continue }
+    found.push(identity.party_of(db, mention))
+  }
+
+  found
+}
