@@ -52,6 +52,29 @@ export query of_case(user: User, db: State, number: Int) -> List<Review> {
   reviews.values()
 }
 
+export mutation add(
+  user: User,
+  edit db: State,
+  edit tx: Tx,
+  number: Int,
+  side: Side,
+  other_number: Int,
+  other_side: Side,
+) {
+  access.permit(user, :coordinate)
+  person = access.desk_case(db, user, number).person(side)
+  other = access.desk_case(db, user, other_number).person(other_side)
+  if number == other_number { fail calls.invalid("Choose someone from another case.") }
+  if identity.compared_with(db, person).has(other) {
+    fail calls.invalid("Those two already have a match, in this case or in another of theirs.")
+  }
+
+  db.matches.insert(tx.new_id(), Match {
+    subject: Mention { case_number: number, side },
+    candidate: Mention { case_number: other_number, side: other_side },
+  })
+}
+
 // This joins every case that either of the two is in, so it checks that those were shown too.
 export mutation confirm(user: User, edit db: State, edit tx: Tx, seen: Seen<Review>) {
   id = seen.value.pair.id

@@ -1,6 +1,6 @@
 import test_tabs { css }
 import server/scenarios
-import ./hotline { binh, hung, lan, new_team, tam }
+import ./hotline { available, binh, hung, lan, new_team, tam }
 import ./main { play }
 
 test "a new party is shown beside each namesake, the likeliest first" with scenarios, test_tabs {
@@ -97,5 +97,26 @@ test "a match is decided once, and only by a coordinator" with scenarios {
 
     team.confirm(review)
     expect team.dismiss(review) fails e and e.message == "That match has already been decided."
+  })
+}
+
+test "a coordinator can match someone who is on file under a nickname" with scenarios, test_tabs {
+  play(() => {
+    team = new_team()
+    team.take_case(team.mai, team.record(lan, Party { name: "Sáu Lò Gạch" }))
+    tab = team.coordinator.open_tab("/cases/{team.record(hung, tam)}")
+    tab.click("Add a match")
+    tab.type(css("[role=combobox]"), "sau")
+    tab.click(css("[role=option]", text: "Sáu Lò Gạch · Opposing party · Case 1"))
+    tab.click("Add for review")
+    expect tab.is_visible("Different name") and available(team.son).is_empty()
+    tab.click("Same person")
+    expect available(team.mai).is_empty() and available(team.son) == [2]
+
+    again = Server.matches.add(2, :caller, 1, :opponent)
+    expect team.coordinator.send(again) fails e and e.message.contains("already have a match")
+    expect team.hoa.send(again) fails e and e.kind is :forbidden
+    expect team.coordinator.send(Server.matches.add(2, :caller, 2, :opponent)) fails e
+      and e.kind is :invalid
   })
 }

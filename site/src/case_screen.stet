@@ -7,9 +7,9 @@ import ../../src/cases { CaseFile }
 import ../../src/returning
 import ./case_actions { CaseActions }
 import ./case_parts { CaseRow, PartyCard, StatusBadge }
-import ./desk_panels { CaseMatches }
 import ./history_panel { History }
 import ./layout { Shell }
+import ./matches_panel { CaseMatches }
 import ./notes_panel { Notes }
 import ./prospects { Prospects }
 import ./words
@@ -42,7 +42,7 @@ view CaseScreen(number: Int) at "/cases/{number}" in Shell {
   }
   if @me.duties.has(:answer_calls) {
     if @case.status is :ready | :kept { <Prospects number={number}/> }
-    <CaseMatches number={number} may_decide={@me.duties.has(:coordinate)}/>
+    <CaseMatches case={@case} may_decide={@me.duties.has(:coordinate)}/>
   } else if @case.status is :open | :closed {
     <Notes number={number} may_write={@file.actions.has(:advise)}/>
   }

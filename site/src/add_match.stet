@@ -1,0 +1,67 @@
+// For a match that no comparison of names would find, such as one under a nickname.
+import messages { translate }
+import extra/data_table { Query }
+import widgets/combobox { Option }
+import widgets/dialog
+import ../../share/terms { Side }
+import ../../src/cases { Summary }
+import ../../src/matches
+import ../../src/search
+import ./words
+
+pub view AddMatchDialog(case: Summary, on.close) {
+  var typed = ""
+  live found = Server.search.find(Query { search: @typed })
+
+  <dialog.Dialog aria-label={translate("Add a match")} on.close={on.close()}>
+    <form
+      autocomplete="off"
+      on.submit={
+        await add_match(case.number, form)
+        on.close()
+      }
+    >
+      <h2>{translate("Add a match")}</h2>
+      <p class="muted">{translate("For someone who is on file under a nickname or a misspelling.")}</p>
+      <label>
+        {translate("This party")}
+        <select name="side">
+          <option value="caller">{case.caller.name}</option>
+          <option value="opponent">{case.opponent.name}</option>
+        </select>
+      </label>
+      <div>
+        <label>
+          {translate("May be")}
+          <combobox.SearchableSelect
+            name="choice"
+            options={@found.map(page => parties_in(page.rows.filter(it => it.number != case.number)))}
+            on.search={@typed = value}
+            required
+          />
+        </label>
+      </div>
+      <footer>
+        <button type="button" on.click={on.close()}>{translate("Cancel")}</button>
+        <button class="primary">{translate("Add for review")}</button>
+      </footer>
+    </form>
+  </dialog.Dialog>
+}
+
+// An option's value is a case and a side, as in "12 caller".
+fn parties_in(cases: [Summary]) -> List<Option> {
+  cases.flat_map(case => {
+    Side.all.map(side => {
+      name = if side is :caller { case.caller.name } else { case.opponent.name }
+      Option { value: "{case.number} {side.name}", label: "{name} · {words.side_name(side)} · {words.case_name(case.number)}" }
+    })
+  })
+}
+
+fn add_match(number: Int, side: Side, choice: Text) {
+  (digits, side_name) = choice.cut(' ')
+  other_number = digits.to_int() else panic("each option has a number")
+  other_side = Side.from_name(side_name else "") else panic("each option has a side")
+  await Server.matches.add(number, side, other_number, other_side)
+}
