@@ -3,32 +3,56 @@
 @palette { color: #17605c; gray: warm }
 
 :root {
-  /* Georgia is left out because it lacks Vietnamese's stacked accents. */
-  --font-heading: "Noto Serif", Cambria, "Times New Roman", serif;
-  --font-size: 15px;
+  /* Each of these has all of Vietnamese's stacked accents, which Georgia, for one, lacks. */
+  --font-heading: ui-serif, "Noto Serif", Cambria, "DejaVu Serif", "Times New Roman", serif;
+  --font-sans: -apple-system, BlinkMacSystemFont, "Segoe UI", Roboto, "Noto Sans", "DejaVu Sans",
+    sans-serif;
+  --font-size: 14px;
   --caller: light-dark(#17605c, #7fd0c8);
   --opponent: light-dark(#9a4a1c, #f0a877);
 }
 
-h1 { font-size: 2rem }
+h1 { font-size: 1.8rem }
 h1 .badge { font-family: var(--font-sans); letter-spacing: 0 }
-h2 { font-size: 1.3rem }
-.eyebrow { font: 600 .75rem var(--font-sans); letter-spacing: .07em; text-transform: uppercase; color: var(--side, var(--muted-foreground)) }
+h2 { font-size: 1.15rem }
+.eyebrow {
+  font: 600 .75rem var(--font-sans);
+  letter-spacing: .07em;
+  text-transform: uppercase;
+  color: var(--side, var(--muted-foreground));
+}
 form.short { max-width: 28rem }
 form.call { max-width: none }
+:is(.inquiry, .note, .history, .candidate) p { margin-bottom: 0 }
 .written { white-space: pre-wrap; overflow-wrap: anywhere }
 
 /* The frame */
+.shell nav .badge { background: var(--opponent); color: var(--background); font-weight: 600 }
 .account { flex-wrap: nowrap; justify-content: space-between }
-.account > a { display: flex; gap: .6rem; align-items: center; min-width: 0; color: inherit; text-decoration: none }
+.account > a {
+  display: flex;
+  gap: .6rem;
+  align-items: center;
+  min-width: 0;
+  color: inherit;
+  text-decoration: none;
+}
 .account small { display: block; color: var(--muted-foreground) }
 
 /* Signing in */
-.doorway { display: grid; grid-template-columns: repeat(auto-fit, minmax(min(24rem, 100%), 1fr)); min-height: 100dvh }
-.doorway > div { justify-content: center; align-content: center; padding: 2rem max(1.5rem, 50% - 12rem) }
+.doorway {
+  display: grid;
+  grid-template-columns: repeat(auto-fit, minmax(min(24rem, 100%), 1fr));
+  min-height: 100dvh;
+}
+.doorway > div {
+  justify-content: center;
+  align-content: center;
+  padding: 2rem max(1.5rem, 50% - 12rem);
+}
 .doorway > :first-child { background: #123f3d; color: #e4f1ee; font-size: 1.1rem }
 .doorway > :first-child svg { width: 3rem; height: 3rem; color: #f0b87e }
-.doorway .name { font: 700 2.6rem/1.1 var(--font-heading) }
+.doorway .name { font: 700 2.2rem/1.1 var(--font-heading) }
 .sign-in { width: 100% }
 .signed-out { visibility: hidden }
 .sign-in-again { width: 26rem; border: 0; background: none; box-shadow: none }
@@ -39,27 +63,64 @@ form.call { max-width: none }
 /* The two sides of a dispute keep their colors on every screen. */
 .caller { --side: var(--caller) }
 .opponent { --side: var(--opponent) }
-.sides { display: grid; grid-template-columns: repeat(auto-fit, minmax(min(17rem, 100%), 1fr)); gap: 1rem }
-.party { padding: 1rem 1.25rem 1.25rem; border-top: 3px solid var(--side); border-radius: 0 0 var(--radius) var(--radius); background: color-mix(in srgb, var(--side) 7%, var(--background)); overflow-wrap: anywhere }
+.sides {
+  display: grid;
+  grid-template-columns: repeat(auto-fit, minmax(min(17rem, 100%), 1fr));
+  gap: 1rem;
+}
+.party {
+  padding: 1rem 1.25rem 1.25rem;
+  border-top: 3px solid var(--side);
+  border-radius: 0 0 var(--radius) var(--radius);
+  background: color-mix(in srgb, var(--side) 7%, var(--background));
+  overflow-wrap: anywhere;
+}
 .year-and-district { display: grid; grid-template-columns: 7rem 1fr; gap: .75rem }
-.party-name { margin-block: .3rem .1rem; font: 700 1.5rem/1.3 var(--font-heading) }
+.party-name { margin-block: .3rem .1rem; font: 700 1.35rem/1.3 var(--font-heading) }
 .namesakes { font-size: .9rem }
 .namesakes strong { color: var(--side) }
 .namesakes ul { margin: .2rem 0 0; padding: 0; list-style: none }
 
 /* A case */
-.inquiry { display: grid; gap: .4rem }
+.inquiry { display: grid; gap: .5rem; margin-top: .75rem }
 .inquiry .written { max-width: 46rem; font-size: 1.1rem }
 .phone { --gap: .4rem; font-weight: 600 }
 .note, #new-note { max-width: 46rem }
-.note { padding: .8rem 1rem; border-radius: var(--radius); background: light-dark(#faf3dc, #2d2919) }
+.note {
+  padding: .8rem 1rem;
+  border-radius: var(--radius);
+  background: light-dark(#faf3dc, #2d2919);
+}
 #new-note textarea { min-height: 7rem }
 .history { padding: 0; list-style: none }
-.history li { position: relative; margin: 0; margin-inline-start: .3rem; padding-block: 0 .8rem; padding-inline-start: 1.2rem; border-inline-start: 1px solid var(--border) }
-.history li::before { content: ""; position: absolute; inset-inline-start: -.3rem; top: .45rem; width: .55rem; height: .55rem; border-radius: 50%; background: var(--primary) }
+.history li {
+  position: relative;
+  margin: 0;
+  margin-inline-start: .3rem;
+  padding-block: 0 .8rem;
+  padding-inline-start: 1.2rem;
+  border-inline-start: 1px solid var(--border);
+}
+.history li::before {
+  content: "";
+  position: absolute;
+  inset-inline-start: -.3rem;
+  top: .45rem;
+  width: .55rem;
+  height: .55rem;
+  border-radius: 50%;
+  background: var(--primary);
+}
 
 /* Matches */
-.match-group { display: grid; grid-template-columns: minmax(0, 2fr) minmax(0, 3fr); border: 1px solid var(--border); border-radius: var(--radius); background: var(--card); overflow: clip }
+.match-group {
+  display: grid;
+  grid-template-columns: minmax(0, 2fr) minmax(0, 3fr);
+  border: 1px solid var(--border);
+  border-radius: var(--radius);
+  background: var(--card);
+  overflow: clip;
+}
 .match-group > .party { border: 0; border-inline-start: 3px solid var(--side); border-radius: 0 }
 .match-group ul { margin: 0; padding: 0; list-style: none }
 .match-group .eyebrow a { color: inherit }
@@ -75,7 +136,12 @@ form.call { max-width: none }
 }
 
 /* Lists of cases */
-.case-row a { color: var(--muted-foreground); font-weight: 400; text-decoration: none; overflow-wrap: anywhere }
+.case-row a {
+  color: var(--muted-foreground);
+  font-weight: 400;
+  text-decoration: none;
+  overflow-wrap: anywhere;
+}
 .case-row a:hover span { text-decoration: underline }
-.case-row a span { color: var(--side); font-weight: 600; font-size: 1.05rem }
+.case-row a span { color: var(--side); font-weight: 600 }
 .two-lines small { display: block; color: var(--muted-foreground) }

@@ -108,8 +108,8 @@ fn review(db: State, user: User, id: Str, saved: Match) -> Review {
   Review {
     likeness: likeness.compare(subject.party, candidate.party),
     opponents_are_alike: likeness.may_be_same(subject.against, candidate.against),
-    subject_cases: other_cases(db, saved.subject),
-    candidate_cases: other_cases(db, saved.candidate),
+    subject_cases: other_cases(db, saved, saved.subject),
+    candidate_cases: other_cases(db, saved, saved.candidate),
     pair: Pair { id, verdict: saved.verdict, subject, candidate },
   }
 }
@@ -125,7 +125,7 @@ fn appearance(db: State, user: User, mention: Mention) -> Appearance {
   }
 }
 
-fn other_cases(db: State, mention: Mention) -> List<Int> {
+fn other_cases(db: State, saved: Match, mention: Mention) -> List<Int> {
   all = identity.mentions_of(db, identity.person_of(db, mention))
-  all.filter(other => other != mention).map(other => other.case_number)
+  all.filter(other => not saved.names(other)).map(other => other.case_number)
 }

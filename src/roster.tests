@@ -21,7 +21,7 @@ test "a case lists who may take it, and says why the others can't" with scenario
     expect tab.texts(css(".prospects small")) == [
       "No open cases",
       "Heard from the opposing party in case 1",
-      "Heard the side against this caller in case 2",
+      "Heard from this caller's opponent in case 2",
     ]
     expect tab.texts(css(".prospects .badge")) == ["No conflict", "Conflict", "Conflict"]
   })

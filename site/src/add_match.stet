@@ -17,12 +17,15 @@ pub view AddMatchDialog(case: Summary, on.close) {
     <form
       autocomplete="off"
       on.submit={
+        // allow(unchecked-edit): It only adds a match, and replaces nothing.
         await add_match(case.number, form)
         on.close()
       }
     >
       <h2>{translate("Add a match")}</h2>
-      <p class="muted">{translate("For someone who is on file under a nickname or a misspelling.")}</p>
+      <p class="muted">
+        {translate("For someone who is on file under a nickname or a misspelling.")}
+      </p>
       <label>
         {translate("This party")}
         <select name="side">
@@ -35,7 +38,9 @@ pub view AddMatchDialog(case: Summary, on.close) {
           {translate("May be")}
           <combobox.SearchableSelect
             name="choice"
-            options={@found.map(page => parties_in(page.rows.filter(it => it.number != case.number)))}
+            options={@found.map(
+              page => parties_in(page.rows.filter(it => it.number != case.number))
+            )}
             on.search={@typed = value}
             required
           />
@@ -54,7 +59,10 @@ fn parties_in(cases: [Summary]) -> List<Option> {
   cases.flat_map(case => {
     Side.all.map(side => {
       name = if side is :caller { case.caller.name } else { case.opponent.name }
-      Option { value: "{case.number} {side.name}", label: "{name} · {words.side_name(side)} · {words.case_name(case.number)}" }
+      Option {
+        value: "{case.number} {side.name}",
+        label: "{name} · {words.side_name(side)} · {words.case_name(case.number)}",
+      }
     })
   })
 }

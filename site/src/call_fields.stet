@@ -9,16 +9,16 @@ import ../../src/intake { CallDetails }
 import ./layout { Field }
 import ./words
 
-table Say | text: Literal? {
+table Say             | text: Literal? {
   on_file(count: Int) | `{count, plural, one {# possible match} other {# possible matches}} on file. Don't tell the caller.`
 }
 
 Say is translated
 
-pub view CallFields(edit call: Draft<CallDetails>) {
+pub view CallFields(edit call: Draft<CallDetails>, shows_namesakes: Bool = false) {
   <div class="sides">
-    <PartyFields side={:caller} party={edit @call.caller}/>
-    <PartyFields side={:opponent} party={edit @call.opponent}/>
+    <PartyFields side={:caller} party={edit @call.caller} shows_namesakes={shows_namesakes}/>
+    <PartyFields side={:opponent} party={edit @call.opponent} shows_namesakes={shows_namesakes}/>
   </div>
   <div class="sides">
     <Field label={translate("Number to call back")} type="tel" value={edit @call.phone}/>
@@ -39,7 +39,7 @@ pub view CallFields(edit call: Draft<CallDetails>) {
   </div>
 }
 
-view PartyFields(side: Side, edit party: Draft<Party>) {
+view PartyFields(side: Side, edit party: Draft<Party>, shows_namesakes: Bool) {
   live name_label = match side {
     :caller => translate("Caller's full name")
     :opponent => translate("Opposing party's full name")
@@ -54,7 +54,7 @@ view PartyFields(side: Side, edit party: Draft<Party>) {
       </div>
       <DistrictField district={edit @party.district}/>
     </div>
-    if @party.value() is some(typed) { <Namesakes party={typed}/> }
+    if shows_namesakes and @party.value() is some(typed) { <Namesakes party={typed}/> }
   </div>
 }
 
@@ -89,7 +89,9 @@ view Namesakes(party: Party) {
       <strong>{say(:on_file(found.size))}</strong>
       <ul>
         for i, namesake in found[..min(found.size, max_namesakes_shown)] key i {
-          <li>"{namesake.name} · {words.particulars(namesake) else translate("No birth year or district")}"</li>
+          <li>
+            "{namesake.name} · {words.particulars(namesake) else translate("No birth year or district")}"
+          </li>
         }
       </ul>
     </div>

@@ -31,7 +31,11 @@ view CasesScreen() at "/cases" in Shell {
     <h1>{translate("Cases")}</h1>
     <p>{translate("Search by name, district, phone or case number. Accents are optional.")}</p>
   </hgroup>
-  <DataTable table={@listing} label={translate("Cases")} empty={translate("There are no cases yet.")}>
+  <DataTable
+    table={@listing}
+    label={translate("Cases")}
+    empty={translate("There are no cases yet.")}
+  >
     view cell(case, field) { <Cell case={case} field={field}/> }
   </DataTable>
 }
@@ -42,8 +46,19 @@ fn columns() -> List<data_table.Column> {
   [
     data_table.column("number", translate("Case")),
     data_table.column("caller.name", words.side_name(:caller), sortable: false, cell_class: "wrap"),
-    data_table.column("opponent.name", words.side_name(:opponent), sortable: false, cell_class: "wrap"),
-    data_table.column("topic", translate("Topic"), sortable: false, options: topics, cell_class: "wrap"),
+    data_table.column(
+      "opponent.name",
+      words.side_name(:opponent),
+      sortable: false,
+      cell_class: "wrap",
+    ),
+    data_table.column(
+      "topic",
+      translate("Topic"),
+      sortable: false,
+      options: topics,
+      cell_class: "wrap",
+    ),
     data_table.column("status", translate("Status"), sortable: false, options: statuses),
     data_table.column("recorded_at", translate("Called"), sortable: false),
   ]
@@ -55,11 +70,15 @@ view Cell(case: Summary, field: Str) {
     "caller.name" => <PartyCell party={case.caller}/>
     "opponent.name" => <PartyCell party={case.opponent}/>
     "topic" => "{words.topic_name(case.topic)}"
-    "status" => <div class="two-lines"><StatusBadge status={case.status}/><small>{case.adviser else ""}</small></div>
+    "status" => <div class="two-lines">
+      <StatusBadge status={case.status}/><small>{case.adviser else ""}</small>
+    </div>
     else => "{locale.moment_date(case.recorded_at)}"
   }
 }
 
 view PartyCell(party: Party) {
-  <div class="two-lines"><strong>{party.name}</strong><small>{words.particulars(party) else ""}</small></div>
+  <div class="two-lines">
+    <strong>{party.name}</strong><small>{words.particulars(party) else ""}</small>
+  </div>
 }

@@ -30,7 +30,7 @@ view NewCall() at "/new-call" in Shell {
       router.push("/cases/{number}")
     }
   >
-    <CallFields call={edit @draft}/>
+    <CallFields call={edit @draft} shows_namesakes={true}/>
     <footer><button class="primary">{translate("Record the call")}</button></footer>
   </form>
 }

@@ -6,7 +6,7 @@ import ./words
 
 table Say                      | text: Literal? {
   heard_opponent(number: Text) | `Heard from the opposing party in case {number}`
-  opposed_caller(number: Text) | `Heard the side against this caller in case {number}`
+  opposed_caller(number: Text) | `Heard from this caller's opponent in case {number}`
 }
 
 Say is translated
