@@ -44,7 +44,7 @@ pub fn Team.summary(self, number: Int) -> Summary {
 pub fn Team.to_review(self) -> List<Review> { @coordinator.send(Server.matches.to_review()) }
 
 pub fn Team.confirm(self, review: Review) {
-  @coordinator.send(Server.matches.confirm(Seen.of(review)))
+  _ = @coordinator.send(Server.matches.confirm(Seen.of(review)))
 }
 
 pub fn Team.dismiss(self, review: Review) {

@@ -51,6 +51,16 @@ pub fn matches_of(db: State, person: Str) -> Map<Text, Match> {
   found
 }
 
+// This match, and any others between the same two people.
+pub fn matches_like(db: State, saved: Match) -> Map<Text, Match> {
+  other = person_of(db, saved.candidate)
+  var found = matches_of(db, person_of(db, saved.subject))
+  found.retain(
+    (_, it) => person_of(db, it.subject) == other or person_of(db, it.candidate) == other
+  )
+  found
+}
+
 // A party, and all those that a chain of confirmed matches leads to.
 pub fn confirmed_group(db: State, start: Mention) -> List<Mention> {
   var group = List<Mention>(), to_visit: List<Mention> = [start]

@@ -19,6 +19,7 @@ pub data Review {
   pair: Pair,
   likeness: Likeness,
   opponents_are_alike: Bool,
+  was_dismissed_before: Bool,
   subject_cases: List<Int>,
   candidate_cases: List<Int>,
 }
@@ -76,7 +77,8 @@ export mutation add(
 }
 
 // This joins every case that either of the two is in, so it checks that those were shown too.
-export mutation confirm(user: User, edit db: State, edit tx: Tx, seen: Seen<Review>) {
+// It returns the cases that have lost their adviser as a result.
+export mutation confirm(user: User, edit db: State, edit tx: Tx, seen: Seen<Review>) -> List<Int> {
   id = seen.value.pair.id
   saved = undecided(db, user, id)
   seen.check_unchanged(review(db, user, id, saved))
@@ -108,6 +110,8 @@ fn review(db: State, user: User, id: Str, saved: Match) -> Review {
   Review {
     likeness: likeness.compare(subject.party, candidate.party),
     opponents_are_alike: likeness.may_be_same(subject.against, candidate.against),
+    was_dismissed_before: saved.verdict is :unreviewed
+      and identity.matches_like(db, saved).any((_, it) => it.verdict is :different),
     subject_cases: other_cases(db, saved, saved.subject),
     candidate_cases: other_cases(db, saved, saved.candidate),
     pair: Pair { id, verdict: saved.verdict, subject, candidate },

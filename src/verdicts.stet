@@ -5,25 +5,30 @@ import ./advising
 import ./case { Case, Happening, Match, Mention, Verdict }
 import ./conflicts
 import ./history
-import ./identity { case_of, matches_of, mentions_of, person_of }
+import ./identity { case_of, mentions_of, person_of }
 import ./state { State }
 
-// Joins the match's two people into one.
-pub fn confirm(edit db: State, edit tx: Tx, saved: Match) {
+// Joins the match's two people into one. Returns the cases that this takes from their advisers.
+pub fn confirm(edit db: State, edit tx: Tx, saved: Match) -> List<Int> {
   (kept, merged) = (person_of(db, saved.candidate), person_of(db, saved.subject))
   settle(edit db, saved, :same)
   add_to_histories(edit db, edit tx, saved, other => :match_confirmed(other))
   for mention in mentions_of(db, merged) { set_person(edit db, mention, kept) }
-  for mention in mentions_of(db, kept) {
-    withdraw_if_conflicted(edit db, edit tx, mention.case_number)
-  }
+  withdraw_conflicted(edit db, edit tx, kept)
 }
 
 // Refusing the match instead would keep the truth off the record, and leave the adviser at work.
-fn withdraw_if_conflicted(edit db: State, edit tx: Tx, number: Int) {
-  adviser = conflicts.conflicted_holder(db, number) else return
-  advising.return_to_queue(edit db, edit tx, number, :conflict_found)
-  db.withdrawals.put((adviser, number), tx.now)
+fn withdraw_conflicted(edit db: State, edit tx: Tx, person: Str) -> List<Int> {
+  var withdrawn = List<Int>()
+  for mention in mentions_of(db, person) {
+    number = mention.case_number
+    adviser = conflicts.conflicted_holder(db, number) else continue
+    advising.return_to_queue(edit db, edit tx, number, :conflict_found)
+    db.withdrawals.put((adviser, number), tx.now)
+    withdrawn.push(number)
+  }
+
+  withdrawn
 }
 
 pub fn dismiss(edit db: State, edit tx: Tx, saved: Match) {
@@ -80,11 +85,8 @@ fn add_to_histories(edit db: State, edit tx: Tx, saved: Match, what: fn(Int) -> 
 
 // A verdict is about two people, so it goes on every match between them.
 fn settle(edit db: State, decided: Match, verdict: Verdict) {
-  other = person_of(db, decided.candidate)
-  for id, saved in matches_of(db, person_of(db, decided.subject)) {
-    if person_of(db, saved.subject) == other or person_of(db, saved.candidate) == other {
-      db.matches.put(id, Match { ..saved, verdict })
-    }
+  for id, saved in identity.matches_like(db, decided) {
+    db.matches.put(id, Match { ..saved, verdict })
   }
 }
 

@@ -79,3 +79,23 @@ test "two parties who were joined only through a third are compared once it's ta
     expect pairs == [(2, 1), (3, 2), (3, 1)]
   })
 }
+
+test "a coordinator is shown an earlier verdict, and told whose case a new one undoes"
+    with scenarios, test_tabs {
+  play(() => {
+    team = new_team()
+    _ = (team.record(lan, hung), team.record(hung, tam))
+    team.dismiss(team.to_review()[0])
+    for number in [1, 2] { team.take_case(team.mai, number) }
+    _ = team.record(binh, hung)
+    team.confirm(team.to_review()[0])
+
+    tab = team.coordinator.open_tab("/matches")
+    expect tab.is_visible("Judged different in another match")
+      and tab.is_visible("Also in cases: 2")
+    tab.click("Same person")
+    for number in [1, 2] {
+      expect tab.is_visible("Case {number} is back in the queue. Tell its adviser to stop work.")
+    }
+  })
+}

@@ -38,6 +38,9 @@ pub view Clues(review: Review) {
     if review.opponents_are_alike {
       <Agrees text={translate("Their opponents look alike too")}/>
     }
+    if review.was_dismissed_before {
+      <Differs text={translate("Judged different in another match")}/>
+    }
   </p>
 }
 

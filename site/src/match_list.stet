@@ -12,6 +12,7 @@ table Say                  | text: Literal? {
   called_about(name: Text) | `Called about {name}`
   named_by(name: Text)     | `Named by {name}`
   also_in(numbers: Text)   | `Also in cases: {numbers}`
+  withdrawn(number: Text)  | `Case {number} is back in the queue. Tell its adviser to stop work.`
 }
 
 Say is translated
@@ -65,7 +66,10 @@ view VerdictButtons(review: Review) {
   <div class="row">
     <button
       on.click={
-        await Server.matches.confirm(@on_review.seen)
+        withdrawn = await Server.matches.confirm(@on_review.seen)
+        for number in withdrawn {
+          toasts.show(say(:withdrawn("{number}")), kind: :warning, duration: 0s)
+        }
         toasts.show(translate("Confirmed as one person"))
       }
     >
