@@ -6,7 +6,7 @@ import ../share/terms { Party }
 import ./account { signed_in }
 import ./advising
 import ./cases
-import ./hotline { call, hung, lan }
+import ./hotline { binh, call, hung, lan, new_team, tam }
 import ./intake
 import ./main { play }
 import ./notes
@@ -29,6 +29,42 @@ test "only a coordinator can tell what a colleague's email address is" with scen
       () => admin.post_call(Server.people.invite("Ann", "amy@example.com", :adviser)),
     )
   })
+}
+
+test "no route tells an adviser anything of the other side's call" with scenarios {
+  set_time_limit(5m)
+  two_worlds.run(play, worlds => {
+    team = new_team()
+    team.take_case(team.mai, team.record(lan, hung))
+    _ = worlds.secretly_either(
+      owner: team.hoa,
+      outsiders: [copy team.mai],
+      () => team.hoa.post_call(
+        Server.intake.record(call(hung, tam, question: "I moved the fence."))
+      ),
+      () => team.hoa.post_call(Server.intake.record(call(hung, binh, question: "I'll sue."))),
+    )
+    team.confirm(team.to_review()[0])
+  })
+}
+
+test "no route tells an adviser the question of a case that they could take" with scenarios {
+  set_time_limit(5m)
+  two_worlds.run(
+    play,
+    worlds => {
+      team = new_team()
+      _ = worlds.secretly_either(
+        owner: team.hoa,
+        outsiders: [copy team.mai],
+        () => team.hoa.post_call(
+          Server.intake.record(call(hung, lan, question: "I moved the fence."))
+        ),
+        () => team.hoa.post_call(Server.intake.record(call(hung, lan, question: "I'll sue."))),
+      )
+    },
+    except: ["POST /_calls/advising/take_case"],
+  )
 }
 
 // Each role's list says what it may use, so a route that's added later has to refuse it too.

@@ -1,0 +1,183 @@
+// Plays random days at the hotline, and compares each adviser's desk with a slow, plain model. The
+// model knows nothing of person ids or indexes. It works from the matches, as a coordinator would.
+import calls { Edit, Seen }
+import random
+import server/scenarios { TestClient }
+import ../share/terms { Party }
+import ./advising
+import ./hotline { Team, available, call, new_team }
+import ./intake
+import ./main { play }
+import ./matches { Appearance, Review }
+
+// Case n is at index n - 1. Its caller is party 2 * index, and its opponent is the next.
+data PlainCase {
+  names: List<Int>,
+  holder: Int? = none,
+  is_closed: Bool = false,
+  heard_by: List<Int> = [],
+}
+
+data Model { cases: List<PlainCase> = [], reviews: List<Review> = [], people: List<Int> = [] }
+
+fn party_index(seen: Appearance) -> Int { 2 * (seen.case_number - 1) + Int(seen.side) }
+
+fn Model.read_matches(edit self, team: Team) {
+  @reviews = []
+  for number in 1..=@cases.size {
+    @reviews.append(team.hoa.send(Server.matches.of_case(number)))
+  }
+
+  @people = List.filled_by(2 * @cases.size, party => party)
+  for review in @reviews {
+    if review.pair.verdict is not :same { continue }
+    (from, to) = @people_in(review)
+    @people = @people.map(person => if person == from { to } else { person })
+  }
+}
+
+fn Model.people_in(self, review: Review) -> (Int, Int) {
+  (@people[party_index(review.pair.subject)], @people[party_index(review.pair.candidate)])
+}
+
+fn Model.caller(self, case: Int) -> Int { @people[2 * case] }
+fn Model.opponent(self, case: Int) -> Int { @people[2 * case + 1] }
+
+fn Model.has_conflict(self, adviser: Int, case: Int) -> Bool {
+  for other, heard in @cases {
+    are_opposed = @caller(other) == @opponent(case) or @opponent(other) == @caller(case)
+    if are_opposed and heard.heard_by.has(adviser) { return true }
+  }
+
+  false
+}
+
+fn Model.may_take(self, adviser: Int, case: Int) -> Bool {
+  is_on_hold = @reviews.any(review => {
+    (first, second) = @people_in(review)
+    review.pair.verdict is :unreviewed
+      and [first, second].any(it => it == @caller(case) or it == @opponent(case))
+  })
+
+  var usual = adviser
+  for other, earlier in @cases {
+    holder = earlier.holder else continue
+    can_help = not @has_conflict(holder, case) and not @cases[case].heard_by.has(holder)
+    if @caller(other) == @caller(case) and can_help { usual = holder }
+  }
+
+  @cases[case].holder is none
+    and not is_on_hold
+    and not @has_conflict(adviser, case)
+    and usual == adviser
+}
+
+fn Model.withdraw_conflicted(edit self) {
+  for case in 0..@cases.size {
+    holder = @cases[case].holder else continue
+    if not @cases[case].is_closed and @has_conflict(holder, case) { @cases[case].holder = none }
+  }
+}
+
+fn Model.check_desk(self, client: TestClient, adviser: Int) {
+  numbers = List.filled_by(@cases.size, case => case + 1)
+  expect available(client).sorted() == numbers.filter(it => @may_take(adviser, it - 1))
+  open = numbers.filter(it => @cases[it - 1].holder == adviser and not @cases[it - 1].is_closed)
+  expect client.send(Server.advising.workload()).open.map(it => it.number) == open
+}
+
+// Namesakes in different cases are either one person, or have been put before a coordinator.
+fn Model.check_namesakes(self) {
+  names = @cases.flat_map(case => case.names)
+  compared = @reviews.map(review => @people_in(review))
+  for a, first in @people {
+    for b, second in @people {
+      if a / 2 == b / 2 or names[a] != names[b] or first == second { continue }
+      expect compared.has((first, second)) or compared.has((second, first))
+    }
+  }
+}
+
+fn call_between(names: [Int]) -> intake.CallDetails {
+  call(Party { name: "Khách {names[0]}" }, Party { name: "Khách {names[1]}" })
+}
+
+const name_count = 5
+
+fn Model.record(edit self, team: Team, edit rng: random.Rng) {
+  names: List<Int> = [rng.below(name_count), rng.below(name_count)]
+  _ = team.hoa.send(Server.intake.record(call_between(names)))
+  @cases.push(PlainCase { names })
+}
+
+fn Model.correct(edit self, team: Team, edit rng: random.Rng) {
+  case = rng.below(@cases.size)
+  was = call_between(@cases[case].names)
+  side = rng.below(2)
+  @cases[case].names[side] = rng.below(name_count)
+  change = Edit.of(was, call_between(@cases[case].names))
+  _ = team.coordinator.send(Server.intake.correct(case + 1, change))
+}
+
+fn Model.reopen(self, team: Team, edit rng: random.Rng) {
+  if @reviews.is_empty() { return }
+  pair = @reviews[rng.below(@reviews.size)].pair
+  team.coordinator.send(Server.matches.reopen(Seen.of(pair)))
+}
+
+fn review_a_few(team: Team, edit rng: random.Rng) {
+  for _ in 0..5 {
+    review = copy (team.to_review().first() else return)
+    if rng.below(3) == 0 {
+      team.dismiss(review)
+    } else {
+      team.confirm(review) catch e {
+        expect e.message.contains("they oppose each other")
+        team.dismiss(review)
+      }
+    }
+  }
+}
+
+// The adviser tries a case whether or not it's on their desk, or else lets go of it if it's theirs.
+fn Model.advise(edit self, team: Team, edit rng: random.Rng) {
+  (adviser, case) = (rng.below(2), rng.below(@cases.size))
+  client = if adviser == 0 { team.mai } else { team.son }
+  if @cases[case].holder != adviser or @cases[case].is_closed {
+    is_allowed = @may_take(adviser, case)
+    expect (team.take_case(client, case + 1) fails _) != is_allowed
+    if not is_allowed { return }
+    @cases[case].holder = adviser
+    @cases[case].heard_by.push(adviser)
+  } else if rng.below(2) == 0 {
+    client.send(Server.advising.close(case + 1, :advised))
+    @cases[case].is_closed = true
+  } else {
+    client.send(Server.advising.hand_back(case + 1))
+    @cases[case].holder = none
+  }
+}
+
+test "on a random day, each adviser has and is offered just what the model says" with scenarios {
+  set_time_limit(5m)
+  seed = each(0..24)
+  play(() => {
+    team = new_team()
+    var model = Model {}, rng = random.new(seed)
+    for _ in 0..50 {
+      match if model.cases.is_empty() { 0 } else { rng.below(16) } {
+        0..=2 => model.record(team, edit rng)
+        3 => model.correct(team, edit rng)
+        4 => model.reopen(team, edit rng)
+        5..=9 => review_a_few(team, edit rng)
+        else => model.advise(team, edit rng)
+      }
+
+      model.read_matches(team)
+      model.withdraw_conflicted()
+      model.check_namesakes()
+      model.check_desk(team.mai, 0)
+      model.check_desk(team.son, 1)
+    }
+  })
+}
