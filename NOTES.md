@@ -39,3 +39,4 @@ What never happens:
 - Canceling a case is final. Its parties stay on file, and can still be matched.
 - A caller who has had several advisers is kept for the one on their latest case who can take the new one.
 - Correcting a party sends all of that party's matches back for review. Taking back a confirmation sends back all of the left-hand party's confirmed matches.
+- The page is in Vietnamese or English, by the browser's language or a link on the sign-in and account screens. Mail is in English.

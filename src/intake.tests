@@ -129,3 +129,22 @@ test "only a coordinator corrects a case that an adviser has heard" with scenari
     expect team.coordinator.send(correcting).opponent == tam
   })
 }
+
+test "the page and the server's refusals can be read in Vietnamese" with scenarios, test_tabs {
+  play(() => {
+    tab = colleague("hoa", :intake).open_tab("/account")
+    tab.click("Tiếng Việt")
+    tab.click("Cuộc gọi mới")
+    tab.type("Họ tên người gọi", "Nguyễn Thị Lan")
+    tab.type("Họ tên bên kia", "Trần Văn Hùng")
+    tab.type("Câu hỏi", "Đất này của ai?")
+    tab.type(css(".caller .year input"), "2030")
+    tab.click("Lưu cuộc gọi")
+    expect tab.is_visible("Năm sinh không thể ở tương lai.")
+    tab.type(css(".caller .year input"), "1975")
+    tab.click("Lưu cuộc gọi")
+    expect tab.is_visible("Sinh năm 1975")
+    tab.click("Sửa thông tin")
+    expect tab.value(css(".caller .year input")) == "1975"
+  })
+}

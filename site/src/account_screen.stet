@@ -3,14 +3,14 @@ import editing { Draft }
 import messages { translate }
 import widgets/toasts
 import ../../src/account
-import ./layout { Field, Shell }
+import ./layout { Field, LanguageLink, Shell }
 
 view AccountScreen() at "/account" in Shell {
   live me = await Server.account.me()
   var is_changed = false
 
   <title>{translate("Your account")}</title>
-  <h1>{translate("Your account")}</h1>
+  <header><h1>{translate("Your account")}</h1><LanguageLink/></header>
   <NameForm name={@me.name}/>
   <form
     class="card short"

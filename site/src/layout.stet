@@ -1,6 +1,7 @@
 // What the screens share.
 import avatar { Avatar }
 import icons { Icon }
+import locale
 import messages { translate }
 import router
 import widgets/dialog
@@ -97,8 +98,19 @@ pub view Doorway(children: view()) {
         )}
       </p>
     </div>
-    <div class="stack">children()</div>
+    <div class="stack">
+      children()
+      <p><LanguageLink/></p>
+    </div>
   </main>
+}
+
+pub view LanguageLink() {
+  if locale.language().starts_with("vi") {
+    <a class="button ghost" href="?lang=en" lang="en"><Icon name={icons.languages}/>"English"</a>
+  } else {
+    <a class="button ghost" href="?lang=vi" lang="vi"><Icon name={icons.languages}/>"Tiếng Việt"</a>
+  }
 }
 
 // An input and its label. If what's typed is refused, Stet puts the reason after the label, inside
