@@ -12,7 +12,7 @@
   --opponent: light-dark(#9a4a1c, #f0a877);
 }
 
-h1 { font-size: 1.8rem }
+h1 { font-size: 1.8rem; letter-spacing: 0 }
 h1 .badge { font-family: var(--font-sans); letter-spacing: 0 }
 h2 { font-size: 1.15rem }
 .eyebrow {
@@ -145,3 +145,11 @@ form.call { max-width: none }
 .case-row a:hover span { text-decoration: underline }
 .case-row a span { color: var(--side); font-weight: 600 }
 .two-lines small { display: block; color: var(--muted-foreground) }
+
+@media (width < 48rem) {
+  .stats { grid-template-columns: repeat(3, 1fr); gap: .75rem }
+  .stats dt { min-height: 2lh }
+  .case-row { flex-wrap: wrap; row-gap: .4rem }
+  .case-row > div { flex-basis: 100% }
+  .list small { white-space: normal }
+}
