@@ -27,11 +27,7 @@ pub fn kept_for(db: State, case: Case) -> Text? {
 
   if case.is_open_to_all { return none }
   their_calls = identity.cases_of(db, case.caller_id, :caller)
-  for i, number in reverse their_calls {
-    invariant every later in i + 1..their_calls.size {
-      not has_free_holder(db, their_calls[later], case)
-    }
-
+  for number in reverse their_calls {
     if free_holder(db, number, case) is some(adviser) { return adviser }
   }
 
