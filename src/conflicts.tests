@@ -10,9 +10,12 @@ import ./intake
 import ./main { play }
 import ./matches { Appearance, Review }
 
+// Two of these are alike if they have the same number, whatever their titles.
+data GuestName { title: Text, number: Int }
+
 // Case n is at index n - 1. Its caller is party 2 * index, and its opponent is the next.
 data PlainCase {
-  names: List<Int>,
+  names: List<GuestName>,
   holder: Int? = none,
   is_closed: Bool = false,
   heard_by: List<Int> = [],
@@ -92,20 +95,25 @@ fn Model.check_namesakes(self) {
   compared = @reviews.map(review => @people_in(review))
   for a, first in @people {
     for b, second in @people {
-      if a / 2 == b / 2 or names[a] != names[b] or first == second { continue }
+      if a / 2 == b / 2 or names[a].number != names[b].number or first == second { continue }
       expect compared.has((first, second)) or compared.has((second, first))
     }
   }
 }
 
-fn call_between(names: [Int]) -> intake.CallDetails {
-  call(Party { name: "Khách {names[0]}" }, Party { name: "Khách {names[1]}" })
+fn call_between(names: [GuestName]) -> intake.CallDetails {
+  parties = names.map(name => Party { name: "{name.title}Khách {name.number}" })
+  call(parties[0], parties[1])
 }
 
 const name_count = 5
 
+fn draw_name(edit rng: random.Rng) -> GuestName {
+  GuestName { title: ["", "Ông ", "Cô "][rng.below(3)], number: rng.below(name_count) }
+}
+
 fn Model.record(edit self, team: Team, edit rng: random.Rng) {
-  names: List<Int> = [rng.below(name_count), rng.below(name_count)]
+  names: List<GuestName> = [draw_name(edit rng), draw_name(edit rng)]
   _ = team.hoa.send(Server.intake.record(call_between(names)))
   @cases.push(PlainCase { names })
 }
@@ -114,7 +122,7 @@ fn Model.correct(edit self, team: Team, edit rng: random.Rng) {
   case = rng.below(@cases.size)
   was = call_between(@cases[case].names)
   side = rng.below(2)
-  @cases[case].names[side] = rng.below(name_count)
+  @cases[case].names[side] = draw_name(edit rng)
   change = Edit.of(was, call_between(@cases[case].names))
   _ = team.coordinator.send(Server.intake.correct(case + 1, change))
 }
