@@ -50,8 +50,8 @@ pub data CaseIndexes {
 
 pub CaseIndexes is store.Indexes<Int, Case> {
   fn add_keys(edit self, number: Int, case: Case) {
-    @name.add(spelling.name_key(case.caller.name))
-    @name.add(spelling.name_key(case.opponent.name))
+    for key in spelling.name_keys(case.caller.name) { @name.add(key) }
+    for key in spelling.name_keys(case.opponent.name) { @name.add(key) }
     @district.add(spelling.district_key(case.caller.district))
     @district.add(spelling.district_key(case.opponent.district))
     @caller.add(case.caller_id)

@@ -78,16 +78,22 @@ pub fn confirmed_group(db: State, start: Mention) -> List<Mention> {
 // The parties in any case who might be this one, the likeliest and then the newest first.
 pub fn lookalikes(db: State, party: Party) -> List<Mention> {
   var found = List<Mention>()
-  for row in db.cases.all_with_key(it => it.name, spelling.name_key(party.name)).reversed() {
-    case = row.value()
+  for (case_number, case) in db.cases.get_all(cases_to_compare(db, party.name)) {
     for side in Side.all {
-      if likeness.may_be_same(party, case.party(side)) {
-        found.push(Mention { case_number: row.key(), side })
-      }
+      if likeness.may_be_same(party, case.party(side)) { found.push(Mention { case_number, side }) }
     }
   }
 
   found.sorted_by(mention => Int(likeness.compare(party, party_of(db, mention)).strength))
+}
+
+// The numbers of the cases that share a key with this name, each once and the newest first.
+fn cases_to_compare(db: State, name: Str) -> List<Int> {
+  var numbers =
+    spelling.name_keys(name).flat_map(key => db.cases.all_with_key(it => it.name, key).keys())
+  numbers.sort()
+  numbers.dedup()
+  numbers.reversed()
 }
 
 // Adds one match for each person whom `subject` resembles, and hasn't yet been compared with.

@@ -1,4 +1,3 @@
-import calls { Edit }
 import test_tabs { css }
 import server/scenarios { kill, start }
 import ./hotline { available, call, hung, lan, new_team, stranger }

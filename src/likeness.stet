@@ -2,13 +2,14 @@
 import ../share/terms { BirthYear, Party }
 import ./spelling { Word }
 
+// The closest comes first.
 pub type NameLikeness = same | without_accents | other_accents | other_form | different
 pub type Clue = same | close | unknown | different
 pub type Strength = strong | possible | weak | unlike
 pub data Likeness { name: NameLikeness, birth_year: Clue, district: Clue, strength: Strength }
 
 pub fn compare(a: Party, b: Party) -> Likeness {
-  name = compare_names(spelling.name_words(a.name), spelling.name_words(b.name))
+  name = compare_names(a.name, b.name)
   birth_year = compare_years(a.birth_year, b.birth_year)
   district = compare_districts(spelling.district_key(a.district), spelling.district_key(b.district))
   Likeness { name, birth_year, district, strength: strength(name, birth_year, district) }
@@ -35,7 +36,21 @@ claim every name: NameLikeness {
   }
 }
 
-fn compare_names(a: [Word], b: [Word]) -> NameLikeness {
+// Two names are as alike as their closest readings.
+fn compare_names(a: Str, b: Str) -> NameLikeness {
+  others = spelling.readings(b)
+  var closest = NameLikeness.different
+  for reading in spelling.readings(a) {
+    for other in others {
+      likeness = compare_readings(reading, other)
+      if Int(likeness) < Int(closest) { closest = likeness }
+    }
+  }
+
+  closest
+}
+
+fn compare_readings(a: [Word], b: [Word]) -> NameLikeness {
   if spelling.ends(a) != spelling.ends(b) { return :different }
   (bare_a, bare_b) = (a.map(word => word.bare), b.map(word => word.bare))
   if a == b { return :same }

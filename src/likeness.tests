@@ -1,8 +1,11 @@
 fn names(a: Str, b: Str) -> NameLikeness {
   likeness = compare(Party { name: a }, Party { name: b }).name
 
-  // The search finds namesakes by their key, so it would miss a pair whose keys differ.
-  if likeness is not :different { expect spelling.name_key(a) == spelling.name_key(b) }
+  // The search finds namesakes by their keys, so it would miss a pair that had none in common.
+  if likeness is not :different {
+    expect spelling.name_keys(a).any(key => spelling.name_keys(b).has(key))
+  }
+
   likeness
 }
 
@@ -27,6 +30,13 @@ test "a middle name may be left out, but not be another" {
     is :other_form
   expect names("Nguyễn Thị An", each("Nguyễn Văn An", "Nguyễn Thị Anh", "Nguyễn Thị An Hà"))
     is :different
+}
+
+test "names with titles are as alike as their closest readings" {
+  expect names("Cô Nguyễn Thị Lan", each("Nguyễn Thị Lan", "Co Nguyễn Thị Lan")) is :same
+  expect names("Cô Nguyễn Thị Lan", "di nguyen thi lan") is :without_accents
+  expect names("Cô Nguyễn Thị Lan", "Dì Nguyễn Lan") is :other_form
+  expect names("Ông Ông Văn Nam", "Ông Văn Nam") is :same
 }
 
 fn districts(a: Str, b: Str) -> Clue {

@@ -38,10 +38,16 @@ fn is_tone_mark(c: Char) -> Bool {
   c is '\u{300}' | '\u{301}' | '\u{303}' | '\u{309}' | '\u{323}'
 }
 
-// A name's words, without a title such as "ông" or "bà" in front of a full name.
-pub fn name_words(name: Str) -> List<Word> {
+// These are spelled as `Word.bare` is.
+const titles: [Str] = [
+  "ong", "ba", "anh", "chi", "em", "co", "chu", "bac", "cu", "di", "cau", "thim",
+]
+
+// The words that a name may consist of. Its spelling can't settle whether the first is a title,
+// since Ông and Chu are family names too, so such a name is read both with it and without.
+pub fn readings(name: Str) -> List<List<Word>> {
   all = words(name)
-  if all.size > 3 and all[0].bare is "ong" | "ba" | "anh" | "chi" { all[1..] } else { all }
+  if all.size > 2 and titles.has(all[0].bare) { [all, all[1..]] } else { [all] }
 }
 
 // The family name and the given name, in either order.
@@ -49,8 +55,8 @@ pub fn ends(name: [Word]) -> Text {
   [name.first()?.bare else "", name.last()?.bare else ""].sorted().join(" ")
 }
 
-// Names that are alike have the same key.
-pub fn name_key(name: Str) -> Text { ends(name_words(name)) }
+// Names that are alike have a key in common.
+pub fn name_keys(name: Str) -> List<Text> { readings(name).map(reading => ends(reading)) }
 
 // These are spelled as `Word.bare` is, so "huyện" has an i.
 const kinds_of_district: [Str] = [
