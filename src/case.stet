@@ -50,8 +50,8 @@ pub data CaseIndexes {
 
 pub CaseIndexes is store.Indexes<Int, Case> {
   fn add_keys(edit self, number: Int, case: Case) {
-    for key in spelling.name_keys(case.caller.name) { @name.add(key) }
-    for key in spelling.name_keys(case.opponent.name) { @name.add(key) }
+    add_name(edit @name, case.caller.name)
+    add_name(edit @name, case.opponent.name)
     @district.add(spelling.district_key(case.caller.district))
     @district.add(spelling.district_key(case.opponent.district))
     @caller.add(case.caller_id)
@@ -59,6 +59,11 @@ pub CaseIndexes is store.Indexes<Int, Case> {
     if case.stage is :waiting { @waiting.add(number) }
     if case.stage is :open(adviser) { @open.add(adviser) }
   }
+}
+
+// With this loop in `add_keys` itself, proofs couldn't tell which keys the other indexes have.
+fn add_name(edit index: store.Index<Text>, name: Str) {
+  for key in spelling.name_keys(name) { index.add(key) }
 }
 
 // What the caller said, and how to call them back. Whoever reads this has heard from their side.
