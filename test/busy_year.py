@@ -10,6 +10,7 @@ NAMES = [" ".join(words) for words in itertools.product(
     "Văn Thị Minh Ngọc Thanh Đức Quang Thu".split(),
     "An Bình Cường Dũng Giang Hà Hùng Lan Linh Mai Nam Phương Sơn Tâm Thảo Tuấn Yến".split(),
 )]
+TITLES = ["", "", "", "Ông ", "Bà ", "Cô "]
 DISTRICTS = ["Ba Vì", "Đống Đa", "Gia Lâm", "Gò Vấp", "Hà Đông", "Long Biên", ""]
 
 SITE = os.environ["URL"]
@@ -54,8 +55,8 @@ def server(folder):
 
 
 def someone():
-    return {"name": random.choice(NAMES), "birth_year": random.randrange(1950, 2005),
-            "district": random.choice(DISTRICTS)}
+    return {"name": random.choice(TITLES) + random.choice(NAMES),
+            "birth_year": random.randrange(1950, 2005), "district": random.choice(DISTRICTS)}
 
 
 def record(caller, opponent, question):
@@ -65,19 +66,24 @@ def record(caller, opponent, question):
 random.seed(1)
 # This character grows fivefold when it's decomposed, so these are the longest keys for an index.
 longest = {"name": "㌀" * 100, "district": "㌀" * 80}
+longest_untitled = longest | {"name": "㌀" * 95 + " ㌀"}
+longest_titled = longest | {"name": "Cô " + longest_untitled["name"]}
 with tempfile.TemporaryDirectory() as folder:
     with server(folder):
         for _ in range(CALLS):
             record(someone(), someone(), "Đất này của ai?")
         record(longest, someone(), "ệ" * 1000)
+        record(longest_titled, someone(), "ệ" * 1000)
     with server(folder):
         last = record(longest, longest, "ệ" * 1000)
-        assert last == CALLS + 2
+        assert last == CALLS + 3
         assert len(call("matches/of_case", number=last)) == 2
         assert len(call("matches/to_review")) == 100
         assert len(call("overview/today")["waiting"]) == last
         assert call("search/find", query={"search": "nguyen"})["total"] > CALLS / 10
         assert call("hints/districts", typed="g") == ["Gia Lâm", "Gò Vấp"]
+        assert len(call("hints/namesakes", party=longest_untitled)) == 1
+        assert len(call("hints/namesakes", party=longest_titled)) == 1
 
 for route, seconds in slowest.items():
     print(f"{route}: at most {seconds * 1000:.0f} ms")
