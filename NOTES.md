@@ -24,9 +24,13 @@ What never happens:
 8. Nobody reads or writes a case's notes but the adviser who holds it. That includes coordinators.
 9. No adviser reads a caller's question or phone number without holding the case.
 10. No case, note or line of history is ever deleted, and the desk never forgets who has heard a case.
+11. No match is lost by putting one of README.md's titles before an untitled name of two or more words, whichever call came first.
+12. No new release makes a pair of alike names unlike, or changes a saved verdict.
 
 ## Other rules
-- Two names are alike if they have the same family and given names, in either order, and one has all of the other's middle names. Accents, case, punctuation, i or y, and a title before a full name are ignored.
+- Two names are alike if they have the same family and given names, in either order, and one has all of the other's middle names. Accents, case, punctuation, and i or y are ignored.
+- A name that counts both with and without a title has two readings. Two names are alike if any of their readings are, and a review's badges describe the closest two. That goes for the namesakes shown while typing, and for corrected names.
+- A new or corrected name is compared with every call on file. An upgrade doesn't compare old calls with each other again.
 - Birth years one apart count as close. A district may be written with or without "Quận", "Huyện" or its province. A missing year or district rules nobody out.
 - A birth year can't be before 1900, or after the present year in Vietnam.
 - A verdict is about two people, so it settles every match between them. Two people who oppose each other in some case can't be confirmed as one.

@@ -4,6 +4,11 @@ A legal aid hotline's intake desk, in Vietnamese and English. It steers each cal
 
 An intake worker records the call. The app looks for namesakes, with and without accents, and a coordinator decides who is the same person. An adviser with no conflict then takes the case, writes confidential notes and closes it, and a returning caller is kept for the same adviser. NOTES.md has the rules.
 
+## Titles
+The titles are ông, bà, anh, chị, em, cô, chú, bác, cụ, dì, cậu and thím, ignoring accents and case. A name that starts with one, followed by at least two words, counts both with and without that word, since it may be part of the name. So "Ông Lê Nam" finds "Lê Nam", and "Ông Thị Thu Hà" finds "Ông Thu Hà". Names are shown as they were typed.
+
+Another title, two titles in a row ("Bà cụ Nguyễn Thị Lan") or a given name alone ("Ông Hùng") needs a match added by hand. A coordinator does that with "Add a match", on the case's screen.
+
 ## Starting it
 
     ADMIN_EMAIL=you@example.com ADMIN_PASSWORD=a-long-password stet run --watch
@@ -26,7 +31,7 @@ To check a change, run `stet prove --thorough` and `stet test --thorough --scrip
 
 **Checked on every change, and not proved:** that a match's parties are on file as one person exactly when it's confirmed, and that nobody keeps an open case once a late match shows a conflict. A change that broke either wouldn't be saved. Given the first, it's proved that a confirmed match bars each side's adviser from the other.
 
-**Only tested:** finding the possible matches, which cases and routes each role can see, that no route leaks a note or a question, and all of the page. Random days are compared with a plain model, and scenes cover races, stale screens, lost replies and crashes.
+**Only tested:** finding the possible matches, which cases and routes each role can see, that no route leaks a note or a question, and all of the page. Random days and random names are compared with plain models, every title is tried before both names of a pair, and scenes cover races, stale screens, lost replies and crashes.
 
 The app can't match a nickname or a misspelling by itself, though a coordinator can add that match. It doesn't know what someone read as an intake worker or a coordinator before becoming an adviser, beyond the calls that they recorded. Whoever can read the server's disk can read the notes. No native speaker has checked the Vietnamese, which is in site/catalogs/vi.json.
 
