@@ -1,10 +1,7 @@
 # Notes
 
 ## Open questions
-- **Should notes follow a case to its next adviser?** Today they don't. Otherwise a coordinator could read them by moving the case to an account of their own, and notes written under a conflict would pass it on.
-- **What if a match is confirmed after one adviser has taken both cases?** That takes a corrected name, or a coordinator who changes their mind. Today the match is recorded, and the adviser at once loses whichever of the cases are still open. Closed ones stay as they are.
-- **Is a namesake with another birth year and another district worth a review?** Today that's the only namesake who isn't reviewed.
-- **May a returning caller ever go to someone else?** Today they may if their adviser has a conflict, has left or has handed the case back, or if a coordinator opens the case to everyone.
+None.
 
 ## Rules that always hold
 Who may do what:
@@ -32,15 +29,19 @@ What never happens:
 - A name that counts both with and without a title has two readings. Two names are alike if any of their readings are, and a review's badges describe the closest two. That goes for the namesakes shown while typing, and for corrected names.
 - A new or corrected name is compared with every call on file. An upgrade doesn't compare old calls with each other again.
 - Birth years one apart count as close. A district may be written with or without "Quận", "Huyện" or its province. A missing year or district rules nobody out.
+- A namesake with another birth year and another district isn't reviewed. Every other namesake is.
 - A birth year can't be before 1900, or after the present year in Vietnam.
 - A verdict is about two people, so it settles every match between them. Two people who oppose each other in some case can't be confirmed as one.
+- If a match is confirmed after one adviser has taken both sides, it's recorded, and they at once lose whichever of the cases are still open. Closed ones stay as they are.
 - The review screen shows the 100 oldest matches.
 - Recording a call counts as hearing from its caller, should that intake worker become an adviser.
 - An adviser who is refused a case isn't told that a conflict is the reason.
 - An adviser is listed from the moment they're invited.
 - Notes can't be edited. Closing a case is final, and its adviser still holds it and can read their notes.
+- Notes don't follow a case to its next adviser. Otherwise a coordinator could read them by moving the case to an account of their own, and notes written under a conflict would pass it on.
 - An adviser who is disabled or given another role loses their open cases, which go back to the queue.
 - Canceling a case is final. Its parties stay on file, and can still be matched.
+- A returning caller may go to someone else if their adviser has a conflict, has left or has handed the case back, or if a coordinator opens the case to everyone.
 - A caller who has had several advisers is kept for the one on their latest case who can take the new one.
 - Correcting a party sends all of that party's matches back for review. Taking back a confirmation sends back all of the left-hand party's confirmed matches.
 - The page is in Vietnamese or English, by the browser's language or a link on the sign-in and account screens. Mail is in English.
