@@ -1,7 +1,7 @@
 // These tests break each rule on purpose. The mutations never do, so nothing else would notice if a
 // rule were weakened or removed.
 import ../share/terms { Party }
-import ./case { Mention, Verdict }
+import ./case { Mention, Stage, Verdict }
 
 fn dispute(caller: Str, opponent: Str) -> Case {
   Case {
@@ -16,7 +16,7 @@ fn dispute(caller: Str, opponent: Str) -> Case {
 }
 
 // Cases 1 and 2 share an unreviewed match. Cases 3, 4 and 5 all oppose each other, and Mai has 3.
-// Its caller has come back in case 6.
+// Its caller has come back in case 6. Mai has closed case 8, and case 9 was canceled.
 fn sample_state() -> State {
   var sample = State {}
   sample.cases.insert(1, dispute("Lan", "Hùng"))
@@ -26,11 +26,23 @@ fn sample_state() -> State {
   sample.cases.insert(4, dispute("Cúc", "Dũng"))
   sample.cases.insert(5, dispute("Dũng", "Bình"))
   sample.cases.insert(6, dispute("Bình", "Em"))
+  sample.cases.insert(8, Case {
+    ..taken(dispute("Hà", "Khoa"), "mai"),
+    stage: :closed("mai", :advised),
+  })
+
+  sample.cases.insert(9, Case { ..dispute("Linh", "Nam"), stage: :canceled })
+  for number in [3, 4] {
+    sample.inquiries.insert(number, inquiry("Whose land is it?"))
+  }
+
   sample.advisers.insert("mai", Moment.epoch())
   sample.notes.insert((3, "a"), note_by("mai"))
   sample.history.insert((3, "a"), Event { what: :taken, user_id: "mai", at: Moment.epoch() })
   sample
 }
+
+fn inquiry(question: Str) -> Private<Inquiry> { Private("hoa", Inquiry { question, phone: "" }) }
 
 fn taken(case: Case, adviser: Str) -> Case {
   Case { ..case, stage: :open(adviser), taken_by: case.taken_by + [Text(adviser)] }
@@ -70,6 +82,61 @@ test "no case is deleted, or forgets who has heard it" {
   expect broken_rule("mai", db => db.cases.put(3, dispute("Bình", "Cúc"))) == rule
 }
 
+fn set_stage(edit db: State, number: Int, stage: Stage) {
+  _ = db.cases.update(number, case => { case.stage = stage })
+}
+
+test "closing and canceling are final" {
+  rule = "closing and canceling are final"
+  stage = each(Stage.waiting, Stage.open("mai"), Stage.closed("mai", :referred))
+  expect broken_rule("mai", each(Role.all), db => set_stage(edit db, each(8, 9), stage)) == rule
+}
+
+test "only its holder closes a case, or the desk cancels it in the queue" {
+  rule = "only its holder closes a case, or the desk cancels it in the queue"
+  closed = Stage.closed("mai", :advised)
+  expect broken_rule("mai", db => set_stage(edit db, 3, closed)) is none
+  expect broken_rule("mai", db => set_stage(edit db, 6, closed)) == rule
+  expect broken_rule("ha", :coordinator, db => set_stage(edit db, 3, closed)) == rule
+  expect broken_rule("hoa", :intake, db => set_stage(edit db, 4, :canceled)) is none
+  expect broken_rule("hoa", :intake, db => set_stage(edit db, 3, :canceled)) == rule
+  expect broken_rule("mai", db => set_stage(edit db, 4, :canceled)) == rule
+}
+
+test "only a coordinator opens a case to everyone" {
+  (number, opened) = (each(6, 7), Case { ..dispute("Bình", "Em"), is_open_to_all: true })
+  expect broken_rule("ha", :coordinator, db => db.cases.put(number, opened)) is none
+  expect broken_rule("hoa", each(Role.intake, Role.adviser), db => db.cases.put(number, opened))
+    == "only a coordinator opens a case to everyone"
+}
+
+type Detail = caller | opponent | topic | inquiry
+
+fn correct(edit db: State, number: Int, detail: Detail) {
+  match detail {
+    :caller => _ = db.cases.update(number, case => { case.caller.birth_year = 1975 })
+    :opponent => _ = db.cases.update(number, case => { case.opponent.name = "Oanh" })
+    :topic => _ = db.cases.update(number, case => { case.topic = :debt })
+    :inquiry => db.inquiries.put(number, inquiry("Who pays?"))
+  }
+}
+
+const details_rule =
+  "only the desk sets a call's details, and only a coordinator once it's been heard"
+
+test "only the desk sets a call's details, and only a coordinator once it's been heard" {
+  (heard, unheard, detail) = (3, 4, each(Detail.all))
+  expect broken_rule("hoa", :intake, db => correct(edit db, unheard, detail)) is none
+  expect broken_rule("ha", :coordinator, db => correct(edit db, heard, detail)) is none
+  expect broken_rule("hoa", :intake, db => correct(edit db, heard, detail)) == details_rule
+  expect broken_rule("mai", db => correct(edit db, each(heard, unheard), detail)) == details_rule
+}
+
+test "no adviser records a call, and nobody deletes a caller's question" {
+  expect broken_rule("mai", db => db.cases.put(7, dispute("Oanh", "Phúc"))) == details_rule
+  expect broken_rule("ha", :coordinator, db => db.inquiries.remove(4)) == details_rule
+}
+
 test "only a coordinator decides a match, and none is deleted" {
   rule = "only a coordinator decides a match, and none is deleted"
   dismissed = hung_match(:different)
@@ -77,6 +144,13 @@ test "only a coordinator decides a match, and none is deleted" {
   expect broken_rule("hoa", each(Role.intake, Role.adviser), db => db.matches.put("m", dismissed))
     == rule
   expect broken_rule("ha", :coordinator, db => db.matches.remove("m")) == rule
+}
+
+test "a match stays with its two parties" {
+  (saved, other) = (hung_match(:unreviewed), Mention { case_number: 4, side: :caller })
+  moved = each(Match { ..saved, subject: other }, Match { ..saved, candidate: other })
+  expect broken_rule("ha", :coordinator, db => db.matches.put("m", moved))
+    == "a match stays with its two parties"
 }
 
 fn make_case_2_hungs(edit db: State) { db.cases.put(2, dispute("Hùng", "Tâm")) }

@@ -9,8 +9,7 @@ pub State is saved_state.Stored {
 
   // This runs after every change, whichever mutation made it.
   fn rules(before: State, after: State, edit tx: saved_state.Tx) {
-    State { names, advisers: _, cases, inquiries: _, notes, history, matches, withdrawals: _ } =
-      after
+    State { names, advisers: _, cases, inquiries, notes, history, matches, withdrawals: _ } = after
 
     only_own_name = names.all_changes(before.names, (member_id, _, _) => member_id == tx.user_id)
     tx.guard_rule(
@@ -28,7 +27,52 @@ pub State is saved_state.Stored {
     kept_cases = tx.keeps_rule("no case is deleted, or forgets who has heard it", nothing_forgotten)
     proved require kept_cases
 
+    ends_are_final = cases.all_changes(before.cases, (_, old_case, new_case) => {
+      old_case?.stage is not some(:closed(_, _) | :canceled) or new_case?.stage == old_case?.stage
+    })
+
+    kept_ends = tx.keeps_rule("closing and canceling are final", ends_are_final)
+    proved require kept_ends
+
+    ended_properly = cases.all_changes(before.cases, (_, old_case, new_case) => {
+      stage = new_case?.stage else return true
+      old_case?.stage == stage or match stage {
+        :closed(_, _) => old_case?.stage == :open(tx.user_id)
+        :canceled => old_case?.stage == :waiting and tx.role != Role.adviser.rank()
+        :waiting | :open(_) => true
+      }
+    })
+
+    kept_ending = tx.keeps_rule(
+      "only its holder closes a case, or the desk cancels it in the queue",
+      ended_properly,
+    )
+    proved require kept_ending
+
     is_coordinator = tx.role >= Role.coordinator.rank()
+    opened_properly = cases.all_new_values(
+      before.cases,
+      case => case.is_open_to_all,
+      is_open_to_all => is_coordinator or not is_open_to_all,
+    )
+
+    kept_opening = tx.keeps_rule("only a coordinator opens a case to everyone", opened_properly)
+    proved require kept_opening
+
+    details_by_right = cases.all_changes(before.cases, (_, old_case, new_case) => {
+      case = new_case else return true
+      (old_case is some(was) and has_same_details(was, case)) or may_set_details(tx.role, old_case)
+    })
+      and inquiries.all_changes(before.inquiries, (number, _, inquiry) => {
+        inquiry is not none and may_set_details(tx.role, before.cases.get(number))
+      })
+
+    kept_details = tx.keeps_rule(
+      "only the desk sets a call's details, and only a coordinator once it's been heard",
+      details_by_right,
+    )
+    proved require kept_details
+
     decided_properly = matches.all_changes(before.matches, (_, _, saved) => {
       saved is some(changed) and (changed.verdict is :unreviewed or is_coordinator)
     })
@@ -36,6 +80,14 @@ pub State is saved_state.Stored {
     kept_matches =
       tx.keeps_rule("only a coordinator decides a match, and none is deleted", decided_properly)
     proved require kept_matches
+
+    // Pointing a match at someone else would be as good as deleting it.
+    same_parties = matches.all_changes(before.matches, (_, old_match, new_match) => {
+      (some(was), some(saved)) = (old_match, new_match) else return true
+      saved.subject == was.subject and saved.candidate == was.candidate
+    })
+
+    tx.guard_rule("a match stays with its two parties", same_parties)
 
     own_notes = notes.all_changes(before.notes, (key, old_note, note) => {
       old_note is none
@@ -83,6 +135,16 @@ pub State is saved_state.Stored {
 
     checks.guard_rule("no open case's adviser has heard its other side", none_conflicted)
   }
+}
+
+fn has_same_details(was: Case, case: Case) -> Bool {
+  case.caller == was.caller and case.opponent == was.opponent and case.topic == was.topic
+}
+
+// This doesn't ask access.stet, or a mistake there would change the rule along with the code.
+fn may_set_details(rank: Int, old_case: Case?) -> Bool {
+  is_heard = old_case is some(was) and not was.taken_by.is_empty()
+  if is_heard { rank == Role.coordinator.rank() } else { rank != Role.adviser.rank() }
 }
 
 // Conflicts are looked for in `after`, so that one change can't take both sides together.
