@@ -2,7 +2,8 @@
 // functions, so each has a claim that says what it means in terms of all the saved rows.
 import ../share/terms { Side }
 import ./case { Case, Mention }
-import ./identity { is_person }
+import ./identity
+import ./on_file { is_about, is_person }
 import ./returning
 import ./state { State }
 
@@ -102,7 +103,5 @@ spec fn is_unreviewed_at(db: State, id: Str, mention: Mention) -> Bool {
 }
 
 spec fn doubts(db: State, id: Str, person: Str) -> Bool {
-  db.matches.row(id) is some(saved)
-    and saved.verdict is :unreviewed
-    and (is_person(db, saved.subject, person) or is_person(db, saved.candidate, person))
+  db.matches.row(id) is some(saved) and saved.verdict is :unreviewed and is_about(db, saved, person)
 }

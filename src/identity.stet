@@ -4,6 +4,10 @@ import server/backend { Tx }
 import ../share/terms { Party, Side }
 import ./case { Case, Match, Mention }
 import ./likeness
+import ./on_file {
+  agrees, are_confirmed, confirmed_are_one, is_about, is_between, is_confirmed, is_of_two_people,
+  is_person, person_at,
+}
 import ./spelling
 import ./state { State }
 
@@ -13,6 +17,15 @@ pub fn case_of(db: State, mention: Mention) -> Case {
 
 pub fn party_of(db: State, mention: Mention) -> Party { case_of(db, mention).party(mention.side) }
 pub fn person_of(db: State, mention: Mention) -> Text { case_of(db, mention).person(mention.side) }
+
+// An id for someone who isn't on file yet.
+pub fn new_person(db: State, edit tx: Tx) -> Text {
+  claim every mention: Mention { not is_person(db, mention, result) }
+
+  id = tx.new_id()
+  if not mentions_of(db, id).is_empty() { panic("an id is never given out twice") }
+  id
+}
 
 // The numbers of the cases that have this person on this side.
 pub fn cases_of(db: State, person: Str, side: Side) -> List<Int> {
@@ -27,25 +40,48 @@ pub fn cases_of(db: State, person: Str, side: Side) -> List<Int> {
   }
 }
 
-pub spec fn is_person(db: State, mention: Mention, person: Str) -> Bool {
-  db.cases.row(mention.case_number) is some(case)
-    and person == if mention.side is :caller { case.caller_id } else { case.opponent_id }
-}
-
 // Every place where this person appears, oldest first.
 pub fn mentions_of(db: State, person: Str) -> List<Mention> {
+  claim every mention in result { is_person(db, mention, person) }
+  claim every mention: Mention {
+    if is_person(db, mention, person) { result.has(mention) }
+  }
+
   all = Side.all.flat_map(side => cases_of(db, person, side)
     .map(case_number => Mention { case_number, side }))
   all.sorted_by(mention => mention.case_number)
 }
 
+// The matches that name this party, with their ids.
+pub fn matches_at(db: State, mention: Mention) -> List<(Text, Match)> {
+  claim every (id, saved) in result { db.matches.row(id) == saved and saved.names(mention) }
+  claim every id: Text {
+    if db.matches.row(id) is some(saved) and saved.names(mention) {
+      any row in result { row.0 == id }
+    }
+  }
+
+  db.matches.all_with_key(it => it.mention, mention.key()).to_list()
+}
+
 // Every match that names this person, by id.
 pub fn matches_of(db: State, person: Str) -> Map<Text, Match> {
+  claim every id, saved in result { db.matches.row(id) == saved and is_about(db, saved, person) }
+  claim every id: Text {
+    if db.matches.row(id) is some(saved) and is_about(db, saved, person) { result.has(id) }
+  }
+
   var found = Map<Text, Match>()
-  for mention in mentions_of(db, person) {
-    for row in db.matches.all_with_key(it => it.mention, mention.key()) {
-      found[row.key()] = row.value()
+  mentions = mentions_of(db, person)
+  for done, mention in mentions {
+    invariant every id: Text {
+      if db.matches.row(id) is some(saved)
+          and (mentions[..done].has(saved.subject) or mentions[..done].has(saved.candidate)) {
+        found.has(id)
+      }
     }
+
+    for (id, saved) in matches_at(db, mention) { found[id] = saved }
   }
 
   found
@@ -53,6 +89,15 @@ pub fn matches_of(db: State, person: Str) -> Map<Text, Match> {
 
 // This match, and any others between the same two people.
 pub fn matches_like(db: State, saved: Match) -> Map<Text, Match> {
+  claim every id, found in result { db.matches.row(id) == found }
+  claim if is_of_two_people(db, saved) {
+    every id: Text {
+      if db.matches.row(id) is some(found) {
+        result.has(id) == is_between(db, found, saved.subject, saved.candidate)
+      }
+    }
+  }
+
   other = person_of(db, saved.candidate)
   var found = matches_of(db, person_of(db, saved.subject))
   found.retain(
@@ -63,16 +108,50 @@ pub fn matches_like(db: State, saved: Match) -> Map<Text, Match> {
 
 // A party, and all those that a chain of confirmed matches leads to.
 pub fn confirmed_group(db: State, start: Mention) -> List<Mention> {
-  var group = List<Mention>(), to_visit: List<Mention> = [start]
-  while to_visit.pop() is some(mention) {
-    if group.has(mention) { continue }
-    group.push(mention)
-    for saved in db.matches.all_with_key(it => it.mention, mention.key()).values() {
-      if saved.verdict is :same { to_visit.extend([saved.subject, saved.candidate]) }
+  claim result.has(start)
+  claim every id: Text {
+    if db.matches.row(id) is some(saved) and saved.verdict is :same {
+      result.has(saved.subject) == result.has(saved.candidate)
     }
   }
 
+  claim every member in result { goes_with(db, start, member) }
+
+  var group = List<Mention>(), to_visit: List<Mention> = [start]
+  while to_visit.pop() is some(mention) {
+    invariant group.has(start) or to_visit.has(start)
+    invariant every it in group { goes_with(db, start, it) }
+    invariant every it in to_visit { goes_with(db, start, it) }
+    invariant every it in group {
+      every other: Mention {
+        if are_confirmed(db, it, other) { group.has(other) or to_visit.has(other) }
+      }
+    }
+
+    if group.has(mention) { continue }
+    group.push(mention)
+    to_visit.extend(confirmed_with(db, mention))
+  }
+
   group
+}
+
+spec fn goes_with(db: State, start: Mention, member: Mention) -> Bool {
+  member == start
+    or (is_confirmed(db, start)
+      and is_confirmed(db, member)
+      and if confirmed_are_one(db) { person_at(db, member) == person_at(db, start) })
+}
+
+// Both parties of each confirmed match that names this one.
+fn confirmed_with(db: State, mention: Mention) -> List<Mention> {
+  claim every other in result { are_confirmed(db, mention, other) }
+  claim every other: Mention {
+    if are_confirmed(db, mention, other) { result.has(other) }
+  }
+
+  confirmed = matches_at(db, mention).filter(row => row.1.verdict is :same)
+  confirmed.flat_map(row => [row.1.subject, row.1.candidate])
 }
 
 // The parties in any case who might be this one, the likeliest and then the newest first.
@@ -98,14 +177,36 @@ fn cases_to_compare(db: State, name: Str) -> List<Int> {
 
 // Adds one match for each person whom `subject` resembles, and hasn't yet been compared with.
 pub fn suggest_matches(edit db: State, edit tx: Tx, subject: Mention) {
+  claim identical(db.cases, old db.cases)
+  claim every id: Text {
+    db.matches.row(id) == (old db).matches.row(id)
+      or ((old db).matches.row(id) is none
+        and db.matches.row(id) is some(saved)
+        and saved.verdict is :unreviewed
+        and agrees(db, saved))
+  }
+
   for candidate in new_candidates(db, subject) {
     db.matches.insert(tx.new_id(), Match { subject, candidate })
   }
 }
 
 fn new_candidates(db: State, subject: Mention) -> List<Mention> {
+  claim every other in result {
+    other.case_number != subject.case_number
+      and db.cases.has(other.case_number)
+      and person_at(db, other) != person_at(db, subject)
+  }
+
   var compared = compared_with(db, person_of(db, subject)), candidates = List<Mention>()
   for other in lookalikes(db, party_of(db, subject)) {
+    invariant person_at(db, subject) is some(person) and compared.has(person)
+    invariant every it in candidates {
+      it.case_number != subject.case_number
+        and db.cases.has(it.case_number)
+        and person_at(db, it) != person_at(db, subject)
+    }
+
     if other.case_number != subject.case_number and compared.add(person_of(db, other)) {
       candidates.push(other)
     }
@@ -116,6 +217,8 @@ fn new_candidates(db: State, subject: Mention) -> List<Mention> {
 
 // This person, and everyone who shares a match with them.
 pub fn compared_with(db: State, person: Str) -> Set<Text> {
+  claim result.has(person)
+
   var people = Set<Text>()
   _ = people.add(person)
   for _, found in matches_of(db, person) {

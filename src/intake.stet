@@ -30,8 +30,8 @@ export mutation record(user: User, edit db: State, edit tx: Tx, details: CallDet
   db.cases.insert(number, Case {
     caller: details.caller,
     opponent: details.opponent,
-    caller_id: tx.new_id(),
-    opponent_id: tx.new_id(),
+    caller_id: identity.new_person(db, edit tx),
+    opponent_id: identity.new_person(db, edit tx),
     topic: details.topic,
     recorded_by: user.id,
     recorded_at: tx.now,

@@ -7,6 +7,7 @@ import ./cases { Summary }
 import ./conflicts
 import ./history
 import ./identity
+import ./on_file
 import ./state { State }
 
 // The adviser of the caller's latest case, leaving out any who couldn't take this one.
@@ -44,7 +45,7 @@ fn free_holder(db: State, number: Int, case: Case) -> Text? {
 }
 
 spec fn can_continue(db: State, number: Int, case: Case) -> Bool {
-  identity.is_person(db, Mention { case_number: number, side: :caller }, case.caller_id)
+  on_file.is_person(db, Mention { case_number: number, side: :caller }, case.caller_id)
     and has_free_holder(db, number, case)
 }
 

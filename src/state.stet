@@ -9,6 +9,7 @@ import server/store
 import ./case { Case, CaseIndexes, Event, Inquiry, Match, MatchIndexes, Note }
 import ./conflicts
 import ./identity
+import ./on_file { matches_agree }
 import ./returning
 import ./roles { Role }
 

@@ -165,6 +165,16 @@ test "a match's parties are one person exactly if it's confirmed" {
   }) is none
 }
 
+test "a match is between two cases that are on file" {
+  caller = Mention { case_number: 4, side: :caller }
+  other =
+    each(Mention { case_number: 4, side: :opponent }, Mention { case_number: 7, side: :caller })
+  expect broken_rule("ha", :coordinator, db => db.matches.put("n", Match {
+    subject: caller,
+    candidate: other,
+  })) == "a match's parties are one person exactly if it's confirmed"
+}
+
 test "an adviser takes a waiting case for themselves" {
   rule = "an adviser takes a waiting case for themselves"
   expect broken_rule("son", db => give(edit db, 4, "son")) is none

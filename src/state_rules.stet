@@ -87,7 +87,8 @@ pub State is saved_state.Stored {
       saved.subject == was.subject and saved.candidate == was.candidate
     })
 
-    tx.guard_rule("a match stays with its two parties", same_parties)
+    kept_parties = tx.keeps_rule("a match stays with its two parties", same_parties)
+    proved require kept_parties
 
     own_notes = notes.all_changes(before.notes, (key, old_note, note) => {
       old_note is none
@@ -102,13 +103,17 @@ pub State is saved_state.Stored {
     kept_history = tx.keeps_rule("history is never rewritten", history_is_fixed)
     proved require kept_history
 
+    if not tx.skips_proof {
+      proved require if matches_agree(before) { matches_agree(after) }
+    }
+
     nothing_is_taken = all_takings(before, after, (_, _, _) => false)
     if not nothing_is_taken { rules_for_taking(before, after, edit tx) }
   }
 
   fn invariants(before: State, after: State, edit checks: saved_state.Checks) {
     // This can be broken by changing a match, or by changing who is in a case.
-    matches_agree = after.matches.all_new_values(
+    all_agree = after.matches.all_new_values(
       before.matches,
       saved => saved,
       saved => after.agrees_with(saved),
@@ -121,7 +126,7 @@ pub State is saved_state.Stored {
           .all(saved => after.agrees_with(saved))
       })
 
-    checks.guard_rule("a match's parties are one person exactly if it's confirmed", matches_agree)
+    checks.guard_rule("a match's parties are one person exactly if it's confirmed", all_agree)
 
     // A change to one case can put the holder of an opposing one in conflict.
     none_conflicted = after.cases.all_changes(before.cases, (number, _, changed) => {
@@ -134,6 +139,7 @@ pub State is saved_state.Stored {
     })
 
     checks.guard_rule("no open case's adviser has heard its other side", none_conflicted)
+    proved require if matches_agree(before) and checks.have_passed() { matches_agree(after) }
   }
 }
 
@@ -190,8 +196,9 @@ inline fn all_takings(before: State, after: State, rule: fn(Str, Case?, Case) ->
 fn State.agrees_with(self, saved: Match) -> Bool {
   first = @cases.get(saved.subject.case_number) else return false
   second = @cases.get(saved.candidate.case_number) else return false
-  (first.person(saved.subject.side) == second.person(saved.candidate.side))
-    == (saved.verdict is :same)
+  saved.subject.case_number != saved.candidate.case_number
+    and (first.person(saved.subject.side) == second.person(saved.candidate.side))
+      == (saved.verdict is :same)
 }
 
 // The rules speak of people, and a coordinator confirms matches. This connects the two.

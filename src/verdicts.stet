@@ -6,19 +6,30 @@ import ./case { Case, Happening, Match, Mention, Verdict }
 import ./conflicts
 import ./history
 import ./identity { case_of, mentions_of, person_of }
+import ./on_file {
+  agrees, confirmed_are_one, decides_nothing, is_alone, is_between, is_confirmed, is_of_two_people,
+  is_person, joins_nobody, keeps_history, matches_agree, only_people_change, person_at,
+}
 import ./state { State }
 
 // Joins the match's two people into one. Returns the cases that this takes from their advisers.
 pub fn confirm(edit db: State, edit tx: Tx, saved: Match) -> List<Int> {
+  claim if succeeds and is_of_two_people(old db, saved) and matches_agree(old db) {
+    matches_agree(db)
+  }
+
   (kept, merged) = (person_of(db, saved.candidate), person_of(db, saved.subject))
   settle(edit db, saved, :same)
   add_to_histories(edit db, edit tx, saved, other => :match_confirmed(other))
-  for mention in mentions_of(db, merged) { set_person(edit db, mention, kept) }
+  make_one_person(edit db, mentions_of(db, merged), kept)
   withdraw_conflicted(edit db, edit tx, kept)
 }
 
 // Refusing the match instead would keep the truth off the record, and leave the adviser at work.
 fn withdraw_conflicted(edit db: State, edit tx: Tx, person: Str) -> List<Int> {
+  claim identical(db.matches, old db.matches)
+  claim every mention: Mention { person_at(db, mention) == person_at(old db, mention) }
+
   var withdrawn = List<Int>()
   for mention in mentions_of(db, person) {
     number = mention.case_number
@@ -32,6 +43,8 @@ fn withdraw_conflicted(edit db: State, edit tx: Tx, person: Str) -> List<Int> {
 }
 
 pub fn dismiss(edit db: State, edit tx: Tx, saved: Match) {
+  claim if is_of_two_people(old db, saved) and matches_agree(old db) { matches_agree(db) }
+
   settle(edit db, saved, :different)
   add_to_histories(edit db, edit tx, saved, other => :match_dismissed(other))
 }
@@ -39,6 +52,11 @@ pub fn dismiss(edit db: State, edit tx: Tx, saved: Match) {
 // Takes a verdict back. One party may be joined to a person by several confirmed matches, so all of
 // those go back for review together.
 pub fn reopen(edit db: State, edit tx: Tx, saved: Match) {
+  claim if succeeds and agrees(old db, saved) and matches_agree(old db) { matches_agree(db) }
+  claim if succeeds {
+    only_people_change(old db, db) and decides_nothing(old db, db) and keeps_history(old db, db)
+  }
+
   if saved.verdict is :same {
     detach(edit db, edit tx, saved.subject, [:same])
   } else {
@@ -49,31 +67,93 @@ pub fn reopen(edit db: State, edit tx: Tx, saved: Match) {
 
 // For a party whose details have been corrected, since every verdict rested on the old ones.
 pub fn review_afresh(edit db: State, edit tx: Tx, mention: Mention) {
+  claim if succeeds and matches_agree(old db) { matches_agree(db) }
+  claim if succeeds {
+    only_people_change(old db, db) and decides_nothing(old db, db) and keeps_history(old db, db)
+  }
+
   detach(edit db, edit tx, mention, [:same, :different])
 }
 
 // Makes a party a person of their own again, and reopens their matches that have these verdicts.
 fn detach(edit db: State, edit tx: Tx, mention: Mention, undone: [Verdict]) {
-  for (id, saved) in db.matches.all_with_key(it => it.mention, mention.key()).to_list() {
+  claim if succeeds and undone.has(:same) and matches_agree(old db) { matches_agree(db) }
+  claim if succeeds {
+    only_people_change(old db, db) and decides_nothing(old db, db) and keeps_history(old db, db)
+  }
+
+  undo_verdicts(edit db, edit tx, mention, undone)
+  prove if undone.has(:same) { not is_confirmed(db, mention) }
+  mentions = mentions_of(db, person_of(db, mention))
+  split(edit db, edit tx, person_of(db, mention))
+  prove if undone.has(:same) and matches_agree(old db) { matches_agree(db) }
+
+  // A group may have been compared with others only through a party that it has lost.
+  for member in reverse mentions {
+    invariant if undone.has(:same) and matches_agree(old db) { matches_agree(db) }
+
+    identity.suggest_matches(edit db, edit tx, member)
+  }
+}
+
+fn undo_verdicts(edit db: State, edit tx: Tx, mention: Mention, undone: [Verdict]) {
+  claim identical(db.cases, old db.cases)
+  claim every id: Text { is_undone(old db, db, id, mention, undone) }
+  claim keeps_history(old db, db)
+
+  rows = identity.matches_at(db, mention)
+  for done, (id, saved) in rows {
+    invariant identical(db.cases, old db.cases)
+    invariant every it: Text {
+      is_undone(old db, db, it, mention, undone) or db.matches.row(it) == (old db).matches.row(it)
+    }
+
+    invariant every row in rows[..done] { is_undone(old db, db, row.0, mention, undone) }
+
     if not undone.has(saved.verdict) { continue }
     db.matches.put(id, Match { ..saved, verdict: :unreviewed })
     add_to_histories(edit db, edit tx, saved, other => :match_reopened(other))
   }
-
-  split(edit db, edit tx, person_of(db, mention))
 }
 
-// Divides a person into the groups that confirmed matches still hold together. A group may have
-// been compared with others only through a party that it has lost, so it's searched for again.
+spec fn is_undone(was: State, db: State, id: Str, mention: Mention, undone: [Verdict]) -> Bool {
+  if was.matches.row(id) is some(saved) and saved.names(mention) and undone.has(saved.verdict) {
+    db.matches.row(id) == Match { ..saved, verdict: :unreviewed }
+  } else {
+    db.matches.row(id) == was.matches.row(id)
+  }
+}
+
+// Divides a person into the groups that confirmed matches still hold together.
 fn split(edit db: State, edit tx: Tx, person: Str) {
-  mentions = mentions_of(db, person)
-  for mention in mentions {
-    if person_of(db, mention) != person { continue }
-    new_person = tx.new_id()
-    for member in identity.confirmed_group(db, mention) { set_person(edit db, member, new_person) }
+  claim identical(db.matches, old db.matches)
+  claim if succeeds { only_people_change(old db, db) }
+  claim if succeeds and confirmed_are_one(old db) {
+    confirmed_are_one(db) and joins_nobody(old db, db) and every mention: Mention {
+      if is_person(old db, mention, person) and not is_confirmed(old db, mention) {
+        is_alone(db, mention)
+      }
+    }
   }
 
-  for mention in reverse mentions { identity.suggest_matches(edit db, edit tx, mention) }
+  mentions = mentions_of(db, person)
+  for done, mention in mentions {
+    invariant identical(db.matches, old db.matches)
+    invariant only_people_change(old db, db)
+    invariant every it in mentions[..done] { not is_person(db, it, person) }
+    invariant if confirmed_are_one(old db) { confirmed_are_one(db) }
+    invariant if confirmed_are_one(old db) { joins_nobody(old db, db) }
+    invariant every it in mentions {
+      is_confirmed(old db, it) or is_person(db, it, person) or is_alone(db, it)
+    }
+
+    if person_of(db, mention) != person { continue }
+    make_one_person(
+      edit db,
+      identity.confirmed_group(db, mention),
+      identity.new_person(db, edit tx),
+    )
+  }
 }
 
 // Each of the match's cases gets a line that names the other.
@@ -85,9 +165,44 @@ fn add_to_histories(edit db: State, edit tx: Tx, saved: Match, what: fn(Int) -> 
 
 // A verdict is about two people, so it goes on every match between them.
 fn settle(edit db: State, decided: Match, verdict: Verdict) {
+  claim identical(db.cases, old db.cases)
+  claim every id: Text {
+    db.matches.row(id) == (old db).matches.row(id)
+      or ((old db).matches.row(id) is some(saved)
+        and db.matches.row(id) == Match { ..saved, verdict })
+  }
+
+  claim if is_of_two_people(old db, decided) {
+    every id: Text {
+      db.matches.row(id)
+        == if (old db).matches.row(id) is some(saved)
+            and is_between(old db, saved, decided.subject, decided.candidate) {
+              some(Match { ..saved, verdict })
+            } else {
+              (old db).matches.row(id)
+            }
+    }
+  }
+
   for id, saved in identity.matches_like(db, decided) {
     db.matches.put(id, Match { ..saved, verdict })
   }
+}
+
+fn make_one_person(edit db: State, mentions: [Mention], person: Str) {
+  claim identical(db.matches, old db.matches)
+  claim only_people_change(old db, db)
+  claim if succeeds {
+    every mention: Mention {
+      if mentions.has(mention) {
+        is_person(db, mention, person)
+      } else {
+        person_at(db, mention) == person_at(old db, mention)
+      }
+    }
+  }
+
+  for mention in mentions { set_person(edit db, mention, person) }
 }
 
 fn set_person(edit db: State, mention: Mention, person: Str) {

@@ -1,0 +1,109 @@
+// The words that claims use for who is who. They speak of all the saved rows, and use no index and
+// none of the code that they judge.
+import ./case { Case, Match, Mention }
+import ./state { State }
+
+pub spec fn person_at(db: State, mention: Mention) -> Text? {
+  case = try db.cases.row(mention.case_number)
+  if mention.side is :caller { case.caller_id } else { case.opponent_id }
+}
+
+pub spec fn is_person(db: State, mention: Mention, person: Str) -> Bool {
+  person_at(db, mention) is some(id) and id == person
+}
+
+// Whether this party is nobody else on file.
+pub spec fn is_alone(db: State, mention: Mention) -> Bool {
+  every other: Mention {
+    other == mention or person_at(db, other) != person_at(db, mention)
+  }
+}
+
+// ## Matches
+
+// Rule 5 in NOTES.md, and its converse: no other match is between a person and themselves.
+pub spec fn matches_agree(db: State) -> Bool {
+  every id: Text {
+    if db.matches.row(id) is some(saved) { agrees(db, saved) }
+  }
+}
+
+pub spec fn agrees(db: State, saved: Match) -> Bool {
+  saved.subject.case_number != saved.candidate.case_number
+    and person_at(db, saved.subject) is some(subject)
+    and person_at(db, saved.candidate) is some(candidate)
+    and (subject == candidate) == (saved.verdict is :same)
+}
+
+// The half of `matches_agree` that also holds while a verdict is being taken back.
+pub spec fn confirmed_are_one(db: State) -> Bool {
+  every id: Text {
+    if db.matches.row(id) is some(saved) and saved.verdict is :same { agrees(db, saved) }
+  }
+}
+
+pub spec fn is_of_two_people(db: State, saved: Match) -> Bool {
+  person_at(db, saved.subject) != person_at(db, saved.candidate)
+}
+
+pub spec fn is_about(db: State, saved: Match, person: Str) -> Bool {
+  is_person(db, saved.subject, person) or is_person(db, saved.candidate, person)
+}
+
+// Whether the match is between the two people whom these parties are, through any of their cases.
+pub spec fn is_between(db: State, saved: Match, one: Mention, other: Mention) -> Bool {
+  (subject, candidate) = (person_at(db, saved.subject), person_at(db, saved.candidate))
+  (subject == person_at(db, one) and candidate == person_at(db, other))
+    or (subject == person_at(db, other) and candidate == person_at(db, one))
+}
+
+// Whether a confirmed match names both of these parties.
+pub spec fn are_confirmed(db: State, one: Mention, other: Mention) -> Bool {
+  any id: Text {
+    db.matches.row(id) is some(saved)
+      and saved.verdict is :same
+      and saved.names(one)
+      and saved.names(other)
+  }
+}
+
+pub spec fn is_confirmed(db: State, mention: Mention) -> Bool {
+  are_confirmed(db, mention, mention)
+}
+
+// ## What a step leaves alone
+
+// Whether every case is as it was, apart from which people are in it.
+pub spec fn only_people_change(was: State, db: State) -> Bool {
+  every number: Int {
+    match (was.cases.row(number), db.cases.row(number)) {
+      (some(old_case), some(case)) => case
+        == Case { ..old_case, caller_id: case.caller_id, opponent_id: case.opponent_id }
+      (old_case, case) => old_case is none and case is none
+    }
+  }
+}
+
+// Whether any two parties who are one person already were.
+pub spec fn joins_nobody(was: State, db: State) -> Bool {
+  every one: Mention {
+    every other: Mention {
+      if person_at(db, one) == person_at(db, other) { person_at(was, one) == person_at(was, other) }
+    }
+  }
+}
+
+// Whether each match is as it was, or has been put up for review.
+pub spec fn decides_nothing(was: State, db: State) -> Bool {
+  every id: Text {
+    db.matches.row(id) == was.matches.row(id)
+      or (db.matches.row(id) is some(saved)
+        and saved == Match { ..(was.matches.row(id) else saved), verdict: :unreviewed })
+  }
+}
+
+pub spec fn keeps_history(was: State, db: State) -> Bool {
+  every key: (Int, Text) {
+    if was.history.row(key) is some(event) { db.history.row(key) == event }
+  }
+}
