@@ -1,9 +1,13 @@
 // What can stand between an adviser and a case. The mutations and `State.rules` both use these
 // functions, so each has a claim that says what it means in terms of all the saved rows.
+part conflict_lemmas
+
 import ../share/terms { Side }
 import ./case { Case, Mention }
 import ./identity
-import ./on_file { is_about, is_person }
+import ./on_file {
+  is_about, is_at_most_requeued, is_person, joins_nobody, only_people_change, person_at,
+}
 import ./returning
 import ./state { State }
 
@@ -42,8 +46,28 @@ spec fn is_conflict(db: State, adviser: Str, case: Case, number: Int) -> Bool {
     and (other.caller_id == case.opponent_id or other.opponent_id == case.caller_id)
 }
 
+// Rule 2 in NOTES.md. A holder counts as having heard their case, so this bars them from holding
+// its other side too.
+pub spec fn holders_are_clear(db: State) -> Bool {
+  every number: Int { lists_holder(db, number) and has_clear_holder(db, number) }
+}
+
+pub spec fn lists_holder(db: State, number: Int) -> Bool {
+  if db.cases.row(number) is some(case) and case.stage is :open(adviser) {
+    case.taken_by.has(adviser)
+  }
+}
+
+pub spec fn has_clear_holder(db: State, number: Int) -> Bool {
+  if db.cases.row(number) is some(case) and case.stage is :open(adviser) {
+    is_clear(db, adviser, case)
+  }
+}
+
 // The adviser of an open case, if they've turned out to have heard its other side.
 pub fn conflicted_holder(db: State, number: Int) -> Text? {
+  claim (result is none) == has_clear_holder(db, number)
+
   case = try db.cases.get(number)
   :open(adviser) = case.stage else return none
   if conflicting_case(db, adviser, case) is none { none } else { adviser }

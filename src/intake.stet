@@ -7,6 +7,7 @@ import ../share/terms { Party, Phone, Question, Side, Topic }
 import ./access
 import ./case { Case, Inquiry, Mention }
 import ./cases { Summary }
+import ./conflicts { holders_are_clear }
 import ./history
 import ./identity
 import ./state { State }
@@ -43,6 +44,7 @@ export mutation record(user: User, edit db: State, edit tx: Tx, details: CallDet
     identity.suggest_matches(edit db, edit tx, Mention { case_number: number, side })
   }
 
+  proof if holders_are_clear(old db) { conflicts.strangers_add_no_conflict(old db, db, number) }
   number
 }
 

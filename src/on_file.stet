@@ -84,6 +84,14 @@ pub spec fn only_people_change(was: State, db: State) -> Bool {
   }
 }
 
+// Whether the case is as it was, or has gone from its adviser back to the queue.
+pub spec fn is_at_most_requeued(was: State, db: State, number: Int) -> Bool {
+  db.cases.row(number) == was.cases.row(number)
+    or (was.cases.row(number) is some(case)
+      and case.stage is :open(_)
+      and db.cases.row(number) == Case { ..case, stage: :waiting })
+}
+
 // Whether any two parties who are one person already were.
 pub spec fn joins_nobody(was: State, db: State) -> Bool {
   every one: Mention {

@@ -7,7 +7,7 @@ import server/private_rows { Private }
 import server/saved_state
 import server/store
 import ./case { Case, CaseIndexes, Event, Inquiry, Match, MatchIndexes, Note }
-import ./conflicts
+import ./conflicts { holders_are_clear }
 import ./identity
 import ./on_file { matches_agree }
 import ./returning

@@ -227,3 +227,13 @@ test "no open case's adviser has heard its other side" {
   expect broken_rule("ha", :coordinator, db => db.cases.put(7, handed_back))
     == "no open case's adviser has heard its other side"
 }
+
+test "an open case's adviser counts as having heard it" {
+  var before = sample_state()
+  var tx = saved_state.fake_tx("ha", Moment.epoch(), Role.coordinator.rank())
+  set_stage(edit before, 4, :open("son"))
+  var after = copy before
+  correct(edit after, 4, :topic)
+  saved_state.run_rules(before, after, edit tx)
+  expect tx.broken_rule?.text() == "an open case's adviser counts as having heard it"
+}

@@ -103,8 +103,10 @@ pub State is saved_state.Stored {
     kept_history = tx.keeps_rule("history is never rewritten", history_is_fixed)
     proved require kept_history
 
+    // No mutation breaks the invariants below. Their guards are for the rows that a start finds.
     if not tx.skips_proof {
-      proved require if matches_agree(before) { matches_agree(after) }
+      proved require if before.is_valid() { matches_agree(after) }
+      proved require if before.is_valid() { holders_are_clear(after) }
     }
 
     nothing_is_taken = all_takings(before, after, (_, _, _) => false)
@@ -136,12 +138,26 @@ pub State is saved_state.Stored {
           .all(it => after.has_clear_holder(it))
         and identity.cases_of(after, case.caller_id, :opponent)
           .all(it => after.has_clear_holder(it))
-    })
+    }) and (before.cases.size() > 0 or after.has_only_clear_holders())
 
     checks.guard_rule("no open case's adviser has heard its other side", none_conflicted)
-    proved require if matches_agree(before) and checks.have_passed() { matches_agree(after) }
+
+    holders_are_listed = after.cases.all_changes(before.cases, (_, _, changed) => {
+      case = changed else return true
+      :open(adviser) = case.stage else return true
+      case.taken_by.has(adviser)
+    })
+
+    checks.guard_rule("an open case's adviser counts as having heard it", holders_are_listed)
+    proved require if before.is_valid() and checks.have_passed() { matches_agree(after) }
+    proved require if before.is_valid() and checks.have_passed() { holders_are_clear(after) }
   }
 }
+
+// True of a new server's rows, of any rows that it agrees to start on, and after every change.
+spec fn State.is_valid(self) -> Bool { matches_agree(self) and holders_are_clear(self) }
+
+pub proof fn a_new_state_is_valid() { claim State {}.is_valid() }
 
 fn has_same_details(was: Case, case: Case) -> Bool {
   case.caller == was.caller and case.opponent == was.opponent and case.topic == was.topic
@@ -201,17 +217,31 @@ fn State.agrees_with(self, saved: Match) -> Bool {
       == (saved.verdict is :same)
 }
 
-// The rules speak of people, and a coordinator confirms matches. This connects the two.
-pub proof fn a_confirmed_match_bars_the_other_side(db: State, saved: Match, adviser: Text) {
-  require saved.verdict is :same and saved.subject.side != saved.candidate.side
-  require db.agrees_with(saved)
-  claim if db.cases.row(saved.subject.case_number) is some(first)
-      and db.cases.row(saved.candidate.case_number) is some(second) {
-    not (first.taken_by.has(adviser) and conflicts.is_clear(db, adviser, second))
-      and not (second.taken_by.has(adviser) and conflicts.is_clear(db, adviser, first))
-  }
-}
-
 fn State.has_clear_holder(self, number: Int) -> Bool {
   conflicts.conflicted_holder(self, number) is none
+}
+
+// A start tests every row as a new one, but a proof can only follow that in this form.
+fn State.has_only_clear_holders(self) -> Bool {
+  claim if result {
+    every number: Int { conflicts.has_clear_holder(self, number) }
+  }
+
+  @cases.all().keys().all(number => @has_clear_holder(number))
+}
+
+// The rules speak of people, and a coordinator confirms matches. This connects the two.
+pub proof fn a_confirmed_match_bars_the_other_side(db: State, id: Text, adviser: Text) {
+  require db.is_valid()
+  claim if db.matches.row(id) is some(saved)
+      and saved.verdict is :same
+      and saved.subject.side != saved.candidate.side {
+    db.cases.row(saved.subject.case_number) is some(first)
+      and db.cases.row(saved.candidate.case_number) is some(second)
+      and not (first.was_heard_by(adviser)
+        and (second.stage == :open(adviser) or conflicts.is_clear(db, adviser, second)))
+      and not (second.was_heard_by(adviser)
+        and (first.stage == :open(adviser) or conflicts.is_clear(db, adviser, first)))
+      and not (first.stage == :open(adviser) and second.stage == :open(adviser))
+  }
 }

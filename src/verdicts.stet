@@ -3,12 +3,13 @@ import calls
 import server/backend { Tx }
 import ./advising
 import ./case { Case, Happening, Match, Mention, Verdict }
-import ./conflicts
+import ./conflicts { has_clear_holder, holders_are_clear }
 import ./history
 import ./identity { case_of, mentions_of, person_of }
 import ./on_file {
-  agrees, confirmed_are_one, decides_nothing, is_alone, is_between, is_confirmed, is_of_two_people,
-  is_person, joins_nobody, keeps_history, matches_agree, only_people_change, person_at,
+  agrees, confirmed_are_one, decides_nothing, is_alone, is_at_most_requeued, is_between,
+  is_confirmed, is_of_two_people, is_person, joins_nobody, keeps_history, matches_agree,
+  only_people_change, person_at,
 }
 import ./state { State }
 
@@ -18,20 +19,41 @@ pub fn confirm(edit db: State, edit tx: Tx, saved: Match) -> List<Int> {
     matches_agree(db)
   }
 
+  claim if succeeds and holders_are_clear(old db) { holders_are_clear(db) }
+
   (kept, merged) = (person_of(db, saved.candidate), person_of(db, saved.subject))
   settle(edit db, saved, :same)
   add_to_histories(edit db, edit tx, saved, other => :match_confirmed(other))
   make_one_person(edit db, mentions_of(db, merged), kept)
-  withdraw_conflicted(edit db, edit tx, kept)
+  spec joined = db
+  withdrawn = withdraw_conflicted(edit db, edit tx, kept)
+  proof if holders_are_clear(old db) { conflicts.joining_only_affects(kept, old db, joined, db) }
+  withdrawn
 }
 
 // Refusing the match instead would keep the truth off the record, and leave the adviser at work.
 fn withdraw_conflicted(edit db: State, edit tx: Tx, person: Str) -> List<Int> {
   claim identical(db.matches, old db.matches)
-  claim every mention: Mention { person_at(db, mention) == person_at(old db, mention) }
+  claim every number: Int { is_at_most_requeued(old db, db, number) }
+  claim every mention: Mention {
+    if is_person(db, mention, person) { has_clear_holder(db, mention.case_number) }
+  }
+
+  // Nobody loses a case without a conflict.
+  claim every number: Int {
+    if has_clear_holder(old db, number) { db.cases.row(number) == (old db).cases.row(number) }
+  }
 
   var withdrawn = List<Int>()
-  for mention in mentions_of(db, person) {
+  mentions = mentions_of(db, person)
+  for done, mention in mentions {
+    invariant every it: Int { is_at_most_requeued(old db, db, it) }
+    invariant every it: Int {
+      if has_clear_holder(old db, it) { db.cases.row(it) == (old db).cases.row(it) }
+    }
+
+    invariant every it in mentions[..done] { has_clear_holder(db, it.case_number) }
+
     number = mention.case_number
     adviser = conflicts.conflicted_holder(db, number) else continue
     advising.return_to_queue(edit db, edit tx, number, :conflict_found)
@@ -53,6 +75,10 @@ pub fn dismiss(edit db: State, edit tx: Tx, saved: Match) {
 // those go back for review together.
 pub fn reopen(edit db: State, edit tx: Tx, saved: Match) {
   claim if succeeds and agrees(old db, saved) and matches_agree(old db) { matches_agree(db) }
+  claim if succeeds and matches_agree(old db) and holders_are_clear(old db) {
+    holders_are_clear(db)
+  }
+
   claim if succeeds {
     only_people_change(old db, db) and decides_nothing(old db, db) and keeps_history(old db, db)
   }
@@ -68,6 +94,10 @@ pub fn reopen(edit db: State, edit tx: Tx, saved: Match) {
 // For a party whose details have been corrected, since every verdict rested on the old ones.
 pub fn review_afresh(edit db: State, edit tx: Tx, mention: Mention) {
   claim if succeeds and matches_agree(old db) { matches_agree(db) }
+  claim if succeeds and matches_agree(old db) and holders_are_clear(old db) {
+    holders_are_clear(db)
+  }
+
   claim if succeeds {
     only_people_change(old db, db) and decides_nothing(old db, db) and keeps_history(old db, db)
   }
@@ -78,6 +108,10 @@ pub fn review_afresh(edit db: State, edit tx: Tx, mention: Mention) {
 // Makes a party a person of their own again, and reopens their matches that have these verdicts.
 fn detach(edit db: State, edit tx: Tx, mention: Mention, undone: [Verdict]) {
   claim if succeeds and undone.has(:same) and matches_agree(old db) { matches_agree(db) }
+  claim if succeeds and matches_agree(old db) and holders_are_clear(old db) {
+    holders_are_clear(db)
+  }
+
   claim if succeeds {
     only_people_change(old db, db) and decides_nothing(old db, db) and keeps_history(old db, db)
   }
@@ -87,6 +121,9 @@ fn detach(edit db: State, edit tx: Tx, mention: Mention, undone: [Verdict]) {
   mentions = mentions_of(db, person_of(db, mention))
   split(edit db, edit tx, person_of(db, mention))
   prove if undone.has(:same) and matches_agree(old db) { matches_agree(db) }
+  proof if matches_agree(old db) and holders_are_clear(old db) {
+    conflicts.splitting_adds_no_conflict(old db, db)
+  }
 
   // A group may have been compared with others only through a party that it has lost.
   for member in reverse mentions {
