@@ -63,6 +63,10 @@ pub CaseIndexes is store.Indexes<Int, Case> {
 
 // With this loop in `add_keys` itself, proofs couldn't tell which keys the other indexes have.
 fn add_name(edit index: store.Index<Text>, name: Str) {
+  claim every key: Text {
+    if (old index).has(key) or spelling.has_key(name, key) { index.has(key) }
+  }
+
   for key in spelling.name_keys(name) { index.add(key) }
 }
 

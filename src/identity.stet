@@ -6,7 +6,7 @@ import ./case { Case, Match, Mention }
 import ./likeness
 import ./on_file {
   agrees, are_confirmed, confirmed_are_one, is_about, is_between, is_confirmed, is_of_two_people,
-  is_person, person_at,
+  is_person, person_at, resembles,
 }
 import ./spelling
 import ./state { State }
@@ -156,23 +156,83 @@ fn confirmed_with(db: State, mention: Mention) -> List<Mention> {
 
 // The parties in any case who might be this one, the likeliest and then the newest first.
 pub fn lookalikes(db: State, party: Party) -> List<Mention> {
+  // The index misses nobody whom a comparison with every party on file would find.
+  claim every mention: Mention {
+    if resembles(db, party, mention) { result.has(mention) }
+  }
+
+  numbers = cases_to_compare(db, party.name)
+  prove every it: Mention {
+    if resembles(db, party, it) { numbers.has(it.case_number) }
+  }
+
   var found = List<Mention>()
-  for (case_number, case) in db.cases.get_all(cases_to_compare(db, party.name)) {
-    for side in Side.all {
-      if likeness.may_be_same(party, case.party(side)) { found.push(Mention { case_number, side }) }
+  for done, number in numbers {
+    invariant every it: Mention {
+      if resembles(db, party, it) and numbers[..done].has(it.case_number) { found.has(it) }
     }
+
+    found.extend(lookalikes_in(db, party, number))
+  }
+
+  prove every it: Mention {
+    if resembles(db, party, it) { found.has(it) }
   }
 
   found.sorted_by(mention => Int(likeness.compare(party, party_of(db, mention)).strength))
 }
 
+fn lookalikes_in(db: State, party: Party, case_number: Int) -> List<Mention> {
+  claim every it: Mention {
+    if it.case_number == case_number and resembles(db, party, it) { result.has(it) }
+  }
+
+  case = db.cases.get(case_number) else panic("no case is ever deleted")
+  sides = Side.all.filter(side => likeness.may_be_same(party, case.party(side)))
+  sides.map(side => Mention { case_number, side })
+}
+
 // The numbers of the cases that share a key with this name, each once and the newest first.
 fn cases_to_compare(db: State, name: Str) -> List<Int> {
-  var numbers =
-    spelling.name_keys(name).flat_map(key => db.cases.all_with_key(it => it.name, key).keys())
+  claim every number: Int {
+    if db.cases.row(number) is some(case)
+        and (spelling.share_a_key(name, case.caller.name)
+          or spelling.share_a_key(name, case.opponent.name)) {
+      result.has(number)
+    }
+  }
+
+  keys = spelling.name_keys(name)
+  var numbers = List<Int>()
+  for done, key in keys {
+    invariant every it in keys[..done] {
+      every number: Int {
+        if has_key(db, number, it) { numbers.has(number) }
+      }
+    }
+
+    numbers.extend(cases_with_key(db, key))
+  }
+
+  spec all = numbers
   numbers.sort()
   numbers.dedup()
+  prove every number in all { numbers.has(number) }
+  prove every number in all { numbers.reversed().has(number) }
   numbers.reversed()
+}
+
+spec fn has_key(db: State, number: Int, key: Str) -> Bool {
+  db.cases.row(number) is some(case)
+    and (spelling.has_key(case.caller.name, key) or spelling.has_key(case.opponent.name, key))
+}
+
+fn cases_with_key(db: State, key: Str) -> List<Int> {
+  claim every number: Int {
+    if has_key(db, number, key) { result.has(number) }
+  }
+
+  db.cases.all_with_key(it => it.name, key).keys()
 }
 
 // Adds one match for each person whom `subject` resembles, and hasn't yet been compared with.

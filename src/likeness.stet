@@ -15,7 +15,12 @@ pub fn compare(a: Party, b: Party) -> Likeness {
   Likeness { name, birth_year, district, strength: strength(name, birth_year, district) }
 }
 
-pub fn may_be_same(a: Party, b: Party) -> Bool { compare(a, b).strength is not :unlike }
+pub fn may_be_same(a: Party, b: Party) -> Bool {
+  // The search looks namesakes up by their keys, so it would miss a pair that had none in common.
+  claim if result { spelling.share_a_key(a.name, b.name) }
+
+  compare(a, b).strength is not :unlike
+}
 
 table strength(name: NameLikeness, birth_year: Clue, district: Clue) -> Strength {
   :different                | _          | _          => :unlike
@@ -38,11 +43,19 @@ claim every name: NameLikeness {
 
 // Two names are as alike as their closest readings.
 fn compare_names(a: Str, b: Str) -> NameLikeness {
+  claim result is :different or spelling.share_a_key(a, b)
+
   others = spelling.readings(b)
   var closest = NameLikeness.different
   for reading in spelling.readings(a) {
+    invariant closest is :different or spelling.share_a_key(a, b)
+
     for other in others {
+      invariant closest is :different or spelling.share_a_key(a, b)
+
       likeness = compare_readings(reading, other)
+      prove if likeness is not :different { spelling.has_key(a, spelling.ends(reading)) }
+      prove if likeness is not :different { spelling.has_key(b, spelling.ends(reading)) }
       if Int(likeness) < Int(closest) { closest = likeness }
     }
   }
@@ -51,6 +64,11 @@ fn compare_names(a: Str, b: Str) -> NameLikeness {
 }
 
 fn compare_readings(a: [Word], b: [Word]) -> NameLikeness {
+  claim result is :different
+    or (spelling.ends(a) returns _
+      and spelling.ends(b) returns _
+      and spelling.ends(a) == spelling.ends(b))
+
   if spelling.ends(a) != spelling.ends(b) { return :different }
   (bare_a, bare_b) = (a.map(word => word.bare), b.map(word => word.bare))
   if a == b { return :same }

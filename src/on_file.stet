@@ -1,6 +1,8 @@
 // The words that claims use for who is who. They speak of all the saved rows, and use no index and
 // none of the code that they judge.
+import ../share/terms { Party }
 import ./case { Case, Match, Mention }
+import ./likeness
 import ./state { State }
 
 pub spec fn person_at(db: State, mention: Mention) -> Text? {
@@ -69,6 +71,19 @@ pub spec fn are_confirmed(db: State, one: Mention, other: Mention) -> Bool {
 
 pub spec fn is_confirmed(db: State, mention: Mention) -> Bool {
   are_confirmed(db, mention, mention)
+}
+
+// ## Namesakes
+
+pub spec fn party_at(db: State, mention: Mention) -> Party? {
+  case = try db.cases.row(mention.case_number)
+  if mention.side is :caller { case.caller } else { case.opponent }
+}
+
+pub spec fn resembles(db: State, party: Party, mention: Mention) -> Bool {
+  party_at(db, mention) is some(other)
+    and likeness.may_be_same(party, other) returns _
+    and likeness.may_be_same(party, other)
 }
 
 // ## What a step leaves alone

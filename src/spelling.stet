@@ -56,7 +56,22 @@ pub fn ends(name: [Word]) -> Text {
 }
 
 // Names that are alike have a key in common.
-pub fn name_keys(name: Str) -> List<Text> { readings(name).map(reading => ends(reading)) }
+pub fn name_keys(name: Str) -> List<Text> {
+  claim every key: Text {
+    if has_key(name, key) { result.has(key) }
+  }
+
+  readings(name).map(reading => ends(reading))
+}
+
+pub spec fn has_key(name: Str, key: Str) -> Bool {
+  readings(name) returns _
+    and any reading in readings(name) { ends(reading) returns _ and ends(reading) == key }
+}
+
+pub spec fn share_a_key(a: Str, b: Str) -> Bool {
+  any key: Text { has_key(a, key) and has_key(b, key) }
+}
 
 // These are spelled as `Word.bare` is, so "huyện" has an i.
 const kinds_of_district: [Str] = [
