@@ -5,8 +5,9 @@ import ../share/terms { Party, Side }
 import ./case { Case, Match, Mention }
 import ./likeness
 import ./on_file {
-  agrees, are_confirmed, confirmed_are_one, is_about, is_between, is_confirmed, is_of_two_people,
-  is_person, person_at, resembles,
+  are_compared, are_namesakes, is_searched_for, overlooks_nobody_new, share_a_match, agrees,
+  are_confirmed, confirmed_are_one, is_about, is_between, is_confirmed, is_of_two_people, is_person,
+  person_at, resembles,
 }
 import ./spelling
 import ./state { State }
@@ -235,36 +236,76 @@ fn cases_with_key(db: State, key: Str) -> List<Int> {
   db.cases.all_with_key(it => it.name, key).keys()
 }
 
+pub fn suggest_for_each(edit db: State, edit tx: Tx, subjects: [Mention]) {
+  claim identical(db.cases, old db.cases) and only_suggests(old db, db)
+  claim every it in subjects { is_searched_for(db, it) }
+
+  for done, subject in subjects {
+    invariant identical(db.cases, old db.cases) and only_suggests(old db, db)
+    invariant every it in subjects[..done] { is_searched_for(db, it) }
+
+    suggest_matches(edit db, edit tx, subject)
+  }
+}
+
 // Adds one match for each person whom `subject` resembles, and hasn't yet been compared with.
-pub fn suggest_matches(edit db: State, edit tx: Tx, subject: Mention) {
+fn suggest_matches(edit db: State, edit tx: Tx, subject: Mention) {
   claim identical(db.cases, old db.cases)
-  claim every id: Text {
-    db.matches.row(id) == (old db).matches.row(id)
-      or ((old db).matches.row(id) is none
+  claim only_suggests(old db, db)
+  claim is_searched_for(db, subject)
+  claim overlooks_nobody_new(old db, db)
+
+  candidates = new_candidates(db, subject)
+  for done, candidate in candidates {
+    invariant identical(db.cases, old db.cases) and only_suggests(old db, db)
+    invariant every it in candidates[..done] {
+      any id: Text { db.matches.row(id) == Match { subject, candidate: it } }
+    }
+
+    db.matches.insert(tx.new_id(), Match { subject, candidate })
+  }
+
+  prove every it in candidates { are_compared(db, subject, it) }
+  prove every one: Mention {
+    every other: Mention {
+      if are_compared(old db, one, other) { are_compared(db, one, other) }
+    }
+  }
+}
+
+pub spec fn only_suggests(was: State, db: State) -> Bool {
+  every id: Text {
+    db.matches.row(id) == was.matches.row(id)
+      or (was.matches.row(id) is none
         and db.matches.row(id) is some(saved)
         and saved.verdict is :unreviewed
         and agrees(db, saved))
   }
-
-  for candidate in new_candidates(db, subject) {
-    db.matches.insert(tx.new_id(), Match { subject, candidate })
-  }
 }
 
 fn new_candidates(db: State, subject: Mention) -> List<Mention> {
-  claim every other in result {
-    other.case_number != subject.case_number
-      and db.cases.has(other.case_number)
-      and person_at(db, other) != person_at(db, subject)
+  claim every it in result { agrees(db, Match { subject, candidate: it }) }
+  claim every other: Mention {
+    if are_namesakes(db, subject, other) {
+      are_compared(db, subject, other)
+        or any it in result { person_at(db, it) == person_at(db, other) }
+    }
   }
 
-  var compared = compared_with(db, person_of(db, subject)), candidates = List<Mention>()
-  for other in lookalikes(db, party_of(db, subject)) {
-    invariant person_at(db, subject) is some(person) and compared.has(person)
-    invariant every it in candidates {
-      it.case_number != subject.case_number
-        and db.cases.has(it.case_number)
-        and person_at(db, it) != person_at(db, subject)
+  person = person_of(db, subject)
+  var compared = compared_with(db, person), candidates = List<Mention>()
+  others = lookalikes(db, party_of(db, subject))
+  for done, other in others {
+    invariant compared.has(person)
+    invariant every it in candidates { agrees(db, Match { subject, candidate: it }) }
+    invariant every id in compared {
+      id == person
+        or share_a_match(db, person, id)
+        or any it in candidates { is_person(db, it, id) }
+    }
+
+    invariant every it in others[..done] {
+      it.case_number == subject.case_number or (person_at(db, it) is some(id) and compared.has(id))
     }
 
     if other.case_number != subject.case_number and compared.add(person_of(db, other)) {
@@ -278,10 +319,14 @@ fn new_candidates(db: State, subject: Mention) -> List<Mention> {
 // This person, and everyone who shares a match with them.
 pub fn compared_with(db: State, person: Str) -> Set<Text> {
   claim result.has(person)
+  claim every other in result { other == person or share_a_match(db, person, other) }
 
   var people = Set<Text>()
   _ = people.add(person)
   for _, found in matches_of(db, person) {
+    invariant people.has(person)
+    invariant every other in people { other == person or share_a_match(db, person, other) }
+
     _ = people.add(person_of(db, found.subject))
     _ = people.add(person_of(db, found.candidate))
   }

@@ -10,6 +10,7 @@ import ./cases { Summary }
 import ./conflicts { holders_are_clear }
 import ./history
 import ./identity
+import ./on_file
 import ./state { State }
 import ./verdicts
 
@@ -40,10 +41,12 @@ export mutation record(user: User, edit db: State, edit tx: Tx, details: CallDet
 
   db.inquiries.insert(number, Private(user.id, details.inquiry()))
   history.add(edit db, edit tx, number, :recorded)
-  for side in Side.all {
-    identity.suggest_matches(edit db, edit tx, Mention { case_number: number, side })
-  }
+  identity.suggest_for_each(edit db, edit tx, Side.all.map(side => Mention {
+    case_number: number,
+    side,
+  }))
 
+  proof on_file.searching_again_is_enough(old db, db)
   proof if holders_are_clear(old db) { conflicts.strangers_add_no_conflict(old db, db, number) }
   number
 }
@@ -77,9 +80,11 @@ export mutation correct(
   db.cases.put(number, case)
   db.inquiries.put(number, Private(user.id, details.inquiry()))
   history.add(edit db, edit tx, number, :corrected)
-  for side in Side.all {
-    if case.party(side) == was.party(side) { continue }
-    verdicts.review_afresh(edit db, edit tx, Mention { case_number: number, side })
+  sides = Side.all.filter(side => case.party(side) != was.party(side))
+  spec corrected = db
+  verdicts.review_afresh(edit db, edit tx, sides.map(side => Mention { case_number: number, side }))
+  proof if (old db).is_valid() {
+    on_file.reviewing_the_corrected_is_enough(old db, corrected, db)
   }
 
   details

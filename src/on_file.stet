@@ -86,6 +86,53 @@ pub spec fn resembles(db: State, party: Party, mention: Mention) -> Bool {
     and likeness.may_be_same(party, other)
 }
 
+// A caller is never compared with their own opponent.
+pub spec fn are_namesakes(db: State, one: Mention, other: Mention) -> Bool {
+  one.case_number != other.case_number
+    and party_at(db, one) is some(first)
+    and party_at(db, other) is some(second)
+    and resembles(db, first, other)
+    and resembles(db, second, one)
+}
+
+// Whether these parties are one person, or the two people have been put before a coordinator.
+pub spec fn are_compared(db: State, one: Mention, other: Mention) -> Bool {
+  person_at(db, one) is some(first)
+    and person_at(db, other) is some(second)
+    and (first == second or share_a_match(db, first, second))
+}
+
+pub spec fn share_a_match(db: State, first: Str, second: Str) -> Bool {
+  any id: Text {
+    db.matches.row(id) is some(saved) and links(db, saved, first, second)
+  }
+}
+
+pub spec fn links(db: State, saved: Match, first: Str, second: Str) -> Bool {
+  (is_person(db, saved.subject, first) and is_person(db, saved.candidate, second))
+    or (is_person(db, saved.subject, second) and is_person(db, saved.candidate, first))
+}
+
+pub spec fn is_overlooked(db: State, one: Mention, other: Mention) -> Bool {
+  are_namesakes(db, one, other) and not are_compared(db, one, other)
+}
+
+pub spec fn is_searched_for(db: State, mention: Mention) -> Bool {
+  every other: Mention { not is_overlooked(db, mention, other) }
+}
+
+// A release that finds more names alike doesn't compare old calls again, so a pair may have been
+// overlooked already. This says that no other pair is, and nor is one whose details have changed.
+pub spec fn overlooks_nobody_new(was: State, db: State) -> Bool {
+  every one: Mention {
+    every other: Mention {
+      if is_overlooked(db, one, other) {
+        is_overlooked(was, one, other) and party_at(db, one) == party_at(was, one)
+      }
+    }
+  }
+}
+
 // ## What a step leaves alone
 
 // Whether every case is as it was, apart from which people are in it.
@@ -128,5 +175,63 @@ pub spec fn decides_nothing(was: State, db: State) -> Bool {
 pub spec fn keeps_history(was: State, db: State) -> Bool {
   every key: (Int, Text) {
     if was.history.row(key) is some(event) { db.history.row(key) == event }
+  }
+}
+
+// Two people who were compared still are, unless one has been divided. So it's enough to search
+// again for the parties who are new, corrected or divided.
+pub proof fn searching_again_is_enough(was: State, db: State) {
+  require every id: Text {
+    if was.matches.row(id) is some(saved) {
+      db.matches.row(id) is some(it)
+        and it.subject == saved.subject
+        and it.candidate == saved.candidate
+    }
+  }
+
+  require every it: Mention { is_searched_for(db, it) or is_as_it_was(was, db, it) }
+  claim overlooks_nobody_new(was, db)
+
+  prove every one: Mention {
+    every other: Mention {
+      if is_overlooked(db, one, other) {
+        is_overlooked(was, one, other) and party_at(db, one) == party_at(was, one)
+      }
+    }
+  } by {
+    prove if is_overlooked(db, one, other) { is_overlooked(db, other, one) }
+    prove if is_overlooked(db, one, other) {
+      is_as_it_was(was, db, one) and is_as_it_was(was, db, other)
+    }
+  }
+}
+
+// Whether this party has the same details, and is still everyone that they were.
+pub spec fn is_as_it_was(was: State, db: State, mention: Mention) -> Bool {
+  party_at(db, mention) == party_at(was, mention) and every other: Mention {
+    if person_at(was, other) == person_at(was, mention) {
+      person_at(db, other) == person_at(db, mention)
+    }
+  }
+}
+
+pub proof fn reviewing_the_corrected_is_enough(was: State, corrected: State, db: State) {
+  require identical(corrected.matches, was.matches)
+  require every it: Mention { person_at(corrected, it) == person_at(was, it) }
+  require every it: Mention {
+    party_at(corrected, it) == party_at(was, it) or is_searched_for(db, it)
+  }
+
+  require overlooks_nobody_new(corrected, db)
+  claim overlooks_nobody_new(was, db)
+
+  prove every one: Mention {
+    every other: Mention {
+      if is_overlooked(db, one, other) {
+        is_overlooked(was, one, other) and party_at(db, one) == party_at(was, one)
+      }
+    }
+  } by {
+    prove if is_overlooked(db, one, other) { is_overlooked(db, other, one) }
   }
 }

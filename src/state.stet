@@ -9,7 +9,7 @@ import server/store
 import ./case { Case, CaseIndexes, Event, Inquiry, Match, MatchIndexes, Note }
 import ./conflicts { holders_are_clear }
 import ./identity
-import ./on_file { matches_agree }
+import ./on_file { matches_agree, overlooks_nobody_new }
 import ./returning
 import ./roles { Role }
 

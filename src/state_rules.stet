@@ -103,10 +103,14 @@ pub State is saved_state.Stored {
     kept_history = tx.keeps_rule("history is never rewritten", history_is_fixed)
     proved require kept_history
 
-    // No mutation breaks the invariants below. Their guards are for the rows that a start finds.
     if not tx.skips_proof {
+      // No mutation breaks the invariants below. Their guards are for the rows that a start finds.
       proved require if before.is_valid() { matches_agree(after) }
       proved require if before.is_valid() { holders_are_clear(after) }
+
+      // Namesakes are one person, or have been put before a coordinator. This has no guard, which
+      // could only repeat the search.
+      proved require if before.is_valid() { overlooks_nobody_new(before, after) }
     }
 
     nothing_is_taken = all_takings(before, after, (_, _, _) => false)
@@ -155,7 +159,7 @@ pub State is saved_state.Stored {
 }
 
 // True of a new server's rows, of any rows that it agrees to start on, and after every change.
-spec fn State.is_valid(self) -> Bool { matches_agree(self) and holders_are_clear(self) }
+pub spec fn State.is_valid(self) -> Bool { matches_agree(self) and holders_are_clear(self) }
 
 pub proof fn a_new_state_is_valid() { claim State {}.is_valid() }
 

@@ -7,9 +7,9 @@ import ./conflicts { has_clear_holder, holders_are_clear }
 import ./history
 import ./identity { case_of, mentions_of, person_of }
 import ./on_file {
-  agrees, confirmed_are_one, decides_nothing, is_alone, is_at_most_requeued, is_between,
-  is_confirmed, is_of_two_people, is_person, joins_nobody, keeps_history, matches_agree,
-  only_people_change, person_at,
+  is_as_it_was, is_searched_for, overlooks_nobody_new, agrees, confirmed_are_one, decides_nothing,
+  is_alone, is_at_most_requeued, is_between, is_confirmed, is_of_two_people, is_person,
+  joins_nobody, keeps_history, matches_agree, only_people_change, person_at,
 }
 import ./state { State }
 
@@ -20,6 +20,7 @@ pub fn confirm(edit db: State, edit tx: Tx, saved: Match) -> List<Int> {
   }
 
   claim if succeeds and holders_are_clear(old db) { holders_are_clear(db) }
+  claim if succeeds { overlooks_nobody_new(old db, db) }
 
   (kept, merged) = (person_of(db, saved.candidate), person_of(db, saved.subject))
   settle(edit db, saved, :same)
@@ -28,6 +29,7 @@ pub fn confirm(edit db: State, edit tx: Tx, saved: Match) -> List<Int> {
   spec joined = db
   withdrawn = withdraw_conflicted(edit db, edit tx, kept)
   proof if holders_are_clear(old db) { conflicts.joining_only_affects(kept, old db, joined, db) }
+  proof on_file.searching_again_is_enough(old db, db)
   withdrawn
 }
 
@@ -74,62 +76,63 @@ pub fn dismiss(edit db: State, edit tx: Tx, saved: Match) {
 // Takes a verdict back. One party may be joined to a person by several confirmed matches, so all of
 // those go back for review together.
 pub fn reopen(edit db: State, edit tx: Tx, saved: Match) {
-  claim if succeeds and agrees(old db, saved) and matches_agree(old db) { matches_agree(db) }
-  claim if succeeds and matches_agree(old db) and holders_are_clear(old db) {
-    holders_are_clear(db)
-  }
-
-  claim if succeeds {
-    only_people_change(old db, db) and decides_nothing(old db, db) and keeps_history(old db, db)
-  }
+  claim if succeeds { only_undoes(old db, db) }
+  claim if succeeds and agrees(old db, saved) { stays_valid(old db, db) }
 
   if saved.verdict is :same {
     detach(edit db, edit tx, saved.subject, [:same])
   } else {
     settle(edit db, saved, :unreviewed)
     add_to_histories(edit db, edit tx, saved, other => :match_reopened(other))
+    proof on_file.searching_again_is_enough(old db, db)
   }
 }
 
-// For a party whose details have been corrected, since every verdict rested on the old ones.
-pub fn review_afresh(edit db: State, edit tx: Tx, mention: Mention) {
-  claim if succeeds and matches_agree(old db) { matches_agree(db) }
-  claim if succeeds and matches_agree(old db) and holders_are_clear(old db) {
-    holders_are_clear(db)
+// For parties whose details have been corrected, since every verdict rested on the old ones.
+pub fn review_afresh(edit db: State, edit tx: Tx, mentions: [Mention]) {
+  claim if succeeds { only_undoes(old db, db) and stays_valid(old db, db) }
+  claim if succeeds and (old db).is_valid() {
+    every it in mentions { is_searched_for(db, it) }
   }
 
-  claim if succeeds {
-    only_people_change(old db, db) and decides_nothing(old db, db) and keeps_history(old db, db)
-  }
+  for done, mention in mentions {
+    invariant only_undoes(old db, db) and stays_valid(old db, db)
+    invariant if (old db).is_valid() {
+      every it in mentions[..done] { is_searched_for(db, it) }
+    }
 
-  detach(edit db, edit tx, mention, [:same, :different])
+    detach(edit db, edit tx, mention, [:same, :different])
+  }
+}
+
+pub spec fn only_undoes(was: State, db: State) -> Bool {
+  only_people_change(was, db) and decides_nothing(was, db) and keeps_history(was, db)
+}
+
+pub spec fn stays_valid(was: State, db: State) -> Bool {
+  if was.is_valid() { db.is_valid() and overlooks_nobody_new(was, db) }
 }
 
 // Makes a party a person of their own again, and reopens their matches that have these verdicts.
 fn detach(edit db: State, edit tx: Tx, mention: Mention, undone: [Verdict]) {
-  claim if succeeds and undone.has(:same) and matches_agree(old db) { matches_agree(db) }
-  claim if succeeds and matches_agree(old db) and holders_are_clear(old db) {
-    holders_are_clear(db)
-  }
-
+  proved require undone.has(:same)
   claim if succeeds {
-    only_people_change(old db, db) and decides_nothing(old db, db) and keeps_history(old db, db)
+    only_undoes(old db, db) and stays_valid(old db, db) and is_searched_for(db, mention)
   }
 
+  person = person_of(db, mention)
+  members = mentions_of(db, person)
   undo_verdicts(edit db, edit tx, mention, undone)
-  prove if undone.has(:same) { not is_confirmed(db, mention) }
-  mentions = mentions_of(db, person_of(db, mention))
-  split(edit db, edit tx, person_of(db, mention))
-  prove if undone.has(:same) and matches_agree(old db) { matches_agree(db) }
-  proof if matches_agree(old db) and holders_are_clear(old db) {
-    conflicts.splitting_adds_no_conflict(old db, db)
-  }
+  prove not is_confirmed(db, mention)
+  split(edit db, edit tx, person)
+  prove if (old db).is_valid() { matches_agree(db) }
 
   // A group may have been compared with others only through a party that it has lost.
-  for member in reverse mentions {
-    invariant if undone.has(:same) and matches_agree(old db) { matches_agree(db) }
-
-    identity.suggest_matches(edit db, edit tx, member)
+  identity.suggest_for_each(edit db, edit tx, members.reversed())
+  proof if (old db).is_valid() {
+    conflicts.splitting_adds_no_conflict(old db, db)
+    prove every it: Mention { members.has(it) or is_as_it_was(old db, db, it) }
+    on_file.searching_again_is_enough(old db, db)
   }
 }
 
@@ -173,6 +176,12 @@ fn split(edit db: State, edit tx: Tx, person: Str) {
     }
   }
 
+  claim if succeeds and confirmed_are_one(old db) {
+    every it: Mention {
+      is_person(old db, it, person) or person_at(db, it) == person_at(old db, it)
+    }
+  }
+
   mentions = mentions_of(db, person)
   for done, mention in mentions {
     invariant identical(db.matches, old db.matches)
@@ -180,6 +189,12 @@ fn split(edit db: State, edit tx: Tx, person: Str) {
     invariant every it in mentions[..done] { not is_person(db, it, person) }
     invariant if confirmed_are_one(old db) { confirmed_are_one(db) }
     invariant if confirmed_are_one(old db) { joins_nobody(old db, db) }
+    invariant if confirmed_are_one(old db) {
+      every it: Mention {
+        is_person(old db, it, person) or person_at(db, it) == person_at(old db, it)
+      }
+    }
+
     invariant every it in mentions {
       is_confirmed(old db, it) or is_person(db, it, person) or is_alone(db, it)
     }
