@@ -10,12 +10,45 @@ import ./intake
 import ./main { play }
 import ./matches { Appearance, Review }
 
-// Two of these are alike if they have the same number, whatever their titles.
-data GuestName { title: Text, number: Int }
+// Each of these lists has several ways of writing one thing, which the model is told.
+const titles: [Str] = ["", "Ông ", "Cô "]
+const name_forms: [Str] = ["Khách #", "KHACH #", "Khách Văn #", "# Khách"]
+const district_forms: [Str] = ["Huyện Xa #", "xa #", "Xa # - Hà Nội"]
+
+data Guest { party: Party, name: Int, district: Int? }
+
+fn Guest.is_like(self, other: Guest) -> Bool {
+  is_another_age =
+    (@party.birth_year, other.party.birth_year) is (some(a), some(b)) and (a - b).abs() > 1
+  lives_elsewhere = (@district, other.district) is (some(a), some(b)) and a != b
+  @name == other.name and not (is_another_age and lives_elsewhere)
+}
+
+const name_count = 5
+
+fn draw_guest(edit rng: random.Rng) -> Guest {
+  name = rng.below(name_count)
+  district = if rng.below(4) == 0 { none } else { some(rng.below(2)) }
+  party = Party {
+    name: titles[rng.below(titles.size)] + draw_form(name_forms, name, edit rng),
+    birth_year: if rng.below(4) == 0 { none } else { 1970 + rng.below(4) },
+    district: if district is some(number) {
+      draw_form(district_forms, number, edit rng)
+    } else {
+      ""
+    },
+  }
+
+  Guest { party, name, district }
+}
+
+fn draw_form(forms: [Str], number: Int, edit rng: random.Rng) -> Text {
+  forms[rng.below(forms.size)].replace("#", "{number}")
+}
 
 // Case n is at index n - 1. Its caller is party 2 * index, and its opponent is the next.
 data PlainCase {
-  names: List<GuestName>,
+  guests: List<Guest>,
   holder: Int? = none,
   is_closed: Bool = false,
   heard_by: List<Int> = [],
@@ -89,42 +122,39 @@ fn Model.check_desk(self, client: TestClient, adviser: Int) {
   expect client.send(Server.advising.workload()).open.map(it => it.number) == open
 }
 
-// Namesakes in different cases are either one person, or have been put before a coordinator.
+fn Model.guest(self, party: Int) -> Guest { @cases[party / 2].guests[party % 2] }
+
+// Whether these parties are one person, or have been put before a coordinator.
+fn Model.are_compared(self, a: Int, b: Int) -> Bool {
+  (first, second) = (@people[a], @people[b])
+  first == second or @reviews.any(it => [(first, second), (second, first)].has(@people_in(it)))
+}
+
 fn Model.check_namesakes(self) {
-  names = @cases.flat_map(case => case.names)
-  compared = @reviews.map(review => @people_in(review))
-  for a, first in @people {
-    for b, second in @people {
-      if a / 2 == b / 2 or names[a].number != names[b].number or first == second { continue }
-      expect compared.has((first, second)) or compared.has((second, first))
+  for a in 0..@people.size {
+    for b in 0..a {
+      if a / 2 != b / 2 and @guest(a).is_like(@guest(b)) { expect @are_compared(a, b) }
     }
   }
 }
 
-fn call_between(names: [GuestName]) -> intake.CallDetails {
-  parties = names.map(name => Party { name: "{name.title}Khách {name.number}" })
-  call(parties[0], parties[1])
-}
-
-const name_count = 5
-
-fn draw_name(edit rng: random.Rng) -> GuestName {
-  GuestName { title: ["", "Ông ", "Cô "][rng.below(3)], number: rng.below(name_count) }
-}
+fn PlainCase.details(self) -> intake.CallDetails { call(@guests[0].party, @guests[1].party) }
 
 fn Model.record(edit self, team: Team, edit rng: random.Rng) {
-  names: List<GuestName> = [draw_name(edit rng), draw_name(edit rng)]
-  _ = team.hoa.send(Server.intake.record(call_between(names)))
-  @cases.push(PlainCase { names })
+  case = PlainCase { guests: [draw_guest(edit rng), draw_guest(edit rng)] }
+  number = team.hoa.send(Server.intake.record(case.details()))
+  @cases.push(case)
+  for review in team.hoa.send(Server.matches.of_case(number)) {
+    expect @guest(party_index(review.pair.subject))
+      .is_like(@guest(party_index(review.pair.candidate)))
+  }
 }
 
 fn Model.correct(edit self, team: Team, edit rng: random.Rng) {
   case = rng.below(@cases.size)
-  was = call_between(@cases[case].names)
-  side = rng.below(2)
-  @cases[case].names[side] = draw_name(edit rng)
-  change = Edit.of(was, call_between(@cases[case].names))
-  _ = team.coordinator.send(Server.intake.correct(case + 1, change))
+  was = @cases[case].details()
+  for _ in 0..=rng.below(2) { @cases[case].guests[rng.below(2)] = draw_guest(edit rng) }
+  _ = team.coordinator.send(Server.intake.correct(case + 1, Edit.of(was, @cases[case].details())))
 }
 
 fn Model.reopen(self, team: Team, edit rng: random.Rng) {
