@@ -1,14 +1,16 @@
 // Plays random days at the hotline, and compares each adviser's desk with a slow, plain model. The
 // model knows nothing of person ids or indexes. It works from the matches, as a coordinator would.
-import calls { Edit, Seen }
+import calls { Edit, ExportCall, Seen }
 import random
 import server/scenarios { TestClient }
-import ../share/terms { Party }
+import ../share/terms { Party, Side }
 import ./advising
+import ./cases { Status }
 import ./hotline { Team, available, call, new_team }
 import ./intake
 import ./main { play }
 import ./matches { Appearance, Review }
+import ./returning
 
 // Each of these lists has several ways of writing one thing, which the model is told.
 const titles: [Str] = ["", "Ông ", "Cô "]
@@ -51,6 +53,8 @@ data PlainCase {
   guests: List<Guest>,
   holder: Int? = none,
   is_closed: Bool = false,
+  is_canceled: Bool = false,
+  is_open_to_all: Bool = false,
   heard_by: List<Int> = [],
 }
 
@@ -88,24 +92,38 @@ fn Model.has_conflict(self, adviser: Int, case: Int) -> Bool {
   false
 }
 
-fn Model.may_take(self, adviser: Int, case: Int) -> Bool {
-  is_on_hold = @reviews.any(review => {
+fn Model.is_on_hold(self, case: Int) -> Bool {
+  @reviews.any(review => {
     (first, second) = @people_in(review)
     review.pair.verdict is :unreviewed
       and [first, second].any(it => it == @caller(case) or it == @opponent(case))
   })
+}
 
-  var usual = adviser
+fn Model.usual_adviser(self, case: Int) -> Int? {
+  if @cases[case].is_open_to_all { return none }
+  var usual: Int? = none
   for other, earlier in @cases {
     holder = earlier.holder else continue
     can_help = not @has_conflict(holder, case) and not @cases[case].heard_by.has(holder)
     if @caller(other) == @caller(case) and can_help { usual = holder }
   }
 
-  @cases[case].holder is none
-    and not is_on_hold
+  usual
+}
+
+fn Model.status(self, case: Int) -> Status {
+  if @cases[case].is_canceled { return :canceled }
+  if @cases[case].is_closed { return :closed }
+  if @cases[case].holder is not none { return :open }
+  if @is_on_hold(case) { return :in_review }
+  if @usual_adviser(case) is none { :ready } else { :kept }
+}
+
+fn Model.may_take(self, adviser: Int, case: Int) -> Bool {
+  @status(case) is :ready | :kept
     and not @has_conflict(adviser, case)
-    and usual == adviser
+    and (@usual_adviser(case) else adviser) == adviser
 }
 
 fn Model.withdraw_conflicted(edit self) {
@@ -120,6 +138,10 @@ fn Model.check_desk(self, client: TestClient, adviser: Int) {
   expect available(client).sorted() == numbers.filter(it => @may_take(adviser, it - 1))
   open = numbers.filter(it => @cases[it - 1].holder == adviser and not @cases[it - 1].is_closed)
   expect client.send(Server.advising.workload()).open.map(it => it.number) == open
+}
+
+fn Model.check_statuses(self, team: Team) {
+  for case in 0..@cases.size { expect team.summary(case + 1).status == @status(case) }
 }
 
 fn Model.guest(self, party: Int) -> Guest { @cases[party / 2].guests[party % 2] }
@@ -155,6 +177,49 @@ fn Model.correct(edit self, team: Team, edit rng: random.Rng) {
   was = @cases[case].details()
   for _ in 0..=rng.below(2) { @cases[case].guests[rng.below(2)] = draw_guest(edit rng) }
   _ = team.coordinator.send(Server.intake.correct(case + 1, Edit.of(was, @cases[case].details())))
+}
+
+// A step is tried whether or not it's allowed, and mustn't be refused by a rule or a panic.
+fn goes_through<T: Owned>(client: TestClient, request: ExportCall<T>) -> Bool {
+  _ = client.send(request) catch e {
+    expect e.kind is :invalid | :forbidden
+    return false
+  }
+
+  true
+}
+
+// Most steps are refused on most cases, so this usually picks one with the status that's wanted.
+fn Model.draw_case(self, wanted: Status, edit rng: random.Rng) -> Int {
+  fitting = List.filled_by(@cases.size, case => case).filter(case => @status(case) == wanted)
+  if fitting.is_empty() or rng.below(3) == 0 { return rng.below(@cases.size) }
+  fitting[rng.below(fitting.size)]
+}
+
+fn Model.cancel(edit self, team: Team, edit rng: random.Rng) {
+  case = rng.below(@cases.size)
+  is_allowed = @status(case) is :in_review | :ready | :kept
+  expect goes_through(team.hoa, Server.intake.cancel(Seen.of(team.summary(case + 1)))) == is_allowed
+  if is_allowed { @cases[case].is_canceled = true }
+}
+
+fn Model.open_to_all(edit self, team: Team, edit rng: random.Rng) {
+  case = @draw_case(:kept, edit rng)
+  is_allowed = @status(case) is :kept
+  opening = Server.returning.open_to_all(Seen.of(team.summary(case + 1)))
+  expect goes_through(team.coordinator, opening) == is_allowed
+  if is_allowed { @cases[case].is_open_to_all = true }
+}
+
+fn Model.add_match(edit self, team: Team, edit rng: random.Rng) {
+  (a, b) = (rng.below(@people.size), rng.below(@people.size))
+  is_allowed = a / 2 != b / 2 and not @are_compared(a, b)
+  adding = Server.matches.add(a / 2 + 1, Side.all[a % 2], b / 2 + 1, Side.all[b % 2])
+  expect goes_through(team.coordinator, adding) == is_allowed
+  @read_matches(team)
+  if is_allowed {
+    expect @are_compared(a, b) and @is_on_hold(a / 2) and @is_on_hold(b / 2)
+  }
 }
 
 fn Model.reopen(self, team: Team, edit rng: random.Rng) {
@@ -202,18 +267,22 @@ test "on a random day, each adviser has and is offered just what the model says"
   play(() => {
     team = new_team()
     var model = Model {}, rng = random.new(seed)
-    for _ in 0..50 {
-      match if model.cases.is_empty() { 0 } else { rng.below(16) } {
+    for _ in 0..80 {
+      match if model.cases.is_empty() { 0 } else { rng.below(20) } {
         0..=2 => model.record(team, edit rng)
         3 => model.correct(team, edit rng)
         4 => model.reopen(team, edit rng)
-        5..=9 => review_a_few(team, edit rng)
+        5..=10 => review_a_few(team, edit rng)
+        11 => model.cancel(team, edit rng)
+        12 => model.open_to_all(team, edit rng)
+        13 => model.add_match(team, edit rng)
         else => model.advise(team, edit rng)
       }
 
       model.read_matches(team)
       model.withdraw_conflicted()
       model.check_namesakes()
+      model.check_statuses(team)
       model.check_desk(team.mai, 0)
       model.check_desk(team.son, 1)
     }
