@@ -1,16 +1,24 @@
-// Plays random days at the hotline, and compares each adviser's desk with a slow, plain model. The
+// Plays random days at the hotline, and compares what everyone sees with a slow, plain model. The
 // model knows nothing of person ids or indexes. It works from the matches, as a coordinator would.
 import calls { Edit, ExportCall, Seen }
 import random
+import extra/data_table { Query }
 import server/scenarios { TestClient }
 import ../share/terms { Party, Side }
+import ./account { signed_in }
 import ./advising
 import ./cases { Status }
 import ./hotline { Team, available, call, new_team }
-import ./intake
+import ./intake { CallDetails }
 import ./main { play }
 import ./matches { Appearance, Review }
+import ./notes
+import ./people { id_of }
 import ./returning
+import ./roles { Role }
+import ./search
+
+// ## The parties
 
 // Each of these lists has several ways of writing one thing, which the model is told.
 const titles: [Str] = ["", "Ông ", "Cô "]
@@ -48,24 +56,59 @@ fn draw_form(forms: [Str], number: Int, edit rng: random.Rng) -> Text {
   forms[rng.below(forms.size)].replace("#", "{number}")
 }
 
+// ## The model
+
+// People are known by their place in `Model.staff`. The last is the coordinator, who never changes.
+data Colleague { name: Text, id: Text, client: TestClient, role: Role, is_disabled: Bool = false }
+
+const first_staff: [(Str, Role)] = [
+  ("mai", :adviser), ("son", :adviser), ("hoa", :intake), ("admin", :coordinator),
+]
+
+const hoa = 2
+const coordinator = 3
+
+fn Colleague.works_as(self, role: Role) -> Bool { @role == role and not @is_disabled }
+fn Colleague.is_at_desk(self) -> Bool { @works_as(:intake) or @works_as(:coordinator) }
+
+data PlainNote { author: Int, text: Text }
+
 // Case n is at index n - 1. Its caller is party 2 * index, and its opponent is the next.
 data PlainCase {
   guests: List<Guest>,
+  phone: Text,
+  recorded_by: Int,
   holder: Int? = none,
   is_closed: Bool = false,
   is_canceled: Bool = false,
   is_open_to_all: Bool = false,
-  heard_by: List<Int> = [],
+  taken_by: List<Int> = [],
+  notes: List<PlainNote> = [],
 }
 
-data Model { cases: List<PlainCase> = [], reviews: List<Review> = [], people: List<Int> = [] }
+data Model {
+  staff: List<Colleague>,
+  cases: List<PlainCase> = [],
+  reviews: List<Review> = [],
+  people: List<Int> = [],
+}
+
+fn new_model(team: Team) -> Model {
+  clients = [copy team.mai, copy team.son, copy team.hoa, copy team.coordinator]
+  Model {
+    staff: List.filled_by(clients.size, who => {
+      (name, role) = first_staff[who]
+      Colleague { name, id: id_of(team.coordinator, name), client: clients[who], role }
+    }),
+  }
+}
 
 fn party_index(seen: Appearance) -> Int { 2 * (seen.case_number - 1) + Int(seen.side) }
 
 fn Model.read_matches(edit self, team: Team) {
   @reviews = []
   for number in 1..=@cases.size {
-    @reviews.append(team.hoa.send(Server.matches.of_case(number)))
+    @reviews.append(team.coordinator.send(Server.matches.of_case(number)))
   }
 
   @people = List.filled_by(2 * @cases.size, party => party)
@@ -86,7 +129,7 @@ fn Model.opponent(self, case: Int) -> Int { @people[2 * case + 1] }
 fn Model.has_conflict(self, adviser: Int, case: Int) -> Bool {
   for other, heard in @cases {
     are_opposed = @caller(other) == @opponent(case) or @opponent(other) == @caller(case)
-    if are_opposed and heard.heard_by.has(adviser) { return true }
+    if are_opposed and (heard.taken_by.has(adviser) or heard.recorded_by == adviser) { return true }
   }
 
   false
@@ -105,7 +148,9 @@ fn Model.usual_adviser(self, case: Int) -> Int? {
   var usual: Int? = none
   for other, earlier in @cases {
     holder = earlier.holder else continue
-    can_help = not @has_conflict(holder, case) and not @cases[case].heard_by.has(holder)
+    can_help = @staff[holder].works_as(:adviser)
+      and not @has_conflict(holder, case)
+      and not @cases[case].taken_by.has(holder)
     if @caller(other) == @caller(case) and can_help { usual = holder }
   }
 
@@ -121,23 +166,66 @@ fn Model.status(self, case: Int) -> Status {
 }
 
 fn Model.may_take(self, adviser: Int, case: Int) -> Bool {
-  @status(case) is :ready | :kept
+  @staff[adviser].works_as(:adviser)
+    and @status(case) is :ready | :kept
     and not @has_conflict(adviser, case)
     and (@usual_adviser(case) else adviser) == adviser
 }
 
-fn Model.withdraw_conflicted(edit self) {
+fn Model.holds(self, who: Int, case: Int) -> Bool {
+  @staff[who].works_as(:adviser) and @cases[case].holder == who
+}
+
+// An adviser loses an open case to a conflict, or by ceasing to be an adviser.
+fn Model.requeue_lost_cases(edit self) {
   for case in 0..@cases.size {
     holder = @cases[case].holder else continue
-    if not @cases[case].is_closed and @has_conflict(holder, case) { @cases[case].holder = none }
+    is_lost = @has_conflict(holder, case) or not @holds(holder, case)
+    if is_lost and not @cases[case].is_closed { @cases[case].holder = none }
   }
 }
 
-fn Model.check_desk(self, client: TestClient, adviser: Int) {
+// ## What's compared after each step
+
+fn Model.check_desk(self, adviser: Int) {
+  client = @staff[adviser].client
+  if not @staff[adviser].works_as(:adviser) {
+    expect not goes_through(client, Server.advising.workload())
+    return
+  }
+
   numbers = List.filled_by(@cases.size, case => case + 1)
   expect available(client).sorted() == numbers.filter(it => @may_take(adviser, it - 1))
   open = numbers.filter(it => @cases[it - 1].holder == adviser and not @cases[it - 1].is_closed)
   expect client.send(Server.advising.workload()).open.map(it => it.number) == open
+}
+
+fn Model.check_notes(self, who: Int, case: Int) {
+  (client, reading) = (@staff[who].client, Server.notes.of_case(case + 1))
+  if @holds(who, case) {
+    own = @cases[case].notes.filter(note => note.author == who)
+    expect client.send(reading).map(note => note.text) == own.map(note => note.text)
+  } else {
+    expect not goes_through(client, reading)
+  }
+}
+
+fn Model.check_inquiry(self, who: Int, case: Int) {
+  if @staff[who].is_disabled { return }
+  (client, details) = (@staff[who].client, @cases[case].details())
+  may_read = @staff[who].is_at_desk() or @holds(who, case)
+  by_phone = client.send(Server.search.find(Query { search: details.phone }))
+  expect by_phone.total == Int(may_read)
+  file = client.send(Server.cases.file(case + 1)) catch e {
+    expect e.kind is :not_found and not may_read and not @may_take(who, case)
+    return
+  }
+
+  if may_read {
+    expect file.question == details.question and file.phone == details.phone
+  } else {
+    expect file.question is none and file.phone == "" and @may_take(who, case)
+  }
 }
 
 fn Model.check_statuses(self, team: Team) {
@@ -160,33 +248,21 @@ fn Model.check_namesakes(self) {
   }
 }
 
-fn PlainCase.details(self) -> intake.CallDetails { call(@guests[0].party, @guests[1].party) }
-
-fn Model.record(edit self, team: Team, edit rng: random.Rng) {
-  case = PlainCase { guests: [draw_guest(edit rng), draw_guest(edit rng)] }
-  number = team.hoa.send(Server.intake.record(case.details()))
-  @cases.push(case)
-  for review in team.hoa.send(Server.matches.of_case(number)) {
-    expect @guest(party_index(review.pair.subject))
-      .is_like(@guest(party_index(review.pair.candidate)))
-  }
-}
-
-fn Model.correct(edit self, team: Team, edit rng: random.Rng) {
-  case = rng.below(@cases.size)
-  was = @cases[case].details()
-  for _ in 0..=rng.below(2) { @cases[case].guests[rng.below(2)] = draw_guest(edit rng) }
-  _ = team.coordinator.send(Server.intake.correct(case + 1, Edit.of(was, @cases[case].details())))
-}
+// ## The steps
 
 // A step is tried whether or not it's allowed, and mustn't be refused by a rule or a panic.
 fn goes_through<T: Owned>(client: TestClient, request: ExportCall<T>) -> Bool {
   _ = client.send(request) catch e {
-    expect e.kind is :invalid | :forbidden
+    expect e.kind is :invalid | :forbidden | :signed_out
     return false
   }
 
   true
+}
+
+// Usually the one whose job it is, and otherwise anyone.
+fn draw_colleague(usual: Int, edit rng: random.Rng) -> Int {
+  if rng.below(4) == 0 { rng.below(first_staff.size) } else { usual }
 }
 
 // Most steps are refused on most cases, so this usually picks one with the status that's wanted.
@@ -196,18 +272,55 @@ fn Model.draw_case(self, wanted: Status, edit rng: random.Rng) -> Int {
   fitting[rng.below(fitting.size)]
 }
 
+fn PlainCase.details(self) -> CallDetails {
+  CallDetails {
+    ..call(@guests[0].party, @guests[1].party, question: "Who is at {@phone}?"),
+    phone: @phone,
+  }
+}
+
+fn Model.record(edit self, team: Team, edit rng: random.Rng) {
+  who = if @cases.is_empty() { hoa } else { draw_colleague(hoa, edit rng) }
+  case = PlainCase {
+    guests: [draw_guest(edit rng), draw_guest(edit rng)],
+    phone: "0912{@cases.size.zero_pad(6)}",
+    recorded_by: who,
+  }
+
+  is_allowed = @staff[who].is_at_desk()
+  expect goes_through(@staff[who].client, Server.intake.record(case.details())) == is_allowed
+  if not is_allowed { return }
+  @cases.push(case)
+  for review in team.coordinator.send(Server.matches.of_case(@cases.size)) {
+    expect @guest(party_index(review.pair.subject))
+      .is_like(@guest(party_index(review.pair.candidate)))
+  }
+}
+
+fn Model.correct(edit self, edit rng: random.Rng) {
+  (who, case) = (draw_colleague(hoa + rng.below(2), edit rng), rng.below(@cases.size))
+  var corrected = copy @cases[case]
+  for _ in 0..=rng.below(2) { corrected.guests[rng.below(2)] = draw_guest(edit rng) }
+  is_allowed = @staff[who].works_as(:coordinator)
+    or (@staff[who].works_as(:intake) and corrected.taken_by.is_empty())
+  change = Edit.of(@cases[case].details(), corrected.details())
+  expect goes_through(@staff[who].client, Server.intake.correct(case + 1, change)) == is_allowed
+  if is_allowed { @cases[case] = corrected }
+}
+
 fn Model.cancel(edit self, team: Team, edit rng: random.Rng) {
-  case = rng.below(@cases.size)
-  is_allowed = @status(case) is :in_review | :ready | :kept
-  expect goes_through(team.hoa, Server.intake.cancel(Seen.of(team.summary(case + 1)))) == is_allowed
+  (who, case) = (draw_colleague(hoa, edit rng), rng.below(@cases.size))
+  is_allowed = @staff[who].is_at_desk() and @status(case) is :in_review | :ready | :kept
+  canceling = Server.intake.cancel(Seen.of(team.summary(case + 1)))
+  expect goes_through(@staff[who].client, canceling) == is_allowed
   if is_allowed { @cases[case].is_canceled = true }
 }
 
 fn Model.open_to_all(edit self, team: Team, edit rng: random.Rng) {
-  case = @draw_case(:kept, edit rng)
-  is_allowed = @status(case) is :kept
+  (who, case) = (draw_colleague(coordinator, edit rng), @draw_case(:kept, edit rng))
+  is_allowed = @staff[who].works_as(:coordinator) and @status(case) is :kept
   opening = Server.returning.open_to_all(Seen.of(team.summary(case + 1)))
-  expect goes_through(team.coordinator, opening) == is_allowed
+  expect goes_through(@staff[who].client, opening) == is_allowed
   if is_allowed { @cases[case].is_open_to_all = true }
 }
 
@@ -242,49 +355,89 @@ fn review_a_few(team: Team, edit rng: random.Rng) {
   }
 }
 
-// The adviser tries a case whether or not it's on their desk, or else lets go of it if it's theirs.
-fn Model.advise(edit self, team: Team, edit rng: random.Rng) {
-  (adviser, case) = (rng.below(2), rng.below(@cases.size))
-  client = if adviser == 0 { team.mai } else { team.son }
-  if @cases[case].holder != adviser or @cases[case].is_closed {
-    is_allowed = @may_take(adviser, case)
-    expect (team.take_case(client, case + 1) fails _) != is_allowed
-    if not is_allowed { return }
-    @cases[case].holder = adviser
-    @cases[case].heard_by.push(adviser)
-  } else if rng.below(2) == 0 {
-    client.send(Server.advising.close(case + 1, :advised))
-    @cases[case].is_closed = true
-  } else {
-    client.send(Server.advising.hand_back(case + 1))
-    @cases[case].holder = none
+// The adviser tries a case whether or not it's on their desk.
+fn Model.take_case(edit self, team: Team, edit rng: random.Rng) {
+  (who, case) = (
+    draw_colleague(rng.below(2), edit rng),
+    @draw_case(if rng.below(2) == 0 { :ready } else { :kept }, edit rng),
+  )
+  is_allowed = @may_take(who, case)
+  taking = Server.advising.take_case(Seen.of(team.summary(case + 1)))
+  expect goes_through(@staff[who].client, taking) == is_allowed
+  if not is_allowed { return }
+  @cases[case].holder = who
+  @cases[case].taken_by.push(who)
+}
+
+// Writes a note on a case, closes it or hands it back.
+fn Model.advise(edit self, edit rng: random.Rng) {
+  case = @draw_case(:open, edit rng)
+  who = draw_colleague(@cases[case].holder else 0, edit rng)
+  (client, is_allowed) = (copy @staff[who].client, @holds(who, case) and @status(case) is :open)
+  match rng.below(4) {
+    0 => {
+      expect goes_through(client, Server.advising.close(case + 1, :advised)) == is_allowed
+      if is_allowed { @cases[case].is_closed = true }
+    }
+    1 => {
+      expect goes_through(client, Server.advising.hand_back(case + 1)) == is_allowed
+      if is_allowed { @cases[case].holder = none }
+    }
+    else => {
+      note = PlainNote { author: who, text: "Note {@cases.sum(it => it.notes.size)}" }
+      expect goes_through(client, Server.notes.add(case + 1, note.text)) == is_allowed
+      if is_allowed { @cases[case].notes.push(note) }
+    }
   }
 }
 
-test "on a random day, each adviser has and is offered just what the model says" with scenarios {
+// Whoever is away from their first job goes back to it, so that the day's work goes on.
+fn Model.change_account(edit self, team: Team, edit rng: random.Rng) {
+  away = List
+    .filled_by(coordinator, who => who)
+    .first_where(who => not @staff[who].works_as(first_staff[who].1))
+  who = away else rng.below(coordinator)
+  edit colleague = @staff[who]
+  if colleague.is_disabled or (away is none and rng.below(3) == 0) {
+    colleague.is_disabled = not colleague.is_disabled
+    team.coordinator.send(Server.people.set_disabled(colleague.id, colleague.is_disabled))
+    if not colleague.is_disabled { colleague.client = signed_in(colleague.name) }
+  } else {
+    colleague.role = if away is none { Role.all[rng.below(3)] } else { first_staff[who].1 }
+    team.coordinator.send(Server.people.set_role(colleague.id, colleague.role))
+  }
+}
+
+test "on a random day, everyone can see and do just what the model says" with scenarios {
   set_time_limit(5m)
   seed = each(0..24)
   play(() => {
     team = new_team()
-    var model = Model {}, rng = random.new(seed)
-    for _ in 0..80 {
-      match if model.cases.is_empty() { 0 } else { rng.below(20) } {
-        0..=2 => model.record(team, edit rng)
-        3 => model.correct(team, edit rng)
-        4 => model.reopen(team, edit rng)
-        5..=10 => review_a_few(team, edit rng)
-        11 => model.cancel(team, edit rng)
-        12 => model.open_to_all(team, edit rng)
-        13 => model.add_match(team, edit rng)
-        else => model.advise(team, edit rng)
+    var model = new_model(team), rng = random.new(seed)
+    for _ in 0..120 {
+      match if model.cases.is_empty() { 0 } else { rng.below(30) } {
+        0..=3 => model.record(team, edit rng)
+        4 | 5 => model.correct(edit rng)
+        6 => model.reopen(team, edit rng)
+        7..=14 => review_a_few(team, edit rng)
+        15 => model.cancel(team, edit rng)
+        16 => model.open_to_all(team, edit rng)
+        17 => model.add_match(team, edit rng)
+        18 | 19 => model.change_account(team, edit rng)
+        20..=25 => model.take_case(team, edit rng)
+        else => model.advise(edit rng)
       }
 
       model.read_matches(team)
-      model.withdraw_conflicted()
+      model.requeue_lost_cases()
       model.check_namesakes()
       model.check_statuses(team)
-      model.check_desk(team.mai, 0)
-      model.check_desk(team.son, 1)
+      case = model.draw_case(:open, edit rng)
+      for who in 0..model.staff.size {
+        model.check_desk(who)
+        model.check_notes(who, case)
+        model.check_inquiry(who, case)
+      }
     }
   })
 }
