@@ -1,4 +1,5 @@
 import calls { Edit, Seen }
+import extra/data_table { Query }
 import server/access_test { Customer }
 import server/scenarios { TestClient, anonymous }
 import server/two_worlds
@@ -6,11 +7,14 @@ import ../share/terms { Party }
 import ./account { signed_in }
 import ./advising
 import ./cases
-import ./hotline { binh, call, hung, lan, new_team, tam }
-import ./intake
+import ./hotline { Team, binh, call, hung, lan, new_team, stranger, tam }
+import ./intake { CallDetails }
 import ./main { play }
+import ./matches
 import ./notes
 import ./people { colleague, invited }
+import ./returning
+import ./search
 
 // Everyone works on the same cases, so this tests the roles. It finds each export by itself.
 test "each route refuses the roles that it isn't for" with scenarios {
@@ -18,17 +22,51 @@ test "each route refuses the roles that it isn't for" with scenarios {
   access_test.run(play, set_up_team, [:shared("/*")])
 }
 
+// two_worlds can't make up a call whose arguments have to agree with what's saved.
+fn send_hard_calls(team: Team, outsider: TestClient) {
+  details = call(stranger(1), stranger(2))
+  number = team.hoa.send(Server.intake.record(details))
+  _ = team.record(stranger(2), stranger(3))
+  _ = outsider.post_call(Server.intake.correct(number, Edit.of(details, CallDetails {
+    ..details,
+    topic: :debt,
+  })))
+
+  _ = outsider.post_call(Server.matches.confirm(Seen.of(team.to_review()[0])))
+  _ = outsider.post_call(Server.returning.open_to_all(Seen.of(team.summary(number))))
+}
+
 test "only a coordinator can tell what a colleague's email address is" with scenarios {
   set_time_limit(5m)
   two_worlds.run(play, worlds => {
-    (admin, hoa) = (signed_in("admin"), colleague("hoa", :intake))
+    team = new_team()
     _ = worlds.secretly_either(
-      owner: admin,
-      outsiders: [hoa, anonymous()],
-      () => admin.post_call(Server.people.invite("Ann", "ann@example.com", :adviser)),
-      () => admin.post_call(Server.people.invite("Ann", "amy@example.com", :adviser)),
+      owner: team.coordinator,
+      outsiders: [copy team.hoa, anonymous()],
+      () => team.coordinator.post_call(Server.people.invite("Ann", "ann@example.com", :adviser)),
+      () => team.coordinator.post_call(Server.people.invite("Ann", "amy@example.com", :adviser)),
     )
+    for outsider in [copy team.hoa, anonymous()] { send_hard_calls(team, outsider) }
   })
+}
+
+// Two calls from Hùng, which differ in both the question and the phone number.
+fn secret_call(opponent: Party) -> CallDetails {
+  CallDetails { ..call(hung, opponent, question: "I moved the fence."), phone: "0987 111 222" }
+}
+
+fn other_call(opponent: Party) -> CallDetails {
+  CallDetails { ..call(hung, opponent, question: "I'll sue."), phone: "0333 444 555" }
+}
+
+// The adviser guesses what's in a case, in each call that could tell them that they're right.
+fn try_to_guess(team: Team, adviser: TestClient, number: Int, guess: CallDetails) {
+  for search in [guess.phone, "1112", guess.question] {
+    _ = adviser.post_call(Server.search.find(Query { search }))
+  }
+
+  _ = adviser.post_call(Server.intake.correct(number, Edit.of(guess, call(lan, tam))))
+  send_hard_calls(team, adviser)
 }
 
 test "no route tells an adviser anything of the other side's call" with scenarios {
@@ -39,16 +77,16 @@ test "no route tells an adviser anything of the other side's call" with scenario
     _ = worlds.secretly_either(
       owner: team.hoa,
       outsiders: [copy team.mai],
-      () => team.hoa.post_call(
-        Server.intake.record(call(hung, tam, question: "I moved the fence."))
-      ),
-      () => team.hoa.post_call(Server.intake.record(call(hung, binh, question: "I'll sue."))),
+      () => team.hoa.post_call(Server.intake.record(secret_call(tam))),
+      () => team.hoa.post_call(Server.intake.record(other_call(binh))),
     )
     team.confirm(team.to_review()[0])
+    try_to_guess(team, team.mai, 2, secret_call(tam))
   })
 }
 
-test "no route tells an adviser the question of a case that they could take" with scenarios {
+test "no route tells an adviser the question or phone number of a case that they could take"
+    with scenarios {
   set_time_limit(5m)
   two_worlds.run(
     play,
@@ -57,14 +95,35 @@ test "no route tells an adviser the question of a case that they could take" wit
       _ = worlds.secretly_either(
         owner: team.hoa,
         outsiders: [copy team.mai],
-        () => team.hoa.post_call(
-          Server.intake.record(call(hung, lan, question: "I moved the fence."))
-        ),
-        () => team.hoa.post_call(Server.intake.record(call(hung, lan, question: "I'll sue."))),
+        () => team.hoa.post_call(Server.intake.record(secret_call(lan))),
+        () => team.hoa.post_call(Server.intake.record(other_call(lan))),
       )
+      try_to_guess(team, team.mai, 1, secret_call(lan))
     },
     except: ["POST /_calls/advising/take_case"],
   )
+}
+
+test "no route tells an adviser a new question or phone number, once another has their case"
+    with scenarios {
+  set_time_limit(5m)
+  two_worlds.run(play, worlds => {
+    team = new_team()
+    team.take_case(team.mai, team.record(hung, lan))
+    team.mai.send(Server.advising.hand_back(1))
+    team.take_case(team.son, 1)
+    _ = worlds.secretly_either(
+      owner: team.coordinator,
+      outsiders: [copy team.mai],
+      () => team.coordinator.post_call(
+        Server.intake.correct(1, Edit.of(call(hung, lan), secret_call(lan)))
+      ),
+      () => team.coordinator.post_call(
+        Server.intake.correct(1, Edit.of(call(hung, lan), other_call(lan)))
+      ),
+    )
+    try_to_guess(team, team.mai, 1, secret_call(lan))
+  })
 }
 
 // Each role's list says what it may use, so a route that's added later has to refuse it too.
