@@ -1,8 +1,7 @@
 #!/usr/bin/env python3
 """Records a year of calls with common names on the built server, restarts it, and reads them back."""
-import http.cookiejar, itertools, json, os, random, subprocess, tempfile, time
-import urllib.error, urllib.request
-from contextlib import contextmanager
+import itertools, random, tempfile
+from built_server import COORDINATOR, Browser, server
 
 CALLS = 3000
 NAMES = [" ".join(words) for words in itertools.product(
@@ -13,45 +12,8 @@ NAMES = [" ".join(words) for words in itertools.product(
 TITLES = ["", "", "", "Ông ", "Bà ", "Cô "]
 DISTRICTS = ["Ba Vì", "Đống Đa", "Gia Lâm", "Gò Vấp", "Hà Đông", "Long Biên", ""]
 
-SITE = os.environ["URL"]
-browser = urllib.request.build_opener(
-    urllib.request.ProxyHandler({}), urllib.request.HTTPCookieProcessor(http.cookiejar.CookieJar()))
-slowest = {}
-
-
-def call(route, **arguments):
-    headers = {"content-type": "application/json", "origin": SITE}
-    request = urllib.request.Request(f"{SITE}/_calls/{route}", json.dumps(arguments).encode(), headers)
-    started = time.monotonic()
-    try:
-        body = browser.open(request, timeout=30).read()
-    except urllib.error.HTTPError as refusal:
-        raise SystemExit(f"{route}: {refusal.code} {refusal.read().decode()}")
-    slowest[route] = max(slowest.get(route, 0), time.monotonic() - started)
-    return json.loads(body or "null")
-
-
-def wait_for_server():
-    for _ in range(600):
-        try:
-            return browser.open(f"{SITE}/healthz", timeout=5)
-        except OSError:
-            time.sleep(0.1)
-    raise SystemExit("The server didn't start.")
-
-
-@contextmanager
-def server(folder):
-    settings = {"DATA": f"{folder}/data",
-                "ADMIN_EMAIL": "ha@example.com", "ADMIN_PASSWORD": "a-long-password"}
-    process = subprocess.Popen([os.environ["PROGRAM"]], env=os.environ | settings, stderr=subprocess.DEVNULL)
-    try:
-        wait_for_server()
-        call("account/sign_in", email=settings["ADMIN_EMAIL"], password=settings["ADMIN_PASSWORD"])
-        yield
-    finally:
-        process.terminate()
-        process.wait()
+browser = Browser()
+call = browser.call
 
 
 def someone():
@@ -69,12 +31,14 @@ longest = {"name": "㌀" * 100, "district": "㌀" * 80}
 longest_untitled = longest | {"name": "㌀" * 95 + " ㌀"}
 longest_titled = longest | {"name": "Cô " + longest_untitled["name"]}
 with tempfile.TemporaryDirectory() as folder:
-    with server(folder):
+    with server(f"{folder}/data"):
+        browser.sign_in(COORDINATOR)
         for _ in range(CALLS):
             record(someone(), someone(), "Đất này của ai?")
         record(longest, someone(), "ệ" * 1000)
         record(longest_titled, someone(), "ệ" * 1000)
-    with server(folder):
+    with server(f"{folder}/data"):
+        browser.sign_in(COORDINATOR)
         last = record(longest, longest, "ệ" * 1000)
         assert last == CALLS + 3
         assert len(call("matches/of_case", number=last)) == 2
@@ -85,5 +49,5 @@ with tempfile.TemporaryDirectory() as folder:
         assert len(call("hints/namesakes", party=longest_untitled)) == 1
         assert len(call("hints/namesakes", party=longest_titled)) == 1
 
-for route, seconds in slowest.items():
+for route, seconds in browser.slowest.items():
     print(f"{route}: at most {seconds * 1000:.0f} ms")

@@ -1,0 +1,91 @@
+"""Plays a short day on the release in PROGRAM, and keeps its data and its answers in a new folder.
+
+    PROGRAM=tmp/main PORT=8099 URL=http://127.0.0.1:8099 python3 test/earlier_releases/save.py NAME
+
+Run it once, for a release that changes how names are matched or what is saved. test/upgrade.py then
+starts every later build on that data. Never edit or remake a folder, since it stands for the real disk.
+"""
+import json, re, shutil, sys, tempfile, time
+from pathlib import Path
+
+sys.path.append(str(Path(__file__).parent.parent))
+from built_server import COORDINATOR, PASSWORD, Browser, server
+
+LAN = {"name": "Nguyễn Thị Lan", "birth_year": 1975, "district": "Đống Đa"}
+HUNG = {"name": "Trần Văn Hùng", "birth_year": 1968, "district": "Ba Vì"}
+TAM = {"name": "Vũ Minh Tâm", "birth_year": 1990, "district": "Gò Vấp"}
+
+# Other ways of describing the day's parties. Whichever this release finds, every later one has to.
+TYPED = [{"name": name} for name in [
+    "nguyen thi lan", "Nguyễn Lan", "Lan Nguyen", "Nguyễn Thị Ngọc Lan", "Bà Nguyễn Thị Lan", "Dì Nguyễn Lan",
+    "TRẦN VĂN HÙNG.", "Trần Văn Hưng", "Tra\u0302\u0300n Va\u0306n Hu\u0300ng", "Anh Trần Văn Hùng",
+    "Đỗ Văn Nam", "\u00d0ỗ Văn Nam", "Chị Đỗ Văn Nam", "Ông Ông Đỗ Nam", "Lê Mĩ Hoà", "Cô Hoàng Yến",
+]] + [HUNG | details for details in [
+    {"birth_year": 1969, "district": "Gò Vấp"},
+    {"birth_year": 1990, "district": "Huyện Ba Vì, Hà Nội"},
+    {"birth_year": 1990, "district": "Ba Vi - Ha Noi"},
+    {"birth_year": 1990, "district": ""},
+]]
+
+
+def invite(coordinator, name, role, log):
+    coordinator.call("people/invite", name=name, email=f"{name}@example.com", role=role)
+    time.sleep(5)
+    code = re.findall(r"/reset#([\w.~-]+)", log.read_text())[-1]
+    Browser().call("reset/set_password", code=code, password=PASSWORD)
+    return Browser().sign_in(f"{name}@example.com")
+
+
+def play_day(coordinator, hoa, mai, son):
+    def record(caller, opponent):
+        caller, opponent = ({"name": it} if isinstance(it, str) else it for it in (caller, opponent))
+        details = {"caller": caller, "opponent": opponent, "question": "Đất này của ai?", "phone": "0912 345 678"}
+        return hoa.call("intake/record", details=details)
+
+    def summary(number):
+        return hoa.call("cases/file", number=number)["summary"]
+
+    def review():
+        return coordinator.call("matches/to_review")[0]
+
+    mai.call("advising/take_case", seen=summary(record(LAN, HUNG)))
+    mai.call("notes/add", number=1, text="Bà ấy có sổ đỏ.")
+    mai.call("advising/close", number=1, outcome="advised")
+    for caller, opponent in [(HUNG | {"name": "Tran Van Hung"}, TAM), (LAN, "Lê Mỹ Hòa")]:
+        record(caller, opponent)
+        coordinator.call("matches/confirm", seen=review())
+    record("Vũ Tâm", "Công ty Sông Đà")
+    coordinator.call("matches/dismiss", seen=review()["pair"])
+    son.call("advising/take_case", seen=summary(4))
+    record("Ông Đỗ Văn Nam", "Phạm Thu Hà")
+    record("Nam Do", "Bùi Quang Sơn")
+    hoa.call("intake/cancel", seen=summary(record("Ngô Đức Dũng", "Đặng Thanh Giang")))
+
+    # The first release didn't know this title, and so saved two namesakes with no match.
+    record("Cô Hoàng Thị Yến", "Lý Văn Cường")
+    record("Hoàng Thị Yến", "Mai Ngọc Linh")
+
+
+def answers(coordinator):
+    cases = range(1, coordinator.call("search/find", query={})["total"] + 1)
+    return {
+        "verdicts": {review["pair"]["id"]: review["pair"]["verdict"]
+                     for number in cases for review in coordinator.call("matches/of_case", number=number)},
+        "statuses": [coordinator.call("cases/file", number=number)["summary"]["status"] for number in cases],
+        "namesakes": [{"typed": party, "found": [it["name"] for it in coordinator.call("hints/namesakes", party=party)]}
+                      for party in TYPED],
+    }
+
+
+kept = Path(__file__).parent / sys.argv[1]
+kept.mkdir()
+with tempfile.TemporaryDirectory() as folder:
+    data, log = Path(folder, "data"), Path(folder, "log")
+    with server(data, log=log.open("w"), SMTP="log"):
+        coordinator = Browser().sign_in(COORDINATOR)
+        staff = [("hoa", "intake"), ("mai", "adviser"), ("son", "adviser")]
+        play_day(coordinator, *(invite(coordinator, name, role, log) for name, role in staff))
+        (kept / "answers.json").write_text(json.dumps(answers(coordinator), ensure_ascii=False, indent=1) + "\n")
+
+    # The rest is a cache of the page, and space that's held in reserve.
+    shutil.copytree(data, kept / "data", ignore=shutil.ignore_patterns("earlier-pages", "state.room"))

@@ -1,0 +1,65 @@
+#!/usr/bin/env python3
+"""Starts the built server on the data that each earlier release saved, and carries on with its day.
+
+earlier_releases/save.py has that day. A start also tests the old rows against today's invariants.
+"""
+import json, shutil, tempfile
+from pathlib import Path
+from built_server import COORDINATOR, Browser, server
+
+
+def verdicts(coordinator, case_count):
+    return {review["pair"]["id"]: review["pair"]["verdict"] for number in range(1, case_count + 1)
+            for review in coordinator.call("matches/of_case", number=number)}
+
+
+def summary(coordinator, number):
+    return coordinator.call("cases/file", number=number)["summary"]
+
+
+def check_old_answers(coordinator, old):
+    assert verdicts(coordinator, len(old["statuses"])) == old["verdicts"]
+    for number, status in enumerate(old["statuses"], 1):
+        assert summary(coordinator, number)["status"] == status, number
+    for namesakes in old["namesakes"]:
+        found = {party["name"] for party in coordinator.call("hints/namesakes", party=namesakes["typed"])}
+        assert found >= set(namesakes["found"]), namesakes
+
+
+def check_advisers(mai, son):
+    def desk(adviser, part):
+        return [case["number"] for case in adviser.call("advising/workload")[part]]
+
+    # Mai advised Lan against Hùng. Case 2 is from Hùng, and case 3 from Lan.
+    assert 2 not in desk(mai, "available") and 2 in desk(son, "available")
+    assert 3 in desk(mai, "available") and 3 not in desk(son, "available")
+    assert desk(son, "open") == [4]
+    assert [note["text"] for note in mai.call("notes/of_case", number=1)] == ["Bà ấy có sổ đỏ."]
+    assert son.call("cases/file", number=4)["question"] == "Đất này của ai?"
+
+
+def carry_on(coordinator, son):
+    """Cases 8 and 9 are from one woman, whose title hid that from the first release."""
+    for review in coordinator.call("matches/of_case", number=9):
+        coordinator.call("matches/dismiss", seen=review["pair"])
+    son.call("advising/take_case", seen=summary(coordinator, 8))
+    details = {"caller": {"name": "Hồ Kim Oanh"}, "opponent": {"name": "Hoàng Thị Yến"}, "question": "Ai trả nợ?"}
+    number = coordinator.call("intake/record", details=details)
+    reviews = coordinator.call("matches/of_case", number=number)
+    assert [review["pair"]["candidate"]["case_number"] for review in reviews] == [9, 8]
+    for position in range(2):
+        coordinator.call("matches/confirm", seen=coordinator.call("matches/of_case", number=number)[position])
+    standings = {it["adviser"]["name"]: it["standing"] for it in coordinator.call("roster/for_case", number=number)}
+    assert standings["mai"] == "clear" and "heard_opponent" in standings["son"], standings
+
+
+releases = sorted(path.parent for path in Path(__file__).parent.glob("earlier_releases/*/answers.json"))
+assert releases
+for release in releases:
+    with tempfile.TemporaryDirectory() as folder:
+        with server(shutil.copytree(release / "data", f"{folder}/data")):
+            coordinator, mai, son = (Browser().sign_in(it) for it in [COORDINATOR, "mai@example.com", "son@example.com"])
+            check_old_answers(coordinator, json.loads((release / "answers.json").read_text()))
+            check_advisers(mai, son)
+            carry_on(coordinator, son)
+    print(f"{release.name}: upgraded")
