@@ -105,7 +105,7 @@ test "only its holder closes a case, or the desk cancels it in the queue" {
 
 test "only a coordinator opens a case to everyone" {
   (number, opened) = (each(6, 7), Case { ..dispute("Bình", "Em"), is_open_to_all: true })
-  expect broken_rule("ha", :coordinator, db => db.cases.put(number, opened)) is none
+  expect broken_rule("hoa", :coordinator, db => db.cases.put(number, opened)) is none
   expect broken_rule("hoa", each(Role.intake, Role.adviser), db => db.cases.put(number, opened))
     == "only a coordinator opens a case to everyone"
 }
@@ -135,6 +135,13 @@ test "only the desk sets a call's details, and only a coordinator once it's been
 test "no adviser records a call, and nobody deletes a caller's question" {
   expect broken_rule("mai", db => db.cases.put(7, dispute("Oanh", "Phúc"))) == details_rule
   expect broken_rule("ha", :coordinator, db => db.inquiries.remove(4)) == details_rule
+}
+
+test "a case names whoever recorded it" {
+  by_hoa = dispute("Oanh", "Phúc")
+  expect broken_rule("hoa", :intake, db => db.cases.put(7, by_hoa)) is none
+  expect broken_rule("lan", :intake, db => db.cases.put(7, by_hoa))
+    == "a case names whoever recorded it"
 }
 
 test "only a coordinator decides a match, and none is deleted" {
@@ -224,7 +231,7 @@ test "no open case's adviser has heard its other side" {
     taken_by: ["mai"],
   }
 
-  expect broken_rule("ha", :coordinator, db => db.cases.put(7, handed_back))
+  expect broken_rule("hoa", :coordinator, db => db.cases.put(7, handed_back))
     == "no open case's adviser has heard its other side"
 }
 

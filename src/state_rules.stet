@@ -73,6 +73,12 @@ pub State is saved_state.Stored {
     )
     proved require kept_details
 
+    // Whoever records a call has heard from its caller, and may become an adviser.
+    names_recorder =
+      cases.all_new_values(before.cases, case => case.recorded_by, id => id == tx.user_id)
+    kept_recorder = tx.keeps_rule("a case names whoever recorded it", names_recorder)
+    proved require kept_recorder
+
     decided_properly = matches.all_changes(before.matches, (_, _, saved) => {
       saved is some(changed) and (changed.verdict is :unreviewed or is_coordinator)
     })
