@@ -22,6 +22,20 @@ pub fn may_be_same(a: Party, b: Party) -> Bool {
   compare(a, b).strength is not :unlike
 }
 
+// A new party is compared with those on file, and not the other way round.
+pub proof fn it_makes_no_difference_who_called_first(a: Party, b: Party) {
+  claim may_be_same(a, b) == may_be_same(b, a)
+}
+
+// Rule 11 in NOTES.md.
+pub proof fn a_title_loses_no_match(plain: Party, titled: Party, other: Party) {
+  require titled.birth_year == plain.birth_year, titled.district == plain.district
+  claim if spelling.adds_a_title(spelling.words(plain.name), spelling.words(titled.name))
+      and may_be_same(plain, other) {
+    may_be_same(titled, other)
+  }
+}
+
 table strength(name: NameLikeness, birth_year: Clue, district: Clue) -> Strength {
   :different                | _          | _          => :unlike
   _                         | :different | :different => :unlike
@@ -44,13 +58,19 @@ claim every name: NameLikeness {
 // Two names are as alike as their closest readings.
 fn compare_names(a: Str, b: Str) -> NameLikeness {
   claim result is :different or spelling.share_a_key(a, b)
+  claim (result is not :different)
+    == have_alike_readings(spelling.readings(a), spelling.readings(b))
 
-  others = spelling.readings(b)
+  (readings, others) = (spelling.readings(a), spelling.readings(b))
   var closest = NameLikeness.different
-  for reading in spelling.readings(a) {
+  for done, reading in readings {
+    invariant (closest is not :different) == have_alike_readings(readings[..done], others)
     invariant closest is :different or spelling.share_a_key(a, b)
 
-    for other in others {
+    for tried, other in others {
+      invariant (closest is not :different)
+        == (have_alike_readings(readings[..done], others)
+          or any it in others[..tried] { are_alike(reading, it) })
       invariant closest is :different or spelling.share_a_key(a, b)
 
       likeness = compare_readings(reading, other)
@@ -63,7 +83,25 @@ fn compare_names(a: Str, b: Str) -> NameLikeness {
   closest
 }
 
+spec fn have_alike_readings(some_readings: [List<Word>], others: [List<Word>]) -> Bool {
+  any reading in some_readings {
+    any other in others { are_alike(reading, other) }
+  }
+}
+
+// The same family and given names, in either order, and one has all of the other's middle names.
+spec fn are_alike(a: [Word], b: [Word]) -> Bool {
+  spelling.ends(a) == spelling.ends(b) and (has_every_word(a, b) or has_every_word(b, a))
+}
+
+spec fn has_every_word(long: [Word], short: [Word]) -> Bool {
+  every word in short {
+    any it in long { it.bare == word.bare }
+  }
+}
+
 fn compare_readings(a: [Word], b: [Word]) -> NameLikeness {
+  claim (result is not :different) == are_alike(a, b)
   claim result is :different
     or (spelling.ends(a) returns _
       and spelling.ends(b) returns _

@@ -50,6 +50,15 @@ pub fn readings(name: Str) -> List<List<Word>> {
   if all.size > 2 and titles.has(all[0].bare) { [all, all[1..]] } else { [all] }
 }
 
+// Whether `titled` is a title, followed by an untitled name of two or more words.
+pub spec fn adds_a_title(plain: [Word], titled: [Word]) -> Bool {
+  plain.size >= 2
+    and (plain.size == 2 or not titles.has(plain[0].bare))
+    and titled.size == plain.size + 1
+    and titles.has(titled[0].bare)
+    and titled[1..] == plain
+}
+
 // The family name and the given name, in either order.
 pub fn ends(name: [Word]) -> Text {
   [name.first()?.bare else "", name.last()?.bare else ""].sorted().join(" ")
