@@ -131,6 +131,13 @@ pub fn inquiry(db: State, user: User, number: Int) -> Inquiry? {
     db.cases.row(number)?.stage is some(:open(adviser) | :closed(adviser, _)) and adviser == user.id
   }
 
+  // The desk and the holder aren't kept from it.
+  claim if db.inquiries.has(number)
+      and db.cases.row(number) is some(case)
+      and (user.role != Role.adviser.rank() or case.holder() == user.id) {
+    result is not none
+  }
+
   if not may_list(user, try db.cases.get(number)) { return none }
   stored = try db.inquiries.get(number)
   stored.read(private_rows.read_as(stored.owner))
