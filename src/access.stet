@@ -91,6 +91,7 @@ pub fn case_to_take(db: State, user: User, number: Int) -> Case {
   // The rules would all hold if every adviser were refused, so this says exactly when one isn't.
   claim succeeds
     == (user.role == Role.adviser.rank()
+      and db.advisers.has(user.id)
       and db.cases.row(number) is some(wanted)
       and wanted.stage is :waiting
       and not conflicts.awaits_review(db, wanted)
@@ -98,6 +99,11 @@ pub fn case_to_take(db: State, user: User, number: Int) -> Case {
       and (returning.kept_for(db, wanted) else user.id) == user.id)
 
   permit(user, :advise)
+
+  // `user` has the role that they had when the request arrived. A change to a lower rank refuses a
+  // request that's under way, but one to coordinator doesn't, and would leave them holding the
+  // case.
+  if not db.advisers.has(user.id) { fail calls.forbidden("That's only for advisers.") }
   case = db.cases.get(number) else fail no_such_case()
   obstacle = conflicts.obstacle(db, user.id, case) else return case
   match obstacle {

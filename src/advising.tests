@@ -4,6 +4,7 @@ import server/scenarios { kill, start }
 import ./hotline { available, binh, hung, lan, new_team, tam }
 import ./main { play }
 import ./people { id_of }
+import ./roles { Role }
 
 const for_another = "That case has to go to another adviser."
 
@@ -44,6 +45,44 @@ test "of two advisers who take a case at once, one is told that it's gone" with 
       replies = tasks.map_index(2, i => advisers[i].post_call(taking))
       expect replies.count(reply => reply.contains("already been taken")) == 1
       expect advisers.sum(adviser => adviser.send(Server.advising.workload()).open.size) == 1
+    })
+  })
+}
+
+test "a case that's taken while its other side calls is taken first, or not at all" with scenarios {
+  play(() => {
+    team = new_team()
+    taking = Server.advising.take_case(Seen.of(team.summary(team.record(lan, hung))))
+    simulate(only: [], () => {
+      (reply, number) = tasks.all(() => team.mai.post_call(taking), () => team.record(hung, tam))
+      expect team.summary(1).status == if reply.contains("on hold") { :in_review } else { :open }
+      expect team.summary(number).status is :in_review
+    })
+  })
+}
+
+test "a case that's taken while its adviser is disabled ends up in the queue" with scenarios {
+  play(() => {
+    team = new_team()
+    taking = Server.advising.take_case(Seen.of(team.summary(team.record(lan, hung))))
+    disabling = Server.people.set_disabled(id_of(team.coordinator, "mai"), true)
+    simulate(only: [], () => {
+      _ = tasks.all(() => team.mai.post_call(taking), () => team.coordinator.send(disabling))
+      expect available(team.son) == [1]
+    })
+  })
+}
+
+test "a case that's taken while its adviser is given another role ends up in the queue"
+    with scenarios {
+  play(() => {
+    team = new_team()
+    taking = Server.advising.take_case(Seen.of(team.summary(team.record(lan, hung))))
+    moving =
+      Server.people.set_role(id_of(team.coordinator, "mai"), each(Role.intake, Role.coordinator))
+    simulate(only: [], () => {
+      _ = tasks.all(() => team.mai.post_call(taking), () => team.coordinator.send(moving))
+      expect available(team.son) == [1]
     })
   })
 }

@@ -5,6 +5,7 @@ import ./account
 import ./advising
 import ./case { Case }
 import ./conflicts
+import ./on_file { is_at_most_requeued, keeps_history, overlooks_nobody_new }
 import ./returning
 import ./roles { Role }
 import ./state { State }
@@ -17,10 +18,30 @@ pub fn update(edit db: State, edit tx: Tx, id: Str) {
     db.advisers.put(id, tx.now)
   } else {
     db.advisers.remove(id)
-    for number in db.cases.all_with_key(it => it.open, id).keys() {
-      advising.return_to_queue(edit db, edit tx, number, :adviser_left)
-    }
+    requeue_open_cases(edit db, edit tx, id)
   }
+}
+
+fn requeue_open_cases(edit db: State, edit tx: Tx, adviser: Str) {
+  claim db.cases.count_by(it => it.open, adviser) == 0
+  claim every number: Int { is_at_most_requeued(old db, db, number) }
+  claim keeps_history(old db, db) and overlooks_nobody_new(old db, db)
+
+  numbers = db.cases.all_with_key(it => it.open, adviser).keys()
+  for done, number in numbers {
+    invariant every it: Int { is_at_most_requeued(old db, db, it) }
+    invariant every it in numbers[..done] { db.cases.row(it)?.stage == :waiting }
+    invariant keeps_history(old db, db)
+
+    advising.return_to_queue(edit db, edit tx, number, :adviser_left)
+  }
+
+  prove every it: Int { db.cases.row(it)?.stage != :open(adviser) }
+  spec left = db.cases.rows_with(it => it.open, adviser)
+  prove every it: Int { not left.has(it) }
+  prove every _, _ in left { false }
+  prove left.size() == 0
+  proof on_file.searching_again_is_enough(old db, db)
 }
 
 pub data Adviser { key id: Text, name: Text, open_cases: Int }

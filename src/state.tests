@@ -36,7 +36,7 @@ fn sample_state() -> State {
     sample.inquiries.insert(number, inquiry("Whose land is it?"))
   }
 
-  sample.advisers.insert("mai", Moment.epoch())
+  for adviser in ["mai", "son"] { sample.advisers.insert(adviser, Moment.epoch()) }
   sample.notes.insert((3, "a"), note_by("mai"))
   sample.history.insert((3, "a"), Event { what: :taken, user_id: "mai", at: Moment.epoch() })
   sample
@@ -188,6 +188,13 @@ test "an adviser takes a waiting case for themselves" {
   expect broken_rule("mai", db => give(edit db, 4, "son")) == rule
   expect broken_rule("ha", :coordinator, db => give(edit db, 4, "ha")) == rule
   expect broken_rule("son", db => give(edit db, 3, "son")) == rule
+  expect broken_rule("left", db => give(edit db, 4, "left")) == rule
+}
+
+test "an adviser who leaves keeps no open case" {
+  expect broken_rule("ha", :coordinator, db => db.advisers.remove("son")) is none
+  expect broken_rule("ha", :coordinator, db => db.advisers.remove("mai"))
+    == "an adviser who leaves keeps no open case"
 }
 
 test "no adviser takes both sides, even in one change" {

@@ -9,7 +9,7 @@ pub State is saved_state.Stored {
 
   // This runs after every change, whichever mutation made it.
   fn rules(before: State, after: State, edit tx: saved_state.Tx) {
-    State { names, advisers: _, cases, inquiries, notes, history, matches, withdrawals: _ } = after
+    State { names, advisers, cases, inquiries, notes, history, matches, withdrawals: _ } = after
 
     only_own_name = names.all_changes(before.names, (member_id, _, _) => member_id == tx.user_id)
     tx.guard_rule(
@@ -105,6 +105,13 @@ pub State is saved_state.Stored {
     kept_notes = tx.keeps_rule("notes are only added, by the holder of an open case", own_notes)
     proved require kept_notes
 
+    leavers_let_go = advisers.all_changes(before.advisers, (id, _, since) => {
+      since is not none or cases.count_by(it => it.open, id) == 0
+    })
+
+    kept_leavers = tx.keeps_rule("an adviser who leaves keeps no open case", leavers_let_go)
+    proved require kept_leavers
+
     history_is_fixed = history.all_old_rows(before.history, _ => false)
     kept_history = tx.keeps_rule("history is never rewritten", history_is_fixed)
     proved require kept_history
@@ -184,6 +191,7 @@ inline fn rules_for_taking(before: State, after: State, edit tx: saved_state.Tx)
   taken_properly = all_takings(before, after, (adviser, old_case, case) => {
     adviser == tx.user_id
       and tx.role == Role.adviser.rank()
+      and after.advisers.has(adviser)
       and old_case?.stage == :waiting
       and case.taken_by.has(adviser)
   })
