@@ -3,6 +3,7 @@ import server/backend { User }
 import ../share/terms { District, Party }
 import ./access
 import ./identity
+import ./namesakes { lookalikes }
 import ./spelling
 import ./state { State }
 
@@ -31,7 +32,7 @@ export query districts(user: User, db: State, typed: District) -> List<Text> {
 export query namesakes(user: User, db: State, party: Party) -> List<Party> {
   access.permit(user, :answer_calls)
   var people = Set<Text>(), found = List<Party>()
-  for mention in identity.lookalikes(db, party) {
+  for mention in lookalikes(db, party) {
     if not people.add(identity.person_of(db, mention)) { continue }
     found.push(identity.party_of(db, mention))
   }

@@ -10,6 +10,7 @@ import ./cases { Summary }
 import ./conflicts { holders_are_clear }
 import ./history
 import ./identity
+import ./namesakes
 import ./on_file
 import ./state { State }
 import ./verdicts
@@ -41,7 +42,7 @@ export mutation record(user: User, edit db: State, edit tx: Tx, details: CallDet
 
   db.inquiries.insert(number, Private(user.id, details.inquiry()))
   history.add(edit db, edit tx, number, :recorded)
-  identity.suggest_for_each(edit db, edit tx, Side.all.map(side => Mention {
+  namesakes.suggest_for_each(edit db, edit tx, Side.all.map(side => Mention {
     case_number: number,
     side,
   }))

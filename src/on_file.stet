@@ -1,5 +1,6 @@
-// The words that claims use for who is who. They speak of all the saved rows, and use no index and
-// none of the code that they judge.
+// The words that claims use for who is who. They speak of all the saved rows, and use no index.
+part namesake_lemmas
+
 import ../share/terms { Party }
 import ./case { Case, Match, Mention }
 import ./likeness
@@ -86,7 +87,8 @@ pub spec fn resembles(db: State, party: Party, mention: Mention) -> Bool {
     and likeness.may_be_same(party, other)
 }
 
-// A caller is never compared with their own opponent.
+// A caller is never compared with their own opponent. That both orders agree is proved in
+// likeness.stet.
 pub spec fn are_namesakes(db: State, one: Mention, other: Mention) -> Bool {
   one.case_number != other.case_number
     and party_at(db, one) is some(first)
@@ -108,12 +110,12 @@ pub spec fn share_a_match(db: State, first: Str, second: Str) -> Bool {
   }
 }
 
-pub spec fn links(db: State, saved: Match, first: Str, second: Str) -> Bool {
+spec fn links(db: State, saved: Match, first: Str, second: Str) -> Bool {
   (is_person(db, saved.subject, first) and is_person(db, saved.candidate, second))
     or (is_person(db, saved.subject, second) and is_person(db, saved.candidate, first))
 }
 
-pub spec fn is_overlooked(db: State, one: Mention, other: Mention) -> Bool {
+spec fn is_overlooked(db: State, one: Mention, other: Mention) -> Bool {
   are_namesakes(db, one, other) and not are_compared(db, one, other)
 }
 
@@ -172,37 +174,20 @@ pub spec fn decides_nothing(was: State, db: State) -> Bool {
   }
 }
 
-pub spec fn keeps_history(was: State, db: State) -> Bool {
-  every key: (Int, Text) {
-    if was.history.row(key) is some(event) { db.history.row(key) == event }
+// Whether each match is as it was, or is a new one between two people that awaits review.
+pub spec fn only_suggests(was: State, db: State) -> Bool {
+  every id: Text {
+    db.matches.row(id) == was.matches.row(id)
+      or (was.matches.row(id) is none
+        and db.matches.row(id) is some(saved)
+        and saved.verdict is :unreviewed
+        and agrees(db, saved))
   }
 }
 
-// Two people who were compared still are, unless one has been divided. So it's enough to search
-// again for the parties who are new, corrected or divided.
-pub proof fn searching_again_is_enough(was: State, db: State) {
-  require every id: Text {
-    if was.matches.row(id) is some(saved) {
-      db.matches.row(id) is some(it)
-        and it.subject == saved.subject
-        and it.candidate == saved.candidate
-    }
-  }
-
-  require every it: Mention { is_searched_for(db, it) or is_as_it_was(was, db, it) }
-  claim overlooks_nobody_new(was, db)
-
-  prove every one: Mention {
-    every other: Mention {
-      if is_overlooked(db, one, other) {
-        is_overlooked(was, one, other) and party_at(db, one) == party_at(was, one)
-      }
-    }
-  } by {
-    prove if is_overlooked(db, one, other) { is_overlooked(db, other, one) }
-    prove if is_overlooked(db, one, other) {
-      is_as_it_was(was, db, one) and is_as_it_was(was, db, other)
-    }
+pub spec fn keeps_history(was: State, db: State) -> Bool {
+  every key: (Int, Text) {
+    if was.history.row(key) is some(event) { db.history.row(key) == event }
   }
 }
 
@@ -212,26 +197,5 @@ pub spec fn is_as_it_was(was: State, db: State, mention: Mention) -> Bool {
     if person_at(was, other) == person_at(was, mention) {
       person_at(db, other) == person_at(db, mention)
     }
-  }
-}
-
-pub proof fn reviewing_the_corrected_is_enough(was: State, corrected: State, db: State) {
-  require identical(corrected.matches, was.matches)
-  require every it: Mention { person_at(corrected, it) == person_at(was, it) }
-  require every it: Mention {
-    party_at(corrected, it) == party_at(was, it) or is_searched_for(db, it)
-  }
-
-  require overlooks_nobody_new(corrected, db)
-  claim overlooks_nobody_new(was, db)
-
-  prove every one: Mention {
-    every other: Mention {
-      if is_overlooked(db, one, other) {
-        is_overlooked(was, one, other) and party_at(db, one) == party_at(was, one)
-      }
-    }
-  } by {
-    prove if is_overlooked(db, one, other) { is_overlooked(db, other, one) }
   }
 }

@@ -2,7 +2,7 @@
 import random
 import ../share/terms { Party, Side }
 import ./case { Case, Mention }
-import ./identity
+import ./namesakes
 import ./state { State }
 
 const listed_titles: [(Str, Str)] = [
@@ -26,7 +26,7 @@ fn add_case(edit db: State, caller: Str, opponent: Str) {
 fn finds(typed: Str, on_file: Str) -> Bool {
   var db = State {}
   add_case(edit db, on_file, on_file)
-  identity.lookalikes(db, Party { name: typed }).map(mention => mention.side) == Side.all
+  namesakes.lookalikes(db, Party { name: typed }).map(mention => mention.side) == Side.all
 }
 
 test "a title before either name, or before both, never loses a match" {
@@ -97,7 +97,7 @@ test "the search finds just the namesakes that the model does, each once" (seed:
   }
 
   for (_, name) in on_file {
-    found = identity.lookalikes(db, Party { name: name.typed })
+    found = namesakes.lookalikes(db, Party { name: name.typed })
     for (mention, other) in on_file {
       if name.was_always_like(other) { expect found.has(mention) }
       expect found.count(it => it == mention) == if name.is_like(other) { 1 } else { 0 }

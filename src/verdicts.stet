@@ -6,10 +6,11 @@ import ./case { Case, Happening, Match, Mention, Verdict }
 import ./conflicts { has_clear_holder, holders_are_clear }
 import ./history
 import ./identity { case_of, mentions_of, person_of }
+import ./namesakes
 import ./on_file {
-  is_as_it_was, is_searched_for, overlooks_nobody_new, agrees, confirmed_are_one, decides_nothing,
-  is_alone, is_at_most_requeued, is_between, is_confirmed, is_of_two_people, is_person,
-  joins_nobody, keeps_history, matches_agree, only_people_change, person_at,
+  agrees, confirmed_are_one, decides_nothing, is_alone, is_as_it_was, is_at_most_requeued,
+  is_between, is_confirmed, is_of_two_people, is_person, is_searched_for, joins_nobody,
+  keeps_history, matches_agree, only_people_change, overlooks_nobody_new, person_at,
 }
 import ./state { State }
 
@@ -128,7 +129,7 @@ fn detach(edit db: State, edit tx: Tx, mention: Mention, undone: [Verdict]) {
   prove if (old db).is_valid() { matches_agree(db) }
 
   // A group may have been compared with others only through a party that it has lost.
-  identity.suggest_for_each(edit db, edit tx, members.reversed())
+  namesakes.suggest_for_each(edit db, edit tx, members.reversed())
   proof if (old db).is_valid() {
     conflicts.splitting_adds_no_conflict(old db, db)
     prove every it: Mention { members.has(it) or is_as_it_was(old db, db, it) }
