@@ -15,7 +15,6 @@ pub proof fn strangers_add_no_conflict(was: State, db: State, added: Int) {
 
   prove every number: Int { has_clear_holder(db, number) } by {
     if number != added {
-      prove has_clear_holder(was, number)
       prove person_at(was, caller_of(number)) != person_at(db, opponent_of(added))
       prove person_at(was, opponent_of(number)) != person_at(db, caller_of(added))
     }
@@ -30,17 +29,7 @@ pub proof fn splitting_adds_no_conflict(was: State, db: State) {
     every other: Int {
       if are_opposed(db, number, other) { are_opposed(was, number, other) }
     }
-  } by {
-    prove if person_at(db, caller_of(number)) == person_at(db, opponent_of(other)) {
-      person_at(was, caller_of(number)) == person_at(was, opponent_of(other))
-    }
-
-    prove if person_at(db, caller_of(other)) == person_at(db, opponent_of(number)) {
-      person_at(was, caller_of(other)) == person_at(was, opponent_of(number))
-    }
   }
-
-  prove every number: Int { has_clear_holder(db, number) } by { stays_clear(was, db, number) }
 }
 
 // When parties are joined to a person, any new conflict is in one of that person's cases.
@@ -57,38 +46,14 @@ pub proof fn joining_only_affects(person: Text, was: State, joined: State, db: S
 
   claim holders_are_clear(db)
 
-  prove every it: Mention {
-    is_person(db, it, person) or person_at(db, it) == person_at(was, it)
-  }
-
   prove every number: Int { has_clear_holder(db, number) } by {
     if not is_person(db, caller_of(number), person)
         and not is_person(db, opponent_of(number), person) {
       prove every other: Int {
         if are_opposed(db, number, other) { are_opposed(was, number, other) }
       }
-
-      stays_clear(was, db, number)
     }
   }
-}
-
-proof fn stays_clear(was: State, db: State, number: Int) {
-  require has_clear_holder(was, number)
-  require every other: Int {
-    if are_opposed(db, number, other) { are_opposed(was, number, other) }
-  }
-
-  require every it: Int {
-    if db.cases.row(it) is some(case) {
-      was.cases.row(it) is some(old_case)
-        and case.taken_by == old_case.taken_by
-        and case.recorded_by == old_case.recorded_by
-        and (case.stage == old_case.stage or case.stage is :waiting)
-    }
-  }
-
-  claim has_clear_holder(db, number)
 }
 
 spec fn are_opposed(db: State, one: Int, other: Int) -> Bool {

@@ -118,7 +118,6 @@ pub fn confirmed_group(db: State, start: Mention) -> List<Mention> {
   var group = List<Mention>(), to_visit: List<Mention> = [start]
   while to_visit.pop() is some(mention) {
     invariant group.has(start) or to_visit.has(start)
-    invariant every it in group { goes_with(db, start, it) }
     invariant every it in to_visit { goes_with(db, start, it) }
     invariant every it in group {
       every other: Mention {

@@ -65,17 +65,14 @@ fn compare_names(a: Str, b: Str) -> NameLikeness {
   var closest = NameLikeness.different
   for done, reading in readings {
     invariant (closest is not :different) == have_alike_readings(readings[..done], others)
-    invariant closest is :different or spelling.share_a_key(a, b)
 
     for tried, other in others {
       invariant (closest is not :different)
         == (have_alike_readings(readings[..done], others)
           or any it in others[..tried] { are_alike(reading, it) })
-      invariant closest is :different or spelling.share_a_key(a, b)
 
       likeness = compare_readings(reading, other)
       prove if likeness is not :different { spelling.has_key(a, spelling.ends(reading)) }
-      prove if likeness is not :different { spelling.has_key(b, spelling.ends(reading)) }
       if Int(likeness) < Int(closest) { closest = likeness }
     }
   }

@@ -19,9 +19,6 @@ pub fn lookalikes(db: State, party: Party) -> List<Mention> {
   }
 
   numbers = cases_to_compare(db, party.name)
-  prove every it: Mention {
-    if resembles(db, party, it) { numbers.has(it.case_number) }
-  }
 
   var found = List<Mention>()
   for done, number in numbers {
@@ -30,10 +27,6 @@ pub fn lookalikes(db: State, party: Party) -> List<Mention> {
     }
 
     found.extend(lookalikes_in(db, party, number))
-  }
-
-  prove every it: Mention {
-    if resembles(db, party, it) { found.has(it) }
   }
 
   found.sorted_by(mention => Int(likeness.compare(party, party_of(db, mention)).strength))
@@ -96,12 +89,7 @@ pub fn suggest_for_each(edit db: State, edit tx: Tx, subjects: [Mention]) {
   claim identical(db.cases, old db.cases) and only_suggests(old db, db)
   claim every it in subjects { is_searched_for(db, it) }
 
-  for done, subject in subjects {
-    invariant identical(db.cases, old db.cases) and only_suggests(old db, db)
-    invariant every it in subjects[..done] { is_searched_for(db, it) }
-
-    suggest_matches(edit db, edit tx, subject)
-  }
+  for subject in subjects { suggest_matches(edit db, edit tx, subject) }
 }
 
 // Adds one match for each person whom `subject` resembles, and hasn't yet been compared with.
@@ -113,19 +101,11 @@ fn suggest_matches(edit db: State, edit tx: Tx, subject: Mention) {
 
   candidates = new_candidates(db, subject)
   for done, candidate in candidates {
-    invariant identical(db.cases, old db.cases) and only_suggests(old db, db)
     invariant every it in candidates[..done] {
       any id: Text { db.matches.row(id) == Match { subject, candidate: it } }
     }
 
     db.matches.insert(tx.new_id(), Match { subject, candidate })
-  }
-
-  prove every it in candidates { are_compared(db, subject, it) }
-  prove every one: Mention {
-    every other: Mention {
-      if are_compared(old db, one, other) { are_compared(db, one, other) }
-    }
   }
 }
 

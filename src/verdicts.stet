@@ -85,7 +85,6 @@ pub fn reopen(edit db: State, edit tx: Tx, saved: Match) {
   } else {
     settle(edit db, saved, :unreviewed)
     add_to_histories(edit db, edit tx, saved, other => :match_reopened(other))
-    proof on_file.searching_again_is_enough(old db, db)
   }
 }
 
@@ -96,14 +95,7 @@ pub fn review_afresh(edit db: State, edit tx: Tx, mentions: [Mention]) {
     every it in mentions { is_searched_for(db, it) }
   }
 
-  for done, mention in mentions {
-    invariant only_undoes(old db, db) and stays_valid(old db, db)
-    invariant if (old db).is_valid() {
-      every it in mentions[..done] { is_searched_for(db, it) }
-    }
-
-    detach(edit db, edit tx, mention, [:same, :different])
-  }
+  for mention in mentions { detach(edit db, edit tx, mention, [:same, :different]) }
 }
 
 pub spec fn only_undoes(was: State, db: State) -> Bool {
@@ -185,7 +177,6 @@ fn split(edit db: State, edit tx: Tx, person: Str) {
 
   mentions = mentions_of(db, person)
   for done, mention in mentions {
-    invariant identical(db.matches, old db.matches)
     invariant only_people_change(old db, db)
     invariant every it in mentions[..done] { not is_person(db, it, person) }
     invariant if confirmed_are_one(old db) { confirmed_are_one(db) }
