@@ -23,6 +23,8 @@ What never happens:
 10. No case, note or line of history is ever deleted, and the desk never forgets who has heard a case.
 11. No match is lost by putting one of README.md's titles before an untitled name of two or more words, whichever call came first.
 12. No new release makes a pair of alike names unlike, or changes a saved verdict.
+13. No two alike parties in different cases go without being one person, or being put before a coordinator, unless an earlier release left them so.
+14. No closed or canceled case comes back.
 
 ## Other rules
 - Two names are alike if they have the same family and given names, in either order, and one has all of the other's middle names. Accents, case, punctuation, and i or y are ignored.
@@ -37,10 +39,10 @@ What never happens:
 - Recording a call counts as hearing from its caller, should that intake worker become an adviser.
 - An adviser who is refused a case isn't told that a conflict is the reason.
 - An adviser is listed from the moment they're invited.
-- Notes can't be edited. Closing a case is final, and its adviser still holds it and can read their notes.
+- Notes can't be edited. A closed case's adviser still holds it, and can read their notes.
 - Notes don't follow a case to its next adviser. Otherwise a coordinator could read them by moving the case to an account of their own, and notes written under a conflict would pass it on.
-- An adviser who is disabled or given another role loses their open cases, which go back to the queue.
-- Canceling a case is final. Its parties stay on file, and can still be matched.
+- An adviser who is disabled or given another role loses their open cases, which go back to the queue. That includes one that they were taking at that moment.
+- A canceled case's parties stay on file, and can still be matched.
 - A returning caller may go to someone else if their adviser has a conflict, has left or has handed the case back, or if a coordinator opens the case to everyone.
 - A caller who has had several advisers is kept for the one on their latest case who can take the new one.
 - Correcting a party sends all of that party's matches back for review. Taking back a confirmation sends back all of the left-hand party's confirmed matches.

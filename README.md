@@ -19,24 +19,37 @@ To check a change, run `stet prove --thorough` and `stet test --thorough --scrip
 
 ## What's proved, and what isn't
 **Proved, for every mutation** (src/state_rules.stet):
-- No adviser takes a case if they've heard from the person on file as its opposing party, or from someone who was against its caller. That covers two cases taken together.
-- No case is taken while either party has an unreviewed match. Only a coordinator decides a match.
-- An adviser takes only a waiting case, for themselves, and not one that's kept for someone else.
-- Notes are only added, by the holder of an open case. No case, match, note or line of history is deleted, and no case forgets who has heard it.
+- Two alike parties in different cases are one person, or those two people have been put before a coordinator. The exception is a pair that an earlier release left uncompared, until either is corrected.
+- A match's parties are on file as one person exactly when it's confirmed. Only a coordinator confirms or dismisses a match, and it always stays with its two parties.
+- No adviser takes a case if they've heard from its opposing party, or from someone who was against its caller. That covers two cases taken together, and calls that they recorded. Nor do they keep an open case once a late match shows such a conflict.
+- No case is taken while either party has an unreviewed match.
+- An adviser takes only a waiting case, for themselves, and not one that's kept for someone else. They have to be on the roster, and keep no open case when they leave it.
+- Only its holder closes a case, only the desk cancels a waiting one, and both are final. Only a coordinator opens a case to everyone, or corrects one that an adviser has taken. No adviser records or corrects a call.
+- Notes are only added, by the holder of an open case. No case, question, match, note or line of history is deleted, and no case forgets who has heard it.
 
-**Proved, for the functions that decide** (src/access.stet and src/returning.stet):
-- A saved note opens only for its author, while they're an adviser who holds the case. A caller's question and phone number open for an adviser only if they hold the case. No other code can open either.
+**Proved, for the functions that decide** (src/access.stet, src/likeness.stet and src/returning.stet):
+- A saved note opens only for its author, while they're an adviser who holds the case. A caller's question and phone number open for the desk, and for an adviser only if they hold the case. No other code can open either.
 - The check for taking a case refuses no adviser whom the rules above allow.
-- A returning caller is kept for one of their earlier advisers whenever one is on the roster, has no conflict and hasn't had this case before, unless it has been opened to all. That it's the latest of them, and that the roster follows the accounts, is only tested.
+- A returning caller is kept for one of their earlier advisers whenever one is on the roster, has no conflict and hasn't had this case before, unless it has been opened to all.
+- It makes no difference to being alike who called first, and no match is lost by adding a title to the words of an untitled name that has two or more.
 
-**Checked on every change, and not proved:** that a match's parties are on file as one person exactly when it's confirmed, and that nobody keeps an open case once a late match shows a conflict. A change that broke either wouldn't be saved. Given the first, it's proved that a confirmed match bars each side's adviser from the other.
+**Where the proofs stop.** They take the app's word for which parties are alike, so they wouldn't notice a title that's missing from its list, or an accent, a birth year or a district that's misread. They go by the role that a user had when their request arrived. They're about calls that return, and rely on Stet's store.
 
-**Only tested:** finding the possible matches, which cases and routes each role can see, that no route leaks a note or a question, and all of the page. Random days and random names are compared with plain models, every title is tried before both names of a pair, and scenes cover races, stale screens, lost replies and crashes.
+**Checked at run time, and not proved:**
+- A start on another release's data checks that its matches agree with who is who, and that no open case has a conflict. It refuses to start otherwise, and it's proved that those checks are enough.
+- Each change checks that a new person's id is unused, which the proofs about matches rely on, and that only a coordinator sets someone else's name.
+
+**Only tested:**
+- Reading names, birth years and districts, and that no needless match is suggested. Random names are compared with a plain model, and every title is tried before both names of a pair.
+- That only a chain of confirmed matches makes two parties one person, that a returning caller goes to the latest of their advisers, and that the roster follows the accounts. Random days of calls, verdicts, notes and changes of role are compared with a plain model.
+- Which cases and routes each role can see, and that no reply gives away a note, a question or a phone number.
+- That an upgrade keeps every verdict, and finds every namesake that it did. test/upgrade.py starts the build on a short day's data from each earlier release.
+- All of the page. Scenes cover races, stale screens, lost replies and crashes.
 
 The app can't match a nickname or a misspelling by itself, though a coordinator can add that match. It doesn't know what someone read as an intake worker or a coordinator before becoming an adviser, beyond the calls that they recorded. Whoever can read the server's disk can read the notes. No native speaker has checked the Vietnamese, which is in site/catalogs/vi.json.
 
 ## The code
-Start at src/case.stet and src/state_rules.stet. spelling, likeness, identity and verdicts work out who is who, and conflicts and returning say who may take a case. The screens are in site/src/.
+Start at src/case.stet and src/state_rules.stet. spelling, likeness, namesakes, identity and verdicts work out who is who, and conflicts and returning say who may take a case. on_file has the words that their claims use. The screens are in site/src/.
 
 The page uses Stet's look, data table, combobox, dialogs, menus, toasts and icons. It leaves out tabs, since a case's parts are read together, and tooltips and shortcuts, since its few actions have labeled buttons. MultiSelect isn't used, since no field takes several values.
 

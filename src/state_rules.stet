@@ -1,5 +1,5 @@
 // The rules that every change has to follow. If one is broken, nothing is saved. Those that are
-// followed by `proved require` are also proved, for every mutation.
+// followed by `proved require` are also proved, for every mutation, and so are the invariants.
 part of state
 
 pub State is saved_state.Stored {
