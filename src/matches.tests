@@ -100,6 +100,19 @@ test "a match is decided once, and only by a coordinator" with scenarios {
   })
 }
 
+test "a dismissal doesn't settle a match with a case that the coordinator wasn't shown"
+    with scenarios {
+  play(() => {
+    team = new_team()
+    team.take_case(team.mai, team.record(lan, hung))
+    _ = (team.record(Party { ..hung, birth_year: 1990 }, binh), team.record(hung, tam))
+    [earlier_two, _strong, weak] = team.to_review() else panic("each Hùng is like the others")
+    team.confirm(earlier_two)
+    expect team.dismiss(weak) fails e and e.code == "changed_elsewhere"
+    expect team.to_review().size == 2 and available(team.mai).is_empty()
+  })
+}
+
 test "a coordinator can match someone who is on file under a nickname" with scenarios, test_tabs {
   play(() => {
     team = new_team()
