@@ -1,6 +1,7 @@
+import random
 import test_tabs { css }
 import server/scenarios
-import ./hotline { available, binh, hung, lan, new_team, tam }
+import ./hotline { Team, available, binh, hung, lan, new_team, stranger, tam }
 import ./main { play }
 
 test "a new party is shown beside each namesake, the likeliest first" with scenarios, test_tabs {
@@ -110,6 +111,38 @@ test "a dismissal doesn't settle a match with a case that the coordinator wasn't
     team.confirm(earlier_two)
     expect team.dismiss(weak) fails e and e.code == "changed_elsewhere"
     expect team.to_review().size == 2 and available(team.mai).is_empty()
+  })
+}
+
+fn all_pairs(team: Team, case_count: Int) -> List<Pair> {
+  List
+    .filled_by(case_count, index => team.coordinator.send(Server.matches.of_case(index + 1)))
+    .flat_map(reviews => reviews.map(review => review.pair))
+}
+
+fn cases_in(pair: Pair) -> List<Int> { [pair.subject.case_number, pair.candidate.case_number] }
+
+test "however old the screen is, a verdict decides only about the cases that it showed"
+    with scenarios {
+  (seed, case_count) = (each(0..8), 5)
+  play(() => {
+    team = new_team()
+    for number in 0..case_count { _ = team.record(hung, stranger(number)) }
+    var screen = team.to_review(), rng = random.new(seed)
+    rng.shuffle(edit screen)
+    for review in screen {
+      before = all_pairs(team, case_count)
+      {
+        if rng.below(2) == 0 { team.confirm(review) } else { team.dismiss(review) }
+      } catch e {
+        expect e.code == "changed_elsewhere" or e.message == "That match has already been decided."
+      }
+
+      shown = cases_in(review.pair) + review.subject_cases + review.candidate_cases
+      for pair in all_pairs(team, case_count) {
+        if not before.has(pair) { expect cases_in(pair).all(number => shown.has(number)) }
+      }
+    }
   })
 }
 
