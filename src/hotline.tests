@@ -48,7 +48,7 @@ pub fn Team.confirm(self, review: Review) {
 }
 
 pub fn Team.dismiss(self, review: Review) {
-  @coordinator.send(Server.matches.dismiss(Seen.of(review.pair)))
+  @coordinator.send(Server.matches.dismiss(Seen.of(review)))
 }
 
 // Records a call, and confirms every match that it brings up.

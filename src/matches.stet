@@ -76,18 +76,14 @@ export mutation add(
   })
 }
 
-// This joins every case that either of the two is in, so it checks that those were shown too.
-// It returns the cases that have lost their adviser as a result.
+// Returns the cases that have lost their adviser as a result.
 export mutation confirm(user: User, edit db: State, edit tx: Tx, seen: Seen<Review>) -> List<Int> {
-  id = seen.value.pair.id
-  saved = undecided(db, user, id)
-  seen.check_unchanged(review(db, user, id, saved))
+  saved = undecided(db, user, seen)
   verdicts.confirm(edit db, edit tx, saved)
 }
 
-export mutation dismiss(user: User, edit db: State, edit tx: Tx, seen: Seen<Pair>) {
-  saved = undecided(db, user, seen.value.id)
-  seen.check_unchanged(review(db, user, seen.value.id, saved).pair)
+export mutation dismiss(user: User, edit db: State, edit tx: Tx, seen: Seen<Review>) {
+  saved = undecided(db, user, seen)
   verdicts.dismiss(edit db, edit tx, saved)
 }
 
@@ -98,9 +94,12 @@ export mutation reopen(user: User, edit db: State, edit tx: Tx, seen: Seen<Pair>
   verdicts.reopen(edit db, edit tx, saved)
 }
 
-fn undecided(db: State, user: User, id: Str) -> Match {
+// Either verdict covers every case that the two are in, so this checks that those were shown too.
+fn undecided(db: State, user: User, seen: Seen<Review>) -> Match {
+  id = seen.value.pair.id
   saved = access.match_to_decide(db, user, id)
   if saved.verdict is not :unreviewed { fail calls.invalid("That match has already been decided.") }
+  seen.check_unchanged(review(db, user, id, saved))
   saved
 }
 

@@ -92,8 +92,7 @@ test "a match is decided once, and only by a coordinator" with scenarios {
     review = copy team.to_review()[0]
     for other in [copy team.hoa, copy team.mai] {
       expect other.send(Server.matches.confirm(Seen.of(review))) fails e and e.kind is :forbidden
-      expect other.send(Server.matches.dismiss(Seen.of(review.pair))) fails e
-        and e.kind is :forbidden
+      expect other.send(Server.matches.dismiss(Seen.of(review))) fails e and e.kind is :forbidden
     }
 
     team.confirm(review)

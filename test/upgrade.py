@@ -41,7 +41,7 @@ def check_advisers(mai, son):
 def carry_on(coordinator, son):
     """Cases 8 and 9 are from one woman, whose title hid that from the first release."""
     for review in coordinator.call("matches/of_case", number=9):
-        coordinator.call("matches/dismiss", seen=review["pair"])
+        coordinator.call("matches/dismiss", seen=review)
     son.call("advising/take_case", seen=summary(coordinator, 8))
     details = {"caller": {"name": "Hồ Kim Oanh"}, "opponent": {"name": "Hoàng Thị Yến"}, "question": "Ai trả nợ?"}
     number = coordinator.call("intake/record", details=details)

@@ -60,13 +60,12 @@ view Candidate(review: Review, may_decide: Bool) {
 }
 
 view VerdictButtons(review: Review) {
-  live on_review = calls.deciding_on(review)
-  live on_pair = calls.deciding_on(review.pair)
+  live decision = calls.deciding_on(review)
 
   <div class="row">
     <button
       on.click={
-        withdrawn = await Server.matches.confirm(@on_review.seen)
+        withdrawn = await Server.matches.confirm(@decision.seen)
         for number in withdrawn {
           toasts.show(say(:withdrawn("{number}")), kind: :warning, duration: 0s)
         }
@@ -77,7 +76,7 @@ view VerdictButtons(review: Review) {
     </button>
     <button
       on.click={
-        await Server.matches.dismiss(@on_pair.seen)
+        await Server.matches.dismiss(@decision.seen)
         toasts.show(translate("Judged to be different people"))
       }
     >

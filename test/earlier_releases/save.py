@@ -55,7 +55,7 @@ def play_day(coordinator, hoa, mai, son):
         record(caller, opponent)
         coordinator.call("matches/confirm", seen=review())
     record("Vũ Tâm", "Công ty Sông Đà")
-    coordinator.call("matches/dismiss", seen=review()["pair"])
+    coordinator.call("matches/dismiss", seen=review())
     son.call("advising/take_case", seen=summary(4))
     record("Ông Đỗ Văn Nam", "Phạm Thu Hà")
     record("Nam Do", "Bùi Quang Sơn")
