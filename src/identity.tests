@@ -44,6 +44,21 @@ test "a name counts with and without its title, whichever call came first" with 
   })
 }
 
+test "one district, written in two ways, doesn't let an adviser take both sides" with scenarios {
+  (one, other) = each(
+    ("Đống Đa - Hà Nội", "Đống Đa - TP Hà Nội"),
+    ("Q1 TPHCM", "Quận 1"),
+    ("Quận 01", "Quận 1"),
+    ("Xã Tản Lĩnh, Ba Vì, Hà Nội", "Ba Vì"),
+  )
+  play(() => {
+    team = new_team()
+    team.take_case(team.mai, team.record(lan, Party { ..hung, birth_year: 1965, district: one }))
+    _ = team.record(Party { ..hung, district: other }, stranger(1))
+    expect team.take_case(team.mai, 2) fails e and e.message.contains("on hold")
+  })
+}
+
 test "a name that's being typed with a title shows its namesake once" with scenarios, test_tabs {
   play(() => {
     team = new_team()
