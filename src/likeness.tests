@@ -1,3 +1,5 @@
+import random
+
 fn names(a: Str, b: Str) -> NameLikeness {
   likeness = compare(Party { name: a }, Party { name: b }).name
 
@@ -50,6 +52,72 @@ test "a district is the same however it's written" {
   expect districts("Đống Đa", "Đống Đa - Hà Nội") is :close
   expect districts("Quận 1", "Quận 10") is :different
   expect districts(each("Ba Vì", ""), " ") is :unknown
+}
+
+// Each row has the ways of writing one district, and then its province.
+const places: [([Str], [Str])] = [
+  (["Đống Đa", "Quận Đống Đa", "Q.Dong Da"], hanoi),
+  (["Ba Đình", "q ba dinh"], hanoi),
+  (["Ba Vì", "Huyện Ba Vì", "H. Ba Vì"], hanoi),
+  (["Bắc Từ Liêm", "Quận Bắc Từ Liêm"], hanoi),
+  (["Nam Từ Liêm", "Q. Nam Từ Liêm"], hanoi),
+  (["Thủ Đức", "Quận Thủ Đức", "TP Thủ Đức"], saigon),
+  (["1", "Quận 1", "Q1", "Q.01", "Quận1"], saigon),
+  (["10", "Quận 10", "Q10"], saigon),
+]
+
+const hanoi: [Str] = ["Hà Nội", "TP Hà Nội", "HN"]
+const saigon: [Str] = ["TP.HCM", "TPHCM", "Thành phố Hồ Chí Minh"]
+
+fn ways_to_write(place: Int) -> List<Text> {
+  (spellings, provinces) = places[place]
+  var ways = List<Text>()
+  for district in spellings {
+    ways.push(district)
+    for province in provinces {
+      for gap in [", ", " - ", "/", " (", " "] { ways.push(district + gap + province) }
+    }
+  }
+
+  ways
+}
+
+test "no way of writing a district makes it another, or makes two of one province alike" {
+  (one, other) = (each(0..places.size), each(0..places.size))
+  for a in ways_to_write(one) {
+    for b in ways_to_write(other) { expect (districts(a, b) is :different) == (one != other) }
+  }
+}
+
+test "a district is found after its ward or its province" {
+  place = each(0..places.size)
+  (spellings, provinces) = places[place]
+  for before in provinces.map(it => "{it}, ") + ["Phường 7, ", "xa Tan Linh - ", "P.Láng Hạ "] {
+    for district in spellings {
+      for way in ways_to_write(place) { expect districts(before + district, way) is not :different }
+    }
+  }
+}
+
+test "a district of one word ends at its punctuation" {
+  expect districts("Vinh - Nghệ An", each("TP Vinh (NA)", "Vinh/tỉnh Nghệ An")) is :close
+}
+
+// Earlier releases asked only whether one key starts with the other.
+test "no two districts that once counted as alike are now different" (seed: u32) {
+  pieces = ["Quận", "Q", "H", "1", "01", "Ba", "Vì", " ", " ", ".", ",", "-", "("]
+  var rng = random.new(seed)
+  drawn = List.filled_by(20, _ => {
+    List.filled_by(rng.below(7), _ => pieces[rng.below(pieces.size)]).join("")
+  })
+
+  for a in drawn {
+    for b in drawn {
+      if "{spelling.district_key(a)} ".starts_with("{spelling.district_key(b)} ") {
+        expect districts(a, b) is not :different and districts(b, a) is not :different
+      }
+    }
+  }
 }
 
 fn against_hung(name: Str, birth_year: BirthYear?, district: Str) -> Strength {
