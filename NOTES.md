@@ -30,7 +30,8 @@ What never happens:
 - Two names are alike if they have the same family and given names, in either order, and one has all of the other's middle names. Accents, case, punctuation, and i or y are ignored.
 - A name that counts both with and without a title has two readings. Two names are alike if any of their readings are, and a review's badges describe the closest two. That goes for the namesakes shown while typing, and for corrected names.
 - A new or corrected name is compared with every call on file. An upgrade doesn't compare old calls with each other again.
-- Birth years one apart count as close. A district may be written with or without "Quận", "Huyện" or its province. A missing year or district rules nobody out.
+- Birth years one apart count as close. A missing year or district rules nobody out.
+- A district may be written with or without "Quận", "Huyện" or its province. Two are similar if the number or the first two words of one come anywhere in the other, as in a whole address.
 - A namesake with another birth year and another district isn't reviewed. Every other namesake is.
 - A birth year can't be before 1900, or after the present year in Vietnam.
 - A verdict is about two people, so it settles every match between them. It's refused if either has turned out to be in another case since the screen was drawn. Two people who oppose each other in some case can't be confirmed as one.

@@ -11,7 +11,7 @@ pub data Likeness { name: NameLikeness, birth_year: Clue, district: Clue, streng
 pub fn compare(a: Party, b: Party) -> Likeness {
   name = compare_names(a.name, b.name)
   birth_year = compare_years(a.birth_year, b.birth_year)
-  district = compare_districts(spelling.district_key(a.district), spelling.district_key(b.district))
+  district = compare_districts(a.district, b.district)
   Likeness { name, birth_year, district, strength: strength(name, birth_year, district) }
 }
 
@@ -134,9 +134,17 @@ fn compare_years(a: BirthYear?, b: BirthYear?) -> Clue {
 }
 
 fn compare_districts(a: Str, b: Str) -> Clue {
-  if a.is_empty() or b.is_empty() { return :unknown }
-  if a == b { return :same }
+  (first, second) = (spelling.district_key(a), spelling.district_key(b))
+  if first.is_empty() or second.is_empty() { return :unknown }
+  if first == second { return :same }
 
   // One may have its province too, as "Đống Đa - Hà Nội" does.
-  if a.starts_with("{b} ") or b.starts_with("{a} ") { :close } else { :different }
+  if first.starts_with("{second} ") or second.starts_with("{first} ") { return :close }
+
+  // Or each may have it in another spelling, or one may be a whole address.
+  if spelling.mentions_district(a, b) or spelling.mentions_district(b, a) {
+    :close
+  } else {
+    :different
+  }
 }

@@ -94,3 +94,27 @@ pub fn district_key(district: Str) -> Text {
   if key.strip_prefix("q") is some(number) and number.to_int() is not none { return number }
   key
 }
+
+// Whether the name that `district` starts with comes anywhere in `address`. Nothing may mark where
+// a name ends and its province begins, so this goes by its number or its first two words.
+pub fn mentions_district(address: Str, district: Str) -> Bool {
+  head = district[..(district.bytes.find_in(ends_a_district) else district.size)]
+  name = address_words(district_key(address_words(head).join(" ")))
+  first = name.first() else return false
+  start = if first.to_int() is none { name[..min(name.size, 2)].join(" ") } else { first }
+  " {address_words(address).join(" ")} ".contains(" {start} ")
+}
+
+const ends_a_district = ascii_set(",;-/(")
+
+// A number is a word of its own, so "Q01" and "Q. 1" have the same words.
+fn address_words(address: Str) -> List<Text> {
+  var spaced = "", was_digit = false
+  for c in address.chars {
+    if c.is_digit() != was_digit { spaced.push(' ') }
+    spaced.push_char(c)
+    was_digit = c.is_digit()
+  }
+
+  words(spaced).map(word => word.bare.to_int().map(number => "{number}") else word.bare)
+}
