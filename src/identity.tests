@@ -59,6 +59,22 @@ test "one district, written in two ways, doesn't let an adviser take both sides"
   })
 }
 
+test "an apostrophe or a stray accent doesn't let an adviser take both sides" with scenarios {
+  (one, other) = each(
+    ("H'Hen Niê", "Niê H'Hen"),
+    ("H'Hen Niê", "HHen Nie"),
+    ("H'Hen Niê", "H\u{2bc}Hen Niê"),
+    ("Trần Văn Hùng", "Trần Văn Hùng \u{323}"),
+    ("Đỗ Văn Nam", "\u{189}ỗ Văn Nam"),
+  )
+  play(() => {
+    team = new_team()
+    team.take_case(team.mai, team.record(lan, named(one)))
+    _ = team.record(named(other), stranger(1))
+    expect team.take_case(team.mai, 2) fails e and e.message.contains("on hold")
+  })
+}
+
 test "a name that's being typed with a title shows its namesake once" with scenarios, test_tabs {
   play(() => {
     team = new_team()
