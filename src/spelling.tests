@@ -47,6 +47,38 @@ test "a title before either name, or before both, never loses a match" {
   }
 }
 
+// Each of these lists has several ways of typing one thing.
+const apostrophes: [Str] = ["'", "’", "‘", "`", "\u{2bc}", ""]
+const capital_ds: [Str] = ["Đ", "\u{d0}", "\u{189}", "D"]
+const gaps: [Str] = [" ", "  ", ". ", "-", " \u{301} ", "´ "]
+const edges: [Str] = ["", ".", "'", " \u{323} ", "´ "]
+
+fn draw(ways: [Str], edit rng: random.Rng) -> Text { ways[rng.below(ways.size)] }
+
+fn type_somehow(name: [Str], edit rng: random.Rng) -> Text {
+  ordered = if rng.below(2) == 0 { name.map(word => word) } else { name.reversed() }
+  typed = ordered.join(draw(gaps, edit rng))
+    .replace("'", draw(apostrophes, edit rng))
+    .replace("Đ", draw(capital_ds, edit rng))
+  draw(["", "Chị "], edit rng) + draw(edges, edit rng) + typed + draw(edges, edit rng)
+}
+
+test "no punctuation, stray accent or order hides a name, or makes it another's" (seed: u32) {
+  names: [[Str]] = [["H'Hen", "Niê"], ["H'Đăng", "Niê"], ["Đinh", "Văn", "K'Rể"], ["Đỗ", "Nam"]]
+  var rng = random.new(seed)
+  for i, one in names {
+    for j, other in names {
+      (typed, on_file) = (type_somehow(one, edit rng), type_somehow(other, edit rng))
+      if i == j { expect finds(typed, on_file) }
+      if i != j { expect not finds(one.join(" "), on_file) }
+    }
+  }
+}
+
+test "an apostrophe may also be typed as a space" {
+  expect finds("H'Hen Niê", each("H Hen Nie", "H' Hen Niê", "H´Hen Niê"))
+}
+
 // A slow, plain model of the rule in NOTES.md. It's told each name's words, and has no index.
 data PlainName { typed: Text, bare: List<Text> }
 
