@@ -27,7 +27,7 @@ What never happens:
 14. No closed or canceled case comes back.
 
 ## Other rules
-- Two names are alike if they have the same family and given names, in either order, and one has all of the other's middle names. Accents, case, punctuation, and i or y are ignored.
+- Two names are alike if they have the same family and given names, in either order, and one has all of the other's middle names. Accents, case, punctuation, and i or y are ignored. "H'Hen" counts both as one word and as two.
 - A name that counts both with and without a title has two readings. Two names are alike if any of their readings are, and a review's badges describe the closest two. That goes for the namesakes shown while typing, and for corrected names.
 - A new or corrected name is compared with every call on file. An upgrade doesn't compare old calls with each other again.
 - Birth years one apart count as close. A missing year or district rules nobody out.

@@ -106,8 +106,8 @@ fn compare_readings(a: [Word], b: [Word]) -> NameLikeness {
 
   if spelling.ends(a) != spelling.ends(b) { return :different }
   (bare_a, bare_b) = (a.map(word => word.bare), b.map(word => word.bare))
-  if a == b { return :same }
   if bare_a == bare_b {
+    if a.map(word => word.marked) == b.map(word => word.marked) { return :same }
     for i, word in a {
       if accents_clash(word, b[i]) { return :other_accents }
     }

@@ -15,6 +15,7 @@ test "case, spacing and the way that accents are typed make no difference" {
   expect names("Nguyễn Văn An", "  NGUYỄN  văn\u{a0}An. ") is :same
   expect names("Nguyễn Văn An", "Nguye\u{302}\u{303}n Va\u{306}n A\u{200b}n") is :same
   expect names("Lê Thị Hòa", "Lê Thị Hoà") is :same
+  expect names("H'Hen Niê", each("H’Hen Niê", "H Hen Niê", "HHen Niê")) is :same
   expect names("Vũ Thúy", "Vũ Thuý") is :same
   expect names("Đỗ Mỹ Lệ", "\u{d0}ỗ Mĩ Lệ") is :same
   expect names("Ông Trần Văn Hùng", "Trần Văn Hùng") is :same

@@ -2,23 +2,34 @@
 import unicode
 
 // `marked` has the word's accents, and `bare` has none. Neither is for showing to anyone.
-pub data Word { marked: Text, bare: Text }
+pub data Word { marked: Text, bare: Text, follows_apostrophe: Bool = false }
 
 // Case, punctuation, invisible characters and Unicode's normal form make no difference.
 pub fn words(text: Str) -> List<Word> {
   var cleaned = ""
   for c in unicode.lower(unicode.nfkd(text)).chars {
     if unicode.is_default_ignorable(c) { continue }
-    cleaned.push_char(if unicode.is_word_char(c) { usual_letter(c) } else { ' ' })
+    cleaned.push_char(if unicode.is_word_char(c) { usual_letter(c) } else { usual_gap(c) })
   }
 
-  cleaned.split(' ').list().filter(word => not word.is_empty()).map(word => read_word(word))
+  var found = List<Word>()
+  for spaced in cleaned.split(' ') {
+    for i, letters in spaced.split('\'').list().filter(it => not it.is_empty()) {
+      found.push(Word { ..read_word(letters), follows_apostrophe: i > 0 })
+    }
+  }
+
+  found
+}
+
+fn usual_gap(c: Char) -> Char {
+  if c is '\'' | '’' | '‘' | '`' { '\'' } else { ' ' }
 }
 
 table usual_letter(c: Char) -> Char {
-  'ð'  => 'đ'  // Their capitals look the same, and old documents mix them up.
-  'y'  => 'i'  // Mỹ and Mĩ are two spellings of one name.
-  else => c
+  'ð' or 'ɖ' => 'đ'  // Their capitals look the same, and old documents mix them up.
+  'y'        => 'i'  // Mỹ and Mĩ are two spellings of one name.
+  else       => c
 }
 
 // The tone goes last, since keyboards disagree on which vowel carries it, as in Hòa and Hoà.
@@ -47,7 +58,34 @@ const titles: [Str] = [
 // since Ông and Chu are family names too, so such a name is read both with it and without.
 pub fn readings(name: Str) -> List<List<Word>> {
   all = words(name)
-  if all.size > 2 and titles.has(all[0].bare) { [all, all[1..]] } else { [all] }
+  is_titled = all.size > 2 and titles.has(all[0].bare)
+  if is_titled { spacings(all) + spacings(all[1..]) } else { spacings(all) }
+}
+
+// "H'Hen" may be typed as "H Hen" or as "HHen", so it's read both as two words and as one.
+fn spacings(name: [Word]) -> List<List<Word>> {
+  closed = closed_up(name)
+  if closed == name { [name] } else { [name, closed] }
+}
+
+// Unicode counts this apostrophe as a letter.
+const letter_apostrophe = "\u{2bc}"
+
+// Joins the words on each side of an apostrophe, and drops any accent that's on no letter.
+fn closed_up(name: [Word]) -> List<Word> {
+  var closed = List<Word>()
+  for word in name {
+    bare = word.bare.replace(letter_apostrophe, "")
+    if bare.is_empty() { continue }
+    marked = word.marked.replace(letter_apostrophe, "")
+    if word.follows_apostrophe and closed.pop() is some(start) {
+      closed.push(Word { marked: start.marked + marked, bare: start.bare + bare })
+    } else {
+      closed.push(Word { marked, bare })
+    }
+  }
+
+  closed
 }
 
 // Whether `titled` is a title, followed by an untitled name of two or more words.
