@@ -3,7 +3,7 @@ import server/scenarios { kill, start }
 import ./advising
 import ./hotline { available, binh, call, hung, lan, new_team, tam }
 import ./main { play }
-import ./people { colleague }
+import ./people { colleague, id_of }
 
 test "a call gets one number, even if it's sent again after a crash" with scenarios {
   play(() => {
@@ -126,6 +126,18 @@ test "only a coordinator corrects a case that an adviser has heard" with scenari
       expect other.send(correcting) fails e and e.kind is :forbidden
     }
 
+    expect team.coordinator.send(correcting).opponent == tam
+  })
+}
+
+test "only a coordinator corrects a call whose recorder has become an adviser" with scenarios {
+  play(() => {
+    (team, vy) = (new_team(), colleague("vy", :intake))
+    _ = team.record(lan, hung)
+    team.coordinator.send(Server.people.set_role(id_of(team.coordinator, "hoa"), :adviser))
+    correcting = Server.intake.correct(1, Edit.of(call(lan, hung), call(binh, tam)))
+    expect vy.send(correcting) fails e and e.kind is :forbidden
+    expect vy.send(Server.cases.file(1)).actions == [:cancel]
     expect team.coordinator.send(correcting).opponent == tam
   })
 }
