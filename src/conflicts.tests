@@ -301,8 +301,8 @@ fn Model.correct(edit self, edit rng: random.Rng) {
   (who, case) = (draw_colleague(hoa + rng.below(2), edit rng), rng.below(@cases.size))
   var corrected = copy @cases[case]
   for _ in 0..=rng.below(2) { corrected.guests[rng.below(2)] = draw_guest(edit rng) }
-  is_allowed = @staff[who].works_as(:coordinator)
-    or (@staff[who].works_as(:intake) and corrected.taken_by.is_empty())
+  is_heard = not corrected.taken_by.is_empty() or @staff[corrected.recorded_by].works_as(:adviser)
+  is_allowed = @staff[who].works_as(:coordinator) or (@staff[who].works_as(:intake) and not is_heard)
   change = Edit.of(@cases[case].details(), corrected.details())
   expect goes_through(@staff[who].client, Server.intake.correct(case + 1, change)) == is_allowed
   if is_allowed { @cases[case] = corrected }

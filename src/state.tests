@@ -132,6 +132,15 @@ test "only the desk sets a call's details, and only a coordinator once it's been
   expect broken_rule("mai", db => correct(edit db, each(heard, unheard), detail)) == details_rule
 }
 
+test "a call has been heard once its recorder is an adviser" {
+  var before = sample_state(), tx = saved_state.fake_tx("vy", Moment.epoch(), Role.intake.rank())
+  before.advisers.insert("hoa", Moment.epoch())
+  var after = copy before
+  correct(edit after, 4, each(Detail.all))
+  saved_state.run_rules(before, after, edit tx)
+  expect tx.broken_rule?.text() == details_rule
+}
+
 test "no adviser records a call, and nobody deletes a caller's question" {
   expect broken_rule("mai", db => db.cases.put(7, dispute("Oanh", "Phúc"))) == details_rule
   expect broken_rule("ha", :coordinator, db => db.inquiries.remove(4)) == details_rule

@@ -61,10 +61,11 @@ pub State is saved_state.Stored {
 
     details_by_right = cases.all_changes(before.cases, (_, old_case, new_case) => {
       case = new_case else return true
-      (old_case is some(was) and has_same_details(was, case)) or may_set_details(tx.role, old_case)
+      (old_case is some(was) and has_same_details(was, case))
+        or before.may_set_details(tx.role, old_case)
     })
       and inquiries.all_changes(before.inquiries, (number, _, inquiry) => {
-        inquiry is not none and may_set_details(tx.role, before.cases.get(number))
+        inquiry is not none and before.may_set_details(tx.role, before.cases.get(number))
       })
 
     kept_details = tx.keeps_rule(
@@ -181,8 +182,9 @@ fn has_same_details(was: Case, case: Case) -> Bool {
 }
 
 // This doesn't ask access.stet, or a mistake there would change the rule along with the code.
-fn may_set_details(rank: Int, old_case: Case?) -> Bool {
-  is_heard = old_case is some(was) and not was.taken_by.is_empty()
+fn State.may_set_details(self, rank: Int, old_case: Case?) -> Bool {
+  is_heard =
+    old_case is some(was) and (not was.taken_by.is_empty() or @advisers.has(was.recorded_by))
   if is_heard { rank == Role.coordinator.rank() } else { rank != Role.adviser.rank() }
 }
 
