@@ -24,7 +24,7 @@ To check a change, run `stet prove --thorough` and `stet test --thorough --scrip
 - No adviser takes a case if they've heard from its opposing party, or from someone who was against its caller. That covers two cases taken together, and calls that they recorded. Nor do they keep an open case once a late match shows such a conflict.
 - No case is taken while either party has an unreviewed match.
 - An adviser takes only a waiting case, for themselves, and not one that's kept for someone else. They have to be on the roster, and keep no open case when they leave it.
-- Only its holder closes a case, only the desk cancels a waiting one, and both are final. Only a coordinator opens a case to everyone, or corrects one that an adviser has taken. No adviser records or corrects a call.
+- Only its holder closes a case, only the desk cancels a waiting one, and both are final. Only a coordinator opens a case to everyone, or corrects one that an adviser has taken, or recorded before joining the roster. No adviser records or corrects a call.
 - Notes are only added, by the holder of an open case. No case, question, match, note or line of history is deleted, and no case forgets who has heard it.
 
 **Proved, for the functions that decide** (src/access.stet, src/likeness.stet and src/returning.stet):

@@ -46,8 +46,9 @@ pub fn may_list(user: User, case: Case) -> Bool { may(user, :answer_calls) or ho
 pub fn holds(user: User, case: Case) -> Bool { may(user, :advise) and case.holder() == user.id }
 
 // Once an adviser has heard a case, its names are what keeps them from the other side.
-fn may_correct(user: User, case: Case) -> Bool {
-  may(user, if case.taken_by.is_empty() { :answer_calls } else { :coordinate })
+fn may_correct(db: State, user: User, case: Case) -> Bool {
+  is_heard = not case.taken_by.is_empty() or db.advisers.has(case.recorded_by)
+  may(user, if is_heard { :coordinate } else { :answer_calls })
 }
 
 pub fn may_take(db: State, user: User, case: Case) -> Bool {
@@ -60,7 +61,7 @@ pub type CaseAction = cancel | correct | open_to_all | take_case | advise
 pub fn actions(db: State, user: User, case: Case) -> List<CaseAction> {
   CaseAction.all.filter(action => match action {
     :cancel => may(user, :answer_calls) and case.stage is :waiting
-    :correct => may_correct(user, case)
+    :correct => may_correct(db, user, case)
     :open_to_all => may(user, :coordinate) and cases.status_of(db, case) is :kept
     :take_case => may_take(db, user, case)
     :advise => holds(user, case) and case.stage is :open(_)
@@ -83,7 +84,7 @@ pub fn desk_case(db: State, user: User, number: Int) -> Case {
 
 pub fn case_to_correct(db: State, user: User, number: Int) -> Case {
   case = desk_case(db, user, number)
-  if may_correct(user, case) { return case }
+  if may_correct(db, user, case) { return case }
   fail calls.forbidden("An adviser has heard this case, so only a coordinator can correct it.")
 }
 

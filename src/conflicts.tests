@@ -302,7 +302,8 @@ fn Model.correct(edit self, edit rng: random.Rng) {
   var corrected = copy @cases[case]
   for _ in 0..=rng.below(2) { corrected.guests[rng.below(2)] = draw_guest(edit rng) }
   is_heard = not corrected.taken_by.is_empty() or @staff[corrected.recorded_by].works_as(:adviser)
-  is_allowed = @staff[who].works_as(:coordinator) or (@staff[who].works_as(:intake) and not is_heard)
+  is_allowed =
+    @staff[who].works_as(:coordinator) or (@staff[who].works_as(:intake) and not is_heard)
   change = Edit.of(@cases[case].details(), corrected.details())
   expect goes_through(@staff[who].client, Server.intake.correct(case + 1, change)) == is_allowed
   if is_allowed { @cases[case] = corrected }

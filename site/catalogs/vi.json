@@ -295,7 +295,7 @@
   "text: This browser is too old for this page, so parts of it may not work.": "Trình duyệt quá cũ nên một số phần của trang có thể không hoạt động.",
   "text: A password has to be 1 to 4,096 bytes.": "Mật khẩu phải dài từ 1 đến 4.096 byte.",
   "text: A service that this site needs isn't available. Please try again.": "Một dịch vụ cần thiết đang gián đoạn. Vui lòng thử lại.",
-  "text: An adviser has heard this case, so only a coordinator can correct it.": "Hồ sơ này từng có tư vấn viên nhận, nên chỉ điều phối viên mới sửa được.",
+  "text: An adviser has heard this case, so only a coordinator can correct it.": "Đã có tư vấn viên nghe trình bày ở hồ sơ này, nên chỉ điều phối viên mới sửa được.",
   "text: Choose someone from another case.": "Hãy chọn một người ở hồ sơ khác.",
   "text: Sign in again first.": "Hãy đăng nhập lại trước.",
   "text: That account has been disabled.": "Tài khoản này đã bị khóa.",
