@@ -3,10 +3,10 @@
 
 The server refuses a request that computes for ten seconds, so work that's quadratic fails here.
 """
-import tempfile
+import math, tempfile
 from built_server import COORDINATOR, Browser, server
 
-CALLS = 800
+CALLS = 840
 NAME = "Ngân hàng Nông nghiệp và Phát triển Nông thôn Việt Nam"
 DISTRICTS = ["Ba Vì", "Đống Đa", "Gia Lâm", "Hà Đông", "Long Biên", ""]
 
@@ -32,9 +32,26 @@ with tempfile.TemporaryDirectory() as folder, server(f"{folder}/data"):
         confirm_all()
 
     call("matches/reopen", seen=call("matches/of_case", number=CALLS)[0]["pair"])
+    call("matches/dismiss", seen=call("matches/to_review")[0])
+    call("matches/reopen", seen=call("matches/of_case", number=CALLS)[0]["pair"])
     assert call("matches/count_to_review") == 1
+    assert len(call("hints/namesakes", party={"name": NAME})) == 2
     confirm_all()
     check_is_one_bank()
+
+    # Each of this case's matches leads to another part of the bank, and every two parts are compared.
+    middle = CALLS // 2
+    part_count = len(call("matches/of_case", number=middle)) + 1
+    was = call("intake/details_of", number=middle)
+    call("intake/correct", number=middle, change={"was": was, "now": was | {"opponent": {"name": f"{NAME}."}}})
+    assert call("matches/count_to_review") == math.comb(part_count, 2) > 1
+    confirm_all()
+    check_is_one_bank()
+
+    call("matches/add", number=1, side="caller", other_number=2, other_side="opponent")
+    assert len(call("roster/for_case", number=1)) == 0
+    assert {case["status"] for case in call("overview/today")["waiting"]} == {"in_review"}
+    assert call("search/find", query={"filter": "status:in_review"})["total"] == CALLS
 
 for route, seconds in browser.slowest.items():
     print(f"{route}: at most {seconds * 1000:.0f} ms")
