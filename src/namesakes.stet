@@ -89,7 +89,28 @@ pub fn suggest_for_each(edit db: State, edit tx: Tx, subjects: [Mention]) {
   claim identical(db.cases, old db.cases) and only_suggests(old db, db)
   claim every it in subjects { is_searched_for(db, it) }
 
-  for subject in subjects { suggest_matches(edit db, edit tx, subject) }
+  var searched = List<Mention>()
+  for done, subject in subjects {
+    invariant every it in searched { is_searched_for(db, it) }
+    invariant every it in subjects[..done] { is_searched_for(db, it) }
+
+    // A bank may be in hundreds of cases, and each search would go through all of them.
+    if searched.any(it => has_same_search(db, it, subject)) { continue }
+    suggest_matches(edit db, edit tx, subject)
+    searched.push(subject)
+  }
+}
+
+// Whether a search for `searched` leaves nobody to find for `subject`.
+fn has_same_search(db: State, searched: Mention, subject: Mention) -> Bool {
+  claim if result and is_searched_for(db, searched) { is_searched_for(db, subject) }
+
+  case = identity.case_of(db, searched)
+  party = case.party(searched.side)
+  party == party_of(db, subject)
+    and case.person(searched.side) == person_of(db, subject)
+    // A search leaves out its own case's other party, who may be a namesake too.
+    and not likeness.may_be_same(party, case.party(searched.side.other()))
 }
 
 // Adds one match for each person whom `subject` resembles, and hasn't yet been compared with.
