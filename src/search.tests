@@ -36,6 +36,15 @@ test "cases are found by name, district, phone or number, without accents" with 
   })
 }
 
+test "punctuation doesn't hide a phone number or a district" with scenarios {
+  play(() => {
+    team = with_three_cases()
+    _ = team.record(Party { name: "Hồ Mỹ Linh", district: "Q.Tân Phú" }, Party { name: "Y Moan" })
+    expect found(team.hoa, Query { search: "098-765-4321" }) == [3]
+    expect found(team.hoa, Query { search: "tan phu" }) == [4]
+  })
+}
+
 test "an adviser finds only their own cases" with scenarios {
   play(() => {
     team = with_three_cases()
