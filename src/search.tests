@@ -45,6 +45,26 @@ test "punctuation doesn't hide a phone number or a district" with scenarios {
   })
 }
 
+// Each list has the ways of writing one thing.
+const phones: [Str] = ["0987654321", "0987 654 321", "098-765-4321", "(098) 765.4321"]
+const names: [Str] = ["K'Rể Mỹ Lan-Anh", "k re mi lan anh", "Lan Anh, K’Rể Mỹ"]
+const districts: [Str] = ["Q.Tân Phú", "q tan phu", "(Q. Tân-Phú)"]
+
+test "a case is found by any way of writing what it was saved with" with scenarios {
+  play(() => {
+    team = new_team()
+    for i, phone in phones {
+      party = Party { name: names[i % names.size], district: districts[i % districts.size] }
+      _ = team.hoa.send(Server.intake.record(CallDetails { ..call(party, hung), phone }))
+    }
+
+    _ = team.record(lan, hung)
+    for search in phones + names + districts {
+      expect found(team.hoa, Query { search }) == [4, 3, 2, 1]
+    }
+  })
+}
+
 test "an adviser finds only their own cases" with scenarios {
   play(() => {
     team = with_three_cases()
