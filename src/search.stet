@@ -1,15 +1,15 @@
 // Finding cases.
-import text_search
 import extra/data_table { Query, ServerPage }
 import server/backend { User }
 import ./access
 import ./case { Case }
 import ./cases { Summary }
+import ./spelling
 import ./state { State }
 
 // An adviser searches only the cases that they hold.
 export query find(user: User, db: State, query: Query) -> ServerPage<Summary> {
-  words = query.search_words()
+  words = spelling.bare_words(query.search_words().join(" "))
   (statuses, topics) = (query.filter_values("status"), query.filter_values("topic"))
   var numbers = List<Int>()
   for row in db.cases.all() {
@@ -41,7 +41,7 @@ fn has_words(db: State, user: User, number: Int, case: Case, words: [Text]) -> B
   }
 
   [case.caller, case.opponent].any(party => {
-    text = text_search.fold(" {party.name} {party.district}")
-    words.all(word => text.contains(" {word}"))
+    saved = spelling.bare_words("{party.name} {party.district}")
+    words.all(word => saved.any(it => it.starts_with(word)))
   })
 }

@@ -22,6 +22,8 @@ pub fn words(text: Str) -> List<Word> {
   found
 }
 
+pub fn bare_words(text: Str) -> List<Text> { words(text).map(word => word.bare) }
+
 fn usual_gap(c: Char) -> Char {
   if c is '\'' | '’' | '‘' | '`' { '\'' } else { ' ' }
 }
@@ -154,5 +156,5 @@ fn address_words(address: Str) -> List<Text> {
     was_digit = c.is_digit()
   }
 
-  words(spaced).map(word => word.bare.to_int().map(number => "{number}") else word.bare)
+  bare_words(spaced).map(word => word.to_int().map(number => "{number}") else word)
 }
