@@ -35,6 +35,20 @@ test "a birth year that can't be right is explained, and what was typed stays"
   })
 }
 
+test "a call that's being typed lasts through a look at the cases, and a reload asks first"
+    with scenarios, test_tabs {
+  play(() => {
+    tab = colleague("hoa", :intake).open_tab("/new-call")
+    tab.type("Question", "Whose land is it?")
+    tab.click("Cases")
+    expect tab.address() == "/cases"
+    if each(true, false) { tab.back() } else { tab.click("New call") }
+    expect tab.value("Question") == "Whose land is it?" and tab.browser_messages().is_empty()
+    tab.reload()
+    expect tab.browser_messages() == ["Leave site?"]
+  })
+}
+
 test "a recorded call opens as a case that shows what was typed" with scenarios, test_tabs {
   play(() => {
     tab = colleague("hoa", :intake).open_tab("/new-call")
