@@ -49,6 +49,26 @@ test "a call that's being typed lasts through a look at the cases, and a reload 
   })
 }
 
+test "each form for a caller's words asks before a reload loses them, and only then"
+    with scenarios, test_tabs {
+  play(() => {
+    team = new_team()
+    team.take_case(team.mai, team.record(lan, hung))
+    (client, address, field) = each(
+      (copy team.hoa, "/new-call", "Caller's full name"),
+      (copy team.hoa, "/new-call", "Number to call back"),
+      (copy team.coordinator, "/cases/1/correct", "Question"),
+      (copy team.mai, "/cases/1", "New note"),
+    )
+    tab = client.open_tab(address)
+    tab.reload()
+    expect tab.browser_messages().is_empty()
+    tab.type(field, "Ba")
+    tab.reload()
+    expect tab.browser_messages() == ["Leave site?"]
+  })
+}
+
 test "a recorded call opens as a case that shows what was typed" with scenarios, test_tabs {
   play(() => {
     tab = colleague("hoa", :intake).open_tab("/new-call")
