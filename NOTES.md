@@ -47,4 +47,5 @@ What never happens:
 - A returning caller may go to someone else if their adviser has a conflict, has left or has handed the case back, or if a coordinator opens the case to everyone.
 - A caller who has had several advisers is kept for the one on their latest case who can take the new one.
 - Correcting a party sends all of that party's matches back for review. Taking back a confirmation sends back all of the left-hand party's confirmed matches.
+- Nothing that's typed is stored on the device, so the page asks before leaving a call, a correction or a note that hasn't been saved.
 - The page is in Vietnamese or English, by the browser's language or a link on the sign-in and account screens. Mail is in English.

@@ -35,17 +35,15 @@ test "a birth year that can't be right is explained, and what was typed stays"
   })
 }
 
-test "a call that's being typed lasts through a look at the cases, and a reload asks first"
-    with scenarios, test_tabs {
+test "a link or a reload asks before it loses a call that's being typed" with scenarios, test_tabs {
   play(() => {
     tab = colleague("hoa", :intake).open_tab("/new-call")
     tab.type("Question", "Whose land is it?")
     tab.click("Cases")
-    expect tab.address() == "/cases"
-    if each(true, false) { tab.back() } else { tab.click("New call") }
-    expect tab.value("Question") == "Whose land is it?" and tab.browser_messages().is_empty()
+    expect tab.address() == "/new-call" and tab.value("Question") == "Whose land is it?"
     tab.reload()
-    expect tab.browser_messages() == ["Leave site?"]
+    expect tab.browser_messages()
+      == ["What you've typed hasn't been saved. Leave anyway?", "Leave site?"]
   })
 }
 
@@ -84,6 +82,7 @@ test "a recorded call opens as a case that shows what was typed" with scenarios,
     expect tab.texts(css(".party.caller p")) == ["Nguyễn Thị Lan", "Born 1975 · Đống Đa"]
     expect tab.texts(css(".party.opponent p")) == ["Trần Văn Hùng", "No birth year or district"]
     expect tab.texts(css(".inquiry p")) == ["He won't repay me.", "0912 345 678"]
+    expect tab.browser_messages().is_empty()
   })
 }
 

@@ -215,6 +215,7 @@
   "text: Save": "Lưu",
   "text: New call": "Cuộc gọi mới",
   "text: Ask for birth years and districts. They tell people with the same name apart.": "Hãy hỏi năm sinh và quận/huyện để phân biệt những người trùng tên.",
+  "text: What you've typed hasn't been saved. Leave anyway?": "Nội dung bạn nhập chưa được lưu. Vẫn rời đi?",
   "text: Record the call": "Lưu cuộc gọi",
   "text: Sign out": "Đăng xuất",
   "text: Matches": "Đối chiếu",

@@ -1,7 +1,9 @@
 // The fields of a call.
 import calls
 import editing { Draft }
+import form_state
 import messages { translate }
+import router
 import widgets/combobox
 import ../../share/terms { District, Party, Side, Topic }
 import ../../src/hints
@@ -15,7 +17,14 @@ table Say             | text: Literal? {
 
 Say is translated
 
+// These go in a form whose id is "call".
 pub view CallFields(edit call: Draft<CallDetails>, shows_namesakes: Bool = false) {
+  task warn {
+    run while form_state.is_dirty("call")
+
+    await router.ask_before_leaving(translate("What you've typed hasn't been saved. Leave anyway?"))
+  }
+
   <div class="sides">
     <PartyFields side={:caller} party={edit @call.caller} shows_namesakes={shows_namesakes}/>
     <PartyFields side={:opponent} party={edit @call.opponent} shows_namesakes={shows_namesakes}/>

@@ -20,6 +20,7 @@ view NewCall() at "/new-call" in Shell {
     </hgroup>
   </header>
   <form
+    id="call"
     class="call"
     edits={edit @draft}
     key={1}
@@ -45,6 +46,7 @@ view CorrectCall(number: Int) at "/cases/{number}/correct" in Shell {
     <p>{translate("If you change a party, their matches go back to a coordinator for review.")}</p>
   </hgroup>
   <form
+    id="call"
     class="call"
     edits={edit @draft}
     key={number}
