@@ -67,7 +67,14 @@ fn add_name(edit index: store.Index<Text>, name: Str) {
     if (old index).has(key) or spelling.has_key(name, key) { index.has(key) }
   }
 
-  for key in spelling.name_keys(name) { index.add(key) }
+  keys = spelling.name_keys(name)
+  for done, key in keys {
+    invariant every it: Text {
+      if (old index).has(it) or keys[..done].has(it) { index.has(it) }
+    }
+
+    index.add(key)
+  }
 }
 
 // What the caller said, and how to call them back. Whoever reads this has heard from their side.

@@ -58,6 +58,7 @@ claim every name: NameLikeness {
 // Two names are as alike as their closest readings.
 fn compare_names(a: Str, b: Str) -> NameLikeness {
   claim result is :different or spelling.share_a_key(a, b)
+  claim spelling.readings(a) returns _ and spelling.readings(b) returns _
   claim (result is not :different)
     == have_alike_readings(spelling.readings(a), spelling.readings(b))
 
