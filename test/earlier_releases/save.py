@@ -20,10 +20,12 @@ TYPED = [{"name": name} for name in [
     "nguyen thi lan", "Nguyễn Lan", "Lan Nguyen", "Nguyễn Thị Ngọc Lan", "Bà Nguyễn Thị Lan", "Dì Nguyễn Lan",
     "TRẦN VĂN HÙNG.", "Trần Văn Hưng", "Tra\u0302\u0300n Va\u0306n Hu\u0300ng", "Anh Trần Văn Hùng",
     "Đỗ Văn Nam", "\u00d0ỗ Văn Nam", "Chị Đỗ Văn Nam", "Ông Ông Đỗ Nam", "Lê Mĩ Hoà", "Cô Hoàng Yến",
+    "Trần Văn Hùng \u0323", "\u0189ỗ Văn Nam", "Nguyễn Thị L'an",
 ]] + [HUNG | details for details in [
     {"birth_year": 1969, "district": "Gò Vấp"},
     {"birth_year": 1990, "district": "Huyện Ba Vì, Hà Nội"},
     {"birth_year": 1990, "district": "Ba Vi - Ha Noi"},
+    {"birth_year": 1990, "district": "Xã Tản Lĩnh, Ba Vì, Hà Nội"},
     {"birth_year": 1990, "district": ""},
 ]]
 

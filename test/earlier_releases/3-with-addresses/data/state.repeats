@@ -1,0 +1,1 @@
+|0­8nà€fÓ¹ögWÇÓD¾DoÂJRßŒð¿´þbÁ&XW
