@@ -1,7 +1,15 @@
 # Notes
 
 ## Open questions
-None.
+The first five can each let one adviser hear both sides, so they need an answer before the next release.
+1. **May someone who has worked at the desk become an adviser?** Today they may, and only the calls that they recorded count as heard. So they can take either side of a dispute whose questions they read, corrected or matched. The alternatives are to count corrections and verdicts too, or to bar them from every caller who was on file before they moved.
+2. **Should a corrected name be remembered?** Today a correction replaces the names and the question for good. If a coordinator replaces the parties of a case that an adviser has heard, that adviser is free to advise against the old ones. The alternative is to keep matching the old names.
+3. **Should these find a namesake?** Today they don't: an initial ("Nguyễn T. Lan"), a passport's order ("Van Hung Tran"), a nickname in brackets, two people in one field, and Huỳnh for Hoàng. Nor does a district of "Không rõ", a ward or a province alone, if the birth years differ too. Each would cost more reviews.
+4. **Should an upgrade compare old calls again?** The answer for titles was that it needn't, and the same goes for apostrophes and addresses. So two old calls that an earlier release missed can still go to one adviser. The alternative is one search of the old calls, and a batch of reviews.
+5. **What if an adviser needs a new email address?** Today that takes a new account, which has heard nobody. The alternative is to let a coordinator carry the old account's conflicts over.
+6. **What should the desk enter for an opponent with no known name?** Today every "Không rõ" or "?" is a namesake of the others, so each adds a review for all the earlier ones, and holds up their cases. The alternative is a box for "unknown", which matches nobody.
+7. **Should a case stay open to everyone if its caller is corrected to someone else?** Today it does, so the new caller isn't kept for their own adviser.
+8. **How well should notes be guarded outside the app?** Today a sign-in lasts 30 days, even on a shared computer, and notes aren't encrypted on the server's disk or in its backups.
 
 ## Rules that always hold
 Who may do what:

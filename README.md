@@ -25,12 +25,12 @@ To check a change, run `stet prove --thorough` and `stet test --thorough --scrip
 - No case is taken while either party has an unreviewed match.
 - An adviser takes only a waiting case, for themselves, and not one that's kept for someone else. They have to be on the roster, and keep no open case when they leave it.
 - Only its holder closes a case, only the desk cancels a waiting one, and both are final. Only a coordinator opens a case to everyone, or corrects one that an adviser has taken, or recorded before joining the roster. No adviser records or corrects a call.
-- Notes are only added, by the holder of an open case. No case, question, match, note or line of history is deleted, and no case forgets who has heard it.
+- Notes are only added, by the holder of an open case. No case, question, match, note or line of history is deleted, and no case forgets who has heard it. A correction does replace the names and the question.
 
 **Proved, for the functions that decide** (src/access.stet, src/likeness.stet and src/returning.stet):
 - A saved note opens only for its author, while they're an adviser who holds the case. A caller's question and phone number open for the desk, and for an adviser only if they hold the case. No other code can open either.
 - The check for taking a case refuses no adviser whom the rules above allow.
-- A returning caller is kept for one of their earlier advisers whenever one is on the roster, has no conflict and hasn't had this case before, unless it has been opened to all.
+- A returning caller is kept for one of their earlier advisers whenever one still holds or has closed another of their cases, is on the roster, has no conflict and hasn't had this case before, unless it has been opened to all.
 - It makes no difference to being alike who called first, and no match is lost by adding a title to the words of an untitled name that has two or more.
 
 **Where the proofs stop.** They take the app's word for which parties are alike, so they wouldn't notice a title that's missing from its list, or an accent, a birth year or a district that's misread. They go by the role that a user had when their request arrived. They're about calls that return, and rely on Stet's store.
@@ -40,13 +40,15 @@ To check a change, run `stet prove --thorough` and `stet test --thorough --scrip
 - Each change checks that a new person's id is unused, which the proofs about matches rely on, and that only a coordinator sets someone else's name.
 
 **Only tested:**
-- Reading names, birth years and districts, and that no needless match is suggested. Random names are compared with a plain model, and every title is tried before both names of a pair.
+- Reading names, birth years and districts, and that no needless match is suggested. Random names are compared with a plain model, every title is tried before both names of a pair, and the ways of writing a name or a district are tried against each other.
+- That a verdict is about the people whom the coordinator was shown. That an open case goes back to the queue only by its adviser's choice, their leaving or a conflict, and that they're told of a conflict.
 - That only a chain of confirmed matches makes two parties one person, that a returning caller goes to the latest of their advisers, and that the roster follows the accounts. Random days of calls, verdicts, notes and changes of role are compared with a plain model.
 - Which cases and routes each role can see, and that no reply gives away a note, a question or a phone number.
 - That an upgrade keeps every verdict, and finds every namesake that it did. test/upgrade.py starts the build on a short day's data from each earlier release.
+- That it stays quick, with 3,000 calls, or with one opponent in 840 cases.
 - All of the page. Scenes cover races, stale screens, lost replies and crashes.
 
-The app can't match a nickname or a misspelling by itself, though a coordinator can add that match. It doesn't know what someone read as an intake worker or a coordinator before becoming an adviser, beyond the calls that they recorded. Whoever can read the server's disk can read the notes. No native speaker has checked the Vietnamese, which is in site/catalogs/vi.json.
+The app can't match a nickname or a misspelling by itself, though a coordinator can add that match. It doesn't know what someone read as an intake worker or a coordinator before becoming an adviser, beyond the calls that they recorded. Whoever can read the server's disk can read the notes. NOTES.md's open questions have the other known gaps. No native speaker has checked the Vietnamese, which is in site/catalogs/vi.json.
 
 ## The code
 Start at src/case.stet and src/state_rules.stet. spelling, likeness, namesakes, identity and verdicts work out who is who, and conflicts and returning say who may take a case. on_file has the words that their claims use. The screens are in site/src/.
