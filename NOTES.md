@@ -44,6 +44,7 @@ What never happens:
 - A birth year can't be before 1900, or after the present year in Vietnam.
 - A verdict is about two people, so it settles every match between them. It's refused if either has turned out to be in another case since the screen was drawn. Two people who oppose each other in some case can't be confirmed as one.
 - If a match is confirmed after one adviser has taken both sides, it's recorded, and they at once lose whichever of the cases are still open. Closed ones stay as they are.
+- A search of the cases ignores accents, punctuation, i or y, and all but its first 1,000 bytes.
 - The review screen shows the 100 oldest matches.
 - Recording a call counts as hearing from its caller, should that intake worker become an adviser.
 - An adviser who is refused a case isn't told that a conflict is the reason.

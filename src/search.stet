@@ -7,9 +7,13 @@ import ./cases { Summary }
 import ./spelling
 import ./state { State }
 
+// The longest name and district fit in this. The rest is ignored, since each case is tried against
+// it.
+const max_search_bytes = 1_000
+
 // An adviser searches only the cases that they hold.
 export query find(user: User, db: State, query: Query) -> ServerPage<Summary> {
-  words = spelling.bare_words(query.search_words().join(" "))
+  words = spelling.bare_words(query.search.first_bytes(max_search_bytes))
   (statuses, topics) = (query.filter_values("status"), query.filter_values("topic"))
   var numbers = List<Int>()
   for row in db.cases.all() {
