@@ -53,13 +53,25 @@ def carry_on(coordinator, son):
     assert standings["mai"] == "clear" and "heard_opponent" in standings["son"], standings
 
 
+def check_old_remark(coordinator):
+    """Case 10 is against "Trần Văn Hùng (chồng cũ)", and its caller was corrected."""
+    hung = {"name": "Trần Văn Hùng", "birth_year": 1950, "district": "Gia Lâm"}
+    number = coordinator.call("intake/record", details={"caller": hung, "opponent": {"name": "Khách"}, "question": "Ai?"})
+    reviews = coordinator.call("matches/of_case", number=number)
+    assert [review["pair"]["candidate"]["case_number"] for review in reviews] == [10], reviews
+    assert [line["what"] for line in coordinator.call("history/of_case", number=10)] == ["recorded", "corrected"]
+
+
 releases = sorted(path.parent for path in Path(__file__).parent.glob("earlier_releases/*/answers.json"))
 assert releases
 for release in releases:
     with tempfile.TemporaryDirectory() as folder:
         with server(shutil.copytree(release / "data", f"{folder}/data")):
             coordinator, mai, son = (Browser().sign_in(it) for it in [COORDINATOR, "mai@example.com", "son@example.com"])
-            check_old_answers(coordinator, json.loads((release / "answers.json").read_text()))
+            old = json.loads((release / "answers.json").read_text())
+            check_old_answers(coordinator, old)
             check_advisers(mai, son)
             carry_on(coordinator, son)
+            if len(old["statuses"]) >= 10:
+                check_old_remark(coordinator)
     print(f"{release.name}: upgraded")

@@ -21,12 +21,14 @@ TYPED = [{"name": name} for name in [
     "TRẦN VĂN HÙNG.", "Trần Văn Hưng", "Tra\u0302\u0300n Va\u0306n Hu\u0300ng", "Anh Trần Văn Hùng",
     "Đỗ Văn Nam", "\u00d0ỗ Văn Nam", "Chị Đỗ Văn Nam", "Ông Ông Đỗ Nam", "Lê Mĩ Hoà", "Cô Hoàng Yến",
     "Trần Văn Hùng \u0323", "\u0189ỗ Văn Nam", "Nguyễn Thị L'an",
+    "Nguyễn T. Lan", "Chú Đỗ V. Nam (Tèo)", "Trần Hùng (chồng cũ)",
 ]] + [HUNG | details for details in [
     {"birth_year": 1969, "district": "Gò Vấp"},
     {"birth_year": 1990, "district": "Huyện Ba Vì, Hà Nội"},
     {"birth_year": 1990, "district": "Ba Vi - Ha Noi"},
     {"birth_year": 1990, "district": "Xã Tản Lĩnh, Ba Vì, Hà Nội"},
     {"birth_year": 1990, "district": ""},
+    {"birth_year": 1990, "district": "Không rõ"},
 ]]
 
 
@@ -66,6 +68,11 @@ def play_day(coordinator, hoa, mai, son):
     # The first release didn't know this title, and so saved two namesakes with no match.
     record("Cô Hoàng Thị Yến", "Lý Văn Cường")
     record("Hoàng Thị Yến", "Mai Ngọc Linh")
+
+    # The first four releases read this remark as part of the name. Hùng above is someone else.
+    number = record("Phan Thị Ngà", {"name": "Trần Văn Hùng (chồng cũ)", "birth_year": 1950, "district": "Gia Lâm"})
+    was = hoa.call("intake/details_of", number=number)
+    hoa.call("intake/correct", number=number, change={"was": was, "now": was | {"caller": {"name": "Phan Thị Ngân"}}})
 
 
 def answers(coordinator):

@@ -1,0 +1,2 @@
+
+2879256732 21316 41 2 5704

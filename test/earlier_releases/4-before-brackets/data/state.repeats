@@ -1,0 +1,1 @@
+td5¥Ž='©‹½‰ÃXÄ¡ê%âÈ}“­x®<¦ÁN²/68xŸ
