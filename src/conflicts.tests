@@ -22,8 +22,13 @@ import ./search
 
 // Each of these lists has several ways of writing one thing, which the model is told.
 const titles: [Str] = ["", "Ông ", "Cô "]
-const name_forms: [Str] = ["Khách #", "KHACH #", "Khách Văn #", "# Khách"]
+
+const name_forms: [Str] = [
+  "Khách #", "KHACH #", "Khách Văn #", "# Khách", "Khách T. #", "Khách # (chồng cũ)",
+]
+
 const district_forms: [Str] = ["Huyện Xa #", "xa #", "Xa # - Hà Nội"]
+const missing_districts: [Str] = ["", "Không rõ", "chua ro."]
 
 data Guest { party: Party, name: Int, district: Int? }
 
@@ -45,7 +50,7 @@ fn draw_guest(edit rng: random.Rng) -> Guest {
     district: if district is some(number) {
       draw_form(district_forms, number, edit rng)
     } else {
-      ""
+      missing_districts[rng.below(missing_districts.size)]
     },
   }
 

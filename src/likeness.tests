@@ -1,4 +1,5 @@
 import random
+import unicode
 
 fn names(a: Str, b: Str) -> NameLikeness {
   likeness = compare(Party { name: a }, Party { name: b }).name
@@ -102,6 +103,25 @@ test "a district is found after its ward or its province" {
 
 test "a district of one word ends at its punctuation" {
   expect districts("Vinh - Nghệ An", each("TP Vinh (NA)", "Vinh/tỉnh Nghệ An")) is :close
+}
+
+test "no way of saying that a district isn't known rules out any place" {
+  said = each("không rõ", "không biết", "chưa rõ", "unknown")
+  bare = spelling.bare_words(said).join(" ")
+  for letters in [Text(said), unicode.upper(said), unicode.nfkd(said), bare] {
+    for gap in [" ", "-", ", ", ". ", ""] {
+      for (before, after) in [("", ""), (" ", "."), ("(", ")"), (", ", "?!")] {
+        typed = before + letters.replace(" ", gap) + after
+        for other in ["Ba Vì", "Q1 TPHCM", "Không rõ", typed] {
+          expect districts(typed, other) is :unknown and districts(other, typed) is :unknown
+        }
+      }
+    }
+  }
+}
+
+test "a district that says more than that it isn't known is still compared" {
+  expect districts(each("Không rõ, Hà Nội", "Chưa rõ xã, Gò Vấp", "Rõ"), "Ba Vì") is :different
 }
 
 // Earlier releases asked only whether one key starts with the other.

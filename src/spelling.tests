@@ -79,12 +79,96 @@ test "an apostrophe may also be typed as a space" {
   expect finds("H'Hen Niê", each("H Hen Nie", "H' Hen Niê", "H´Hen Niê"))
 }
 
+const remarks: [Str] = [
+  "(chồng cũ)",
+  "(Tèo)",
+  "( anh họ, ở Mỹ )",
+  "(con ông Ba (đã mất) ở quê)",
+  "（Tèo）",
+  "()",
+  "(A.)",
+]
+
+// The name with some of its middle names cut to a letter, and perhaps with remarks and a title.
+fn jot_down(name: [Str], edit rng: random.Rng) -> Text {
+  var parts = List<Text>()
+  for i, word in name {
+    is_cut = 0 < i < name.size - 1 and rng.below(2) == 0
+    parts.push(if is_cut { "{word.chars.list()[0]}{draw(["", "."], edit rng)}" } else { word })
+  }
+
+  if rng.below(2) == 0 {
+    parts.insert(0, listed_titles[rng.below(listed_titles.size)].0)
+  }
+
+  for _ in 0..rng.below(3) {
+    parts.insert(rng.below(parts.size + 1), draw(remarks, edit rng))
+  }
+
+  parts.join(" ").replace(" (", draw([" (", "("], edit rng))
+}
+
+test "no mix of remarks, initials and a title hides a name, or makes it another's" (seed: u32) {
+  names: [[Str]] = [
+    ["Trần", "Văn", "Hùng"],
+    ["Nguyễn", "Thị", "Ánh", "Lan"],
+    ["Lê", "Nam"],
+    ["Chu", "Đức", "Ý"],
+  ]
+  var rng = random.new(seed)
+  for i, one in names {
+    jotted = jot_down(one, edit rng)
+    expect finds(jotted, jot_down(one, edit rng))
+    for j, other in names {
+      expect finds(jotted, other.join(" ")) == (i == j)
+      expect finds(other.join(" "), jotted) == (i == j)
+    }
+  }
+}
+
+test "a bracket that's never closed runs to the end, and one that's never opened is a gap" {
+  expect finds(each("Trần Văn Hùng (chồng cũ", "Trần) Văn Hùng (Tèo)"), "Trần Văn Hùng")
+}
+
+test "only a letter is an initial, and only between two other words" {
+  expect not finds("Công ty 1 Hà Nội", "Công ty 2 Hà Nội")
+  expect not finds(each("T. Văn Hùng", "Ông T. Văn Hùng", "Văn Hùng T."), "Văn Hùng")
+}
+
+test "a name that's all in brackets isn't read as having no words" {
+  expect not finds(each("(chồng cũ)", "(chồng cũ) \u{301}"), "?")
+}
+
 // A slow, plain model of the rule in NOTES.md. It's told each name's words, and has no index.
-data PlainName { typed: Text, bare: List<Text> }
+data PlainWord { bare: Text, is_bracketed: Bool }
+data PlainName { typed: Text, words: List<PlainWord> }
+
+fn PlainName.bare(self) -> List<Text> { @words.map(word => word.bare) }
+
+fn is_titled(name: [PlainWord]) -> Bool {
+  name.size >= 3 and listed_titles.any(title => title.1 == name[0].bare)
+}
 
 fn PlainName.counts_as(self) -> List<List<Text>> {
-  is_titled = @bare.size >= 3 and listed_titles.any(title => title.1 == @bare[0])
-  if is_titled { [@bare, @bare[1..]] } else { [@bare] }
+  var forms: List<List<PlainWord>> = [@words]
+  if is_titled(@words) { forms.push(@words[1..]) }
+  for form in copy forms {
+    outside = form.filter(word => not word.is_bracketed)
+    if not outside.is_empty() { forms.push(outside) }
+    if form[0].is_bracketed and is_titled(outside) { forms.push(outside[1..]) }
+  }
+
+  var counted = List<List<Text>>()
+  for form in forms {
+    var short = List<Text>()
+    for i, word in form {
+      if i == 0 or i == form.size - 1 or word.bare.size > 1 { short.push(word.bare) }
+    }
+
+    counted.extend([form.map(word => word.bare), short])
+  }
+
+  counted
 }
 
 fn is_short_for(short: [Text], long: [Text]) -> Bool {
@@ -104,19 +188,26 @@ fn PlainName.was_always_like(self, other: PlainName) -> Bool {
 }
 
 fn PlainName.in_first_release(self) -> List<Text> {
-  if @bare.size > 3 and @bare[0] is "ong" | "ba" | "anh" | "chi" { @bare[1..] } else { @bare }
+  bare = @bare()
+  if bare.size > 3 and bare[0] is "ong" | "ba" | "anh" | "chi" { bare[1..] } else { bare }
 }
 
 fn draw_name(vocabulary: [(Str, Str)], edit rng: random.Rng) -> PlainName {
-  drawn = List.filled_by(1 + rng.below(5), _ => vocabulary[rng.below(vocabulary.size)])
-  PlainName { typed: drawn.map(word => word.0).join(" "), bare: drawn.map(word => Text(word.1)) }
+  var typed = List<Text>(), words = List<PlainWord>()
+  for _ in 0..=rng.below(5) {
+    ((marked, bare), is_bracketed) = (vocabulary[rng.below(vocabulary.size)], rng.below(6) == 0)
+    typed.push(if is_bracketed { "({marked})" } else { marked })
+    words.push(PlainWord { bare, is_bracketed })
+  }
+
+  PlainName { typed: typed.join(" "), words }
 }
 
 test "the search finds just the namesakes that the model does, each once" (seed: u32) {
   var rng = random.new(seed), db = State {}, on_file = List<(Mention, PlainName)>()
 
   // There are few words, so that names often meet. Any of them may come anywhere in a name.
-  var vocabulary: List<(Str, Str)> = [("Lê", "le"), ("Hà", "ha"), ("Mợ", "mo")]
+  var vocabulary: List<(Str, Str)> = [("Lê", "le"), ("Hà", "ha"), ("Mợ", "mo"), ("Đ.", "d")]
   for _ in 0..2 {
     vocabulary.push(listed_titles[rng.below(listed_titles.size)])
   }
@@ -132,6 +223,10 @@ test "the search finds just the namesakes that the model does, each once" (seed:
     found = namesakes.lookalikes(db, Party { name: name.typed })
     for (mention, other) in on_file {
       if name.was_always_like(other) { expect found.has(mention) }
+      if not is_titled(name.words) and name.words.size >= 2 and found.has(mention) {
+        expect finds("Cô {name.typed}", other.typed)
+      }
+
       expect found.count(it => it == mention) == if name.is_like(other) { 1 } else { 0 }
     }
   }
