@@ -4,7 +4,6 @@
 The first five can each let one adviser hear both sides, so they need an answer before the next release.
 1. **May someone who has worked at the desk become an adviser?** Today they may, and only the calls that they recorded count as heard. So they can take either side of a dispute whose questions they read, corrected or matched. The alternatives are to count corrections and verdicts too, or to bar them from every caller who was on file before they moved.
 2. **Should a corrected name be remembered?** Today a correction replaces the names and the question for good. If a coordinator replaces the parties of a case that an adviser has heard, that adviser is free to advise against the old ones. The alternative is to keep matching the old names.
-3. **Should these find a namesake?** Today they don't: an initial ("Nguyễn T. Lan"), a passport's order ("Van Hung Tran"), a nickname in brackets, two people in one field, and Huỳnh for Hoàng. Nor does a district of "Không rõ", a ward or a province alone, if the birth years differ too. Each would cost more reviews.
 4. **Should an upgrade compare old calls again?** The answer for titles was that it needn't, and the same goes for apostrophes and addresses. So two old calls that an earlier release missed can still go to one adviser. The alternative is one search of the old calls, and a batch of reviews.
 5. **What if an adviser needs a new email address?** Today that takes a new account, which has heard nobody. The alternative is to let a coordinator carry the old account's conflicts over.
 6. **What should the desk enter for an opponent with no known name?** Today every "Không rõ" or "?" is a namesake of the others, so each adds a review for all the earlier ones, and holds up their cases. The alternative is a box for "unknown", which matches nobody.
@@ -36,9 +35,11 @@ What never happens:
 
 ## Other rules
 - Two names are alike if they have the same family and given names, in either order, and one has all of the other's middle names. Accents, case, punctuation, and i or y are ignored. "H'Hen" counts both as one word and as two.
-- A name that counts both with and without a title has two readings. Two names are alike if any of their readings are, and a review's badges describe the closest two. That goes for the namesakes shown while typing, and for corrected names.
+- Each way that a name counts, with or without its title, its brackets or its initials, is a reading. Two names are alike if any of their readings are, and a review's badges describe the closest two. That goes for the namesakes shown while typing, and for corrected names.
+- A bracket that's never closed runs to the end of the name. A digit isn't an initial, and nor is the first word after a title that has been left out.
+- Words in brackets count toward the two that have to follow a title, so "Ông Hùng (chồng cũ)" finds "Hùng".
 - A new or corrected name is compared with every call on file. An upgrade doesn't compare old calls with each other again.
-- Birth years one apart count as close. A missing year or district rules nobody out.
+- Birth years one apart count as close. A missing year or district rules nobody out. A district that only says that it isn't known is missing, whatever its accents, case or punctuation.
 - A district may be written with or without "Quận", "Huyện" or its province. Two are similar if the number or the first two words of one come anywhere in the other, as in a whole address.
 - A namesake with another birth year and another district isn't reviewed. Every other namesake is.
 - A birth year can't be before 1900, or after the present year in Vietnam.

@@ -4,10 +4,21 @@ A legal aid hotline's intake desk, in Vietnamese and English. It steers each cal
 
 An intake worker records the call. The app looks for namesakes, with and without accents, and a coordinator decides who is the same person. An adviser with no conflict then takes the case, writes confidential notes and closes it, and a returning caller is kept for the same adviser. NOTES.md has the rules.
 
-## Titles
-The titles are ông, bà, anh, chị, em, cô, chú, bác, cụ, dì, cậu and thím, ignoring accents and case. A name that starts with one, followed by at least two words, counts both with and without that word, since it may be part of the name. So "Ông Lê Nam" finds "Lê Nam", and "Ông Thị Thu Hà" finds "Ông Thu Hà". Names are shown as they were typed.
+## How names are read
+A name counts as it was typed, and in these other ways, which combine. It's always shown as it was typed.
+- **Without its title.** The titles are ông, bà, anh, chị, em, cô, chú, bác, cụ, dì, cậu and thím, ignoring accents and case. A name that starts with one, followed by at least two words, counts both with and without that word, since it may be part of the name. So "Ông Lê Nam" finds "Lê Nam", and "Ông Thị Thu Hà" finds "Ông Thu Hà".
+- **Without whatever is in round brackets,** if a word is left. So "Trần Văn Hùng (chồng cũ)" finds "Trần Văn Hùng".
+- **Without any one-letter words between its first and last words.** So "Trần V. Hùng" finds "Trần Văn Hùng", and "Trần Minh Hùng" too.
 
-Another title, two titles in a row ("Bà cụ Nguyễn Thị Lan") or a given name alone ("Ông Hùng") needs a match added by hand. A coordinator does that with "Add a match", on the case's screen.
+A district that is just "không rõ", "không biết", "chưa rõ" or "unknown" counts as missing, so it rules nobody out.
+
+These may need a match added by hand, which a coordinator does with "Add a match", on the case's screen:
+- Another title, two titles in a row ("Bà cụ Nguyễn Thị Lan") or a given name alone ("Ông Hùng").
+- A passport's order ("Van Hung Tran"), Huỳnh for Hoàng, or two people in one field.
+- A ward or a province in place of a district.
+- Two calls that were both recorded before the release that finds them alike. A new call finds old ones by today's rules, but old calls aren't compared with each other again.
+
+There's no way to say that an opponent's name isn't known. Every "Không rõ" or "?" is a namesake of the others that are written alike, so each adds reviews, and holds up their cases until those are done.
 
 ## Starting it
 

@@ -137,6 +137,7 @@ fn compare_years(a: BirthYear?, b: BirthYear?) -> Clue {
 fn compare_districts(a: Str, b: Str) -> Clue {
   (first, second) = (spelling.district_key(a), spelling.district_key(b))
   if first.is_empty() or second.is_empty() { return :unknown }
+  if spelling.says_unknown(a) or spelling.says_unknown(b) { return :unknown }
   if first == second { return :same }
 
   // One may have its province too, as "Đống Đa - Hà Nội" does.

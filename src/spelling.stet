@@ -2,20 +2,35 @@
 import unicode
 
 // `marked` has the word's accents, and `bare` has none. Neither is for showing to anyone.
-pub data Word { marked: Text, bare: Text, follows_apostrophe: Bool = false }
+pub data Word {
+  marked: Text,
+  bare: Text,
+  follows_apostrophe: Bool = false,
+  is_bracketed: Bool = false,
+}
 
-// Case, punctuation, invisible characters and Unicode's normal form make no difference.
+// Case, punctuation, invisible characters and Unicode's normal form make no difference to a word's
+// letters.
 pub fn words(text: Str) -> List<Word> {
   var cleaned = ""
   for c in unicode.lower(unicode.nfkd(text)).chars {
     if unicode.is_default_ignorable(c) { continue }
-    cleaned.push_char(if unicode.is_word_char(c) { usual_letter(c) } else { usual_gap(c) })
+    if unicode.is_word_char(c) {
+      cleaned.push_char(usual_letter(c))
+    } else {
+      cleaned.add(usual_gap(c))
+    }
   }
 
-  var found = List<Word>()
+  var found = List<Word>(), open_brackets = 0
   for spaced in cleaned.split(' ') {
-    for i, letters in spaced.split('\'').list().filter(it => not it.is_empty()) {
-      found.push(Word { ..read_word(letters), follows_apostrophe: i > 0 })
+    match spaced {
+      "(" => open_brackets += 1
+      ")" => if open_brackets > 0 { open_brackets -= 1 }
+      else => for i, letters in spaced.split('\'').list().filter(it => not it.is_empty()) {
+        word = read_word(letters)
+        found.push(Word { ..word, follows_apostrophe: i > 0, is_bracketed: open_brackets > 0 })
+      }
     }
   }
 
@@ -24,8 +39,11 @@ pub fn words(text: Str) -> List<Word> {
 
 pub fn bare_words(text: Str) -> List<Text> { words(text).map(word => word.bare) }
 
-fn usual_gap(c: Char) -> Char {
-  if c is '\'' | '’' | '‘' | '`' { '\'' } else { ' ' }
+table usual_gap(c: Char) -> Str {
+  '\'' or '’' or '‘' or '`' => "'"
+  '(' => " ( "
+  ')' => " ) "
+  else => " "
 }
 
 table usual_letter(c: Char) -> Char {
@@ -60,8 +78,41 @@ const titles: [Str] = [
 // since Ông and Chu are family names too, so such a name is read both with it and without.
 pub fn readings(name: Str) -> List<List<Word>> {
   all = words(name)
-  is_titled = all.size > 2 and titles.has(all[0].bare)
-  if is_titled { spacings(all) + spacings(all[1..]) } else { spacings(all) }
+  if is_titled(all) { bracketings(all) + bracketings(all[1..]) } else { bracketings(all) }
+}
+
+fn is_titled(name: [Word]) -> Bool { name.size > 2 and titles.has(name[0].bare) }
+
+// What's in brackets may be part of the name, or a remark such as "(chồng cũ)".
+fn bracketings(name: [Word]) -> List<List<Word>> {
+  var found = spellings(name)
+  if not name.any(word => word.is_bracketed) { return found }
+  outside = name.filter(word => not word.is_bracketed)
+  if closed_up(outside).is_empty() { return found }
+  found.append(spellings(outside))
+
+  // A remark that comes first may have hidden a title.
+  if name[0].is_bracketed and is_titled(outside) { found.append(spellings(outside[1..])) }
+  found
+}
+
+// An initial may stand for any middle name, so a name is read both with its initials and without.
+fn spellings(name: [Word]) -> List<List<Word>> {
+  var found = spacings(name)
+  found.append(found.filter_map(spaced => without_initials(spaced)))
+  found
+}
+
+// Returns none if the name has no initials.
+fn without_initials(name: [Word]) -> List<Word>? {
+  [first, .., last] = name else return none
+  middle = name[1..name.size - 1]
+  if not middle.any(is_one_letter) { return none }
+  [first] + middle.filter(word => not is_one_letter(word)) + [last]
+}
+
+fn is_one_letter(word: Word) -> Bool {
+  word.bare.char_count() == 1 and word.bare.chars.all(unicode.is_letter)
 }
 
 // "H'Hen" may be typed as "H Hen" or as "HHen", so it's read both as two words and as one.
@@ -81,9 +132,9 @@ fn closed_up(name: [Word]) -> List<Word> {
     if bare.is_empty() { continue }
     marked = word.marked.replace(letter_apostrophe, "")
     if word.follows_apostrophe and closed.pop() is some(start) {
-      closed.push(Word { marked: start.marked + marked, bare: start.bare + bare })
+      closed.push(Word { ..start, marked: start.marked + marked, bare: start.bare + bare })
     } else {
-      closed.push(Word { marked, bare })
+      closed.push(Word { ..word, marked, bare })
     }
   }
 
@@ -134,6 +185,11 @@ pub fn district_key(district: Str) -> Text {
   if key.strip_prefix("q") is some(number) and number.to_int() is not none { return number }
   key
 }
+
+// These are spelled as `Word.bare` is, and run together so that no punctuation matters.
+const ways_of_not_knowing: [Str] = ["khongro", "khongbiet", "chuaro", "unknown"]
+
+pub fn says_unknown(district: Str) -> Bool { ways_of_not_knowing.has(bare_words(district).join("")) }
 
 // Whether the name that `district` starts with comes anywhere in `address`. Nothing may mark where
 // a name ends and its province begins, so this goes by its number or its first two words.

@@ -90,10 +90,10 @@ const remarks: [Str] = [
 ]
 
 // The name with some of its middle names cut to a letter, and perhaps with remarks and a title.
-fn jot_down(name: [Str], edit rng: random.Rng) -> Text {
+fn jot_down(name: [Str], percent_cut: Int, edit rng: random.Rng) -> Text {
   var parts = List<Text>()
   for i, word in name {
-    is_cut = 0 < i < name.size - 1 and rng.below(2) == 0
+    is_cut = 0 < i < name.size - 1 and rng.below(100) < percent_cut
     parts.push(if is_cut { "{word.chars.list()[0]}{draw(["", "."], edit rng)}" } else { word })
   }
 
@@ -117,8 +117,10 @@ test "no mix of remarks, initials and a title hides a name, or makes it another'
   ]
   var rng = random.new(seed)
   for i, one in names {
-    jotted = jot_down(one, edit rng)
-    expect finds(jotted, jot_down(one, edit rng))
+    jotted = jot_down(one, 50, edit rng)
+
+    // Two that each keep a different middle name aren't alike, so the second has all or none cut.
+    for percent_cut in [0, 100] { expect finds(jotted, jot_down(one, percent_cut, edit rng)) }
     for j, other in names {
       expect finds(jotted, other.join(" ")) == (i == j)
       expect finds(other.join(" "), jotted) == (i == j)
@@ -145,17 +147,17 @@ data PlainName { typed: Text, words: List<PlainWord> }
 
 fn PlainName.bare(self) -> List<Text> { @words.map(word => word.bare) }
 
-fn is_titled(name: [PlainWord]) -> Bool {
+fn has_title(name: [PlainWord]) -> Bool {
   name.size >= 3 and listed_titles.any(title => title.1 == name[0].bare)
 }
 
 fn PlainName.counts_as(self) -> List<List<Text>> {
   var forms: List<List<PlainWord>> = [@words]
-  if is_titled(@words) { forms.push(@words[1..]) }
+  if has_title(@words) { forms.push(@words[1..]) }
   for form in copy forms {
     outside = form.filter(word => not word.is_bracketed)
     if not outside.is_empty() { forms.push(outside) }
-    if form[0].is_bracketed and is_titled(outside) { forms.push(outside[1..]) }
+    if form[0].is_bracketed and has_title(outside) { forms.push(outside[1..]) }
   }
 
   var counted = List<List<Text>>()
@@ -223,7 +225,7 @@ test "the search finds just the namesakes that the model does, each once" (seed:
     found = namesakes.lookalikes(db, Party { name: name.typed })
     for (mention, other) in on_file {
       if name.was_always_like(other) { expect found.has(mention) }
-      if not is_titled(name.words) and name.words.size >= 2 and found.has(mention) {
+      if not has_title(name.words) and name.words.size >= 2 and found.has(mention) {
         expect finds("Cô {name.typed}", other.typed)
       }
 
