@@ -1,14 +1,7 @@
 # Notes
 
 ## Open questions
-The first five can each let one adviser hear both sides, so they need an answer before the next release.
-1. **May someone who has worked at the desk become an adviser?** Today they may, and only the calls that they recorded count as heard. So they can take either side of a dispute whose questions they read, corrected or matched. The alternatives are to count corrections and verdicts too, or to bar them from every caller who was on file before they moved.
-2. **Should a corrected name be remembered?** Today a correction replaces the names and the question for good. If a coordinator replaces the parties of a case that an adviser has heard, that adviser is free to advise against the old ones. The alternative is to keep matching the old names.
-4. **Should an upgrade compare old calls again?** The answer for titles was that it needn't, and the same goes for apostrophes and addresses. So two old calls that an earlier release missed can still go to one adviser. The alternative is one search of the old calls, and a batch of reviews.
-5. **What if an adviser needs a new email address?** Today that takes a new account, which has heard nobody. The alternative is to let a coordinator carry the old account's conflicts over.
-6. **What should the desk enter for an opponent with no known name?** Today every "Không rõ" or "?" is a namesake of the others, so each adds a review for all the earlier ones, and holds up their cases. The alternative is a box for "unknown", which matches nobody.
-7. **Should a case stay open to everyone if its caller is corrected to someone else?** Today it does, so the new caller isn't kept for their own adviser.
-8. **How well should notes be guarded outside the app?** Today a sign-in lasts 30 days, even on a shared computer, and notes aren't encrypted on the server's disk or in its backups.
+There are none.
 
 ## Rules that always hold
 Who may do what:
@@ -18,7 +11,7 @@ Who may do what:
 - **Anyone else** sees nothing. Nobody joins without an invitation.
 
 What never happens:
-1. No adviser takes a case if they've heard from its opposing party, or from someone who was against its caller. That counts closed cases, cases that they handed back, and two cases taken at once.
+1. No adviser takes a case if they've heard from its opposing party, or from someone who was against its caller. That counts closed cases, cases that they handed back, two cases taken at once, and calls that they recorded, corrected or decided a match about.
 2. No adviser keeps an open case once a confirmed match shows that they've heard its other side.
 3. No case is taken while a match about its caller or its opposing party is unreviewed.
 4. Only a coordinator decides a match, and no match is ever deleted.
@@ -32,6 +25,9 @@ What never happens:
 12. No new release makes a pair of alike names unlike, or changes a saved verdict.
 13. No two alike parties in different cases go without being one person, or being put before a coordinator, unless an earlier release left them so.
 14. No closed or canceled case comes back.
+15. No correction replaces a party without leaving their old details in the case's history, which only the desk sees.
+16. Nobody changes anyone's address but their own. An account keeps its cases, notes and conflicts under a new address.
+17. No sign-in lasts more than an hour without use, or more than 12 hours in all.
 
 ## Other rules
 - Two names are alike if they have the same family and given names, in either order, and one has all of the other's middle names. Accents, case, punctuation, and i or y are ignored. "H'Hen" counts both as one word and as two.
@@ -47,7 +43,9 @@ What never happens:
 - If a match is confirmed after one adviser has taken both sides, it's recorded, and they at once lose whichever of the cases are still open. Closed ones stay as they are.
 - A search of the cases ignores accents, punctuation, i or y, and all but its first 1,000 bytes.
 - The review screen shows the 100 oldest matches.
-- Recording a call counts as hearing from its caller, should that intake worker become an adviser.
+- Recording a call, or saving a change to it, counts as hearing from its caller, should that person become an adviser. Confirming or dismissing a match counts as hearing both of the calls shown, even if the verdict is taken back, but not the two people's other calls. Corrections and verdicts from before this rule don't count.
+- The details that a correction replaces are no longer matched. Its line of history shows each party that it changed as they were before: name, birth year and district.
+- A case that has been opened to everyone stays so if its caller is corrected.
 - An adviser who is refused a case isn't told that a conflict is the reason.
 - An adviser is listed from the moment they're invited.
 - Notes can't be edited. A closed case's adviser still holds it, and can read their notes.
@@ -58,4 +56,6 @@ What never happens:
 - A caller who has had several advisers is kept for the one on their latest case who can take the new one.
 - Correcting a party sends all of that party's matches back for review. Taking back a confirmation sends back all of the left-hand party's confirmed matches.
 - Nothing that's typed is stored on the device, so the page asks before leaving a call, a correction or a note that hasn't been saved.
+- Changing an address takes the account's password and a code that's mailed to the new address. One that another account has is refused. The old address is told, and no longer signs in.
+- When a sign-in ends, an open screen hides its contents, and keeps what was typed for the same person's next sign-in.
 - The page is in Vietnamese or English, by the browser's language or a link on the sign-in and account screens. Mail is in English.
