@@ -16,6 +16,7 @@ pub data Case {
   recorded_at: Moment,
   stage: Stage = :waiting,
   taken_by: List<Text> = [],     // Every adviser who has ever held it.
+  handled_by: List<Text> = [],   // Everyone who has corrected it, or decided a match about it.
   is_open_to_all: Bool = false,  // even if its caller has an adviser
 } where caller_id != opponent_id
 

@@ -42,7 +42,7 @@ pub spec fn is_clear(db: State, adviser: Str, case: Case) -> Bool {
 
 spec fn is_conflict(db: State, adviser: Str, case: Case, number: Int) -> Bool {
   db.cases.row(number) is some(other)
-    and (other.taken_by.has(adviser) or other.recorded_by == adviser)
+    and (other.taken_by.has(adviser) or other.recorded_by == adviser or other.handled_by.has(adviser))
     and (other.caller_id == case.opponent_id or other.opponent_id == case.caller_id)
 }
 

@@ -82,12 +82,12 @@ data PlainNote { author: Int, text: Text }
 data PlainCase {
   guests: List<Guest>,
   phone: Text,
-  recorded_by: Int,
   holder: Int? = none,
   is_closed: Bool = false,
   is_canceled: Bool = false,
   is_open_to_all: Bool = false,
   taken_by: List<Int> = [],
+  worked_on_by: List<Int>,  // by recording it, correcting it or deciding a match about it
   notes: List<PlainNote> = [],
 }
 
@@ -134,7 +134,7 @@ fn Model.opponent(self, case: Int) -> Int { @people[2 * case + 1] }
 fn Model.has_conflict(self, adviser: Int, case: Int) -> Bool {
   for other, heard in @cases {
     are_opposed = @caller(other) == @opponent(case) or @opponent(other) == @caller(case)
-    if are_opposed and (heard.taken_by.has(adviser) or heard.recorded_by == adviser) { return true }
+    if are_opposed and (heard.taken_by.has(adviser) or heard.worked_on_by.has(adviser)) { return true }
   }
 
   false
@@ -289,7 +289,7 @@ fn Model.record(edit self, team: Team, edit rng: random.Rng) {
   case = PlainCase {
     guests: [draw_guest(edit rng), draw_guest(edit rng)],
     phone: "0912{@cases.size.zero_pad(6)}",
-    recorded_by: who,
+    worked_on_by: [who],
   }
 
   is_allowed = @staff[who].is_at_desk()
@@ -306,11 +306,13 @@ fn Model.correct(edit self, edit rng: random.Rng) {
   (who, case) = (draw_colleague(hoa + rng.below(2), edit rng), rng.below(@cases.size))
   var corrected = copy @cases[case]
   for _ in 0..=rng.below(2) { corrected.guests[rng.below(2)] = draw_guest(edit rng) }
-  is_heard = not corrected.taken_by.is_empty() or @staff[corrected.recorded_by].works_as(:adviser)
+  is_heard = not corrected.taken_by.is_empty()
+    or corrected.worked_on_by.any(it => @staff[it].works_as(:adviser))
   is_allowed =
     @staff[who].works_as(:coordinator) or (@staff[who].works_as(:intake) and not is_heard)
   change = Edit.of(@cases[case].details(), corrected.details())
   expect goes_through(@staff[who].client, Server.intake.correct(case + 1, change)) == is_allowed
+  if corrected.details() != @cases[case].details() { corrected.worked_on_by.push(who) }
   if is_allowed { @cases[case] = corrected }
 }
 
@@ -347,16 +349,23 @@ fn Model.reopen(self, team: Team, edit rng: random.Rng) {
   team.coordinator.send(Server.matches.reopen(Seen.of(pair)))
 }
 
-fn review_a_few(team: Team, edit rng: random.Rng) {
+// Anyone who is a coordinator for now does the reviewing, since they may go back to advising.
+fn Model.review_a_few(edit self, team: Team, edit rng: random.Rng) {
+  who = @staff.find_where(it => it.works_as(:coordinator)) else panic("the last always is")
+  reviewer = Team { ..team, coordinator: @staff[who].client }
   for _ in 0..5 {
     review = copy (team.to_review().first() else return)
     if rng.below(3) == 0 {
-      team.dismiss(review)
+      reviewer.dismiss(review)
     } else {
-      team.confirm(review) catch e {
+      reviewer.confirm(review) catch e {
         expect e.message.contains("they oppose each other")
-        team.dismiss(review)
+        reviewer.dismiss(review)
       }
+    }
+
+    for shown in [review.pair.subject, review.pair.candidate] {
+      @cases[shown.case_number - 1].worked_on_by.push(who)
     }
   }
 }
@@ -425,7 +434,7 @@ test "on a random day, everyone can see and do just what the model says" with sc
         0..=3 => model.record(team, edit rng)
         4 | 5 => model.correct(edit rng)
         6 => model.reopen(team, edit rng)
-        7..=14 => review_a_few(team, edit rng)
+        7..=14 => model.review_a_few(team, edit rng)
         15 => model.cancel(team, edit rng)
         16 => model.open_to_all(team, edit rng)
         17 => model.add_match(team, edit rng)

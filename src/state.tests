@@ -16,7 +16,8 @@ fn dispute(caller: Str, opponent: Str) -> Case {
 }
 
 // Cases 1 and 2 share an unreviewed match. Cases 3, 4 and 5 all oppose each other, and Mai has 3.
-// Its caller has come back in case 6. Mai has closed case 8, and case 9 was canceled.
+// Its caller has come back in case 6. Mai has closed case 8, and case 9 was canceled. Vy has
+// corrected case 5.
 fn sample_state() -> State {
   var sample = State {}
   sample.cases.insert(1, dispute("Lan", "Hùng"))
@@ -24,7 +25,7 @@ fn sample_state() -> State {
   sample.matches.insert("m", hung_match(:unreviewed))
   sample.cases.insert(3, taken(dispute("Bình", "Cúc"), "mai"))
   sample.cases.insert(4, dispute("Cúc", "Dũng"))
-  sample.cases.insert(5, dispute("Dũng", "Bình"))
+  sample.cases.insert(5, Case { ..dispute("Dũng", "Bình"), handled_by: ["vy"] })
   sample.cases.insert(6, dispute("Bình", "Em"))
   sample.cases.insert(8, Case {
     ..taken(dispute("Hà", "Khoa"), "mai"),
@@ -80,6 +81,7 @@ test "no case is deleted, or forgets who has heard it" {
   rule = "no case is deleted, or forgets who has heard it"
   expect broken_rule("mai", db => db.cases.remove(4)) == rule
   expect broken_rule("mai", db => db.cases.put(3, dispute("Bình", "Cúc"))) == rule
+  expect broken_rule("mai", db => db.cases.put(5, dispute("Dũng", "Bình"))) == rule
 }
 
 fn set_stage(edit db: State, number: Int, stage: Stage) {
@@ -112,7 +114,14 @@ test "only a coordinator opens a case to everyone" {
 
 type Detail = caller | opponent | topic | inquiry
 
-fn correct(edit db: State, number: Int, detail: Detail) {
+fn handle(edit db: State, numbers: [Int], user_id: Str) {
+  for number in numbers {
+    _ = db.cases.update(number, case => { case.handled_by.push(user_id) })
+  }
+}
+
+fn correct(edit db: State, number: Int, detail: Detail, user_id: Str) {
+  handle(edit db, [number], user_id)
   match detail {
     :caller => _ = db.cases.update(number, case => { case.caller.birth_year = 1975 })
     :opponent => _ = db.cases.update(number, case => { case.opponent.name = "Oanh" })
@@ -126,17 +135,19 @@ const details_rule =
 
 test "only the desk sets a call's details, and only a coordinator once it's been heard" {
   (heard, unheard, detail) = (3, 4, each(Detail.all))
-  expect broken_rule("hoa", :intake, db => correct(edit db, unheard, detail)) is none
-  expect broken_rule("ha", :coordinator, db => correct(edit db, heard, detail)) is none
-  expect broken_rule("hoa", :intake, db => correct(edit db, heard, detail)) == details_rule
-  expect broken_rule("mai", db => correct(edit db, each(heard, unheard), detail)) == details_rule
+  expect broken_rule("hoa", :intake, db => correct(edit db, unheard, detail, "hoa")) is none
+  expect broken_rule("ha", :coordinator, db => correct(edit db, heard, detail, "ha")) is none
+  expect broken_rule("hoa", :intake, db => correct(edit db, heard, detail, "hoa")) == details_rule
+  expect broken_rule("mai", db => correct(edit db, each(heard, unheard), detail, "mai"))
+    == details_rule
 }
 
-test "a call has been heard once its recorder is an adviser" {
+test "a call has been heard once anyone who worked on it is an adviser" {
   var before = sample_state(), tx = saved_state.fake_tx("vy", Moment.epoch(), Role.intake.rank())
-  before.advisers.insert("hoa", Moment.epoch())
+  handle(edit before, [4], "ha")
+  before.advisers.insert(each("hoa", "ha"), Moment.epoch())
   var after = copy before
-  correct(edit after, 4, each(Detail.all))
+  correct(edit after, 4, each(Detail.all), "vy")
   saved_state.run_rules(before, after, edit tx)
   expect tx.broken_rule?.text() == details_rule
 }
@@ -153,12 +164,31 @@ test "a case names whoever recorded it" {
     == "a case names whoever recorded it"
 }
 
+test "a case names whoever corrected it" {
+  expect broken_rule("ha", :coordinator, db => correct(edit db, 4, each(Detail.all), "vy"))
+    == "a case names whoever corrected it"
+}
+
+fn decide(edit db: State, verdict: Verdict, user_id: Str) {
+  db.matches.put("m", hung_match(verdict))
+  handle(edit db, [1, 2], user_id)
+}
+
+test "both cases name whoever decided their match" {
+  expect broken_rule("ha", :coordinator, db => {
+    db.matches.put("m", hung_match(:different))
+    handle(edit db, [each(1, 2), 4], "ha")
+  }) == "both cases name whoever decided their match"
+}
+
 test "only a coordinator decides a match, and none is deleted" {
   rule = "only a coordinator decides a match, and none is deleted"
-  dismissed = hung_match(:different)
-  expect broken_rule("ha", :coordinator, db => db.matches.put("m", dismissed)) is none
-  expect broken_rule("hoa", each(Role.intake, Role.adviser), db => db.matches.put("m", dismissed))
-    == rule
+  expect broken_rule("ha", :coordinator, db => decide(edit db, :different, "ha")) is none
+  expect broken_rule(
+    "hoa",
+    each(Role.intake, Role.adviser),
+    db => decide(edit db, :different, "hoa"),
+  ) == rule
   expect broken_rule("ha", :coordinator, db => db.matches.remove("m")) == rule
 }
 
@@ -169,14 +199,16 @@ test "a match stays with its two parties" {
     == "a match stays with its two parties"
 }
 
-fn make_case_2_hungs(edit db: State) { db.cases.put(2, dispute("Hùng", "Tâm")) }
+fn make_case_2_hungs(edit db: State) {
+  _ = db.cases.update(2, case => { case.caller_id = "Hùng" })
+}
 
 test "a match's parties are one person exactly if it's confirmed" {
   rule = "a match's parties are one person exactly if it's confirmed"
-  expect broken_rule("ha", :coordinator, db => db.matches.put("m", hung_match(:same))) == rule
+  expect broken_rule("ha", :coordinator, db => decide(edit db, :same, "ha")) == rule
   expect broken_rule("ha", :coordinator, db => make_case_2_hungs(edit db)) == rule
   expect broken_rule("ha", :coordinator, db => {
-    db.matches.put("m", hung_match(:same))
+    decide(edit db, :same, "ha")
     make_case_2_hungs(edit db)
   }) is none
 }
@@ -212,6 +244,15 @@ test "no adviser takes both sides, even in one change" {
     give(edit db, 4, "son")
     give(edit db, 5, "son")
   }) == "no adviser takes both sides"
+}
+
+test "no adviser takes the other side of a call that they worked on at the desk" {
+  var before = sample_state(), tx = saved_state.fake_tx("vy", Moment.epoch(), Role.adviser.rank())
+  before.advisers.insert("vy", Moment.epoch())
+  var after = copy before
+  give(edit after, 4, "vy")
+  saved_state.run_rules(before, after, edit tx)
+  expect tx.broken_rule?.text() == "no adviser takes both sides"
 }
 
 test "no case is taken with an unreviewed match" {
@@ -256,7 +297,7 @@ test "an open case's adviser counts as having heard it" {
   var tx = saved_state.fake_tx("ha", Moment.epoch(), Role.coordinator.rank())
   set_stage(edit before, 4, :open("son"))
   var after = copy before
-  correct(edit after, 4, :topic)
+  correct(edit after, 4, :topic, "ha")
   saved_state.run_rules(before, after, edit tx)
   expect tx.broken_rule?.text() == "an open case's adviser counts as having heard it"
 }

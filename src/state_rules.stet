@@ -22,6 +22,7 @@ pub State is saved_state.Stored {
       new_case is some(case)
         and case.recorded_by == was.recorded_by
         and was.taken_by.all(id => case.taken_by.has(id))
+        and was.handled_by.all(id => case.handled_by.has(id))
     })
 
     kept_cases = tx.keeps_rule("no case is deleted, or forgets who has heard it", nothing_forgotten)
@@ -80,6 +81,17 @@ pub State is saved_state.Stored {
     kept_recorder = tx.keeps_rule("a case names whoever recorded it", names_recorder)
     proved require kept_recorder
 
+    names_corrector = cases.all_changes(before.cases, (_, old_case, new_case) => {
+      (some(was), some(case)) = (old_case, new_case) else return true
+      has_same_details(was, case) or case.handled_by.has(tx.user_id)
+    })
+      and inquiries.all_changes(before.inquiries, (number, old_inquiry, _) => {
+        old_inquiry is none or after.was_handled_by(number, tx.user_id)
+      })
+
+    kept_corrector = tx.keeps_rule("a case names whoever corrected it", names_corrector)
+    proved require kept_corrector
+
     decided_properly = matches.all_changes(before.matches, (_, _, saved) => {
       saved is some(changed) and (changed.verdict is :unreviewed or is_coordinator)
     })
@@ -87,6 +99,16 @@ pub State is saved_state.Stored {
     kept_matches =
       tx.keeps_rule("only a coordinator decides a match, and none is deleted", decided_properly)
     proved require kept_matches
+
+    // A verdict settles every match between two people, though only one of those was shown.
+    names_decider = not any_verdict(before, after, _ => true)
+      or any_verdict(before, after, saved => {
+        after.was_handled_by(saved.subject.case_number, tx.user_id)
+          and after.was_handled_by(saved.candidate.case_number, tx.user_id)
+      })
+
+    kept_decider = tx.keeps_rule("both cases name whoever decided their match", names_decider)
+    proved require kept_decider
 
     // Pointing a match at someone else would be as good as deleting it.
     same_parties = matches.all_changes(before.matches, (_, old_match, new_match) => {
@@ -183,9 +205,23 @@ fn has_same_details(was: Case, case: Case) -> Bool {
 
 // This doesn't ask access.stet, or a mistake there would change the rule along with the code.
 fn State.may_set_details(self, rank: Int, old_case: Case?) -> Bool {
-  is_heard =
-    old_case is some(was) and (not was.taken_by.is_empty() or @advisers.has(was.recorded_by))
+  is_heard = old_case is some(was)
+    and (not was.taken_by.is_empty()
+      or @advisers.has(was.recorded_by)
+      or was.handled_by.any(id => @advisers.has(id)))
   if is_heard { rank == Role.coordinator.rank() } else { rank != Role.adviser.rank() }
+}
+
+fn State.was_handled_by(self, number: Int, user_id: Str) -> Bool {
+  @cases.get(number) is some(case) and case.handled_by.has(user_id)
+}
+
+// Whether the change confirms or dismisses a match that passes `test`.
+inline fn any_verdict(before: State, after: State, test: fn(Match) -> Bool) -> Bool {
+  not after.matches.all_changes(before.matches, (_, old_match, new_match) => {
+    saved = new_match else return true
+    saved.verdict is :unreviewed or old_match?.verdict == saved.verdict or not test(saved)
+  })
 }
 
 // Conflicts are looked for in `after`, so that one change can't take both sides together.
