@@ -32,13 +32,14 @@ To check a change, run `stet prove --thorough` and `stet test --thorough --scrip
 **Proved, for every mutation** (src/state_rules.stet):
 - Two alike parties in different cases are one person, or those two people have been put before a coordinator. The exception is a pair that an earlier release left uncompared, until either is corrected.
 - A match's parties are on file as one person exactly when it's confirmed. Only a coordinator confirms or dismisses a match, and it always stays with its two parties.
-- No adviser takes a case if they've heard from its opposing party, or from someone who was against its caller. That covers two cases taken together, and calls that they recorded. Nor do they keep an open case once a late match shows such a conflict.
+- No adviser takes a case if they've heard from its opposing party, or from someone who was against its caller. That covers two cases taken together, and calls that they recorded, corrected or decided a match about. Nor do they keep an open case once a late match shows such a conflict.
 - No case is taken while either party has an unreviewed match.
 - An adviser takes only a waiting case, for themselves, and not one that's kept for someone else. They have to be on the roster, and keep no open case when they leave it.
-- Only its holder closes a case, only the desk cancels a waiting one, and both are final. Only a coordinator opens a case to everyone, or corrects one that an adviser has taken, or recorded before joining the roster. No adviser records or corrects a call.
+- Only its holder closes a case, only the desk cancels a waiting one, and both are final. Only a coordinator opens a case to everyone, or corrects one that an adviser has taken, or worked on at the desk before joining the roster. No adviser records or corrects a call, and whoever does counts as having heard it.
 - Notes are only added, by the holder of an open case. No case, question, match, note or line of history is deleted, and no case forgets who has heard it. A correction does replace the names and the question.
 
-**Proved, for the functions that decide** (src/access.stet, src/likeness.stet and src/returning.stet):
+**Proved, for the functions that decide** (src/access.stet, src/likeness.stet, src/returning.stet and src/verdicts.stet):
+- Confirming or dismissing a match counts as hearing both of its calls.
 - A saved note opens only for its author, while they're an adviser who holds the case. A caller's question and phone number open for the desk, and for an adviser only if they hold the case. No other code can open either.
 - The check for taking a case refuses no adviser whom the rules above allow.
 - A returning caller is kept for one of their earlier advisers whenever one still holds or has closed another of their cases, is on the roster, has no conflict and hasn't had this case before, unless it has been opened to all.
@@ -48,7 +49,8 @@ To check a change, run `stet prove --thorough` and `stet test --thorough --scrip
 
 **Checked at run time, and not proved:**
 - A start on another release's data checks that its matches agree with who is who, and that no open case has a conflict. It refuses to start otherwise, and it's proved that those checks are enough.
-- Each change checks that a new person's id is unused, which the proofs about matches rely on, and that only a coordinator sets someone else's name.
+- Each change checks that a new person's id is unused, and that whoever corrects a call or decides a match has no open case. The proofs about matches and conflicts rely on those.
+- Each change also checks that a verdict, however it's made, counts as hearing two calls that it's about, and that only a coordinator sets someone else's name.
 
 **Only tested:**
 - Reading names, birth years and districts, and that no needless match is suggested. Random names are compared with a plain model, every title is tried before both names of a pair, and the ways of writing a name or a district are tried against each other.
@@ -59,7 +61,7 @@ To check a change, run `stet prove --thorough` and `stet test --thorough --scrip
 - That it stays quick, with 3,000 calls, or with one opponent in 840 cases.
 - All of the page. Scenes cover races, stale screens, lost replies and crashes.
 
-The app can't match a nickname or a misspelling by itself, though a coordinator can add that match. It doesn't know what someone read as an intake worker or a coordinator before becoming an adviser, beyond the calls that they recorded. Whoever can read the server's disk can read the notes. NOTES.md's open questions have the other known gaps. No native speaker has checked the Vietnamese, which is in site/catalogs/vi.json.
+The app can't match a nickname or a misspelling by itself, though a coordinator can add that match. Reading alone doesn't count as hearing a call. So someone who only read one at the desk can take its other side once they're an adviser, and so can someone whose corrections and verdicts came before the app counted those. Whoever can read the server's disk can read the notes. No native speaker has checked the Vietnamese, which is in site/catalogs/vi.json.
 
 ## The code
 Start at src/case.stet and src/state_rules.stet. spelling, likeness, namesakes, identity and verdicts work out who is who, and conflicts and returning say who may take a case. on_file has the words that their claims use. The screens are in site/src/.

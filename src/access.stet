@@ -47,7 +47,9 @@ pub fn holds(user: User, case: Case) -> Bool { may(user, :advise) and case.holde
 
 // Once an adviser has heard a case, its names are what keeps them from the other side.
 fn may_correct(db: State, user: User, case: Case) -> Bool {
-  is_heard = not case.taken_by.is_empty() or db.advisers.has(case.recorded_by)
+  is_heard = not case.taken_by.is_empty()
+    or db.advisers.has(case.recorded_by)
+    or case.handled_by.any(id => db.advisers.has(id))
   may(user, if is_heard { :coordinate } else { :answer_calls })
 }
 
@@ -84,8 +86,23 @@ pub fn desk_case(db: State, user: User, number: Int) -> Case {
 
 pub fn case_to_correct(db: State, user: User, number: Int) -> Case {
   case = desk_case(db, user, number)
+  check_still_at_desk(db, user)
   if may_correct(db, user, case) { return case }
   fail calls.forbidden("An adviser has heard this case, so only a coordinator can correct it.")
+}
+
+// `user` has the role that they had when the request arrived. If they've been made an adviser
+// since, they could hear a call whose other side they've just taken.
+fn check_still_at_desk(db: State, user: User) {
+  claim if succeeds { conflicts.has_no_open_case(db, user.id) }
+
+  if db.advisers.has(user.id) {
+    fail calls.forbidden("That's only for intake workers and coordinators.")
+  }
+
+  if not db.cases.all_with_key(it => it.open, user.id).keys().is_empty() {
+    panic("an adviser who leaves keeps no open case")
+  }
 }
 
 pub fn case_to_take(db: State, user: User, number: Int) -> Case {
@@ -130,6 +147,7 @@ pub fn open_case(db: State, user: User, number: Int) -> Case {
 
 pub fn match_to_decide(db: State, user: User, id: Str) -> Match {
   permit(user, :coordinate)
+  check_still_at_desk(db, user)
   db.matches.get(id) else fail calls.not_found()
 }
 

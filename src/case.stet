@@ -35,9 +35,13 @@ pub fn Case.holder(self) -> Text? {
   }
 }
 
-// An intake worker hears the caller too, and may become an adviser later.
+// Whoever works on a call at the desk hears it too, and may become an adviser later.
 pub fn Case.was_heard_by(self, user_id: Str) -> Bool {
-  @recorded_by == user_id or @taken_by.has(user_id)
+  @recorded_by == user_id or @handled_by.has(user_id) or @taken_by.has(user_id)
+}
+
+pub fn Case.add_handler(edit self, user_id: Str) {
+  if not @handled_by.has(user_id) { @handled_by.push(user_id) }
 }
 
 pub data CaseIndexes {

@@ -42,7 +42,9 @@ pub spec fn is_clear(db: State, adviser: Str, case: Case) -> Bool {
 
 spec fn is_conflict(db: State, adviser: Str, case: Case, number: Int) -> Bool {
   db.cases.row(number) is some(other)
-    and (other.taken_by.has(adviser) or other.recorded_by == adviser or other.handled_by.has(adviser))
+    and (other.taken_by.has(adviser)
+      or other.recorded_by == adviser
+      or other.handled_by.has(adviser))
     and (other.caller_id == case.opponent_id or other.opponent_id == case.caller_id)
 }
 
@@ -62,6 +64,10 @@ pub spec fn has_clear_holder(db: State, number: Int) -> Bool {
   if db.cases.row(number) is some(case) and case.stage is :open(adviser) {
     is_clear(db, adviser, case)
   }
+}
+
+pub spec fn has_no_open_case(db: State, user_id: Str) -> Bool {
+  every number: Int { db.cases.row(number)?.stage != :open(user_id) }
 }
 
 // The adviser of an open case, if they've turned out to have heard its other side.

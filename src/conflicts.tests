@@ -134,7 +134,9 @@ fn Model.opponent(self, case: Int) -> Int { @people[2 * case + 1] }
 fn Model.has_conflict(self, adviser: Int, case: Int) -> Bool {
   for other, heard in @cases {
     are_opposed = @caller(other) == @opponent(case) or @opponent(other) == @caller(case)
-    if are_opposed and (heard.taken_by.has(adviser) or heard.worked_on_by.has(adviser)) { return true }
+    if are_opposed and (heard.taken_by.has(adviser) or heard.worked_on_by.has(adviser)) {
+      return true
+    }
   }
 
   false

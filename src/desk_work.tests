@@ -1,7 +1,7 @@
 // Whoever has worked on a call at the desk has heard it, and may become an adviser later.
 import calls { Edit, Seen }
 import tasks
-import server/scenarios { TestClient }
+import server/scenarios { TestClient, wait }
 import ../share/terms { Party }
 import ./hotline { Team, available, binh, call, hung, lan, new_team, stranger, tam }
 import ./intake
@@ -84,5 +84,30 @@ test "a verdict doesn't count as hearing the two people's other calls" with scen
     _ = (team.record_confirmed(stranger(1), lan), team.record_confirmed(stranger(2), binh))
     make_adviser(team, "ha")
     expect available(ha) == [1, 2, 3, 4]
+  })
+}
+
+test "a correction that's still arriving when its sender takes the other side is refused"
+    with scenarios {
+  play(() => {
+    team = new_team()
+    for (caller, opponent) in [(lan, hung), (hung, lan)] {
+      record_as_coordinator(team, caller, opponent)
+    }
+
+    for review in team.to_review() { team.confirm(review) }
+    correcting =
+      Server.intake.correct(1, Edit.of(call(lan, hung), call(lan, hung, question: "Who pays?")))
+    _ = tasks.all(
+      () => {
+        expect team.hoa.with_slow_body(4s).send(correcting) fails e and e.kind is :forbidden
+      },
+      () => {
+        wait(1s)
+        make_adviser(team, "hoa")
+        team.take_case(team.hoa, 2)
+      },
+    )
+    expect team.summary(2).status is :open
   })
 }

@@ -77,7 +77,14 @@ export mutation correct(
   if details == old_details { return details }
   check_details(details, tx.now)
 
-  case = Case { ..was, caller: details.caller, opponent: details.opponent, topic: details.topic }
+  var case = Case {
+    ..was,
+    caller: details.caller,
+    opponent: details.opponent,
+    topic: details.topic,
+  }
+
+  case.add_handler(user.id)
   db.cases.put(number, case)
   db.inquiries.put(number, Private(user.id, details.inquiry()))
   history.add(edit db, edit tx, number, :corrected)

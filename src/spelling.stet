@@ -41,9 +41,9 @@ pub fn bare_words(text: Str) -> List<Text> { words(text).map(word => word.bare) 
 
 table usual_gap(c: Char) -> Str {
   '\'' or '’' or '‘' or '`' => "'"
-  '(' => " ( "
-  ')' => " ) "
-  else => " "
+  '('                       => " ( "
+  ')'                       => " ) "
+  else                      => " "
 }
 
 table usual_letter(c: Char) -> Char {
@@ -189,7 +189,9 @@ pub fn district_key(district: Str) -> Text {
 // These are spelled as `Word.bare` is, and run together so that no punctuation matters.
 const ways_of_not_knowing: [Str] = ["khongro", "khongbiet", "chuaro", "unknown"]
 
-pub fn says_unknown(district: Str) -> Bool { ways_of_not_knowing.has(bare_words(district).join("")) }
+pub fn says_unknown(district: Str) -> Bool {
+  ways_of_not_knowing.has(bare_words(district).join(""))
+}
 
 // Whether the name that `district` starts with comes anywhere in `address`. Nothing may mark where
 // a name ends and its province begins, so this goes by its number or its first two words.

@@ -107,8 +107,7 @@ pub State is saved_state.Stored {
           and after.was_handled_by(saved.candidate.case_number, tx.user_id)
       })
 
-    kept_decider = tx.keeps_rule("both cases name whoever decided their match", names_decider)
-    proved require kept_decider
+    tx.guard_rule("both cases name whoever decided their match", names_decider)
 
     // Pointing a match at someone else would be as good as deleting it.
     same_parties = matches.all_changes(before.matches, (_, old_match, new_match) => {

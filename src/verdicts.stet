@@ -20,16 +20,19 @@ pub fn confirm(edit db: State, edit tx: Tx, saved: Match) -> List<Int> {
     matches_agree(db)
   }
 
-  claim if succeeds and holders_are_clear(old db) { holders_are_clear(db) }
+  claim if succeeds and can_hear(old db, old tx.user_id) { holders_are_clear(db) }
   claim if succeeds { overlooks_nobody_new(old db, db) }
+  claim if succeeds { have_been_heard(db, saved, tx.user_id) }
 
   (kept, merged) = (person_of(db, saved.candidate), person_of(db, saved.subject))
+  hear_both_calls(edit db, tx.user_id, saved)
+  spec heard = db
   settle(edit db, saved, :same)
   add_to_histories(edit db, edit tx, saved, other => :match_confirmed(other))
   make_one_person(edit db, mentions_of(db, merged), kept)
   spec joined = db
   withdrawn = withdraw_conflicted(edit db, edit tx, kept)
-  proof if holders_are_clear(old db) { conflicts.joining_only_affects(kept, old db, joined, db) }
+  proof if holders_are_clear(heard) { conflicts.joining_only_affects(kept, heard, joined, db) }
   proof on_file.searching_again_is_enough(old db, db)
   withdrawn
 }
@@ -69,9 +72,33 @@ fn withdraw_conflicted(edit db: State, edit tx: Tx, person: Str) -> List<Int> {
 
 pub fn dismiss(edit db: State, edit tx: Tx, saved: Match) {
   claim if is_of_two_people(old db, saved) and matches_agree(old db) { matches_agree(db) }
+  claim if can_hear(old db, old tx.user_id) { holders_are_clear(db) }
+  claim overlooks_nobody_new(old db, db)
+  claim have_been_heard(db, saved, tx.user_id)
 
+  hear_both_calls(edit db, tx.user_id, saved)
   settle(edit db, saved, :different)
   add_to_histories(edit db, edit tx, saved, other => :match_dismissed(other))
+  proof on_file.searching_again_is_enough(old db, db)
+}
+
+// A review shows both callers' questions, and whoever decides it may become an adviser later.
+fn hear_both_calls(edit db: State, user_id: Str, saved: Match) {
+  _ = db.cases.update(saved.subject.case_number, case => case.add_handler(user_id))
+  _ = db.cases.update(saved.candidate.case_number, case => case.add_handler(user_id))
+  prove if can_hear(old db, user_id) { holders_are_clear(db) }
+  prove every it: Mention { person_at(db, it) == person_at(old db, it) }
+}
+
+// Whether no open case has a conflict, and none could get one from what this person hears.
+pub spec fn can_hear(db: State, user_id: Str) -> Bool {
+  holders_are_clear(db) and conflicts.has_no_open_case(db, user_id)
+}
+
+pub spec fn have_been_heard(db: State, saved: Match, user_id: Str) -> Bool {
+  every number in [saved.subject.case_number, saved.candidate.case_number] {
+    if db.cases.row(number) is some(case) { case.handled_by.has(user_id) }
+  }
 }
 
 // Takes a verdict back. One party may be joined to a person by several confirmed matches, so all of
