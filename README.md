@@ -36,7 +36,7 @@ To check a change, run `stet prove --thorough` and `stet test --thorough --scrip
 - No case is taken while either party has an unreviewed match.
 - An adviser takes only a waiting case, for themselves, and not one that's kept for someone else. They have to be on the roster, and keep no open case when they leave it.
 - Only its holder closes a case, only the desk cancels a waiting one, and both are final. Only a coordinator opens a case to everyone, or corrects one that an adviser has taken, or worked on at the desk before joining the roster. No adviser records or corrects a call, and whoever does counts as having heard it.
-- Notes are only added, by the holder of an open case. No case, question, match, note or line of history is deleted, and no case forgets who has heard it. A correction does replace the names and the question.
+- Notes are only added, by the holder of an open case. No case, question, match, note or line of history is deleted, and no case forgets who has heard it. A correction does replace the question, but a party that it replaces stays in the case's history.
 
 **Proved, for the functions that decide** (src/access.stet, src/likeness.stet, src/returning.stet and src/verdicts.stet):
 - Confirming or dismissing a match counts as hearing both of its calls.

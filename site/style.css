@@ -93,6 +93,7 @@ form.call { max-width: none }
 }
 #new-note textarea { min-height: 7rem }
 .history { padding: 0; list-style: none }
+.history .former { color: var(--side); overflow-wrap: anywhere }
 .history li {
   position: relative;
   margin: 0;

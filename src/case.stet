@@ -123,4 +123,7 @@ pub type Happening =
   | closed
   | canceled
 
-pub data Event { what: Happening, user_id: Text, at: Moment }
+// A party as they were before a correction. They're shown in the history, and aren't matched.
+pub data FormerParty { side: Side, party: Party }
+
+pub data Event { what: Happening, user_id: Text, at: Moment, replaced: List<FormerParty> = [] }

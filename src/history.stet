@@ -2,14 +2,21 @@
 import server/backend { Tx, User }
 import ./access
 import ./account
-import ./case { Event, Happening }
+import ./case { Event, FormerParty, Happening }
 import ./state { State }
 
-pub fn add(edit db: State, edit tx: Tx, number: Int, what: Happening) {
-  db.history.insert((number, tx.new_id()), Event { what, user_id: tx.user_id, at: tx.now })
+pub fn add(
+  edit db: State,
+  edit tx: Tx,
+  number: Int,
+  what: Happening,
+  replaced: [FormerParty] = [],
+) {
+  event = Event { what, user_id: tx.user_id, at: tx.now, replaced }
+  db.history.insert((number, tx.new_id()), event)
 }
 
-pub data Line { key id: Text, what: Happening, who: Text, at: Moment }
+pub data Line { key id: Text, what: Happening, who: Text, at: Moment, replaced: List<FormerParty> }
 
 // The oldest comes first.
 export query of_case(user: User, db: State, number: Int) -> List<Line> {
@@ -21,6 +28,7 @@ export query of_case(user: User, db: State, number: Int) -> List<Line> {
       what: event.what,
       who: account.name_of(db, event.user_id),
       at: event.at,
+      replaced: event.replaced,
     }
   })
 }

@@ -5,7 +5,7 @@ import server/backend { Tx, User }
 import server/private_rows { Private }
 import ../share/terms { Party, Phone, Question, Side, Topic }
 import ./access
-import ./case { Case, Inquiry, Mention }
+import ./case { Case, FormerParty, Inquiry, Mention }
 import ./cases { Summary }
 import ./conflicts { holders_are_clear }
 import ./history
@@ -87,8 +87,9 @@ export mutation correct(
   case.add_handler(user.id)
   db.cases.put(number, case)
   db.inquiries.put(number, Private(user.id, details.inquiry()))
-  history.add(edit db, edit tx, number, :corrected)
   sides = Side.all.filter(side => case.party(side) != was.party(side))
+  replaced = sides.map(side => FormerParty { side, party: was.party(side) })
+  history.add(edit db, edit tx, number, :corrected, replaced: replaced)
   spec corrected = db
   verdicts.review_afresh(edit db, edit tx, sides.map(side => Mention { case_number: number, side }))
   proof if (old db).is_valid() {

@@ -6,7 +6,8 @@ import server/members
 import server/private_rows { Private }
 import server/saved_state
 import server/store
-import ./case { Case, CaseIndexes, Event, Inquiry, Match, MatchIndexes, Note }
+import ../share/terms { Side }
+import ./case { Case, CaseIndexes, Event, FormerParty, Inquiry, Match, MatchIndexes, Note }
 import ./conflicts { holders_are_clear }
 import ./identity
 import ./on_file { matches_agree, overlooks_nobody_new }

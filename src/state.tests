@@ -122,6 +122,14 @@ fn handle(edit db: State, numbers: [Int], user_id: Str) {
 
 fn correct(edit db: State, number: Int, detail: Detail, user_id: Str) {
   handle(edit db, [number], user_id)
+  was = db.cases.get(number) else panic("it's in the sample")
+  db.history.insert((number, "b"), Event {
+    what: :corrected,
+    user_id,
+    at: Moment.epoch(),
+    replaced: Side.all.map(side => FormerParty { side, party: was.party(side) }),
+  })
+
   match detail {
     :caller => _ = db.cases.update(number, case => { case.caller.birth_year = 1975 })
     :opponent => _ = db.cases.update(number, case => { case.opponent.name = "Oanh" })
@@ -274,6 +282,14 @@ test "notes are only added, by the holder of an open case" {
 test "history is never rewritten" {
   expect broken_rule("ha", :coordinator, db => db.history.remove((3, "a")))
     == "history is never rewritten"
+}
+
+test "a party who is replaced stays in the history" {
+  side = each(Side.all)
+  expect broken_rule("ha", :coordinator, db => {
+    correct(edit db, 4, if side is :caller { :caller } else { :opponent }, "ha")
+    _ = db.history.update((4, "b"), event => event.replaced.retain(it => it.side != side))
+  }) == "a party who is replaced stays in the history"
 }
 
 test "a returning caller goes to their own adviser" {

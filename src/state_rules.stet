@@ -138,6 +138,21 @@ pub State is saved_state.Stored {
     kept_history = tx.keeps_rule("history is never rewritten", history_is_fixed)
     proved require kept_history
 
+    leaves_a_trace = cases.all_changes(before.cases, (number, old_case, new_case) => {
+      (some(was), some(case)) = (old_case, new_case) else return true
+      Side.all.all(side => {
+        former = FormerParty { side, party: was.party(side) }
+        case.party(side) == former.party
+          or history.all()
+            .under(number)
+            .values()
+            .any(it => it.at == tx.now and it.replaced.has(former))
+      })
+    })
+
+    kept_trace = tx.keeps_rule("a party who is replaced stays in the history", leaves_a_trace)
+    proved require kept_trace
+
     if not tx.skips_proof {
       // No mutation breaks the invariants below. Their guards are for the rows that a start finds.
       proved require if before.is_valid() { matches_agree(after) }

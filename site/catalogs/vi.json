@@ -38,6 +38,8 @@
   "site/src/history_panel.Say.confirmed: Match with case {number} confirmed": "Xác nhận trùng người với hồ sơ {number}",
   "site/src/history_panel.Say.dismissed: Match with case {number} dismissed": "Xác nhận không trùng người với hồ sơ {number}",
   "site/src/history_panel.Say.reopened: Match with case {number} sent back for review": "Yêu cầu đối chiếu lại với hồ sơ {number}",
+  "site/src/history_panel.Say.caller_was: The caller was: {party}": "Người gọi trước khi sửa: {party}",
+  "site/src/history_panel.Say.opponent_was: The opposing party was: {party}": "Bên kia trước khi sửa: {party}",
   "site/src/match_list.Say.called_about: Called about {name}": "Gọi về việc với {name}",
   "site/src/match_list.Say.named_by: Named by {name}": "Do {name} nêu tên",
   "site/src/match_list.Say.also_in: Also in cases: {numbers}": "Cũng có trong hồ sơ: {numbers}",

@@ -1,13 +1,16 @@
 // What has happened to a case.
 import locale
 import messages { translate }
-import ../../src/case { Happening }
+import ../../src/case { FormerParty, Happening }
 import ../../src/history
+import ./words
 
 table Say                 | text: Literal? {
   confirmed(number: Text) | `Match with case {number} confirmed`
   dismissed(number: Text) | `Match with case {number} dismissed`
   reopened(number: Text)  | `Match with case {number} sent back for review`
+  caller_was(party: Text) | `The caller was: {party}`
+  opponent_was(party: Text) | `The opposing party was: {party}`
 }
 
 Say is translated
@@ -23,11 +26,20 @@ pub view History(number: Int) {
       for line in lines {
         <li>
           <p>{describe(line.what)}</p>
+          for former in line.replaced key former.side {
+            <p class="former {former.side.name}">{describe_former(former)}</p>
+          }
           <small class="muted">"{line.who} · {locale.date_time(line.at)}"</small>
         </li>
       }
     </ol>
   </section>
+}
+
+fn describe_former(former: FormerParty) -> Text {
+  details = words.particulars(former.party) else translate("No birth year or district")
+  party: Text = "{former.party.name} · {details}"
+  say(if former.side is :caller { :caller_was(party) } else { :opponent_was(party) })
 }
 
 fn describe(what: Happening) -> Text {
