@@ -128,9 +128,11 @@ test "no route tells an adviser a new question or phone number, once another has
 }
 
 // Each role's list says what it may use, so a route that's added later has to refuse it too.
-fn all_routes_except(allowed: Str) -> Text {
-  "/_calls/* except /_calls/account/* /_calls/reset/* /_calls/session /_calls/sign_out {allowed}"
-}
+fn all_routes_except(allowed: Str) -> Text { "/_calls/* except {for_everyone} {allowed}" }
+
+const for_everyone = """
+  /_calls/account/* /_calls/address/* /_calls/reset/* /_calls/session /_calls/sign_out
+  """
 
 const for_advisers = """
   /_calls/advising/* /_calls/notes/* /_calls/cases/* /_calls/search/find

@@ -1,10 +1,15 @@
-// The mail with a link to choose a password, for someone who is invited or has forgotten theirs.
+// The mail about an account: a link to choose a password, for someone who is invited or has
+// forgotten theirs, and the code and the notice for a change of address.
 import calls
+import error
 import logging
+import smtp
+import server/email_codes
+import server/jobs
 import server/mail
-import server/members
 import server/password_reset
 import ./mail_settings { Mailer }
+import ./state { database }
 
 // Keeps someone from waiting for a mail that can't come.
 pub fn check_can_send() {
@@ -14,9 +19,9 @@ pub fn check_can_send() {
 fn read_settings() -> (Mailer, Href) { (mail_settings.mailer(), mail_settings.site_url()) }
 
 // Sends the links to choose a password until the server stops.
-pub fn send_links<D: members.Database>(database: D) {
+pub fn send_links() {
   (mailer, site_url) = read_settings() catch e {
-    logging.warn("nobody can be invited or reset a password, since mail can't be sent: {e}")
+    logging.warn("nobody can be invited, reset a password or change address, since mail can't be sent: {e}")
     return
   }
 
@@ -39,3 +44,44 @@ fn link_text(site_url: Href, code: Str, limit: Str) -> Text {
 }
 
 const closing = "If you didn't expect this email, ignore it.\n"
+
+// Sends the codes for new addresses until the server stops.
+pub fn send_codes() {
+  (mailer, _) = read_settings() catch _ { return }  // `send_links` logs why.
+  email_codes.send_codes(database, (address, code) => {
+    text: Text = "{code}\n\nTo sign in with this address, enter that code within an hour. {closing}"
+    send(mailer, address, "Your code for Never Both Sides", text)
+  })
+}
+
+// Each job has an address that an account has stopped using.
+pub data AddressNotices {}
+pub AddressNotices is jobs.Queue { name = "address_notices" }
+
+// Someone with a stolen password could take an account by moving it, so its old address is told.
+pub fn send_notices() {
+  (mailer, _) = read_settings() catch _ { return }  // `send_links` logs why.
+  AddressNotices {}.run_calls(database, :one_peer, job => {
+    address = smtp.Address.parse_international(job.value)
+      else fail jobs.give_up(error.other("bad address"))
+    send(mailer, address, "Your address for Never Both Sides has changed", notice)
+  })
+}
+
+const notice = """
+  Your account has a new email address, and this one no longer signs in.
+
+  If you didn't change it, ask a coordinator to disable the account at once.
+
+  """
+
+fn send(mailer: Mailer, address: smtp.Address, subject: Str, text: Str) {
+  email = smtp.Mail {
+    sender: smtp.Mailbox { name: "", address: mailer.sender },
+    to: [smtp.Mailbox { name: "", address }],
+    subject,
+    text,
+  }
+
+  jobs.require_sent(mail.try_send_smtp(mailer.relay, "", email))
+}

@@ -10,6 +10,7 @@ import server/compression
 import server/config
 import server/earlier_pages
 import server/http
+import server/members
 import server/private_rows
 import server/saved_state
 import ./access
@@ -19,6 +20,9 @@ import ./state { database }
 
 // Only access.stet can look inside a caller's inquiry or an adviser's note.
 claim never uses private_rows.read_as except [access.inquiry, access.note]
+
+// Whoever could set someone else's address could sign in as them.
+claim never uses members.set_name
 
 fn main() {
   system.private_file_modes()  // so that this machine's other users can't read what it saves

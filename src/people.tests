@@ -1,4 +1,4 @@
-import test_tabs { open_tab }
+import test_tabs { css, open_tab }
 import server/scenarios { TestClient, anonymous, checkpoint }
 import ./account { mailed_code, signed_in }
 import ./main { play }
@@ -26,6 +26,7 @@ test "a coordinator invites another, demotes them, and disables them" with scena
     (office, since) = (signed_in("admin").open_tab("/account"), checkpoint())
     office.click("Team")
     office.click("Invite someone")
+    expect office.has_text(css("dialog .alert"), "A second account carries no conflicts over")
     office.type("Their name", "ann")
     office.type("Their email", "ann@example.com")
     office.type("Their role", "coordinator")

@@ -3,6 +3,7 @@ import server/backend
 import server/http
 import ./account
 import ./account_mail
+import ./address
 import ./advising
 import ./cases
 import ./hints
@@ -28,6 +29,7 @@ pub fn config() -> http.Config {
 // A file's add_routes serves its queries and mutations.
 pub fn add(edit router: backend.Router) {
   account.add_routes(edit router)
+  address.add_routes(edit router)
   advising.add_routes(edit router)
   cases.add_routes(edit router)
   hints.add_routes(edit router)
@@ -42,7 +44,9 @@ pub fn add(edit router: backend.Router) {
   roster.add_routes(edit router)
   search.add_routes(edit router)
   backend.add_sign_out(edit router, database)
-  router.background(() => account_mail.send_links(database))
+  router.background(() => account_mail.send_links())
+  router.background(() => account_mail.send_codes())
+  router.background(() => account_mail.send_notices())
 }
 
 // Says who sent each request.

@@ -3,9 +3,9 @@
 
 earlier_releases/save.py has that day. A start also tests the old rows against today's invariants.
 """
-import json, shutil, tempfile
+import json, re, shutil, tempfile, time
 from pathlib import Path
-from built_server import COORDINATOR, Browser, server
+from built_server import COORDINATOR, PASSWORD, Browser, server
 
 
 def verdicts(coordinator, case_count):
@@ -62,11 +62,21 @@ def check_old_remark(coordinator):
     assert [line["what"] for line in coordinator.call("history/of_case", number=10)] == ["recorded", "corrected"]
 
 
+def change_address(browser, email, log):
+    browser.call("address/send_code", email=email, password=PASSWORD)
+    for _ in range(200):
+        if codes := re.findall(r"(?<![\w-])\w{4}-\w{4}-\w{4}(?![\w-])", log.read_text()):
+            return browser.call("address/change", email=email, password=PASSWORD, code=codes[-1])
+        time.sleep(0.1)
+    raise SystemExit("No code was mailed.")
+
+
 releases = sorted(path.parent for path in Path(__file__).parent.glob("earlier_releases/*/answers.json"))
 assert releases
 for release in releases:
     with tempfile.TemporaryDirectory() as folder:
-        with server(shutil.copytree(release / "data", f"{folder}/data")):
+        data, log = shutil.copytree(release / "data", f"{folder}/data"), Path(folder, "log")
+        with server(data, log=log.open("w"), SMTP="log"):
             coordinator, mai, son = (Browser().sign_in(it) for it in [COORDINATOR, "mai@example.com", "son@example.com"])
             old = json.loads((release / "answers.json").read_text())
             check_old_answers(coordinator, old)
@@ -74,4 +84,8 @@ for release in releases:
             carry_on(coordinator, son)
             if len(old["statuses"]) >= 10:
                 check_old_remark(coordinator)
+            change_address(coordinator, "thu.ha@example.com", log)
+        with server(data):
+            team = Browser().sign_in("thu.ha@example.com").call("people/list")
+            assert [it["email"] for it in team if it["role"] == "coordinator"] == ["thu.ha@example.com"]
     print(f"{release.name}: upgraded")

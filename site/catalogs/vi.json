@@ -126,6 +126,14 @@
   "text: New password": "Mật khẩu mới",
   "text: Change password": "Đổi mật khẩu",
   "text: Your password has been changed.": "Đã đổi mật khẩu.",
+  "text: New email address": "Địa chỉ email mới",
+  "text: Your password": "Mật khẩu của bạn",
+  "text: Code": "Mã xác nhận",
+  "text: Change address": "Đổi địa chỉ",
+  "text: Start again": "Làm lại",
+  "text: Send a code": "Gửi mã",
+  "text: A code is on its way to the new address.": "Mã đang được gửi đến địa chỉ mới.",
+  "text: Your address has been changed. Use the new one to sign in.": "Đã đổi địa chỉ. Hãy dùng địa chỉ mới để đăng nhập.",
   "text: Add a match": "Thêm đối chiếu",
   "text: For someone who is on file under a nickname or a misspelling.": "Dành cho người đã có trong hồ sơ dưới biệt danh hoặc tên viết sai.",
   "text: This party": "Người này",
@@ -246,6 +254,7 @@
   "text: Their email": "Email",
   "text: Their role": "Vai trò",
   "text: A coordinator can demote or disable any other, including you.": "Điều phối viên có thể đổi vai trò hoặc khóa mọi điều phối viên khác, kể cả bạn.",
+  "text: Don't invite anyone who has had an account. A second account carries no conflicts over, so they could hear both sides. They can change their address on their account screen.": "Đừng mời người đã từng có tài khoản. Tài khoản thứ hai không mang theo các xung đột của tài khoản cũ, nên họ có thể nghe cả hai bên. Họ có thể tự đổi địa chỉ email ở trang tài khoản.",
   "text: Invite": "Mời",
   "text: Invited": "Đã mời",
   "text: Disabled": "Đã khóa",
@@ -300,15 +309,18 @@
   "text: A service that this site needs isn't available. Please try again.": "Một dịch vụ cần thiết đang gián đoạn. Vui lòng thử lại.",
   "text: An adviser has heard this case, so only a coordinator can correct it.": "Đã có tư vấn viên nghe trình bày ở hồ sơ này, nên chỉ điều phối viên mới sửa được.",
   "text: Choose someone from another case.": "Hãy chọn một người ở hồ sơ khác.",
+  "text: Create an account first.": "Hãy tạo tài khoản trước.",
   "text: Sign in again first.": "Hãy đăng nhập lại trước.",
   "text: That account has been disabled.": "Tài khoản này đã bị khóa.",
   "text: That account needs a code to sign in, and this page can't take one.": "Tài khoản này cần mã để đăng nhập, nhưng trang này không nhận mã.",
+  "text: That can't be done with an API key.": "Không thể làm việc này bằng khóa API.",
   "text: That case doesn't exist, or isn't open to you.": "Hồ sơ không tồn tại hoặc bạn không được xem.",
   "text: That case has already been taken, or was canceled.": "Hồ sơ đã có người nhận hoặc đã bị hủy.",
   "text: That case has been closed.": "Hồ sơ đã đóng.",
   "text: That case has to go to another adviser.": "Hồ sơ này phải do tư vấn viên khác nhận.",
   "text: That case is on hold until a coordinator has reviewed a possible match.": "Hồ sơ đang tạm giữ để điều phối viên đối chiếu một người có thể trùng.",
   "text: That case isn't being kept for anyone.": "Hồ sơ này không dành riêng cho ai.",
+  "text: That code is wrong or has expired.": "Mã không đúng hoặc đã hết hạn.",
   "text: That didn't go through, because this has changed since you saw it. Please check it and try again.": "Chưa thực hiện được vì nội dung đã thay đổi từ lúc bạn xem. Vui lòng kiểm tra rồi thử lại.",
   "text: That email address already has an account. If it's yours, sign in.": "Email này đã có tài khoản. Nếu là của bạn, hãy đăng nhập.",
   "text: That isn't a valid email address.": "Địa chỉ email không hợp lệ.",
@@ -318,6 +330,7 @@
   "text: That match has already been decided.": "Trường hợp này đã được đối chiếu rồi.",
   "text: That name or email address already has an account.": "Tên hoặc email này đã có tài khoản.",
   "text: That name or email address already has an account. If it's yours, sign in.": "Tên hoặc email này đã có tài khoản. Nếu là của bạn, hãy đăng nhập.",
+  "text: That needs a two-factor code, and this page can't take one.": "Việc này cần mã xác thực hai bước, nhưng trang này không nhận mã đó.",
   "text: That password is too common.": "Mật khẩu này quá phổ biến.",
   "text: That year hasn't come yet.": "Năm sinh không thể ở tương lai.",
   "text: That's only for advisers.": "Mục này chỉ dành cho tư vấn viên.",
