@@ -56,6 +56,7 @@ What never happens:
 - A caller who has had several advisers is kept for the one on their latest case who can take the new one.
 - Correcting a party sends all of that party's matches back for review. Taking back a confirmation sends back all of the left-hand party's confirmed matches.
 - Nothing that's typed is stored on the device, so the page asks before leaving a call, a correction or a note that hasn't been saved.
-- Changing an address takes the account's password and a code that's mailed to the new address. One that another account has is refused. The old address is told, and no longer signs in.
-- When a sign-in ends, an open screen hides its contents, and keeps what was typed for the same person's next sign-in.
+- Changing an address takes the account's password and a code that's mailed to the new address. The code lasts an hour. An address that another account has is refused, but only once its code has been entered, so that nobody can look for colleagues' addresses. The old address is told, and no longer signs in. Sign-ins that are under way go on.
+- When a sign-in ends, an open screen hides its contents, and keeps what was typed for the same person's next sign-in on that screen. A reload, or someone else's sign-in, discards it.
+- Typing counts as using a sign-in, and a screen that only follows other people's changes doesn't. A screen that nobody has touched for an hour also hides by itself, as when it's offline, and comes back at a press if the server says that its sign-in has lasted.
 - The page is in Vietnamese or English, by the browser's language or a link on the sign-in and account screens. Mail is in English.

@@ -28,6 +28,8 @@ Open http://127.0.0.1:8081 and sign in with those, as the first coordinator. Inv
 
 **Give each person only one account, ever.** A second account carries no conflicts over, so its owner could take the other side of their old cases. Everyone can change their own address on their account screen, with their password and a code that's mailed to the new one. If someone comes back after leaving, enable their old account.
 
+The computers are shared, so a sign-in ends after an hour without use, and after 12 hours at most. An open screen then hides its contents, and keeps what was typed for the same person's next sign-in there.
+
 To check a change, run `stet prove --thorough` and `stet test --thorough --scripts`.
 
 ## What's proved, and what isn't
@@ -61,10 +63,11 @@ To check a change, run `stet prove --thorough` and `stet test --thorough --scrip
 - Which cases and routes each role can see, and that no reply gives away a note, a question or a phone number.
 - That an upgrade keeps every verdict, and finds every namesake that it did. test/upgrade.py starts the build on a short day's data from each earlier release.
 - That it stays quick, with 3,000 calls, or with one opponent in 840 cases.
+- When a sign-in ends, and that an open screen then hides and keeps its typing.
 - Changing an address, though the compiler checks that no code sets someone else's.
 - All of the page. Scenes cover races, stale screens, lost replies and crashes.
 
-The app can't match a nickname or a misspelling by itself, though a coordinator can add that match. Reading alone doesn't count as hearing a call. So someone who only read one at the desk can take its other side once they're an adviser, and so can someone whose corrections and verdicts came before the app counted those. Whoever can read the server's disk can read the notes. No native speaker has checked the Vietnamese, which is in site/catalogs/vi.json.
+The app can't match a nickname or a misspelling by itself, though a coordinator can add that match. Reading alone doesn't count as hearing a call. So someone who only read one at the desk can take its other side once they're an adviser, and so can someone whose corrections and verdicts came before the app counted those. Whoever can read the server's disk or its backups can read the notes. No native speaker has checked the Vietnamese, which is in site/catalogs/vi.json.
 
 ## The code
 Start at src/case.stet and src/state_rules.stet. spelling, likeness, namesakes, identity and verdicts work out who is who, and conflicts and returning say who may take a case. on_file has the words that their claims use. The screens are in site/src/.
@@ -80,3 +83,5 @@ For a hosting service, run `stet release --verify --target x86_64-linux-gnu` and
 - DATA is the folder that it saves in, which has to be on a disk that lasts. After the first start, set DATA_THERE=1, so that it won't start empty if that disk is missing. Back it up with `out/backup --from FOLDER --to NEW_FOLDER`, and never with cp.
 - ADMIN_EMAIL and ADMIN_PASSWORD add a coordinator. Use an address that's yours, since its mail can reset the password. If no coordinator can sign in, a new address adds another. If that coordinator changes their address in the app, leave these settings as they are.
 - SMTP is the mail relay's HOST:PORT, and SMTP_LOGIN is user:password@HOST if it needs a login. MAIL_FROM is the sender's address, and SITE_URL is where a mail's links lead.
+
+**Encrypting the disk and the backups is the host's job.** The app encrypts nothing that it saves, not even notes.

@@ -6,6 +6,7 @@ import server/members
 import server/private_rows { Private }
 import server/saved_state
 import server/store
+import ../share/sign_in_limits
 import ../share/terms { Side }
 import ./case { Case, CaseIndexes, Event, FormerParty, Inquiry, Match, MatchIndexes, Note }
 import ./conflicts { holders_are_clear }
@@ -42,6 +43,8 @@ pub const store_options: saved_state.Options = saved_state.Options {
   members: members.Options {
     token_transport: :cookie,
     names: :confirmed_emails,
+    idle_timeout: sign_in_limits.max_time_unused,
+    lifetime: sign_in_limits.max_time_signed_in,
     // So that a coordinator who leaves can be removed by another.
     top_role: Role.coordinator.rank(),
   },

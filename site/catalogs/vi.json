@@ -280,6 +280,9 @@
   "text: Set password": "Đặt mật khẩu",
   "text: Get a new link": "Lấy liên kết mới",
   "text: Your session has ended.": "Phiên làm việc đã kết thúc.",
+  "text: Hidden screen": "Màn hình đã ẩn",
+  "text: This screen is hidden, because nobody has used it for an hour.": "Màn hình đã được ẩn vì không ai dùng trong một giờ.",
+  "text: Continue": "Tiếp tục",
   "text: Continue as a visitor": "Tiếp tục mà không đăng nhập",
   "text: Sign in": "Đăng nhập",
   "text: Intake worker": "Nhân viên tiếp nhận",

@@ -8,16 +8,24 @@ import widgets/dialog
 import widgets/toasts
 import ../../src/account { Profile }
 import ../../src/matches
+import ./idle
 import ./sign_in { SignInAgain }
 import ./words
 
 // Goes around every screen. A hotline's computers are shared, so nothing typed is stored on them.
 pub view Layout(children: view()) {
   <title>"Never Both Sides"</title>
-  if Server.session_ended { <SignInAgain/> }
+  if Server.session_ended { <SignInAgain/> } else if idle.is_hidden { <idle.Cover/> }
 
   // An invisible screen keeps its typing and its scroll position.
-  <div class.signed-out={Server.session_ended} data-never-store="">children()</div>
+  <div
+    class.signed-out={Server.session_ended or idle.is_hidden}
+    data-never-store=""
+    on.click={idle.note_use()}
+    on.input={idle.note_use()}
+  >
+    children()
+  </div>
 
   // The last title wins, and the screen's may be private.
   if Server.session_ended { <title>{translate("Sign in again")}</title> }
@@ -29,7 +37,13 @@ pub view Shell(children: view()) in Layout {
 
   task live { await Server.follow_changes() }
 
-  <div class="shell side">
+  task watch_for_idleness {
+    run while not Server.session_ended
+
+    await idle.hide_when_unused()
+  }
+
+  <div class="shell side" on.input={idle.keep_signed_in()}>
     <header>
       <a class="brand" href="/"><Icon name={icons.scale}/>"Never Both Sides"</a>
       <Navigation me={@me}/>
