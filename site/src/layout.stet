@@ -21,6 +21,7 @@ pub view Layout(children: view()) {
   <div
     class.signed-out={Server.session_ended or idle.is_hidden}
     data-never-store=""
+    role="presentation"
     on.click={idle.note_use()}
     on.input={idle.note_use()}
   >
