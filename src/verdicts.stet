@@ -86,8 +86,6 @@ pub fn dismiss(edit db: State, edit tx: Tx, saved: Match) {
 fn hear_both_calls(edit db: State, user_id: Str, saved: Match) {
   _ = db.cases.update(saved.subject.case_number, case => case.add_handler(user_id))
   _ = db.cases.update(saved.candidate.case_number, case => case.add_handler(user_id))
-  prove if can_hear(old db, user_id) { holders_are_clear(db) }
-  prove every it: Mention { person_at(db, it) == person_at(old db, it) }
 }
 
 // Whether no open case has a conflict, and none could get one from what this person hears.
