@@ -1,0 +1,1 @@
+ÿYZ˜ôOÉÑÒ½lÆÝÛFæ‰/¶áðyf»ÖgèËHLP
