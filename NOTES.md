@@ -1,7 +1,7 @@
 # Notes
 
 ## Open questions
-There are none.
+1. **What if someone has both forgotten their password and lost their old mailbox?** Today they can't get back in, since nobody can change someone else's address. A second account would carry no conflicts over. The alternative is to let a coordinator copy the old account's conflicts, and not its notes, to a new one.
 
 ## Rules that always hold
 Who may do what:
@@ -46,6 +46,7 @@ What never happens:
 - Recording a call, or saving a change to it, counts as hearing from its caller, should that person become an adviser. Confirming or dismissing a match counts as hearing both of the calls shown, even if the verdict is taken back, but not the two people's other calls. Corrections and verdicts from before this rule don't count.
 - The details that a correction replaces are no longer matched. Its line of history shows each party that it changed as they were before: name, birth year and district.
 - A case that has been opened to everyone stays so if its caller is corrected.
+- A correction is refused if its sender is made an adviser while it's on its way.
 - An adviser who is refused a case isn't told that a conflict is the reason.
 - An adviser is listed from the moment they're invited.
 - Notes can't be edited. A closed case's adviser still holds it, and can read their notes.

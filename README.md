@@ -39,7 +39,7 @@ To check a change, run `stet prove --thorough` and `stet test --thorough --scrip
 - No adviser takes a case if they've heard from its opposing party, or from someone who was against its caller. That covers two cases taken together, and calls that they recorded, corrected or decided a match about. Nor do they keep an open case once a late match shows such a conflict.
 - No case is taken while either party has an unreviewed match.
 - An adviser takes only a waiting case, for themselves, and not one that's kept for someone else. They have to be on the roster, and keep no open case when they leave it.
-- Only its holder closes a case, only the desk cancels a waiting one, and both are final. Only a coordinator opens a case to everyone, or corrects one that an adviser has taken, or worked on at the desk before joining the roster. No adviser records or corrects a call, and whoever does counts as having heard it.
+- Only its holder closes a case, only the desk cancels a waiting one, and both are final. Only a coordinator opens a case to everyone, or corrects one that an adviser has taken, or worked on at the desk before joining the roster. No adviser records or corrects a call. Anyone else who does counts as having heard it.
 - Notes are only added, by the holder of an open case. No case, question, match, note or line of history is deleted, and no case forgets who has heard it. A correction does replace the question, but a party that it replaces stays in the case's history.
 
 **Proved, for the functions that decide** (src/access.stet, src/likeness.stet, src/returning.stet and src/verdicts.stet):
@@ -49,22 +49,22 @@ To check a change, run `stet prove --thorough` and `stet test --thorough --scrip
 - A returning caller is kept for one of their earlier advisers whenever one still holds or has closed another of their cases, is on the roster, has no conflict and hasn't had this case before, unless it has been opened to all.
 - It makes no difference to being alike who called first, and no match is lost by adding a title to the words of an untitled name that has two or more.
 
-**Where the proofs stop.** They take the app's word for which parties are alike, so they wouldn't notice a title that's missing from its list, or an accent, a birth year or a district that's misread. They go by the role that a user had when their request arrived. They're about calls that return, and rely on Stet's store.
+**Where the proofs stop.** They take the app's word for which parties are alike, so they wouldn't notice a title that's missing from its list, or an accent, a bracket, an initial, a birth year or a district that's misread. They go by the role that a user had when their request arrived. They're about calls that return, and rely on Stet's store.
 
 **Checked at run time, and not proved:**
 - A start on another release's data checks that its matches agree with who is who, and that no open case has a conflict. It refuses to start otherwise, and it's proved that those checks are enough.
-- Each change checks that a new person's id is unused, and that whoever corrects a call or decides a match has no open case. The proofs about matches and conflicts rely on those.
-- Each change also checks that a verdict, however it's made, counts as hearing two calls that it's about, and that only a coordinator sets someone else's name.
+- A new person's id is checked to be unused, and whoever corrects a call or decides a match is checked to have no open case. The proofs about matches and conflicts rely on those.
+- Each change checks that a verdict, however it's made, counts as hearing two calls that it's about, and that only a coordinator sets someone else's name.
 
 **Only tested:**
 - Reading names, birth years and districts, and that no needless match is suggested. Random names are compared with a plain model, every title is tried before both names of a pair, and the ways of writing a name or a district are tried against each other.
-- That a verdict is about the people whom the coordinator was shown. That an open case goes back to the queue only by its adviser's choice, their leaving or a conflict, and that they're told of a conflict.
+- That a verdict is about the people whom the coordinator was shown, and that nothing but the work named above counts as hearing a call. That an open case goes back to the queue only by its adviser's choice, their leaving or a conflict, and that they're told of a conflict.
 - That only a chain of confirmed matches makes two parties one person, that a returning caller goes to the latest of their advisers, and that the roster follows the accounts. Random days of calls, verdicts, notes and changes of role are compared with a plain model.
 - Which cases and routes each role can see, and that no reply gives away a note, a question or a phone number.
 - That an upgrade keeps every verdict, and finds every namesake that it did. test/upgrade.py starts the build on a short day's data from each earlier release.
 - That it stays quick, with 3,000 calls, or with one opponent in 840 cases.
 - When a sign-in ends, and that an open screen then hides and keeps its typing.
-- Changing an address, though the compiler checks that no code sets someone else's.
+- Changing an address, though the compiler checks that nothing calls Stet's function for setting someone else's.
 - All of the page. Scenes cover races, stale screens, lost replies and crashes.
 
 The app can't match a nickname or a misspelling by itself, though a coordinator can add that match. Reading alone doesn't count as hearing a call. So someone who only read one at the desk can take its other side once they're an adviser, and so can someone whose corrections and verdicts came before the app counted those. Whoever can read the server's disk or its backups can read the notes. No native speaker has checked the Vietnamese, which is in site/catalogs/vi.json.
