@@ -21,7 +21,9 @@ fn read_settings() -> (Mailer, Href) { (mail_settings.mailer(), mail_settings.si
 // Sends the links to choose a password until the server stops.
 pub fn send_links() {
   (mailer, site_url) = read_settings() catch e {
-    logging.warn("nobody can be invited, reset a password or change address, since mail can't be sent: {e}")
+    logging.warn(
+      "nobody can be invited, reset a password or change address, since mail can't be sent: {e}"
+    )
     return
   }
 
@@ -62,8 +64,8 @@ pub AddressNotices is jobs.Queue { name = "address_notices" }
 pub fn send_notices() {
   (mailer, _) = read_settings() catch _ { return }  // `send_links` logs why.
   AddressNotices {}.run_calls(database, :one_peer, job => {
-    address = smtp.Address.parse_international(job.value)
-      else fail jobs.give_up(error.other("bad address"))
+    address =
+      smtp.Address.parse_international(job.value) else fail jobs.give_up(error.other("bad address"))
     send(mailer, address, "Your address for Never Both Sides has changed", notice)
   })
 }

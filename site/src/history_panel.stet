@@ -5,11 +5,11 @@ import ../../src/case { FormerParty, Happening }
 import ../../src/history
 import ./words
 
-table Say                 | text: Literal? {
-  confirmed(number: Text) | `Match with case {number} confirmed`
-  dismissed(number: Text) | `Match with case {number} dismissed`
-  reopened(number: Text)  | `Match with case {number} sent back for review`
-  caller_was(party: Text) | `The caller was: {party}`
+table Say                   | text: Literal? {
+  confirmed(number: Text)   | `Match with case {number} confirmed`
+  dismissed(number: Text)   | `Match with case {number} dismissed`
+  reopened(number: Text)    | `Match with case {number} sent back for review`
+  caller_was(party: Text)   | `The caller was: {party}`
   opponent_was(party: Text) | `The opposing party was: {party}`
 }
 

@@ -131,7 +131,9 @@ view InviteDialog(on.close) {
         {translate("A coordinator can demote or disable any other, including you.")}
       </p>
       <p class="alert warning">
-        {translate("Don't invite anyone who has had an account. A second account carries no conflicts over, so they could hear both sides. They can change their address on their account screen.")}
+        {translate(
+          "Don't invite anyone who has had an account. A second account carries no conflicts over, so they could hear both sides. They can change their address on their account screen."
+        )}
       </p>
       <footer>
         <button type="button" on.click={on.close()}>{translate("Cancel")}</button>
