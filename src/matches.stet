@@ -6,6 +6,7 @@ import ./access
 import ./case { Match, Mention, Verdict }
 import ./identity
 import ./likeness { Likeness }
+import ./on_file
 import ./state { State }
 import ./verdicts
 
@@ -74,6 +75,8 @@ export mutation add(
     subject: Mention { case_number: number, side },
     candidate: Mention { case_number: other_number, side: other_side },
   })
+
+  proof on_file.searching_again_is_enough(old db, db)
 }
 
 // Returns the cases that have lost their adviser as a result.

@@ -160,5 +160,9 @@ fn new_candidates(db: State, subject: Mention) -> List<Mention> {
     }
   }
 
+  prove every it: Mention {
+    if are_namesakes(db, subject, it) { person_at(db, it) is some(id) and compared.has(id) }
+  }
+
   candidates
 }
