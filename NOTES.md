@@ -1,20 +1,20 @@
 # Notes
 
 ## Open questions
-1. **What if someone has both forgotten their password and lost their old mailbox?** Today they can't get back in, since nobody can change someone else's address. A second account would carry no conflicts over. The alternative is to let a coordinator copy the old account's conflicts, and not its notes, to a new one.
+There are none.
 
 ## Rules that always hold
 Who may do what:
 - **An intake worker** records calls, corrects them until an adviser has heard them, cancels a case that is waiting, and sees every case and who may take it.
 - **A coordinator** does all that, corrects any case, decides matches, opens a returning caller's case to everyone, and manages the team.
-- **An adviser** sees the cases that they hold or may take. They take a case, write notes on it, and close it or hand it back.
+- **An adviser** sees the cases that they hold or may take. They take a case, write notes on it, add opposing parties to it while it's open, and close it or hand it back.
 - **Anyone else** sees nothing. Nobody joins without an invitation.
 
 What never happens:
-1. No adviser takes a case if they've heard from its opposing party, or from someone who was against its caller. That counts closed cases, cases that they handed back, two cases taken at once, and calls that they recorded, corrected or decided a match about.
+1. No adviser takes a case if they've heard from any of its opposing parties, or from someone who was against its caller, whenever that party was added. That counts closed cases, cases that they handed back, two cases taken at once, and calls that they recorded, corrected or decided a match about.
 2. No adviser keeps an open case once a confirmed match shows that they've heard its other side.
-3. No case is taken while a match about its caller or its opposing party is unreviewed.
-4. Only a coordinator decides a match, and no match is ever deleted.
+3. No case is taken while a match about its caller or any of its opposing parties is unreviewed, and only a coordinator can release a case that such a match holds.
+4. Only a coordinator decides a match, and no match is ever deleted. Adding, changing or removing one party never moves a match or a verdict onto another.
 5. Two parties in a confirmed match are one person, and so is anyone confirmed to be either of them.
 6. A returning caller's case is taken only by the adviser it's kept for.
 7. A case has one adviser at a time, who took it themselves.
@@ -23,13 +23,24 @@ What never happens:
 10. No case, note or line of history is ever deleted, and the desk never forgets who has heard a case.
 11. No match is lost by putting one of README.md's titles before an untitled name of two or more words, whichever call came first.
 12. No new release makes a pair of alike names unlike, or changes a saved verdict.
-13. No two alike parties in different cases go without being one person, or being put before a coordinator, unless an earlier release left them so.
+13. No two alike parties in different cases go without being one person, or being put before a coordinator, unless an earlier release left them so, or one has been removed.
 14. No closed or canceled case comes back.
-15. No correction replaces a party without leaving their old details in the case's history, which only the desk sees.
+15. No correction replaces a party without leaving their old details in the case's history, which only the desk sees. Nor is a party added or removed without a line there that says by whom.
 16. Nobody changes anyone's address but their own. An account keeps its cases, notes and conflicts under a new address.
 17. No sign-in lasts more than an hour without use, or more than 12 hours in all.
+18. No correction drops a party that someone else added after its form was opened.
+19. No party is removed while they have a confirmed match, or by anyone but a coordinator if they have any other. No match of a removed party is decided or reopened.
+20. No opposing party is the same person as their case's caller.
 
 ## Other rules
+- A case has up to eight opposing parties, in the order entered. One that has none says "No opposing party" or "Name not known", which is never matched, and is dropped once a party is added. Removing the last party takes that choice again.
+- Parties of one case aren't matched with each other, though two of its opposing parties may turn out to be one person. Being named together is no conflict.
+- Lists show a case's first opposing party, and how many more it has. A review names all of a caller's opponents, and says that the two sides' opponents look alike if any pair does.
+- Adding, changing or removing an opposing party is a correction, and leaves the other parties' matches alone. The holder of an open case may only add one. They're shown no namesakes, districts on file or matches, and keep the case during the review.
+- A removed party was entered by mistake. They're no longer matched, found by a search or counted toward the eight, and make no conflict. They can't be put back, but can be added again as a new party, who is matched afresh.
+- A removed party's unreviewed matches lapse. Those stay on both cases' screens, get a line in both histories, and hold nothing up. Their dismissed matches stay dismissed, even if the other party is corrected. A lapsed match still counts as a match when its other party is to be removed.
+- Removing a party counts as hearing their own call, and not the other calls in their matches.
+- A case that was saved with two people in one field, or against "Không rõ", keeps that as one opposing party's name until it's corrected.
 - Two names are alike if they have the same family and given names, in either order, and one has all of the other's middle names. Accents, case, punctuation, and i or y are ignored. "H'Hen" counts both as one word and as two.
 - Each way that a name counts, with or without its title, its brackets or its initials, is a reading. Two names are alike if any of their readings are, and a review's badges describe the closest two. That goes for the namesakes shown while typing, and for corrected names.
 - A bracket that's never closed runs to the end of the name. A digit isn't an initial, and nor is the first word after a title that has been left out.
@@ -39,7 +50,7 @@ What never happens:
 - A district may be written with or without "Quận", "Huyện" or its province. Two are similar if the number or the first two words of one come anywhere in the other, as in a whole address.
 - A namesake with another birth year and another district isn't reviewed. Every other namesake is.
 - A birth year can't be before 1900, or after the present year in Vietnam.
-- A verdict is about two people, so it settles every match between them. It's refused if either has turned out to be in another case since the screen was drawn. Two people who oppose each other in some case can't be confirmed as one.
+- A verdict is about two people, so it settles every match between them. It's refused if either has turned out to be in another case since the screen was drawn. A caller and one of their opposing parties can't be confirmed as one.
 - If a match is confirmed after one adviser has taken both sides, it's recorded, and they at once lose whichever of the cases are still open. Closed ones stay as they are.
 - A search of the cases ignores accents, punctuation, i or y, and all but its first 1,000 bytes.
 - The review screen shows the 100 oldest matches.
@@ -55,7 +66,7 @@ What never happens:
 - A canceled case's parties stay on file, and can still be matched.
 - A returning caller may go to someone else if their adviser has a conflict, has left or has handed the case back, or if a coordinator opens the case to everyone.
 - A caller who has had several advisers is kept for the one on their latest case who can take the new one.
-- Correcting a party sends all of that party's matches back for review. Taking back a confirmation sends back all of the left-hand party's confirmed matches.
+- Correcting a party sends all of that party's matches back for review, apart from those with a removed party. Taking back a confirmation sends back all of the left-hand party's confirmed matches.
 - Nothing that's typed is stored on the device, so the page asks before leaving a call, a correction or a note that hasn't been saved.
 - Changing an address takes the account's password and a code that's mailed to the new address. The code lasts an hour. An address that another account has is refused, but only once its code has been entered, so that nobody can look for colleagues' addresses. The old address is told, and no longer signs in. Sign-ins that are under way go on.
 - When a sign-in ends, an open screen hides its contents, and keeps what was typed for the same person's next sign-in on that screen. A reload, or someone else's sign-in, discards it.
