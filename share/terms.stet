@@ -12,8 +12,12 @@ pub data Party { name: PartyName, birth_year: BirthYear? = none, district: Distr
 
 pub type Side = caller | opponent
 
-pub fn Side.other(self) -> Side {
-  if self is :caller { :opponent } else { :caller }
+// A party is known by their place in a case. The opposing parties count from 1, in the order
+// entered.
+pub const caller_place = 0
+
+pub fn side_at(place: Int) -> Side {
+  if place == caller_place { :caller } else { :opponent }
 }
 
 pub type Topic = land | family | work | debt | inheritance | housing | other

@@ -32,6 +32,7 @@ fn send_hard_calls(team: Team, outsider: TestClient) {
     topic: :debt,
   })))
 
+  _ = outsider.post_call(Server.matches.add(1, 0, number, 1))
   _ = outsider.post_call(Server.matches.confirm(Seen.of(team.to_review()[0])))
   _ = outsider.post_call(Server.matches.dismiss(Seen.of(team.to_review()[0])))
   _ = outsider.post_call(Server.returning.open_to_all(Seen.of(team.summary(number))))

@@ -1,16 +1,19 @@
 // Cases, and the matches between their parties, as they're saved.
+part earlier_rows
+
 import server/store
-import ../share/terms { NoteText, Outcome, Party, Phone, Question, Side, Topic }
+import ../share/terms { NoteText, Outcome, Party, Phone, Question, Side, Topic, caller_place }
 import ./spelling
 
 pub type Stage = waiting | open(adviser: Text) | closed(adviser: Text, outcome: Outcome) | canceled
 
+pub data Opposing { party: Party, person: Text }
+
 // Two parties are the same person exactly when they have the same id.
 pub data Case {
   caller: Party,
-  opponent: Party,
   caller_id: Text,
-  opponent_id: Text,
+  opposing: List<Opposing>,  // The first is at place 1.
   topic: Topic,
   recorded_by: Text,
   recorded_at: Moment,
@@ -18,14 +21,33 @@ pub data Case {
   taken_by: List<Text> = [],     // Every adviser who has ever held it.
   handled_by: List<Text> = [],   // Everyone who has corrected it, or decided a match about it.
   is_open_to_all: Bool = false,  // even if its caller has an adviser
-} where caller_id != opponent_id
+} where opposing.all(it => it.person != caller_id)
 
-pub fn Case.party(self, side: Side) -> Party {
-  if side is :caller { @caller } else { @opponent }
+pub fn Case.party(self, place: Int) -> Party? {
+  if place == caller_place { return @caller }
+  if 1 <= place <= @opposing.size { @opposing[place - 1].party } else { none }
 }
 
-pub fn Case.person(self, side: Side) -> Text {
-  if side is :caller { @caller_id } else { @opponent_id }
+pub fn Case.person(self, place: Int) -> Text? {
+  if place == caller_place { return @caller_id }
+  if 1 <= place <= @opposing.size { @opposing[place - 1].person } else { none }
+}
+
+// The places of all of its parties, the caller's first.
+pub fn Case.places(self) -> List<Int> {
+  claim every place: Int { result.has(place) == (@person(place) is not none) }
+
+  List.filled_by(@opposing.size + 1, place => place)
+}
+
+pub fn Case.parties(self) -> List<Party> { @places().filter_map(place => @party(place)) }
+
+pub fn Case.is_against(self, person: Str) -> Bool { @opposing.any(it => it.person == person) }
+
+pub spec fn Case.has_name_key(self, key: Str) -> Bool {
+  any place: Int {
+    @party(place) is some(party) and spelling.has_key(party.name, key)
+  }
 }
 
 pub fn Case.holder(self) -> Text? {
@@ -55,18 +77,38 @@ pub data CaseIndexes {
 
 pub CaseIndexes is store.Indexes<Int, Case> {
   fn add_keys(edit self, number: Int, case: Case) {
-    add_name(edit @name, case.caller.name)
-    add_name(edit @name, case.opponent.name)
-    @district.add(spelling.district_key(case.caller.district))
-    @district.add(spelling.district_key(case.opponent.district))
+    add_names(edit @name, case)
+    add_districts(edit @district, case)
     @caller.add(case.caller_id)
-    @opponent.add(case.opponent_id)
+    add_opponents(edit @opponent, case)
     if case.stage is :waiting { @waiting.add(number) }
     if case.stage is :open(adviser) { @open.add(adviser) }
   }
 }
 
-// With this loop in `add_keys` itself, proofs couldn't tell which keys the other indexes have.
+// With these loops in `add_keys` itself, proofs couldn't tell which keys the other indexes have.
+fn add_names(edit index: store.Index<Text>, case: Case) {
+  claim every key: Text {
+    if case.has_name_key(key) { index.has(key) }
+  }
+
+  for place in case.places() {
+    if case.party(place) is some(party) { add_name(edit index, party.name) }
+  }
+}
+
+fn add_districts(edit index: store.Index<Text>, case: Case) {
+  for party in case.parties() { index.add(spelling.district_key(party.district)) }
+}
+
+fn add_opponents(edit index: store.Index<Text>, case: Case) {
+  claim every person: Text {
+    index.has(person) == ((old index).has(person) or case.is_against(person))
+  }
+
+  for opposing in case.opposing { index.add(opposing.person) }
+}
+
 fn add_name(edit index: store.Index<Text>, name: Str) {
   claim every key: Text {
     if (old index).has(key) or spelling.has_key(name, key) { index.has(key) }
@@ -87,10 +129,10 @@ pub data Inquiry { question: Question, phone: Phone }
 
 pub data Note { text: NoteText, written_at: Moment }
 
-// One side of one case.
-pub data Mention { case_number: Int, side: Side }
+// One party of one case.
+pub data Mention { case_number: Int, place: Int }
 
-pub fn Mention.key(self) -> (Int, Int) { (@case_number, Int(@side)) }
+pub fn Mention.key(self) -> (Int, Int) { (@case_number, @place) }
 
 pub type Verdict = unreviewed | same | different
 

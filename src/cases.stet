@@ -29,7 +29,7 @@ pub fn summarize(db: State, number: Int, case: Case) -> Summary {
   Summary {
     number,
     caller: case.caller,
-    opponent: case.opponent,
+    opponent: case.opposing[0].party,
     topic: case.topic,
     recorded_at: case.recorded_at,
     status,

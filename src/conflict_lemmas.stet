@@ -8,17 +8,11 @@ pub proof fn strangers_add_no_conflict(was: State, db: State, added: Int) {
   }
 
   require db.cases.row(added) is some(case) and case.stage is :waiting and every it: Mention {
-    not is_person(was, it, case.caller_id) and not is_person(was, it, case.opponent_id)
+    person_at(was, it) is not some(person)
+      or (person != case.caller_id and not case.is_against(person))
   }
 
   claim holders_are_clear(db)
-
-  prove every number: Int { has_clear_holder(db, number) } by {
-    if number != added {
-      prove person_at(was, caller_of(number)) != person_at(db, opponent_of(added))
-      prove person_at(was, opponent_of(number)) != person_at(db, caller_of(added))
-    }
-  }
 }
 
 pub proof fn splitting_adds_no_conflict(was: State, db: State) {
@@ -47,8 +41,9 @@ pub proof fn joining_only_affects(person: Text, was: State, joined: State, db: S
   claim holders_are_clear(db)
 
   prove every number: Int { has_clear_holder(db, number) } by {
-    if not is_person(db, caller_of(number), person)
-        and not is_person(db, opponent_of(number), person) {
+    if every place: Int {
+      not is_person(db, Mention { case_number: number, place }, person)
+    } {
       prove every other: Int {
         if are_opposed(db, number, other) { are_opposed(was, number, other) }
       }
@@ -57,11 +52,7 @@ pub proof fn joining_only_affects(person: Text, was: State, joined: State, db: S
 }
 
 spec fn are_opposed(db: State, one: Int, other: Int) -> Bool {
-  db.cases.row(one) is not none
-    and db.cases.row(other) is not none
-    and (person_at(db, caller_of(one)) == person_at(db, opponent_of(other))
-      or person_at(db, caller_of(other)) == person_at(db, opponent_of(one)))
+  db.cases.row(one) is some(first)
+    and db.cases.row(other) is some(second)
+    and (first.is_against(second.caller_id) or second.is_against(first.caller_id))
 }
-
-spec fn caller_of(case_number: Int) -> Mention { Mention { case_number, side: :caller } }
-spec fn opponent_of(case_number: Int) -> Mention { Mention { case_number, side: :opponent } }

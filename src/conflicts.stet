@@ -2,7 +2,7 @@
 // functions, so each has a claim that says what it means in terms of all the saved rows.
 part conflict_lemmas
 
-import ../share/terms { Side }
+import ../share/terms { Side, caller_place }
 import ./case { Case, Mention }
 import ./identity
 import ./on_file {
@@ -27,7 +27,7 @@ pub fn conflicting_case(db: State, adviser: Str, case: Case) -> Int? {
   claim (result is none) == is_clear(db, adviser, case)
   claim if result is some(number) { is_conflict(db, adviser, case, number) }
 
-  from_opponent = identity.cases_of(db, case.opponent_id, :caller)
+  from_opponent = case.opposing.flat_map(it => identity.cases_of(db, it.person, :caller))
   against_caller = identity.cases_of(db, case.caller_id, :opponent)
   first_heard(db, adviser, from_opponent) else first_heard(db, adviser, against_caller)
 }
@@ -45,7 +45,7 @@ spec fn is_conflict(db: State, adviser: Str, case: Case, number: Int) -> Bool {
     and (other.taken_by.has(adviser)
       or other.recorded_by == adviser
       or other.handled_by.has(adviser))
-    and (other.caller_id == case.opponent_id or other.opponent_id == case.caller_id)
+    and (case.is_against(other.caller_id) or other.is_against(case.caller_id))
 }
 
 // Rule 2 in NOTES.md. A holder counts as having heard their case, so this bars them from holding
@@ -79,13 +79,16 @@ pub fn conflicted_holder(db: State, number: Int) -> Text? {
   if conflicting_case(db, adviser, case) is none { none } else { adviser }
 }
 
-// Whether either party has an unreviewed match, in this case or in another of theirs.
+// Whether any party has an unreviewed match, in this case or in another of theirs.
 pub fn awaits_review(db: State, case: Case) -> Bool {
   claim result == any id: Text {
-    doubts(db, id, case.caller_id) or doubts(db, id, case.opponent_id)
+    any place: Int {
+      case.person(place) is some(person) and doubts(db, id, person)
+    }
   }
 
-  doubt_about(db, case.caller_id) is not none or doubt_about(db, case.opponent_id) is not none
+  case.places()
+    .any(place => case.person(place) is some(person) and doubt_about(db, person) is not none)
 }
 
 // Returns the id of an unreviewed match that names this person.
@@ -96,25 +99,29 @@ fn doubt_about(db: State, person: Str) -> Text? {
     every id: Text { not doubts(db, id, person) }
   }
 
-  doubt_on_side(db, person, :caller) else doubt_on_side(db, person, :opponent)
+  doubt_in(db, person, identity.cases_of(db, person, :caller))
+    else doubt_in(db, person, identity.cases_of(db, person, :opponent))
 }
 
-fn doubt_on_side(db: State, person: Str, side: Side) -> Text? {
+fn doubt_in(db: State, person: Str, numbers: [Int]) -> Text? {
   claim if result is some(id) { doubts(db, id, person) }
   claim if result is none {
-    every case_number: Int {
+    every it: Mention {
       every id: Text {
-        not (is_person(db, Mention { case_number, side }, person)
-          and is_unreviewed_at(db, id, Mention { case_number, side }))
+        not (numbers.has(it.case_number)
+          and is_person(db, it, person)
+          and is_unreviewed_at(db, id, it))
       }
     }
   }
 
-  numbers = identity.cases_of(db, person, side)
-  doubted = try numbers.first_where(
-    case_number => unreviewed_match(db, Mention { case_number, side }) is not none
-  )
-  unreviewed_match(db, Mention { case_number: doubted, side })
+  for number in numbers {
+    for mention in identity.mentions_in(db, number, person) {
+      if unreviewed_match(db, mention) is some(id) { return id }
+    }
+  }
+
+  none
 }
 
 fn unreviewed_match(db: State, mention: Mention) -> Text? {

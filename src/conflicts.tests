@@ -337,7 +337,7 @@ fn Model.open_to_all(edit self, team: Team, edit rng: random.Rng) {
 fn Model.add_match(edit self, team: Team, edit rng: random.Rng) {
   (a, b) = (rng.below(@people.size), rng.below(@people.size))
   is_allowed = a / 2 != b / 2 and not @are_compared(a, b)
-  adding = Server.matches.add(a / 2 + 1, Side.all[a % 2], b / 2 + 1, Side.all[b % 2])
+  adding = Server.matches.add(a / 2 + 1, a % 2, b / 2 + 1, b % 2)
   expect goes_through(team.coordinator, adding) == is_allowed
   @read_matches(team)
   if is_allowed {

@@ -16,8 +16,7 @@ export query districts(user: User, db: State, typed: District) -> List<Text> {
   if start.is_empty() { return [] }
   var found = Map<Text, Text>()
   for row in db.cases.all_by(it => it.district).with_prefix(start) {
-    case = row.value()
-    for party in [case.caller, case.opponent] {
+    for party in row.value().parties() {
       key = spelling.district_key(party.district)
       if key.starts_with(start) { found[key] = party.district }
     }

@@ -1,7 +1,7 @@
 // Works out which parties are one person. Each party starts as a person of their own, and only a
 // confirmed match joins two people.
 import server/backend { Tx }
-import ../share/terms { Party, Side }
+import ../share/terms { Party, Side, side_at }
 import ./case { Case, Match, Mention }
 import ./on_file {
   are_confirmed, confirmed_are_one, is_about, is_between, is_confirmed, is_of_two_people, is_person,
@@ -13,8 +13,13 @@ pub fn case_of(db: State, mention: Mention) -> Case {
   db.cases.get(mention.case_number) else panic("no case is ever deleted")
 }
 
-pub fn party_of(db: State, mention: Mention) -> Party { case_of(db, mention).party(mention.side) }
-pub fn person_of(db: State, mention: Mention) -> Text { case_of(db, mention).person(mention.side) }
+pub fn party_of(db: State, mention: Mention) -> Party {
+  case_of(db, mention).party(mention.place) else panic("it's a party on file")
+}
+
+pub fn person_of(db: State, mention: Mention) -> Text {
+  case_of(db, mention).person(mention.place) else panic("it's a party on file")
+}
 
 // An id for someone who isn't on file yet.
 pub fn new_person(db: State, edit tx: Tx) -> Text {
@@ -27,9 +32,10 @@ pub fn new_person(db: State, edit tx: Tx) -> Text {
 
 // The numbers of the cases that have this person on this side.
 pub fn cases_of(db: State, person: Str, side: Side) -> List<Int> {
-  claim every case_number in result { is_person(db, Mention { case_number, side }, person) }
-  claim every case_number: Int {
-    if is_person(db, Mention { case_number, side }, person) { result.has(case_number) }
+  claim every number: Int {
+    result.has(number)
+      == (db.cases.row(number) is some(case)
+        and if side is :caller { case.caller_id == person } else { case.is_against(person) })
   }
 
   match side {
@@ -45,9 +51,20 @@ pub fn mentions_of(db: State, person: Str) -> List<Mention> {
     if is_person(db, mention, person) { result.has(mention) }
   }
 
-  all = Side.all.flat_map(side => cases_of(db, person, side)
-    .map(case_number => Mention { case_number, side }))
+  all = Side.all.flat_map(
+    side => cases_of(db, person, side).flat_map(number => mentions_in(db, number, person))
+  )
   all.sorted_by(mention => mention.case_number)
+}
+
+// There are several if two of the case's opposing parties have turned out to be this person.
+pub fn mentions_in(db: State, case_number: Int, person: Str) -> List<Mention> {
+  claim every it: Mention {
+    result.has(it) == (it.case_number == case_number and is_person(db, it, person))
+  }
+
+  places = db.cases.read(case_number, case => case.places().filter(it => case.person(it) == person))
+  (places else []).map(place => Mention { case_number, place })
 }
 
 // The matches that name this party, with their ids.

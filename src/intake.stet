@@ -3,9 +3,9 @@ import calls { Edit, Seen }
 import time
 import server/backend { Tx, User }
 import server/private_rows { Private }
-import ../share/terms { Party, Phone, Question, Side, Topic }
+import ../share/terms { Party, Phone, Question, Topic, side_at }
 import ./access
-import ./case { Case, FormerParty, Inquiry, Mention }
+import ./case { Case, FormerParty, Inquiry, Mention, Opposing }
 import ./cases { Summary }
 import ./conflicts { holders_are_clear }
 import ./history
@@ -30,22 +30,20 @@ export mutation record(user: User, edit db: State, edit tx: Tx, details: CallDet
   access.permit(user, :answer_calls)
   check_details(details, tx.now)
   number = db.cases.size() + 1
-  db.cases.insert(number, Case {
+  case = Case {
     caller: details.caller,
-    opponent: details.opponent,
     caller_id: identity.new_person(db, edit tx),
-    opponent_id: identity.new_person(db, edit tx),
+    opposing: [Opposing { party: details.opponent, person: identity.new_person(db, edit tx) }],
     topic: details.topic,
     recorded_by: user.id,
     recorded_at: tx.now,
-  })
+  }
 
+  db.cases.insert(number, case)
   db.inquiries.insert(number, Private(user.id, details.inquiry()))
   history.add(edit db, edit tx, number, :recorded)
-  namesakes.suggest_for_each(edit db, edit tx, Side.all.map(side => Mention {
-    case_number: number,
-    side,
-  }))
+  namesakes.suggest_for_each(edit db, edit tx, case.places()
+    .map(place => Mention { case_number: number, place }))
 
   proof on_file.searching_again_is_enough(old db, db)
   proof if holders_are_clear(old db) { conflicts.strangers_add_no_conflict(old db, db, number) }
@@ -57,7 +55,7 @@ export query details_of(user: User, db: State, number: Int) -> CallDetails {
   inquiry = access.inquiry(db, user, number) else panic("every case has an inquiry")
   CallDetails {
     caller: case.caller,
-    opponent: case.opponent,
+    opponent: case.opposing[0].party,
     topic: case.topic,
     question: inquiry.question,
     phone: inquiry.phone,
@@ -77,21 +75,22 @@ export mutation correct(
   if details == old_details { return details }
   check_details(details, tx.now)
 
-  var case = Case {
-    ..was,
-    caller: details.caller,
-    opponent: details.opponent,
-    topic: details.topic,
-  }
+  var case = Case { ..was, caller: details.caller, topic: details.topic }
 
+  case.opposing[0].party = details.opponent
   case.add_handler(user.id)
   db.cases.put(number, case)
   db.inquiries.put(number, Private(user.id, details.inquiry()))
-  sides = Side.all.filter(side => case.party(side) != was.party(side))
-  replaced = sides.map(side => FormerParty { side, party: was.party(side) })
+  places = was.places().filter(place => case.party(place) != was.party(place))
+  replaced =
+    places.filter_map(place => FormerParty { side: side_at(place), party: try was.party(place) })
   history.add(edit db, edit tx, number, :corrected, replaced: replaced)
   spec corrected = db
-  verdicts.review_afresh(edit db, edit tx, sides.map(side => Mention { case_number: number, side }))
+  verdicts.review_afresh(edit db, edit tx, places.map(place => Mention {
+    case_number: number,
+    place,
+  }))
+
   proof if (old db).is_valid() {
     on_file.reviewing_the_corrected_is_enough(old db, corrected, db)
   }

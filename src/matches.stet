@@ -1,7 +1,7 @@
 // Possible matches, which a coordinator reviews.
 import calls { Seen }
 import server/backend { Tx, User }
-import ../share/terms { Party, Side }
+import ../share/terms { Party, Side, side_at }
 import ./access
 import ./case { Match, Mention, Verdict }
 import ./identity
@@ -43,9 +43,10 @@ export query count_to_review(user: User, db: State) -> Int {
 export query of_case(user: User, db: State, number: Int) -> List<Review> {
   case = access.desk_case(db, user, number)
   var reviews = Map<Text, Review>()
-  for side in Side.all {
-    for id, found in identity.matches_of(db, case.person(side)) {
-      if found.verdict is :unreviewed or found.names(Mention { case_number: number, side }) {
+  for place in case.places() {
+    mention = Mention { case_number: number, place }
+    for id, found in identity.matches_of(db, identity.person_of(db, mention)) {
+      if found.verdict is :unreviewed or found.names(mention) {
         reviews[id] = review(db, user, id, found)
       }
     }
@@ -59,25 +60,27 @@ export mutation add(
   edit db: State,
   edit tx: Tx,
   number: Int,
-  side: Side,
+  place: Int,
   other_number: Int,
-  other_side: Side,
+  other_place: Int,
 ) {
   access.permit(user, :coordinate)
-  person = access.desk_case(db, user, number).person(side)
-  other = access.desk_case(db, user, other_number).person(other_side)
+  person = access.desk_case(db, user, number).person(place) else fail no_such_party()
+  other = access.desk_case(db, user, other_number).person(other_place) else fail no_such_party()
   if number == other_number { fail calls.invalid("Choose someone from another case.") }
   if identity.compared_with(db, person).has(other) {
     fail calls.invalid("Those two already have a match, in this case or in another of theirs.")
   }
 
   db.matches.insert(tx.new_id(), Match {
-    subject: Mention { case_number: number, side },
-    candidate: Mention { case_number: other_number, side: other_side },
+    subject: Mention { case_number: number, place },
+    candidate: Mention { case_number: other_number, place: other_place },
   })
 
   proof on_file.searching_again_is_enough(old db, db)
 }
+
+fn no_such_party() -> calls.CallError { calls.invalid("That party isn't in the case.") }
 
 // Returns the cases that have lost their adviser as a result.
 export mutation confirm(user: User, edit db: State, edit tx: Tx, seen: Seen<Review>) -> List<Int> {
@@ -121,12 +124,12 @@ fn review(db: State, user: User, id: Str, saved: Match) -> Review {
 }
 
 fn appearance(db: State, user: User, mention: Mention) -> Appearance {
-  case = identity.case_of(db, mention)
+  (case, side) = (identity.case_of(db, mention), side_at(mention.place))
   Appearance {
     case_number: mention.case_number,
-    side: mention.side,
-    party: case.party(mention.side),
-    against: case.party(mention.side.other()),
+    side,
+    party: identity.party_of(db, mention),
+    against: if side is :caller { case.opposing[0].party } else { case.caller },
     question: access.inquiry(db, user, mention.case_number)?.question else "",
   }
 }

@@ -158,10 +158,9 @@ test "a coordinator can match someone who is on file under a nickname" with scen
     tab.click("Same person")
     expect available(team.mai).is_empty() and available(team.son) == [2]
 
-    again = Server.matches.add(2, :caller, 1, :opponent)
+    again = Server.matches.add(2, 0, 1, 1)
     expect team.coordinator.send(again) fails e and e.message.contains("already have a match")
     expect team.hoa.send(again) fails e and e.kind is :forbidden
-    expect team.coordinator.send(Server.matches.add(2, :caller, 2, :opponent)) fails e
-      and e.kind is :invalid
+    expect team.coordinator.send(Server.matches.add(2, 0, 2, 1)) fails e and e.kind is :invalid
   })
 }

@@ -1,12 +1,12 @@
 // Searches the parties on file for those who might be a given one, and puts them up for review.
 import server/backend { Tx }
-import ../share/terms { Party, Side }
+import ../share/terms { Party }
 import ./case { Match, Mention }
 import ./identity { compared_with, party_of, person_of }
 import ./likeness
 import ./on_file {
   agrees, are_compared, are_namesakes, is_person, is_searched_for, only_suggests,
-  overlooks_nobody_new, person_at, resembles, share_a_match,
+  overlooks_nobody_new, party_at, person_at, resembles, share_a_match,
 }
 import ./spelling
 import ./state { State }
@@ -38,17 +38,16 @@ fn lookalikes_in(db: State, party: Party, case_number: Int) -> List<Mention> {
   }
 
   case = db.cases.get(case_number) else panic("no case is ever deleted")
-  sides = Side.all.filter(side => likeness.may_be_same(party, case.party(side)))
-  sides.map(side => Mention { case_number, side })
+  places =
+    case.places().filter(it => case.party(it) is some(other) and likeness.may_be_same(party, other))
+  places.map(place => Mention { case_number, place })
 }
 
 // The numbers of the cases that share a key with this name, each once and the newest first.
 fn cases_to_compare(db: State, name: Str) -> List<Int> {
-  claim every number: Int {
-    if db.cases.row(number) is some(case)
-        and (spelling.share_a_key(name, case.caller.name)
-          or spelling.share_a_key(name, case.opponent.name)) {
-      result.has(number)
+  claim every it: Mention {
+    if party_at(db, it) is some(party) and spelling.share_a_key(name, party.name) {
+      result.has(it.case_number)
     }
   }
 
@@ -73,8 +72,7 @@ fn cases_to_compare(db: State, name: Str) -> List<Int> {
 }
 
 spec fn has_key(db: State, number: Int, key: Str) -> Bool {
-  db.cases.row(number) is some(case)
-    and (spelling.has_key(case.caller.name, key) or spelling.has_key(case.opponent.name, key))
+  db.cases.row(number) is some(case) and case.has_name_key(key)
 }
 
 fn cases_with_key(db: State, key: Str) -> List<Int> {
@@ -105,12 +103,16 @@ pub fn suggest_for_each(edit db: State, edit tx: Tx, subjects: [Mention]) {
 fn has_same_search(db: State, searched: Mention, subject: Mention) -> Bool {
   claim if result and is_searched_for(db, searched) { is_searched_for(db, subject) }
 
+  (party, person) = (party_of(db, searched), person_of(db, searched))
+  if party != party_of(db, subject) or person != person_of(db, subject) { return false }
+
+  // A search leaves out its own case's other parties, who may be namesakes too.
   case = identity.case_of(db, searched)
-  party = case.party(searched.side)
-  party == party_of(db, subject)
-    and case.person(searched.side) == person_of(db, subject)
-    // A search leaves out its own case's other party, who may be a namesake too.
-    and not likeness.may_be_same(party, case.party(searched.side.other()))
+  not case.places().any(place => {
+    case.person(place) != person
+      and case.party(place) is some(other)
+      and likeness.may_be_same(party, other)
+  })
 }
 
 // Adds one match for each person whom `subject` resembles, and hasn't yet been compared with.

@@ -7,6 +7,7 @@ import ./hotline { available, call, hung, lan, new_team }
 import ./intake
 import ./main { play }
 import ./returning
+import ./matches
 
 test "an adviser writes notes, closes the case, and can still read them" with scenarios, test_tabs {
   play(() => {
@@ -92,13 +93,14 @@ test "no route tells anyone else what a note says" with scenarios {
       () => team.mai.post_call(Server.notes.add(1, "She will go to court.")),
     )
 
-    // The test can't make these two calls up by itself.
+    // The test can't make these calls up by itself.
     number = team.record_confirmed(lan, hung)
     opening = Server.returning.open_to_all(Seen.of(team.summary(number)))
     correcting =
       Server.intake.correct(1, Edit.of(call(lan, hung), call(lan, hung, question: "Who?")))
     for other in [copy team.son, copy team.hoa, copy team.coordinator] {
       _ = (other.post_call(opening), other.post_call(correcting))
+      _ = other.post_call(Server.matches.add(1, 0, 2, 0))
     }
   })
 }

@@ -2,13 +2,13 @@
 part namesake_lemmas
 
 import ../share/terms { Party }
-import ./case { Case, Match, Mention }
+import ./case { Case, Match, Mention, Opposing }
 import ./likeness
 import ./state { State }
 
 pub spec fn person_at(db: State, mention: Mention) -> Text? {
   case = try db.cases.row(mention.case_number)
-  if mention.side is :caller { case.caller_id } else { case.opponent_id }
+  case.person(mention.place)
 }
 
 pub spec fn is_person(db: State, mention: Mention, person: Str) -> Bool {
@@ -78,7 +78,7 @@ pub spec fn is_confirmed(db: State, mention: Mention) -> Bool {
 
 pub spec fn party_at(db: State, mention: Mention) -> Party? {
   case = try db.cases.row(mention.case_number)
-  if mention.side is :caller { case.caller } else { case.opponent }
+  case.party(mention.place)
 }
 
 pub spec fn resembles(db: State, party: Party, mention: Mention) -> Bool {
@@ -87,7 +87,7 @@ pub spec fn resembles(db: State, party: Party, mention: Mention) -> Bool {
     and likeness.may_be_same(party, other)
 }
 
-// A caller is never compared with their own opponent. That both orders agree is proved in
+// Parties of one case are never compared. That both orders agree is proved in
 // likeness.stet.
 pub spec fn are_namesakes(db: State, one: Mention, other: Mention) -> Bool {
   one.case_number != other.case_number
@@ -141,11 +141,18 @@ pub spec fn overlooks_nobody_new(was: State, db: State) -> Bool {
 pub spec fn only_people_change(was: State, db: State) -> Bool {
   every number: Int {
     match (was.cases.row(number), db.cases.row(number)) {
-      (some(old_case), some(case)) => case
-        == Case { ..old_case, caller_id: case.caller_id, opponent_id: case.opponent_id }
+      (some(old_case), some(case)) => differs_only_in_people(old_case, case)
       (old_case, case) => old_case is none and case is none
     }
   }
+}
+
+spec fn differs_only_in_people(was: Case, case: Case) -> Bool {
+  case == Case { ..was, caller_id: case.caller_id, opposing: case.opposing }
+    and case.opposing.size == was.opposing.size
+    and every i in 0..was.opposing.size {
+      case.opposing[i] == Opposing { ..was.opposing[i], person: case.opposing[i].person }
+    }
 }
 
 // Whether the case is as it was, or has gone from its adviser back to the queue.

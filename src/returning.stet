@@ -1,6 +1,7 @@
 // A returning caller goes to the adviser who already knows them.
 import calls { Seen }
 import server/backend { Tx, User }
+import ../share/terms { caller_place }
 import ./access
 import ./case { Case, Mention }
 import ./cases { Summary }
@@ -45,7 +46,7 @@ fn free_holder(db: State, number: Int, case: Case) -> Text? {
 }
 
 spec fn can_continue(db: State, number: Int, case: Case) -> Bool {
-  on_file.is_person(db, Mention { case_number: number, side: :caller }, case.caller_id)
+  on_file.is_person(db, Mention { case_number: number, place: caller_place }, case.caller_id)
     and has_free_holder(db, number, case)
 }
 

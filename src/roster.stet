@@ -75,7 +75,7 @@ export query for_case(user: User, db: State, number: Int) -> List<Prospect> {
 fn standing(db: State, adviser: Str, case: Case) -> Standing {
   if returning.kept_for(db, case) == adviser { return :usual }
   number = conflicts.conflicting_case(db, adviser, case) else return :clear
-  if db.cases.get(number)?.caller_id == case.opponent_id {
+  if db.cases.get(number) is some(other) and case.is_against(other.caller_id) {
     :heard_opponent(number)
   } else {
     :opposed_caller(number)

@@ -44,7 +44,7 @@ fn has_words(db: State, user: User, number: Int, case: Case, words: [Text]) -> B
     return typed == "{number}" or (typed.size >= min_phone_digits and digits.contains(typed))
   }
 
-  [case.caller, case.opponent].any(party => {
+  case.parties().any(party => {
     saved = spelling.bare_words("{party.name} {party.district}")
     words.all(word => saved.any(it => it.starts_with(word)))
   })

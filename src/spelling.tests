@@ -1,7 +1,7 @@
 // Tries the ways of writing a name against each other, through the search that finds namesakes.
 import random
-import ../share/terms { Party, Side }
-import ./case { Case, Mention }
+import ../share/terms { Party }
+import ./case { Case, Mention, Opposing }
 import ./namesakes
 import ./state { State }
 
@@ -14,9 +14,8 @@ fn add_case(edit db: State, caller: Str, opponent: Str) {
   number = db.cases.size() + 1
   db.cases.insert(number, Case {
     caller: Party { name: caller },
-    opponent: Party { name: opponent },
     caller_id: "caller {number}",
-    opponent_id: "opponent {number}",
+    opposing: [Opposing { party: Party { name: opponent }, person: "opponent {number}" }],
     topic: :land,
     recorded_by: "hoa",
     recorded_at: Moment.epoch(),
@@ -26,7 +25,7 @@ fn add_case(edit db: State, caller: Str, opponent: Str) {
 fn finds(typed: Str, on_file: Str) -> Bool {
   var db = State {}
   add_case(edit db, on_file, on_file)
-  namesakes.lookalikes(db, Party { name: typed }).map(mention => mention.side) == Side.all
+  namesakes.lookalikes(db, Party { name: typed }).map(mention => mention.place) == [0, 1]
 }
 
 test "a title before either name, or before both, never loses a match" {
@@ -217,8 +216,8 @@ test "the search finds just the namesakes that the model does, each once" (seed:
   for case_number in 1..=15 {
     (caller, opponent) = (draw_name(vocabulary, edit rng), draw_name(vocabulary, edit rng))
     add_case(edit db, caller.typed, opponent.typed)
-    on_file.push((Mention { case_number, side: :caller }, caller))
-    on_file.push((Mention { case_number, side: :opponent }, opponent))
+    on_file.push((Mention { case_number, place: 0 }, caller))
+    on_file.push((Mention { case_number, place: 1 }, opponent))
   }
 
   for (_, name) in on_file {

@@ -1,14 +1,13 @@
 // These tests break each rule on purpose. The mutations never do, so nothing else would notice if a
 // rule were weakened or removed.
-import ../share/terms { Party }
-import ./case { Mention, Stage, Verdict }
+import ../share/terms { Party, Side }
+import ./case { Mention, Opposing, Stage, Verdict }
 
 fn dispute(caller: Str, opponent: Str) -> Case {
   Case {
     caller: Party { name: caller },
-    opponent: Party { name: opponent },
     caller_id: caller,
-    opponent_id: opponent,
+    opposing: [Opposing { party: Party { name: opponent }, person: opponent }],
     topic: :land,
     recorded_by: "hoa",
     recorded_at: Moment.epoch(),
@@ -55,8 +54,8 @@ fn give(edit db: State, number: Int, adviser: Str) {
 
 fn hung_match(verdict: Verdict) -> Match {
   Match {
-    subject: Mention { case_number: 2, side: :caller },
-    candidate: Mention { case_number: 1, side: :opponent },
+    subject: Mention { case_number: 2, place: 0 },
+    candidate: Mention { case_number: 1, place: 1 },
     verdict,
   }
 }
@@ -127,12 +126,13 @@ fn correct(edit db: State, number: Int, detail: Detail, user_id: Str) {
     what: :corrected,
     user_id,
     at: Moment.epoch(),
-    replaced: Side.all.map(side => FormerParty { side, party: was.party(side) }),
+    replaced: was.places()
+      .filter_map(place => FormerParty { side: side_at(place), party: try was.party(place) }),
   })
 
   match detail {
     :caller => _ = db.cases.update(number, case => { case.caller.birth_year = 1975 })
-    :opponent => _ = db.cases.update(number, case => { case.opponent.name = "Oanh" })
+    :opponent => _ = db.cases.update(number, case => { case.opposing[0].party.name = "Oanh" })
     :topic => _ = db.cases.update(number, case => { case.topic = :debt })
     :inquiry => db.inquiries.put(number, inquiry("Who pays?"))
   }
@@ -201,7 +201,7 @@ test "only a coordinator decides a match, and none is deleted" {
 }
 
 test "a match stays with its two parties" {
-  (saved, other) = (hung_match(:unreviewed), Mention { case_number: 4, side: :caller })
+  (saved, other) = (hung_match(:unreviewed), Mention { case_number: 4, place: 0 })
   moved = each(Match { ..saved, subject: other }, Match { ..saved, candidate: other })
   expect broken_rule("ha", :coordinator, db => db.matches.put("m", moved))
     == "a match stays with its two parties"
@@ -222,9 +222,12 @@ test "a match's parties are one person exactly if it's confirmed" {
 }
 
 test "a match is between two cases that are on file" {
-  caller = Mention { case_number: 4, side: :caller }
-  other =
-    each(Mention { case_number: 4, side: :opponent }, Mention { case_number: 7, side: :caller })
+  caller = Mention { case_number: 4, place: 0 }
+  other = each(
+    Mention { case_number: 4, place: 1 },
+    Mention { case_number: 7, place: 0 },
+    Mention { case_number: 5, place: 2 },
+  )
   expect broken_rule("ha", :coordinator, db => db.matches.put("n", Match {
     subject: caller,
     candidate: other,

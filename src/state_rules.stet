@@ -140,9 +140,9 @@ pub State is saved_state.Stored {
 
     leaves_a_trace = cases.all_changes(before.cases, (number, old_case, new_case) => {
       (some(was), some(case)) = (old_case, new_case) else return true
-      Side.all.all(side => {
-        former = FormerParty { side, party: was.party(side) }
-        case.party(side) == former.party
+      was.places().all(place => {
+        former = FormerParty { side: side_at(place), party: was.party(place) else return true }
+        case.party(place) == former.party
           or history.all()
             .under(number)
             .values()
@@ -188,7 +188,8 @@ pub State is saved_state.Stored {
     none_conflicted = after.cases.all_changes(before.cases, (number, _, changed) => {
       case = changed else return true
       after.has_clear_holder(number)
-        and identity.cases_of(after, case.opponent_id, :caller)
+        and case.opposing
+          .flat_map(it => identity.cases_of(after, it.person, :caller))
           .all(it => after.has_clear_holder(it))
         and identity.cases_of(after, case.caller_id, :opponent)
           .all(it => after.has_clear_holder(it))
@@ -214,7 +215,9 @@ pub spec fn State.is_valid(self) -> Bool { matches_agree(self) and holders_are_c
 pub proof fn a_new_state_is_valid() { claim State {}.is_valid() }
 
 fn has_same_details(was: Case, case: Case) -> Bool {
-  case.caller == was.caller and case.opponent == was.opponent and case.topic == was.topic
+  case.topic == was.topic
+    and case.opposing.size == was.opposing.size
+    and every place in 0..=was.opposing.size { case.party(place) == was.party(place) }
 }
 
 // This doesn't ask access.stet, or a mistake there would change the rule along with the code.
@@ -283,8 +286,9 @@ fn State.agrees_with(self, saved: Match) -> Bool {
   first = @cases.get(saved.subject.case_number) else return false
   second = @cases.get(saved.candidate.case_number) else return false
   saved.subject.case_number != saved.candidate.case_number
-    and (first.person(saved.subject.side) == second.person(saved.candidate.side))
-      == (saved.verdict is :same)
+    and first.person(saved.subject.place) is some(subject)
+    and second.person(saved.candidate.place) is some(candidate)
+    and (subject == candidate) == (saved.verdict is :same)
 }
 
 fn State.has_clear_holder(self, number: Int) -> Bool {
@@ -305,7 +309,7 @@ pub proof fn a_confirmed_match_bars_the_other_side(db: State, id: Text, adviser:
   require db.is_valid()
   claim if db.matches.row(id) is some(saved)
       and saved.verdict is :same
-      and saved.subject.side != saved.candidate.side {
+      and side_at(saved.subject.place) != side_at(saved.candidate.place) {
     db.cases.row(saved.subject.case_number) is some(first)
       and db.cases.row(saved.candidate.case_number) is some(second)
       and not (first.was_heard_by(adviser)

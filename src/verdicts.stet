@@ -1,6 +1,7 @@
 // What a coordinator's verdict does to the people on file.
 import calls
 import server/backend { Tx }
+import ../share/terms { caller_place }
 import ./advising
 import ./case { Case, Happening, Match, Mention, Verdict }
 import ./conflicts { has_clear_holder, holders_are_clear }
@@ -275,14 +276,14 @@ fn make_one_person(edit db: State, mentions: [Mention], person: Str) {
 }
 
 fn set_person(edit db: State, mention: Mention, person: Str) {
-  case = case_of(db, mention)
-  if case.person(mention.side.other()) == person {
+  var case = case_of(db, mention)
+  is_caller = mention.place == caller_place
+  is_on_other_side = if is_caller { case.is_against(person) } else { case.caller_id == person }
+  if is_on_other_side {
     fail calls.invalid(`They can't be one person, since they oppose each other in case {number}.`)
       .with_value("number", "{mention.case_number}")
   }
 
-  db.cases.put(mention.case_number, match mention.side {
-    :caller => Case { ..case, caller_id: person }
-    :opponent => Case { ..case, opponent_id: person }
-  })
+  if is_caller { case.caller_id = person } else { case.opposing[mention.place - 1].person = person }
+  db.cases.put(mention.case_number, case)
 }

@@ -48,7 +48,7 @@ with tempfile.TemporaryDirectory() as folder, server(f"{folder}/data"):
     confirm_all()
     check_is_one_bank()
 
-    call("matches/add", number=1, side="caller", other_number=2, other_side="opponent")
+    call("matches/add", number=1, place=0, other_number=2, other_place=1)
     assert len(call("roster/for_case", number=1)) == 0
     assert {case["status"] for case in call("overview/today")["waiting"]} == {"in_review"}
     assert call("search/find", query={"filter": "status:in_review"})["total"] == CALLS

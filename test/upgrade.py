@@ -89,3 +89,21 @@ for release in releases:
             team = Browser().sign_in("thu.ha@example.com").call("people/list")
             assert [it["email"] for it in team if it["role"] == "coordinator"] == ["thu.ha@example.com"]
     print(f"{release.name}: upgraded")
+
+
+def check_two_in_one_field(coordinator, mai):
+    """The fifth release saved these. Hà called against a stranger, and Lan against two people in one field.
+
+    Mai took both, closed Hà's and wrote a note on Lan's. A third call is against "Không rõ".
+    """
+    cases = [summary(coordinator, number) for number in [1, 2, 3]]
+    assert [it["caller"]["name"] for it in cases] == ["Phạm Thu Hà", "Nguyễn Thị Lan", "Khách 2"]
+    assert [it["opponent"]["name"] for it in cases] == ["Khách 1", "Trần Văn Hùng và Phạm Thu Hà", "Không rõ"]
+    assert [(it["status"], it.get("adviser")) for it in cases] == [("closed", "mai"), ("open", "mai"), ("ready", None)]
+    assert [note["text"] for note in mai.call("notes/of_case", number=2)] == ["Bà ấy có sổ đỏ."]
+
+
+with tempfile.TemporaryDirectory() as folder:
+    saved = Path(__file__).parent / "earlier_releases/5-two-in-one-field/data"
+    with server(shutil.copytree(saved, f"{folder}/data")):
+        check_two_in_one_field(*(Browser().sign_in(it) for it in [COORDINATOR, "mai@example.com"]))

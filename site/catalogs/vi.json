@@ -334,6 +334,7 @@
   "text: That name or email address already has an account.": "Tên hoặc email này đã có tài khoản.",
   "text: That name or email address already has an account. If it's yours, sign in.": "Tên hoặc email này đã có tài khoản. Nếu là của bạn, hãy đăng nhập.",
   "text: That needs a two-factor code, and this page can't take one.": "Việc này cần mã xác thực hai bước, nhưng trang này không nhận mã đó.",
+  "text: That party isn't in the case.": "Người này không có trong hồ sơ.",
   "text: That password is too common.": "Mật khẩu này quá phổ biến.",
   "text: That year hasn't come yet.": "Năm sinh không thể ở tương lai.",
   "text: That's only for advisers.": "Mục này chỉ dành cho tư vấn viên.",

@@ -28,9 +28,9 @@ pub view AddMatchDialog(case: Summary, on.close) {
       </p>
       <label>
         {translate("This party")}
-        <select name="side">
-          <option value="caller">{case.caller.name}</option>
-          <option value="opponent">{case.opponent.name}</option>
+        <select name="place">
+          <option value="0">{case.caller.name}</option>
+          <option value="1">{case.opponent.name}</option>
         </select>
       </label>
       <div>
@@ -54,22 +54,21 @@ pub view AddMatchDialog(case: Summary, on.close) {
   </dialog.Dialog>
 }
 
-// An option's value is a case and a side, as in "12 caller".
+// An option's value is a case and a place in it, as in "12 0".
 fn parties_in(cases: [Summary]) -> List<Option> {
   cases.flat_map(case => {
     Side.all.map(side => {
       name = if side is :caller { case.caller.name } else { case.opponent.name }
       Option {
-        value: "{case.number} {side.name}",
+        value: "{case.number} {Int(side)}",
         label: "{name} · {words.side_name(side)} · {words.case_name(case.number)}",
       }
     })
   })
 }
 
-fn add_match(number: Int, side: Side, choice: Text) {
-  (digits, side_name) = choice.cut(' ')
-  other_number = digits.to_int() else panic("each option has a number")
-  other_side = Side.from_name(side_name else "") else panic("each option has a side")
-  await Server.matches.add(number, side, other_number, other_side)
+fn add_match(number: Int, place: Int, choice: Text) {
+  numbers = choice.split(' ').list().filter_map(digits => digits.to_int())
+  [other_number, other_place] = numbers else panic("each option has a case and a place")
+  await Server.matches.add(number, place, other_number, other_place)
 }
