@@ -20,6 +20,14 @@ pub fn side_at(place: Int) -> Side {
   if place == caller_place { :caller } else { :opponent }
 }
 
+pub const max_opponents = 8
+
+// A form gives a new row a place that no party has, and the server then gives it the next one.
+pub data Opponent { key place: Int, party: Party }
+
+// What a case says while it has no opposing party.
+pub type Absence = nobody | name_not_known
+
 pub type Topic = land | family | work | debt | inheritance | housing | other
 
 pub type Question = Text

@@ -68,6 +68,7 @@ form.call { max-width: none }
   grid-template-columns: repeat(auto-fit, minmax(min(17rem, 100%), 1fr));
   gap: 1rem;
 }
+.sides > .party { align-self: start }
 .party {
   padding: 1rem 1.25rem 1.25rem;
   border-top: 3px solid var(--side);
@@ -77,6 +78,7 @@ form.call { max-width: none }
 }
 .year-and-district { display: grid; grid-template-columns: 7rem 1fr; gap: .75rem }
 .party-name { margin-block: .3rem .1rem; font: 700 1.35rem/1.3 var(--font-heading) }
+.absence { font-style: italic; font-weight: 400; color: var(--muted-foreground) }
 .namesakes { font-size: .9rem }
 .namesakes strong { color: var(--side) }
 .namesakes ul { margin: .2rem 0 0; padding: 0; list-style: none }

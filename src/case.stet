@@ -2,7 +2,9 @@
 part earlier_rows
 
 import server/store
-import ../share/terms { NoteText, Outcome, Party, Phone, Question, Side, Topic, caller_place }
+import ../share/terms {
+  Absence, NoteText, Opponent, Outcome, Party, Phone, Question, Side, Topic, caller_place,
+}
 import ./spelling
 
 pub type Stage = waiting | open(adviser: Text) | closed(adviser: Text, outcome: Outcome) | canceled
@@ -14,6 +16,7 @@ pub data Case {
   caller: Party,
   caller_id: Text,
   opposing: List<Opposing>,  // The first is at place 1.
+  absence: Absence? = none,
   topic: Topic,
   recorded_by: Text,
   recorded_at: Moment,
@@ -41,6 +44,11 @@ pub fn Case.places(self) -> List<Int> {
 }
 
 pub fn Case.parties(self) -> List<Party> { @places().filter_map(place => @party(place)) }
+
+pub fn Case.opponents(self) -> List<Opponent> {
+  places = @places().filter(place => place != caller_place)
+  places.filter_map(place => Opponent { place, party: try @party(place) })
+}
 
 pub fn Case.is_against(self, person: Str) -> Bool { @opposing.any(it => it.person == person) }
 

@@ -1,7 +1,7 @@
 // Cases, as the page shows them.
 import fields
 import server/backend { User }
-import ../share/terms { Outcome, Party, Topic }
+import ../share/terms { Absence, Opponent, Outcome, Party, Topic }
 import ./access { CaseAction }
 import ./account
 import ./case { Case }
@@ -14,7 +14,8 @@ pub type Status = in_review | ready | kept | open | closed | canceled
 pub data Summary {
   key number: Int,
   caller: Party,
-  opponent: Party,
+  opponents: List<Opponent>,
+  absence: Absence?,
   topic: Topic,
   recorded_at: Moment,
   status: Status,
@@ -29,7 +30,8 @@ pub fn summarize(db: State, number: Int, case: Case) -> Summary {
   Summary {
     number,
     caller: case.caller,
-    opponent: case.opposing[0].party,
+    opponents: case.opponents(),
+    absence: case.absence,
     topic: case.topic,
     recorded_at: case.recorded_at,
     status,

@@ -4,7 +4,7 @@ import calls { Edit, ExportCall, Seen }
 import random
 import extra/data_table { Query }
 import server/scenarios { TestClient }
-import ../share/terms { Party, Side }
+import ../share/terms { Party }
 import ./account { signed_in }
 import ./advising
 import ./cases { Status }
@@ -108,7 +108,7 @@ fn new_model(team: Team) -> Model {
   }
 }
 
-fn party_index(seen: Appearance) -> Int { 2 * (seen.case_number - 1) + Int(seen.side) }
+fn party_index(seen: Appearance) -> Int { 2 * (seen.case_number - 1) + seen.place }
 
 fn Model.read_matches(edit self, team: Team) {
   @reviews = []

@@ -1,7 +1,7 @@
 // The team, the callers and the steps that the scenes share.
 import calls { Seen }
 import server/scenarios { TestClient }
-import ../share/terms { Party }
+import ../share/terms { Absence, Opponent, Party }
 import ./account { signed_in }
 import ./advising
 import ./cases { Summary }
@@ -25,12 +25,34 @@ pub const lan = Party { name: "Nguyễn Thị Lan", birth_year: 1975, district: 
 pub const hung = Party { name: "Trần Văn Hùng", birth_year: 1968, district: "Ba Vì" }
 pub const tam = Party { name: "Vũ Minh Tâm", birth_year: 1990, district: "Gò Vấp" }
 pub const binh = Party { name: "Lê Thanh Bình", birth_year: 1983, district: "Hà Đông" }
+pub const ha = Party { name: "Phạm Thu Hà", birth_year: 1972, district: "Ba Vì" }
+pub const duc_son = Party { name: "Bùi Đức Sơn", birth_year: 1980, district: "Gò Vấp" }
 
 // Someone who resembles nobody else.
 pub fn stranger(number: Int) -> Party { Party { name: "Khách {number}" } }
 
 pub fn call(caller: Party, opponent: Party, question: Str = "Whose land is it?") -> CallDetails {
-  CallDetails { caller, opponent, topic: :land, question, phone: "0912 345 678" }
+  CallDetails { ..call_against(caller, [opponent]), question }
+}
+
+pub fn call_against(caller: Party, parties: [Party], absence: Absence? = none) -> CallDetails {
+  opponents = List.filled_by(parties.size, i => Opponent { place: i + 1, party: parties[i] })
+  CallDetails {
+    caller,
+    opponents,
+    absence,
+    topic: :land,
+    question: "Whose land is it?",
+    phone: "0912 345 678",
+  }
+}
+
+pub fn Team.record_against(self, caller: Party, opponents: [Party]) -> Int {
+  @hoa.send(Server.intake.record(call_against(caller, opponents)))
+}
+
+pub fn Team.record_alone(self, caller: Party, absence: Absence = :nobody) -> Int {
+  @hoa.send(Server.intake.record(call_against(caller, [], absence: absence)))
 }
 
 pub fn Team.record(self, caller: Party, opponent: Party) -> Int {

@@ -3,7 +3,7 @@ import calls { Edit, Seen }
 import time
 import server/backend { Tx, User }
 import server/private_rows { Private }
-import ../share/terms { Party, Phone, Question, Topic, side_at }
+import ../share/terms { Absence, Opponent, Party, Phone, Question, Topic, max_opponents, side_at }
 import ./access
 import ./case { Case, FormerParty, Inquiry, Mention, Opposing }
 import ./cases { Summary }
@@ -17,7 +17,8 @@ import ./verdicts
 
 pub data CallDetails {
   caller: Party,
-  opponent: Party,
+  opponents: List<Opponent>,
+  absence: Absence? = none,  // It's ignored unless there are no opponents.
   topic: Topic = :other,
   question: Question,
   phone: Phone = "",
@@ -33,7 +34,11 @@ export mutation record(user: User, edit db: State, edit tx: Tx, details: CallDet
   case = Case {
     caller: details.caller,
     caller_id: identity.new_person(db, edit tx),
-    opposing: [Opposing { party: details.opponent, person: identity.new_person(db, edit tx) }],
+    opposing: details.opponents.map(it => Opposing {
+      party: it.party,
+      person: identity.new_person(db, edit tx),
+    }),
+    absence: if details.opponents.is_empty() { details.absence } else { none },
     topic: details.topic,
     recorded_by: user.id,
     recorded_at: tx.now,
@@ -55,7 +60,8 @@ export query details_of(user: User, db: State, number: Int) -> CallDetails {
   inquiry = access.inquiry(db, user, number) else panic("every case has an inquiry")
   CallDetails {
     caller: case.caller,
-    opponent: case.opposing[0].party,
+    opponents: case.opponents(),
+    absence: case.absence,
     topic: case.topic,
     question: inquiry.question,
     phone: inquiry.phone,
@@ -77,7 +83,12 @@ export mutation correct(
 
   var case = Case { ..was, caller: details.caller, topic: details.topic }
 
-  case.opposing[0].party = details.opponent
+  if details.opponents.map(it => it.place) != old_details.opponents.map(it => it.place) {
+    fail calls.invalid("That party isn't in the case.")
+  }
+
+  for row in details.opponents { case.opposing[row.place - 1].party = row.party }
+  if details.opponents.is_empty() { case.absence = details.absence }
   case.add_handler(user.id)
   db.cases.put(number, case)
   db.inquiries.put(number, Private(user.id, details.inquiry()))
@@ -114,7 +125,15 @@ export mutation cancel(user: User, edit db: State, edit tx: Tx, seen: Seen<Summa
 
 fn check_details(details: CallDetails, now: Moment) {
   check_party(details.caller, "caller", now)
-  check_party(details.opponent, "opponent", now)
+  if details.opponents.size > max_opponents {
+    fail calls.invalid("A case can have up to eight opposing parties.")
+  }
+
+  if details.opponents.is_empty() and details.absence is none {
+    fail calls.invalid("Name an opposing party, or choose why there is none.", field: "absence")
+  }
+
+  for i, row in details.opponents { check_party(row.party, "opponents[{i}].party", now) }
 }
 
 const vietnam_utc_offset = 7h

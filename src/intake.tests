@@ -159,7 +159,7 @@ test "only a coordinator corrects a case that an adviser has heard" with scenari
       expect other.send(correcting) fails e and e.kind is :forbidden
     }
 
-    expect team.coordinator.send(correcting).opponent == tam
+    expect team.coordinator.send(correcting).opponents.map(it => it.party) == [tam]
   })
 }
 
@@ -171,7 +171,7 @@ test "only a coordinator corrects a call whose recorder has become an adviser" w
     correcting = Server.intake.correct(1, Edit.of(call(lan, hung), call(binh, tam)))
     expect vy.send(correcting) fails e and e.kind is :forbidden
     expect vy.send(Server.cases.file(1)).actions == [:cancel]
-    expect team.coordinator.send(correcting).opponent == tam
+    expect team.coordinator.send(correcting).opponents.map(it => it.party) == [tam]
   })
 }
 

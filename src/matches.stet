@@ -1,7 +1,7 @@
 // Possible matches, which a coordinator reviews.
 import calls { Seen }
 import server/backend { Tx, User }
-import ../share/terms { Party, Side, side_at }
+import ../share/terms { Absence, Party, caller_place }
 import ./access
 import ./case { Match, Mention, Verdict }
 import ./identity
@@ -11,7 +11,14 @@ import ./state { State }
 import ./verdicts
 
 // A party, with as much of their case as helps to recognize them.
-pub data Appearance { case_number: Int, side: Side, party: Party, against: Party, question: Text }
+pub data Appearance {
+  case_number: Int,
+  place: Int,
+  party: Party,
+  against: List<Party>,  // A caller's opponents, or an opposing party's caller.
+  absence: Absence?,
+  question: Text,
+}
 
 pub data Pair { key id: Text, verdict: Verdict, subject: Appearance, candidate: Appearance }
 
@@ -114,7 +121,9 @@ fn review(db: State, user: User, id: Str, saved: Match) -> Review {
     (appearance(db, user, saved.subject), appearance(db, user, saved.candidate))
   Review {
     likeness: likeness.compare(subject.party, candidate.party),
-    opponents_are_alike: likeness.may_be_same(subject.against, candidate.against),
+    opponents_are_alike: subject.against.any(
+      one => candidate.against.any(other => likeness.may_be_same(one, other))
+    ),
     was_dismissed_before: saved.verdict is :unreviewed
       and identity.matches_like(db, saved).any((_, it) => it.verdict is :different),
     subject_cases: other_cases(db, saved, saved.subject),
@@ -124,12 +133,17 @@ fn review(db: State, user: User, id: Str, saved: Match) -> Review {
 }
 
 fn appearance(db: State, user: User, mention: Mention) -> Appearance {
-  (case, side) = (identity.case_of(db, mention), side_at(mention.place))
+  case = identity.case_of(db, mention)
   Appearance {
     case_number: mention.case_number,
-    side,
+    place: mention.place,
     party: identity.party_of(db, mention),
-    against: if side is :caller { case.opposing[0].party } else { case.caller },
+    against: if mention.place == caller_place {
+      case.opponents().map(it => it.party)
+    } else {
+      [case.caller]
+    },
+    absence: case.absence,
     question: access.inquiry(db, user, mention.case_number)?.question else "",
   }
 }

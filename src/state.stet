@@ -7,7 +7,7 @@ import server/private_rows { Private }
 import server/saved_state
 import server/store
 import ../share/sign_in_limits
-import ../share/terms { caller_place, side_at }
+import ../share/terms { max_opponents, side_at }
 import ./case { Case, CaseIndexes, Event, FormerParty, Inquiry, Match, MatchIndexes, Note }
 import ./conflicts { holders_are_clear }
 import ./identity

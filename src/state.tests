@@ -1,6 +1,6 @@
 // These tests break each rule on purpose. The mutations never do, so nothing else would notice if a
 // rule were weakened or removed.
-import ../share/terms { Party, Side }
+import ../share/terms { Absence, Party, Side }
 import ./case { Mention, Opposing, Stage, Verdict }
 
 fn dispute(caller: Str, opponent: Str) -> Case {
@@ -319,4 +319,22 @@ test "an open case's adviser counts as having heard it" {
   correct(edit after, 4, :topic, "ha")
   saved_state.run_rules(before, after, edit tx)
   expect tx.broken_rule?.text() == "an open case's adviser counts as having heard it"
+}
+
+test "a case has up to eight opposing parties, or else says why it has none" {
+  (count, absence, is_allowed) = each<(Int, Absence?, Bool)>(
+    (0, some(Absence.nobody), true),
+    (8, none, true),
+    (0, none, false),
+    (9, none, false),
+    (1, some(Absence.name_not_known), false),
+  )
+  opposing = List.filled_by(count, i => Opposing { party: Party { name: "Phúc" }, person: "{i}" })
+  case = Case { ..dispute("Oanh", "Phúc"), opposing, absence }
+  expect broken_rule("hoa", :intake, db => db.cases.put(7, case))
+    == if is_allowed {
+      none
+    } else {
+      some("a case has up to eight opposing parties, or else says why it has none")
+    }
 }

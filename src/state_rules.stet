@@ -204,6 +204,17 @@ pub State is saved_state.Stored {
     })
 
     checks.guard_rule("an open case's adviser counts as having heard it", holders_are_listed)
+
+    names_or_explains = after.cases.all_changes(before.cases, (_, _, changed) => {
+      case = changed else return true
+      count = case.opponents().size
+      count <= max_opponents and (count == 0) == (case.absence is not none)
+    })
+
+    checks.guard_rule(
+      "a case has up to eight opposing parties, or else says why it has none",
+      names_or_explains,
+    )
     proved require if before.is_valid() and checks.have_passed() { matches_agree(after) }
     proved require if before.is_valid() and checks.have_passed() { holders_are_clear(after) }
   }
@@ -216,6 +227,7 @@ pub proof fn a_new_state_is_valid() { claim State {}.is_valid() }
 
 fn has_same_details(was: Case, case: Case) -> Bool {
   case.topic == was.topic
+    and case.absence == was.absence
     and case.opposing.size == was.opposing.size
     and every place in 0..=was.opposing.size { case.party(place) == was.party(place) }
 }

@@ -10,6 +10,11 @@ class Refusal(Exception):
     pass
 
 
+def against(*parties):
+    """The part of a call's details that names these opposing parties."""
+    return {"opponents": [{"place": place, "party": party} for place, party in enumerate(parties, 1)]}
+
+
 class Browser:
     def __init__(self):
         self.slowest = {}

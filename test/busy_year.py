@@ -1,7 +1,7 @@
 #!/usr/bin/env python3
 """Records a year of calls with common names on the built server, restarts it, and reads them back."""
 import itertools, random, tempfile
-from built_server import COORDINATOR, Browser, server
+from built_server import COORDINATOR, Browser, against, server
 
 CALLS = 3000
 NAMES = [" ".join(words) for words in itertools.product(
@@ -22,7 +22,7 @@ def someone():
 
 
 def record(caller, opponent, question):
-    return call("intake/record", details={"caller": caller, "opponent": opponent, "question": question})
+    return call("intake/record", details={"caller": caller, "question": question} | against(opponent))
 
 
 random.seed(1)

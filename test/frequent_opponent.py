@@ -4,7 +4,7 @@
 The server refuses a request that computes for ten seconds, so work that's quadratic fails here.
 """
 import math, tempfile
-from built_server import COORDINATOR, Browser, server
+from built_server import COORDINATOR, Browser, against, server
 
 CALLS = 840
 NAME = "Ngân hàng Nông nghiệp và Phát triển Nông thôn Việt Nam"
@@ -28,7 +28,7 @@ with tempfile.TemporaryDirectory() as folder, server(f"{folder}/data"):
     browser.sign_in(COORDINATOR)
     for number in range(CALLS):
         bank = {"name": NAME, "district": DISTRICTS[number % len(DISTRICTS)]}
-        call("intake/record", details={"caller": {"name": f"Khách {number}"}, "opponent": bank, "question": "Ai trả nợ?"})
+        call("intake/record", details={"caller": {"name": f"Khách {number}"}, "question": "Ai trả nợ?"} | against(bank))
         confirm_all()
 
     call("matches/reopen", seen=call("matches/of_case", number=CALLS)[0]["pair"])
@@ -43,7 +43,7 @@ with tempfile.TemporaryDirectory() as folder, server(f"{folder}/data"):
     middle = CALLS // 2
     part_count = len(call("matches/of_case", number=middle)) + 1
     was = call("intake/details_of", number=middle)
-    call("intake/correct", number=middle, change={"was": was, "now": was | {"opponent": {"name": f"{NAME}."}}})
+    call("intake/correct", number=middle, change={"was": was, "now": was | against({"name": f"{NAME}."})})
     assert call("matches/count_to_review") == math.comb(part_count, 2) > 1
     confirm_all()
     check_is_one_bank()

@@ -5,7 +5,7 @@ earlier_releases/save.py has that day. A start also tests the old rows against t
 """
 import json, re, shutil, tempfile, time
 from pathlib import Path
-from built_server import COORDINATOR, PASSWORD, Browser, server
+from built_server import COORDINATOR, PASSWORD, Browser, against, server
 
 
 def verdicts(coordinator, case_count):
@@ -15,6 +15,10 @@ def verdicts(coordinator, case_count):
 
 def summary(coordinator, number):
     return coordinator.call("cases/file", number=number)["summary"]
+
+
+def opponents(case):
+    return [it["party"]["name"] for it in case["opponents"]]
 
 
 def check_old_answers(coordinator, old):
@@ -43,7 +47,7 @@ def carry_on(coordinator, son):
     for review in coordinator.call("matches/of_case", number=9):
         coordinator.call("matches/dismiss", seen=review)
     son.call("advising/take_case", seen=summary(coordinator, 8))
-    details = {"caller": {"name": "Hồ Kim Oanh"}, "opponent": {"name": "Hoàng Thị Yến"}, "question": "Ai trả nợ?"}
+    details = {"caller": {"name": "Hồ Kim Oanh"}, "question": "Ai trả nợ?"} | against({"name": "Hoàng Thị Yến"})
     number = coordinator.call("intake/record", details=details)
     reviews = coordinator.call("matches/of_case", number=number)
     assert [review["pair"]["candidate"]["case_number"] for review in reviews] == [9, 8]
@@ -56,7 +60,7 @@ def carry_on(coordinator, son):
 def check_old_remark(coordinator):
     """Case 10 is against "Trần Văn Hùng (chồng cũ)", and its caller was corrected."""
     hung = {"name": "Trần Văn Hùng", "birth_year": 1950, "district": "Gia Lâm"}
-    number = coordinator.call("intake/record", details={"caller": hung, "opponent": {"name": "Khách"}, "question": "Ai?"})
+    number = coordinator.call("intake/record", details={"caller": hung, "question": "Ai?"} | against({"name": "Khách"}))
     reviews = coordinator.call("matches/of_case", number=number)
     assert [review["pair"]["candidate"]["case_number"] for review in reviews] == [10], reviews
     assert [line["what"] for line in coordinator.call("history/of_case", number=10)] == ["recorded", "corrected"]
@@ -98,7 +102,7 @@ def check_two_in_one_field(coordinator, mai):
     """
     cases = [summary(coordinator, number) for number in [1, 2, 3]]
     assert [it["caller"]["name"] for it in cases] == ["Phạm Thu Hà", "Nguyễn Thị Lan", "Khách 2"]
-    assert [it["opponent"]["name"] for it in cases] == ["Khách 1", "Trần Văn Hùng và Phạm Thu Hà", "Không rõ"]
+    assert [opponents(it) for it in cases] == [["Khách 1"], ["Trần Văn Hùng và Phạm Thu Hà"], ["Không rõ"]]
     assert [(it["status"], it.get("adviser")) for it in cases] == [("closed", "mai"), ("open", "mai"), ("ready", None)]
     assert [note["text"] for note in mai.call("notes/of_case", number=2)] == ["Bà ấy có sổ đỏ."]
 

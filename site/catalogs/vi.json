@@ -32,6 +32,7 @@
   "deps/extra/data_table/pagination.Say.pagination_previous: Previous page": "Trang trước",
   "deps/extra/data_table/pagination.Say.pagination_next: Next page": "Trang sau",
   "site/src/call_fields.Say.on_file: {count, plural, one {# possible match} other {# possible matches}} on file. Don't tell the caller.": "{count, plural, other {Có # người có thể trùng}} trong hồ sơ. Đừng nói với người gọi.",
+  "site/src/call_fields.Say.remove: Remove opposing party {number}": "Xóa bên kia thứ {number}",
   "site/src/case_parts.Say.take_case: Take case {number}": "Nhận hồ sơ {number}",
   "site/src/desk_screen.Say.withdrawn: Stop work on case {number}. A conflict has been found, so it has gone back to the queue.": "Hãy dừng tư vấn hồ sơ {number}. Hồ sơ đã trở lại hàng chờ vì phát hiện xung đột lợi ích.",
   "site/src/match_list.Say.withdrawn: Case {number} is back in the queue. Tell its adviser to stop work.": "Hồ sơ {number} đã trở lại hàng chờ. Hãy báo tư vấn viên dừng tư vấn.",
@@ -52,6 +53,8 @@
   "site/src/words.Say.born: Born {year}": "Sinh năm {year}",
   "site/src/words.Say.adviser: Adviser: {name}": "Tư vấn viên: {name}",
   "site/src/words.Say.open_cases: {count, plural, =0 {No open cases} one {# open case} other {# open cases}}": "{count, plural, =0 {Không có hồ sơ đang mở} other {# hồ sơ đang mở}}",
+  "site/src/words.Say.numbered_opponent: Opposing party {number}": "Bên kia thứ {number}",
+  "site/src/words.Say.more: and {count} more": "và {count} người khác",
   "document: Never Both Sides": "Never Both Sides",
   "text: This isn't valid.": "Giá trị không hợp lệ.",
   "text: Enter a whole number.": "Hãy nhập một số nguyên.",
@@ -235,7 +238,7 @@
   "text: Review again": "Đối chiếu lại",
   "text: Same person": "Cùng một người",
   "text: Different people": "Hai người khác nhau",
-  "text: Neither party looks like anyone else on file.": "Cả hai bên đều không giống ai khác trong hồ sơ.",
+  "text: Nobody in this case looks like anyone else on file.": "Không ai trong hồ sơ này giống người ở hồ sơ khác.",
   "text: Matches to review": "Cần đối chiếu",
   "text: Are these the same person? Nobody can take their cases until you decide.": "Đây có phải cùng một người? Chưa ai nhận được hồ sơ của họ cho đến khi bạn quyết định.",
   "text: Every match has been reviewed.": "Đã đối chiếu xong tất cả.",
@@ -303,11 +306,18 @@
   "text: Other": "Khác",
   "text: Caller": "Người gọi",
   "text: Opposing party": "Bên kia",
+  "text: No opposing party": "Không có bên kia",
+  "text: Name not known": "Chưa rõ tên",
+  "text: If there's nobody to name": "Nếu không nêu được tên ai",
+  "text: Add an opposing party": "Thêm bên kia",
+  "text: Remove": "Xóa",
   "text: No matches": "Không tìm thấy",
   "text: Suggestions": "Gợi ý",
   "text: OK": "Đồng ý",
   "text: Notifications": "Thông báo",
   "text: This browser is too old for this page, so parts of it may not work.": "Trình duyệt quá cũ nên một số phần của trang có thể không hoạt động.",
+  "text: A case can have up to eight opposing parties.": "Mỗi hồ sơ có tối đa tám người ở bên kia.",
+  "text: Name an opposing party, or choose why there is none.": "Hãy nhập tên bên kia, hoặc chọn lý do không có tên.",
   "text: A password has to be 1 to 4,096 bytes.": "Mật khẩu phải dài từ 1 đến 4.096 byte.",
   "text: A service that this site needs isn't available. Please try again.": "Một dịch vụ cần thiết đang gián đoạn. Vui lòng thử lại.",
   "text: An adviser has heard this case, so only a coordinator can correct it.": "Đã có tư vấn viên nghe trình bày ở hồ sơ này, nên chỉ điều phối viên mới sửa được.",

@@ -3,7 +3,7 @@ import messages { translate }
 import extra/data_table { Query }
 import widgets/combobox { Option }
 import widgets/dialog
-import ../../share/terms { Side }
+import ../../share/terms { caller_place, side_at }
 import ../../src/cases { Summary }
 import ../../src/matches
 import ../../src/search
@@ -29,8 +29,7 @@ pub view AddMatchDialog(case: Summary, on.close) {
       <label>
         {translate("This party")}
         <select name="place">
-          <option value="0">{case.caller.name}</option>
-          <option value="1">{case.opponent.name}</option>
+          for (place, name) in names_in(case) key place { <option value="{place}">{name}</option> }
         </select>
       </label>
       <div>
@@ -54,13 +53,18 @@ pub view AddMatchDialog(case: Summary, on.close) {
   </dialog.Dialog>
 }
 
+fn names_in(case: Summary) -> List<(Int, Text)> {
+  [(caller_place, Text(case.caller.name))]
+    + case.opponents.map(it => (it.place, Text(it.party.name)))
+}
+
 // An option's value is a case and a place in it, as in "12 0".
 fn parties_in(cases: [Summary]) -> List<Option> {
   cases.flat_map(case => {
-    Side.all.map(side => {
-      name = if side is :caller { case.caller.name } else { case.opponent.name }
+    names_in(case).map(((place, name)) => {
+      side = side_at(place)
       Option {
-        value: "{case.number} {Int(side)}",
+        value: "{case.number} {place}",
         label: "{name} · {words.side_name(side)} · {words.case_name(case.number)}",
       }
     })

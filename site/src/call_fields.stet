@@ -2,10 +2,11 @@
 import calls
 import editing { Draft }
 import form_state
+import icons { Icon }
 import messages { translate }
 import router
 import widgets/combobox
-import ../../share/terms { District, Party, Side, Topic }
+import ../../share/terms { Absence, District, Party, Side, Topic, max_opponents }
 import ../../src/hints
 import ../../src/intake { CallDetails }
 import ./layout { Field }
@@ -13,6 +14,7 @@ import ./words
 
 table Say             | text: Literal? {
   on_file(count: Int) | `{count, plural, one {# possible match} other {# possible matches}} on file. Don't tell the caller.`
+  remove(number: Int) | `Remove opposing party {number}`
 }
 
 Say is translated
@@ -26,8 +28,11 @@ pub view CallFields(edit call: Draft<CallDetails>, shows_namesakes: Bool = false
   }
 
   <div class="sides">
-    <PartyFields side={:caller} party={edit @call.caller} shows_namesakes={shows_namesakes}/>
-    <PartyFields side={:opponent} party={edit @call.opponent} shows_namesakes={shows_namesakes}/>
+    <div class="party stack caller" role="group" aria-label={words.side_name(:caller)}>
+      <h2 class="eyebrow">{words.side_name(:caller)}</h2>
+      <PartyFields side={:caller} party={edit @call.caller} shows_namesakes={shows_namesakes}/>
+    </div>
+    <OpponentFields call={edit @call} shows_namesakes={shows_namesakes}/>
   </div>
   <div class="sides">
     <Field label={translate("Number to call back")} type="tel" value={edit @call.phone}/>
@@ -48,23 +53,77 @@ pub view CallFields(edit call: Draft<CallDetails>, shows_namesakes: Bool = false
   </div>
 }
 
+// Saved parties count up from 1, so a new row can't be taken for one that someone else adds.
+fn add_row(edit call: Draft<CallDetails>) {
+  call.opponents.add().place.set(-Random.below(1 << 50))
+  call.absence.set(none)
+}
+
+view OpponentFields(edit call: Draft<CallDetails>, shows_namesakes: Bool) {
+  <div class="stack">
+    for i, _ in @call.opponents {
+      title = words.opponent_title(i, @call.opponents.size)
+
+      <div class="party stack opponent" role="group" aria-label={title}>
+        <div class="row">
+          <h2 class="eyebrow">{title}</h2>
+          <button
+            type="button"
+            class="ghost small end"
+            aria-label={say(:remove(i + 1))}
+            on.click={_ = @call.opponents.remove(i)}
+          >
+            {translate("Remove")}
+          </button>
+        </div>
+        <PartyFields
+          side={:opponent}
+          party={edit @call.opponents[i].party}
+          shows_namesakes={shows_namesakes}
+        />
+      </div>
+    }
+    // This is offered from the start, so that nobody types "Không có" as a name.
+    if @call.opponents.all(row => row.party.name.text().is_blank()) {
+      <fieldset name="absence" class="absences">
+        <legend>{translate("If there's nobody to name")}</legend>
+        for absence in Absence.all {
+          <label>
+            <input
+              type="radio"
+              value={absence.name}
+              checked={edit @call.absence}
+              on.change={@call.opponents.clear()}
+            />
+            {words.absence_name(absence)}
+          </label>
+        }
+      </fieldset>
+    }
+    if @call.opponents.size < max_opponents {
+      <div>
+        <button type="button" on.click={add_row(edit @call)}>
+          <Icon name={icons.plus}/>{translate("Add an opposing party")}
+        </button>
+      </div>
+    }
+  </div>
+}
+
 view PartyFields(side: Side, edit party: Draft<Party>, shows_namesakes: Bool) {
   live name_label = match side {
     :caller => translate("Caller's full name")
     :opponent => translate("Opposing party's full name")
   }
 
-  <div class="party stack {side.name}" role="group" aria-label={words.side_name(side)}>
-    <h2 class="eyebrow">{words.side_name(side)}</h2>
-    <Field label={@name_label} value={edit @party.name} required autofocus={side is :caller}/>
-    <div class="year-and-district">
-      <div class="year">
-        <Field label={translate("Birth year")} value={edit @party.birth_year} inputmode="numeric"/>
-      </div>
-      <DistrictField district={edit @party.district}/>
+  <Field label={@name_label} value={edit @party.name} required autofocus={side is :caller}/>
+  <div class="year-and-district">
+    <div class="year">
+      <Field label={translate("Birth year")} value={edit @party.birth_year} inputmode="numeric"/>
     </div>
-    if shows_namesakes and @party.value() is some(typed) { <Namesakes party={typed}/> }
+    <DistrictField district={edit @party.district}/>
   </div>
+  if shows_namesakes and @party.value() is some(typed) { <Namesakes party={typed}/> }
 }
 
 view DistrictField(edit district: Draft<District>) {

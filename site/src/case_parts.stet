@@ -14,9 +14,30 @@ table Say                 | text: Literal? {
 
 Say is translated
 
-pub view PartyCard(side: Side, party: Party) {
+pub view Parties(case: Summary) {
+  <div class="sides">
+    <PartyCard side={:caller} title={words.side_name(:caller)} party={case.caller}/>
+    <div class="stack">
+      for i, opponent in case.opponents {
+        <PartyCard
+          side={:opponent}
+          title={words.opponent_title(i, case.opponents.size)}
+          party={opponent.party}
+        />
+      }
+      if case.absence is some(absence) {
+        <div class="party opponent">
+          <h2 class="eyebrow">{words.side_name(:opponent)}</h2>
+          <p class="party-name absence">{words.absence_name(absence)}</p>
+        </div>
+      }
+    </div>
+  </div>
+}
+
+view PartyCard(side: Side, title: Str, party: Party) {
   <div class="party {side.name}">
-    <h2 class="eyebrow">{words.side_name(side)}</h2>
+    <h2 class="eyebrow">{title}</h2>
     <p class="party-name">{party.name}</p>
     <p class="muted">{words.particulars(party) else translate("No birth year or district")}</p>
   </div>
@@ -39,8 +60,12 @@ pub view CaseRow(case: Summary, children: view()) {
     <div>
       <a href="/cases/{case.number}">
         <span class="caller">{case.caller.name}</span>
-        " {translate("against")} "
-        <span class="opponent">{case.opponent.name}</span>
+        if case.opponents.first() is some(first) {
+          " {translate("against")} "
+          <span class="opponent">{first.party.name}</span>
+        }
+        if words.more_opponents(case.opponents.size) is some(more) { " {more}" }
+        if case.absence is some(absence) { " · {words.absence_name(absence)}" }
       </a>
       <small>
         "{words.case_name(case.number)} · {words.topic_name(case.topic)} · "

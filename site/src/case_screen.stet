@@ -6,7 +6,7 @@ import ../../src/account
 import ../../src/cases { CaseFile }
 import ../../src/returning
 import ./case_actions { CaseActions }
-import ./case_parts { CaseRow, PartyCard, StatusBadge }
+import ./case_parts { CaseRow, Parties, StatusBadge }
 import ./history_panel { History }
 import ./layout { Shell }
 import ./matches_panel { CaseMatches }
@@ -27,10 +27,7 @@ view CaseScreen(number: Int) at "/cases/{number}" in Shell {
     </hgroup>
     <CaseActions file={@file}/>
   </header>
-  <div class="sides">
-    <PartyCard side={:caller} party={@case.caller}/>
-    <PartyCard side={:opponent} party={@case.opponent}/>
-  </div>
+  <Parties case={@case}/>
   if @file.question is some(question) {
     <Inquiry question={question} phone={@file.phone}/>
   } else {

@@ -46,12 +46,7 @@ fn columns() -> List<data_table.Column> {
   [
     data_table.column("number", translate("Case")),
     data_table.column("caller.name", words.side_name(:caller), sortable: false, cell_class: "wrap"),
-    data_table.column(
-      "opponent.name",
-      words.side_name(:opponent),
-      sortable: false,
-      cell_class: "wrap",
-    ),
+    data_table.column("opponents", words.side_name(:opponent), sortable: false, cell_class: "wrap"),
     data_table.column(
       "topic",
       translate("Topic"),
@@ -68,13 +63,23 @@ view Cell(case: Summary, field: Str) {
   match field {
     "number" => <a class="row-link" href="/cases/{case.number}">{case.number}</a>
     "caller.name" => <PartyCell party={case.caller}/>
-    "opponent.name" => <PartyCell party={case.opponent}/>
+    "opponents" => <OpponentsCell case={case}/>
     "topic" => "{words.topic_name(case.topic)}"
     "status" => <div class="two-lines">
       <StatusBadge status={case.status}/><small>{case.adviser else ""}</small>
     </div>
     else => "{locale.moment_date(case.recorded_at)}"
   }
+}
+
+view OpponentsCell(case: Summary) {
+  <div>
+    if case.opponents.first() is some(first) { <PartyCell party={first.party}/> }
+    if words.more_opponents(case.opponents.size) is some(more) {
+      <small class="more">{more}</small>
+    }
+    if case.absence is some(absence) { <span class="absence">{words.absence_name(absence)}</span> }
+  </div>
 }
 
 view PartyCell(party: Party) {

@@ -26,7 +26,7 @@ pub view History(number: Int) {
       for line in lines {
         <li>
           <p>{describe(line.what)}</p>
-          for former in line.replaced key former.side {
+          for i, former in line.replaced key i {
             <p class="former {former.side.name}">{describe_former(former)}</p>
           }
           <small class="muted">"{line.who} · {locale.date_time(line.at)}"</small>

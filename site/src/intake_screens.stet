@@ -8,7 +8,7 @@ import ./layout { Shell }
 import ./words
 
 view NewCall() at "/new-call" in Shell {
-  var draft = Draft<CallDetails>.blank()
+  var draft = Draft<CallDetails>.blank().preset((edit new) => new.opponents.add().place.set(1))
 
   <title>{translate("New call")}</title>
   <header>

@@ -4,6 +4,7 @@ import icons { Icon }
 import locale
 import messages { translate }
 import widgets/toasts
+import ../../share/terms { side_at }
 import ../../src/matches { Appearance, Pair, Review }
 import ./clues { Clues, VerdictBadge }
 import ./words
@@ -20,7 +21,7 @@ Say is translated
 pub view MatchList(reviews: List<Review>, may_decide: Bool) {
   for group in by_subject(reviews) key group_key(group[0]) {
     <div class="match-group">
-      <div class="party {group[0].pair.subject.side.name}">
+      <div class="party {side_at(group[0].pair.subject.place).name}">
         <AppearanceText seen={group[0].pair.subject} other_cases={group[0].subject_cases}/>
       </div>
       <ul>
@@ -33,7 +34,7 @@ pub view MatchList(reviews: List<Review>, may_decide: Bool) {
 }
 
 fn group_key(review: Review) -> Text {
-  "{review.pair.subject.case_number} {review.pair.subject.side.name}"
+  "{review.pair.subject.case_number} {review.pair.subject.place}"
 }
 
 fn by_subject(reviews: [Review]) -> List<List<Review>> {
@@ -44,7 +45,7 @@ fn by_subject(reviews: [Review]) -> List<List<Review>> {
 
 view Candidate(review: Review, may_decide: Bool) {
   <li class="candidate" tabindex="-1">
-    <div class={review.pair.candidate.side.name}>
+    <div class={side_at(review.pair.candidate.place).name}>
       <VerdictBadge review={review}/>
       <AppearanceText seen={review.pair.candidate} other_cases={review.candidate_cases}/>
     </div>
@@ -97,19 +98,24 @@ view ReopenButton(pair: Pair) {
 
 view AppearanceText(seen: Appearance, other_cases: List<Int>) {
   <p class="eyebrow">
-    "{words.side_name(seen.side)} · "
+    "{words.side_name(side_at(seen.place))} · "
     <a href="/cases/{seen.case_number}">{words.case_name(seen.case_number)}</a>
   </p>
   <p class="party-name">{seen.party.name}</p>
   <p>{words.particulars(seen.party) else translate("No birth year or district")}</p>
-  <p class="context muted">
-    match seen.side {
-      :caller => "{say(:called_about(seen.against.name))}"
-      :opponent => "{say(:named_by(seen.against.name))}"
-    }
-    ": “{seen.question}”"
-  </p>
+  <p class="context muted">"{context(seen)}: “{seen.question}”"</p>
   if not other_cases.is_empty() {
-    <p class="context muted">{say(:also_in(locale.list(other_cases.map(number => "{number}"))))}</p>
+    <p class="context muted">
+      {say(:also_in(locale.list(Set.of(other_cases).map(number => "{number}"))))}
+    </p>
   }
+}
+
+fn context(seen: Appearance) -> Text {
+  if seen.absence is some(absence) and seen.against.is_empty() {
+    return words.absence_name(absence)
+  }
+
+  names = locale.list(seen.against.map(party => Text(party.name)))
+  say(if side_at(seen.place) is :caller { :called_about(names) } else { :named_by(names) })
 }

@@ -19,7 +19,7 @@ pub view CaseMatches(case: Summary, may_decide: Bool) {
       }
     </header>
     if reviews.is_empty() {
-      <p class="muted">{translate("Neither party looks like anyone else on file.")}</p>
+      <p class="muted">{translate("Nobody in this case looks like anyone else on file.")}</p>
     }
     <MatchList reviews={reviews} may_decide={may_decide}/>
   </section>

@@ -1,15 +1,17 @@
 // What the page calls things, in the reader's language.
 import messages { translate }
-import ../../share/terms { Outcome, Party, Side, Topic }
+import ../../share/terms { Absence, Outcome, Party, Side, Topic }
 import ../../src/cases { Status }
 import ../../src/roles { Role }
 
 // Numbers are passed as text, so that a case's number or a year gets no thousands separator.
-table Say                 | text: Literal? {
-  case_name(number: Text) | `Case {number}`
-  born(year: Text)        | `Born {year}`
-  adviser(name: Text)     | `Adviser: {name}`
-  open_cases(count: Int)  | `{count, plural, =0 {No open cases} one {# open case} other {# open cases}}`
+table Say                        | text: Literal? {
+  case_name(number: Text)        | `Case {number}`
+  born(year: Text)               | `Born {year}`
+  adviser(name: Text)            | `Adviser: {name}`
+  open_cases(count: Int)         | `{count, plural, =0 {No open cases} one {# open case} other {# open cases}}`
+  numbered_opponent(number: Int) | `Opposing party {number}`
+  more(count: Int)               | `and {count} more`
 }
 
 Say is translated
@@ -38,6 +40,23 @@ pub fn side_name(side: Side) -> Text {
   match side {
     :caller => translate("Caller")
     :opponent => translate("Opposing party")
+  }
+}
+
+// They're numbered only if the case has several.
+pub fn opponent_title(index: Int, count: Int) -> Text {
+  if count == 1 { side_name(:opponent) } else { say(:numbered_opponent(index + 1)) }
+}
+
+// What a list says after the first of this many opposing parties.
+pub fn more_opponents(count: Int) -> Text? {
+  if count > 1 { say(:more(count - 1)) } else { none }
+}
+
+pub fn absence_name(absence: Absence) -> Text {
+  match absence {
+    :nobody => translate("No opposing party")
+    :name_not_known => translate("Name not known")
   }
 }
 

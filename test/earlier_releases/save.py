@@ -9,7 +9,7 @@ import json, re, shutil, sys, tempfile, time
 from pathlib import Path
 
 sys.path.append(str(Path(__file__).parent.parent))
-from built_server import COORDINATOR, PASSWORD, Browser, server
+from built_server import COORDINATOR, PASSWORD, Browser, against, server
 
 LAN = {"name": "Nguyễn Thị Lan", "birth_year": 1975, "district": "Đống Đa"}
 HUNG = {"name": "Trần Văn Hùng", "birth_year": 1968, "district": "Ba Vì"}
@@ -43,7 +43,7 @@ def invite(coordinator, name, role, log):
 def play_day(coordinator, hoa, mai, son):
     def record(caller, opponent):
         caller, opponent = ({"name": it} if isinstance(it, str) else it for it in (caller, opponent))
-        details = {"caller": caller, "opponent": opponent, "question": "Đất này của ai?", "phone": "0912 345 678"}
+        details = {"caller": caller, "question": "Đất này của ai?", "phone": "0912 345 678"} | against(opponent)
         return hoa.call("intake/record", details=details)
 
     def summary(number):
