@@ -95,7 +95,8 @@ form.call { max-width: none }
 }
 #new-note textarea { min-height: 7rem }
 .history { padding: 0; list-style: none }
-.history .former { color: var(--side); overflow-wrap: anywhere }
+.history p { overflow-wrap: anywhere }
+.history .former { color: var(--side) }
 .history li {
   position: relative;
   margin: 0;

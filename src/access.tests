@@ -157,6 +157,7 @@ fn set_up_team(name: Str) -> Customer {
   adviser.send(Server.advising.close(new_case_for(adviser, worker, "{name} 1"), :advised))
   adviser.send(Server.advising.hand_back(new_case_for(adviser, worker, "{name} 2")))
   number = new_case_for(adviser, worker, "{name} 3")
+  adviser.send(Server.advising.add_opponent(number, Party { name: "Mr {name} Junior" }))
   adviser.send(Server.notes.add(number, "Advised {name}."))
   _ = adviser.send(Server.notes.of_case(number))
   Customer {

@@ -1,11 +1,13 @@
 // What an adviser does with a case.
 import calls { Seen }
 import server/backend { Tx, User }
-import ../share/terms { Outcome }
+import ../share/terms { Outcome, Party }
 import ./access
 import ./case { Happening }
 import ./cases { Summary }
 import ./history
+import ./intake
+import ./opponents
 import ./state { State }
 
 pub data Workload { open: List<Summary>, available: List<Summary>, withdrawn: List<Int> }
@@ -34,6 +36,13 @@ export mutation take_case(user: User, edit db: State, edit tx: Tx, seen: Seen<Su
   db.cases.put(number, case)
   db.withdrawals.remove((user.id, number))  // A conflict may have been found, and then undone.
   history.add(edit db, edit tx, number, :taken)
+}
+
+// Advisers often learn the names only when they call back. The reply says nothing of any match.
+export mutation add_opponent(user: User, edit db: State, edit tx: Tx, number: Int, party: Party) {
+  _ = access.open_case(db, user, number)
+  intake.check_party(party, "party", tx.now)
+  opponents.add(edit db, edit tx, number, party)
 }
 
 export mutation close(user: User, edit db: State, edit tx: Tx, number: Int, outcome: Outcome) {

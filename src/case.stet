@@ -172,6 +172,7 @@ pub type Happening =
   | conflict_found
   | closed
   | canceled
+  | opponent_added(Party)
 
 // A party as they were before a correction. They're shown in the history, and aren't matched.
 pub data FormerParty { side: Side, party: Party }

@@ -1,5 +1,5 @@
 // The team, the callers and the steps that the scenes share.
-import calls { Seen }
+import calls { Edit, Seen }
 import server/scenarios { TestClient }
 import ../share/terms { Absence, Opponent, Party }
 import ./account { signed_in }
@@ -83,6 +83,20 @@ pub fn Team.record_confirmed(self, caller: Party, opponent: Party) -> Int {
 // The adviser sends the call whether or not their page would offer it.
 pub fn Team.take_case(self, adviser: TestClient, number: Int) {
   adviser.send(Server.advising.take_case(Seen.of(@summary(number))))
+}
+
+// Saves a correction, as from a form that has just been opened.
+pub fn correct(client: TestClient, number: Int, change: fn(edit CallDetails)) {
+  was = client.send(Server.intake.details_of(number))
+  var now = copy was
+  change(edit now)
+  _ = client.send(Server.intake.correct(number, Edit.of(was, now)))
+}
+
+pub fn new_row(party: Party) -> Opponent { Opponent { place: 0, party } }
+
+pub fn Team.opponents(self, number: Int) -> List<Party> {
+  @summary(number).opponents.map(it => it.party)
 }
 
 pub fn available(adviser: TestClient) -> List<Int> {

@@ -3,7 +3,7 @@ import calls { Edit, Seen }
 import time
 import server/backend { Tx, User }
 import server/private_rows { Private }
-import ../share/terms { Absence, Opponent, Party, Phone, Question, Topic, max_opponents, side_at }
+import ../share/terms { Absence, Opponent, Party, Phone, Question, Topic, side_at }
 import ./access
 import ./case { Case, FormerParty, Inquiry, Mention, Opposing }
 import ./cases { Summary }
@@ -12,6 +12,7 @@ import ./history
 import ./identity
 import ./namesakes
 import ./on_file
+import ./opponents
 import ./state { State }
 import ./verdicts
 
@@ -75,20 +76,36 @@ export mutation correct(
   number: Int,
   change: Edit<CallDetails>,
 ) -> CallDetails {
-  was = access.case_to_correct(db, user, number)
+  _ = access.case_to_correct(db, user, number)
   old_details = details_of(user, db, number)
   details = change.over(old_details)
   if details == old_details { return details }
   check_details(details, tx.now)
-
-  var case = Case { ..was, caller: details.caller, topic: details.topic }
-
-  if details.opponents.map(it => it.place) != old_details.opponents.map(it => it.place) {
-    fail calls.invalid("That party isn't in the case.")
+  saved = old_details.opponents.map(row => row.place)
+  if saved.any(place => details.opponents.count(row => row.place == place) != 1) {
+    fail calls.invalid("Each opposing party can only be listed once.")
   }
 
-  for row in details.opponents { case.opposing[row.place - 1].party = row.party }
+  replace_details(user, edit db, edit tx, number, details)
+  for row in details.opponents {
+    if not saved.has(row.place) { opponents.add(edit db, edit tx, number, row.party) }
+  }
+
+  details_of(user, db, number)
+}
+
+// Saves all of a correction but the parties that it adds or removes.
+fn replace_details(user: User, edit db: State, edit tx: Tx, number: Int, details: CallDetails) {
+  was = db.cases.get(number) else panic("no case is ever deleted")
+  var case = Case { ..was, caller: details.caller, topic: details.topic }
   if details.opponents.is_empty() { case.absence = details.absence }
+  for i, edit opposing in case.opposing {
+    if details.opponents.first_where(it => it.place == i + 1) is some(row) {
+      opposing.party = row.party
+    }
+  }
+
+  if case == was and access.inquiry(db, user, number) == details.inquiry() { return }
   case.add_handler(user.id)
   db.cases.put(number, case)
   db.inquiries.put(number, Private(user.id, details.inquiry()))
@@ -105,8 +122,6 @@ export mutation correct(
   proof if (old db).is_valid() {
     on_file.reviewing_the_corrected_is_enough(old db, corrected, db)
   }
-
-  details
 }
 
 // For a caller who no longer wants advice, or a call that was recorded twice.
@@ -125,10 +140,7 @@ export mutation cancel(user: User, edit db: State, edit tx: Tx, seen: Seen<Summa
 
 fn check_details(details: CallDetails, now: Moment) {
   check_party(details.caller, "caller", now)
-  if details.opponents.size > max_opponents {
-    fail calls.invalid("A case can have up to eight opposing parties.")
-  }
-
+  opponents.check_count(details.opponents.size)
   if details.opponents.is_empty() and details.absence is none {
     fail calls.invalid("Name an opposing party, or choose why there is none.", field: "absence")
   }
@@ -138,7 +150,7 @@ fn check_details(details: CallDetails, now: Moment) {
 
 const vietnam_utc_offset = 7h
 
-fn check_party(party: Party, field: Str, now: Moment) {
+pub fn check_party(party: Party, field: Str, now: Moment) {
   if party.birth_year is some(year) and year > time.date(now + vietnam_utc_offset).year {
     fail calls.invalid("That year hasn't come yet.", field: "{field}.birth_year")
   }

@@ -8,7 +8,9 @@ import server/saved_state
 import server/store
 import ../share/sign_in_limits
 import ../share/terms { max_opponents, side_at }
-import ./case { Case, CaseIndexes, Event, FormerParty, Inquiry, Match, MatchIndexes, Note }
+import ./case {
+  Case, CaseIndexes, Event, FormerParty, Happening, Inquiry, Match, MatchIndexes, Note,
+}
 import ./conflicts { holders_are_clear }
 import ./identity
 import ./on_file { matches_agree, overlooks_nobody_new }

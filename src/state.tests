@@ -150,6 +150,34 @@ test "only the desk sets a call's details, and only a coordinator once it's been
     == details_rule
 }
 
+fn add_party(edit db: State, number: Int, user_id: Str) {
+  party = Party { name: "Phúc" }
+  handle(edit db, [number], user_id)
+  _ = db.cases.update(number, case => case.opposing.push(Opposing { party, person: "Phúc" }))
+  db.history.insert((number, "c"), Event {
+    what: :opponent_added(party),
+    user_id,
+    at: Moment.epoch(),
+  })
+}
+
+test "the holder of an open case may add an opposing party to it, and change nothing else" {
+  expect broken_rule("mai", db => add_party(edit db, 3, "mai")) is none
+  expect broken_rule("mai", db => add_party(edit db, each(4, 8), "mai")) == details_rule
+  expect broken_rule("son", db => add_party(edit db, 3, "son")) == details_rule
+  expect broken_rule("mai", db => {
+    add_party(edit db, 3, "mai")
+    correct(edit db, 3, each(Detail.all), "mai")
+  }) == details_rule
+}
+
+test "the history says who added a party" {
+  expect broken_rule("mai", db => {
+    add_party(edit db, 3, "mai")
+    _ = db.history.update((3, "c"), event => { event.user_id = "son" })
+  }) == "the history says who added or removed a party"
+}
+
 test "a call has been heard once anyone who worked on it is an adviser" {
   var before = sample_state(), tx = saved_state.fake_tx("vy", Moment.epoch(), Role.intake.rank())
   handle(edit before, [4], "ha")

@@ -60,9 +60,13 @@ pub State is saved_state.Stored {
     kept_opening = tx.keeps_rule("only a coordinator opens a case to everyone", opened_properly)
     proved require kept_opening
 
+    // The one exception is that the holder of an open case may add opposing parties to it.
     details_by_right = cases.all_changes(before.cases, (_, old_case, new_case) => {
       case = new_case else return true
       (old_case is some(was) and has_same_details(was, case))
+        or (old_case is some(held)
+          and held.stage == :open(tx.user_id)
+          and only_adds_parties(held, case))
         or before.may_set_details(tx.role, old_case)
     })
       and inquiries.all_changes(before.inquiries, (number, _, inquiry) => {
@@ -153,6 +157,15 @@ pub State is saved_state.Stored {
     kept_trace = tx.keeps_rule("a party who is replaced stays in the history", leaves_a_trace)
     proved require kept_trace
 
+    tells_who_added = cases.all_changes(before.cases, (number, old_case, new_case) => {
+      (some(was), some(case)) = (old_case, new_case) else return true
+      every i in was.opposing.size..case.opposing.size {
+        after.has_line(number, tx, :opponent_added(case.opposing[i].party))
+      }
+    })
+
+    tx.guard_rule("the history says who added or removed a party", tells_who_added)
+
     if not tx.skips_proof {
       // No mutation breaks the invariants below. Their guards are for the rows that a start finds.
       proved require if before.is_valid() { matches_agree(after) }
@@ -226,9 +239,17 @@ pub spec fn State.is_valid(self) -> Bool { matches_agree(self) and holders_are_c
 pub proof fn a_new_state_is_valid() { claim State {}.is_valid() }
 
 fn has_same_details(was: Case, case: Case) -> Bool {
-  case.topic == was.topic
-    and case.absence == was.absence
+  keeps_details(was, case)
     and case.opposing.size == was.opposing.size
+    and case.absence == was.absence
+}
+
+fn only_adds_parties(was: Case, case: Case) -> Bool {
+  keeps_details(was, case) and case.opposing.size > was.opposing.size
+}
+
+fn keeps_details(was: Case, case: Case) -> Bool {
+  case.topic == was.topic
     and every place in 0..=was.opposing.size { case.party(place) == was.party(place) }
 }
 
@@ -239,6 +260,13 @@ fn State.may_set_details(self, rank: Int, old_case: Case?) -> Bool {
       or @advisers.has(was.recorded_by)
       or was.handled_by.any(id => @advisers.has(id)))
   if is_heard { rank == Role.coordinator.rank() } else { rank != Role.adviser.rank() }
+}
+
+fn State.has_line(self, number: Int, tx: saved_state.Tx, what: Happening) -> Bool {
+  @history.all()
+    .under(number)
+    .values()
+    .any(it => it == Event { what, user_id: tx.user_id, at: tx.now })
 }
 
 fn State.was_handled_by(self, number: Int, user_id: Str) -> Bool {

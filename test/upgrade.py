@@ -106,6 +106,15 @@ def check_two_in_one_field(coordinator, mai):
     assert [(it["status"], it.get("adviser")) for it in cases] == [("closed", "mai"), ("open", "mai"), ("ready", None)]
     assert [note["text"] for note in mai.call("notes/of_case", number=2)] == ["Bà ấy có sổ đỏ."]
 
+    hung = {"name": "Trần Văn Hùng", "birth_year": 1970, "district": "Ba Vì"}
+    was = coordinator.call("intake/details_of", number=2)
+    coordinator.call("intake/correct", number=2, change={"was": was, "now": was | against(hung, cases[0]["caller"])})
+    assert opponents(summary(coordinator, 2)) == ["Trần Văn Hùng", "Phạm Thu Hà"]
+    [review] = coordinator.call("matches/to_review")
+    assert coordinator.call("matches/confirm", seen=review) == [2]
+    workload = mai.call("advising/workload")
+    assert workload["open"] == [] and workload["withdrawn"] == [2]
+
 
 with tempfile.TemporaryDirectory() as folder:
     saved = Path(__file__).parent / "earlier_releases/5-two-in-one-field/data"

@@ -41,6 +41,7 @@
   "site/src/history_panel.Say.reopened: Match with case {number} sent back for review": "Yêu cầu đối chiếu lại với hồ sơ {number}",
   "site/src/history_panel.Say.caller_was: The caller was: {party}": "Người gọi trước khi sửa: {party}",
   "site/src/history_panel.Say.opponent_was: The opposing party was: {party}": "Bên kia trước khi sửa: {party}",
+  "site/src/history_panel.Say.added: Opposing party added: {party}": "Thêm bên kia: {party}",
   "site/src/match_list.Say.called_about: Called about {name}": "Gọi về việc với {name}",
   "site/src/match_list.Say.named_by: Named by {name}": "Do {name} nêu tên",
   "site/src/match_list.Say.also_in: Also in cases: {numbers}": "Cũng có trong hồ sơ: {numbers}",
@@ -310,6 +311,8 @@
   "text: Name not known": "Chưa rõ tên",
   "text: If there's nobody to name": "Nếu không nêu được tên ai",
   "text: Add an opposing party": "Thêm bên kia",
+  "text: Only a coordinator can change or remove them afterward.": "Sau khi thêm, chỉ điều phối viên mới sửa hoặc xóa được người này.",
+  "text: Add to the case": "Thêm vào hồ sơ",
   "text: Remove": "Xóa",
   "text: No matches": "Không tìm thấy",
   "text: Suggestions": "Gợi ý",
@@ -322,6 +325,7 @@
   "text: A service that this site needs isn't available. Please try again.": "Một dịch vụ cần thiết đang gián đoạn. Vui lòng thử lại.",
   "text: An adviser has heard this case, so only a coordinator can correct it.": "Đã có tư vấn viên nghe trình bày ở hồ sơ này, nên chỉ điều phối viên mới sửa được.",
   "text: Choose someone from another case.": "Hãy chọn một người ở hồ sơ khác.",
+  "text: Each opposing party can only be listed once.": "Mỗi người ở bên kia chỉ được ghi một lần.",
   "text: Create an account first.": "Hãy tạo tài khoản trước.",
   "text: Sign in again first.": "Hãy đăng nhập lại trước.",
   "text: That account has been disabled.": "Tài khoản này đã bị khóa.",

@@ -14,7 +14,8 @@ table Say                 | text: Literal? {
 
 Say is translated
 
-pub view Parties(case: Summary) {
+// `children` go below the opposing parties.
+pub view Parties(case: Summary, children: view()) {
   <div class="sides">
     <PartyCard side={:caller} title={words.side_name(:caller)} party={case.caller}/>
     <div class="stack">
@@ -31,6 +32,7 @@ pub view Parties(case: Summary) {
           <p class="party-name absence">{words.absence_name(absence)}</p>
         </div>
       }
+      children()
     </div>
   </div>
 }

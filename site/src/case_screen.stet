@@ -2,9 +2,11 @@
 import icons { Icon }
 import locale
 import messages { translate }
+import ../../share/terms { max_opponents }
 import ../../src/account
 import ../../src/cases { CaseFile }
 import ../../src/returning
+import ./add_opponent { AddOpponentButton }
 import ./case_actions { CaseActions }
 import ./case_parts { CaseRow, Parties, StatusBadge }
 import ./history_panel { History }
@@ -27,7 +29,11 @@ view CaseScreen(number: Int) at "/cases/{number}" in Shell {
     </hgroup>
     <CaseActions file={@file}/>
   </header>
-  <Parties case={@case}/>
+  <Parties case={@case}>
+    if @file.actions.has(:advise) and @case.opponents.size < max_opponents {
+      <AddOpponentButton number={number}/>
+    }
+  </Parties>
   if @file.question is some(question) {
     <Inquiry question={question} phone={@file.phone}/>
   } else {

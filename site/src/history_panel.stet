@@ -1,6 +1,7 @@
 // What has happened to a case.
 import locale
 import messages { translate }
+import ../../share/terms { Party }
 import ../../src/case { FormerParty, Happening }
 import ../../src/history
 import ./words
@@ -11,6 +12,7 @@ table Say                   | text: Literal? {
   reopened(number: Text)    | `Match with case {number} sent back for review`
   caller_was(party: Text)   | `The caller was: {party}`
   opponent_was(party: Text) | `The opposing party was: {party}`
+  added(party: Text)        | `Opposing party added: {party}`
 }
 
 Say is translated
@@ -36,9 +38,12 @@ pub view History(number: Int) {
   </section>
 }
 
+fn describe_party(party: Party) -> Text {
+  "{party.name} · {words.particulars(party) else translate("No birth year or district")}"
+}
+
 fn describe_former(former: FormerParty) -> Text {
-  details = words.particulars(former.party) else translate("No birth year or district")
-  party: Text = "{former.party.name} · {details}"
+  party = describe_party(former.party)
   say(if former.side is :caller { :caller_was(party) } else { :opponent_was(party) })
 }
 
@@ -46,6 +51,7 @@ fn describe(what: Happening) -> Text {
   match what {
     :recorded => translate("Call recorded")
     :corrected => translate("Details corrected")
+    :opponent_added(party) => say(:added(describe_party(party)))
     :match_confirmed(number) => say(:confirmed("{number}"))
     :match_dismissed(number) => say(:dismissed("{number}"))
     :match_reopened(number) => say(:reopened("{number}"))

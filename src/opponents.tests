@@ -1,0 +1,175 @@
+import calls { Edit }
+import tasks
+import test_tabs { becomes_true, css }
+import server/scenarios { TestClient, wait }
+import ./advising
+import ./hotline {
+  available, call, call_against, correct, duc_son, ha, hung, lan, new_row, new_team, stranger,
+}
+import ./intake { CallDetails }
+import ./main { play }
+import ./notes
+import ./matches
+
+test "a holder adds a name, sees nothing of its match, and loses the case to a conflict"
+    with scenarios, test_tabs {
+  play(() => {
+    team = new_team()
+    team.take_case(team.mai, team.record_alone(hung))
+    team.mai.send(Server.advising.close(1, :advised))
+    team.take_case(team.mai, team.record_alone(lan, absence: :name_not_known))
+
+    tab = team.mai.open_tab("/cases/2")
+    tab.click("Add an opposing party")
+    tab.type("Opposing party's full name", "Trần Văn Hùng")
+    tab.type("Birth year", "2028")
+    tab.type("District", "Ba Vì")
+    tab.click("Add to the case")
+    expect tab.is_visible("That year hasn't come yet.")
+    tab.type("Birth year", "1970")
+    tab.click("Add to the case")
+    expect tab.texts(css(".party.opponent p")) == ["Trần Văn Hùng", "Born 1970 · Ba Vì"]
+    expect team.to_review().size == 1 and tab.has_text(css("h1"), "Being advised")
+    expect not tab.received_text().contains("1968")
+      and not tab.screen().lower_ascii().contains("match")
+    team.mai.send(Server.notes.add(2, "She knows his name now."))
+
+    desk = team.hoa.open_tab("/cases/2")
+    expect desk.texts(css(".history li:last-child p"))
+      == ["Opposing party added: Trần Văn Hùng · Born 1970 · Ba Vì"]
+    expect desk.texts(css(".history li:last-child small"))[0].starts_with("mai · ")
+
+    was = team.hoa.send(Server.intake.details_of(2))
+    for now in [call(lan, ha), call_against(lan, [], absence: :nobody)] {
+      expect team.mai.send(Server.intake.correct(2, Edit.of(was, now))) fails e
+        and e.kind is :forbidden
+    }
+
+    expect team.mai.send(Server.advising.add_opponent(1, ha)) fails e
+      and e.message.contains("closed")
+    for other in [copy team.son, copy team.hoa] {
+      expect other.send(Server.advising.add_opponent(2, ha)) fails e and e.kind is :forbidden
+    }
+
+    team.confirm(team.to_review()[0])
+    tab.visit("/")
+    expect becomes_true(15s, () => tab.has_text(css(".alert"), "Stop work on case 2"))
+    expect available(team.mai).is_empty()
+    team.take_case(team.son, 2)
+  })
+}
+
+test "a party who is added to a closed case still bars its adviser from their side" with scenarios {
+  play(() => {
+    team = new_team()
+    team.take_case(team.mai, team.record(lan, hung))
+    team.mai.send(Server.advising.close(1, :advised))
+    team.take_case(team.mai, team.record_alone(ha))
+    expect correct(team.hoa, 1, it => it.opponents.push(new_row(ha))) fails e
+      and e.kind is :forbidden
+    correct(team.coordinator, 1, it => it.opponents.push(new_row(ha)))
+    team.confirm(team.to_review()[0])
+    expect team.summary(2).status is :ready and available(team.mai).is_empty()
+  })
+}
+
+test "adding or changing one party leaves the others' verdicts alone" with scenarios, test_tabs {
+  play(() => {
+    team = new_team()
+    _ = (team.record_against(lan, [hung, ha]), team.record_alone(hung), team.record_alone(ha))
+    for review in team.to_review() { team.confirm(review) }
+    _ = team.record_alone(duc_son)
+
+    tab = team.hoa.open_tab("/cases/1/correct")
+    tab.type(css("[aria-label='Opposing party 2'] .year input"), "1973")
+    tab.click("Add an opposing party")
+    tab.type(css("[aria-label='Opposing party 3'] input[required]"), "Bùi Đức Sơn")
+    tab.click("Save")
+    pairs = team.hoa.send(Server.matches.of_case(1)).map(it => it.pair)
+    expect pairs.map(it => (it.subject.party.name[..], it.candidate.party.name[..], it.verdict))
+      == [
+        ("Trần Văn Hùng", "Trần Văn Hùng", :same),
+        ("Phạm Thu Hà", "Phạm Thu Hà", :unreviewed),
+        ("Bùi Đức Sơn", "Bùi Đức Sơn", :unreviewed),
+      ]
+    expect tab.texts(css(".history p"))[3..] == [
+      "Details corrected",
+      "The opposing party was: Phạm Thu Hà · Born 1972 · Ba Vì",
+      "Match with case 3 sent back for review",
+      "Opposing party added: Bùi Đức Sơn · No birth year or district",
+    ]
+  })
+}
+
+test "a correction can't swap two parties by reordering them, or list one twice" with scenarios {
+  play(() => {
+    team = new_team()
+    _ = team.record_against(lan, [hung, ha])
+    correct(team.hoa, 1, it => it.opponents.reverse())
+    expect team.opponents(1) == [hung, ha] and team.hoa.send(Server.history.of_case(1)).size == 1
+    expect correct(team.hoa, 1, it => { it.opponents[1].place = 1 }) fails e and e.kind is :invalid
+  })
+}
+
+test "a correction that was opened before a party was added is refused" with scenarios {
+  play(() => {
+    team = new_team()
+    team.take_case(team.mai, team.record(lan, hung))
+    team.mai.send(Server.advising.add_opponent(1, ha))
+    late = Edit.of(call(lan, hung), call(lan, Party { ..hung, birth_year: 1971 }))
+    expect team.coordinator.send(Server.intake.correct(1, late)) fails e
+      and e.code == "changed_elsewhere"
+    expect team.opponents(1) == [hung, ha]
+  })
+}
+
+test "a correction's form takes in a party who is added while it's open" with scenarios, test_tabs {
+  play(() => {
+    team = new_team()
+    team.take_case(team.mai, team.record(lan, hung))
+    tab = team.coordinator.open_tab("/cases/1/correct")
+    tab.type(css(".opponent .year input"), "1971")
+    team.mai.send(Server.advising.add_opponent(1, ha))
+    if each(true, false) { wait(15s) }
+    for _ in 0..3 {
+      if tab.address() != "/cases/1" { tab.click("Save") }
+      expect team.opponents(1).has(ha)
+    }
+
+    expect team.opponents(1) == [Party { ..hung, birth_year: 1971 }, ha]
+  })
+}
+
+fn is_saved(change: fn() fails calls.CallError) -> Bool {
+  change() catch e {
+    expect e.code == "changed_elsewhere" or e.message.contains("up to eight")
+    return false
+  }
+
+  true
+}
+
+test "when two people add an eighth party at once, one is saved" with scenarios {
+  (mai_delay, coordinator_delay) = each((0ms, 0ms), (0ms, 50ms), (50ms, 0ms))
+  play(() => {
+    team = new_team()
+    seven = List.filled_by(7, i => stranger(i))
+    team.take_case(team.mai, team.record_against(lan, seven))
+    correcting = Server.intake.correct(
+      1,
+      Edit.of(call_against(lan, seven), call_against(lan, seven + [duc_son])),
+    )
+    (by_mai, by_coordinator) = tasks.all(
+      () => {
+        wait(mai_delay)
+        is_saved(() => team.mai.send(Server.advising.add_opponent(1, ha)))
+      },
+      () => {
+        wait(coordinator_delay)
+        is_saved(() => { _ = team.coordinator.send(correcting) })
+      },
+    )
+    expect by_mai != by_coordinator
+    expect team.opponents(1) == seven + [if by_mai { ha } else { duc_son }]
+  })
+}
