@@ -3,9 +3,10 @@
 import calls
 import server/backend { User }
 import server/private_rows
-import ./case { Case, Inquiry, Match, Note }
+import ./case { Case, Inquiry, Match, Mention, Note }
 import ./cases
 import ./conflicts
+import ./identity
 import ./returning
 import ./roles { Role }
 import ./state { State }
@@ -91,6 +92,12 @@ pub fn case_to_correct(db: State, user: User, number: Int) -> Case {
   fail calls.forbidden("An adviser has heard this case, so only a coordinator can correct it.")
 }
 
+// Removing a party ends their matches, so it's as good as a verdict.
+pub fn permit_removal(db: State, user: User, mention: Mention) {
+  if may(user, :coordinate) or identity.matches_at(db, mention).is_empty() { return }
+  fail calls.forbidden("Only a coordinator can remove a party who has a match.")
+}
+
 // `user` has the role that they had when the request arrived. If they've been made an adviser
 // since, they could hear a call whose other side they've just taken.
 fn check_still_at_desk(db: State, user: User) {
@@ -148,7 +155,12 @@ pub fn open_case(db: State, user: User, number: Int) -> Case {
 pub fn match_to_decide(db: State, user: User, id: Str) -> Match {
   permit(user, :coordinate)
   check_still_at_desk(db, user)
-  db.matches.get(id) else fail calls.not_found()
+  saved = db.matches.get(id) else fail calls.not_found()
+  if identity.has_removed_party(db, saved) {
+    fail calls.invalid("One of that match's parties has been removed.")
+  }
+
+  saved
 }
 
 pub fn inquiry(db: State, user: User, number: Int) -> Inquiry? {

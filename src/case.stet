@@ -9,7 +9,8 @@ import ./spelling
 
 pub type Stage = waiting | open(adviser: Text) | closed(adviser: Text, outcome: Outcome) | canceled
 
-pub data Opposing { party: Party, person: Text }
+// A removed party keeps their place, so that their matches can't pass to another.
+pub data Opposing { party: Party, person: Text, is_removed: Bool = false }
 
 // Two parties are the same person exactly when they have the same id.
 pub data Case {
@@ -26,21 +27,31 @@ pub data Case {
   is_open_to_all: Bool = false,  // even if its caller has an adviser
 } where opposing.all(it => it.person != caller_id)
 
+// Whether a party was ever entered at this place.
+pub fn Case.has_place(self, place: Int) -> Bool { caller_place <= place <= @opposing.size }
+
+// This and the methods below leave out any party who has been removed.
 pub fn Case.party(self, place: Int) -> Party? {
   if place == caller_place { return @caller }
-  if 1 <= place <= @opposing.size { @opposing[place - 1].party } else { none }
+  if @has_opponent_at(place) { @opposing[place - 1].party } else { none }
 }
 
 pub fn Case.person(self, place: Int) -> Text? {
   if place == caller_place { return @caller_id }
-  if 1 <= place <= @opposing.size { @opposing[place - 1].person } else { none }
+  if @has_opponent_at(place) { @opposing[place - 1].person } else { none }
+}
+
+fn Case.has_opponent_at(self, place: Int) -> Bool {
+  1 <= place <= @opposing.size and not @opposing[place - 1].is_removed
 }
 
 // The places of all of its parties, the caller's first.
 pub fn Case.places(self) -> List<Int> {
   claim every place: Int { result.has(place) == (@person(place) is not none) }
 
-  List.filled_by(@opposing.size + 1, place => place)
+  List
+    .filled_by(@opposing.size + 1, place => place)
+    .filter(place => place == caller_place or @has_opponent_at(place))
 }
 
 pub fn Case.parties(self) -> List<Party> { @places().filter_map(place => @party(place)) }
@@ -50,7 +61,13 @@ pub fn Case.opponents(self) -> List<Opponent> {
   places.filter_map(place => Opponent { place, party: try @party(place) })
 }
 
-pub fn Case.is_against(self, person: Str) -> Bool { @opposing.any(it => it.person == person) }
+pub fn Case.opponent_ids(self) -> List<Text> {
+  @opposing.filter(it => not it.is_removed).map(it => it.person)
+}
+
+pub fn Case.is_against(self, person: Str) -> Bool {
+  @opposing.any(it => not it.is_removed and it.person == person)
+}
 
 pub spec fn Case.has_name_key(self, key: Str) -> Bool {
   any place: Int {
@@ -114,7 +131,7 @@ fn add_opponents(edit index: store.Index<Text>, case: Case) {
     index.has(person) == ((old index).has(person) or case.is_against(person))
   }
 
-  for opposing in case.opposing { index.add(opposing.person) }
+  for person in case.opponent_ids() { index.add(person) }
 }
 
 fn add_name(edit index: store.Index<Text>, name: Str) {
@@ -142,7 +159,8 @@ pub data Mention { case_number: Int, place: Int }
 
 pub fn Mention.key(self) -> (Int, Int) { (@case_number, @place) }
 
-pub type Verdict = unreviewed | same | different
+// A match lapses if one of its parties is removed before it has been reviewed.
+pub type Verdict = unreviewed | same | different | lapsed
 
 // `candidate` is a party who was found to resemble `subject`.
 pub data Match { subject: Mention, candidate: Mention, verdict: Verdict = :unreviewed }
@@ -173,6 +191,8 @@ pub type Happening =
   | closed
   | canceled
   | opponent_added(Party)
+  | opponent_removed(Party)
+  | match_lapsed(other_case: Int)
 
 // A party as they were before a correction. They're shown in the history, and aren't matched.
 pub data FormerParty { side: Side, party: Party }

@@ -27,7 +27,7 @@ pub fn conflicting_case(db: State, adviser: Str, case: Case) -> Int? {
   claim (result is none) == is_clear(db, adviser, case)
   claim if result is some(number) { is_conflict(db, adviser, case, number) }
 
-  from_opponent = case.opposing.flat_map(it => identity.cases_of(db, it.person, :caller))
+  from_opponent = case.opponent_ids().flat_map(person => identity.cases_of(db, person, :caller))
   against_caller = identity.cases_of(db, case.caller_id, :opponent)
   first_heard(db, adviser, from_opponent) else first_heard(db, adviser, against_caller)
 }

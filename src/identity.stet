@@ -18,7 +18,16 @@ pub fn party_of(db: State, mention: Mention) -> Party {
 }
 
 pub fn person_of(db: State, mention: Mention) -> Text {
-  case_of(db, mention).person(mention.place) else panic("it's a party on file")
+  person_if_any(db, mention) else panic("it's a party on file")
+}
+
+// It's none for a party who has been removed.
+pub fn person_if_any(db: State, mention: Mention) -> Text? {
+  case_of(db, mention).person(mention.place)
+}
+
+pub fn has_removed_party(db: State, saved: Match) -> Bool {
+  person_if_any(db, saved.subject) is none or person_if_any(db, saved.candidate) is none
 }
 
 // An id for someone who isn't on file yet.
@@ -116,7 +125,7 @@ pub fn matches_like(db: State, saved: Match) -> Map<Text, Match> {
   other = person_of(db, saved.candidate)
   var found = matches_of(db, person_of(db, saved.subject))
   found.retain(
-    (_, it) => person_of(db, it.subject) == other or person_of(db, it.candidate) == other
+    (_, it) => person_if_any(db, it.subject) == other or person_if_any(db, it.candidate) == other
   )
   found
 }
@@ -179,8 +188,10 @@ pub fn compared_with(db: State, person: Str) -> Set<Text> {
     invariant people.has(person)
     invariant every other in people { other == person or share_a_match(db, person, other) }
 
-    _ = people.add(person_of(db, found.subject))
-    _ = people.add(person_of(db, found.candidate))
+    (some(subject), some(candidate)) =
+      (person_if_any(db, found.subject), person_if_any(db, found.candidate)) else continue
+    _ = people.add(subject)
+    _ = people.add(candidate)
   }
 
   people

@@ -82,8 +82,15 @@ export mutation correct(
   if details == old_details { return details }
   check_details(details, tx.now)
   saved = old_details.opponents.map(row => row.place)
-  if saved.any(place => details.opponents.count(row => row.place == place) != 1) {
+  if saved.any(place => details.opponents.count(row => row.place == place) > 1) {
     fail calls.invalid("Each opposing party can only be listed once.")
+  }
+
+  // Removals come first, since the search for a corrected party could give them new matches.
+  for opponent in old_details.opponents {
+    if not details.opponents.any(row => row.place == opponent.place) {
+      opponents.remove(user, edit db, edit tx, number, opponent)
+    }
   }
 
   replace_details(user, edit db, edit tx, number, details)
@@ -100,6 +107,7 @@ fn replace_details(user: User, edit db: State, edit tx: Tx, number: Int, details
   var case = Case { ..was, caller: details.caller, topic: details.topic }
   if details.opponents.is_empty() { case.absence = details.absence }
   for i, edit opposing in case.opposing {
+    if opposing.is_removed { continue }
     if details.opponents.first_where(it => it.place == i + 1) is some(row) {
       opposing.party = row.party
     }

@@ -15,6 +15,7 @@ pub data Appearance {
   case_number: Int,
   place: Int,
   party: Party,
+  is_removed: Bool,
   against: List<Party>,  // A caller's opponents, or an opposing party's caller.
   absence: Absence?,
   question: Text,
@@ -50,10 +51,16 @@ export query count_to_review(user: User, db: State) -> Int {
 export query of_case(user: User, db: State, number: Int) -> List<Review> {
   case = access.desk_case(db, user, number)
   var reviews = Map<Text, Review>()
-  for place in case.places() {
+  for place in caller_place..=case.opposing.size {
     mention = Mention { case_number: number, place }
-    for id, found in identity.matches_of(db, identity.person_of(db, mention)) {
-      if found.verdict is :unreviewed or found.names(mention) {
+    if case.person(place) is some(person) {
+      for id, found in identity.matches_of(db, person) {
+        if found.verdict is :unreviewed or found.names(mention) {
+          reviews[id] = review(db, user, id, found)
+        }
+      }
+    } else {
+      for (id, found) in identity.matches_at(db, mention) {
         reviews[id] = review(db, user, id, found)
       }
     }
@@ -133,22 +140,19 @@ fn review(db: State, user: User, id: Str, saved: Match) -> Review {
 }
 
 fn appearance(db: State, user: User, mention: Mention) -> Appearance {
-  case = identity.case_of(db, mention)
+  (case, is_caller) = (identity.case_of(db, mention), mention.place == caller_place)
   Appearance {
     case_number: mention.case_number,
     place: mention.place,
-    party: identity.party_of(db, mention),
-    against: if mention.place == caller_place {
-      case.opponents().map(it => it.party)
-    } else {
-      [case.caller]
-    },
+    party: if is_caller { case.caller } else { case.opposing[mention.place - 1].party },
+    is_removed: case.party(mention.place) is none,
+    against: if is_caller { case.opponents().map(it => it.party) } else { [case.caller] },
     absence: case.absence,
     question: access.inquiry(db, user, mention.case_number)?.question else "",
   }
 }
 
 fn other_cases(db: State, saved: Match, mention: Mention) -> List<Int> {
-  all = identity.mentions_of(db, identity.person_of(db, mention))
+  all = identity.mentions_of(db, identity.person_if_any(db, mention) else return [])
   all.filter(other => not saved.names(other)).map(other => other.case_number)
 }

@@ -6,6 +6,7 @@ import ./case { Case, Match, Mention, Opposing }
 import ./likeness
 import ./state { State }
 
+// A party who has been removed is nobody, and has no details.
 pub spec fn person_at(db: State, mention: Mention) -> Text? {
   case = try db.cases.row(mention.case_number)
   case.person(mention.place)
@@ -33,9 +34,22 @@ pub spec fn matches_agree(db: State) -> Bool {
 
 pub spec fn agrees(db: State, saved: Match) -> Bool {
   saved.subject.case_number != saved.candidate.case_number
-    and person_at(db, saved.subject) is some(subject)
-    and person_at(db, saved.candidate) is some(candidate)
-    and (subject == candidate) == (saved.verdict is :same)
+    and was_entered(db, saved.subject)
+    and was_entered(db, saved.candidate)
+    and match (person_at(db, saved.subject), person_at(db, saved.candidate)) {
+      (some(subject), some(candidate)) =>
+        saved.verdict is not :lapsed and (subject == candidate) == (saved.verdict is :same)
+      else => saved.verdict is :different | :lapsed
+    }
+}
+
+pub spec fn was_entered(db: State, mention: Mention) -> Bool {
+  db.cases.row(mention.case_number) is some(case) and case.has_place(mention.place)
+}
+
+// Whether neither of its parties has been removed.
+pub spec fn is_current(db: State, saved: Match) -> Bool {
+  person_at(db, saved.subject) is not none and person_at(db, saved.candidate) is not none
 }
 
 // The half of `matches_agree` that also holds while a verdict is being taken back.
@@ -46,7 +60,7 @@ pub spec fn confirmed_are_one(db: State) -> Bool {
 }
 
 pub spec fn is_of_two_people(db: State, saved: Match) -> Bool {
-  person_at(db, saved.subject) != person_at(db, saved.candidate)
+  is_current(db, saved) and person_at(db, saved.subject) != person_at(db, saved.candidate)
 }
 
 pub spec fn is_about(db: State, saved: Match, person: Str) -> Bool {

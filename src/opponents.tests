@@ -1,15 +1,20 @@
-import calls { Edit }
+import calls { Edit, Seen }
 import tasks
 import test_tabs { becomes_true, css }
+import extra/data_table { Query }
 import server/scenarios { TestClient, wait }
+import ../share/terms { Opponent }
 import ./advising
+import ./case { Verdict }
 import ./hotline {
-  available, call, call_against, correct, duc_son, ha, hung, lan, new_row, new_team, stranger,
+  Team, available, call, call_against, correct, duc_son, ha, hung, lan, new_row, new_team, stranger,
 }
 import ./intake { CallDetails }
 import ./main { play }
 import ./notes
 import ./matches
+import ./search
+import ./hints
 
 test "a holder adds a name, sees nothing of its match, and loses the case to a conflict"
     with scenarios, test_tabs {
@@ -171,5 +176,132 @@ test "when two people add an eighth party at once, one is saved" with scenarios 
     )
     expect by_mai != by_coordinator
     expect team.opponents(1) == seven + [if by_mai { ha } else { duc_son }]
+  })
+}
+
+fn remove_party(client: TestClient, number: Int, party: Party) {
+  correct(client, number, details => {
+    details.opponents.retain(row => row.party != party)
+    details.absence = :name_not_known
+  })
+}
+
+fn verdicts_in(team: Team, number: Int) -> List<(Text, Verdict)> {
+  reviews = team.hoa.send(Server.matches.of_case(number))
+  reviews.map(it => (Text(it.pair.candidate.party.name), it.pair.verdict))
+}
+
+test "removing a party takes a coordinator if they have a match, which then lapses"
+    with scenarios, test_tabs {
+  play(() => {
+    team = new_team()
+    _ = (
+      team.record_against(lan, [hung, ha, duc_son]),
+      team.record_alone(ha),
+      team.record_alone(duc_son),
+    )
+    [about_ha, about_son] = team.to_review() else panic("there should be two matches")
+    team.confirm(about_ha)
+
+    tab = team.hoa.open_tab("/cases/1/correct")
+    tab.click("Remove opposing party 1")
+    tab.click("Save")
+    expect team.opponents(1) == [ha, duc_son]
+    expect verdicts_in(team, 1) == [("Phạm Thu Hà", :same), ("Bùi Đức Sơn", :unreviewed)]
+
+    expect remove_party(team.hoa, 1, each(ha, duc_son)) fails e and e.kind is :forbidden
+    expect remove_party(team.coordinator, 1, ha) fails e and e.message.contains("confirmed match")
+    remove_party(team.coordinator, 1, duc_son)
+    expect team.confirm(about_son) fails e and e.message.contains("has been removed")
+    lapsed = copy team.hoa.send(Server.matches.of_case(3))[0]
+    expect team.confirm(lapsed) fails e and e.message.contains("has been removed")
+    expect team.dismiss(lapsed) fails e and e.message.contains("has been removed")
+    expect team.coordinator.send(Server.matches.reopen(Seen.of(lapsed.pair))) fails e
+      and e.message.contains("has been removed")
+    expect team.to_review().is_empty()
+      and team.coordinator.send(Server.matches.count_to_review()) == 0
+
+    screen = team.coordinator.open_tab("/cases/3")
+    expect screen.texts(css(".verdict")) == ["Lapsed, since a party was removed"]
+    expect screen.is_visible("Removed from the case")
+      and screen.count(css(".match-group button")) == 0
+    screen.visit("/cases/1")
+    expect screen.texts(css(".verdict"))
+      == ["Confirmed as one person", "Lapsed, since a party was removed"]
+    expect screen.texts(css(".history p"))[2..] == [
+      "Opposing party removed: Trần Văn Hùng · Born 1968 · Ba Vì",
+      "Opposing party removed: Bùi Đức Sơn · Born 1980 · Gò Vấp",
+      "Match with case 3 lapsed",
+    ]
+    expect screen.texts(css(".history small"))[2..4].map(line => Text(line.cut(' ').0))
+      == ["hoa", "Admin"]
+
+    for number in [1, 3] { team.take_case(team.mai, number) }
+    expect team.take_case(team.mai, 2) fails e and e.message.contains("another adviser")
+    expect team.hoa.send(Server.search.find(Query { search: "hung" })).total == 0
+    expect team.hoa.send(Server.hints.namesakes(hung)).is_empty()
+    _ = team.record_alone(hung)
+    expect team.to_review().is_empty()
+    expect team.coordinator.send(Server.matches.add(4, 0, 1, 1)) fails e and e.kind is :invalid
+  })
+}
+
+test "a removed party's matches stay as they are when the other party is corrected" with scenarios {
+  is_dismissed = each(true, false)
+  play(() => {
+    team = new_team()
+    _ = (team.record(lan, hung), team.record(ha, hung))
+    if is_dismissed { team.dismiss(team.to_review()[0]) }
+    expect remove_party(team.hoa, 1, hung) fails e and e.kind is :forbidden
+    remove_party(team.coordinator, 1, hung)
+    expect team.summary(1).absence == :name_not_known
+
+    correct(team.hoa, 2, it => { it.opponents[0].party.birth_year = 1969 })
+    [review] = team.hoa.send(Server.matches.of_case(2)) else panic("there should be one match")
+    expect review.pair.verdict == if is_dismissed { Verdict.different } else { Verdict.lapsed }
+    expect team.coordinator.send(Server.matches.reopen(Seen.of(review.pair))) fails e
+      and e.kind is :invalid
+    expect available(team.mai) == [1, 2]
+    expect remove_party(team.hoa, 2, team.opponents(2)[0]) fails e and e.kind is :forbidden
+  })
+}
+
+test "a party who is removed and added again is matched afresh, and takes up one of the eight"
+    with scenarios {
+  play(() => {
+    team = new_team()
+    _ = (
+      team.record_alone(hung),
+      team.record_against(lan, [hung] + List.filled_by(7, i => stranger(i))),
+    )
+    team.dismiss(team.to_review()[0])
+    remove_party(team.coordinator, 2, hung)
+    correct(team.hoa, 2, it => it.opponents.push(Opponent { place: each(0, 1), party: hung }))
+    expect verdicts_in(team, 2).map(it => it.1) == [:different, :unreviewed]
+    expect team.opponents(2).size == 8 and team.opponents(2).last() == hung
+    expect correct(team.hoa, 2, it => it.opponents.push(new_row(ha))) fails e
+      and e.message.contains("up to eight")
+  })
+}
+
+test "removing the last party takes a choice, which doesn't drop one who is added meanwhile"
+    with scenarios, test_tabs {
+  play(() => {
+    team = new_team()
+    team.take_case(team.mai, team.record(lan, hung))
+    tab = team.coordinator.open_tab("/cases/1/correct")
+    tab.click("Remove opposing party 1")
+    tab.click("Save")
+    expect tab.is_visible("Name an opposing party, or choose why there is none.")
+    tab.click("No opposing party")
+
+    is_added = each(true, false)
+    if is_added { team.mai.send(Server.advising.add_opponent(1, ha)) }
+    for _ in 0..3 {
+      if tab.address() != "/cases/1" { tab.click("Save") }
+    }
+
+    expect tab.texts(css(".party.opponent .party-name"))
+      == [if is_added { "Phạm Thu Hà" } else { "No opposing party" }]
   })
 }

@@ -7,9 +7,9 @@ import server/private_rows { Private }
 import server/saved_state
 import server/store
 import ../share/sign_in_limits
-import ../share/terms { max_opponents, side_at }
+import ../share/terms { Party, max_opponents, side_at }
 import ./case {
-  Case, CaseIndexes, Event, FormerParty, Happening, Inquiry, Match, MatchIndexes, Note,
+  Case, CaseIndexes, Event, FormerParty, Happening, Inquiry, Match, MatchIndexes, Mention, Note,
 }
 import ./conflicts { holders_are_clear }
 import ./identity

@@ -366,3 +366,79 @@ test "a case has up to eight opposing parties, or else says why it has none" {
       some("a case has up to eight opposing parties, or else says why it has none")
     }
 }
+
+// Returns the rule that's broken by editing the sample, once its match has this verdict.
+fn broken_rule_after(verdict: Verdict, role: Role, make_edit: fn(edit State)) -> Text? {
+  var before = sample_state(), tx = saved_state.fake_tx("ha", Moment.epoch(), role.rank())
+  decide(edit before, verdict, "ha")
+  if verdict is :same { make_case_2_hungs(edit before) }
+  if verdict is :lapsed { remove_hung(edit before) }
+  var after = copy before
+  make_edit(edit after)
+  saved_state.run_rules(before, after, edit tx)
+  tx.broken_rule.map(rule => "{rule.text()}")
+}
+
+fn remove_hung(edit db: State) {
+  handle(edit db, [1], "ha")
+  _ = db.cases.update(1, case => {
+    case.opposing[0].is_removed = true
+    case.absence = :nobody
+  })
+
+  removal = Happening.opponent_removed(Party { name: "Hùng" })
+  db.history.insert((1, "d"), Event { what: removal, user_id: "ha", at: Moment.epoch() })
+}
+
+test "only a coordinator removes a party who has a match, and not a confirmed one" {
+  rule = "only a coordinator removes a party who has a match, and not a confirmed one"
+  expect broken_rule_after(:different, :coordinator, db => remove_hung(edit db)) is none
+  expect broken_rule_after(:different, :intake, db => remove_hung(edit db)) == rule
+  expect broken_rule_after(:same, :coordinator, db => {
+    remove_hung(edit db)
+    decide(edit db, :lapsed, "ha")
+  }) == rule
+}
+
+test "an unreviewed match lapses exactly when one of its parties is removed" {
+  rule = "a match's parties are one person exactly if it's confirmed"
+  expect broken_rule_after(:unreviewed, :coordinator, db => remove_hung(edit db)) == rule
+  expect broken_rule_after(:unreviewed, :coordinator, db => decide(edit db, :lapsed, "ha")) == rule
+  expect broken_rule_after(:unreviewed, :coordinator, db => {
+    remove_hung(edit db)
+    decide(edit db, :lapsed, "ha")
+  }) is none
+}
+
+test "no match of a removed party is decided or reopened" {
+  verdict = each(Verdict.unreviewed, Verdict.same, Verdict.different)
+  expect broken_rule_after(:lapsed, :coordinator, db => decide(edit db, verdict, "ha"))
+    == "no match of a removed party is decided or reopened"
+}
+
+test "no place is given up, and a removed party stays as they were" {
+  hung = Opposing { party: Party { name: "Hùng" }, person: "Hùng" }
+  opposing = each<List<Opposing>>(
+    [],
+    [hung],
+    [Opposing { ..hung, party: Party { name: "Oanh" }, is_removed: true }],
+  )
+  expect broken_rule_after(:lapsed, :coordinator, db => {
+    _ = db.cases.update(1, case => { case.opposing = opposing })
+  }) == "no place is given up, and a removed party stays as they were"
+}
+
+test "a party who is corrected keeps no verdict" {
+  expect broken_rule_after(
+    each(Verdict.same, Verdict.different),
+    :coordinator,
+    db => correct(edit db, 1, :opponent, "ha"),
+  ) == "a party who is corrected keeps no verdict"
+}
+
+test "the history says who removed a party" {
+  expect broken_rule_after(:different, :coordinator, db => {
+    remove_hung(edit db)
+    db.history.remove((1, "d"))
+  }) == "the history says who added or removed a party"
+}

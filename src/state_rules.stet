@@ -122,6 +122,39 @@ pub State is saved_state.Stored {
     kept_parties = tx.keeps_rule("a match stays with its two parties", same_parties)
     proved require kept_parties
 
+    // A match names its parties by their places.
+    same_places = cases.all_changes(before.cases, (_, old_case, new_case) => {
+      (some(was), some(case)) = (old_case, new_case) else return true
+      was.opposing.size <= case.opposing.size and every i in 0..was.opposing.size {
+        not was.opposing[i].is_removed or case.opposing[i] == was.opposing[i]
+      }
+    })
+
+    tx.guard_rule("no place is given up, and a removed party stays as they were", same_places)
+
+    // So a verdict can't end up on someone whom no coordinator was shown.
+    reviewed_afresh = all_altered_parties(before, after, (mention, _, party) => {
+      party is none or identity.matches_at(after, mention).all(((_, saved)) => {
+        saved.verdict is :unreviewed or after.has_removed_party(saved)
+      })
+    })
+
+    tx.guard_rule("a party who is corrected keeps no verdict", reviewed_afresh)
+
+    removed_properly = all_altered_parties(before, after, (mention, _, party) => {
+      party is not none or identity.matches_at(before, mention)
+        .all(((_, saved)) => { is_coordinator and saved.verdict is not :same })
+    })
+
+    tx.guard_rule(
+      "only a coordinator removes a party who has a match, and not a confirmed one",
+      removed_properly,
+    )
+
+    removal_is_final =
+      matches.all_old_rows(before.matches, saved => not before.has_removed_party(saved))
+    tx.guard_rule("no match of a removed party is decided or reopened", removal_is_final)
+
     own_notes = notes.all_changes(before.notes, (key, old_note, note) => {
       old_note is none
         and note?.owner == tx.user_id
@@ -147,6 +180,7 @@ pub State is saved_state.Stored {
       was.places().all(place => {
         former = FormerParty { side: side_at(place), party: was.party(place) else return true }
         case.party(place) == former.party
+          or case.party(place) is none
           or history.all()
             .under(number)
             .values()
@@ -164,7 +198,14 @@ pub State is saved_state.Stored {
       }
     })
 
-    tx.guard_rule("the history says who added or removed a party", tells_who_added)
+    tells_who_removed = all_altered_parties(before, after, (mention, former, party) => {
+      party is not none or after.has_line(mention.case_number, tx, :opponent_removed(former))
+    })
+
+    tx.guard_rule(
+      "the history says who added or removed a party",
+      tells_who_added and tells_who_removed,
+    )
 
     if not tx.skips_proof {
       // No mutation breaks the invariants below. Their guards are for the rows that a start finds.
@@ -201,8 +242,8 @@ pub State is saved_state.Stored {
     none_conflicted = after.cases.all_changes(before.cases, (number, _, changed) => {
       case = changed else return true
       after.has_clear_holder(number)
-        and case.opposing
-          .flat_map(it => identity.cases_of(after, it.person, :caller))
+        and case.opponent_ids()
+          .flat_map(person => identity.cases_of(after, person, :caller))
           .all(it => after.has_clear_holder(it))
         and identity.cases_of(after, case.caller_id, :opponent)
           .all(it => after.has_clear_holder(it))
@@ -273,11 +314,26 @@ fn State.was_handled_by(self, number: Int, user_id: Str) -> Bool {
   @cases.get(number) is some(case) and case.handled_by.has(user_id)
 }
 
+// Tests each party who is corrected or removed. `rule` gets their details before and after.
+inline fn all_altered_parties(
+  before: State,
+  after: State,
+  rule: fn(Mention, Party, Party?) -> Bool,
+) -> Bool {
+  after.cases.all_changes(before.cases, (case_number, old_case, new_case) => {
+    (some(was), some(case)) = (old_case, new_case) else return true
+    was.places().all(place => {
+      former = was.party(place) else return true
+      case.party(place) == former or rule(Mention { case_number, place }, former, case.party(place))
+    })
+  })
+}
+
 // Whether the change confirms or dismisses a match that passes `test`.
 inline fn any_verdict(before: State, after: State, test: fn(Match) -> Bool) -> Bool {
   not after.matches.all_changes(before.matches, (_, old_match, new_match) => {
     saved = new_match else return true
-    saved.verdict is :unreviewed or old_match?.verdict == saved.verdict or not test(saved)
+    saved.verdict is :unreviewed | :lapsed or old_match?.verdict == saved.verdict or not test(saved)
   })
 }
 
@@ -326,9 +382,23 @@ fn State.agrees_with(self, saved: Match) -> Bool {
   first = @cases.get(saved.subject.case_number) else return false
   second = @cases.get(saved.candidate.case_number) else return false
   saved.subject.case_number != saved.candidate.case_number
-    and first.person(saved.subject.place) is some(subject)
-    and second.person(saved.candidate.place) is some(candidate)
-    and (subject == candidate) == (saved.verdict is :same)
+    and first.has_place(saved.subject.place)
+    and second.has_place(saved.candidate.place)
+    and match (first.person(saved.subject.place), second.person(saved.candidate.place)) {
+      (some(subject), some(candidate)) =>
+        saved.verdict is not :lapsed and (subject == candidate) == (saved.verdict is :same)
+      else => saved.verdict is :different | :lapsed
+    }
+}
+
+fn State.has_removed_party(self, saved: Match) -> Bool {
+  @is_removed(saved.subject) or @is_removed(saved.candidate)
+}
+
+fn State.is_removed(self, mention: Mention) -> Bool {
+  @cases.get(mention.case_number) is some(case)
+    and case.has_place(mention.place)
+    and case.party(mention.place) is none
 }
 
 fn State.has_clear_holder(self, number: Int) -> Bool {

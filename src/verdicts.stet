@@ -10,7 +10,7 @@ import ./identity { case_of, mentions_of, person_of }
 import ./namesakes
 import ./on_file {
   agrees, confirmed_are_one, decides_nothing, is_alone, is_as_it_was, is_at_most_requeued,
-  is_between, is_confirmed, is_of_two_people, is_person, is_searched_for, joins_nobody,
+  is_between, is_confirmed, is_current, is_of_two_people, is_person, is_searched_for, joins_nobody,
   keeps_history, matches_agree, only_people_change, overlooks_nobody_new, person_at,
 }
 import ./state { State }
@@ -169,17 +169,29 @@ fn undo_verdicts(edit db: State, edit tx: Tx, mention: Mention, undone: [Verdict
 
     invariant every row in rows[..done] { is_undone(old db, db, row.0, mention, undone) }
 
-    if not undone.has(saved.verdict) { continue }
+    if not undone.has(saved.verdict) or identity.has_removed_party(db, saved) { continue }
     db.matches.put(id, Match { ..saved, verdict: :unreviewed })
     add_to_histories(edit db, edit tx, saved, other => :match_reopened(other))
   }
 }
 
 spec fn is_undone(was: State, db: State, id: Str, mention: Mention, undone: [Verdict]) -> Bool {
-  if was.matches.row(id) is some(saved) and saved.names(mention) and undone.has(saved.verdict) {
+  if was.matches.row(id) is some(saved)
+      and saved.names(mention)
+      and undone.has(saved.verdict)
+      and is_current(was, saved) {
     db.matches.row(id) == Match { ..saved, verdict: :unreviewed }
   } else {
     db.matches.row(id) == was.matches.row(id)
+  }
+}
+
+// For a party who is being removed.
+pub fn lapse_matches(edit db: State, edit tx: Tx, mention: Mention) {
+  for (id, saved) in identity.matches_at(db, mention) {
+    if saved.verdict is not :unreviewed { continue }
+    db.matches.put(id, Match { ..saved, verdict: :lapsed })
+    add_to_histories(edit db, edit tx, saved, other => :match_lapsed(other))
   }
 }
 

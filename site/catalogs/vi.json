@@ -42,6 +42,8 @@
   "site/src/history_panel.Say.caller_was: The caller was: {party}": "Người gọi trước khi sửa: {party}",
   "site/src/history_panel.Say.opponent_was: The opposing party was: {party}": "Bên kia trước khi sửa: {party}",
   "site/src/history_panel.Say.added: Opposing party added: {party}": "Thêm bên kia: {party}",
+  "site/src/history_panel.Say.removed: Opposing party removed: {party}": "Xóa bên kia: {party}",
+  "site/src/history_panel.Say.lapsed: Match with case {number} lapsed": "Đối chiếu với hồ sơ {number} hết hiệu lực",
   "site/src/match_list.Say.called_about: Called about {name}": "Gọi về việc với {name}",
   "site/src/match_list.Say.named_by: Named by {name}": "Do {name} nêu tên",
   "site/src/match_list.Say.also_in: Also in cases: {numbers}": "Cũng có trong hồ sơ: {numbers}",
@@ -313,6 +315,9 @@
   "text: Add an opposing party": "Thêm bên kia",
   "text: Only a coordinator can change or remove them afterward.": "Sau khi thêm, chỉ điều phối viên mới sửa hoặc xóa được người này.",
   "text: Add to the case": "Thêm vào hồ sơ",
+  "text: Lapsed, since a party was removed": "Hết hiệu lực vì một bên đã bị xóa",
+  "text: Removed from the case": "Đã xóa khỏi hồ sơ",
+  "text: Remove a party only if they were entered by mistake. They then make no conflict.": "Chỉ xóa một người khi đã nhập nhầm. Người bị xóa sẽ không còn gây xung đột.",
   "text: Remove": "Xóa",
   "text: No matches": "Không tìm thấy",
   "text: Suggestions": "Gợi ý",
@@ -327,6 +332,9 @@
   "text: Choose someone from another case.": "Hãy chọn một người ở hồ sơ khác.",
   "text: Each opposing party can only be listed once.": "Mỗi người ở bên kia chỉ được ghi một lần.",
   "text: Create an account first.": "Hãy tạo tài khoản trước.",
+  "text: One of that match's parties has been removed.": "Một người trong mục đối chiếu này đã bị xóa khỏi hồ sơ.",
+  "text: Only a coordinator can remove a party who has a match.": "Chỉ điều phối viên mới xóa được người đã có mục đối chiếu.",
+  "text: A party with a confirmed match can't be removed until that's taken back.": "Không thể xóa người đã được xác nhận trùng khi chưa rút lại xác nhận đó.",
   "text: Sign in again first.": "Hãy đăng nhập lại trước.",
   "text: That account has been disabled.": "Tài khoản này đã bị khóa.",
   "text: That account needs a code to sign in, and this page can't take one.": "Tài khoản này cần mã để đăng nhập, nhưng trang này không nhận mã.",

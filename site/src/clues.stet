@@ -7,6 +7,7 @@ pub view VerdictBadge(review: Review) {
     match (review.pair.verdict, review.likeness.strength) {
       (:same, _) => <span class="status success">{translate("Confirmed as one person")}</span>
       (:different, _) => <span class="status">{translate("Judged to be different people")}</span>
+      (:lapsed, _) => <span class="status">{translate("Lapsed, since a party was removed")}</span>
       (_, :strong) => <span class="status danger">{translate("Strong match")}</span>
       (_, :possible) => <span class="status warning">{translate("Possible match")}</span>
       else => <span class="status">{translate("Weak match")}</span>

@@ -13,6 +13,8 @@ table Say                   | text: Literal? {
   caller_was(party: Text)   | `The caller was: {party}`
   opponent_was(party: Text) | `The opposing party was: {party}`
   added(party: Text)        | `Opposing party added: {party}`
+  removed(party: Text)      | `Opposing party removed: {party}`
+  lapsed(number: Text)      | `Match with case {number} lapsed`
 }
 
 Say is translated
@@ -52,9 +54,11 @@ fn describe(what: Happening) -> Text {
     :recorded => translate("Call recorded")
     :corrected => translate("Details corrected")
     :opponent_added(party) => say(:added(describe_party(party)))
+    :opponent_removed(party) => say(:removed(describe_party(party)))
     :match_confirmed(number) => say(:confirmed("{number}"))
     :match_dismissed(number) => say(:dismissed("{number}"))
     :match_reopened(number) => say(:reopened("{number}"))
+    :match_lapsed(number) => say(:lapsed("{number}"))
     :opened_to_all => translate("Opened to all advisers")
     :taken => translate("Taken")
     :handed_back => translate("Handed back")

@@ -44,6 +44,11 @@ view CorrectCall(number: Int) at "/cases/{number}/correct" in Shell {
   <hgroup>
     <h1>{words.case_name(number)}</h1>
     <p>{translate("If you change a party, their matches go back to a coordinator for review.")}</p>
+    <p>
+      {translate(
+        "Remove a party only if they were entered by mistake. They then make no conflict."
+      )}
+    </p>
   </hgroup>
   <form
     id="call"

@@ -50,7 +50,7 @@ view Candidate(review: Review, may_decide: Bool) {
       <AppearanceText seen={review.pair.candidate} other_cases={review.candidate_cases}/>
     </div>
     <Clues review={review}/>
-    if may_decide {
+    if may_decide and not review.pair.subject.is_removed and not review.pair.candidate.is_removed {
       if review.pair.verdict is :unreviewed {
         <VerdictButtons review={review}/>
       } else {
@@ -102,6 +102,9 @@ view AppearanceText(seen: Appearance, other_cases: List<Int>) {
     <a href="/cases/{seen.case_number}">{words.case_name(seen.case_number)}</a>
   </p>
   <p class="party-name">{seen.party.name}</p>
+  if seen.is_removed {
+    <p><span class="badge">{translate("Removed from the case")}</span></p>
+  }
   <p>{words.particulars(seen.party) else translate("No birth year or district")}</p>
   <p class="context muted">"{context(seen)}: “{seen.question}”"</p>
   if not other_cases.is_empty() {
