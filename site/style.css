@@ -23,7 +23,7 @@ h2 { font-size: 1.15rem }
 }
 form.short { max-width: 28rem }
 form.call { max-width: none }
-:is(.inquiry, .note, .history, .candidate) p { margin-bottom: 0 }
+:is(.inquiry, .note, .history, .match) p { margin-bottom: 0 }
 .written { white-space: pre-wrap; overflow-wrap: anywhere }
 
 /* The frame */
@@ -70,12 +70,14 @@ form.call { max-width: none }
 }
 .sides > .party { align-self: start }
 .party {
+  position: relative;
   padding: 1rem 1.25rem 1.25rem;
   border-top: 3px solid var(--side);
   border-radius: 0 0 var(--radius) var(--radius);
   background: color-mix(in srgb, var(--side) 7%, var(--background));
   overflow-wrap: anywhere;
 }
+.party .remove { position: absolute; top: .6rem; inset-inline-end: .75rem }
 .year-and-district { display: grid; grid-template-columns: 7rem 1fr; gap: .75rem }
 .party-name { margin-block: .3rem .1rem; font: 700 1.35rem/1.3 var(--font-heading) }
 .absence { font-style: italic; font-weight: 400; color: var(--muted-foreground) }
@@ -117,26 +119,27 @@ form.call { max-width: none }
 }
 
 /* Matches */
-.match-group {
+.match-group { display: grid; gap: .5rem; padding: 0; list-style: none }
+.match {
   display: grid;
-  grid-template-columns: minmax(0, 2fr) minmax(0, 3fr);
+  grid-template-columns: repeat(2, minmax(0, 1fr));
+  gap: 0 2px;
+  margin: 0;
   border: 1px solid var(--border);
   border-radius: var(--radius);
   background: var(--card);
   overflow: clip;
 }
-.match-group > .party { border: 0; border-inline-start: 3px solid var(--side); border-radius: 0 }
-.match-group ul { margin: 0; padding: 0; list-style: none }
-.match-group .eyebrow a { color: inherit }
-.candidate { display: grid; gap: .75rem; margin: 0; padding: 1rem 1.25rem; overflow-wrap: anywhere }
-.candidate + .candidate { border-top: 1px solid var(--border) }
+.match > .party { border-radius: 0 }
+.match .eyebrow a { color: inherit }
+.comparison { grid-column: 1 / -1; display: grid; justify-items: center; gap: .75rem; padding: 1rem 1.25rem }
+.comparison .row { justify-content: center }
 .context { margin-top: .4rem; font-size: .9rem }
-.verdict { float: inline-end; font-size: .9rem }
+.verdict { font-size: .9rem }
 .clues { --gap: .35rem }
 
 @media (width < 48rem) {
-  .match-group { grid-template-columns: minmax(0, 1fr) }
-  .verdict { float: none; display: block; margin-bottom: .4rem }
+  .match { grid-template-columns: minmax(0, 1fr) }
 }
 
 /* Lists of cases */

@@ -19,13 +19,25 @@ test "a new party is shown beside each namesake, the likeliest first" with scena
     unsure = Party { name: "tran van hung", birth_year: 1969 }
     _ = team.record(unsure, Party { name: "Lê Bình" })
     tab.reload()
-    expect tab.texts(css(".match-group .eyebrow a")) == ["Case 3", "Case 1", "Case 2"]
+    expect tab.texts(css(".match-group .eyebrow a")) == ["Case 3", "Case 1", "Case 3", "Case 2"]
     expect tab.texts(css(".verdict")) == ["Possible match", "Weak match"]
     expect tab.texts(css(".clues .badge")) == [
       "Same name, accents missing", "Born a year apart", "District unknown",
       "Same name, accents missing", "Different birth year", "District unknown",
     ]
     expect tab.texts(css("nav .badge")) == ["2"]
+  })
+}
+
+test "a match's clues and buttons are in neither party's half" with scenarios, test_tabs {
+  play(() => {
+    team = new_team()
+    _ = (team.record(lan, hung), team.record(hung, tam))
+    tab = team.coordinator.open_tab(each("/matches", "/cases/1"))
+    expect tab.count(css(".match > .party")) == 2
+    expect tab.count(css(".match > .party .badge, .match > .party button")) == 0
+    expect tab.texts(css(".match > .comparison button")) == ["Same person", "Different people"]
+    expect tab.count(css(".match > .comparison .badge")) == 3
   })
 }
 
@@ -43,7 +55,7 @@ test "a coordinator decides each match, and the case shows the verdicts" with sc
     _ = (team.record(lan, hung), team.record(hung, lan))
     tab = team.coordinator.open_tab("/matches")
     expect tab.count(css(".badge", text: "Their opponents look alike too")) == 2
-    tab.click(css(".party.caller + ul button", text: "Same person"))
+    tab.click(css(".party.caller:first-child ~ .comparison button", text: "Same person"))
     tab.click("Different people")
     expect tab.is_visible("Every match has been reviewed.")
 

@@ -136,6 +136,7 @@ test "the form starts with one opposing party, and shows namesakes for each"
     tab.type("Opposing party's full name", "tran van hung")
     for _ in 0..7 { tab.click("Add an opposing party") }
     expect tab.count(css(".party.opponent")) == 8 and not tab.is_visible("Add an opposing party")
+    expect tab.is_focused(css("[aria-label='Opposing party 8'] input[required]"))
     for _ in 0..5 { tab.click("Remove opposing party 3") }
 
     third = "[aria-label='Opposing party 3']"

@@ -30,7 +30,12 @@ pub view CallFields(edit call: Draft<CallDetails>, shows_namesakes: Bool = false
   <div class="sides">
     <div class="party stack caller" role="group" aria-label={words.side_name(:caller)}>
       <h2 class="eyebrow">{words.side_name(:caller)}</h2>
-      <PartyFields side={:caller} party={edit @call.caller} shows_namesakes={shows_namesakes}/>
+      <PartyFields
+        side={:caller}
+        party={edit @call.caller}
+        shows_namesakes={shows_namesakes}
+        has_focus={true}
+      />
     </div>
     <OpponentFields call={edit @call} shows_namesakes={shows_namesakes}/>
   </div>
@@ -61,31 +66,30 @@ fn add_row(edit call: Draft<CallDetails>) {
 
 view OpponentFields(edit call: Draft<CallDetails>, shows_namesakes: Bool) {
   <div class="stack">
-    for i, _ in @call.opponents {
+    for i, row in @call.opponents {
       title = words.opponent_title(i, @call.opponents.size)
 
       <div class="party stack opponent" role="group" aria-label={title}>
-        <div class="row">
-          <h2 class="eyebrow">{title}</h2>
-          <button
-            type="button"
-            class="ghost small end"
-            aria-label={say(:remove(i + 1))}
-            on.click={_ = @call.opponents.remove(i)}
-          >
-            {translate("Remove")}
-          </button>
-        </div>
+        <h2 class="eyebrow">{title}</h2>
         <PartyFields
           side={:opponent}
           party={edit @call.opponents[i].party}
           shows_namesakes={shows_namesakes}
+          has_focus={(row.place.value() else 0) < 0}
         />
+        <button
+          type="button"
+          class="ghost small remove"
+          aria-label={say(:remove(i + 1))}
+          on.click={_ = @call.opponents.remove(i)}
+        >
+          {translate("Remove")}
+        </button>
       </div>
     }
     // This is offered from the start, so that nobody types "Không có" as a name.
     if @call.opponents.all(row => row.party.name.text().is_blank()) {
-      <fieldset name="absence" class="absences">
+      <fieldset name="absence">
         <legend>{translate("If there's nobody to name")}</legend>
         for absence in Absence.all {
           <label>
@@ -110,13 +114,13 @@ view OpponentFields(edit call: Draft<CallDetails>, shows_namesakes: Bool) {
   </div>
 }
 
-view PartyFields(side: Side, edit party: Draft<Party>, shows_namesakes: Bool) {
+view PartyFields(side: Side, edit party: Draft<Party>, shows_namesakes: Bool, has_focus: Bool) {
   live name_label = match side {
     :caller => translate("Caller's full name")
     :opponent => translate("Opposing party's full name")
   }
 
-  <Field label={@name_label} value={edit @party.name} required autofocus={side is :caller}/>
+  <Field label={@name_label} value={edit @party.name} required autofocus={has_focus}/>
   <div class="year-and-district">
     <div class="year">
       <Field label={translate("Birth year")} value={edit @party.birth_year} inputmode="numeric"/>

@@ -1,4 +1,4 @@
-// Matches, with each party on the left and the people that they may be on the right.
+// Matches, each with its two parties side by side, and its clues and buttons across both.
 import calls
 import icons { Icon }
 import locale
@@ -20,16 +20,11 @@ Say is translated
 
 pub view MatchList(reviews: List<Review>, may_decide: Bool) {
   for group in by_subject(reviews) key group_key(group[0]) {
-    <div class="match-group">
-      <div class="party {side_at(group[0].pair.subject.place).name}">
-        <AppearanceText seen={group[0].pair.subject} other_cases={group[0].subject_cases}/>
-      </div>
-      <ul>
-        for review in group key review.pair.id {
-          <Candidate review={review} may_decide={may_decide}/>
-        }
-      </ul>
-    </div>
+    <ul class="match-group">
+      for review in group key review.pair.id {
+        <MatchRow review={review} may_decide={may_decide}/>
+      }
+    </ul>
   }
 }
 
@@ -43,20 +38,23 @@ fn by_subject(reviews: [Review]) -> List<List<Review>> {
   groups.values()
 }
 
-view Candidate(review: Review, may_decide: Bool) {
-  <li class="candidate" tabindex="-1">
-    <div class={side_at(review.pair.candidate.place).name}>
+view MatchRow(review: Review, may_decide: Bool) {
+  live has_removed_party = review.pair.subject.is_removed or review.pair.candidate.is_removed
+
+  <li class="match" tabindex="-1">
+    <AppearanceCard seen={review.pair.subject} other_cases={review.subject_cases}/>
+    <AppearanceCard seen={review.pair.candidate} other_cases={review.candidate_cases}/>
+    <div class="comparison">
       <VerdictBadge review={review}/>
-      <AppearanceText seen={review.pair.candidate} other_cases={review.candidate_cases}/>
-    </div>
-    <Clues review={review}/>
-    if may_decide and not review.pair.subject.is_removed and not review.pair.candidate.is_removed {
-      if review.pair.verdict is :unreviewed {
-        <VerdictButtons review={review}/>
-      } else {
-        <ReopenButton pair={review.pair}/>
+      <Clues review={review}/>
+      if may_decide and not @has_removed_party {
+        if review.pair.verdict is :unreviewed {
+          <VerdictButtons review={review}/>
+        } else {
+          <ReopenButton pair={review.pair}/>
+        }
       }
-    }
+    </div>
   </li>
 }
 
@@ -96,22 +94,24 @@ view ReopenButton(pair: Pair) {
   </div>
 }
 
-view AppearanceText(seen: Appearance, other_cases: List<Int>) {
-  <p class="eyebrow">
-    "{words.side_name(side_at(seen.place))} · "
-    <a href="/cases/{seen.case_number}">{words.case_name(seen.case_number)}</a>
-  </p>
-  <p class="party-name">{seen.party.name}</p>
-  if seen.is_removed {
-    <p><span class="badge">{translate("Removed from the case")}</span></p>
-  }
-  <p>{words.particulars(seen.party) else translate("No birth year or district")}</p>
-  <p class="context muted">"{context(seen)}: “{seen.question}”"</p>
-  if not other_cases.is_empty() {
-    <p class="context muted">
-      {say(:also_in(locale.list(Set.of(other_cases).map(number => "{number}"))))}
+view AppearanceCard(seen: Appearance, other_cases: List<Int>) {
+  <div class="party {side_at(seen.place).name}">
+    <p class="eyebrow">
+      "{words.side_name(side_at(seen.place))} · "
+      <a href="/cases/{seen.case_number}">{words.case_name(seen.case_number)}</a>
     </p>
-  }
+    <p class="party-name">{seen.party.name}</p>
+    if seen.is_removed {
+      <p><span class="badge warning">{translate("Removed from the case")}</span></p>
+    }
+    <p>{words.particulars(seen.party) else translate("No birth year or district")}</p>
+    <p class="context muted">"{context(seen)}: “{seen.question}”"</p>
+    if not other_cases.is_empty() {
+      <p class="context muted">
+        {say(:also_in(locale.list(Set.of(other_cases).map(number => "{number}"))))}
+      </p>
+    }
+  </div>
 }
 
 fn context(seen: Appearance) -> Text {
