@@ -4,11 +4,12 @@ import calls { Edit, ExportCall, Seen }
 import random
 import extra/data_table { Query }
 import server/scenarios { TestClient }
-import ../share/terms { Party }
+import ../share/terms { Absence, Opponent, Party }
 import ./account { signed_in }
 import ./advising
+import ./case { Verdict }
 import ./cases { Status }
-import ./hotline { Team, available, call, new_team }
+import ./hotline { Team, available, call_against, new_team }
 import ./intake { CallDetails }
 import ./main { play }
 import ./matches { Appearance, Review }
@@ -30,7 +31,7 @@ const name_forms: [Str] = [
 const district_forms: [Str] = ["Huyện Xa #", "xa #", "Xa # - Hà Nội"]
 const missing_districts: [Str] = ["", "Không rõ", "chua ro."]
 
-data Guest { party: Party, name: Int, district: Int? }
+data Guest { party: Party, name: Int, district: Int?, is_removed: Bool = false }
 
 fn Guest.is_like(self, other: Guest) -> Bool {
   is_another_age =
@@ -78,9 +79,10 @@ fn Colleague.is_at_desk(self) -> Bool { @works_as(:intake) or @works_as(:coordin
 
 data PlainNote { author: Int, text: Text }
 
-// Case n is at index n - 1. Its caller is party 2 * index, and its opponent is the next.
+// Case n is at index n - 1. Its first guest is its caller, and a removed one stays in the list.
 data PlainCase {
   guests: List<Guest>,
+  absence: Absence,  // for whenever it has no opposing party
   phone: Text,
   holder: Int? = none,
   is_closed: Bool = false,
@@ -91,11 +93,15 @@ data PlainCase {
   notes: List<PlainNote> = [],
 }
 
+// A case's index, and a guest's index in it.
+type Seat = (Int, Int)
+
 data Model {
   staff: List<Colleague>,
   cases: List<PlainCase> = [],
   reviews: List<Review> = [],
-  people: List<Int> = [],
+  // For each party who is in a case, one who stands for that person.
+  people: Map<Seat, Seat> = Map(),
 }
 
 fn new_model(team: Team) -> Model {
@@ -108,7 +114,14 @@ fn new_model(team: Team) -> Model {
   }
 }
 
-fn party_index(seen: Appearance) -> Int { 2 * (seen.case_number - 1) + seen.place }
+fn seat_of(seen: Appearance) -> Seat { (seen.case_number - 1, seen.place) }
+
+// Every party who was ever entered.
+fn Model.seats(self) -> List<Seat> {
+  List
+    .filled_by(@cases.size, case => List.filled_by(@cases[case].guests.size, i => (case, i)))
+    .flatten()
+}
 
 fn Model.read_matches(edit self, team: Team) {
   @reviews = []
@@ -116,24 +129,33 @@ fn Model.read_matches(edit self, team: Team) {
     @reviews.append(team.coordinator.send(Server.matches.of_case(number)))
   }
 
-  @people = List.filled_by(2 * @cases.size, party => party)
+  @people = Map.of(@seats().filter(seat => not @guest(seat).is_removed), seat => (seat, seat))
   for review in @reviews {
     if review.pair.verdict is not :same { continue }
-    (from, to) = @people_in(review)
-    @people = @people.map(person => if person == from { to } else { person })
+    (from, to) = @people_in(review) else panic("a removed party has no confirmed match")
+    @people = Map.of(
+      @people.map((seat, person) => (seat, if person == from { to } else { person })),
+      it => it,
+    )
   }
 }
 
-fn Model.people_in(self, review: Review) -> (Int, Int) {
-  (@people[party_index(review.pair.subject)], @people[party_index(review.pair.candidate)])
+// It's none if either has been removed.
+fn Model.people_in(self, review: Review) -> (Seat, Seat)? {
+  (try @people.get(seat_of(review.pair.subject)), try @people.get(seat_of(review.pair.candidate)))
 }
 
-fn Model.caller(self, case: Int) -> Int { @people[2 * case] }
-fn Model.opponent(self, case: Int) -> Int { @people[2 * case + 1] }
+fn Model.caller(self, case: Int) -> Seat { @people.get((case, 0)) else panic("it has one") }
+
+fn Model.opponents(self, case: Int) -> List<Seat> {
+  List
+    .filled_by(@cases[case].guests.size - 1, i => (case, i + 1))
+    .filter_map(seat => @people.get(seat))
+}
 
 fn Model.has_conflict(self, adviser: Int, case: Int) -> Bool {
   for other, heard in @cases {
-    are_opposed = @caller(other) == @opponent(case) or @opponent(other) == @caller(case)
+    are_opposed = @opponents(case).has(@caller(other)) or @opponents(other).has(@caller(case))
     if are_opposed and (heard.taken_by.has(adviser) or heard.worked_on_by.has(adviser)) {
       return true
     }
@@ -144,9 +166,9 @@ fn Model.has_conflict(self, adviser: Int, case: Int) -> Bool {
 
 fn Model.is_on_hold(self, case: Int) -> Bool {
   @reviews.any(review => {
-    (first, second) = @people_in(review)
+    (first, second) = @people_in(review) else return false
     review.pair.verdict is :unreviewed
-      and [first, second].any(it => it == @caller(case) or it == @opponent(case))
+      and [first, second].any(it => it == @caller(case) or @opponents(case).has(it))
   })
 }
 
@@ -236,21 +258,61 @@ fn Model.check_inquiry(self, who: Int, case: Int) {
 }
 
 fn Model.check_statuses(self, team: Team) {
-  for case in 0..@cases.size { expect team.summary(case + 1).status == @status(case) }
+  for case in 0..@cases.size {
+    (summary, details) = (team.summary(case + 1), @cases[case].details())
+    expect summary.status == @status(case)
+    expect summary.opponents == details.opponents and summary.absence == details.absence
+  }
+
+  for review in @reviews {
+    is_current = @people_in(review) is not none
+    expect review.pair.verdict != if is_current { Verdict.lapsed } else { Verdict.unreviewed }
+    for seen in [review.pair.subject, review.pair.candidate] {
+      expect seen.party == @guest(seat_of(seen)).party
+    }
+  }
 }
 
-fn Model.guest(self, party: Int) -> Guest { @cases[party / 2].guests[party % 2] }
+fn Model.guest(self, seat: Seat) -> Guest { @cases[seat.0].guests[seat.1] }
 
 // Whether these parties are one person, or have been put before a coordinator.
-fn Model.are_compared(self, a: Int, b: Int) -> Bool {
-  (first, second) = (@people[a], @people[b])
-  first == second or @reviews.any(it => [(first, second), (second, first)].has(@people_in(it)))
+fn Model.are_compared(self, a: Seat, b: Seat) -> Bool {
+  (first, second) = (@people.get(a), @people.get(b))
+  first == second or @reviews.any(it => {
+    (one, other) = @people_in(it) else return false
+    (first == one and second == other) or (first == other and second == one)
+  })
 }
 
 fn Model.check_namesakes(self) {
-  for a in 0..@people.size {
-    for b in 0..a {
-      if a / 2 != b / 2 and @guest(a).is_like(@guest(b)) { expect @are_compared(a, b) }
+  for a, _ in @people {
+    for b, _ in @people {
+      if a.0 < b.0 and @guest(a).is_like(@guest(b)) { expect @are_compared(a, b) }
+    }
+  }
+}
+
+// After a correction, the matches of the parties that it left alone are as they were, and only a
+// coordinator has released a case.
+fn Model.check_correction(edit self, team: Team, was: Model, who: Int) {
+  @read_matches(team)
+  for old_review in was.reviews {
+    pair = old_review.pair
+    now = @reviews.first_where(it => it.pair.id == pair.id)?.pair else panic("no match is deleted")
+    seats = [seat_of(pair.subject), seat_of(pair.candidate)]
+    expect [seat_of(now.subject), seat_of(now.candidate)] == seats
+    if seats.any(seat => @guest(seat).is_removed) {
+      expect now.verdict == if pair.verdict is :unreviewed { Verdict.lapsed } else { pair.verdict }
+    } else if seats.any(seat => @guest(seat).party != was.guest(seat).party) {
+      expect now.verdict is :unreviewed
+    } else {
+      expect now.verdict == pair.verdict
+    }
+  }
+
+  for case in 0..@cases.size {
+    if was.is_on_hold(case) {
+      expect @is_on_hold(case) or @staff[who].works_as(:coordinator)
     }
   }
 }
@@ -280,8 +342,14 @@ fn Model.draw_case(self, wanted: Status, edit rng: random.Rng) -> Int {
 }
 
 fn PlainCase.details(self) -> CallDetails {
+  opponents = List
+    .filled_by(@guests.size, place => Opponent { place, party: @guests[place].party })
+    .filter(it => it.place > 0 and not @guests[it.place].is_removed)
   CallDetails {
-    ..call(@guests[0].party, @guests[1].party, question: "Who is at {@phone}?"),
+    ..call_against(@guests[0].party, []),
+    opponents,
+    absence: if opponents.is_empty() { @absence } else { none },
+    question: "Who is at {@phone}?",
     phone: @phone,
   }
 }
@@ -289,7 +357,8 @@ fn PlainCase.details(self) -> CallDetails {
 fn Model.record(edit self, team: Team, edit rng: random.Rng) {
   who = if @cases.is_empty() { hoa } else { draw_colleague(hoa, edit rng) }
   case = PlainCase {
-    guests: [draw_guest(edit rng), draw_guest(edit rng)],
+    guests: List.filled_by([1, 2, 2, 2, 3, 4][rng.below(6)], _ => draw_guest(edit rng)),
+    absence: Absence.all[rng.below(2)],
     phone: "0912{@cases.size.zero_pad(6)}",
     worked_on_by: [who],
   }
@@ -299,23 +368,54 @@ fn Model.record(edit self, team: Team, edit rng: random.Rng) {
   if not is_allowed { return }
   @cases.push(case)
   for review in team.coordinator.send(Server.matches.of_case(@cases.size)) {
-    expect @guest(party_index(review.pair.subject))
-      .is_like(@guest(party_index(review.pair.candidate)))
+    expect @guest(seat_of(review.pair.subject)).is_like(@guest(seat_of(review.pair.candidate)))
   }
 }
 
-fn Model.correct(edit self, edit rng: random.Rng) {
+// One correction may change, remove and add several parties.
+fn Model.correct(edit self, team: Team, edit rng: random.Rng) {
   (who, case) = (draw_colleague(hoa + rng.below(2), edit rng), rng.below(@cases.size))
   var corrected = copy @cases[case]
-  for _ in 0..=rng.below(2) { corrected.guests[rng.below(2)] = draw_guest(edit rng) }
+  saved_count = corrected.guests.size
+  for _ in 0..=rng.below(3) {
+    i = rng.below(saved_count)
+    match rng.below(4) {
+      0 => corrected.guests.push(draw_guest(edit rng))
+      1 if i > 0 => corrected.guests[i] = Guest { ..@cases[case].guests[i], is_removed: true }
+      else => if not corrected.guests[i].is_removed { corrected.guests[i] = draw_guest(edit rng) }
+    }
+  }
+
+  ended = @reviews.filter(review => [review.pair.subject, review.pair.candidate].any(seen => {
+    seen.case_number == case + 1
+      and corrected.guests[seen.place].is_removed
+      and not @guest(seat_of(seen)).is_removed
+  }))
+
   is_heard = not corrected.taken_by.is_empty()
     or corrected.worked_on_by.any(it => @staff[it].works_as(:adviser))
-  is_allowed =
-    @staff[who].works_as(:coordinator) or (@staff[who].works_as(:intake) and not is_heard)
+  is_their_job = @staff[who].works_as(:coordinator)
+    or (@staff[who].works_as(:intake) and not is_heard and ended.is_empty())
+  is_allowed = is_their_job
+    and not ended.any(it => it.pair.verdict is :same)
+    and corrected.details().opponents.size <= 8
   change = Edit.of(@cases[case].details(), corrected.details())
   expect goes_through(@staff[who].client, Server.intake.correct(case + 1, change)) == is_allowed
   if corrected.details() != @cases[case].details() { corrected.worked_on_by.push(who) }
+  was = copy self
   if is_allowed { @cases[case] = corrected }
+  @check_correction(team, was, who)
+}
+
+fn Model.add_as_holder(edit self, team: Team, edit rng: random.Rng) {
+  (case, guest) = (@draw_case(:open, edit rng), draw_guest(edit rng))
+  who = draw_colleague(@cases[case].holder else 0, edit rng)
+  is_allowed = @holds(who, case) and @status(case) is :open and @opponents(case).size < 8
+  adding = Server.advising.add_opponent(case + 1, guest.party)
+  expect goes_through(@staff[who].client, adding) == is_allowed
+  was = copy self
+  if is_allowed { @cases[case].guests.push(guest) }
+  @check_correction(team, was, who)
 }
 
 fn Model.cancel(edit self, team: Team, edit rng: random.Rng) {
@@ -335,20 +435,22 @@ fn Model.open_to_all(edit self, team: Team, edit rng: random.Rng) {
 }
 
 fn Model.add_match(edit self, team: Team, edit rng: random.Rng) {
-  (a, b) = (rng.below(@people.size), rng.below(@people.size))
-  is_allowed = a / 2 != b / 2 and not @are_compared(a, b)
-  adding = Server.matches.add(a / 2 + 1, a % 2, b / 2 + 1, b % 2)
+  seats = @seats()
+  (a, b) = (seats[rng.below(seats.size)], seats[rng.below(seats.size)])
+  is_allowed = a.0 != b.0 and @people.has(a) and @people.has(b) and not @are_compared(a, b)
+  adding = Server.matches.add(a.0 + 1, a.1, b.0 + 1, b.1)
   expect goes_through(team.coordinator, adding) == is_allowed
   @read_matches(team)
   if is_allowed {
-    expect @are_compared(a, b) and @is_on_hold(a / 2) and @is_on_hold(b / 2)
+    expect @are_compared(a, b) and @is_on_hold(a.0) and @is_on_hold(b.0)
   }
 }
 
 fn Model.reopen(self, team: Team, edit rng: random.Rng) {
   if @reviews.is_empty() { return }
-  pair = @reviews[rng.below(@reviews.size)].pair
-  team.coordinator.send(Server.matches.reopen(Seen.of(pair)))
+  review = @reviews[rng.below(@reviews.size)]
+  reopening = Server.matches.reopen(Seen.of(review.pair))
+  expect goes_through(team.coordinator, reopening) == (@people_in(review) is not none)
 }
 
 // Anyone who is a coordinator for now does the reviewing, since they may go back to advising.
@@ -432,16 +534,17 @@ test "on a random day, everyone can see and do just what the model says" with sc
     team = new_team()
     var model = new_model(team), rng = random.new(seed)
     for _ in 0..120 {
-      match if model.cases.is_empty() { 0 } else { rng.below(30) } {
+      match if model.cases.is_empty() { 0 } else { rng.below(34) } {
         0..=3 => model.record(team, edit rng)
-        4 | 5 => model.correct(edit rng)
-        6 => model.reopen(team, edit rng)
-        7..=14 => model.review_a_few(team, edit rng)
-        15 => model.cancel(team, edit rng)
-        16 => model.open_to_all(team, edit rng)
-        17 => model.add_match(team, edit rng)
-        18 | 19 => model.change_account(team, edit rng)
-        20..=25 => model.take_case(team, edit rng)
+        4..=7 => model.correct(team, edit rng)
+        8 => model.reopen(team, edit rng)
+        9..=17 => model.review_a_few(team, edit rng)
+        18 => model.cancel(team, edit rng)
+        19 => model.open_to_all(team, edit rng)
+        20 => model.add_match(team, edit rng)
+        21 | 22 => model.change_account(team, edit rng)
+        23..=28 => model.take_case(team, edit rng)
+        29 => model.add_as_holder(team, edit rng)
         else => model.advise(edit rng)
       }
 
