@@ -67,6 +67,10 @@
   "text: Keep mine": "Giữ bản của tôi",
   "text: Use theirs": "Dùng bản của họ",
   "text: This changed while you were editing.": "Mục này đã thay đổi trong lúc bạn sửa.",
+  "text: A row": "Một mục",
+  "text: {row} was removed while you were editing, and you've changed it.": "{row} đã bị xóa trong lúc bạn sửa, nhưng bạn đã thay đổi mục này.",
+  "text: {row} changed while you were editing, and you've removed it.": "{row} đã thay đổi trong lúc bạn sửa, nhưng bạn đã xóa mục này.",
+  "text: These were put in another order while you were editing.": "Các mục này đã được sắp xếp lại trong lúc bạn sửa.",
   "text: Done": "Xong",
   "text: This page changed before you could answer “{text}”": "Trang đã thay đổi trước khi bạn kịp trả lời “{text}”",
   "text: Signing out. Please keep this page open while your changes are sent.": "Đang đăng xuất. Vui lòng giữ trang mở trong lúc gửi các thay đổi.",
