@@ -93,25 +93,27 @@ pub fn suggest_for_each(edit db: State, edit tx: Tx, subjects: [Mention]) {
     invariant every it in subjects[..done] { is_searched_for(db, it) }
 
     // A bank may be in hundreds of cases, and each search would go through all of them.
-    if searched.any(it => has_same_search(db, it, subject)) { continue }
+    if is_covered(db, searched, subject) { continue }
     suggest_matches(edit db, edit tx, subject)
     searched.push(subject)
   }
 }
 
-// Whether a search for `searched` leaves nobody to find for `subject`.
-fn has_same_search(db: State, searched: Mention, subject: Mention) -> Bool {
-  claim if result and is_searched_for(db, searched) { is_searched_for(db, subject) }
+// Whether the searches for `searched` leave nobody to find for `subject`.
+fn is_covered(db: State, searched: [Mention], subject: Mention) -> Bool {
+  claim if result and every it in searched { is_searched_for(db, it) } {
+    is_searched_for(db, subject)
+  }
 
-  (party, person) = (party_of(db, searched), person_of(db, searched))
-  if party != party_of(db, subject) or person != person_of(db, subject) { return false }
+  (party, person) = (party_of(db, subject), person_of(db, subject))
+  twins = searched.filter(it => party_of(db, it) == party and person_of(db, it) == person)
+  first = twins.first() else return false
 
-  // A search leaves out its own case's other parties, who may be namesakes too.
-  case = identity.case_of(db, searched)
+  // A search leaves out its own case, where any namesake is only found from a second one.
+  if twins.any(it => it.case_number != first.case_number) { return true }
+  case = identity.case_of(db, first)
   not case.places().any(place => {
-    case.person(place) != person
-      and case.party(place) is some(other)
-      and likeness.may_be_same(party, other)
+    place != first.place and case.party(place) is some(other) and likeness.may_be_same(party, other)
   })
 }
 

@@ -53,5 +53,15 @@ with tempfile.TemporaryDirectory() as folder:
         assert len(call("hints/namesakes", party=longest_untitled)) == 1
         assert len(call("hints/namesakes", party=longest_titled)) == 1
 
+        # The largest cases, whose nine parties are each like all nine of the other's.
+        largest = {"caller": longest_titled, "question": "ệ" * 1000} | against(*[longest_titled] * 8)
+        _, last = (call("intake/record", details=largest) for _ in range(2))
+        assert len(call("matches/of_case", number=last)) == 9 * 10
+        was = call("intake/details_of", number=last)
+        replaced = [{"place": 0, "party": longest_untitled}] * 8
+        call("intake/correct", number=last, change={"was": was, "now": was | {"opponents": replaced}})
+        verdicts = [review["pair"]["verdict"] for review in call("matches/of_case", number=last)]
+        assert (verdicts.count("lapsed"), verdicts.count("unreviewed")) == (8 * 10, 9 * 10)
+
 for route, seconds in browser.slowest.items():
     print(f"{route}: at most {seconds * 1000:.0f} ms")
