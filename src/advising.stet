@@ -5,6 +5,7 @@ import ../share/terms { Outcome, Party }
 import ./access
 import ./case { Happening }
 import ./cases { Summary }
+import ./conflicts
 import ./history
 import ./intake
 import ./opponents
@@ -36,6 +37,9 @@ export mutation take_case(user: User, edit db: State, edit tx: Tx, seen: Seen<Su
   db.cases.put(number, case)
   db.withdrawals.remove((user.id, number))  // A conflict may have been found, and then undone.
   history.add(edit db, edit tx, number, :taken)
+  proof if (old db).cases.row(number) is some(waiting) and db.cases.row(number) is some(taken) {
+    conflicts.taking_raises_no_doubt(old db, db, waiting, taken)
+  }
 }
 
 // Advisers often learn the names only when they call back. The reply says nothing of any match.

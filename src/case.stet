@@ -62,11 +62,22 @@ pub fn Case.opponents(self) -> List<Opponent> {
 }
 
 pub fn Case.opponent_ids(self) -> List<Text> {
-  @opposing.filter(it => not it.is_removed).map(it => it.person)
+  claim every person: Text { result.has(person) == @is_against(person) }
+
+  var people = List<Text>()
+  for place in 1..=@opposing.size {
+    invariant every it: Text {
+      people.has(it) == any earlier in 1..place { @person(earlier) == it }
+    }
+
+    if @person(place) is some(person) { people.push(person) }
+  }
+
+  people
 }
 
 pub fn Case.is_against(self, person: Str) -> Bool {
-  @opposing.any(it => not it.is_removed and it.person == person)
+  any place in 1..=@opposing.size { @person(place) == person }
 }
 
 pub spec fn Case.has_name_key(self, key: Str) -> Bool {
@@ -117,7 +128,14 @@ fn add_names(edit index: store.Index<Text>, case: Case) {
     if case.has_name_key(key) { index.has(key) }
   }
 
-  for place in case.places() {
+  places = case.places()
+  for done, place in places {
+    invariant every it in places[..done] {
+      every key: Text {
+        if case.party(it) is some(party) and spelling.has_key(party.name, key) { index.has(key) }
+      }
+    }
+
     if case.party(place) is some(party) { add_name(edit index, party.name) }
   }
 }
@@ -131,7 +149,14 @@ fn add_opponents(edit index: store.Index<Text>, case: Case) {
     index.has(person) == ((old index).has(person) or case.is_against(person))
   }
 
-  for person in case.opponent_ids() { index.add(person) }
+  people = case.opponent_ids()
+  for done, person in people {
+    invariant every it: Text {
+      index.has(it) == ((old index).has(it) or people[..done].has(it))
+    }
+
+    index.add(person)
+  }
 }
 
 fn add_name(edit index: store.Index<Text>, name: Str) {

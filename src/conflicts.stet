@@ -27,9 +27,27 @@ pub fn conflicting_case(db: State, adviser: Str, case: Case) -> Int? {
   claim (result is none) == is_clear(db, adviser, case)
   claim if result is some(number) { is_conflict(db, adviser, case, number) }
 
-  from_opponent = case.opponent_ids().flat_map(person => identity.cases_of(db, person, :caller))
+  from_opponent = calls_from(db, case.opponent_ids())
   against_caller = identity.cases_of(db, case.caller_id, :opponent)
   first_heard(db, adviser, from_opponent) else first_heard(db, adviser, against_caller)
+}
+
+// The numbers of the cases whose caller is one of these people.
+pub fn calls_from(db: State, people: [Text]) -> List<Int> {
+  claim every number: Int {
+    result.has(number) == (db.cases.row(number) is some(case) and people.has(case.caller_id))
+  }
+
+  var numbers = List<Int>()
+  for done, person in people {
+    invariant every it: Int {
+      numbers.has(it) == (db.cases.row(it) is some(case) and people[..done].has(case.caller_id))
+    }
+
+    numbers.extend(identity.cases_of(db, person, :caller))
+  }
+
+  numbers
 }
 
 fn first_heard(db: State, adviser: Str, numbers: [Int]) -> Int? {
@@ -81,14 +99,18 @@ pub fn conflicted_holder(db: State, number: Int) -> Text? {
 
 // Whether any party has an unreviewed match, in this case or in another of theirs.
 pub fn awaits_review(db: State, case: Case) -> Bool {
-  claim result == any id: Text {
+  claim result == is_in_doubt(db, case)
+
+  case.places()
+    .any(place => case.person(place) is some(person) and doubt_about(db, person) is not none)
+}
+
+pub spec fn is_in_doubt(db: State, case: Case) -> Bool {
+  any id: Text {
     any place: Int {
       case.person(place) is some(person) and doubts(db, id, person)
     }
   }
-
-  case.places()
-    .any(place => case.person(place) is some(person) and doubt_about(db, person) is not none)
 }
 
 // Returns the id of an unreviewed match that names this person.

@@ -60,9 +60,16 @@ pub fn mentions_of(db: State, person: Str) -> List<Mention> {
     if is_person(db, mention, person) { result.has(mention) }
   }
 
-  all = Side.all.flat_map(
-    side => cases_of(db, person, side).flat_map(number => mentions_in(db, number, person))
-  )
+  numbers = cases_of(db, person, :caller) + cases_of(db, person, :opponent)
+  prove every it: Mention {
+    if is_person(db, it, person) { numbers.has(it.case_number) }
+  }
+
+  all = numbers.flat_map(number => mentions_in(db, number, person))
+  prove every it: Mention {
+    if is_person(db, it, person) { all.has(it) }
+  }
+
   all.sorted_by(mention => mention.case_number)
 }
 

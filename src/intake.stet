@@ -7,14 +7,14 @@ import ../share/terms { Absence, Opponent, Party, Phone, Question, Topic, side_a
 import ./access
 import ./case { Case, FormerParty, Inquiry, Mention, Opposing }
 import ./cases { Summary }
-import ./conflicts { holders_are_clear }
+import ./conflicts { has_no_open_case, holders_are_clear }
 import ./history
 import ./identity
 import ./namesakes
-import ./on_file
+import ./on_file { decides_nothing, only_amends }
 import ./opponents
 import ./state { State }
-import ./verdicts
+import ./verdicts { stays_valid }
 
 pub data CallDetails {
   caller: Party,
@@ -32,13 +32,12 @@ export mutation record(user: User, edit db: State, edit tx: Tx, details: CallDet
   access.permit(user, :answer_calls)
   check_details(details, tx.now)
   number = db.cases.size() + 1
+
+  // allow(slow-guard): Its test goes through one case's parties.
   case = Case {
     caller: details.caller,
     caller_id: identity.new_person(db, edit tx),
-    opposing: details.opponents.map(it => Opposing {
-      party: it.party,
-      person: identity.new_person(db, edit tx),
-    }),
+    opposing: as_new_people(db, edit tx, details.opponents),
     absence: if details.opponents.is_empty() { details.absence } else { none },
     topic: details.topic,
     recorded_by: user.id,
@@ -52,8 +51,21 @@ export mutation record(user: User, edit db: State, edit tx: Tx, details: CallDet
     .map(place => Mention { case_number: number, place }))
 
   proof on_file.searching_again_is_enough(old db, db)
-  proof if holders_are_clear(old db) { conflicts.strangers_add_no_conflict(old db, db, number) }
+  proof if holders_are_clear(old db) { conflicts.strangers_add_no_conflict(old db, db) }
   number
+}
+
+fn as_new_people(db: State, edit tx: Tx, rows: [Opponent]) -> List<Opposing> {
+  claim every it in result {
+    every mention: Mention { not on_file.is_person(db, mention, it.person) }
+  }
+
+  var people = List<Opposing>()
+  for row in rows {
+    people.push(Opposing { party: row.party, person: identity.new_person(db, edit tx) })
+  }
+
+  people
 }
 
 export query details_of(user: User, db: State, number: Int) -> CallDetails {
@@ -87,34 +99,46 @@ export mutation correct(
   }
 
   // Removals come first, since the search for a corrected party could give them new matches.
-  for opponent in old_details.opponents {
-    if not details.opponents.any(row => row.place == opponent.place) {
-      opponents.remove(user, edit db, edit tx, number, opponent)
-    }
-  }
-
+  dropped =
+    old_details.opponents.filter(it => not details.opponents.any(row => row.place == it.place))
+  opponents.remove_each(user, edit db, edit tx, number, dropped)
+  spec removed = db
   replace_details(user, edit db, edit tx, number, details)
-  for row in details.opponents {
-    if not saved.has(row.place) { opponents.add(edit db, edit tx, number, row.party) }
-  }
-
+  spec replaced = db
+  opponents.add_each(
+    edit db,
+    edit tx,
+    number,
+    details.opponents.filter(row => not saved.has(row.place)),
+  )
+  proof on_file.amendments_add_up(old db, removed, replaced, number, tx.user_id, tx.now)
+  proof on_file.amendments_add_up(old db, replaced, db, number, tx.user_id, tx.now)
   details_of(user, db, number)
 }
 
 // Saves all of a correction but the parties that it adds or removes.
 fn replace_details(user: User, edit db: State, edit tx: Tx, number: Int, details: CallDetails) {
-  was = db.cases.get(number) else panic("no case is ever deleted")
-  var case = Case { ..was, caller: details.caller, topic: details.topic }
-  if details.opponents.is_empty() { case.absence = details.absence }
-  for i, edit opposing in case.opposing {
-    if opposing.is_removed { continue }
-    if details.opponents.first_where(it => it.place == i + 1) is some(row) {
-      opposing.party = row.party
+  claim if succeeds {
+    only_amends(old db, db, number, old tx.user_id, old tx.now) and decides_nothing(old db, db)
+  }
+
+  claim if succeeds and has_no_open_case(old db, old tx.user_id) { stays_valid(old db, db) }
+  claim if succeeds {
+    every it: Int {
+      db.inquiries.row(it) == (old db).inquiries.row(it)
+        or (it == number
+          and db.inquiries.row(it) is not none
+          and db.cases.row(it) is some(case)
+          and case.handled_by.has(old tx.user_id))
     }
   }
 
+  was = db.cases.get(number) else panic("no case is ever deleted")
+  opposing = List.filled_by(was.opposing.size, i => corrected_by(details, i + 1, was.opposing[i]))
+  var case = Case { ..was, caller: details.caller, opposing, topic: details.topic }
+  if details.opponents.is_empty() { case.absence = details.absence }
   if case == was and access.inquiry(db, user, number) == details.inquiry() { return }
-  case.add_handler(user.id)
+  case.add_handler(tx.user_id)
   db.cases.put(number, case)
   db.inquiries.put(number, Private(user.id, details.inquiry()))
   places = was.places().filter(place => case.party(place) != was.party(place))
@@ -122,14 +146,30 @@ fn replace_details(user: User, edit db: State, edit tx: Tx, number: Int, details
     places.filter_map(place => FormerParty { side: side_at(place), party: try was.party(place) })
   history.add(edit db, edit tx, number, :corrected, replaced: replaced)
   spec corrected = db
-  verdicts.review_afresh(edit db, edit tx, places.map(place => Mention {
-    case_number: number,
-    place,
-  }))
+  mentions = places.map(place => Mention { case_number: number, place })
+  prove every it: Mention { on_file.person_at(db, it) == on_file.person_at(old db, it) }
+  prove every it: Mention {
+    on_file.party_at(db, it) == on_file.party_at(old db, it) or mentions.has(it)
+  }
 
-  proof if (old db).is_valid() {
+  prove only_amends(old db, db, number, tx.user_id, tx.now)
+  proof if holders_are_clear(old db) and has_no_open_case(old db, tx.user_id) {
+    conflicts.strangers_add_no_conflict(old db, db)
+  }
+
+  verdicts.review_afresh(edit db, edit tx, mentions)
+  proof on_file.amendments_add_up(old db, corrected, db, number, tx.user_id, tx.now)
+  proof if (old db).is_valid() and has_no_open_case(old db, tx.user_id) {
     on_file.reviewing_the_corrected_is_enough(old db, corrected, db)
   }
+}
+
+fn corrected_by(details: CallDetails, place: Int, saved: Opposing) -> Opposing {
+  claim result.person == saved.person and result.is_removed == saved.is_removed
+  claim if saved.is_removed { result == saved }
+
+  row = details.opponents.first_where(it => it.place == place) else return saved
+  if saved.is_removed { saved } else { Opposing { ..saved, party: row.party } }
 }
 
 // For a caller who no longer wants advice, or a call that was recorded twice.

@@ -40,6 +40,10 @@ fn lookalikes_in(db: State, party: Party, case_number: Int) -> List<Mention> {
   case = db.cases.get(case_number) else panic("no case is ever deleted")
   places =
     case.places().filter(it => case.party(it) is some(other) and likeness.may_be_same(party, other))
+  prove every it: Mention {
+    if it.case_number == case_number and resembles(db, party, it) { places.has(it.place) }
+  }
+
   places.map(place => Mention { case_number, place })
 }
 
@@ -105,16 +109,29 @@ fn is_covered(db: State, searched: [Mention], subject: Mention) -> Bool {
     is_searched_for(db, subject)
   }
 
-  (party, person) = (party_of(db, subject), person_of(db, subject))
-  twins = searched.filter(it => party_of(db, it) == party and person_of(db, it) == person)
+  twins = searched.filter(it => are_twins(db, it, subject))
   first = twins.first() else return false
+  prove every it in twins { searched.has(it) and are_twins(db, it, subject) }
 
   // A search leaves out its own case, where any namesake is only found from a second one.
-  if twins.any(it => it.case_number != first.case_number) { return true }
-  case = identity.case_of(db, first)
-  not case.places().any(place => {
-    place != first.place and case.party(place) is some(other) and likeness.may_be_same(party, other)
-  })
+  twins.any(it => it.case_number != first.case_number) or not has_namesake_in_case(db, first)
+}
+
+// Whether they're one person, described in the same words.
+fn are_twins(db: State, one: Mention, other: Mention) -> Bool {
+  first = db.cases.get(one.case_number) else return false
+  second = db.cases.get(other.case_number) else return false
+  first.party(one.place) == second.party(other.place)
+    and first.person(one.place) == second.person(other.place)
+}
+
+fn has_namesake_in_case(db: State, mention: Mention) -> Bool {
+  claim result
+    or (party_at(db, mention) is some(party) and every it: Mention {
+      if it.case_number == mention.case_number and resembles(db, party, it) { it == mention }
+    })
+
+  lookalikes_in(db, party_of(db, mention), mention.case_number).any(it => it != mention)
 }
 
 // Adds one match for each person whom `subject` resembles, and hasn't yet been compared with.

@@ -1,8 +1,9 @@
 // The words that claims use for who is who. They speak of all the saved rows, and use no index.
+part amendment_lemmas
 part namesake_lemmas
 
-import ../share/terms { Party }
-import ./case { Case, Match, Mention, Opposing }
+import ../share/terms { Party, side_at }
+import ./case { Case, FormerParty, Match, Mention, Opposing }
 import ./likeness
 import ./state { State }
 
@@ -161,12 +162,20 @@ pub spec fn only_people_change(was: State, db: State) -> Bool {
   }
 }
 
-spec fn differs_only_in_people(was: Case, case: Case) -> Bool {
+pub spec fn differs_only_in_people(was: Case, case: Case) -> Bool {
   case == Case { ..was, caller_id: case.caller_id, opposing: case.opposing }
     and case.opposing.size == was.opposing.size
+    and keeps_removed(was, case)
     and every i in 0..was.opposing.size {
       case.opposing[i] == Opposing { ..was.opposing[i], person: case.opposing[i].person }
     }
+}
+
+// Whether every place is still there, and whoever was removed from one is as they were.
+pub spec fn keeps_removed(was: Case, case: Case) -> Bool {
+  was.opposing.size <= case.opposing.size and every i in 0..was.opposing.size {
+    not was.opposing[i].is_removed or case.opposing[i] == was.opposing[i]
+  }
 }
 
 // Whether the case is as it was, or has gone from its adviser back to the queue.

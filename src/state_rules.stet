@@ -125,12 +125,12 @@ pub State is saved_state.Stored {
     // A match names its parties by their places.
     same_places = cases.all_changes(before.cases, (_, old_case, new_case) => {
       (some(was), some(case)) = (old_case, new_case) else return true
-      was.opposing.size <= case.opposing.size and every i in 0..was.opposing.size {
-        not was.opposing[i].is_removed or case.opposing[i] == was.opposing[i]
-      }
+      keeps_places(was, case)
     })
 
-    tx.guard_rule("no place is given up, and a removed party stays as they were", same_places)
+    kept_places =
+      tx.keeps_rule("no place is given up, and a removed party stays as they were", same_places)
+    proved require kept_places
 
     // So a verdict can't end up on someone whom no coordinator was shown.
     reviewed_afresh = all_altered_parties(before, after, (mention, _, party) => {
@@ -175,19 +175,10 @@ pub State is saved_state.Stored {
     kept_history = tx.keeps_rule("history is never rewritten", history_is_fixed)
     proved require kept_history
 
-    leaves_a_trace = cases.all_changes(before.cases, (number, old_case, new_case) => {
-      (some(was), some(case)) = (old_case, new_case) else return true
-      was.places().all(place => {
-        former = FormerParty { side: side_at(place), party: was.party(place) else return true }
-        case.party(place) == former.party
-          or case.party(place) is none
-          or history.all()
-            .under(number)
-            .values()
-            .any(it => it.at == tx.now and it.replaced.has(former))
-      })
-    })
-
+    leaves_a_trace = cases.all_changes(
+      before.cases,
+      (number, _, _) => traces_replaced(before, after, number, tx.now),
+    )
     kept_trace = tx.keeps_rule("a party who is replaced stays in the history", leaves_a_trace)
     proved require kept_trace
 
@@ -242,9 +233,7 @@ pub State is saved_state.Stored {
     none_conflicted = after.cases.all_changes(before.cases, (number, _, changed) => {
       case = changed else return true
       after.has_clear_holder(number)
-        and case.opponent_ids()
-          .flat_map(person => identity.cases_of(after, person, :caller))
-          .all(it => after.has_clear_holder(it))
+        and conflicts.calls_from(after, case.opponent_ids()).all(it => after.has_clear_holder(it))
         and identity.cases_of(after, case.caller_id, :opponent)
           .all(it => after.has_clear_holder(it))
     }) and (before.cases.size() > 0 or after.has_only_clear_holders())
@@ -292,6 +281,42 @@ fn only_adds_parties(was: Case, case: Case) -> Bool {
 fn keeps_details(was: Case, case: Case) -> Bool {
   case.topic == was.topic
     and every place in 0..=was.opposing.size { case.party(place) == was.party(place) }
+}
+
+fn keeps_places(was: Case, case: Case) -> Bool {
+  claim result == on_file.keeps_removed(was, case)
+
+  was.opposing.size <= case.opposing.size and every i in 0..was.opposing.size {
+    not was.opposing[i].is_removed or case.opposing[i] == was.opposing[i]
+  }
+}
+
+// Whether a line that's dated `now` has the old details of each of the case's parties that changed.
+fn traces_replaced(before: State, after: State, case_number: Int, now: Moment) -> Bool {
+  claim result or not every place: Int {
+    on_file.is_traced(before, after, Mention { case_number, place }, now)
+  }
+
+  (some(was), some(case)) =
+    (before.cases.get(case_number), after.cases.get(case_number)) else return true
+  for place in 0..=was.opposing.size {
+    (some(former), some(party)) = (was.party(place), case.party(place)) else continue
+    replaced = FormerParty { side: side_at(place), party: former }
+    if party != former and not after.has_former(case_number, replaced, now) {
+      prove not on_file.is_traced(before, after, Mention { case_number, place }, now)
+      return false
+    }
+  }
+
+  true
+}
+
+fn State.has_former(self, number: Int, former: FormerParty, now: Moment) -> Bool {
+  claim result or not any id: Text {
+    @history.row((number, id)) is some(event) and event.at == now and event.replaced.has(former)
+  }
+
+  @history.all().under(number).values().any(it => it.at == now and it.replaced.has(former))
 }
 
 // This doesn't ask access.stet, or a mistake there would change the rule along with the code.

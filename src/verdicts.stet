@@ -11,7 +11,7 @@ import ./namesakes
 import ./on_file {
   agrees, confirmed_are_one, decides_nothing, is_alone, is_as_it_was, is_at_most_requeued,
   is_between, is_confirmed, is_current, is_of_two_people, is_person, is_searched_for, joins_nobody,
-  keeps_history, matches_agree, only_people_change, overlooks_nobody_new, person_at,
+  keeps_history, matches_agree, only_people_change, overlooks_nobody_new, party_at, person_at,
 }
 import ./state { State }
 
@@ -23,6 +23,15 @@ pub fn confirm(edit db: State, edit tx: Tx, saved: Match) -> List<Int> {
 
   claim if succeeds and can_hear(old db, old tx.user_id) { holders_are_clear(db) }
   claim if succeeds { overlooks_nobody_new(old db, db) }
+  claim if succeeds { keeps_history(old db, db) }
+  claim if succeeds {
+    every it: Mention { party_at(db, it) == party_at(old db, it) }
+  }
+
+  claim if succeeds {
+    every number: Int { keeps_case(old db, db, number) }
+  }
+
   claim if succeeds { have_been_heard(db, saved, tx.user_id) }
 
   (kept, merged) = (person_of(db, saved.candidate), person_of(db, saved.subject))
@@ -35,13 +44,31 @@ pub fn confirm(edit db: State, edit tx: Tx, saved: Match) -> List<Int> {
   withdrawn = withdraw_conflicted(edit db, edit tx, kept)
   proof if holders_are_clear(heard) { conflicts.joining_only_affects(kept, heard, joined, db) }
   proof on_file.searching_again_is_enough(old db, db)
+  prove every number: Int { keeps_case(old db, db, number) } by {
+    prove keeps_case(old db, heard, number) and keeps_case(old db, joined, number)
+  }
+
   withdrawn
+}
+
+// Whether at most its people have changed, or it has been heard, or has gone back to the queue.
+pub spec fn keeps_case(was: State, db: State, number: Int) -> Bool {
+  match (was.cases.row(number), db.cases.row(number)) {
+    (some(old_case), some(case)) => on_file.differs_only_in_people(
+      Case { ..old_case, stage: case.stage, handled_by: case.handled_by },
+      case,
+    )
+      and (case.stage == old_case.stage or (old_case.stage is :open(_) and case.stage is :waiting))
+      and every id in old_case.handled_by { case.handled_by.has(id) }
+    (old_case, case) => old_case is none and case is none
+  }
 }
 
 // Refusing the match instead would keep the truth off the record, and leave the adviser at work.
 fn withdraw_conflicted(edit db: State, edit tx: Tx, person: Str) -> List<Int> {
   claim identical(db.matches, old db.matches)
   claim every number: Int { is_at_most_requeued(old db, db, number) }
+  claim keeps_history(old db, db)
   claim every mention: Mention {
     if is_person(db, mention, person) { has_clear_holder(db, mention.case_number) }
   }
@@ -55,6 +82,7 @@ fn withdraw_conflicted(edit db: State, edit tx: Tx, person: Str) -> List<Int> {
   mentions = mentions_of(db, person)
   for done, mention in mentions {
     invariant every it: Int { is_at_most_requeued(old db, db, it) }
+    invariant keeps_history(old db, db)
     invariant every it: Int {
       if has_clear_holder(old db, it) { db.cases.row(it) == (old db).cases.row(it) }
     }
@@ -142,7 +170,7 @@ fn detach(edit db: State, edit tx: Tx, mention: Mention, undone: [Verdict]) {
   person = person_of(db, mention)
   members = mentions_of(db, person)
   undo_verdicts(edit db, edit tx, mention, undone)
-  prove not is_confirmed(db, mention)
+  prove if (old db).is_valid() { not is_confirmed(db, mention) }
   split(edit db, edit tx, person)
   prove if (old db).is_valid() { matches_agree(db) }
 
@@ -188,10 +216,30 @@ spec fn is_undone(was: State, db: State, id: Str, mention: Mention, undone: [Ver
 
 // For a party who is being removed.
 pub fn lapse_matches(edit db: State, edit tx: Tx, mention: Mention) {
-  for (id, saved) in identity.matches_at(db, mention) {
+  claim identical(db.cases, old db.cases)
+  claim every id: Text { has_lapsed(old db, db, id, mention) }
+  claim keeps_history(old db, db)
+
+  rows = identity.matches_at(db, mention)
+  for done, (id, saved) in rows {
+    invariant identical(db.cases, old db.cases)
+    invariant every it: Text {
+      has_lapsed(old db, db, it, mention) or db.matches.row(it) == (old db).matches.row(it)
+    }
+
+    invariant every row in rows[..done] { has_lapsed(old db, db, row.0, mention) }
+
     if saved.verdict is not :unreviewed { continue }
     db.matches.put(id, Match { ..saved, verdict: :lapsed })
     add_to_histories(edit db, edit tx, saved, other => :match_lapsed(other))
+  }
+}
+
+pub spec fn has_lapsed(was: State, db: State, id: Str, mention: Mention) -> Bool {
+  if was.matches.row(id) is some(saved) and saved.names(mention) and saved.verdict is :unreviewed {
+    db.matches.row(id) == Match { ..saved, verdict: :lapsed }
+  } else {
+    db.matches.row(id) == was.matches.row(id)
   }
 }
 
@@ -289,6 +337,7 @@ fn make_one_person(edit db: State, mentions: [Mention], person: Str) {
 
 fn set_person(edit db: State, mention: Mention, person: Str) {
   var case = case_of(db, mention)
+  if case.person(mention.place) is none { panic("a removed party has no confirmed match") }
   is_caller = mention.place == caller_place
   is_on_other_side = if is_caller { case.is_against(person) } else { case.caller_id == person }
   if is_on_other_side {
@@ -296,6 +345,7 @@ fn set_person(edit db: State, mention: Mention, person: Str) {
       .with_value("number", "{mention.case_number}")
   }
 
+  // allow(slow-guard): Its test goes through one case's parties.
   if is_caller { case.caller_id = person } else { case.opposing[mention.place - 1].person = person }
   db.cases.put(mention.case_number, case)
 }
