@@ -66,6 +66,13 @@ def check_old_remark(coordinator):
     assert [line["what"] for line in coordinator.call("history/of_case", number=10)] == ["recorded", "corrected"]
 
 
+def check_old_removal(coordinator):
+    assert opponents(summary(coordinator, 11)) == ["Tạ Văn Lộc", "Tạ Văn Quý"]
+    assert summary(coordinator, 12)["absence"] == "nobody"
+    [review] = coordinator.call("matches/of_case", number=12)
+    assert (review["pair"]["verdict"], review["pair"]["candidate"]["party"]["name"]) == ("lapsed", "Tạ Thị Xuân")
+
+
 def change_address(browser, email, log):
     browser.call("address/send_code", email=email, password=PASSWORD)
     for _ in range(200):
@@ -88,6 +95,8 @@ for release in releases:
             carry_on(coordinator, son)
             if len(old["statuses"]) >= 10:
                 check_old_remark(coordinator)
+            if len(old["statuses"]) >= 12:
+                check_old_removal(coordinator)
             change_address(coordinator, "thu.ha@example.com", log)
         with server(data):
             team = Browser().sign_in("thu.ha@example.com").call("people/list")

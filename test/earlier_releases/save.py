@@ -74,6 +74,13 @@ def play_day(coordinator, hoa, mai, son):
     was = hoa.call("intake/details_of", number=number)
     hoa.call("intake/correct", number=number, change={"was": was, "now": was | {"caller": {"name": "Phan Thị Ngân"}}})
 
+    # The first five releases had exactly one opposing party. This removes the second of three, whose match lapses.
+    three = against(*({"name": it} for it in ["Tạ Văn Lộc", "Tạ Thị Xuân", "Tạ Văn Quý"]))
+    number = hoa.call("intake/record", details={"caller": {"name": "Tạ Văn Phúc"}, "question": "Ai thừa kế?"} | three)
+    hoa.call("intake/record", details={"caller": {"name": "Tạ Thị Xuân"}, "question": "Ai?", "absence": "nobody"} | against())
+    was = hoa.call("intake/details_of", number=number)
+    coordinator.call("intake/correct", number=number, change={"was": was, "now": was | {"opponents": was["opponents"][::2]}})
+
 
 def answers(coordinator):
     cases = range(1, coordinator.call("search/find", query={})["total"] + 1)

@@ -1,0 +1,1 @@
+ct]ä©`öf[hûlÊÉá[q>™ñ¡¸ª{^ð„Zôh
