@@ -102,7 +102,8 @@ test "a call names up to eight opposing parties, or says why it names none" with
   })
 }
 
-test "a case's own parties aren't matched, and two opposing ones may be one person" with scenarios {
+test "a case's own parties aren't matched, and two opposing ones may be one person"
+    with scenarios, test_tabs {
   play(() => {
     team = new_team()
     _ = team.record_against(lan, [hung, Party { ..hung, name: "Chú Trần Văn Hùng" }, lan])
@@ -112,7 +113,13 @@ test "a case's own parties aren't matched, and two opposing ones may be one pers
 
     _ = team.record_alone(hung)
     expect team.to_review().size == 2
-    for _ in 0..2 { team.confirm(team.to_review()[0]) }
+    tab = team.coordinator.open_tab("/matches")
+    tab.click(css(".match:first-child button", text: "Same person"))
+
+    // That put Hùng in case 1, so the other review has changed, and its first press is stopped.
+    tab.click("Same person")
+    expect tab.is_visible("Also in cases: 1") and tab.screen().contains("this has changed since")
+    tab.click("Same person")
     expect team.hoa.send(Server.matches.of_case(2)).map(it => it.pair.verdict) == [:same, :same]
 
     _ = team.record_alone(lan)
@@ -214,5 +221,26 @@ test "a match can be added by hand between any two cases' opposing parties"
     expect available(team.mai).is_empty()
     expect team.coordinator.send(Server.matches.add(2, each(-1, 4), 1, 0)) fails e
       and e.kind is :invalid
+  })
+}
+
+test "several opposing parties, or none, can be recorded and read in Vietnamese"
+    with scenarios, test_tabs {
+  play(() => {
+    team = new_team()
+    _ = team.record_against(lan, [hung, ha, duc_son])
+    tab = team.hoa.open_tab("/account")
+    tab.click("Tiếng Việt")
+    tab.click("Cuộc gọi mới")
+    tab.type("Họ tên người gọi", "Lê Nam")
+    tab.type("Câu hỏi", "Đất này của ai?")
+    tab.click("Xóa bên kia thứ 1")
+    tab.click("Lưu cuộc gọi")
+    expect tab.is_visible("Hãy nhập tên bên kia, hoặc chọn lý do không có tên.")
+    tab.click("Chưa rõ tên")
+    tab.click("Lưu cuộc gọi")
+    tab.click("Bàn trực")
+    expect tab.texts(css(".waiting a"))
+      == ["Nguyễn Thị Lan tranh chấp với Trần Văn Hùng và 2 người khác", "Lê Nam · Chưa rõ tên"]
   })
 }
