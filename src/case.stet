@@ -80,6 +80,20 @@ pub fn Case.is_against(self, person: Str) -> Bool {
   any place in 1..=@opposing.size { @person(place) == person }
 }
 
+// The code and the claims about conflicts share those methods, so this ties them to what's saved.
+pub proof fn every_opposing_party_counts(case: Case, person: Text) {
+  claim every i in 0..case.opposing.size {
+    if case.opposing[i].is_removed {
+      case.party(i + 1) is none and case.person(i + 1) is none
+    } else {
+      case.party(i + 1) == case.opposing[i].party and case.person(i + 1) == case.opposing[i].person
+    }
+  }
+
+  claim case.is_against(person)
+    == any it in case.opposing { not it.is_removed and it.person == person }
+}
+
 pub spec fn Case.has_name_key(self, key: Str) -> Bool {
   any place: Int {
     @party(place) is some(party) and spelling.has_key(party.name, key)
