@@ -2,7 +2,7 @@
 
 A legal aid hotline's intake desk, in Vietnamese and English. It steers each caller to an adviser who hasn't already heard from the other side of the dispute.
 
-An intake worker records the call. The app looks for namesakes, with and without accents, and a coordinator decides who is the same person. An adviser with no conflict then takes the case, writes confidential notes and closes it, and a returning caller is kept for the same adviser. NOTES.md has the rules.
+An intake worker records the call, with up to eight opposing parties, or none. The app looks for namesakes, with and without accents, and a coordinator decides who is the same person. An adviser with no conflict then takes the case, writes confidential notes and closes it, and a returning caller is kept for the same adviser. An adviser who learns another opposing party's name adds it to their open case. NOTES.md has the rules.
 
 ## How names are read
 A name counts as it was typed, and in these other ways, which combine. It's always shown as it was typed.
@@ -14,11 +14,11 @@ A district that is just "không rõ", "không biết", "chưa rõ" or "unknown" 
 
 These may need a match added by hand, which a coordinator does with "Add a match", on the case's screen:
 - Another title, two titles in a row ("Bà cụ Nguyễn Thị Lan") or a given name alone ("Ông Hùng").
-- A passport's order ("Van Hung Tran"), Huỳnh for Hoàng, or two people in one field.
+- A passport's order ("Van Hung Tran") or Huỳnh for Hoàng.
 - A ward or a province in place of a district.
 - Two calls that were both recorded before the release that finds them alike. A new call finds old ones by today's rules, but old calls aren't compared with each other again.
 
-There's no way to say that an opponent's name isn't known. Every "Không rõ" or "?" is a namesake of the others that are written alike, so each adds reviews, and holds up their cases until those are done.
+Give each person a field of their own, since two in one field are read as one name. If there's nobody to name, choose "No opposing party" or "Name not known", which are never matched. A "Không rõ" that's typed as a name is still a namesake of every other. Older cases keep what was typed until they're corrected, and removing such a name takes a coordinator if it has a match.
 
 ## Starting it
 
@@ -26,7 +26,7 @@ There's no way to say that an opponent's name isn't known. Every "Không rõ" or
 
 Open http://127.0.0.1:8081 and sign in with those, as the first coordinator. Invite the others from Team: `stet run` prints the link that it would mail them. Any coordinator can demote or disable another. This needs Node 22.15 or later.
 
-**Give each person only one account, ever.** A second account carries no conflicts over, so its owner could take the other side of their old cases. Everyone can change their own address on their account screen, with their password and a code that's mailed to the new one. If someone comes back after leaving, enable their old account.
+**Give each person only one account, ever.** A second account carries no conflicts over, so its owner could take the other side of their old cases. Everyone can change their own address on their account screen, with their password and a code that's mailed to the new one. If someone comes back after leaving, enable their old account. Nobody can change someone else's address, so whoever has lost both their password and their mailbox has to get the mailbox back.
 
 The computers are shared, so a sign-in ends after an hour without use, and after 12 hours at most. An open screen then hides its contents, and keeps what was typed for the same person's next sign-in there.
 
@@ -34,16 +34,18 @@ To check a change, run `stet prove --thorough` and `stet test --thorough --scrip
 
 ## What's proved, and what isn't
 **Proved, for every mutation** (src/state_rules.stet):
-- Two alike parties in different cases are one person, or those two people have been put before a coordinator. The exception is a pair that an earlier release left uncompared, until either is corrected.
-- A match's parties are on file as one person exactly when it's confirmed. Only a coordinator confirms or dismisses a match, and it always stays with its two parties.
-- No adviser takes a case if they've heard from its opposing party, or from someone who was against its caller. That covers two cases taken together, and calls that they recorded, corrected or decided a match about. Nor do they keep an open case once a late match shows such a conflict.
-- No case is taken while either party has an unreviewed match.
+- Two alike parties in different cases are one person, or those two people have been put before a coordinator. The exceptions are a party who has been removed, and a pair that an earlier release left uncompared, until either is corrected.
+- A match's parties are on file as one person exactly when it's confirmed. Only a coordinator confirms or dismisses a match, or makes it lapse. A removed party's matches are all dismissed or lapsed, and no other match is lapsed.
+- A match always stays with its two places in their cases. No place is given up, and nobody takes a removed party's.
+- No adviser takes a case if they've heard from any of its opposing parties, or from someone who was against its caller, whenever that party was added. That covers two cases taken together, and calls that they recorded, corrected or decided a match about. Nor do they keep an open case once a late match shows such a conflict.
+- No case is taken while any of its parties has an unreviewed match.
 - An adviser takes only a waiting case, for themselves, and not one that's kept for someone else. They have to be on the roster, and keep no open case when they leave it.
-- Only its holder closes a case, only the desk cancels a waiting one, and both are final. Only a coordinator opens a case to everyone, or corrects one that an adviser has taken, or worked on at the desk before joining the roster. No adviser records or corrects a call. Anyone else who does counts as having heard it.
+- Only its holder closes a case, only the desk cancels a waiting one, and both are final. Only a coordinator opens a case to everyone, or corrects one that an adviser has taken, or worked on at the desk before joining the roster. No adviser records or corrects a call, except that the holder of an open case may add opposing parties to it. Anyone who does counts as having heard it.
 - Notes are only added, by the holder of an open case. No case, question, match, note or line of history is deleted, and no case forgets who has heard it. A correction does replace the question, but a party that it replaces stays in the case's history.
 
-**Proved, for the functions that decide** (src/access.stet, src/likeness.stet, src/returning.stet and src/verdicts.stet):
+**Proved, for the functions that decide** (src/access.stet, src/likeness.stet, src/opponents.stet, src/returning.stet and src/verdicts.stet):
 - Confirming or dismissing a match counts as hearing both of its calls.
+- Removing a party changes nobody else's identity, and no match but their own unreviewed ones, which lapse. It's refused if they have a confirmed match, and takes a coordinator if they have any other.
 - A saved note opens only for its author, while they're an adviser who holds the case. A caller's question and phone number open for the desk, and for an adviser only if they hold the case. No other code can open either.
 - The check for taking a case refuses no adviser whom the rules above allow.
 - A returning caller is kept for one of their earlier advisers whenever one still holds or has closed another of their cases, is on the roster, has no conflict and hasn't had this case before, unless it has been opened to all.
@@ -54,25 +56,28 @@ To check a change, run `stet prove --thorough` and `stet test --thorough --scrip
 **Checked at run time, and not proved:**
 - A start on another release's data checks that its matches agree with who is who, and that no open case has a conflict. It refuses to start otherwise, and it's proved that those checks are enough.
 - A new person's id is checked to be unused, and whoever corrects a call or decides a match is checked to have no open case. The proofs about matches and conflicts rely on those.
+- Each change checks that a case has up to eight opposing parties or says why it has none, that none of them is its caller, and that the history says who added or removed one.
+- Each change checks that a corrected party keeps no verdict, apart from those with a removed party, and that no match of a removed party changes. It also checks who may remove a party, however that's done.
 - Each change checks that a verdict, however it's made, counts as hearing two calls that it's about, and that only a coordinator sets someone else's name.
 
 **Only tested:**
 - Reading names, birth years and districts, and that no needless match is suggested. Random names are compared with a plain model, every title is tried before both names of a pair, and the ways of writing a name or a district are tried against each other.
 - That a verdict is about the people whom the coordinator was shown, and that nothing but the work named above counts as hearing a call. That an open case goes back to the queue only by its adviser's choice, their leaving or a conflict, and that they're told of a conflict.
 - That only a chain of confirmed matches makes two parties one person, that a returning caller goes to the latest of their advisers, and that the roster follows the accounts. Random days of calls, verdicts, notes and changes of role are compared with a plain model.
+- That a correction saves each row to the right party, leaves the other parties' verdicts alone, and drops nobody who was added after its form was opened. That nobody but a coordinator releases a held case by correcting one. The random days cover those too, apart from stale forms.
 - Which cases and routes each role can see, and that no reply gives away a note, a question or a phone number.
 - That an upgrade keeps every verdict, and finds every namesake that it did. test/upgrade.py starts the build on a short day's data from each earlier release.
-- That it stays quick, with 3,000 calls, or with one opponent in 840 cases.
+- That it stays quick, with 3,000 calls, with one opponent in 840 cases, or with two alike opponents in 420.
 - When a sign-in ends, and that an open screen then hides and keeps its typing.
 - Changing an address, though the compiler checks that nothing calls Stet's function for setting someone else's.
 - All of the page. Scenes cover races, stale screens, lost replies and crashes.
 
-The app can't match a nickname or a misspelling by itself, though a coordinator can add that match. Reading alone doesn't count as hearing a call. So someone who only read one at the desk can take its other side once they're an adviser, and so can someone whose corrections and verdicts came before the app counted those. Whoever can read the server's disk or its backups can read the notes. No native speaker has checked the Vietnamese, which is in site/catalogs/vi.json.
+The app can't match a nickname or a misspelling by itself, though a coordinator can add that match. Reading alone doesn't count as hearing a call. So someone who only read one at the desk can take its other side once they're an adviser, and so can someone whose corrections and verdicts came before the app counted those. An adviser who adds a party is shown no match, but could notice that a waiting case has gone on hold, since it leaves their list. Whoever can read the server's disk or its backups can read the notes. No native speaker has checked the Vietnamese, which is in site/catalogs/vi.json.
 
 ## The code
-Start at src/case.stet and src/state_rules.stet. spelling, likeness, namesakes, identity and verdicts work out who is who, and conflicts and returning say who may take a case. on_file has the words that their claims use. The screens are in site/src/.
+Start at src/case.stet and src/state_rules.stet. spelling, likeness, namesakes, identity and verdicts work out who is who, opponents adds and removes parties, and conflicts and returning say who may take a case. on_file has the words that their claims use. The screens are in site/src/.
 
-The page uses Stet's look, data table, combobox, dialogs, menus, toasts and icons. It leaves out tabs, since a case's parts are read together, and tooltips and shortcuts, since its few actions have labeled buttons. MultiSelect isn't used, since no field takes several values.
+The page uses Stet's look, data table, combobox, dialogs, menus, toasts and icons. It leaves out tabs, since a case's parts are read together, and tooltips and shortcuts, since its few actions have labeled buttons. MultiSelect isn't used, since no field takes several values, and nor is sortable, since opposing parties stay in the order entered.
 
 ## Putting it online
 Stet's pages are experimental.
