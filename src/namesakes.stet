@@ -67,6 +67,20 @@ fn cases_to_compare(db: State, name: Str) -> List<Int> {
     numbers.extend(cases_with_key(db, key))
   }
 
+  prove every it: Mention {
+    every key in keys {
+      if party_at(db, it) is some(party) and spelling.has_key(party.name, key) {
+        has_key(db, it.case_number, key)
+      }
+    }
+  }
+
+  prove every it: Mention {
+    if party_at(db, it) is some(party) and spelling.share_a_key(name, party.name) {
+      numbers.has(it.case_number)
+    }
+  }
+
   spec all = numbers
   numbers.sort()
   numbers.dedup()

@@ -41,6 +41,7 @@ pub fn confirm(edit db: State, edit tx: Tx, saved: Match) -> List<Int> {
   add_to_histories(edit db, edit tx, saved, other => :match_confirmed(other))
   make_one_person(edit db, mentions_of(db, merged), kept)
   spec joined = db
+  prove have_been_heard(heard, saved, tx.user_id) and have_been_heard(joined, saved, tx.user_id)
   withdrawn = withdraw_conflicted(edit db, edit tx, kept)
   proof if holders_are_clear(heard) { conflicts.joining_only_affects(kept, heard, joined, db) }
   proof on_file.searching_again_is_enough(old db, db)
