@@ -58,7 +58,7 @@ What never happens:
 - The details that a correction replaces are no longer matched. Its line of history shows each party that it changed as they were before: name, birth year and district.
 - A case that has been opened to everyone stays so if its caller is corrected.
 - A correction is refused if its sender is made an adviser while it's on its way.
-- An adviser who is refused a case isn't told that a conflict is the reason.
+- An adviser who is refused a case isn't told that a conflict is the reason. They're only told that it's on hold if they could otherwise take it.
 - An adviser is listed from the moment they're invited.
 - Notes can't be edited. A closed case's adviser still holds it, and can read their notes.
 - Notes don't follow a case to its next adviser. Otherwise a coordinator could read them by moving the case to an account of their own, and notes written under a conflict would pass it on.

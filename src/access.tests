@@ -7,7 +7,7 @@ import ../share/terms { Party }
 import ./account { signed_in }
 import ./advising
 import ./cases
-import ./hotline { Team, binh, call, hung, lan, new_team, stranger, tam }
+import ./hotline { Team, binh, call, call_against, hung, lan, new_team, stranger, tam }
 import ./intake { CallDetails }
 import ./main { play }
 import ./matches
@@ -36,6 +36,7 @@ fn send_hard_calls(team: Team, outsider: TestClient) {
   _ = outsider.post_call(Server.matches.confirm(Seen.of(team.to_review()[0])))
   _ = outsider.post_call(Server.matches.dismiss(Seen.of(team.to_review()[0])))
   _ = outsider.post_call(Server.returning.open_to_all(Seen.of(team.summary(number))))
+  _ = outsider.post_call(Server.advising.add_opponent(1, tam))
 }
 
 test "only a coordinator can tell what a colleague's email address is" with scenarios {
@@ -154,6 +155,13 @@ fn set_up_team(name: Str) -> Customer {
   for _ in 0..2 { _ = worker.send(Server.intake.record(call(lan, hung))) }
   corrected = worker.send(Server.intake.record(call(hung, lan)))
   _ = worker.send(Server.intake.correct(corrected, Edit.of(call(hung, lan), call(lan, hung))))
+  alone = call_against(lan, [], absence: :nobody)
+  _ = worker.send(
+    Server.intake.correct(
+      worker.send(Server.intake.record(alone)),
+      Edit.of(alone, CallDetails { ..alone, absence: :name_not_known }),
+    )
+  )
   adviser.send(Server.advising.close(new_case_for(adviser, worker, "{name} 1"), :advised))
   adviser.send(Server.advising.hand_back(new_case_for(adviser, worker, "{name} 2")))
   number = new_case_for(adviser, worker, "{name} 3")

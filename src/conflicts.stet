@@ -16,9 +16,12 @@ pub type Obstacle = not_waiting | unreviewed_match | other_side | kept_for_anoth
 // Returns why this adviser can't take the case, or none if they can.
 pub fn obstacle(db: State, adviser: Str, case: Case) -> Obstacle? {
   if case.stage is not :waiting { return :not_waiting }
-  if awaits_review(db, case) { return :unreviewed_match }
   if conflicting_case(db, adviser, case) is not none { return :other_side }
   if returning.kept_for(db, case) is some(usual) and usual != adviser { return :kept_for_another }
+
+  // This comes last, or an adviser could add a name to their own case, and learn from a refusal
+  // that it's in one that they mayn't see.
+  if awaits_review(db, case) { return :unreviewed_match }
   none
 }
 

@@ -64,6 +64,19 @@ test "a holder adds a name, sees nothing of its match, and loses the case to a c
   })
 }
 
+test "a holder can't find out who is in a case that's barred to them by adding names"
+    with scenarios {
+  play(() => {
+    team = new_team()
+    team.take_case(team.mai, team.record(lan, hung))
+    team.take_case(team.son, team.record_alone(stranger(1)))
+    _ = team.record_confirmed(each(hung, stranger(1)), ha)
+    team.mai.send(Server.advising.add_opponent(1, each(ha, duc_son)))
+    expect team.take_case(team.mai, 3) fails e
+      and e.message == "That case has to go to another adviser."
+  })
+}
+
 test "a party who is added to a closed case still bars its adviser from their side" with scenarios {
   play(() => {
     team = new_team()
