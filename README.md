@@ -72,7 +72,7 @@ To check a change, run `stet prove --thorough` and `stet test --thorough --scrip
 - Changing an address, though the compiler checks that nothing calls Stet's function for setting someone else's.
 - All of the page. Scenes cover races, stale screens, lost replies and crashes.
 
-The app can't match a nickname or a misspelling by itself, though a coordinator can add that match. Reading alone doesn't count as hearing a call. So someone who only read one at the desk can take its other side once they're an adviser, and so can someone whose corrections and verdicts came before the app counted those. An adviser who adds a party is shown no match, but could notice that a case which they could have taken has gone on hold, since it leaves their list. Whoever can read the server's disk or its backups can read the notes. No native speaker has checked the Vietnamese, which is in site/catalogs/vi.json.
+The app can't match a nickname or a misspelling by itself, though a coordinator can add that match. Reading alone doesn't count as hearing a call. So someone who only read one at the desk can take its other side once they're an adviser, and so can someone whose corrections and verdicts came before the app counted those. An adviser who adds a party is shown no match, but can work out that there is one, since a case that's on hold isn't on their list to take. That goes for a waiting case that they could see before, and for their own if they hand it back. Whoever can read the server's disk or its backups can read the notes. No native speaker has checked the Vietnamese, which is in site/catalogs/vi.json.
 
 ## The code
 Start at src/case.stet and src/state_rules.stet. spelling, likeness, namesakes, identity and verdicts work out who is who, opponents adds and removes parties, and conflicts and returning say who may take a case. on_file has the words that their claims use. The screens are in site/src/.

@@ -36,7 +36,12 @@ fn send_hard_calls(team: Team, outsider: TestClient) {
   _ = outsider.post_call(Server.matches.confirm(Seen.of(team.to_review()[0])))
   _ = outsider.post_call(Server.matches.dismiss(Seen.of(team.to_review()[0])))
   _ = outsider.post_call(Server.returning.open_to_all(Seen.of(team.summary(number))))
-  _ = outsider.post_call(Server.advising.add_opponent(1, tam))
+
+  // A holder who hands their case back sees whether it's on hold. So this adds the secret calls'
+  // opponents from both worlds, and nothing may show which of them matched.
+  for party in [tam, binh] {
+    _ = outsider.post_call(Server.advising.add_opponent(1, party))
+  }
 }
 
 test "only a coordinator can tell what a colleague's email address is" with scenarios {
