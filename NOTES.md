@@ -1,23 +1,23 @@
 # Notes
 
 ## Open questions
-There are none.
+- Should a pass have to go to another of a returning caller's advisers, if they have one? Today it needn't, since a case is only kept for someone while it waits in the queue (rule 6).
 
 ## Rules that always hold
 Who may do what:
 - **An intake worker** records calls, corrects them until an adviser has heard them, cancels a case that is waiting, and sees every case and who may take it.
 - **A coordinator** does all that, corrects any case, decides matches, opens a returning caller's case to everyone, and manages the team.
-- **An adviser** sees the cases that they hold or may take. They take a case, write notes on it, add opposing parties to it while it's open, and close it or hand it back.
+- **An adviser** sees the cases that they hold or may take. They take a case, write notes on it, add opposing parties to it while it's open, and close it, hand it back or pass it to a colleague.
 - **Anyone else** sees nothing. Nobody joins without an invitation.
 
 What never happens:
-1. No adviser takes a case if they've heard from any of its opposing parties, or from someone who was against its caller, whenever that party was added. That counts closed cases, cases that they handed back, two cases taken at once, and calls that they recorded, corrected or decided a match about.
+1. No adviser takes a case, or is passed one, if they've heard from any of its opposing parties, or from someone who was against its caller, whenever that party was added. That counts closed cases, cases that they handed back or passed on, two cases that reach them at once, and calls that they recorded, corrected or decided a match about.
 2. No adviser keeps an open case once a confirmed match shows that they've heard its other side.
-3. No case is taken while a match about its caller or any of its opposing parties is unreviewed, and only a coordinator can release a case that such a match holds.
+3. No case is taken or passed on while a match about its caller or any of its opposing parties is unreviewed, and only a coordinator can release a case that such a match holds.
 4. Only a coordinator decides a match, and no match is ever deleted. Adding, changing or removing one party never moves a match or a verdict onto another.
 5. Two parties in a confirmed match are one person, and so is anyone confirmed to be either of them.
-6. A returning caller's case is taken only by the adviser it's kept for.
-7. A case has one adviser at a time, who took it themselves.
+6. A returning caller's case is taken from the queue only by the adviser it's kept for.
+7. A case has one adviser at a time, who took it themselves or was passed it by the one before. Only that adviser can pass it on, and only while it's open. A pass that's refused changes nothing.
 8. Nobody reads or writes a case's notes but the adviser who holds it. That includes coordinators.
 9. No adviser reads a caller's question or phone number without holding the case.
 10. No case, note or line of history is ever deleted, and the desk never forgets who has heard a case.
@@ -59,13 +59,16 @@ What never happens:
 - A case that has been opened to everyone stays so if its caller is corrected.
 - A correction is refused if its sender is made an adviser while it's on its way.
 - An adviser who is refused a case isn't told that a conflict is the reason. They're only told that it's on hold if they could otherwise take it.
-- An adviser is listed from the moment they're invited.
+- The holder of an open case is offered all of the other advisers to pass it to, in order of name, whether or not they have a conflict. The list stays as it is while they choose.
+- A pass is refused if the colleague has a conflict, is disabled or is no longer an adviser, or if the case has an unreviewed match. That goes for passing it back too. The holder is told that it didn't go through, in the same words whatever the reason.
+- A colleague holds a case from the moment it's passed, and counts as having heard it even if they never open it. It's marked with whoever passed it last, for as long as it stays open with them. The history says who passed it to whom.
+- An adviser is listed, and can be passed a case, from the moment they're invited. If the invitation is withdrawn, the case goes back to the queue, and its history still names them.
 - Notes can't be edited. A closed case's adviser still holds it, and can read their notes.
 - Notes don't follow a case to its next adviser. Otherwise a coordinator could read them by moving the case to an account of their own, and notes written under a conflict would pass it on.
-- An adviser who is disabled or given another role loses their open cases, which go back to the queue. That includes one that they were taking at that moment.
+- An adviser who is disabled or given another role loses their open cases, which go back to the queue. That includes one that they were taking, or being passed, at that moment.
 - A canceled case's parties stay on file, and can still be matched.
-- A returning caller may go to someone else if their adviser has a conflict, has left or has handed the case back, or if a coordinator opens the case to everyone.
-- A caller who has had several advisers is kept for the one on their latest case who can take the new one.
+- A returning caller may go to someone else if their adviser has a conflict, has left, or has handed the case back or passed it on, or if a coordinator opens the case to everyone.
+- A caller who has had several advisers is kept for the one on their latest case who can take the new one. A case that was passed on counts as the colleague's.
 - Correcting a party sends all of that party's matches back for review, apart from those with a removed party. Taking back a confirmation sends back all of the left-hand party's confirmed matches.
 - Nothing that's typed is stored on the device, so the page asks before leaving a call, a correction or a note that hasn't been saved.
 - Changing an address takes the account's password and a code that's mailed to the new address. The code lasts an hour. An address that another account has is refused, but only once its code has been entered, so that nobody can look for colleagues' addresses. The old address is told, and no longer signs in. Sign-ins that are under way go on.
