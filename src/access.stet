@@ -152,6 +152,21 @@ pub fn open_case(db: State, user: User, number: Int) -> Case {
   case
 }
 
+pub fn case_to_pass(db: State, user: User, number: Int, colleague_id: Str) -> Case {
+  if db.cases.get(number) is some(case)
+      and holds(user, case)
+      and case.stage is :open(_)
+      and colleague_id != user.id
+      and db.advisers.has(colleague_id)
+      and conflicts.conflicting_case(db, colleague_id, case) is none
+      and not conflicts.awaits_review(db, case) {
+    return case
+  }
+
+  // A reason could tell the holder that there's a match, or whom their client's opponent has seen.
+  fail calls.forbidden("Passing the case on didn't go through.")
+}
+
 pub fn match_to_decide(db: State, user: User, id: Str) -> Match {
   permit(user, :coordinate)
   check_still_at_desk(db, user)

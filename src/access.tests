@@ -169,6 +169,8 @@ fn set_up_team(name: Str) -> Customer {
   )
   adviser.send(Server.advising.close(new_case_for(adviser, worker, "{name} 1"), :advised))
   adviser.send(Server.advising.hand_back(new_case_for(adviser, worker, "{name} 2")))
+  (_, peer_id) = invited("peer-{name}", :adviser)
+  adviser.send(Server.advising.pass_on(new_case_for(adviser, worker, "{name} 4"), peer_id))
   number = new_case_for(adviser, worker, "{name} 3")
   adviser.send(Server.advising.add_opponent(number, Party { name: "Mr {name} Junior" }))
   adviser.send(Server.notes.add(number, "Advised {name}."))

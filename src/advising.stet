@@ -3,7 +3,7 @@ import calls { Seen }
 import server/backend { Tx, User }
 import ../share/terms { Outcome, Party }
 import ./access
-import ./case { Happening }
+import ./case { Case, Happening }
 import ./cases { Summary }
 import ./conflicts
 import ./history
@@ -30,16 +30,27 @@ export query workload(user: User, db: State) -> Workload {
 
 export mutation take_case(user: User, edit db: State, edit tx: Tx, seen: Seen<Summary>) {
   number = seen.value.number
-  var case = access.case_to_take(db, user, number)
+  case = access.case_to_take(db, user, number)
   seen.check_unchanged(cases.summarize(db, number, case))
-  case.taken_by.push(user.id)
-  case.stage = :open(user.id)
-  db.cases.put(number, case)
-  db.withdrawals.remove((user.id, number))  // A conflict may have been found, and then undone.
+  assign(edit db, number, case, user.id)
   history.add(edit db, edit tx, number, :taken)
   proof if (old db).cases.row(number) is some(waiting) and db.cases.row(number) is some(taken) {
     conflicts.taking_raises_no_doubt(old db, db, waiting, taken)
   }
+}
+
+// The colleague holds the case at once, and it never goes through the queue.
+export mutation pass_on(user: User, edit db: State, edit tx: Tx, number: Int, colleague_id: Text) {
+  case = access.case_to_pass(db, user, number, colleague_id)
+  assign(edit db, number, case, colleague_id)
+  history.add(edit db, edit tx, number, :passed(colleague_id))
+}
+
+fn assign(edit db: State, number: Int, take case: Case, adviser: Str) {
+  if not case.taken_by.has(adviser) { case.taken_by.push(adviser) }
+  case.stage = :open(adviser)
+  db.cases.put(number, case)
+  db.withdrawals.remove((adviser, number))  // A conflict may have been found, and then undone.
 }
 
 // Advisers often learn the names only when they call back. The reply says nothing of any match.

@@ -232,6 +232,7 @@ pub type Happening =
   | opponent_added(Party)
   | opponent_removed(Party)
   | match_lapsed(other_case: Int)
+  | passed(colleague_id: Text)
 
 // A party as they were before a correction. They're shown in the history, and aren't matched.
 pub data FormerParty { side: Side, party: Party }

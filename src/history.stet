@@ -16,7 +16,14 @@ pub fn add(
   db.history.insert((number, tx.new_id()), event)
 }
 
-pub data Line { key id: Text, what: Happening, who: Text, at: Moment, replaced: List<FormerParty> }
+pub data Line {
+  key id: Text,
+  what: Happening,
+  who: Text,
+  colleague: Text,  // The name of whoever a pass went to. It's empty on other lines.
+  at: Moment,
+  replaced: List<FormerParty>,
+}
 
 // The oldest comes first.
 export query of_case(user: User, db: State, number: Int) -> List<Line> {
@@ -27,6 +34,7 @@ export query of_case(user: User, db: State, number: Int) -> List<Line> {
       id: row.key().1,
       what: event.what,
       who: account.name_of(db, event.user_id),
+      colleague: if event.what is :passed(id) { account.name_of(db, id) } else { "" },
       at: event.at,
       replaced: event.replaced,
     }

@@ -262,13 +262,59 @@ test "a match is between two cases that are on file" {
   })) == "a match's parties are one person exactly if it's confirmed"
 }
 
+const holding_rule =
+  "an adviser takes a waiting case for themselves, or is passed an open one by its holder"
+
 test "an adviser takes a waiting case for themselves" {
-  rule = "an adviser takes a waiting case for themselves"
+  rule = holding_rule
   expect broken_rule("son", db => give(edit db, 4, "son")) is none
   expect broken_rule("mai", db => give(edit db, 4, "son")) == rule
   expect broken_rule("ha", :coordinator, db => give(edit db, 4, "ha")) == rule
   expect broken_rule("son", db => give(edit db, 3, "son")) == rule
   expect broken_rule("left", db => give(edit db, 4, "left")) == rule
+}
+
+// Mai holds case 3, and this is her pass of it.
+fn pass(edit db: State, colleague: Str) {
+  give(edit db, 3, colleague)
+  db.history.insert((3, "p"), Event {
+    what: :passed(colleague),
+    user_id: "mai",
+    at: Moment.epoch(),
+  })
+}
+
+test "only its holder passes a case on, and it stays open, with an adviser" {
+  expect broken_rule("mai", db => pass(edit db, "son")) is none
+  expect broken_rule(each("son", "vy"), each(Role.all), db => pass(edit db, "son")) == holding_rule
+  expect broken_rule("mai", db => pass(edit db, "left")) == holding_rule
+  expect broken_rule("mai", db => {
+    pass(edit db, "son")
+    set_stage(edit db, 3, :closed("son", :advised))
+  }) == holding_rule
+}
+
+// Returns the rule that's broken by Mai's pass to Son, once the sample has had this edit.
+fn rule_against_pass(prepare: fn(edit State)) -> Text? {
+  var before = sample_state(), tx = saved_state.fake_tx("mai", Moment.epoch(), Role.adviser.rank())
+  prepare(edit before)
+  var after = copy before
+  pass(edit after, "son")
+  saved_state.run_rules(before, after, edit tx)
+  tx.broken_rule.map(rule => "{rule.text()}")
+}
+
+test "no case is passed to its other side's adviser, or with an unreviewed match" {
+  expect rule_against_pass(db => give(edit db, each(4, 5), "son")) == "no adviser takes both sides"
+  expect rule_against_pass(db => db.matches.put("n", Match {
+    subject: Mention { case_number: 3, place: each(0, 1) },
+    candidate: Mention { case_number: 9, place: 0 },
+  })) == "no case is taken with an unreviewed match"
+}
+
+test "the history says who passed a case to whom" {
+  expect broken_rule("mai", db => give(edit db, 3, "son"))
+    == "the history says who passed a case to whom"
 }
 
 test "an adviser who leaves keeps no open case" {

@@ -362,17 +362,23 @@ inline fn any_verdict(before: State, after: State, test: fn(Match) -> Bool) -> B
   })
 }
 
+// These cover both ways to come to hold a case: taking it from the queue, and being passed it.
 // Conflicts are looked for in `after`, so that one change can't take both sides together.
 inline fn rules_for_taking(before: State, after: State, edit tx: saved_state.Tx) {
   taken_properly = all_takings(before, after, (adviser, old_case, case) => {
-    adviser == tx.user_id
+    is_taken = old_case?.stage == :waiting and adviser == tx.user_id
+    is_passed = old_case?.stage == :open(tx.user_id)
+    (is_taken or is_passed)
       and tx.role == Role.adviser.rank()
       and after.advisers.has(adviser)
-      and old_case?.stage == :waiting
+      and case.stage == :open(adviser)
       and case.taken_by.has(adviser)
   })
 
-  kept_taking = tx.keeps_rule("an adviser takes a waiting case for themselves", taken_properly)
+  kept_taking = tx.keeps_rule(
+    "an adviser takes a waiting case for themselves, or is passed an open one by its holder",
+    taken_properly,
+  )
   proved require kept_taking
 
   one_side = all_takings(before, after, (adviser, _, case) => {
@@ -386,12 +392,22 @@ inline fn rules_for_taking(before: State, after: State, edit tx: saved_state.Tx)
   kept_reviewed = tx.keeps_rule("no case is taken with an unreviewed match", reviewed)
   proved require kept_reviewed
 
+  // A case is only kept for someone while it waits, so its holder may pass it to any colleague.
   same_adviser = all_takings(before, after, (adviser, old_case, _) => {
-    old_case is some(was) and (returning.kept_for(before, was) else adviser) == adviser
+    old_case is some(was)
+      and (was.stage is :open(_) or (returning.kept_for(before, was) else adviser) == adviser)
   })
 
   kept_adviser = tx.keeps_rule("a returning caller goes to their own adviser", same_adviser)
   proved require kept_adviser
+
+  tells_who_passed = after.cases.all_changes(before.cases, (number, old_case, new_case) => {
+    (some(:open(holder)), some(:open(adviser))) =
+      (old_case?.stage, new_case?.stage) else return true
+    adviser == holder or after.has_line(number, tx, :passed(adviser))
+  })
+
+  tx.guard_rule("the history says who passed a case to whom", tells_who_passed)
 }
 
 // Tests each case that has a new holder. `rule` gets that adviser, and the case before and after.

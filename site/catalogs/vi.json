@@ -44,6 +44,7 @@
   "site/src/history_panel.Say.added: Opposing party added: {party}": "Thêm bên kia: {party}",
   "site/src/history_panel.Say.removed: Opposing party removed: {party}": "Xóa bên kia: {party}",
   "site/src/history_panel.Say.lapsed: Match with case {number} lapsed": "Đối chiếu với hồ sơ {number} hết hiệu lực",
+  "site/src/history_panel.Say.passed: {holder} passed it to {colleague}": "{holder} chuyển hồ sơ cho {colleague}",
   "site/src/match_list.Say.called_about: Called about {name}": "Gọi về việc với {name}",
   "site/src/match_list.Say.named_by: Named by {name}": "Do {name} nêu tên",
   "site/src/match_list.Say.also_in: Also in cases: {numbers}": "Cũng có trong hồ sơ: {numbers}",
@@ -338,6 +339,7 @@
   "text: Create an account first.": "Hãy tạo tài khoản trước.",
   "text: One of that match's parties has been removed.": "Một người trong mục đối chiếu này đã bị xóa khỏi hồ sơ.",
   "text: Only a coordinator can remove a party who has a match.": "Chỉ điều phối viên mới xóa được người đã có mục đối chiếu.",
+  "text: Passing the case on didn't go through.": "Việc chuyển hồ sơ không thành công.",
   "text: A party with a confirmed match can't be removed until that's taken back.": "Không thể xóa người đã được xác nhận trùng khi chưa rút lại xác nhận đó.",
   "text: Sign in again first.": "Hãy đăng nhập lại trước.",
   "text: That account has been disabled.": "Tài khoản này đã bị khóa.",

@@ -2,19 +2,20 @@
 import locale
 import messages { translate }
 import ../../share/terms { Party }
-import ../../src/case { FormerParty, Happening }
-import ../../src/history
+import ../../src/case { FormerParty }
+import ../../src/history { Line }
 import ./words
 
-table Say                   | text: Literal? {
-  confirmed(number: Text)   | `Match with case {number} confirmed`
-  dismissed(number: Text)   | `Match with case {number} dismissed`
-  reopened(number: Text)    | `Match with case {number} sent back for review`
-  caller_was(party: Text)   | `The caller was: {party}`
-  opponent_was(party: Text) | `The opposing party was: {party}`
-  added(party: Text)        | `Opposing party added: {party}`
-  removed(party: Text)      | `Opposing party removed: {party}`
-  lapsed(number: Text)      | `Match with case {number} lapsed`
+table Say                               | text: Literal? {
+  confirmed(number: Text)               | `Match with case {number} confirmed`
+  dismissed(number: Text)               | `Match with case {number} dismissed`
+  reopened(number: Text)                | `Match with case {number} sent back for review`
+  caller_was(party: Text)               | `The caller was: {party}`
+  opponent_was(party: Text)             | `The opposing party was: {party}`
+  added(party: Text)                    | `Opposing party added: {party}`
+  removed(party: Text)                  | `Opposing party removed: {party}`
+  lapsed(number: Text)                  | `Match with case {number} lapsed`
+  passed(holder: Text, colleague: Text) | `{holder} passed it to {colleague}`
 }
 
 Say is translated
@@ -29,7 +30,7 @@ pub view History(number: Int) {
     <ol class="history">
       for line in lines {
         <li>
-          <p>{describe(line.what)}</p>
+          <p>{describe(line)}</p>
           for i, former in line.replaced key i {
             <p class="former {former.side.name}">{describe_former(former)}</p>
           }
@@ -49,8 +50,8 @@ fn describe_former(former: FormerParty) -> Text {
   say(if former.side is :caller { :caller_was(party) } else { :opponent_was(party) })
 }
 
-fn describe(what: Happening) -> Text {
-  match what {
+fn describe(line: Line) -> Text {
+  match line.what {
     :recorded => translate("Call recorded")
     :corrected => translate("Details corrected")
     :opponent_added(party) => say(:added(describe_party(party)))
@@ -61,6 +62,7 @@ fn describe(what: Happening) -> Text {
     :match_lapsed(number) => say(:lapsed("{number}"))
     :opened_to_all => translate("Opened to all advisers")
     :taken => translate("Taken")
+    :passed(_) => say(:passed(line.who, line.colleague))
     :handed_back => translate("Handed back")
     :adviser_left => translate("Back in the queue, because its adviser left")
     :conflict_found => translate("Back in the queue, because its adviser had heard the other side")

@@ -1,0 +1,251 @@
+// Passing a case to a colleague. The numbered cases are the ticket's.
+import calls { Edit, Seen }
+import tasks
+import test_tabs { css }
+import server/scenarios { TestClient }
+import ../share/terms { Party }
+import ./account { signed_in }
+import ./advising
+import ./cases
+import ./history
+import ./hotline { Team, available, ha, stranger, tam }
+import ./main { play }
+import ./matches
+import ./notes
+import ./people { id_of, invited }
+import ./roles { Role }
+
+const lan = Party { name: "Nguyễn Thị Lan", birth_year: 1975, district: "Ba Vì" }
+const hung = Party { name: "Trần Văn Hùng", birth_year: 1970, district: "Ba Vì" }
+const refusal = "Passing the case on didn't go through."
+
+data Person { client: TestClient, id: Text }
+data Office { team: Team, hoa: Person, mai: Person, tu: Person, binh: Person }
+
+fn hire(login: Str, name: Str, role: Role) -> Person {
+  (client, id) = invited(login, role)
+  _ = client.send(Server.account.rename(Edit.of(login, name)))
+  Person { client, id }
+}
+
+// Mai holds case 1, in which Lan is against Hùng.
+fn new_office() -> Office {
+  (hoa, mai) = (hire("hoa", "Hoa", :intake), hire("mai", "Mai", :adviser))
+  (tu, binh) = (hire("tu", "Tú", :adviser), hire("binh", "Bình", :adviser))
+  team = Team { coordinator: signed_in("admin"), hoa: hoa.client, mai: mai.client, son: tu.client }
+  team.take_case(mai.client, team.record(lan, hung))
+  Office { team, hoa, mai, tu, binh }
+}
+
+fn Person.pass(self, number: Int, colleague: Person) {
+  @client.send(Server.advising.pass_on(number, colleague.id))
+}
+
+fn Person.open_cases(self) -> List<Int> {
+  @client.send(Server.advising.workload()).open.map(case => case.number)
+}
+
+fn Person.notes(self) -> List<Text> { @client.send(Server.notes.of_case(1)).map(note => note.text) }
+
+// Who passed case 1 to whom, by its history.
+fn passes(team: Team) -> List<Text> {
+  lines = team.hoa.send(Server.history.of_case(1)).filter(line => line.what is :passed(_))
+  lines.map(line => "{line.who} to {line.colleague}")
+}
+
+test "2: whoever passes a case loses it, and notes stay with their author"
+    with scenarios, test_tabs {
+  play(() => {
+    Office { team, mai, tu, .. } = new_office()
+    mai.client.send(Server.notes.add(1, "She would settle."))
+    mai.pass(1, tu)
+    expect mai.client.send(Server.cases.file(1)) fails e and e.kind is :not_found
+    expect mai.notes() fails e and e.kind is :forbidden
+    expect mai.client.send(Server.notes.add(1, "More.")) fails e and e.kind is :forbidden
+    expect mai.client.send(Server.advising.close(1, :advised)) fails e and e.kind is :forbidden
+
+    expect tu.notes().is_empty()
+    tu.client.send(Server.notes.add(1, "She has the deed."))
+    tu.pass(1, mai)
+    expect mai.notes() == ["She would settle."]
+    expect team.hoa.open_tab("/cases/1").texts(css(".history p"))
+      == ["Call recorded", "Taken", "Mai passed it to Tú", "Tú passed it to Mai"]
+  })
+}
+
+test "3: only the holder of an open case passes it, and only to another adviser" with scenarios {
+  play(() => {
+    Office { team, hoa, mai, tu, binh } = new_office()
+    for other in [copy tu.client, copy hoa.client, copy team.coordinator] {
+      expect other.send(Server.advising.pass_on(1, binh.id)) fails e and e.message == refusal
+    }
+
+    for id in [copy mai.id, copy hoa.id, id_of(team.coordinator, "admin"), "nobody"] {
+      expect mai.client.send(Server.advising.pass_on(1, id)) fails e and e.message == refusal
+    }
+
+    for number in [team.record(ha, tam), 99] {
+      expect mai.pass(number, tu) fails e and e.message == refusal
+    }
+
+    mai.client.send(Server.advising.close(1, :advised))
+    expect mai.pass(1, tu) fails e and e.message == refusal
+    expect passes(team).is_empty() and team.summary(1).adviser == "Mai"
+  })
+}
+
+test "5: of two passes at the same moment, exactly one goes through" with scenarios {
+  play(() => {
+    Office { team, mai, tu, binh, .. } = new_office()
+    chosen = [copy tu, copy binh]
+    simulate(only: [], () => {
+      replies =
+        tasks.map_index(2, i => mai.client.post_call(Server.advising.pass_on(1, chosen[i].id)))
+      expect replies.count(reply => reply.contains(refusal)) == 1
+      (holder, other, name) = if replies[1].contains(refusal) {
+        (0, 1, "Tú")
+      } else {
+        (1, 0, "Bình")
+      }
+
+      expect chosen[holder].open_cases() == [1] and mai.open_cases().is_empty()
+      expect chosen[other].client.send(Server.cases.file(1)) fails e and e.kind is :not_found
+      expect passes(team) == ["Mai to {name}"]
+    })
+  })
+}
+
+test "6: the caller's next call is kept for the colleague" with scenarios {
+  play(() => {
+    Office { team, mai, tu, .. } = new_office()
+    mai.pass(1, tu)
+    tu.client.send(Server.advising.close(1, :advised))
+    _ = team.record_alone(lan)
+    [review] = team.to_review() else panic("there should be one match")
+    team.confirm(review)
+    expect team.summary(2).status is :kept and team.summary(2).adviser == "Tú"
+    expect available(tu.client) == [2] and available(mai.client).is_empty()
+  })
+}
+
+// ## Where a pass meets the older rules
+
+test "a returning caller's case can be passed to anyone, though they have another adviser"
+    with scenarios {
+  play(() => {
+    Office { team, mai, tu, binh, .. } = new_office()
+    team.take_case(mai.client, team.record_confirmed(lan, tam))
+    mai.pass(1, tu)
+    mai.pass(2, binh)
+    expect tu.open_cases() == [1] and binh.open_cases() == [2]
+  })
+}
+
+test "a colleague who has heard the other side is refused, and nothing changes" with scenarios {
+  play(() => {
+    Office { team, mai, tu, binh, .. } = new_office()
+    (caller, opponent) = each((hung, tam), (tam, lan))
+    team.take_case(tu.client, team.record_confirmed(caller, opponent))
+    match each(0..4) {
+      0 => tu.client.send(Server.advising.close(2, :advised))
+      1 => tu.client.send(Server.advising.hand_back(2))
+      2 => tu.pass(2, hire("vy", "Vy", :adviser))
+      else => {}
+    }
+
+    before = team.summary(1)
+    expect mai.pass(1, tu) fails e and e.kind is :forbidden and e.message == refusal
+    expect team.summary(1) == before and passes(team).is_empty()
+    mai.pass(1, binh)
+  })
+}
+
+test "a colleague who heard the other side at the desk is refused" with scenarios {
+  play(() => {
+    Office { team, hoa, mai, .. } = new_office()
+    _ = team.record_confirmed(hung, tam)
+    team.coordinator.send(Server.people.set_role(hoa.id, :adviser))
+    expect mai.pass(1, hoa) fails e and e.message == refusal
+  })
+}
+
+test "no case is passed on until its match is reviewed, and the holder isn't told why"
+    with scenarios {
+  play(() => {
+    Office { team, mai, tu, .. } = new_office()
+    _ = team.record_alone(each(lan, hung))
+    expect mai.pass(1, tu) fails e and e.kind is :forbidden and e.message == refusal
+    team.dismiss(team.to_review()[0])
+    mai.pass(1, tu)
+  })
+}
+
+test "everyone who has held a case has heard it, even if they only passed it on" with scenarios {
+  play(() => {
+    Office { team, mai, tu, binh, .. } = new_office()
+    mai.pass(1, tu)
+    tu.pass(1, binh)
+    _ = team.record_confirmed(hung, tam)
+    expect [mai, tu, binh].all(adviser => available(adviser.client).is_empty())
+  })
+}
+
+test "a colleague loses a passed case to a late match, and can have it again if that's undone"
+    with scenarios {
+  play(() => {
+    Office { team, mai, tu, .. } = new_office()
+    team.take_case(tu.client, team.record_alone(stranger(1)))
+    tu.client.send(Server.advising.close(2, :advised))
+    mai.pass(1, tu)
+    team.coordinator.send(Server.matches.add(1, 1, 2, 0))
+    team.confirm(team.to_review()[0])
+    expect tu.client.send(Server.advising.workload()).withdrawn == [1]
+      and tu.open_cases().is_empty()
+
+    confirmed = copy team.hoa.send(Server.matches.of_case(1))[0]
+    team.coordinator.send(Server.matches.reopen(Seen.of(confirmed.pair)))
+    team.dismiss(team.to_review()[0])
+    team.take_case(mai.client, 1)
+    mai.pass(1, tu)
+    expect tu.client.send(Server.advising.workload()).withdrawn.is_empty()
+      and tu.open_cases() == [1]
+  })
+}
+
+test "a colleague who is passed one side as the other reaches them gets just one" with scenarios {
+  play(() => {
+    Office { team, mai, tu, binh, .. } = new_office()
+    _ = team.record_confirmed(hung, tam)
+    is_passed = each(true, false)
+    if is_passed { team.take_case(binh.client, 2) }
+    taking = Server.advising.take_case(Seen.of(team.summary(2)))
+    simulate(only: [], () => {
+      _ = tasks.all(
+        () => mai.client.post_call(Server.advising.pass_on(1, tu.id)),
+        () => if is_passed {
+          binh.client.post_call(Server.advising.pass_on(2, tu.id))
+        } else {
+          tu.client.post_call(taking)
+        },
+      )
+      expect tu.open_cases().size == 1
+    })
+  })
+}
+
+test "a case that's passed as its colleague leaves stays with its holder, or goes to the queue"
+    with scenarios {
+  play(() => {
+    Office { team, mai, tu, binh, .. } = new_office()
+    leaving =
+      each(Server.people.set_disabled(tu.id, true), Server.people.set_role(tu.id, :coordinator))
+    simulate(only: [], () => {
+      (reply, _) = tasks.all(
+        () => mai.client.post_call(Server.advising.pass_on(1, tu.id)),
+        () => team.coordinator.send(leaving),
+      )
+      is_refused = reply.contains(refusal)
+      expect mai.open_cases().has(1) == is_refused and available(binh.client).has(1) != is_refused
+    })
+  })
+}
