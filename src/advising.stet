@@ -32,7 +32,7 @@ export mutation take_case(user: User, edit db: State, edit tx: Tx, seen: Seen<Su
   number = seen.value.number
   case = access.case_to_take(db, user, number)
   seen.check_unchanged(cases.summarize(db, number, case))
-  assign(edit db, number, case, user.id)
+  assign(edit db, number, case, user.id, none)
   history.add(edit db, edit tx, number, :taken)
   proof if (old db).cases.row(number) is some(waiting) and db.cases.row(number) is some(taken) {
     conflicts.taking_raises_no_doubt(old db, db, waiting, taken)
@@ -42,13 +42,14 @@ export mutation take_case(user: User, edit db: State, edit tx: Tx, seen: Seen<Su
 // The colleague holds the case at once, and it never goes through the queue.
 export mutation pass_on(user: User, edit db: State, edit tx: Tx, number: Int, colleague_id: Text) {
   case = access.case_to_pass(db, user, number, colleague_id)
-  assign(edit db, number, case, colleague_id)
+  assign(edit db, number, case, colleague_id, user.id)
   history.add(edit db, edit tx, number, :passed(colleague_id))
 }
 
-fn assign(edit db: State, number: Int, take case: Case, adviser: Str) {
+fn assign(edit db: State, number: Int, take case: Case, adviser: Str, take passed_by: Text?) {
   if not case.taken_by.has(adviser) { case.taken_by.push(adviser) }
   case.stage = :open(adviser)
+  case.passed_by = passed_by
   db.cases.put(number, case)
   db.withdrawals.remove((adviser, number))  // A conflict may have been found, and then undone.
 }

@@ -25,6 +25,7 @@ pub data Case {
   taken_by: List<Text> = [],     // Every adviser who has ever held it.
   handled_by: List<Text> = [],   // Everyone who has corrected it, or decided a match about it.
   is_open_to_all: Bool = false,  // even if its caller has an adviser
+  passed_by: Text? = none,       // Who passed it to its latest holder, unless they took it.
 } where opposing.all(it => it.person != caller_id)
 
 // Whether a party was ever entered at this place.

@@ -19,7 +19,8 @@ pub data Summary {
   topic: Topic,
   recorded_at: Moment,
   status: Status,
-  adviser: Text?,  // Who holds it, or whom it's kept for.
+  adviser: Text?,    // Who holds it, or whom it's kept for.
+  passed_by: Text?,  // Who passed it to its holder, for as long as it's open.
 }
 
 pub Summary is fields.Fields
@@ -27,6 +28,7 @@ pub Summary is fields.Fields
 pub fn summarize(db: State, number: Int, case: Case) -> Summary {
   status = status_of(db, case)
   adviser = if status is :kept { returning.kept_for(db, case) } else { case.holder() }
+  passed_by = if status is :open { case.passed_by } else { none }
   Summary {
     number,
     caller: case.caller,
@@ -36,6 +38,7 @@ pub fn summarize(db: State, number: Int, case: Case) -> Summary {
     recorded_at: case.recorded_at,
     status,
     adviser: adviser.map(id => Text(account.name_of(db, id))),
+    passed_by: passed_by.map(id => Text(account.name_of(db, id))),
   }
 }
 

@@ -2,7 +2,7 @@
 import calls { Edit, Seen }
 import tasks
 import test_tabs { css }
-import server/scenarios { TestClient }
+import server/scenarios { TestClient, kill, start }
 import ../share/terms { Party }
 import ./account { signed_in }
 import ./advising
@@ -47,6 +47,8 @@ fn Person.open_cases(self) -> List<Int> {
 
 fn Person.notes(self) -> List<Text> { @client.send(Server.notes.of_case(1)).map(note => note.text) }
 
+fn Person.marks(self) -> List<Text> { @client.open_tab("/").texts(css(".held .passed")) }
+
 // Who passed case 1 to whom, by its history.
 fn passes(team: Team) -> List<Text> {
   lines = team.hoa.send(Server.history.of_case(1)).filter(line => line.what is :passed(_))
@@ -67,7 +69,7 @@ test "2: whoever passes a case loses it, and notes stay with their author"
     expect tu.notes().is_empty()
     tu.client.send(Server.notes.add(1, "She has the deed."))
     tu.pass(1, mai)
-    expect mai.notes() == ["She would settle."]
+    expect mai.marks() == ["Passed on by Tú"] and mai.notes() == ["She would settle."]
     expect team.hoa.open_tab("/cases/1").texts(css(".history p"))
       == ["Call recorded", "Taken", "Mai passed it to Tú", "Tú passed it to Mai"]
   })
@@ -120,11 +122,29 @@ test "6: the caller's next call is kept for the colleague" with scenarios {
     Office { team, mai, tu, .. } = new_office()
     mai.pass(1, tu)
     tu.client.send(Server.advising.close(1, :advised))
+    expect team.summary(1).passed_by is none
     _ = team.record_alone(lan)
     [review] = team.to_review() else panic("there should be one match")
     team.confirm(review)
     expect team.summary(2).status is :kept and team.summary(2).adviser == "Tú"
     expect available(tu.client) == [2] and available(mai.client).is_empty()
+  })
+}
+
+test "7: the mark outlasts a restart, and ends when the case is handed back"
+    with scenarios, test_tabs {
+  play(() => {
+    Office { team, mai, tu, binh, .. } = new_office()
+    mai.pass(1, tu)
+    kill()
+    start([])
+    expect tu.open_cases() == [1] and tu.marks() == ["Passed on by Mai"]
+    tu.client.send(Server.advising.hand_back(1))
+    expect team.summary(1).passed_by is none
+
+    next = [copy binh, copy tu][each(0, 1)]
+    team.take_case(next.client, 1)
+    expect next.open_cases() == [1] and next.marks().is_empty()
   })
 }
 

@@ -45,7 +45,8 @@ fn sample_state() -> State {
 fn inquiry(question: Str) -> Private<Inquiry> { Private("hoa", Inquiry { question, phone: "" }) }
 
 fn taken(case: Case, adviser: Str) -> Case {
-  Case { ..case, stage: :open(adviser), taken_by: case.taken_by + [Text(adviser)] }
+  taken_by = case.taken_by + [Text(adviser)]
+  Case { ..case, stage: :open(adviser), taken_by, passed_by: case.holder() }
 }
 
 fn give(edit db: State, number: Int, adviser: Str) {
@@ -310,6 +311,19 @@ test "no case is passed to its other side's adviser, or with an unreviewed match
     subject: Mention { case_number: 3, place: each(0, 1) },
     candidate: Mention { case_number: 9, place: 0 },
   })) == "no case is taken with an unreviewed match"
+}
+
+test "a case's new holder is told who passed it, if anyone" {
+  rule = "a case's new holder is told who passed it, if anyone"
+  expect broken_rule("mai", db => {
+    pass(edit db, "son")
+    _ = db.cases.update(3, case => { case.passed_by = each<Text?>(none, "vy") })
+  }) == rule
+
+  expect broken_rule("son", db => {
+    give(edit db, 4, "son")
+    _ = db.cases.update(4, case => { case.passed_by = "mai" })
+  }) == rule
 }
 
 test "the history says who passed a case to whom" {

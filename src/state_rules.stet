@@ -401,6 +401,12 @@ inline fn rules_for_taking(before: State, after: State, edit tx: saved_state.Tx)
   kept_adviser = tx.keeps_rule("a returning caller goes to their own adviser", same_adviser)
   proved require kept_adviser
 
+  marked_properly =
+    all_takings(before, after, (_, old_case, case) => { case.passed_by == old_case?.holder() })
+
+  kept_mark = tx.keeps_rule("a case's new holder is told who passed it, if anyone", marked_properly)
+  proved require kept_mark
+
   tells_who_passed = after.cases.all_changes(before.cases, (number, old_case, new_case) => {
     (some(:open(holder)), some(:open(adviser))) =
       (old_case?.stage, new_case?.stage) else return true

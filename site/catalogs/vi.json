@@ -56,6 +56,7 @@
   "site/src/words.Say.case_name: Case {number}": "Hồ sơ {number}",
   "site/src/words.Say.born: Born {year}": "Sinh năm {year}",
   "site/src/words.Say.adviser: Adviser: {name}": "Tư vấn viên: {name}",
+  "site/src/words.Say.passed_by: Passed on by {name}": "Do {name} chuyển giao",
   "site/src/words.Say.open_cases: {count, plural, =0 {No open cases} one {# open case} other {# open cases}}": "{count, plural, =0 {Không có hồ sơ đang mở} other {# hồ sơ đang mở}}",
   "site/src/words.Say.numbered_opponent: Opposing party {number}": "Bên kia thứ {number}",
   "site/src/words.Say.more: and {count} more": "và {count} người khác",

@@ -57,6 +57,7 @@ fn subtitle(file: CaseFile) -> Text {
   case = file.summary
   var parts: List<Text> = [words.topic_name(case.topic), locale.date_time(case.recorded_at)]
   if case.adviser is some(name) { parts.push(words.adviser(name)) }
+  if case.passed_by is some(name) { parts.push(words.passed_by(name)) }
   if file.outcome is some(outcome) { parts.push(words.outcome_name(outcome)) }
   parts.join(" · ")
 }

@@ -106,7 +106,12 @@ view AdviserDesk() {
     }
     <ul class="list held">
       for case in workload.open {
-        <CaseRow case={case}><StatusBadge status={case.status}/></CaseRow>
+        <CaseRow case={case}>
+          if case.passed_by is some(name) {
+            <span class="badge hue-3 passed">{words.passed_by(name)}</span>
+          }
+          <StatusBadge status={case.status}/>
+        </CaseRow>
       }
     </ul>
   </section>

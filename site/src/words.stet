@@ -9,6 +9,7 @@ table Say                        | text: Literal? {
   case_name(number: Text)        | `Case {number}`
   born(year: Text)               | `Born {year}`
   adviser(name: Text)            | `Adviser: {name}`
+  passed_by(name: Text)          | `Passed on by {name}`
   open_cases(count: Int)         | `{count, plural, =0 {No open cases} one {# open case} other {# open cases}}`
   numbered_opponent(number: Int) | `Opposing party {number}`
   more(count: Int)               | `and {count} more`
@@ -19,6 +20,7 @@ Say is translated
 pub fn case_name(number: Int) -> Text { say(:case_name("{number}")) }
 pub fn open_cases(count: Int) -> Text { say(:open_cases(count)) }
 pub fn adviser(name: Str) -> Text { say(:adviser(name)) }
+pub fn passed_by(name: Str) -> Text { say(:passed_by(name)) }
 
 // Whichever of a party's birth year and district are known.
 pub fn particulars(party: Party) -> Text? {
