@@ -96,6 +96,14 @@ form.call { max-width: none }
   background: light-dark(#faf3dc, #2d2919);
 }
 #new-note textarea { min-height: 7rem }
+.colleagues {
+  max-height: 45dvh;
+  padding: .5rem .75rem;
+  border: 1px solid var(--border);
+  border-radius: var(--radius);
+  overflow-y: auto;
+  overflow-wrap: anywhere;
+}
 .history { padding: 0; list-style: none }
 .history p { overflow-wrap: anywhere }
 .history .former { color: var(--side) }
@@ -151,6 +159,7 @@ form.call { max-width: none }
 }
 .case-row a:hover span { text-decoration: underline }
 .case-row a span { color: var(--side); font-weight: 600 }
+.passed { max-width: min(20rem, 100%); height: auto; white-space: normal; overflow-wrap: anywhere }
 .two-lines small { display: block; color: var(--muted-foreground) }
 
 @media (width < 48rem) {

@@ -143,7 +143,7 @@ const for_everyone = """
 
 const for_advisers = """
   /_calls/advising/* /_calls/notes/* /_calls/cases/* /_calls/search/find
-  /_calls/returning/other_calls
+  /_calls/returning/other_calls /_calls/roster/colleagues
   """
 
 const for_intake_workers = """

@@ -17,7 +17,7 @@ test "a case offers each person just what they may do at its stage" with scenari
     team.take_case(team.mai, team.record(lan, hung))
     expect buttons(team.hoa, 1).is_empty()
     expect buttons(team.coordinator, 1) == ["Correct details"]
-    expect buttons(team.mai, 1) == ["Hand back", "Close case"]
+    expect buttons(team.mai, 1) == ["Hand back", "Pass to a colleague", "Close case"]
     team.mai.send(Server.advising.close(1, :advised))
     expect buttons(team.mai, 1).is_empty()
 

@@ -1,7 +1,7 @@
 // Passing a case to a colleague. The numbered cases are the ticket's.
 import calls { Edit, Seen }
 import tasks
-import test_tabs { css }
+import test_tabs { BrowserTab, css, wait }
 import server/scenarios { TestClient, kill, start }
 import ../share/terms { Party }
 import ./account { signed_in }
@@ -55,6 +55,42 @@ fn passes(team: Team) -> List<Text> {
   lines.map(line => "{line.who} to {line.colleague}")
 }
 
+// Opens case 1 and picks a colleague, but doesn't confirm.
+fn Person.choose(self, name: Str) -> BrowserTab {
+  tab = @client.open_tab("/cases/1")
+  tab.click("Pass to a colleague")
+  tab.click(name)
+  tab
+}
+
+test "1: a holder passes their case from its screen, whatever the network does"
+    with scenarios, test_tabs {
+  play(() => {
+    Office { team, mai, tu, binh, .. } = new_office()
+    tab = mai.choose("Tú")
+    expect tab.texts(css("dialog label")) == ["Bình", "Tú"] and mai.open_cases() == [1]
+    tab.set_network(each(:ok, :lost_request(1), :lost_reply(1)))
+    tab.click("Pass it on")
+    wait(45s)
+    expect tab.address() == "/" and tab.is_visible("You have no open cases.")
+    expect tu.marks() == ["Passed on by Mai"] and available(binh.client).is_empty()
+
+    desk = team.hoa.open_tab("/cases/1")
+    expect desk.has_text(css("main > header"), "Adviser: Tú")
+    expect desk.texts(css(".history p")) == ["Call recorded", "Taken", "Mai passed it to Tú"]
+
+    his = tu.client.open_tab("/cases/1")
+    expect his.is_visible("Whose land is it?") and his.is_visible("0912 345 678")
+    expect his.has_text(css("main > header"), "Passed on by Mai")
+    his.type("New note", "She has the deed.")
+    his.click("Add note")
+    his.click("Close case")
+    his.click("Advice given")
+    his.click("Close it")
+    expect team.summary(1).status is :closed and tu.notes() == ["She has the deed."]
+  })
+}
+
 test "2: whoever passes a case loses it, and notes stay with their author"
     with scenarios, test_tabs {
   play(() => {
@@ -93,6 +129,37 @@ test "3: only the holder of an open case passes it, and only to another adviser"
     mai.client.send(Server.advising.close(1, :advised))
     expect mai.pass(1, tu) fails e and e.message == refusal
     expect passes(team).is_empty() and team.summary(1).adviser == "Mai"
+  })
+}
+
+test "4: a colleague who leaves after being chosen is refused, and the holder is told"
+    with scenarios, test_tabs {
+  play(() => {
+    Office { team, mai, tu, .. } = new_office()
+    tab = mai.choose("Tú")
+    team.coordinator.send(
+      each(Server.people.set_disabled(tu.id, true), Server.people.set_role(tu.id, :intake))
+    )
+    wait(10s)
+    tab.click("Pass it on")
+    expect tab.is_visible(refusal) and mai.open_cases() == [1] and passes(team).is_empty()
+
+    tab.click("Cancel")
+    tab.click("Pass to a colleague")
+    expect tab.texts(css("dialog label")) == ["Bình"]
+  })
+}
+
+test "5: the tab whose pass comes second is told that it didn't go through"
+    with scenarios, test_tabs {
+  play(() => {
+    Office { team, mai, .. } = new_office()
+    (first, second) = (mai.choose("Tú"), mai.choose("Bình"))
+    second.set_network(:late_request(each(10ms, 2s)))
+    second.click("Pass it on")
+    first.click("Pass it on")
+    wait(3s)
+    expect first.address() == "/" and second.is_visible(refusal) and passes(team) == ["Mai to Tú"]
   })
 }
 
@@ -145,6 +212,56 @@ test "7: the mark outlasts a restart, and ends when the case is handed back"
     next = [copy binh, copy tu][each(0, 1)]
     team.take_case(next.client, 1)
     expect next.open_cases() == [1] and next.marks().is_empty()
+  })
+}
+
+test "colleagues are listed by name, with a conflict or not, and there may be none"
+    with scenarios, test_tabs {
+  play(() => {
+    Office { team, mai, tu, binh, .. } = new_office()
+    others = [hire("yen", "Yến", :adviser), hire("anh", "Ánh", :adviser), copy tu, copy binh]
+    team.take_case(tu.client, team.record_confirmed(hung, tam))
+    tab = mai.choose("Tú")
+    expect tab.texts(css("dialog label")) == ["Ánh", "Bình", "Tú", "Yến"]
+    tab.click("Cancel")
+
+    for other in others {
+      team.coordinator.send(Server.people.set_disabled(other.id, true))
+    }
+
+    tab.click("Pass to a colleague")
+    expect tab.is_visible("The team has no other adviser.") and tab.is_disabled("Pass it on")
+  })
+}
+
+test "no case is passed with nobody chosen, or with a note half written" with scenarios, test_tabs {
+  play(() => {
+    mai = new_office().mai
+    tab = mai.client.open_tab("/cases/1")
+    tab.click("Pass to a colleague")
+    tab.click("Pass it on")
+    expect mai.open_cases() == [1]
+    tab.click("Cancel")
+    tab.type("New note", "She would")
+    tab.click("Pass to a colleague")
+    expect tab.is_visible("First add the note that you're writing, or clear it.")
+    expect not tab.is_visible("Pass it on")
+  })
+}
+
+test "passing a case is in Vietnamese too" with scenarios, test_tabs {
+  play(() => {
+    Office { team, mai, tu, binh, .. } = new_office()
+    tab = mai.client.open_tab("/cases/1?lang=vi")
+    tab.click("Chuyển cho đồng nghiệp")
+    team.coordinator.send(Server.people.set_disabled(binh.id, true))
+    tab.click("Bình")
+    tab.click("Chuyển hồ sơ")
+    expect tab.is_visible("Việc chuyển hồ sơ không thành công.")
+    tab.click("Tú")
+    tab.click("Chuyển hồ sơ")
+    expect tu.client.open_tab("/?lang=vi").is_visible("Do Mai chuyển giao")
+    expect team.hoa.open_tab("/cases/1?lang=vi").is_visible("Mai chuyển hồ sơ cho Tú")
   })
 }
 

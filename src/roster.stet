@@ -57,6 +57,15 @@ pub fn advisers(db: State) -> List<Adviser> {
   all.sorted_by(adviser => (adviser.open_cases, adviser.name[..]))
 }
 
+pub data Peer { key id: Text, name: Text }
+
+// Whom a holder is offered. Leaving out those with a conflict would reveal it.
+export query colleagues(user: User, db: State) -> List<Peer> {
+  access.permit(user, :advise)
+  others = db.advisers.all().keys().filter(id => id != user.id)
+  others.map(id => Peer { id, name: account.name_of(db, id) })
+}
+
 pub type Standing =
   | usual
   | clear

@@ -168,6 +168,10 @@
   "text: Hand this case back?": "Trả lại hồ sơ này?",
   "text: You'll lose sight of your notes, and you still can't take the other side.": "Bạn sẽ không xem được ghi chú của mình nữa, và vẫn không được nhận hồ sơ của bên kia.",
   "text: Hand it back": "Trả lại",
+  "text: Pass to a colleague": "Chuyển cho đồng nghiệp",
+  "text: The team has no other adviser.": "Chưa có tư vấn viên nào khác.",
+  "text: They'll hold the case at once, and won't see your notes. You'll lose sight of it, and you still can't take the other side.": "Đồng nghiệp sẽ giữ hồ sơ ngay và không xem được ghi chú của bạn. Bạn sẽ không xem được hồ sơ này nữa, và vẫn không được nhận hồ sơ của bên kia.",
+  "text: Pass it on": "Chuyển hồ sơ",
   "text: How did it end?": "Kết quả thế nào?",
   "text: You can still read your notes afterward, but can't add to them.": "Sau khi đóng, bạn vẫn đọc được ghi chú nhưng không thể viết thêm.",
   "text: Close it": "Xác nhận đóng",

@@ -9,8 +9,10 @@ import ../../src/advising
 import ../../src/cases { CaseFile, Summary }
 import ../../src/intake
 import ../../src/returning
+import ../../src/roster { Peer }
 import ./case_parts { TakeButton }
 import ./notes_panel
+import ./pass_case { PassDialog }
 import ./words
 
 pub view CaseActions(file: CaseFile) {
@@ -56,6 +58,7 @@ view OpenToAllButton(case: Summary) {
 
 view HolderButtons(number: Int) {
   var is_closing = false
+  var offered: List<Peer>? = none
 
   action hand_back() {
     skip if running
@@ -74,9 +77,18 @@ view HolderButtons(number: Int) {
   }
 
   <button class="ghost" on.click={hand_back()}>{translate("Hand back")}</button>
+  <button
+    class="ghost"
+    on.click={if check_note_is_saved() { @offered = await Server.roster.colleagues() }}
+  >
+    {translate("Pass to a colleague")}
+  </button>
   <button on.click={@is_closing = check_note_is_saved()}>{translate("Close case")}</button>
   if @is_closing {
     <CloseDialog number={number} on.close={@is_closing = false}/>
+  }
+  if @offered is some(colleagues) {
+    <PassDialog number={number} colleagues={colleagues} on.close={@offered = none}/>
   }
 }
 
