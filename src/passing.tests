@@ -386,3 +386,15 @@ test "a case that's passed as its colleague leaves stays with its holder, or goe
     })
   })
 }
+
+test "a case that's passed to someone whose invitation is withdrawn still names them"
+    with scenarios {
+  play(() => {
+    Office { team, mai, binh, .. } = new_office()
+    team.coordinator.send(Server.people.invite("Vy", "vy@example.com", :adviser))
+    vy_id = id_of(team.coordinator, "vy")
+    mai.client.send(Server.advising.pass_on(1, vy_id))
+    team.coordinator.send(Server.people.withdraw(vy_id))
+    expect available(binh.client) == [1] and passes(team) == ["Mai to Vy"]
+  })
+}

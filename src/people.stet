@@ -71,7 +71,9 @@ Invitation is backend.Change {
 // Removes someone who hasn't accepted, which ends their link and frees their address.
 export mutation withdraw(staff: Staff, edit db: State, edit tx: Tx, id: Text) {
   members.withdraw_invitation(edit tx, id, members.as_staff(staff), database)
-  db.names.remove(id)
+
+  // If a case was passed to them, its history still has to name them.
+  if not db.cases.all().values().any(case => case.taken_by.has(id)) { db.names.remove(id) }
   roster.update(edit db, edit tx, id)
 }
 
