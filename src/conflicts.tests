@@ -85,6 +85,7 @@ data PlainCase {
   absence: Absence,  // for whenever it has no opposing party
   phone: Text,
   holder: Int? = none,
+  passed_by: Int? = none,
   is_closed: Bool = false,
   is_canceled: Bool = false,
   is_open_to_all: Bool = false,
@@ -261,6 +262,8 @@ fn Model.check_statuses(self, team: Team) {
   for case in 0..@cases.size {
     (summary, details) = (team.summary(case + 1), @cases[case].details())
     expect summary.status == @status(case)
+    passer = if summary.status is :open { @cases[case].passed_by } else { none }
+    expect summary.passed_by == passer.map(who => copy @staff[who].name)
     expect summary.opponents == details.opponents and summary.absence == details.absence
   }
 
@@ -485,7 +488,26 @@ fn Model.take_case(edit self, team: Team, edit rng: random.Rng) {
   expect goes_through(@staff[who].client, taking) == is_allowed
   if not is_allowed { return }
   @cases[case].holder = who
+  @cases[case].passed_by = none
   @cases[case].taken_by.push(who)
+}
+
+fn Model.pass_on(edit self, edit rng: random.Rng) {
+  case = @draw_case(:open, edit rng)
+  who = draw_colleague(@cases[case].holder else 0, edit rng)
+  colleague = draw_colleague(if who == 0 { 1 } else { 0 }, edit rng)
+  is_allowed = @holds(who, case)
+    and @status(case) is :open
+    and colleague != who
+    and @staff[colleague].works_as(:adviser)
+    and not @has_conflict(colleague, case)
+    and not @is_on_hold(case)
+  passing = Server.advising.pass_on(case + 1, @staff[colleague].id)
+  expect goes_through(@staff[who].client, passing) == is_allowed
+  if not is_allowed { return }
+  @cases[case].holder = colleague
+  @cases[case].passed_by = who
+  @cases[case].taken_by.push(colleague)
 }
 
 // Writes a note on a case, closes it or hands it back.
@@ -533,8 +555,8 @@ test "on a random day, everyone can see and do just what the model says" with sc
   play(() => {
     team = new_team()
     var model = new_model(team), rng = random.new(seed)
-    for _ in 0..120 {
-      match if model.cases.is_empty() { 0 } else { rng.below(34) } {
+    for _ in 0..138 {
+      match if model.cases.is_empty() { 0 } else { rng.below(39) } {
         0..=3 => model.record(team, edit rng)
         4..=7 => model.correct(team, edit rng)
         8 => model.reopen(team, edit rng)
@@ -545,6 +567,7 @@ test "on a random day, everyone can see and do just what the model says" with sc
         21 | 22 => model.change_account(team, edit rng)
         23..=28 => model.take_case(team, edit rng)
         29 => model.add_as_holder(team, edit rng)
+        30..=34 => model.pass_on(edit rng)
         else => model.advise(edit rng)
       }
 
