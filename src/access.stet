@@ -153,6 +153,15 @@ pub fn open_case(db: State, user: User, number: Int) -> Case {
 }
 
 pub fn case_to_pass(db: State, user: User, number: Int, colleague_id: Str) -> Case {
+  claim succeeds
+    == (user.role == Role.adviser.rank()
+      and colleague_id != user.id
+      and db.advisers.has(colleague_id)
+      and db.cases.row(number) is some(held)
+      and held.stage == :open(user.id)
+      and not conflicts.is_in_doubt(db, held)
+      and conflicts.is_clear(db, colleague_id, held))
+
   if db.cases.get(number) is some(case)
       and holds(user, case)
       and case.stage is :open(_)

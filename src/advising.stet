@@ -41,9 +41,15 @@ export mutation take_case(user: User, edit db: State, edit tx: Tx, seen: Seen<Su
 
 // The colleague holds the case at once, and it never goes through the queue.
 export mutation pass_on(user: User, edit db: State, edit tx: Tx, number: Int, colleague_id: Text) {
+  claim if fails { identical(db, old db) }
+  claim if succeeds { db.cases.row(number)?.stage == :open(colleague_id) }
+
   case = access.case_to_pass(db, user, number, colleague_id)
   assign(edit db, number, case, colleague_id, user.id)
   history.add(edit db, edit tx, number, :passed(colleague_id))
+  proof if (old db).cases.row(number) is some(held) and db.cases.row(number) is some(passed) {
+    conflicts.taking_raises_no_doubt(old db, db, held, passed)
+  }
 }
 
 fn assign(edit db: State, number: Int, take case: Case, adviser: Str, take passed_by: Text?) {
