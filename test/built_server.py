@@ -1,5 +1,5 @@
 """Starts the built server for the scripts, and calls its exports as a page would."""
-import http.cookiejar, json, os, subprocess, time, urllib.error, urllib.request
+import http.cookiejar, json, os, re, subprocess, time, urllib.error, urllib.request
 from contextlib import contextmanager
 
 SITE = os.environ["URL"]
@@ -35,6 +35,21 @@ class Browser:
     def sign_in(self, email):
         self.call("account/sign_in", email=email, password=PASSWORD)
         return self
+
+
+def invite(coordinator, name, role, log):
+    """Signs in a new member. The server has to have SMTP=log, and to write to `log`."""
+    def codes():
+        return re.findall(r"/reset#([\w.~-]+)", log.read_text())
+
+    count = len(codes())
+    coordinator.call("people/invite", name=name, email=f"{name}@example.com", role=role)
+    for _ in range(600):
+        if len(codes()) > count:
+            Browser().call("reset/set_password", code=codes()[-1], password=PASSWORD)
+            return Browser().sign_in(f"{name}@example.com")
+        time.sleep(0.1)
+    raise SystemExit("No invitation was mailed.")
 
 
 def wait_until_ready(process):

@@ -73,6 +73,20 @@ def check_old_removal(coordinator):
     assert (review["pair"]["verdict"], review["pair"]["candidate"]["party"]["name"]) == ("lapsed", "Tạ Thị Xuân")
 
 
+def check_old_pass(coordinator):
+    case = summary(coordinator, 13)
+    assert (case["adviser"], case["passed_by"]) == ("mai", "son")
+    line = coordinator.call("history/of_case", number=13)[-1]
+    assert (line["who"], line["colleague"]) == ("son", "mai")
+
+
+def pass_old_case(coordinator, mai, son):
+    """Son took case 4 under the earlier release."""
+    assert summary(coordinator, 4).get("passed_by") is None
+    son.call("advising/pass_on", number=4, colleague_id=son.call("roster/colleagues")[0]["id"])
+    assert mai.call("cases/file", number=4)["summary"]["passed_by"] == "son"
+
+
 def change_address(browser, email, log):
     browser.call("address/send_code", email=email, password=PASSWORD)
     for _ in range(200):
@@ -97,6 +111,9 @@ for release in releases:
                 check_old_remark(coordinator)
             if len(old["statuses"]) >= 12:
                 check_old_removal(coordinator)
+            if len(old["statuses"]) >= 13:
+                check_old_pass(coordinator)
+            pass_old_case(coordinator, mai, son)
             change_address(coordinator, "thu.ha@example.com", log)
         with server(data):
             team = Browser().sign_in("thu.ha@example.com").call("people/list")

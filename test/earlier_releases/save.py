@@ -5,11 +5,11 @@
 Run it once, for a release that changes how names are matched or what is saved. test/upgrade.py then
 starts every later build on that data. Never edit or remake a folder, since it stands for the real disk.
 """
-import json, re, shutil, sys, tempfile, time
+import json, shutil, sys, tempfile
 from pathlib import Path
 
 sys.path.append(str(Path(__file__).parent.parent))
-from built_server import COORDINATOR, PASSWORD, Browser, against, server
+from built_server import COORDINATOR, Browser, against, invite, server
 
 LAN = {"name": "Nguyễn Thị Lan", "birth_year": 1975, "district": "Đống Đa"}
 HUNG = {"name": "Trần Văn Hùng", "birth_year": 1968, "district": "Ba Vì"}
@@ -30,14 +30,6 @@ TYPED = [{"name": name} for name in [
     {"birth_year": 1990, "district": ""},
     {"birth_year": 1990, "district": "Không rõ"},
 ]]
-
-
-def invite(coordinator, name, role, log):
-    coordinator.call("people/invite", name=name, email=f"{name}@example.com", role=role)
-    time.sleep(5)
-    code = re.findall(r"/reset#([\w.~-]+)", log.read_text())[-1]
-    Browser().call("reset/set_password", code=code, password=PASSWORD)
-    return Browser().sign_in(f"{name}@example.com")
 
 
 def play_day(coordinator, hoa, mai, son):
@@ -80,6 +72,11 @@ def play_day(coordinator, hoa, mai, son):
     hoa.call("intake/record", details={"caller": {"name": "Tạ Thị Xuân"}, "question": "Ai?", "absence": "nobody"} | against())
     was = hoa.call("intake/details_of", number=number)
     coordinator.call("intake/correct", number=number, change={"was": was, "now": was | {"opponents": was["opponents"][::2]}})
+
+    # The first six releases couldn't pass a case on.
+    number = record("Lương Thị Diệp", "Kiều Văn Toàn")
+    son.call("advising/take_case", seen=summary(number))
+    son.call("advising/pass_on", number=number, colleague_id=son.call("roster/colleagues")[0]["id"])
 
 
 def answers(coordinator):

@@ -1,0 +1,1 @@
+!~bjd·›€•À0ÈQA®o/”LÙÙm-íÃ¥r ³¦)Õ
