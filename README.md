@@ -2,7 +2,7 @@
 
 A legal aid hotline's intake desk, in Vietnamese and English. It steers each caller to an adviser who hasn't already heard from the other side of the dispute.
 
-An intake worker records the call, with up to eight opposing parties, or none. The app looks for namesakes, with and without accents, and a coordinator decides who is the same person. An adviser with no conflict then takes the case, writes confidential notes and closes it, and a returning caller is kept for the same adviser. An adviser who learns another opposing party's name adds it to their open case. NOTES.md has the rules.
+An intake worker records the call, with up to eight opposing parties, or none. The app looks for namesakes, with and without accents, and a coordinator decides who is the same person. An adviser with no conflict then takes the case, writes confidential notes and closes it, and a returning caller is kept for the same adviser. An adviser who learns another opposing party's name adds it to their open case, and one who can't carry on passes the case to a colleague with no conflict. NOTES.md has the rules.
 
 ## How names are read
 A name counts as it was typed, and in these other ways, which combine. It's always shown as it was typed.
@@ -37,17 +37,18 @@ To check a change, run `stet prove --thorough` and `stet test --thorough --scrip
 - Two alike parties in different cases are one person, or those two people have been put before a coordinator. The exceptions are a party who has been removed, and a pair that an earlier release left uncompared, until either is corrected.
 - A match's parties are on file as one person exactly when it's confirmed. Only a coordinator confirms or dismisses a match, or makes it lapse. A removed party's matches are all dismissed or lapsed, and no other match is lapsed.
 - A match always stays with its two places in their cases. No place is given up, and nobody takes a removed party's.
-- No adviser takes a case if they've heard from any of its opposing parties, or from someone who was against its caller, whenever that party was added. That covers two cases taken together, and calls that they recorded, corrected or decided a match about. Nor do they keep an open case once a late match shows such a conflict.
-- No case is taken while any of its parties has an unreviewed match.
-- An adviser takes only a waiting case, for themselves, and not one that's kept for someone else. They have to be on the roster, and keep no open case when they leave it.
+- No adviser takes a case, or is passed one, if they've heard from any of its opposing parties, or from someone who was against its caller, whenever that party was added. That covers two cases taken together, and calls that they recorded, corrected or decided a match about. Nor do they keep an open case once a late match shows such a conflict.
+- No case is taken or passed on while any of its parties has an unreviewed match.
+- An adviser takes only a waiting case, for themselves, and not one that's kept for someone else. The only other way to get a case is to be passed an open one by its holder, and the case then records who that was. Either way they have to be on the roster, and they keep no open case when they leave it.
 - Only its holder closes a case, only the desk cancels a waiting one, and both are final. Only a coordinator opens a case to everyone, or corrects one that an adviser has taken, or worked on at the desk before joining the roster. No adviser records or corrects a call, except that the holder of an open case may add opposing parties to it. Anyone who does counts as having heard it.
 - Notes are only added, by the holder of an open case. No case, question, match, note or line of history is deleted, and no case forgets who has heard it. A correction does replace the question, but a party that it replaces stays in the case's history.
 
-**Proved, for the functions that decide** (src/access.stet, src/likeness.stet, src/opponents.stet, src/returning.stet and src/verdicts.stet):
+**Proved, for the functions that decide** (src/access.stet, src/advising.stet, src/likeness.stet, src/opponents.stet, src/returning.stet and src/verdicts.stet):
 - Confirming or dismissing a match counts as hearing both of its calls.
 - Removing a party changes nobody else's identity, and no match but their own unreviewed ones, which lapse. It's refused if they have a confirmed match, and takes a coordinator if they have any other.
 - A saved note opens only for its author, while they're an adviser who holds the case. A caller's question and phone number open for the desk, and for an adviser only if they hold the case. No other code can open either.
-- The check for taking a case refuses no adviser whom the rules above allow.
+- The check for taking a case refuses no adviser whom the rules above allow. Nor does the check for passing one to another adviser.
+- A pass leaves the case open with the colleague who was chosen, or else is refused and changes nothing.
 - A returning caller is kept for one of their earlier advisers whenever one still holds or has closed another of their cases, is on the roster, has no conflict and hasn't had this case before, unless it has been opened to all.
 - It makes no difference to being alike who called first, and no match is lost by adding a title to the words of an untitled name that has two or more.
 
@@ -57,14 +58,16 @@ To check a change, run `stet prove --thorough` and `stet test --thorough --scrip
 - A start on another release's data checks that its matches agree with who is who, and that no open case has a conflict. It refuses to start otherwise, and it's proved that those checks are enough.
 - A new person's id is checked to be unused, and whoever corrects a call or decides a match is checked to have no open case. The proofs about matches and conflicts rely on those.
 - Each change checks that a case has up to eight opposing parties or says why it has none, that none of them is its caller, and that the history says who added or removed one.
+- Each pass checks that the history says who passed the case to whom.
 - Each change checks that a corrected party keeps no verdict, apart from those with a removed party, and that no match of a removed party changes. It also checks who may remove a party, however that's done.
 - Each change checks that a verdict, however it's made, counts as hearing two calls that it's about, and that only a coordinator sets someone else's name.
 
 **Only tested:**
 - Reading names, birth years and districts, and that no needless match is suggested. Random names are compared with a plain model, every title is tried before both names of a pair, and the ways of writing a name or a district are tried against each other.
 - That a verdict is about the people whom the coordinator was shown, and that nothing but the work named above counts as hearing a call. That an open case goes back to the queue only by its adviser's choice, their leaving or a conflict, and that they're told of a conflict.
-- That only a chain of confirmed matches makes two parties one person, that a returning caller goes to the latest of their advisers, and that the roster follows the accounts. Random days of calls, verdicts, notes and changes of role are compared with a plain model.
+- That only a chain of confirmed matches makes two parties one person, that a returning caller goes to the latest of their advisers, and that the roster follows the accounts. Random days of calls, verdicts, notes, passes and changes of role are compared with a plain model.
 - That a correction saves each row to the right party, leaves the other parties' verdicts alone, and drops nobody who was added after its form was opened. That nobody but a coordinator releases a held case by correcting one. The random days cover those too, apart from stale forms.
+- Which colleagues a holder is offered, that every refused pass gets the same words, and that "Passed on by" shows for just as long as the case stays open with the colleague.
 - Which cases and routes each role can see, and that no reply gives away a note, a question or a phone number.
 - That an upgrade keeps every verdict, and finds every namesake that it did. test/upgrade.py starts the build on a short day's data from each earlier release.
 - That it stays quick, with 3,000 calls, with one opponent in 840 cases, or with two alike opponents in 420.
@@ -72,12 +75,12 @@ To check a change, run `stet prove --thorough` and `stet test --thorough --scrip
 - Changing an address, though the compiler checks that nothing calls Stet's function for setting someone else's.
 - All of the page. Scenes cover races, stale screens, lost replies and crashes.
 
-The app can't match a nickname or a misspelling by itself, though a coordinator can add that match. Reading alone doesn't count as hearing a call. So someone who only read one at the desk can take its other side once they're an adviser, and so can someone whose corrections and verdicts came before the app counted those. An adviser who adds a party is shown no match, but can work out that there is one, since a case that's on hold isn't on their list to take. That goes for a waiting case that they could see before, and for their own if they hand it back. Whoever can read the server's disk or its backups can read the notes. No native speaker has checked the Vietnamese, which is in site/catalogs/vi.json.
+The app can't match a nickname or a misspelling by itself, though a coordinator can add that match. Reading alone doesn't count as hearing a call. So someone who only read one at the desk can take its other side once they're an adviser, and so can someone whose corrections and verdicts came before the app counted those. An adviser who adds a party is shown no match, but can work out that there is one, since a case that's on hold isn't on their list to take. That goes for a waiting case that they could see before, and for their own if they hand it back. A refused pass gives no reason either, but its holder can work out that the case is on hold, or that the colleague has heard its other side. Whoever can read the server's disk or its backups can read the notes. No native speaker has checked the Vietnamese, which is in site/catalogs/vi.json.
 
 ## The code
 Start at src/case.stet and src/state_rules.stet. spelling, likeness, namesakes, identity and verdicts work out who is who, opponents adds and removes parties, and conflicts and returning say who may take a case. on_file has the words that their claims use. The screens are in site/src/.
 
-The page uses Stet's look, data table, combobox, dialogs, menus, toasts and icons. It leaves out tabs, since a case's parts are read together, and tooltips and shortcuts, since its few actions have labeled buttons. MultiSelect isn't used, since no field takes several values, and nor is sortable, since opposing parties stay in the order entered.
+The page uses Stet's look, data table, combobox, dialogs, menus, toasts and icons. It leaves out tabs, since a case's parts are read together, and tooltips and shortcuts, since its few actions have labeled buttons. MultiSelect isn't used, since no field takes several values, and nor is sortable, since opposing parties stay in the order entered. A colleague is chosen by radio buttons and not the combobox, since a team is short enough to read.
 
 ## Putting it online
 Stet's pages are experimental.
