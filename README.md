@@ -33,26 +33,35 @@ The computers are shared, so a sign-in ends after an hour without use, and after
 To check a change, run `stet prove --thorough` and `stet test --thorough --scripts`.
 
 ## What's proved, and what isn't
-**Proved, for every mutation** (src/state_rules.stet):
-- Two alike parties in different cases are one person, or those two people have been put before a coordinator. The exceptions are a party who has been removed, and a pair that an earlier release left uncompared, until either is corrected.
-- A match's parties are on file as one person exactly when it's confirmed. Only a coordinator confirms or dismisses a match, or makes it lapse. A removed party's matches are all dismissed or lapsed, and no other match is lapsed.
-- A match always stays with its two places in their cases. No place is given up, and nobody takes a removed party's.
-- No adviser takes a case, or is passed one, if they've heard from any of its opposing parties, or from someone who was against its caller, whenever that party was added. That covers two cases taken together, and calls that they recorded, corrected or decided a match about. Nor do they keep an open case once a late match shows such a conflict.
+The *desk* is the intake workers and coordinators, and the *roster* is the app's list of current advisers. A case's *holder* is the adviser who has it open, or who closed it. Someone has *heard* a case if they've ever held it, recorded or corrected it, added a party to it, or decided a match about it.
+
+**Proved, for every change to the saved data** (src/state_rules.stet):
+- No adviser takes a case, or is passed one, if they've heard a case from any of its opposing parties, or a case against its caller. That covers two cases taken together, and a party who was added later. Nor do they keep an open case once a confirmed match shows such a conflict.
 - No case is taken or passed on while any of its parties has an unreviewed match.
-- An adviser takes only a waiting case, for themselves, and not one that's kept for someone else. The only other way to get a case is to be passed an open one by its holder, and the case then records who that was. Either way they have to be on the roster, and they keep no open case when they leave it.
-- Only its holder closes a case, only the desk cancels a waiting one, and both are final. Only a coordinator opens a case to everyone, or corrects one that an adviser has taken, or worked on at the desk before joining the roster. No adviser records or corrects a call, except that the holder of an open case may add opposing parties to it. Anyone who does counts as having heard it.
-- Notes are only added, by the holder of an open case. No case, question, match, note or line of history is deleted, and no case forgets who has heard it. A correction does replace the question, but a party that it replaces stays in the case's history.
+- An adviser gets a case in only two ways. They take a waiting one that isn't kept for someone else, or its holder passes them an open one, which then records who passed it.
+- Only someone on the roster gets a case, and they keep no open case when they leave it.
+- Two alike parties in different cases are on file as one person, or else there's a match between those two people. The exceptions are a removed party, and a pair that an earlier release left uncompared, until either is corrected.
+- A match's parties are on file as one person exactly when it's confirmed. Only a coordinator confirms or dismisses a match, or makes it lapse. A removed party's matches are all dismissed or lapsed, and no other match is lapsed.
+- Adding or removing a party never moves a match onto another party.
+- Only its holder closes a case, only the desk cancels a waiting one, and both are final. Only a coordinator opens a case to everyone.
+- Only the desk records or corrects a call, though the holder of an open case may add opposing parties to it. Correcting takes a coordinator once the case has had a holder, or if someone who is now on the roster has heard it.
+- Only the holder of an open case adds a note to it, and no note is ever changed.
+- No case, match, note or line of history is deleted, and no case forgets who has heard it. A correction can replace the question for good, but a party that it replaces stays in the case's history.
 
 **Proved, for the functions that decide** (src/access.stet, src/advising.stet, src/likeness.stet, src/opponents.stet, src/returning.stet and src/verdicts.stet):
-- Confirming or dismissing a match counts as hearing both of its calls.
-- Removing a party changes nobody else's identity, and no match but their own unreviewed ones, which lapse. It's refused if they have a confirmed match, and takes a coordinator if they have any other.
 - A saved note opens only for its author, while they're an adviser who holds the case. A caller's question and phone number open for the desk, and for an adviser only if they hold the case. No other code can open either.
-- The check for taking a case refuses no adviser whom the rules above allow. Nor does the check for passing one to another adviser.
+- The checks for taking a case and for passing one on refuse nobody whom the rules above allow.
 - A pass leaves the case open with the colleague who was chosen, or else is refused and changes nothing.
-- A returning caller is kept for one of their earlier advisers whenever one still holds or has closed another of their cases, is on the roster, has no conflict and hasn't had this case before, unless it has been opened to all.
-- It makes no difference to being alike who called first, and no match is lost by adding a title to the words of an untitled name that has two or more.
+- A returning caller's waiting case is kept for an adviser who holds another of their cases, if there's one who can take it. That adviser has to be on the roster, have no conflict, and not have held this case before. It's no longer kept once it's opened to everyone, and its holder can pass it to someone new to the caller.
+- Whoever confirms or dismisses a match is recorded as having heard both of its cases.
+- Removing a party makes their unreviewed matches lapse, and changes no other match, and nobody else's identity. It's refused if they have a confirmed match, and takes a coordinator if they have any other.
+- Whether two parties are alike doesn't depend on who called first. Putting a title before an untitled name of two or more words loses none of its matches.
 
-**Where the proofs stop.** They take the app's word for which parties are alike, so they wouldn't notice a title that's missing from its list, or an accent, a bracket, an initial, a birth year or a district that's misread. They go by the role that a user had when their request arrived. They're about calls that return, and rely on Stet's store.
+**Where the proofs stop.**
+- They take the app's word for which parties are alike. So they wouldn't notice a title that's missing from its list, or an accent, a bracket, an initial, a birth year or a district that's misread.
+- They take each saved verdict as it is, and don't show that a coordinator ever looked at that pair. A verdict also settles the other matches between the same two people, and those can stay settled after the two turn out to be three (bug 1 in REVIEWS.md).
+- They find conflicts by a case's parties as they are now. A party who has been removed, or corrected to someone else, no longer makes one.
+- They go by the role that a user had when their request arrived. They're about requests that finish, and rely on Stet's store.
 
 **Checked at run time, and not proved:**
 - A start on another release's data checks that its matches agree with who is who, and that no open case has a conflict. It refuses to start otherwise, and it's proved that those checks are enough.
@@ -64,14 +73,14 @@ To check a change, run `stet prove --thorough` and `stet test --thorough --scrip
 
 **Only tested:**
 - Reading names, birth years and districts, and that no needless match is suggested. Random names are compared with a plain model, every title is tried before both names of a pair, and the ways of writing a name or a district are tried against each other.
-- That a verdict is about the people whom the coordinator was shown, and that nothing but the work named above counts as hearing a call. That an open case goes back to the queue only by its adviser's choice, their leaving or a conflict, and that they're told of a conflict.
-- That only a chain of confirmed matches makes two parties one person, that a returning caller goes to the latest of their advisers, and that the roster follows the accounts. Random days of calls, verdicts, notes, passes and changes of role are compared with a plain model.
+- That a verdict is saved as it was given, about the people whom the coordinator was shown, and that nothing but the work named above counts as hearing a case. That an open case goes back to the queue only by its adviser's choice, their leaving or a conflict, and that they're told of a conflict.
+- That only a chain of confirmed matches makes two parties one person, that a returning caller goes to the latest of their advisers, and that an adviser who is disabled or given another role leaves the roster. Random days of calls, verdicts, notes, passes and changes of role are compared with a plain model.
 - That a correction saves each row to the right party, leaves the other parties' verdicts alone, and drops nobody who was added after its form was opened. That nobody but a coordinator releases a held case by correcting one. The random days cover those too, apart from stale forms.
 - Which colleagues a holder is offered, that every refused pass gets the same words, and that "Passed on by" shows for just as long as the case stays open with the colleague.
 - Which cases and routes each role can see, and that no reply gives away a note, a question or a phone number.
 - That an upgrade keeps every verdict, and finds every namesake that it did. test/upgrade.py starts the build on a short day's data from each earlier release.
 - That it stays quick, with 3,000 calls, with one opponent in 840 cases, or with two alike opponents in 420.
-- When a sign-in ends, and that an open screen then hides and keeps its typing.
+- When a sign-in ends, and that an open screen then hides and keeps its typing. A half-typed note can still show on a hidden screen (bug 2 in REVIEWS.md).
 - Changing an address, though the compiler checks that nothing calls Stet's function for setting someone else's.
 - All of the page. Scenes cover races, stale screens, lost replies and crashes.
 
