@@ -146,3 +146,45 @@ with tempfile.TemporaryDirectory() as folder:
     saved = Path(__file__).parent / "earlier_releases/5-two-in-one-field/data"
     with server(shutil.copytree(saved, f"{folder}/data")):
         check_two_in_one_field(*(Browser().sign_in(it) for it in [COORDINATOR, "mai@example.com"]))
+
+
+def check_followed_verdicts(coordinator, mai, tu):
+    """The seventh release saved these, and didn't record which verdicts were given.
+
+    Cases 1 and 2 are from two men called Hùng, and case 3 is against the first. Mai took case 1. The coordinator
+    confirmed 2–1 and dismissed 3–2, which settled 3–1. Cases 4 to 7 are from one Nam. They confirmed 5–4, then 6–5,
+    which settled 6–4, and then 7–6.
+    """
+    def pair_of(review):
+        return tuple(review["pair"][it]["case_number"] for it in ["subject", "candidate"])
+
+    def press(button, *pair):
+        [review] = [it for it in coordinator.call("matches/of_case", number=pair[0]) if pair_of(it) == pair]
+        coordinator.call(f"matches/{button}", seen=review["pair"] if button == "reopen" else review)
+
+    def unreviewed():
+        return {pair_of(review) for review in coordinator.call("matches/to_review")}
+
+    def takers():
+        return [it for it in [mai, tu] if 3 in [case["number"] for case in it.call("advising/workload")["available"]]]
+
+    assert unreviewed() == set() and takers() == [mai, tu]
+    press("reopen", 2, 1)
+    press("dismiss", 2, 1)
+    assert unreviewed() == {(3, 1), (3, 2)} and takers() == []
+    press("dismiss", 3, 2)
+    assert takers() == []
+    press("confirm", 3, 1)
+    assert takers() == [tu]
+
+    press("reopen", 7, 6)
+    assert unreviewed() == {(7, 6)}
+    press("confirm", 7, 6)
+    press("reopen", 5, 4)
+    assert unreviewed() == {(5, 4), (6, 5), (6, 4)}
+
+
+with tempfile.TemporaryDirectory() as folder:
+    saved = Path(__file__).parent / "earlier_releases/7-followed-verdicts/data"
+    with server(shutil.copytree(saved, f"{folder}/data")):
+        check_followed_verdicts(*(Browser().sign_in(it) for it in [COORDINATOR, "mai@example.com", "tu@example.com"]))

@@ -1,0 +1,1 @@
+Bó½±ze‘©]¸7‡ÖOYÇûÜ-éy¸¢NÚº=»}åÌ
