@@ -1,5 +1,6 @@
 // A verdict settles every match between two people. These follow the others once they're three.
 import calls { Seen }
+import random
 import server/scenarios
 import ../share/terms { Party }
 import ./advising
@@ -7,7 +8,7 @@ import ./case { Happening, Verdict }
 import ./history
 import ./hotline { Team, available, correct, lan, new_team }
 import ./main { play }
-import ./matches { Review }
+import ./matches { Appearance, Pair, Review }
 import ./people { id_of }
 
 const hung = Party { name: "Trần Văn Hùng", district: "Ba Vì" }
@@ -114,6 +115,159 @@ test "taking back a dismissal leaves a line for each match that it had settled" 
     expect verdicts(team) == [:same, :unreviewed, :unreviewed]
     for other in [1, 2] {
       expect has_line(team, 3, :match_reopened(other)) and has_line(team, other, :match_reopened(3))
+    }
+  })
+}
+
+// ## Random reviews
+// The model remembers only the verdicts that were given and still stand, and works out from those
+// what every match has to say.
+
+// A case's number, and a place in it.
+type Seat = (Int, Int)
+
+fn seat_of(seen: Appearance) -> Seat { (seen.case_number, seen.place) }
+fn seats_in(pair: Pair) -> List<Seat> { [seat_of(pair.subject), seat_of(pair.candidate)] }
+
+data Ledger { case_count: Int = 0, confirmed: List<Pair> = [], dismissed: List<Pair> = [] }
+
+fn Ledger.are_one(self, one: Seat, other: Seat) -> Bool {
+  var reached: List<Seat> = [one]
+  for _ in @confirmed {
+    for pair in @confirmed {
+      if seats_in(pair).count(seat => reached.has(seat)) == 1 { reached.extend(seats_in(pair)) }
+    }
+  }
+
+  reached.has(other)
+}
+
+fn Ledger.are_of_same_people(self, one: Pair, other: Pair) -> Bool {
+  (a, b) = (seats_in(one), seats_in(other))
+  (@are_one(a[0], b[0]) and @are_one(a[1], b[1])) or (@are_one(a[0], b[1]) and @are_one(a[1], b[0]))
+}
+
+fn Ledger.drop_dismissals_like(edit self, pair: Pair) {
+  @dismissed = @dismissed.filter(it => not @are_of_same_people(it, pair))
+}
+
+// `just_dismissed` is the match that this step dismissed, if it did.
+fn Ledger.verdict_on(self, pair: Pair, was: Verdict, just_dismissed: Pair?) -> Verdict {
+  if pair.subject.is_removed or pair.candidate.is_removed {
+    return if was is :unreviewed { :lapsed } else { was }
+  }
+
+  if @are_one(seat_of(pair.subject), seat_of(pair.candidate)) { return :same }
+  if just_dismissed is some(it) and @are_of_same_people(it, pair) { return :different }
+  stands = was is :different and @dismissed.any(it => @are_of_same_people(it, pair))
+  if stands { :different } else { :unreviewed }
+}
+
+fn Ledger.numbers(self) -> List<Int> { List.filled_by(@case_count, index => index + 1) }
+
+fn Ledger.read_matches(self, team: Team) -> Map<Text, Review> {
+  all = @numbers().flat_map(number => team.hoa.send(Server.matches.of_case(number)))
+  Map.of(all, review => (review.pair.id, review))
+}
+
+// Each line that says that a match went back, as its own case's number and the other's.
+fn Ledger.read_lines(self, team: Team) -> List<(Int, Int)> {
+  @numbers().flat_map(number => {
+    team.hoa.send(Server.history.of_case(number)).filter_map(line => {
+      :match_reopened(other) = line.what else return none
+      some((number, other))
+    })
+  })
+}
+
+fn Ledger.take_back(edit self, team: Team, pair: Pair) {
+  team.coordinator.send(Server.matches.reopen(Seen.of(pair)))
+  if pair.verdict is :same {
+    @confirmed.retain(it => not seats_in(it).has(seat_of(pair.subject)))
+  } else {
+    @drop_dismissals_like(pair)
+  }
+}
+
+fn Ledger.correct_party(edit self, team: Team, seen: Appearance) {
+  correct(team.coordinator, seen.case_number, details => {
+    edit party = if seen.place == 0 { details.caller } else { details.opponents[0].party }
+    party.birth_year = (party.birth_year else 1970) + 1
+  })
+
+  @confirmed.retain(it => not seats_in(it).has(seat_of(seen)))
+  @dismissed.retain(it => not seats_in(it).has(seat_of(seen)))
+}
+
+fn Ledger.remove_if_allowed(self, team: Team, seen: Appearance) {
+  if seen.place == 0 or @confirmed.any(it => seats_in(it).has(seat_of(seen))) { return }
+  correct(team.coordinator, seen.case_number, details => {
+    details.opponents = []
+    details.absence = :nobody
+  })
+}
+
+// Returns the match that it dismissed, if any.
+fn Ledger.take_a_step(edit self, team: Team, reviews: [Review], edit rng: random.Rng) -> Pair? {
+  current =
+    reviews.filter(it => not it.pair.subject.is_removed and not it.pair.candidate.is_removed)
+  if current.is_empty() or (@case_count < 6 and rng.below(3) == 0) {
+    @case_count = if rng.below(3) == 0 { team.record(hung, hung) } else { team.record_alone(hung) }
+    return none
+  }
+
+  // Mostly there are verdicts to give, so that many stand when one is undone.
+  waiting = current.filter(it => it.pair.verdict is :unreviewed)
+  if waiting.is_empty() or rng.below(5) == 0 {
+    pair = current[rng.below(current.size)].pair
+    party = if rng.below(2) == 0 { pair.subject } else { pair.candidate }
+    match rng.below(6) {
+      0 => @remove_if_allowed(team, party)
+      1 | 2 => @correct_party(team, party)
+      else => @take_back(team, pair)
+    }
+
+    return none
+  }
+
+  review = waiting[rng.below(waiting.size)]
+  if rng.below(2) == 0 {
+    team.dismiss(review)
+    @dismissed.push(review.pair)
+    return review.pair
+  }
+
+  team.confirm(review) catch e {
+    expect e.message.contains("they oppose each other")
+    return none
+  }
+
+  @drop_dismissals_like(review.pair)
+  @confirmed.push(review.pair)
+  none
+}
+
+test "a match stays settled for just as long as verdicts that were given settle it" with scenarios {
+  set_time_limit(3m)
+  seed = each(0..12)
+  play(() => {
+    team = new_team()
+    var ledger = Ledger {}, rng = random.new(seed), before = Map<Text, Review>()
+    var lines = List<(Int, Int)>()
+    for _ in 0..60 {
+      just_dismissed = ledger.take_a_step(team, before.values(), edit rng)
+      after = ledger.read_matches(team)
+      for id, review in after {
+        (pair, was) = (review.pair, before.get(id)?.pair.verdict else Verdict.unreviewed)
+        expect pair.verdict == ledger.verdict_on(pair, was, just_dismissed)
+        if was is not :unreviewed and pair.verdict is :unreviewed {
+          (one, other) = (pair.subject.case_number, pair.candidate.case_number)
+          lines.extend([(one, other), (other, one)])
+        }
+      }
+
+      expect ledger.read_lines(team).sorted() == lines.sorted()
+      before = after
     }
   })
 }
