@@ -31,12 +31,13 @@ What never happens:
 18. No correction drops a party that someone else added after its form was opened.
 19. No party is removed while they have a confirmed match, or by anyone but a coordinator if they have any other. No match of a removed party is decided or reopened.
 20. No opposing party is the same person as their case's caller.
+21. No case is free to take because of a verdict that no coordinator gave about those two people, unless an earlier release left it so.
 
 ## Other rules
 - A case has up to eight opposing parties, in the order entered. One that has none says "No opposing party" or "Name not known", which is never matched, and is dropped once a party is added. Removing the last party takes that choice again.
 - Parties of one case aren't matched with each other, though two of its opposing parties may turn out to be one person. Being named together is no conflict.
 - Lists show a case's first opposing party, and how many more it has. A review names all of a caller's opponents, and says that the two sides' opponents look alike if any pair does.
-- Adding, changing or removing an opposing party is a correction, and leaves the other parties' matches alone. The holder of an open case may only add one. They're shown no namesakes, districts on file or matches, and keep the case during the review.
+- Adding, changing or removing an opposing party is a correction, and leaves the other parties' matches alone, unless one had only followed from a verdict that it ends. The holder of an open case may only add one. They're shown no namesakes, districts on file or matches, and keep the case during the review.
 - A removed party was entered by mistake. They're no longer matched, found by a search or counted toward the eight, and make no conflict. They can't be put back, but can be added again as a new party, who is matched afresh.
 - A removed party's unreviewed matches lapse. Those stay on both cases' screens, get a line in both histories, and hold nothing up. Their dismissed matches stay dismissed, even if the other party is corrected. A lapsed match still counts as a match when its other party is to be removed.
 - Removing a party counts as hearing their own call, and not the other calls in their matches.
@@ -51,6 +52,8 @@ What never happens:
 - A namesake with another birth year and another district isn't reviewed. Every other namesake is.
 - A birth year can't be before 1900, or after the present year in Vietnam.
 - A verdict is about two people, so it settles every match between them. It's refused if either has turned out to be in another case since the screen was drawn. A caller and one of their opposing parties can't be confirmed as one.
+- A match stays settled only while verdicts that coordinators gave, and that still stand, settle it. Once "Review again" or a correction ends that, it goes back for review, with a line in both histories. A dismissal that a later confirmation overruled no longer stands. A removed party's matches stay as they are.
+- Earlier releases didn't record which verdicts were given. So when a party is taken away from a person, that person's older dismissals go back for review. So do their older confirmations, apart from those that the history shows were given, and any that follow from those. The upgrade alone sends nothing back.
 - If a match is confirmed after one adviser has taken both sides, it's recorded, and they at once lose whichever of the cases are still open. Closed ones stay as they are.
 - A search of the cases ignores accents, punctuation, i or y, and all but its first 1,000 bytes.
 - The review screen shows the 100 oldest matches.
@@ -69,7 +72,7 @@ What never happens:
 - A canceled case's parties stay on file, and can still be matched.
 - A returning caller may go to someone else if their adviser has a conflict, has left, or has handed the case back or passed it on, or if a coordinator opens the case to everyone.
 - A caller who has had several advisers is kept for the one on their latest case who can take the new one. A case that was passed on counts as the colleague's.
-- Correcting a party sends all of that party's matches back for review, apart from those with a removed party. Taking back a confirmation sends back all of the left-hand party's confirmed matches.
+- Correcting a party sends all of that party's matches back for review, apart from those with a removed party. Taking back a confirmation sends back all of the left-hand party's confirmed matches, and taking back a dismissal sends back every match between the two people.
 - Nothing that's typed is stored on the device, so the page asks before leaving a call, a correction or a note that hasn't been saved.
 - Changing an address takes the account's password and a code that's mailed to the new address. The code lasts an hour. An address that another account has is refused, but only once its code has been entered, so that nobody can look for colleagues' addresses. The old address is told, and no longer signs in. Sign-ins that are under way go on.
 - When a sign-in ends, an open screen hides its contents, and keeps what was typed for the same person's next sign-in on that screen. A reload, or someone else's sign-in, discards it.

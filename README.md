@@ -59,7 +59,7 @@ The *desk* is the intake workers and coordinators, and the *roster* is the app's
 
 **Where the proofs stop.**
 - They take the app's word for which parties are alike. So they wouldn't notice a title that's missing from its list, or an accent, a bracket, an initial, a birth year or a district that's misread.
-- They take each saved verdict as it is, and don't show that a coordinator ever looked at that pair. A verdict also settles the other matches between the same two people, and those can stay settled after the two turn out to be three (bug 1 in REVIEWS.md).
+- They take each saved verdict as it is, and don't show that a coordinator ever looked at that pair.
 - They find conflicts by a case's parties as they are now. A party who has been removed, or corrected to someone else, no longer makes one.
 - They go by the role that a user had when their request arrived. They're about requests that finish, and rely on Stet's store.
 
@@ -74,8 +74,9 @@ The *desk* is the intake workers and coordinators, and the *roster* is the app's
 **Only tested:**
 - Reading names, birth years and districts, and that no needless match is suggested. Random names are compared with a plain model, every title is tried before both names of a pair, and the ways of writing a name or a district are tried against each other.
 - That a verdict is saved as it was given, about the people whom the coordinator was shown, and that nothing but the work named above counts as hearing a case. That an open case goes back to the queue only by its adviser's choice, their leaving or a conflict, and that they're told of a conflict.
+- That a match stays settled for just as long as verdicts that were given settle it, and that each one that goes back gets its lines. Random reviews are compared with a model that remembers only those verdicts. Telling from the history which older confirmations were given is only tested too.
 - That only a chain of confirmed matches makes two parties one person, that a returning caller goes to the latest of their advisers, and that an adviser who is disabled or given another role leaves the roster. Random days of calls, verdicts, notes, passes and changes of role are compared with a plain model.
-- That a correction saves each row to the right party, leaves the other parties' verdicts alone, and drops nobody who was added after its form was opened. That nobody but a coordinator releases a held case by correcting one. The random days cover those too, apart from stale forms.
+- That a correction saves each row to the right party, leaves alone the verdicts that were given about the other parties, and drops nobody who was added after its form was opened. That nobody but a coordinator releases a held case by correcting one. The random days cover those too, apart from stale forms.
 - Which colleagues a holder is offered, that every refused pass gets the same words, and that "Passed on by" shows for just as long as the case stays open with the colleague.
 - Which cases and routes each role can see, and that no reply gives away a note, a question or a phone number.
 - That an upgrade keeps every verdict, and finds every namesake that it did. test/upgrade.py starts the build on a short day's data from each earlier release.

@@ -203,7 +203,16 @@ pub fn Mention.key(self) -> (Int, Int) { (@case_number, @place) }
 pub type Verdict = unreviewed | same | different | lapsed
 
 // `candidate` is a party who was found to resemble `subject`.
-pub data Match { subject: Mention, candidate: Mention, verdict: Verdict = :unreviewed }
+pub data Match {
+  subject: Mention,
+  candidate: Mention,
+  verdict: Verdict = :unreviewed,
+  // Whether a coordinator gave the verdict on this very match. It's false if that only followed
+  // from another, or if an earlier release saved it.
+  is_given: Bool = false,
+}
+
+pub fn Match.reopened(self) -> Match { Match { ..self, verdict: :unreviewed, is_given: false } }
 
 pub fn Match.names(self, mention: Mention) -> Bool { @subject == mention or @candidate == mention }
 
@@ -238,4 +247,10 @@ pub type Happening =
 // A party as they were before a correction. They're shown in the history, and aren't matched.
 pub data FormerParty { side: Side, party: Party }
 
-pub data Event { what: Happening, user_id: Text, at: Moment, replaced: List<FormerParty> = [] }
+pub data Event {
+  what: Happening,
+  user_id: Text,
+  at: Moment,
+  replaced: List<FormerParty> = [],
+  undone: Verdict? = none,  // What a match that's sent back had been. Earlier releases didn't say.
+}

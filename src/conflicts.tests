@@ -101,6 +101,7 @@ data Model {
   staff: List<Colleague>,
   cases: List<PlainCase> = [],
   reviews: List<Review> = [],
+  given: Map<Text, Verdict> = Map(),  // The verdicts that were given and still stand, by match.
   // For each party who is in a case, one who stands for that person.
   people: Map<Seat, Seat> = Map(),
 }
@@ -130,9 +131,13 @@ fn Model.read_matches(edit self, team: Team) {
     @reviews.append(team.coordinator.send(Server.matches.of_case(number)))
   }
 
+  @given = Map.of(
+    @reviews.filter(it => @given.get(it.pair.id) == it.pair.verdict),
+    it => (it.pair.id, it.pair.verdict),
+  )
   @people = Map.of(@seats().filter(seat => not @guest(seat).is_removed), seat => (seat, seat))
   for review in @reviews {
-    if review.pair.verdict is not :same { continue }
+    if @given.get(review.pair.id) != Verdict.same { continue }
     (from, to) = @people_in(review) else panic("a removed party has no confirmed match")
     @people = Map.of(
       @people.map((seat, person) => (seat, if person == from { to } else { person })),
@@ -144,6 +149,19 @@ fn Model.read_matches(edit self, team: Team) {
 // It's none if either has been removed.
 fn Model.people_in(self, review: Review) -> (Seat, Seat)? {
   (try @people.get(seat_of(review.pair.subject)), try @people.get(seat_of(review.pair.candidate)))
+}
+
+// Whether the verdicts that were given lead to this match's.
+fn Model.is_founded(self, review: Review) -> Bool {
+  (one, other) = @people_in(review) else return true
+  match review.pair.verdict {
+    :same => one == other
+    :different => @reviews.any(it => {
+      @given.get(it.pair.id) == Verdict.different
+        and (@people_in(it) == (one, other) or @people_in(it) == (other, one))
+    })
+    :unreviewed | :lapsed => true
+  }
 }
 
 fn Model.caller(self, case: Int) -> Seat { @people.get((case, 0)) else panic("it has one") }
@@ -268,6 +286,7 @@ fn Model.check_statuses(self, team: Team) {
   }
 
   for review in @reviews {
+    expect @is_founded(review)
     is_current = @people_in(review) is not none
     expect review.pair.verdict != if is_current { Verdict.lapsed } else { Verdict.unreviewed }
     for seen in [review.pair.subject, review.pair.candidate] {
@@ -295,8 +314,8 @@ fn Model.check_namesakes(self) {
   }
 }
 
-// After a correction, the matches of the parties that it left alone are as they were, and only a
-// coordinator has released a case.
+// After a correction, the matches of the parties that it left alone are as they were, unless they
+// had only followed from a verdict that it ended. Only a coordinator has released a case.
 fn Model.check_correction(edit self, team: Team, was: Model, who: Int) {
   @read_matches(team)
   for old_review in was.reviews {
@@ -309,7 +328,8 @@ fn Model.check_correction(edit self, team: Team, was: Model, who: Int) {
     } else if seats.any(seat => @guest(seat).party != was.guest(seat).party) {
       expect now.verdict is :unreviewed
     } else {
-      expect now.verdict == pair.verdict
+      stands = was.given.has(pair.id) or @is_founded(old_review)
+      expect now.verdict == if stands { pair.verdict } else { Verdict.unreviewed }
     }
   }
 
@@ -462,15 +482,16 @@ fn Model.review_a_few(edit self, team: Team, edit rng: random.Rng) {
   reviewer = Team { ..team, coordinator: @staff[who].client }
   for _ in 0..5 {
     review = copy (team.to_review().first() else return)
-    if rng.below(3) == 0 {
-      reviewer.dismiss(review)
-    } else {
+    var verdict = if rng.below(3) == 0 { Verdict.different } else { Verdict.same }
+    if verdict is :same {
       reviewer.confirm(review) catch e {
         expect e.message.contains("they oppose each other")
-        reviewer.dismiss(review)
+        verdict = :different
       }
     }
 
+    if verdict is :different { reviewer.dismiss(review) }
+    @given[review.pair.id] = verdict
     for shown in [review.pair.subject, review.pair.candidate] {
       @cases[shown.case_number - 1].worked_on_by.push(who)
     }

@@ -102,7 +102,7 @@ test "a dismissal that was given stands, and a holder keeps their case during th
     review_again(team, 2, 1)
     expect verdicts(team) == [:unreviewed, :unreviewed, :different]
     expect team.son.send(Server.advising.pass_on(3, id_of(team.coordinator, "mai"))) fails e
-      and e.kind is :invalid
+      and e.kind is :forbidden
     expect team.son.send(Server.advising.workload()).open.map(it => it.number) == [3]
   })
 }
@@ -184,7 +184,7 @@ fn Ledger.take_back(edit self, team: Team, pair: Pair) {
   team.coordinator.send(Server.matches.reopen(Seen.of(pair)))
   if pair.verdict is :same {
     @confirmed.retain(it => not seats_in(it).has(seat_of(pair.subject)))
-  } else {
+  } else if pair.verdict is :different {
     @drop_dismissals_like(pair)
   }
 }

@@ -2,7 +2,7 @@
 import server/backend { Tx, User }
 import ./access
 import ./account
-import ./case { Event, FormerParty, Happening }
+import ./case { Event, FormerParty, Happening, Verdict }
 import ./state { State }
 
 pub fn add(
@@ -11,8 +11,9 @@ pub fn add(
   number: Int,
   what: Happening,
   replaced: [FormerParty] = [],
+  undone: Verdict? = none,
 ) {
-  event = Event { what, user_id: tx.user_id, at: tx.now, replaced }
+  event = Event { what, user_id: tx.user_id, at: tx.now, replaced, undone }
   db.history.insert((number, tx.new_id()), event)
 }
 

@@ -4,8 +4,8 @@ import server/backend { Tx }
 import ../share/terms { Party, Side, side_at }
 import ./case { Case, Match, Mention }
 import ./on_file {
-  are_confirmed, confirmed_are_one, is_about, is_between, is_confirmed, is_of_two_people, is_person,
-  person_at, share_a_match,
+  are_confirmed, is_about, is_between, is_confirmed, is_of_two_people, is_person, person_at,
+  share_a_match,
 }
 import ./state { State }
 
@@ -137,26 +137,15 @@ pub fn matches_like(db: State, saved: Match) -> Map<Text, Match> {
   found
 }
 
-// A party, and all those that a chain of confirmed matches leads to.
+// A party, and all those whom a chain of confirmations that were given makes the same person.
 pub fn confirmed_group(db: State, start: Mention) -> List<Mention> {
   claim result.has(start)
-  claim every id: Text {
-    if db.matches.row(id) is some(saved) and saved.verdict is :same {
-      result.has(saved.subject) == result.has(saved.candidate)
-    }
-  }
-
   claim every member in result { goes_with(db, start, member) }
 
   var group = List<Mention>(), to_visit: List<Mention> = [start]
   while to_visit.pop() is some(mention) {
     invariant group.has(start) or to_visit.has(start)
     invariant every it in to_visit { goes_with(db, start, it) }
-    invariant every it in group {
-      every other: Mention {
-        if are_confirmed(db, it, other) { group.has(other) or to_visit.has(other) }
-      }
-    }
 
     if group.has(mention) { continue }
     group.push(mention)
@@ -170,18 +159,45 @@ spec fn goes_with(db: State, start: Mention, member: Mention) -> Bool {
   member == start
     or (is_confirmed(db, start)
       and is_confirmed(db, member)
-      and if confirmed_are_one(db) { person_at(db, member) == person_at(db, start) })
+      and person_at(db, member) == person_at(db, start))
 }
 
-// Both parties of each confirmed match that names this one.
+// Both parties of each confirmation that was given about this one.
 fn confirmed_with(db: State, mention: Mention) -> List<Mention> {
-  claim every other in result { are_confirmed(db, mention, other) }
-  claim every other: Mention {
-    if are_confirmed(db, mention, other) { result.has(other) }
+  claim every other in result {
+    are_confirmed(db, mention, other) and person_at(db, other) == person_at(db, mention)
   }
 
-  confirmed = matches_at(db, mention).filter(row => row.1.verdict is :same)
+  confirmed = matches_at(db, mention).filter(((_, saved)) => {
+    saved.verdict is :same
+      and (saved.is_given or history_shows_confirmed(db, saved))
+      and person_if_any(db, saved.subject) == person_if_any(db, saved.candidate)
+  })
+
   confirmed.flat_map(row => [row.1.subject, row.1.candidate])
+}
+
+// For a confirmation that an earlier release saved. Each that was given got a line, and another
+// when it was sent back. Those name only the other case, so they have to account for every
+// confirmed match between the two. Dismissals could go back with no line, so this can't tell those.
+fn history_shows_confirmed(db: State, saved: Match) -> Bool {
+  (number, other) = (saved.subject.case_number, saved.candidate.case_number)
+  var standing = 0
+  for event in db.history.all().under(number).values() {
+    if event.what == :match_confirmed(other) { standing += 1 }
+    may_undo_one = event.what == :match_reopened(other) and event.undone != :different
+    if may_undo_one and standing > 0 { standing -= 1 }
+  }
+
+  standing > 0
+    and standing >= db.matches.all_by(it => it.mention).under(number).values().count(it => {
+      it.verdict is :same and (it.subject.case_number == other or it.candidate.case_number == other)
+    })
+}
+
+// The people whom a match is between, unless a party has been removed.
+pub fn people_in(db: State, saved: Match) -> (Text, Text)? {
+  (try person_if_any(db, saved.subject), try person_if_any(db, saved.candidate))
 }
 
 // This person, and everyone who shares a match with them.
@@ -195,8 +211,7 @@ pub fn compared_with(db: State, person: Str) -> Set<Text> {
     invariant people.has(person)
     invariant every other in people { other == person or share_a_match(db, person, other) }
 
-    (some(subject), some(candidate)) =
-      (person_if_any(db, found.subject), person_if_any(db, found.candidate)) else continue
+    (subject, candidate) = people_in(db, found) else continue
     _ = people.add(subject)
     _ = people.add(candidate)
   }

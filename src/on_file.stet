@@ -200,7 +200,7 @@ pub spec fn decides_nothing(was: State, db: State) -> Bool {
   every id: Text {
     db.matches.row(id) == was.matches.row(id)
       or (db.matches.row(id) is some(saved)
-        and saved == Match { ..(was.matches.row(id) else saved), verdict: :unreviewed })
+        and saved == (was.matches.row(id) else saved).reopened())
   }
 }
 

@@ -138,8 +138,7 @@ pub fn reopen(edit db: State, edit tx: Tx, saved: Match) {
   if saved.verdict is :same {
     detach(edit db, edit tx, saved.subject, [:same])
   } else {
-    settle(edit db, saved, :unreviewed)
-    add_to_histories(edit db, edit tx, saved, other => :match_reopened(other))
+    send_back(edit db, edit tx, identity.matches_like(db, saved).keys())
   }
 }
 
@@ -161,7 +160,8 @@ pub spec fn stays_valid(was: State, db: State) -> Bool {
   if was.is_valid() { db.is_valid() and overlooks_nobody_new(was, db) }
 }
 
-// Makes a party a person of their own again, and reopens their matches that have these verdicts.
+// Makes a party a person of their own again. It reopens their matches that have these verdicts, and
+// any others that were only settled by way of those.
 fn detach(edit db: State, edit tx: Tx, mention: Mention, undone: [Verdict]) {
   proved require undone.has(:same)
   claim if succeeds {
@@ -172,7 +172,9 @@ fn detach(edit db: State, edit tx: Tx, mention: Mention, undone: [Verdict]) {
   members = mentions_of(db, person)
   undo_verdicts(edit db, edit tx, mention, undone)
   prove if (old db).is_valid() { not is_confirmed(db, mention) }
+  affected = identity.matches_of(db, person)
   split(edit db, edit tx, person)
+  send_back(edit db, edit tx, unfounded(db, affected))
   prove if (old db).is_valid() { matches_agree(db) }
 
   // A group may have been compared with others only through a party that it has lost.
@@ -189,19 +191,11 @@ fn undo_verdicts(edit db: State, edit tx: Tx, mention: Mention, undone: [Verdict
   claim every id: Text { is_undone(old db, db, id, mention, undone) }
   claim keeps_history(old db, db)
 
-  rows = identity.matches_at(db, mention)
-  for done, (id, saved) in rows {
-    invariant identical(db.cases, old db.cases)
-    invariant every it: Text {
-      is_undone(old db, db, it, mention, undone) or db.matches.row(it) == (old db).matches.row(it)
-    }
+  rows = identity.matches_at(db, mention).filter(((_, saved)) => {
+    undone.has(saved.verdict) and not identity.has_removed_party(db, saved)
+  })
 
-    invariant every row in rows[..done] { is_undone(old db, db, row.0, mention, undone) }
-
-    if not undone.has(saved.verdict) or identity.has_removed_party(db, saved) { continue }
-    db.matches.put(id, Match { ..saved, verdict: :unreviewed })
-    add_to_histories(edit db, edit tx, saved, other => :match_reopened(other))
-  }
+  send_back(edit db, edit tx, rows.map(row => row.0))
 }
 
 spec fn is_undone(was: State, db: State, id: Str, mention: Mention, undone: [Verdict]) -> Bool {
@@ -209,9 +203,49 @@ spec fn is_undone(was: State, db: State, id: Str, mention: Mention, undone: [Ver
       and saved.names(mention)
       and undone.has(saved.verdict)
       and is_current(was, saved) {
-    db.matches.row(id) == Match { ..saved, verdict: :unreviewed }
+    db.matches.row(id) == saved.reopened()
   } else {
     db.matches.row(id) == was.matches.row(id)
+  }
+}
+
+// The ids of those matches, of a person who has been divided, that no given verdict settles now.
+fn unfounded(db: State, matches: Map<Text, Match>) -> List<Text> {
+  var judged_different = Set<(Text, Text)>()
+  for _, saved in matches {
+    if not (saved.is_given and saved.verdict is :different) { continue }
+    (one, other) = identity.people_in(db, saved) else continue
+    _ = judged_different.add((one, other))
+    _ = judged_different.add((other, one))
+  }
+
+  var ids = List<Text>()
+  for id, saved in matches {
+    (one, other) = identity.people_in(db, saved) else continue
+    is_unfounded = match saved.verdict {
+      :same => one != other
+      :different => not judged_different.has((one, other))
+      :unreviewed | :lapsed => false
+    }
+
+    if is_unfounded { ids.push(id) }
+  }
+
+  ids
+}
+
+fn send_back(edit db: State, edit tx: Tx, ids: [Text]) {
+  for id in ids {
+    saved = db.matches.get(id) else panic("no match is ever deleted")
+    db.matches.put(id, saved.reopened())
+    if saved.verdict is :unreviewed { continue }
+    add_to_histories(
+      edit db,
+      edit tx,
+      saved,
+      other => :match_reopened(other),
+      undone: saved.verdict,
+    )
   }
 }
 
@@ -244,7 +278,7 @@ pub spec fn has_lapsed(was: State, db: State, id: Str, mention: Mention) -> Bool
   }
 }
 
-// Divides a person into the groups that confirmed matches still hold together.
+// Divides a person into the groups that the confirmations that were given still hold together.
 fn split(edit db: State, edit tx: Tx, person: Str) {
   claim identical(db.matches, old db.matches)
   claim if succeeds { only_people_change(old db, db) }
@@ -288,10 +322,16 @@ fn split(edit db: State, edit tx: Tx, person: Str) {
 }
 
 // Each of the match's cases gets a line that names the other.
-fn add_to_histories(edit db: State, edit tx: Tx, saved: Match, what: fn(Int) -> Happening) {
+fn add_to_histories(
+  edit db: State,
+  edit tx: Tx,
+  saved: Match,
+  what: fn(Int) -> Happening,
+  undone: Verdict? = none,
+) {
   (first, second) = (saved.subject.case_number, saved.candidate.case_number)
-  history.add(edit db, edit tx, first, what(second))
-  history.add(edit db, edit tx, second, what(first))
+  history.add(edit db, edit tx, first, what(second), undone: undone)
+  history.add(edit db, edit tx, second, what(first), undone: undone)
 }
 
 // A verdict is about two people, so it goes on every match between them.
@@ -300,7 +340,7 @@ fn settle(edit db: State, decided: Match, verdict: Verdict) {
   claim every id: Text {
     db.matches.row(id) == (old db).matches.row(id)
       or ((old db).matches.row(id) is some(saved)
-        and db.matches.row(id) == Match { ..saved, verdict })
+        and db.matches.row(id) == settled(saved, decided, verdict))
   }
 
   claim if is_of_two_people(old db, decided) {
@@ -308,7 +348,7 @@ fn settle(edit db: State, decided: Match, verdict: Verdict) {
       db.matches.row(id)
         == if (old db).matches.row(id) is some(saved)
             and is_between(old db, saved, decided.subject, decided.candidate) {
-              some(Match { ..saved, verdict })
+              some(settled(saved, decided, verdict))
             } else {
               (old db).matches.row(id)
             }
@@ -316,8 +356,13 @@ fn settle(edit db: State, decided: Match, verdict: Verdict) {
   }
 
   for id, saved in identity.matches_like(db, decided) {
-    db.matches.put(id, Match { ..saved, verdict })
+    db.matches.put(id, settled(saved, decided, verdict))
   }
+}
+
+fn settled(saved: Match, decided: Match, verdict: Verdict) -> Match {
+  if saved.verdict == verdict { return saved }
+  Match { ..saved, verdict, is_given: saved == decided }
 }
 
 fn make_one_person(edit db: State, mentions: [Mention], person: Str) {
