@@ -1,6 +1,6 @@
 // How long a sign-in lasts, and what an open screen does when it ends.
 import test_tabs { BrowserTab, css, wait }
-import server/scenarios { TestClient, kill, start }
+import server/scenarios { TestClient, kill, move_clock, start }
 import ./account { sign_in_by_form, signed_in }
 import ./hotline { Team, hung, lan, new_team, stranger }
 import ./main { play }
@@ -128,6 +128,44 @@ test "a screen that can't reach the server hides its case too" with scenarios, t
     expect is_locked(tab)
     sign_in_by_form(tab, "mai", "a-password")
     expect tab.is_visible("Lan would settle.") and tab.value("New note") == "She has the land"
+  })
+}
+
+// A computer's timers stop while it sleeps, and its clock goes on.
+fn sleep_and_wake_offline(tab: BrowserTab, time: Duration) {
+  tab.set_network(:offline)
+  move_clock(time)
+}
+
+fn shows_case(tab: BrowserTab) -> Bool {
+  ["settle", "She has", "Whose land", "Lan", "Hùng", "0912"].any(it => tab.screen().contains(it))
+}
+
+test "a computer that wakes offline hides its case, even if someone clicks or types at once"
+    with scenarios, test_tabs {
+  play(() => {
+    tab = half_typed_note(new_team())
+    sleep_and_wake_offline(tab, 14h)
+    match each("nothing", "click", "key") {
+      "click" => tab.click(css("h1"))
+      "key" => tab.press("a")
+      else => {}
+    }
+
+    wait(5s)
+    expect not shows_case(tab)
+    tab.click("Continue")
+    wait(1m)
+    expect not shows_case(tab)
+  })
+}
+
+test "a computer that has slept for half an hour still shows its case" with scenarios, test_tabs {
+  play(() => {
+    tab = half_typed_note(new_team())
+    sleep_and_wake_offline(tab, 30m)
+    wait(5s)
+    expect tab.is_visible("Lan would settle.")
   })
 }
 
