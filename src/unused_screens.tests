@@ -1,0 +1,85 @@
+// Tries the ways for an hour to go by against all that the next person at the screen may do.
+import test_tabs { BrowserTab, css, wait }
+import server/scenarios { move_clock }
+import ./account { sign_in_by_form }
+import ./hotline { Team, hung, lan, new_team }
+import ./main { play }
+import ./notes
+
+type Connection = offline | online | in_use_elsewhere
+
+// The sleep ends at once, with no timer having run. Someone has to keep a sign-in in use, though.
+fn sleep_for_an_hour(team: Team, tab: BrowserTab, connection: Connection) {
+  if connection is :offline { tab.set_network(:offline) }
+  move_clock(40m)
+  if connection is :in_use_elsewhere { _ = team.mai.send(Server.account.me()) }
+  move_clock(20m)
+}
+
+// She comes by way of an address that has no screen, so that Back leaves the app's frame.
+fn open_case(team: Team) -> BrowserTab {
+  team.take_case(team.mai, team.record(lan, hung))
+  team.mai.send(Server.notes.add(1, "Lan would settle."))
+  tab = team.mai.open_tab("/nowhere")
+  tab.click("Back to the desk")
+  tab.click(css("a[href='/cases/1']"))
+  tab
+}
+
+fn shows_case(tab: BrowserTab) -> Bool {
+  ["settle", "Whose land", "Lan", "Hùng", "0912"].any(it => tab.screen().contains(it))
+}
+
+type Move = click | type_a_note | open_a_dialog | escape | back_and_forward | sign_in_elsewhere
+
+// It does nothing if the screen has already hidden what it needs.
+fn make_move(team: Team, tab: BrowserTab, move: Move) {
+  is_showing = shows_case(tab)
+  match move {
+    :click => if is_showing { tab.click(css("h1")) }
+    :type_a_note => if is_showing { tab.paste("New note", "a") }
+    :open_a_dialog => if is_showing { tab.click("Add an opposing party") }
+    :escape => tab.press("escape")
+    :back_and_forward => {
+      for _ in 0..2 { tab.back() }
+      for _ in 0..2 { tab.forward() }
+    }
+    :sign_in_elsewhere => {
+      tab.set_network(:ok)
+      other = team.mai.open_tab("/")
+      if other.is_visible("Password") { sign_in_by_form(other, "mai", "a-password") }
+    }
+  }
+}
+
+test "after an hour untouched, nothing but asking the server brings a screen back"
+    with scenarios, test_tabs {
+  set_time_limit(5m)
+  (connection, move, delay) = (each(Connection.all), each(Move.all), each(0s, 30s))
+  play(() => {
+    team = new_team()
+    tab = open_case(team)
+    sleep_for_an_hour(team, tab, connection)
+    wait(delay)
+    make_move(team, tab, move)
+    for time in [5s, 1m] {
+      wait(time)
+      expect not shows_case(tab)
+    }
+  })
+}
+
+test "a screen that's touched within each hour goes on showing" with scenarios, test_tabs {
+  move = each(Move.click, Move.type_a_note)
+  play(() => {
+    team = new_team()
+    tab = open_case(team)
+    tab.set_network(:offline)
+    for _ in 0..3 {
+      move_clock(59m)
+      make_move(team, tab, move)
+      wait(5s)
+      expect shows_case(tab)
+    }
+  })
+}
