@@ -54,7 +54,8 @@ form.call { max-width: none }
 .doorway > :first-child svg { width: 3rem; height: 3rem; color: #f0b87e }
 .doorway .name { font: 700 2.2rem/1.1 var(--font-heading) }
 .sign-in { width: 100% }
-.signed-out { visibility: hidden }
+/* A browser shows a modal dialog even if what it's in is hidden. */
+.signed-out, .signed-out dialog { visibility: hidden }
 .sign-in-again { width: 26rem; border: 0; background: none; box-shadow: none }
 .sign-in-again[open] { display: grid; gap: 1rem }
 .sign-in-again > .row { order: -1 }

@@ -1,5 +1,5 @@
 // Tries the ways for an hour to go by against all that the next person at the screen may do.
-import test_tabs { BrowserTab, css, wait }
+import test_tabs { BrowserTab, css, open_tab, wait }
 import server/scenarios { move_clock }
 import ./account { sign_in_by_form }
 import ./hotline { Team, hung, lan, new_team }
@@ -30,7 +30,14 @@ fn shows_case(tab: BrowserTab) -> Bool {
   ["settle", "Whose land", "Lan", "Hùng", "0912"].any(it => tab.screen().contains(it))
 }
 
-type Move = click | type_a_note | open_a_dialog | escape | back_and_forward | sign_in_elsewhere
+type Move =
+  | click
+  | type_a_note
+  | open_a_dialog
+  | open_by_key
+  | escape
+  | back_and_forward
+  | sign_in_elsewhere
 
 // It does nothing if the screen has already hidden what it needs.
 fn make_move(team: Team, tab: BrowserTab, move: Move) {
@@ -39,6 +46,7 @@ fn make_move(team: Team, tab: BrowserTab, move: Move) {
     :click => if is_showing { tab.click(css("h1")) }
     :type_a_note => if is_showing { tab.paste("New note", "a") }
     :open_a_dialog => if is_showing { tab.click("Add an opposing party") }
+    :open_by_key => if is_showing { tab.press_in("Add an opposing party", "enter") }
     :escape => tab.press("escape")
     :back_and_forward => {
       for _ in 0..2 { tab.back() }
@@ -66,6 +74,11 @@ test "after an hour untouched, nothing but asking the server brings a screen bac
       wait(time)
       expect not shows_case(tab)
     }
+
+    if connection is :in_use_elsewhere {
+      tab.click("Continue")
+      expect shows_case(tab)
+    }
   })
 }
 
@@ -81,5 +94,16 @@ test "a screen that's touched within each hour goes on showing" with scenarios, 
       wait(5s)
       expect shows_case(tab)
     }
+  })
+}
+
+test "a visitor's sign-in form is never hidden" with scenarios, test_tabs {
+  play(() => {
+    _ = new_team()
+    tab = open_tab("/")
+    move_clock(14h)
+    wait(5s)
+    sign_in_by_form(tab, "mai", "a-password")
+    expect tab.is_visible("Sign out")
   })
 }

@@ -5,9 +5,17 @@ import ../../share/sign_in_limits { max_time_unused }
 import ../../src/account
 
 pub var is_hidden = false
-var last_used = Clock.now()
+var last_used: Moment? = none  // It's none on a visitor's page, which has nothing to hide.
 
-pub fn note_use() { @last_used = Clock.now() }
+pub fn start_watching() {
+  if @last_used is none { @last_used = Clock.now() }
+}
+
+// The first touch after a sleep may come before any timer has run.
+pub fn note_use() {
+  _ = hide_if_unused()
+  if @last_used is not none { @last_used = Clock.now() }
+}
 
 // A long note may be typed without any request.
 pub action keep_signed_in() {
@@ -18,16 +26,25 @@ pub action keep_signed_in() {
 }
 
 // This goes by the clock, since a long sleep would stop while the computer does.
-pub fn hide_when_unused() {
-  show()
+task watch {
+  run while @last_used is not none and not @is_hidden
+
   loop {
-    await sleep(20s)
-    if Clock.now() - @last_used >= max_time_unused { @is_hidden = true }
+    await sleep(2s)
+    _ = hide_if_unused()
   }
 }
 
-fn show() {
-  note_use()
+// Returns whether this call hid the screen.
+pub fn hide_if_unused() -> Bool {
+  is_due = not @is_hidden and @last_used is some(time) and Clock.now() - time >= max_time_unused
+  if is_due { @is_hidden = true }
+  is_due
+}
+
+// Only call this once the server has accepted the sign-in, at a press on this screen.
+pub fn show() {
+  @last_used = Clock.now()
   @is_hidden = false
 }
 

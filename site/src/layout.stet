@@ -17,11 +17,14 @@ pub view Layout(children: view()) {
   <title>"Never Both Sides"</title>
   if Server.session_ended { <SignInAgain/> } else if idle.is_hidden { <idle.Cover/> }
 
-  // An invisible screen keeps its typing and its scroll position.
+  // An invisible screen keeps its typing and its scroll position. One that has just woken hides as a
+  // press begins, so that the press can't open a dialog over the cover, or land on its button.
   <div
     class.signed-out={Server.session_ended or idle.is_hidden}
     data-never-store=""
     role="presentation"
+    on.pointerdown={_ = idle.hide_if_unused()}
+    on.keydown={if idle.hide_if_unused() { event.prevent_default() }}
     on.click={idle.note_use()}
     on.input={idle.note_use()}
   >
@@ -38,11 +41,7 @@ pub view Shell(children: view()) in Layout {
 
   task live { await Server.follow_changes() }
 
-  task watch_for_idleness {
-    run while not Server.session_ended
-
-    await idle.hide_when_unused()
-  }
+  task watch_for_idleness { idle.start_watching() }
 
   <div class="shell side" on.input={idle.keep_signed_in()}>
     <header>

@@ -1,10 +1,11 @@
 // Signing in, which loads the page afresh at the same address.
 import messages { translate }
 import ../../src/account
+import ./idle
 import ./layout { Field }
 
 pub view SignInForm() {
-  <form class="card sign-in" on.submit={await Server.account.sign_in(form)}>
+  <form class="card sign-in" on.submit={await Server.account.sign_in(form); idle.show()}>
     <Field label={translate("Email")} name="email" type="email" required autocomplete="username"/>
     <Field
       label={translate("Password")}
