@@ -1,10 +1,12 @@
 // Tries the ways for an hour to go by against all that the next person at the screen may do.
-import test_tabs { BrowserTab, css, open_tab, wait }
-import server/scenarios { move_clock }
+import test_tabs { BrowserTab, becomes_true, css, open_tab, wait }
+import server/scenarios { TestClient, move_clock }
 import ./account { sign_in_by_form }
+import ./advising
 import ./hotline { Team, hung, lan, new_team }
 import ./main { play }
 import ./notes
+import ./people { id_of }
 
 type Connection = offline | online | in_use_elsewhere
 
@@ -105,5 +107,46 @@ test "a visitor's sign-in form is never hidden" with scenarios, test_tabs {
     wait(5s)
     sign_in_by_form(tab, "mai", "a-password")
     expect tab.is_visible("Sign out")
+  })
+}
+
+// ## Messages
+
+fn leave_for_62_minutes(client: TestClient, tab: BrowserTab, connection: Connection) {
+  if connection is :offline { tab.set_network(:offline) }
+  wait(40m)
+  if connection is :in_use_elsewhere { _ = client.send(Server.account.me()) }
+  wait(22m)
+}
+
+// The page quotes what was typed, since its form has gone.
+fn lose_a_typed_note(team: Team) -> BrowserTab {
+  tab = open_case(team)
+  tab.type("New note", "She hid the deed")
+  team.mai.send(Server.advising.pass_on(1, id_of(team.coordinator, "son")))
+  expect becomes_true(15s, () => tab.screen().contains("You had typed: “She hid the deed”"))
+  tab
+}
+
+test "a hidden screen doesn't quote a note, and has it again for its author"
+    with scenarios, test_tabs {
+  set_time_limit(2m)
+  connection = each(Connection.all)
+  play(() => {
+    team = new_team()
+    tab = lose_a_typed_note(team)
+    leave_for_62_minutes(team.mai, tab, connection)
+    expect not tab.screen().contains("deed")
+
+    tab.set_network(:ok)
+    wait(1m)
+    expect not tab.screen().contains("deed")
+    if connection is :in_use_elsewhere {
+      tab.click("Continue")
+    } else {
+      sign_in_by_form(tab, "mai", "a-password")
+    }
+
+    expect tab.screen().contains("She hid the deed")
   })
 }
