@@ -1,20 +1,22 @@
 // Tries the ways for an hour to go by against all that the next person at the screen may do.
 import test_tabs { BrowserTab, becomes_true, css, open_tab, wait }
 import server/scenarios { TestClient, move_clock }
+import ../share/terms { Party }
 import ./account { sign_in_by_form }
 import ./advising
-import ./hotline { Team, hung, lan, new_team }
+import ./hotline { Team, correct, hung, lan, new_team, tam }
 import ./main { play }
+import ./matches
 import ./notes
 import ./people { id_of }
 
 type Connection = offline | online | in_use_elsewhere
 
 // The sleep ends at once, with no timer having run. Someone has to keep a sign-in in use, though.
-fn sleep_for_an_hour(team: Team, tab: BrowserTab, connection: Connection) {
+fn sleep_for_an_hour(client: TestClient, tab: BrowserTab, connection: Connection) {
   if connection is :offline { tab.set_network(:offline) }
   move_clock(40m)
-  if connection is :in_use_elsewhere { _ = team.mai.send(Server.account.me()) }
+  if connection is :in_use_elsewhere { _ = client.send(Server.account.me()) }
   move_clock(20m)
 }
 
@@ -69,7 +71,7 @@ test "after an hour untouched, nothing but asking the server brings a screen bac
   play(() => {
     team = new_team()
     tab = open_case(team)
-    sleep_for_an_hour(team, tab, connection)
+    sleep_for_an_hour(team.mai, tab, connection)
     wait(delay)
     make_move(team, tab, move)
     for time in [5s, 1m] {
@@ -148,5 +150,97 @@ test "a hidden screen doesn't quote a note, and has it again for its author"
     }
 
     expect tab.screen().contains("She hid the deed")
+  })
+}
+
+type Message =
+  | lost_note
+  | refused_note
+  | note_in_doubt
+  | open_dialog
+  | refused_verdict
+  | toast
+  | clashing_correction
+
+// Returns a tab that shows it, and whose tab that is.
+fn bring_up(team: Team, message: Message) -> (BrowserTab, TestClient) {
+  tab = match message {
+    :lost_note => lose_a_typed_note(team)
+    :refused_note | :note_in_doubt => {
+      writing = open_case(team)
+      writing.type("New note", "She hid the deed")
+      writing.set_network(if message is :refused_note { :late_request(1s) } else { :offline })
+      writing.click("Add note")
+      team.mai.send(Server.advising.hand_back(1))
+      wait(1m)
+      writing.set_network(:ok)
+      writing
+    }
+    :open_dialog => {
+      adding = open_case(team)
+      adding.click("Add an opposing party")
+      adding.type("Opposing party's full name", "Lê Văn Nam")
+      adding
+    }
+    :refused_verdict | :toast => {
+      team.take_case(team.mai, team.record(lan, hung))
+      if message is :toast {
+        team.take_case(team.mai, team.record(Party { name: "Sáu Lò Gạch" }, tam))
+        team.coordinator.send(Server.matches.add(2, 0, 1, 1))
+      } else {
+        _ = team.record_confirmed(hung, tam)
+        team.coordinator.send(Server.matches.add(2, 0, 1, 0))
+      }
+
+      deciding = team.coordinator.open_tab("/matches")
+      deciding.click("Same person")
+      expect deciding.screen()
+        .contains(if message is :toast { "Case 1 is back" } else { "in case 1" })
+      return (deciding, team.coordinator)
+    }
+    :clashing_correction => {
+      correcting = team.hoa.open_tab("/cases/{team.record(lan, hung)}/correct")
+      correcting.type("Question", "Who pays Lan?")
+      correct(team.coordinator, 1, details => { details.question = "Who pays Hùng?" })
+      correcting.click("Save")
+      expect correcting.screen().contains("Who pays Hùng?")
+      return (correcting, team.hoa)
+    }
+  }
+
+  (tab, team.mai)
+}
+
+const cover: [Str] = [
+  "(dialog: Hidden screen)",
+  "This screen is hidden, because nobody has used it for an hour.",
+  "[Continue]",
+]
+
+const sign_in_again: [Str] = [
+  "(dialog: Sign in again)",
+  `Email <Email: "">`,
+  `Password <Password: "">`,
+  "[Sign in] [Forgot your password?]",
+  "Your session has ended.",
+  "[Continue as a visitor]",
+]
+
+test "whatever was up, a hidden or signed-out screen shows only its own words"
+    with scenarios, test_tabs {
+  set_time_limit(5m)
+  (message, connection) = (each(Message.all), each(Connection.all))
+  play(() => {
+    (tab, client) = bring_up(new_team(), message)
+    sleep_for_an_hour(client, tab, connection)
+    wait(1m)
+    (title, lines) = if connection is :online {
+      ("Sign in again", sign_in_again)
+    } else {
+      ("Hidden screen", cover)
+    }
+
+    expect tab.screen() == "at {tab.address()}\n{lines.join("\n")}"
+    expect tab.title() == title
   })
 }
