@@ -77,5 +77,6 @@ What never happens:
 - Nothing that's typed is stored on the device, so the page asks before leaving a call, a correction or a note that hasn't been saved.
 - Changing an address takes the account's password and a code that's mailed to the new address. The code lasts an hour. An address that another account has is refused, but only once its code has been entered, so that nobody can look for colleagues' addresses. The old address is told, and no longer signs in. Sign-ins that are under way go on.
 - When a sign-in ends, an open screen hides its contents, and keeps what was typed for the same person's next sign-in on that screen. A reload, or someone else's sign-in, discards it.
+- A hidden or signed-out screen shows nothing that was typed and nothing of any case, in any message or in its title. Its messages come back with it.
 - Typing counts as using a sign-in, and a screen that only follows other people's changes doesn't. A screen that nobody has touched for an hour also hides by itself, as when it's offline, and comes back at a press if the server says that its sign-in has lasted. Time asleep counts, and it hides within five seconds of waking, or at the first click or key, which does nothing else. Signing in again in another tab doesn't bring it back.
 - The page is in Vietnamese or English, by the browser's language or a link on the sign-in and account screens. Mail is in English.

@@ -54,8 +54,10 @@ form.call { max-width: none }
 .doorway > :first-child svg { width: 3rem; height: 3rem; color: #f0b87e }
 .doorway .name { font: 700 2.2rem/1.1 var(--font-heading) }
 .sign-in { width: 100% }
-/* A browser shows a modal dialog even if what it's in is hidden. */
+/* A browser shows a modal dialog even if what it's in is hidden. Stet's notices may quote what was
+   typed, and they and the toasts move into whichever dialog is on top. */
 .signed-out, .signed-out dialog { visibility: hidden }
+body:has(.signed-out) :is(#notices, [popover]) { display: none !important }
 .sign-in-again { width: 26rem; border: 0; background: none; box-shadow: none }
 .sign-in-again[open] { display: grid; gap: 1rem }
 .sign-in-again > .row { order: -1 }

@@ -1,5 +1,5 @@
 // Tries the ways for an hour to go by against all that the next person at the screen may do.
-import test_tabs { BrowserTab, becomes_true, css, open_tab, wait }
+import test_tabs { BrowserTab, becomes_true, css, open_tab, role, wait }
 import server/scenarios { TestClient, move_clock }
 import ../share/terms { Party }
 import ./account { sign_in_by_form }
@@ -242,5 +242,44 @@ test "whatever was up, a hidden or signed-out screen shows only its own words"
 
     expect tab.screen() == "at {tab.address()}\n{lines.join("\n")}"
     expect tab.title() == title
+  })
+}
+
+test "nor does it show a message that comes up once it's hidden" with scenarios, test_tabs {
+  is_saving = each(true, false)
+  play(() => {
+    team = new_team()
+    tab = open_case(team)
+    tab.type("New note", "She hid the deed")
+    if is_saving {
+      tab.set_network(:offline)
+      tab.click("Add note")
+    }
+
+    sleep_for_an_hour(team.mai, tab, :in_use_elsewhere)
+    wait(5s)
+    team.mai.send(Server.advising.hand_back(1))
+    tab.set_network(:ok)
+    wait(1m)
+    expect tab.screen() == "at /cases/1\n{cover.join("\n")}"
+  })
+}
+
+test "a hidden or signed-out screen still says why it hasn't come back" with scenarios, test_tabs {
+  play(() => {
+    team = new_team()
+    tab = lose_a_typed_note(team)
+    sleep_for_an_hour(team.mai, tab, :offline)
+    wait(5s)
+    tab.click("Continue")
+    wait(1m)
+    expect tab.texts(role(:alert)) == ["The server can't be reached. Please try again."]
+    expect not tab.screen().contains("deed")
+
+    tab.set_network(:ok)
+    wait(1m)
+    sign_in_by_form(tab, "mai", "a-wrong-one")
+    expect tab.is_visible("Those details don't match an account.")
+    expect not tab.screen().contains("deed")
   })
 }

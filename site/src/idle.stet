@@ -50,18 +50,26 @@ pub fn show() {
 
 // The sign-in may have been kept going in another tab, which only the server knows.
 pub view Cover() {
+  var problem: Text? = none  // Stet would put this among its notices, which are hidden.
+
   <dialog aria-label={translate("Hidden screen")} class="sign-in-again" on.cancel={}>
     <div class="card stack">
       <p>{translate("This screen is hidden, because nobody has used it for an hour.")}</p>
       <button
         class="primary"
         on.click={
-          _ = await Server.account.me()
+          @problem = none
+          _ = await Server.account.me() catch e {
+            @problem = e.message
+            return
+          }
+
           show()
         }
       >
         {translate("Continue")}
       </button>
+      if @problem is some(text) { <p class="form-error" role="alert">{text}</p> }
     </div>
   </dialog>
 }

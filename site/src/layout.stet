@@ -32,7 +32,11 @@ pub view Layout(children: view()) {
   </div>
 
   // The last title wins, and the screen's may be private.
-  if Server.session_ended { <title>{translate("Sign in again")}</title> }
+  if Server.session_ended {
+    <title>{translate("Sign in again")}</title>
+  } else if idle.is_hidden {
+    <title>{translate("Hidden screen")}</title>
+  }
 }
 
 // Goes around the screens that need an account.
