@@ -2,6 +2,7 @@
 import calls { Edit }
 import test_tabs { css }
 import server/scenarios
+import ../share/terms { BirthYear }
 import ./hints
 import ./hotline { available, call, new_team, stranger }
 import ./intake
@@ -65,5 +66,60 @@ test "a corrected party is read in the same ways, and shown as typed" with scena
     expect tab.is_visible("Born 1965 · Không rõ")
     expect tab.texts(css(".clues .badge"))
       == ["Name shortened or reordered", "Different birth year", "District unknown"]
+  })
+}
+
+// The strength of the one review that two calls bring up, and then its clues.
+fn badges(first: Party, second: Party) -> List<Text> {
+  team = new_team()
+  _ = (team.record_alone(first), team.record_alone(second))
+  team.coordinator.open_tab("/matches").texts(css(".verdict, .clues .badge"))
+}
+
+fn nam_of(district: Str, birth_year: BirthYear = 1980) -> Party {
+  Party { name: "Lê Văn Nam", birth_year, district }
+}
+
+test "addresses that differ after a comma are only similar, and still come up for review"
+    with scenarios, test_tabs {
+  (one, other) = each(
+    ("Phường 5, Quận 3", "Phường 5, Quận Gò Vấp"),
+    ("Hà Nội, Ba Vì", "Hà Nội, Gia Lâm"),
+    ("Châu Thành, Tiền Giang", "Châu Thành, Tây Ninh"),
+  )
+  play(() => {
+    if each(true, false) {
+      expect badges(nam_of(one), nam_of(other))
+        == ["Possible match", "Same name", "Same birth year", "Similar district"]
+    } else {
+      expect badges(nam_of(one), nam_of(other, 1990))
+        == ["Weak match", "Same name", "Different birth year", "Similar district"]
+    }
+  })
+}
+
+test "names that agree only once each has lost something aren't called the same"
+    with scenarios, test_tabs {
+  (one, other) = each(
+    ("Trần V. Hùng", "Trần M. Hùng"),
+    ("Ông Lê Nam", "Bà Lê Nam"),
+    ("Trần Văn Hùng (cha)", "Trần Văn Hùng (con)"),
+  )
+  play(() => {
+    expect badges(named(one), named(other))
+      == ["Possible match", "Name shortened or reordered", "Same birth year", "Same district"]
+  })
+}
+
+test "a province, a title or an initial that contradicts nothing leaves a strong match"
+    with scenarios, test_tabs {
+  (one, other) = each(
+    (nam_of("Ba Vì"), nam_of("Huyện Ba Vì, Hà Nội")),
+    (nam_of("Ba Vì, Hà Nội"), nam_of("ba vi, ha noi")),
+    (named("Trần V. Hùng"), named("Trần V. Hùng")),
+    (named("Ông Lê Nam"), named("Lê Nam")),
+  )
+  play(() => {
+    expect badges(one, other) == ["Strong match", "Same name", "Same birth year", "Same district"]
   })
 }
