@@ -101,6 +101,36 @@ test "a district is found after its ward or its province" {
   }
 }
 
+// Each list has the ways of writing one part of an address.
+const address_parts: [[Str]] = [
+  ["Phường 5", "phuong 5"],
+  ["Quận 3", "Q3"],
+  ["Gò Vấp", "Q. Go Vap"],
+  ["Châu Thành", "Huyện Châu Thành"],
+  ["Hà Nội", "TP ha noi."],
+]
+
+fn write_address(parts: [Int], edit rng: random.Rng) -> Text {
+  written = parts.map(part => address_parts[part][rng.below(2)])
+  written.join([", ", ",", " , "][rng.below(3)]) + ["", ",", ", ."][rng.below(3)]
+}
+
+test "addresses that start alike are the same district unless they go on differently" (seed: u32) {
+  var rng = random.new(seed)
+  drawn =
+    List.filled_by(20, _ => List.filled_by(1 + rng.below(3), _ => rng.below(address_parts.size)))
+  for a in drawn {
+    for b in drawn {
+      said = districts(write_address(a, edit rng), write_address(b, edit rng))
+      if a[0] != b[0] {
+        expect said is not :same
+      } else {
+        expect said == if a == b or a.size == 1 or b.size == 1 { :same } else { :close }
+      }
+    }
+  }
+}
+
 test "a district of one word ends at its punctuation" {
   expect districts("Vinh - Nghệ An", each("TP Vinh (NA)", "Vinh/tỉnh Nghệ An")) is :close
 }

@@ -2,6 +2,7 @@
 import random
 import ../share/terms { Party }
 import ./case { Case, Mention, Opposing }
+import ./likeness
 import ./namesakes
 import ./state { State }
 
@@ -229,6 +230,24 @@ test "the search finds just the namesakes that the model does, each once" (seed:
       }
 
       expect found.count(it => it == mention) == if name.is_like(other) { 1 } else { 0 }
+    }
+  }
+}
+
+test "two names have the same letters just if one, with nothing left out, is a form of the other" (
+  seed: u32,
+) {
+  vocabulary = [("Lê", "le"), ("Hà", "ha"), ("Ông", "ong"), ("Bà", "ba"), ("Đ.", "d"), ("M.", "m")]
+  var rng = random.new(seed)
+  names = List.filled_by(30, _ => draw_name(vocabulary, edit rng))
+  for one in names {
+    for other in names {
+      said = likeness.compare(Party { name: one.typed }, Party { name: other.typed }).name
+      if one.counts_as().has(other.bare()) or other.counts_as().has(one.bare()) {
+        expect said is :same
+      } else {
+        expect said == if one.is_like(other) { :other_form } else { :different }
+      }
     }
   }
 }
