@@ -72,7 +72,7 @@ The *desk* is the intake workers and coordinators, and the *roster* is the app's
 - Each change checks that a verdict, however it's made, counts as hearing two calls that it's about, and that only a coordinator sets someone else's name.
 
 **Only tested:**
-- Reading names, birth years and districts, and that no needless match is suggested. Random names are compared with a plain model, every title is tried before both names of a pair, and the ways of writing a name or a district are tried against each other.
+- Reading names, birth years and districts, that no needless match is suggested, and what a review's badges say. Random names are compared with a plain model, every title is tried before both names of a pair, and the ways of writing a name or a district are tried against each other.
 - That a verdict is saved as it was given, about the people whom the coordinator was shown, and that nothing but the work named above counts as hearing a case. That an open case goes back to the queue only by its adviser's choice, their leaving or a conflict, and that they're told of a conflict.
 - That a match stays settled for just as long as verdicts that were given settle it, and that each one that goes back gets its lines. Random reviews are compared with a model that remembers only those verdicts. Telling from the history which older confirmations were given is only tested too.
 - That only a chain of confirmed matches makes two parties one person, that a returning caller goes to the latest of their advisers, and that an adviser who is disabled or given another role leaves the roster. Random days of calls, verdicts, notes, passes and changes of role are compared with a plain model.

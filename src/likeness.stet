@@ -55,7 +55,8 @@ claim every name: NameLikeness {
   }
 }
 
-// Two names are as alike as their closest readings.
+// Two names are as alike as their closest readings. But if both of those leave something out, that
+// may be just what tells the two apart.
 fn compare_names(a: Str, b: Str) -> NameLikeness {
   claim result is :different or spelling.share_a_key(a, b)
   claim spelling.readings(a) returns _ and spelling.readings(b) returns _
@@ -72,7 +73,13 @@ fn compare_names(a: Str, b: Str) -> NameLikeness {
         == (have_alike_readings(readings[..done], others)
           or any it in others[..tried] { are_alike(reading, it) })
 
-      likeness = compare_readings(reading, other)
+      var likeness = compare_readings(reading, other)
+      if likeness is not :different
+          and spelling.is_shortened(reading, readings)
+          and spelling.is_shortened(other, others) {
+        likeness = :other_form
+      }
+
       prove if likeness is not :different { spelling.has_key(a, spelling.ends(reading)) }
       if Int(likeness) < Int(closest) { closest = likeness }
     }
@@ -138,7 +145,12 @@ fn compare_districts(a: Str, b: Str) -> Clue {
   (first, second) = (spelling.district_key(a), spelling.district_key(b))
   if first.is_empty() or second.is_empty() { return :unknown }
   if spelling.says_unknown(a) or spelling.says_unknown(b) { return :unknown }
-  if first == second { return :same }
+  if first == second {
+    // What comes first may be a ward or a province, or a name that two provinces have.
+    (rest_of_a, rest_of_b) = (spelling.key_after_comma(a), spelling.key_after_comma(b))
+    are_compatible = rest_of_a.is_empty() or rest_of_b.is_empty() or rest_of_a == rest_of_b
+    return if are_compatible { :same } else { :close }
+  }
 
   // One may have its province too, as "Đống Đa - Hà Nội" does.
   if first.starts_with("{second} ") or second.starts_with("{first} ") { return :close }

@@ -37,9 +37,10 @@ test "a middle name may be left out, but not be another" {
 }
 
 test "names with titles are as alike as their closest readings" {
-  expect names("Cô Nguyễn Thị Lan", each("Nguyễn Thị Lan", "Co Nguyễn Thị Lan")) is :same
-  expect names("Cô Nguyễn Thị Lan", "di nguyen thi lan") is :without_accents
-  expect names("Cô Nguyễn Thị Lan", "Dì Nguyễn Lan") is :other_form
+  expect names("Cô Nguyễn Thị Lan", "Nguyễn Thị Lan") is :same
+  expect names("Cô Nguyễn Thị Lan", each("Co Nguyễn Thị Lan", "nguyen thi lan")) is :without_accents
+  expect names("Cô Nguyễn Thị Lan", each("Dì Nguyễn Lan", "di nguyen thi lan")) is :other_form
+  expect names("Chị H'Hen Niê", "HHen Niê") is :same and names("Chị HHen Niê", "H'Hen Niê") is :same
   expect names("Ông Ông Văn Nam", "Ông Văn Nam") is :same
 }
 

@@ -76,9 +76,15 @@ const titles: [Str] = [
 
 // The words that a name may consist of. Its spelling can't settle whether the first is a title,
 // since Ông and Chu are family names too, so such a name is read both with it and without.
+// The first reading has all of its words.
 pub fn readings(name: Str) -> List<List<Word>> {
   all = words(name)
   if is_titled(all) { bracketings(all) + bracketings(all[1..]) } else { bracketings(all) }
+}
+
+// Whether this one of a name's readings has lost a title, brackets or an initial.
+pub fn is_shortened(reading: [Word], all_readings: [List<Word>]) -> Bool {
+  all_readings.first() is some(whole) and reading != whole and reading != closed_up(whole)
 }
 
 fn is_titled(name: [Word]) -> Bool { name.size > 2 and titles.has(name[0].bare) }
@@ -184,6 +190,13 @@ pub fn district_key(district: Str) -> Text {
   for kind in kinds_of_district { key = Text(key.strip_prefix(kind) else key) }
   if key.strip_prefix("q") is some(number) and number.to_int() is not none { return number }
   key
+}
+
+// The same for the parts of an address that `district_key` leaves out. It's empty if there are
+// none.
+pub fn key_after_comma(address: Str) -> Text {
+  rest = address.cut(',').1 else return ""
+  rest.split(',').list().map(district_key).filter(key => not key.is_empty()).join(" ")
 }
 
 // These are spelled as `Word.bare` is, and run together so that no punctuation matters.
