@@ -45,6 +45,20 @@ test "punctuation doesn't hide a phone number or a district" with scenarios {
   })
 }
 
+test "a name or a district is found with or without its apostrophe" with scenarios {
+  play(() => {
+    team = new_team()
+    _ = team.record_alone(Party { name: "H'Hen Niê", district: "Cư M'gar" })
+    _ = team.record_alone(Party { name: "HHen Niê", district: "Cư Mgar" })
+    for search in ["HHen", "H'Hen", "Cư Mgar", "Cư M'gar"] {
+      expect found(team.hoa, Query { search }) == [2, 1]
+    }
+
+    expect found(team.hoa, Query { search: "H Hen" }) == [1]
+    expect found(team.hoa, Query { search: "HHen Gò Vấp" }).is_empty()
+  })
+}
+
 // Each list has the ways of writing one thing.
 const phones: [Str] = ["0987654321", "0987 654 321", "098-765-4321", "(098) 765.4321"]
 const names: [Str] = ["K'Rể Mỹ Lan-Anh", "k re mi lan anh", "Lan Anh, K’Rể Mỹ"]
