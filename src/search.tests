@@ -79,6 +79,33 @@ test "a case is found by any way of writing what it was saved with" with scenari
   })
 }
 
+// An apostrophe may be any of the first five, or be left out, or be typed as a space.
+const joints: [Str] = ["'", "’", "‘", "`", "\u{2bc}", "", " "]
+
+// Without an apostrophe on either side, nothing says that one word is two.
+fn joints_agree(saved: Str, typed: Str) -> Bool { [saved, typed].sorted() != ["", " "] }
+
+test "each word with an apostrophe counts as one word and as two, on file or searched for"
+    with scenarios {
+  pairs = joints.flat_map(first => joints.map(second => (first, second)))
+  play(() => {
+    team = new_team()
+    for (in_name, in_district) in pairs {
+      _ = team.record_alone(Party { name: "Y{in_name}Bhăm Niê", district: "Cư M{in_district}gar" })
+    }
+
+    for (in_name, in_district) in pairs {
+      query = Query { search: "y{in_name}bham m{in_district}gar", sort: "number", page_size: 50 }
+      expected = List.filled_by(pairs.size, i => i + 1).filter(number => {
+        joints_agree(pairs[number - 1].0, in_name)
+          and joints_agree(pairs[number - 1].1, in_district)
+      })
+
+      expect found(team.hoa, query) == expected
+    }
+  })
+}
+
 test "an adviser finds only their own cases" with scenarios {
   play(() => {
     team = with_three_cases()
