@@ -56,7 +56,7 @@ What never happens:
 - A match stays settled only while verdicts that coordinators gave, and that still stand, settle it. Once "Review again" or a correction ends that, it goes back for review, with a line in both histories. A dismissal that a later confirmation overruled no longer stands. A removed party's matches stay as they are.
 - Earlier releases didn't record which verdicts were given. So when a party is taken away from a person, that person's older dismissals go back for review. So do their older confirmations, apart from those that the history shows were given, and any that follow from those. The upgrade alone sends nothing back.
 - If a match is confirmed after one adviser has taken both sides, it's recorded, and they at once lose whichever of the cases are still open. Closed ones stay as they are.
-- A search of the cases ignores accents, punctuation, i or y, and all but its first 1,000 bytes.
+- A search of the cases ignores accents, punctuation, i or y, and all but its first 1,000 bytes. A word with an apostrophe counts as one word and as two, whether it's on file or searched for.
 - The review screen shows the 100 oldest matches.
 - Recording a call, or saving a change to it, counts as hearing from its caller, should that person become an adviser. Confirming or dismissing a match counts as hearing both of the calls shown, even if the verdict is taken back, but not the two people's other calls. Corrections and verdicts from before this rule don't count.
 - The details that a correction replaces are no longer matched. Its line of history shows each party that it changed as they were before: name, birth year and district.

@@ -13,7 +13,7 @@ const max_search_bytes = 1_000
 
 // An adviser searches only the cases that they hold.
 export query find(user: User, db: State, query: Query) -> ServerPage<Summary> {
-  words = spelling.bare_words(query.search.first_bytes(max_search_bytes))
+  words = spelling.word_groups(query.search.first_bytes(max_search_bytes))
   (statuses, topics) = (query.filter_values("status"), query.filter_values("topic"))
   var numbers = List<Int>()
   for row in db.cases.all() {
@@ -36,8 +36,9 @@ export query find(user: User, db: State, query: Query) -> ServerPage<Summary> {
 const min_phone_digits = 4
 
 // The words have to be in one party's name and district, or else be the case's or phone's number.
-fn has_words(db: State, user: User, number: Int, case: Case, words: [Text]) -> Bool {
-  typed = words.join("")
+// One with an apostrophe counts both whole and in its parts, on either side.
+fn has_words(db: State, user: User, number: Int, case: Case, words: [List<Text>]) -> Bool {
+  typed = words.flatten().join("")
   if typed.bytes.all(byte => byte.is_digit()) {
     phone = access.inquiry(db, user, number)?.phone else ""
     digits = phone.bytes.filter(byte => byte.is_digit())
@@ -45,7 +46,12 @@ fn has_words(db: State, user: User, number: Int, case: Case, words: [Text]) -> B
   }
 
   case.parties().any(party => {
-    saved = spelling.bare_words("{party.name} {party.district}")
-    words.all(word => saved.any(it => it.starts_with(word)))
+    groups = spelling.word_groups("{party.name} {party.district}")
+    saved = groups.flatten() + groups.filter(parts => parts.size > 1).map(parts => parts.join(""))
+    words.all(parts => {
+      parts.all(part => starts_any(part, saved)) or starts_any(parts.join(""), saved)
+    })
   })
 }
+
+fn starts_any(typed: Str, saved: [Text]) -> Bool { saved.any(it => it.starts_with(typed)) }

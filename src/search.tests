@@ -106,6 +106,17 @@ test "each word with an apostrophe counts as one word and as two, on file or sea
   })
 }
 
+test "the search for a match to add ignores an apostrophe too" with scenarios, test_tabs {
+  play(() => {
+    team = new_team()
+    _ = team.record_alone(Party { name: "H'Hen Niê" })
+    tab = team.coordinator.open_tab("/cases/{team.record_alone(lan)}")
+    tab.click("Add a match")
+    tab.type(css("[role=combobox]"), "HHen")
+    expect tab.texts(css("[role=option]")) == ["H'Hen Niê · Caller · Case 1"]
+  })
+}
+
 test "an adviser finds only their own cases" with scenarios {
   play(() => {
     team = with_three_cases()

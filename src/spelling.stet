@@ -39,6 +39,17 @@ pub fn words(text: Str) -> List<Word> {
 
 pub fn bare_words(text: Str) -> List<Text> { words(text).map(word => word.bare) }
 
+// The bare words, with those that apostrophes join kept together, so "H'Hen Niê" has two groups.
+pub fn word_groups(text: Str) -> List<List<Text>> {
+  var groups = List<List<Text>>()
+  for word in words(text.replace(letter_apostrophe, "'")) {
+    start = if word.follows_apostrophe { groups.pop() else [] } else { [] }
+    groups.push(start + [word.bare])
+  }
+
+  groups
+}
+
 table usual_gap(c: Char) -> Str {
   '\'' or '’' or '‘' or '`' => "'"
   '('                       => " ( "

@@ -46,7 +46,7 @@ with tempfile.TemporaryDirectory() as folder:
         assert len(call("overview/today")["waiting"]) == last
         assert call("search/find", query={"search": "nguyen"})["total"] > CALLS / 10
         # Each of these nearly fills a request, and mustn't be gone through once for every case.
-        for search in ["n " * 900_000, "n." * 900_000, "1" * 1_800_000, "\ufdfa" * 300_000]:
+        for search in ["n " * 900_000, "n." * 900_000, "n'" * 900_000, "1" * 1_800_000, "\ufdfa" * 300_000]:
             call("search/find", query={"search": search})
         assert browser.slowest["search/find"] < 2, browser.slowest["search/find"]
         assert call("hints/districts", typed="g") == ["Gia Lâm", "Gò Vấp"]
