@@ -53,13 +53,6 @@ pub spec fn is_current(db: State, saved: Match) -> Bool {
   person_at(db, saved.subject) is not none and person_at(db, saved.candidate) is not none
 }
 
-// The half of `matches_agree` that also holds while a verdict is being taken back.
-pub spec fn confirmed_are_one(db: State) -> Bool {
-  every id: Text {
-    if db.matches.row(id) is some(saved) and saved.verdict is :same { agrees(db, saved) }
-  }
-}
-
 pub spec fn is_of_two_people(db: State, saved: Match) -> Bool {
   is_current(db, saved) and person_at(db, saved.subject) != person_at(db, saved.candidate)
 }
@@ -210,7 +203,7 @@ pub spec fn only_suggests(was: State, db: State) -> Bool {
     db.matches.row(id) == was.matches.row(id)
       or (was.matches.row(id) is none
         and db.matches.row(id) is some(saved)
-        and saved.verdict is :unreviewed
+        and saved == saved.reopened()
         and agrees(db, saved))
   }
 }

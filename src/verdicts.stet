@@ -9,9 +9,9 @@ import ./history
 import ./identity { case_of, mentions_of, person_of }
 import ./namesakes
 import ./on_file {
-  agrees, confirmed_are_one, decides_nothing, is_alone, is_as_it_was, is_at_most_requeued,
-  is_between, is_confirmed, is_current, is_of_two_people, is_person, is_searched_for, joins_nobody,
-  keeps_history, matches_agree, only_people_change, overlooks_nobody_new, party_at, person_at,
+  agrees, decides_nothing, is_alone, is_as_it_was, is_at_most_requeued, is_between, is_confirmed,
+  is_current, is_of_two_people, is_person, is_searched_for, joins_nobody, keeps_history,
+  matches_agree, only_people_change, overlooks_nobody_new, party_at, person_at,
 }
 import ./state { State }
 
@@ -211,6 +211,16 @@ spec fn is_undone(was: State, db: State, id: Str, mention: Mention, undone: [Ver
 
 // The ids of those matches, of a person who has been divided, that no given verdict settles now.
 fn unfounded(db: State, matches: Map<Text, Match>) -> List<Text> {
+  claim every id in result {
+    matches.get(id) is some(saved)
+      and is_current(db, saved)
+      and (saved.verdict is :different or is_of_two_people(db, saved))
+  }
+
+  claim every id, saved in matches {
+    if saved.verdict is :same and is_of_two_people(db, saved) { result.has(id) }
+  }
+
   var judged_different = Set<(Text, Text)>()
   for _, saved in matches {
     if not (saved.is_given and saved.verdict is :different) { continue }
@@ -221,6 +231,16 @@ fn unfounded(db: State, matches: Map<Text, Match>) -> List<Text> {
 
   var ids = List<Text>()
   for id, saved in matches {
+    invariant every it in ids {
+      matches.get(it) is some(found)
+        and is_current(db, found)
+        and (found.verdict is :different or is_of_two_people(db, found))
+    }
+
+    invariant every it, found in matches {
+      if found.verdict is :same and is_of_two_people(db, found) { _rest.has(it) or ids.has(it) }
+    }
+
     (one, other) = identity.people_in(db, saved) else continue
     is_unfounded = match saved.verdict {
       :same => one != other
@@ -235,7 +255,15 @@ fn unfounded(db: State, matches: Map<Text, Match>) -> List<Text> {
 }
 
 fn send_back(edit db: State, edit tx: Tx, ids: [Text]) {
-  for id in ids {
+  claim identical(db.cases, old db.cases)
+  claim every id: Text { is_sent_back(old db, db, id, ids) }
+  claim keeps_history(old db, db)
+
+  for done, id in ids {
+    invariant identical(db.cases, old db.cases)
+    invariant every it: Text { is_sent_back(old db, db, it, ids[..done]) }
+    invariant keeps_history(old db, db)
+
     saved = db.matches.get(id) else panic("no match is ever deleted")
     db.matches.put(id, saved.reopened())
     if saved.verdict is :unreviewed { continue }
@@ -246,6 +274,14 @@ fn send_back(edit db: State, edit tx: Tx, ids: [Text]) {
       other => :match_reopened(other),
       undone: saved.verdict,
     )
+  }
+}
+
+spec fn is_sent_back(was: State, db: State, id: Text, ids: [Text]) -> Bool {
+  if was.matches.row(id) is some(saved) and ids.has(id) {
+    db.matches.row(id) == saved.reopened()
+  } else {
+    db.matches.row(id) == was.matches.row(id)
   }
 }
 
@@ -282,15 +318,15 @@ pub spec fn has_lapsed(was: State, db: State, id: Str, mention: Mention) -> Bool
 fn split(edit db: State, edit tx: Tx, person: Str) {
   claim identical(db.matches, old db.matches)
   claim if succeeds { only_people_change(old db, db) }
-  claim if succeeds and confirmed_are_one(old db) {
-    confirmed_are_one(db) and joins_nobody(old db, db) and every mention: Mention {
+  claim if succeeds {
+    joins_nobody(old db, db) and every mention: Mention {
       if is_person(old db, mention, person) and not is_confirmed(old db, mention) {
         is_alone(db, mention)
       }
     }
   }
 
-  claim if succeeds and confirmed_are_one(old db) {
+  claim if succeeds {
     every it: Mention {
       is_person(old db, it, person) or person_at(db, it) == person_at(old db, it)
     }
@@ -300,12 +336,9 @@ fn split(edit db: State, edit tx: Tx, person: Str) {
   for done, mention in mentions {
     invariant only_people_change(old db, db)
     invariant every it in mentions[..done] { not is_person(db, it, person) }
-    invariant if confirmed_are_one(old db) { confirmed_are_one(db) }
-    invariant if confirmed_are_one(old db) { joins_nobody(old db, db) }
-    invariant if confirmed_are_one(old db) {
-      every it: Mention {
-        is_person(old db, it, person) or person_at(db, it) == person_at(old db, it)
-      }
+    invariant joins_nobody(old db, db)
+    invariant every it: Mention {
+      is_person(old db, it, person) or person_at(db, it) == person_at(old db, it)
     }
 
     invariant every it in mentions {

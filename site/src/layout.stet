@@ -17,8 +17,8 @@ pub view Layout(children: view()) {
   <title>"Never Both Sides"</title>
   if Server.session_ended { <SignInAgain/> } else if idle.is_hidden { <idle.Cover/> }
 
-  // An invisible screen keeps its typing and its scroll position. One that has just woken hides as a
-  // press begins, so that the press can't open a dialog over the cover, or land on its button.
+  // An invisible screen keeps its typing and its scroll position. One that has just woken hides as
+  // a press begins, so that the press can't open a dialog over the cover, or land on its button.
   <div
     class.signed-out={Server.session_ended or idle.is_hidden}
     data-never-store=""

@@ -5,7 +5,13 @@ import ./idle
 import ./layout { Field }
 
 pub view SignInForm() {
-  <form class="card sign-in" on.submit={await Server.account.sign_in(form); idle.show()}>
+  <form
+    class="card sign-in"
+    on.submit={
+      await Server.account.sign_in(form)
+      idle.show()
+    }
+  >
     <Field label={translate("Email")} name="email" type="email" required autocomplete="username"/>
     <Field
       label={translate("Password")}
