@@ -42,6 +42,7 @@ The *desk* is the intake workers and coordinators, and the *roster* is the app's
 - Only someone on the roster gets a case, and they keep no open case when they leave it.
 - Two alike parties in different cases are on file as one person, or else there's a match between those two people. The exceptions are a removed party, and a pair that an earlier release left uncompared, until either is corrected.
 - A match's parties are on file as one person exactly when it's confirmed. Only a coordinator confirms or dismisses a match, or makes it lapse. A removed party's matches are all dismissed or lapsed, and no other match is lapsed.
+- A match stays dismissed only while a dismissal that was given about those same two people stands. The exceptions are a removed party's match, and a dismissal that an earlier release saved.
 - Adding or removing a party never moves a match onto another party.
 - Only its holder closes a case, only the desk cancels a waiting one, and both are final. Only a coordinator opens a case to everyone.
 - Only the desk records or corrects a call, though the holder of an open case may add opposing parties to it. Correcting takes a coordinator once the case has had a holder, or if someone who is now on the roster has heard it.
@@ -53,13 +54,13 @@ The *desk* is the intake workers and coordinators, and the *roster* is the app's
 - The checks for taking a case and for passing one on refuse nobody whom the rules above allow.
 - A pass leaves the case open with the colleague who was chosen, or else is refused and changes nothing.
 - A returning caller's waiting case is kept for an adviser who holds another of their cases, if there's one who can take it. That adviser has to be on the roster, have no conflict, and not have held this case before. It's no longer kept once it's opened to everyone, and its holder can pass it to someone new to the caller.
-- Whoever confirms or dismisses a match is recorded as having heard both of its cases.
+- Whoever confirms or dismisses a match is recorded as having heard both of its cases, and the verdict counts as given on no other match.
 - Removing a party makes their unreviewed matches lapse, and changes no other match, and nobody else's identity. It's refused if they have a confirmed match, and takes a coordinator if they have any other.
 - Whether two parties are alike doesn't depend on who called first. Putting a title before an untitled name of two or more words loses none of its matches.
 
 **Where the proofs stop.**
 - They take the app's word for which parties are alike. So they wouldn't notice a title that's missing from its list, or an accent, a bracket, an initial, a birth year or a district that's misread.
-- They take each saved verdict as it is, and don't show that a coordinator ever looked at that pair.
+- They don't show that a confirmation which only followed goes back when it should. They take an earlier release's verdicts as they are.
 - They find conflicts by a case's parties as they are now. A party who has been removed, or corrected to someone else, no longer makes one.
 - They go by the role that a user had when their request arrived. They're about requests that finish, and rely on Stet's store.
 

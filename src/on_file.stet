@@ -1,5 +1,6 @@
 // The words that claims use for who is who. They speak of all the saved rows, and use no index.
 part amendment_lemmas
+part dismissal_lemmas
 part namesake_lemmas
 
 import ../share/terms { Party, side_at }
@@ -80,6 +81,30 @@ pub spec fn are_confirmed(db: State, one: Mention, other: Mention) -> Bool {
 
 pub spec fn is_confirmed(db: State, mention: Mention) -> Bool {
   are_confirmed(db, mention, mention)
+}
+
+// Whether a coordinator gave a dismissal, which still stands, about this match's two people.
+pub spec fn are_judged_different(db: State, saved: Match) -> Bool {
+  any id: Text {
+    db.matches.row(id) is some(it)
+      and it.is_given
+      and it.verdict is :different
+      and is_between(db, it, saved.subject, saved.candidate)
+  }
+}
+
+pub spec fn is_dismissed_unasked(db: State, id: Text) -> Bool {
+  db.matches.row(id) is some(saved)
+    and saved.verdict is :different
+    and is_current(db, saved)
+    and not are_judged_different(db, saved)
+}
+
+// Rule 21 in NOTES.md, for dismissals. An earlier release's may be so already.
+pub spec fn dismisses_nobody_unasked(was: State, db: State) -> Bool {
+  every id: Text {
+    if is_dismissed_unasked(db, id) { is_dismissed_unasked(was, id) }
+  }
 }
 
 // ## Namesakes

@@ -206,6 +206,9 @@ pub State is saved_state.Stored {
       // Namesakes are one person, or have been put before a coordinator. This has no guard, which
       // could only repeat the search.
       proved require if before.is_valid() { overlooks_nobody_new(before, after) }
+
+      // A match stays dismissed only while a coordinator's dismissal of those two people stands.
+      proved require if before.is_valid() { dismisses_nobody_unasked(before, after) }
     }
 
     nothing_is_taken = all_takings(before, after, (_, _, _) => false)

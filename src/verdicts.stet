@@ -9,9 +9,10 @@ import ./history
 import ./identity { case_of, mentions_of, person_of }
 import ./namesakes
 import ./on_file {
-  agrees, decides_nothing, is_alone, is_as_it_was, is_at_most_requeued, is_between, is_confirmed,
-  is_current, is_of_two_people, is_person, is_searched_for, joins_nobody, keeps_history,
-  matches_agree, only_people_change, overlooks_nobody_new, party_at, person_at,
+  agrees, decides_nothing, dismisses_nobody_unasked, is_alone, is_as_it_was, is_at_most_requeued,
+  is_between, is_confirmed, is_current, is_dismissed_unasked, is_of_two_people, is_person,
+  is_searched_for, joins_nobody, keeps_history, matches_agree, only_people_change,
+  overlooks_nobody_new, party_at, person_at,
 }
 import ./state { State }
 
@@ -23,6 +24,7 @@ pub fn confirm(edit db: State, edit tx: Tx, saved: Match) -> List<Int> {
 
   claim if succeeds and can_hear(old db, old tx.user_id) { holders_are_clear(db) }
   claim if succeeds { overlooks_nobody_new(old db, db) }
+  claim if succeeds and is_of_two_people(old db, saved) { dismisses_nobody_unasked(old db, db) }
   claim if succeeds { keeps_history(old db, db) }
   claim if succeeds {
     every it: Mention { party_at(db, it) == party_at(old db, it) }
@@ -33,6 +35,7 @@ pub fn confirm(edit db: State, edit tx: Tx, saved: Match) -> List<Int> {
   }
 
   claim if succeeds { have_been_heard(db, saved, tx.user_id) }
+  claim if succeeds { gives_no_other_verdict(old db, db, saved) }
 
   (kept, merged) = (person_of(db, saved.candidate), person_of(db, saved.subject))
   hear_both_calls(edit db, tx.user_id, saved)
@@ -45,6 +48,7 @@ pub fn confirm(edit db: State, edit tx: Tx, saved: Match) -> List<Int> {
   withdrawn = withdraw_conflicted(edit db, edit tx, kept)
   proof if holders_are_clear(heard) { conflicts.joining_only_affects(kept, heard, joined, db) }
   proof on_file.searching_again_is_enough(old db, db)
+  proof if is_of_two_people(old db, saved) { on_file.joining_keeps_dismissals(old db, db, saved) }
   prove every number: Int { keeps_case(old db, db, number) } by {
     prove keeps_case(old db, heard, number) and keeps_case(old db, joined, number)
   }
@@ -104,12 +108,30 @@ pub fn dismiss(edit db: State, edit tx: Tx, saved: Match) {
   claim if is_of_two_people(old db, saved) and matches_agree(old db) { matches_agree(db) }
   claim if can_hear(old db, old tx.user_id) { holders_are_clear(db) }
   claim overlooks_nobody_new(old db, db)
+  claim if is_of_two_people(old db, saved) and awaits_verdict(old db, saved) {
+    dismisses_nobody_unasked(old db, db)
+  }
+
   claim have_been_heard(db, saved, tx.user_id)
+  claim gives_no_other_verdict(old db, db, saved)
 
   hear_both_calls(edit db, tx.user_id, saved)
   settle(edit db, saved, :different)
   add_to_histories(edit db, edit tx, saved, other => :match_dismissed(other))
   proof on_file.searching_again_is_enough(old db, db)
+}
+
+pub spec fn awaits_verdict(db: State, saved: Match) -> Bool {
+  saved.verdict is :unreviewed and any id: Text { db.matches.row(id) == saved }
+}
+
+// Whether no match but the one that was shown has come to count as given.
+pub spec fn gives_no_other_verdict(was: State, db: State, shown: Match) -> Bool {
+  every id: Text {
+    if db.matches.row(id) is some(saved) and saved.is_given {
+      was.matches.row(id) == saved or was.matches.row(id) == shown
+    }
+  }
 }
 
 // A review shows both callers' questions, and whoever decides it may become an adviser later.
@@ -157,7 +179,9 @@ pub spec fn only_undoes(was: State, db: State) -> Bool {
 }
 
 pub spec fn stays_valid(was: State, db: State) -> Bool {
-  if was.is_valid() { db.is_valid() and overlooks_nobody_new(was, db) }
+  if was.is_valid() {
+    db.is_valid() and overlooks_nobody_new(was, db) and dismisses_nobody_unasked(was, db)
+  }
 }
 
 // Makes a party a person of their own again. It reopens their matches that have these verdicts, and
@@ -175,10 +199,17 @@ fn detach(edit db: State, edit tx: Tx, mention: Mention, undone: [Verdict]) {
   affected = identity.matches_of(db, person)
   split(edit db, edit tx, person)
   send_back(edit db, edit tx, unfounded(db, affected))
+  prove every id: Text {
+    if is_dismissed_unasked(db, id) { not affected.has(id) }
+  }
+
+  proof on_file.dividing_keeps_dismissals(old db, db, person)
+  spec divided = db
   prove if (old db).is_valid() { matches_agree(db) }
 
   // A group may have been compared with others only through a party that it has lost.
   namesakes.suggest_for_each(edit db, edit tx, members.reversed())
+  proof on_file.keeping_dismissals_is_enough(divided, db)
   proof if (old db).is_valid() {
     conflicts.splitting_adds_no_conflict(old db, db)
     prove every it: Mention { members.has(it) or is_as_it_was(old db, db, it) }
@@ -211,47 +242,58 @@ spec fn is_undone(was: State, db: State, id: Str, mention: Mention, undone: [Ver
 
 // The ids of those matches, of a person who has been divided, that no given verdict settles now.
 fn unfounded(db: State, matches: Map<Text, Match>) -> List<Text> {
-  claim every id in result {
-    matches.get(id) is some(saved)
-      and is_current(db, saved)
-      and (saved.verdict is :different or is_of_two_people(db, saved))
+  claim every id: Text {
+    result.has(id) == (matches.get(id) is some(saved) and is_unfounded(db, matches, saved))
   }
 
-  claim every id, saved in matches {
-    if saved.verdict is :same and is_of_two_people(db, saved) { result.has(id) }
-  }
-
-  var judged_different = Set<(Text, Text)>()
-  for _, saved in matches {
-    if not (saved.is_given and saved.verdict is :different) { continue }
-    (one, other) = identity.people_in(db, saved) else continue
-    _ = judged_different.add((one, other))
-    _ = judged_different.add((other, one))
-  }
-
-  var ids = List<Text>()
-  for id, saved in matches {
-    invariant every it in ids {
-      matches.get(it) is some(found)
-        and is_current(db, found)
-        and (found.verdict is :different or is_of_two_people(db, found))
-    }
-
-    invariant every it, found in matches {
-      if found.verdict is :same and is_of_two_people(db, found) { _rest.has(it) or ids.has(it) }
-    }
-
-    (one, other) = identity.people_in(db, saved) else continue
-    is_unfounded = match saved.verdict {
+  apart = people_judged_different(db, matches)
+  matches.keys().filter(id => {
+    saved = matches.get(id) else panic("it's one of its keys")
+    (one, other) = identity.people_in(db, saved) else return false
+    match saved.verdict {
       :same => one != other
-      :different => not judged_different.has((one, other))
+      :different => not apart.has((one, other)) and not apart.has((other, one))
       :unreviewed | :lapsed => false
     }
+  })
+}
 
-    if is_unfounded { ids.push(id) }
+spec fn is_unfounded(db: State, matches: Map<Text, Match>, saved: Match) -> Bool {
+  (saved.verdict is :same and is_of_two_people(db, saved))
+    or (saved.verdict is :different and is_current(db, saved) and not any _, it in matches {
+      it.is_given
+        and it.verdict is :different
+        and is_between(db, it, saved.subject, saved.candidate)
+    })
+}
+
+fn people_judged_different(db: State, matches: Map<Text, Match>) -> Set<(Text, Text)> {
+  claim every people: (Text, Text) {
+    result.has(people) == any _, it in matches { tells_apart(db, it, people) }
   }
 
-  ids
+  var apart = Set<(Text, Text)>()
+  for _, saved in matches {
+    invariant every people: (Text, Text) {
+      apart.has(people)
+        == any id, it in matches { not _rest.has(id) and tells_apart(db, it, people) }
+    }
+
+    if saved.is_given
+        and saved.verdict is :different
+        and identity.people_in(db, saved) is some(people) {
+      _ = apart.add(people)
+    }
+  }
+
+  apart
+}
+
+spec fn tells_apart(db: State, saved: Match, people: (Text, Text)) -> Bool {
+  saved.is_given
+    and saved.verdict is :different
+    and is_person(db, saved.subject, people.0)
+    and is_person(db, saved.candidate, people.1)
 }
 
 fn send_back(edit db: State, edit tx: Tx, ids: [Text]) {
