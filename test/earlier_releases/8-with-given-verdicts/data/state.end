@@ -1,0 +1,2 @@
+
+1938746468 27210 47 2 6337

@@ -1,0 +1,2 @@
+…`¨יwQ(Er}טGיץ¿^ׁ
+\M{[+,›<Wק?מ5ם
