@@ -1,7 +1,7 @@
 # Notes
 
 ## Open questions
-- Should a pass have to go to another of a returning caller's advisers, if they have one? Today it needn't, since a case is only kept for someone while it waits in the queue (rule 6).
+- Should a review take "Cư M'gar" and "Cư Mgar" for one district, as a search does? Today it calls them different, so two namesakes there who were born two or more years apart get no review. Changing that would bring up pairs that don't come up today.
 
 ## Rules that always hold
 Who may do what:
@@ -71,7 +71,9 @@ What never happens:
 - Notes don't follow a case to its next adviser. Otherwise a coordinator could read them by moving the case to an account of their own, and notes written under a conflict would pass it on.
 - An adviser who is disabled or given another role loses their open cases, which go back to the queue. That includes one that they were taking, or being passed, at that moment.
 - A canceled case's parties stay on file, and can still be matched.
-- A returning caller may go to someone else if their adviser has a conflict, has left, or has handed the case back or passed it on, or if a coordinator opens the case to everyone.
+- A returning caller may go to someone else if their adviser has a conflict or lost the case to one, has left, or has handed the case back or passed it on, or if a coordinator opens the case to everyone.
+- A pass needn't go to another of a returning caller's advisers.
+- An adviser who lost a case to a conflict has no claim on it afterward, even if the match is undone.
 - A caller who has had several advisers is kept for the one on their latest case who can take the new one. A case that was passed on counts as the colleague's.
 - Correcting a party sends all of that party's matches back for review, apart from those with a removed party. Taking back a confirmation sends back all of the left-hand party's confirmed matches, and taking back a dismissal sends back every match between the two people.
 - Nothing that's typed is stored on the device, so the page asks before leaving a call, a correction or a note that hasn't been saved.

@@ -10,12 +10,14 @@ A name counts as it was typed, and in these other ways, which combine. It's alwa
 - **Without whatever is in round brackets,** if a word is left. So "Trần Văn Hùng (chồng cũ)" finds "Trần Văn Hùng".
 - **Without any one-letter words between its first and last words.** So "Trần V. Hùng" finds "Trần Văn Hùng", and "Trần Minh Hùng" too.
 
-A district that is just "không rõ", "không biết", "chưa rõ" or "unknown" counts as missing, so it rules nobody out.
+A district that is just "không rõ", "không biết", "chưa rõ" or "unknown" counts as missing, so it rules nobody out. Other ways of saying so count as another district, so a district that isn't known is best left empty.
 
 These may need a match added by hand, which a coordinator does with "Add a match", on the case's screen:
 - Another title, two titles in a row ("Bà cụ Nguyễn Thị Lan") or a given name alone ("Ông Hùng").
 - A passport's order ("Van Hung Tran") or Huỳnh for Hoàng.
-- A ward or a province in place of a district.
+- A remark outside round brackets ("Trần Văn Hùng - chồng cũ"), or a name inside them ("Chồng cũ (Trần Văn Hùng)").
+- An abbreviation, such as "Cty" for "Công ty".
+- A ward or a province in place of a district, or two wards of one district.
 - Two calls that were both recorded before the release that finds them alike. A new call finds old ones by today's rules, but old calls aren't compared with each other again.
 
 Give each person a field of their own, since two in one field are read as one name. If there's nobody to name, choose "No opposing party" or "Name not known", which are never matched. A "Không rõ" that's typed as a name is still a namesake of every other. Older cases keep what was typed until they're corrected, and removing such a name takes a coordinator if it has a match.
@@ -26,7 +28,7 @@ Give each person a field of their own, since two in one field are read as one na
 
 Open http://127.0.0.1:8081 and sign in with those, as the first coordinator. Invite the others from Team: `stet run` prints the link that it would mail them. Any coordinator can demote or disable another. This needs Node 22.15 or later.
 
-**Give each person only one account, ever.** A second account carries no conflicts over, so its owner could take the other side of their old cases. Everyone can change their own address on their account screen, with their password and a code that's mailed to the new one. If someone comes back after leaving, enable their old account. Nobody can change someone else's address, so whoever has lost both their password and their mailbox has to get the mailbox back.
+**Give each person only one account, ever.** A second account carries no conflicts over, so its owner could take the other side of their old cases. Everyone can change their own address on their account screen, with their password and a code that's mailed to the new one. If someone comes back after leaving, enable their old account. Nobody can change someone else's address, so whoever has lost both their password and their mailbox has to get the mailbox back. Nor can anybody move a stolen account back to its old address.
 
 The computers are shared, so a sign-in ends after an hour without use, and after 12 hours at most. An open screen then hides its contents, and keeps what was typed for the same person's next sign-in there.
 

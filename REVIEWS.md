@@ -1,4 +1,5 @@
 # Reviews
+Bugs 1 to 5 have since been fixed. The owner has answered the questions, and NOTES.md and README.md say what holds today.
 
 ## 2027-01-08, at 013d349
 Two bugs, and some gaps for the owner to decide.
