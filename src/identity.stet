@@ -140,12 +140,23 @@ pub fn matches_like(db: State, saved: Match) -> Map<Text, Match> {
 // A party, and all those whom a chain of confirmations that were given makes the same person.
 pub fn confirmed_group(db: State, start: Mention) -> List<Mention> {
   claim result.has(start)
+  claim every id: Text {
+    if db.matches.row(id) is some(saved) and is_given_link(db, saved) {
+      result.has(saved.subject) == result.has(saved.candidate)
+    }
+  }
+
   claim every member in result { goes_with(db, start, member) }
 
   var group = List<Mention>(), to_visit: List<Mention> = [start]
   while to_visit.pop() is some(mention) {
     invariant group.has(start) or to_visit.has(start)
     invariant every it in to_visit { goes_with(db, start, it) }
+    invariant every it in group {
+      every other: Mention {
+        if are_linked(db, it, other) { group.has(other) or to_visit.has(other) }
+      }
+    }
 
     if group.has(mention) { continue }
     group.push(mention)
@@ -153,6 +164,21 @@ pub fn confirmed_group(db: State, start: Mention) -> List<Mention> {
   }
 
   group
+}
+
+spec fn is_given_link(db: State, saved: Match) -> Bool {
+  saved.is_given
+    and saved.verdict is :same
+    and person_at(db, saved.subject) == person_at(db, saved.candidate)
+}
+
+spec fn are_linked(db: State, one: Mention, other: Mention) -> Bool {
+  any id: Text {
+    db.matches.row(id) is some(saved)
+      and is_given_link(db, saved)
+      and saved.names(one)
+      and saved.names(other)
+  }
 }
 
 spec fn goes_with(db: State, start: Mention, member: Mention) -> Bool {
@@ -166,6 +192,10 @@ spec fn goes_with(db: State, start: Mention, member: Mention) -> Bool {
 fn confirmed_with(db: State, mention: Mention) -> List<Mention> {
   claim every other in result {
     are_confirmed(db, mention, other) and person_at(db, other) == person_at(db, mention)
+  }
+
+  claim every other: Mention {
+    if are_linked(db, mention, other) { result.has(other) }
   }
 
   confirmed = matches_at(db, mention).filter(((_, saved)) => {
