@@ -44,7 +44,7 @@ What never happens:
 - Removing a party counts as hearing their own call, and not the other calls in their matches.
 - A case that was saved with two people in one field, or against "Không rõ", keeps that as one opposing party's name until it's corrected.
 - Two names are alike if they have the same family and given names, in either order, and one has all of the other's middle names. Accents, case, punctuation, and i or y are ignored. "H'Hen" counts both as one word and as two.
-- Each way that a name counts, with or without its title, its brackets or its initials, is a reading. Two names are alike if any of their readings are, and a review's badges describe the closest two. Two that agree only once each has lost a title, brackets or an initial are "Name shortened or reordered", whatever their accents. That goes for the namesakes shown while typing, and for corrected names.
+- Each way that a name counts, with or without its title, its brackets or its initials, is a reading. Two names are alike if any of their readings are, and a review's badges describe the closest two. That goes for the namesakes shown while typing, and for corrected names. Two names that agree only once each has lost a title, brackets or an initial are "Name shortened or reordered", whatever their accents.
 - A bracket that's never closed runs to the end of the name. A digit isn't an initial, and nor is the first word after a title that has been left out.
 - Words in brackets count toward the two that have to follow a title, so "Ông Hùng (chồng cũ)" finds "Hùng".
 - A new or corrected name is compared with every call on file. An upgrade doesn't compare old calls with each other again.

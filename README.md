@@ -84,7 +84,7 @@ The *desk* is the intake workers and coordinators, and the *roster* is the app's
 - Which cases and routes each role can see, and that no reply gives away a note, a question or a phone number.
 - That an upgrade keeps every verdict, and finds every namesake that it did. test/upgrade.py starts the build on a short day's data from each earlier release.
 - That it stays quick, with 3,000 calls, with one opponent in 840 cases, or with two alike opponents in 420.
-- When a sign-in ends, and that an open screen then hides and keeps its typing. A computer's sleep is played by moving its clock and not its timers, and is followed by each kind of click or key.
+- When a sign-in ends, and that an open screen then hides and keeps its typing. A computer's sleep is played by moving its clock and not its timers, and is followed by clicks, keys, Back, and a sign-in in another tab.
 - That a hidden or signed-out screen shows only its own words, whichever kind of message or dialog was up. That rests on site/style.css, which hides Stet's notices by their id.
 - Changing an address, though the compiler checks that nothing calls Stet's function for setting someone else's.
 - All of the page. Scenes cover races, stale screens, lost replies and crashes.

@@ -57,7 +57,8 @@ form.call { max-width: none }
 /* A browser shows a modal dialog even if what it's in is hidden. Stet's notices may quote what was
    typed, and they and the toasts move into whichever dialog is on top. */
 .signed-out, .signed-out dialog { visibility: hidden }
-body:has(.signed-out) :is(#notices, [popover]) { display: none !important }
+:is(.signed-out, .sign-in-again) :is(#notices, [popover]),
+.signed-out ~ #notices { display: none !important }
 .sign-in-again { width: 26rem; border: 0; background: none; box-shadow: none }
 .sign-in-again[open] { display: grid; gap: 1rem }
 .sign-in-again > .row { order: -1 }
