@@ -10,7 +10,7 @@ A name counts as it was typed, and in these other ways, which combine. It's alwa
 - **Without whatever is in round brackets,** if a word is left. So "Trần Văn Hùng (chồng cũ)" finds "Trần Văn Hùng".
 - **Without any one-letter words between its first and last words.** So "Trần V. Hùng" finds "Trần Văn Hùng", and "Trần Minh Hùng" too.
 
-A district that is just "không rõ", "không biết", "chưa rõ" or "unknown" counts as missing, so it rules nobody out. Other ways of saying so count as another district, so a district that isn't known is best left empty.
+A district that is just "không rõ", "không biết", "chưa rõ" or "unknown" counts as missing, whatever its accents, case or punctuation, so it rules nobody out. Other ways of saying so count as another district, so a district that isn't known is best left empty.
 
 These may need a match added by hand, which a coordinator does with "Add a match", on the case's screen:
 - Another title, two titles in a row ("Bà cụ Nguyễn Thị Lan") or a given name alone ("Ông Hùng").
@@ -18,6 +18,7 @@ These may need a match added by hand, which a coordinator does with "Add a match
 - A remark outside round brackets ("Trần Văn Hùng - chồng cũ"), or a name inside them ("Chồng cũ (Trần Văn Hùng)").
 - An abbreviation, such as "Cty" for "Công ty".
 - A ward or a province in place of a district, or two wards of one district.
+- A district that's written with its apostrophe in one call and without it in another. A review takes "Cư M'gar" and "Cư Mgar" for different districts, though a search finds both.
 - Two calls that were both recorded before the release that finds them alike. A new call finds old ones by today's rules, but old calls aren't compared with each other again.
 
 Give each person a field of their own, since two in one field are read as one name. If there's nobody to name, choose "No opposing party" or "Name not known", which are never matched. A "Không rõ" that's typed as a name is still a namesake of every other. Older cases keep what was typed until they're corrected, and removing such a name takes a coordinator if it has a match.

@@ -69,8 +69,8 @@ spec fn is_conflict(db: State, adviser: Str, case: Case, number: Int) -> Bool {
     and (case.is_against(other.caller_id) or other.is_against(case.caller_id))
 }
 
-// Rule 2 in NOTES.md. A holder counts as having heard their case, so this bars them from holding
-// its other side too.
+// Rule 1 in NOTES.md, for open cases. A holder counts as having heard their case, so this bars them
+// from holding its other side too.
 pub spec fn holders_are_clear(db: State) -> Bool {
   every number: Int { lists_holder(db, number) and has_clear_holder(db, number) }
 }

@@ -27,7 +27,7 @@ pub proof fn it_makes_no_difference_who_called_first(a: Party, b: Party) {
   claim may_be_same(a, b) == may_be_same(b, a)
 }
 
-// Rule 11 in NOTES.md.
+// Rule 8 in NOTES.md.
 pub proof fn a_title_loses_no_match(plain: Party, titled: Party, other: Party) {
   require titled.birth_year == plain.birth_year, titled.district == plain.district
   claim if spelling.adds_a_title(spelling.words(plain.name), spelling.words(titled.name))

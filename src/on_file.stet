@@ -100,7 +100,7 @@ pub spec fn is_dismissed_unasked(db: State, id: Text) -> Bool {
     and not are_judged_different(db, saved)
 }
 
-// Rule 21 in NOTES.md, for dismissals. An earlier release's may be so already.
+// Rule 6 in NOTES.md, for dismissals. An earlier release's may be so already.
 pub spec fn dismisses_nobody_unasked(was: State, db: State) -> Bool {
   every id: Text {
     if is_dismissed_unasked(db, id) { is_dismissed_unasked(was, id) }
