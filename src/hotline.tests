@@ -6,7 +6,7 @@ import ./account { signed_in }
 import ./advising
 import ./cases { Summary }
 import ./intake { CallDetails }
-import ./matches { Review }
+import ./matches { Pair, Review }
 import ./people { colleague }
 
 // Hoa is an intake worker, and Mai and Son are advisers.
@@ -71,6 +71,10 @@ pub fn Team.confirm(self, review: Review) {
 
 pub fn Team.dismiss(self, review: Review) {
   @coordinator.send(Server.matches.dismiss(Seen.of(review)))
+}
+
+pub fn Team.review_again(self, pair: Pair) {
+  @coordinator.send(Server.matches.reopen(Seen.of(pair)))
 }
 
 // Records a call, and confirms every match that it brings up.

@@ -102,6 +102,17 @@ test "a case can be canceled only while it's waiting" with scenarios, test_tabs 
   })
 }
 
+test "a canceled case's parties are still matched" with scenarios {
+  play(() => {
+    team = new_team()
+    team.hoa.send(Server.intake.cancel(Seen.of(team.summary(team.record(lan, hung)))))
+    _ = team.record_alone(hung)
+    expect team.summary(2).status is :in_review and available(team.mai).is_empty()
+    team.confirm(team.to_review()[0])
+    expect available(team.mai) == [2] and team.summary(1).status is :canceled
+  })
+}
+
 test "correcting a name brings up the match that the mistake hid" with scenarios, test_tabs {
   play(() => {
     team = new_team()

@@ -123,3 +123,18 @@ test "a province, a title or an initial that contradicts nothing leaves a strong
     expect badges(one, other) == ["Strong match", "Same name", "Same birth year", "Same district"]
   })
 }
+
+test "a review takes a district without its apostrophe for another" with scenarios, test_tabs {
+  first = Party { name: "H'Hen Niê", birth_year: 1992, district: "Cư M'gar" }
+  second = Party { ..first, district: "Cư Mgar" }
+  play(() => {
+    if each(true, false) {
+      expect badges(first, second)
+        == ["Weak match", "Same name", "Same birth year", "Different district"]
+    } else {
+      team = new_team()
+      _ = (team.record_alone(first), team.record_alone(Party { ..second, birth_year: 1995 }))
+      expect team.to_review().is_empty()
+    }
+  })
+}

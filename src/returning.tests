@@ -1,8 +1,10 @@
 import test_tabs { css }
 import server/scenarios
+import ../share/terms { Party }
 import ./advising
-import ./hotline { Team, available, binh, hung, lan, new_team, stranger, tam }
+import ./hotline { Team, available, binh, correct, hung, lan, new_team, stranger, tam }
 import ./main { play }
+import ./matches
 import ./people { id_of }
 
 // Mai has advised Lan in case 1, which is closed.
@@ -70,5 +72,48 @@ test "a caller doesn't wait for an adviser who has left, or handed the case back
     }
 
     expect available(team.son) == [2]
+  })
+}
+
+// Mai has closed case 1, from Lan alone. Case 2 is from Lan too, against Hùng.
+fn with_case_2_kept_for_mai() -> Team {
+  team = new_team()
+  team.take_case(team.mai, team.record_alone(lan))
+  team.mai.send(Server.advising.close(1, :advised))
+  kept = team.summary(team.record_confirmed(lan, hung))
+  expect kept.status is :kept and kept.adviser == "mai"
+  team
+}
+
+fn is_offered_to_all(team: Team, number: Int) -> Bool {
+  team.summary(number).status is :ready
+    and available(team.mai) == [number]
+    and available(team.son) == [number]
+}
+
+test "a case that has been opened to all stays so when its caller is corrected" with scenarios {
+  play(() => {
+    team = with_case_2_kept_for_mai()
+    team.coordinator.send(Server.returning.open_to_all(Seen.of(team.summary(2))))
+    correct(team.coordinator, 2, details => { details.caller.birth_year = 1976 })
+    expect team.summary(2).status is :in_review
+    team.confirm(team.to_review()[0])
+    expect is_offered_to_all(team, 2)
+  })
+}
+
+test "a case isn't kept for an adviser who lost it to a conflict, even once that's undone"
+    with scenarios {
+  play(() => {
+    team = with_case_2_kept_for_mai()
+    team.take_case(team.mai, 2)
+    team.take_case(team.mai, team.record_alone(Party { name: "Sáu Lò Gạch" }))
+    team.mai.send(Server.advising.close(3, :advised))
+    team.coordinator.send(Server.matches.add(3, 0, 2, 1))
+    expect team.coordinator.send(Server.matches.confirm(Seen.of(team.to_review()[0]))) == [2]
+
+    team.review_again(team.hoa.send(Server.matches.of_case(3))[0].pair)
+    team.dismiss(team.to_review()[0])
+    expect is_offered_to_all(team, 2)
   })
 }

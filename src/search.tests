@@ -36,6 +36,15 @@ test "cases are found by name, district, phone or number, without accents" with 
   })
 }
 
+test "fewer than four digits find only the case with that number" with scenarios {
+  play(() => {
+    team = new_team()
+    _ = team.record_alone(lan)  // Her phone number is 0912 345 678.
+    for search in ["5678", "1"] { expect found(team.hoa, Query { search }) == [1] }
+    for search in ["678", "2"] { expect found(team.hoa, Query { search }).is_empty() }
+  })
+}
+
 test "punctuation doesn't hide a phone number or a district" with scenarios {
   play(() => {
     team = with_three_cases()
