@@ -4,10 +4,10 @@ part of on_file
 // A dismissal stays founded if its two people keep all of their parties, and their dismissals.
 pub proof fn keeping_dismissals_is_enough(was: State, db: State) {
   require every id: Text {
-    if is_dismissed_unasked(db, id) { keeps_grounds(was, db, id) }
+    if is_unfounded_dismissal(db, id) { keeps_grounds(was, db, id) }
   }
 
-  claim dismisses_nobody_unasked(was, db)
+  claim keeps_dismissals_founded(was, db)
 }
 
 pub spec fn keeps_grounds(was: State, db: State, id: Text) -> Bool {
@@ -43,7 +43,7 @@ pub proof fn joining_keeps_dismissals(was: State, db: State, confirmed: Match) {
     }
   }
 
-  claim dismisses_nobody_unasked(was, db)
+  claim keeps_dismissals_founded(was, db)
 
   keeping_dismissals_is_enough(was, db)
 }
@@ -56,13 +56,13 @@ pub proof fn dividing_keeps_dismissals(was: State, db: State, person: Text) {
 
   require every id: Text {
     if was.matches.row(id) is some(saved) and is_about(was, saved, person) {
-      not is_dismissed_unasked(db, id)
+      not is_unfounded_dismissal(db, id)
     } else {
       db.matches.row(id) == was.matches.row(id)
     }
   }
 
-  claim dismisses_nobody_unasked(was, db)
+  claim keeps_dismissals_founded(was, db)
 
   keeping_dismissals_is_enough(was, db)
 }

@@ -137,8 +137,9 @@ pub fn matches_like(db: State, saved: Match) -> Map<Text, Match> {
   found
 }
 
-// A party, and all those whom a chain of confirmations that were given makes the same person.
-pub fn confirmed_group(db: State, start: Mention) -> List<Mention> {
+// A given link is a confirmation that a coordinator gave, and not one that only followed. This
+// returns a party, and all those whom a chain of such links makes the same person.
+pub fn group_by_given_links(db: State, start: Mention) -> List<Mention> {
   claim result.has(start)
   claim every id: Text {
     if db.matches.row(id) is some(saved) and is_given_link(db, saved) {
@@ -154,13 +155,13 @@ pub fn confirmed_group(db: State, start: Mention) -> List<Mention> {
     invariant every it in to_visit { goes_with(db, start, it) }
     invariant every it in group {
       every other: Mention {
-        if are_linked(db, it, other) { group.has(other) or to_visit.has(other) }
+        if have_given_link(db, it, other) { group.has(other) or to_visit.has(other) }
       }
     }
 
     if group.has(mention) { continue }
     group.push(mention)
-    to_visit.extend(confirmed_with(db, mention))
+    to_visit.extend(given_links_at(db, mention))
   }
 
   group
@@ -172,7 +173,7 @@ spec fn is_given_link(db: State, saved: Match) -> Bool {
     and person_at(db, saved.subject) == person_at(db, saved.candidate)
 }
 
-spec fn are_linked(db: State, one: Mention, other: Mention) -> Bool {
+spec fn have_given_link(db: State, one: Mention, other: Mention) -> Bool {
   any id: Text {
     db.matches.row(id) is some(saved)
       and is_given_link(db, saved)
@@ -189,28 +190,33 @@ spec fn goes_with(db: State, start: Mention, member: Mention) -> Bool {
 }
 
 // Both parties of each confirmation that was given about this one.
-fn confirmed_with(db: State, mention: Mention) -> List<Mention> {
+fn given_links_at(db: State, mention: Mention) -> List<Mention> {
   claim every other in result {
     are_confirmed(db, mention, other) and person_at(db, other) == person_at(db, mention)
   }
 
   claim every other: Mention {
-    if are_linked(db, mention, other) { result.has(other) }
+    if have_given_link(db, mention, other) { result.has(other) }
   }
 
   confirmed = matches_at(db, mention).filter(((_, saved)) => {
     saved.verdict is :same
-      and (saved.is_given or history_shows_confirmed(db, saved))
+      and (saved.is_given or history_shows_given(db, saved))
       and person_if_any(db, saved.subject) == person_if_any(db, saved.candidate)
   })
 
   confirmed.flat_map(row => [row.1.subject, row.1.candidate])
 }
 
-// For a confirmation that an earlier release saved. Each that was given got a line, and another
-// when it was sent back. Those name only the other case, so they have to account for every
-// confirmed match between the two. Dismissals could go back with no line, so this can't tell those.
-fn history_shows_confirmed(db: State, saved: Match) -> Bool {
+// Whether a confirmation that isn't marked `is_given` was given all the same, under a release that
+// had no such mark. Each that was given got a line, and another when it was sent back. Those name
+// only the other case, so they have to account for every confirmed match between the two.
+// Dismissals could go back with no line, so this can't tell those.
+//
+// A match doesn't say which release saved it, so this is also asked about today's confirmations
+// that only followed. That's safe, since one of those adds a confirmed match and no line, and so
+// the lines fall short.
+fn history_shows_given(db: State, saved: Match) -> Bool {
   (number, other) = (saved.subject.case_number, saved.candidate.case_number)
   var standing = 0
   for event in db.history.all().under(number).values() {

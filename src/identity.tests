@@ -168,7 +168,7 @@ test "the history never shows a confirmation that only followed as given" (seed:
     var older = copy db
     forget_what_was_given(edit older)
     for it in db.matches.all().values().filter(it => it.verdict is :same and not it.is_given) {
-      expect not history_shows_confirmed(db, it) and not history_shows_confirmed(older, it)
+      expect not history_shows_given(db, it) and not history_shows_given(older, it)
     }
   }
 }

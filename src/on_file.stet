@@ -93,17 +93,17 @@ pub spec fn are_judged_different(db: State, saved: Match) -> Bool {
   }
 }
 
-pub spec fn is_dismissed_unasked(db: State, id: Text) -> Bool {
+pub spec fn is_unfounded_dismissal(db: State, id: Text) -> Bool {
   db.matches.row(id) is some(saved)
     and saved.verdict is :different
     and is_current(db, saved)
     and not are_judged_different(db, saved)
 }
 
-// Rule 6 in NOTES.md, for dismissals. An earlier release's may be so already.
-pub spec fn dismisses_nobody_unasked(was: State, db: State) -> Bool {
+// Rule 6 in NOTES.md, for dismissals. One that an earlier release saved may be unfounded already.
+pub spec fn keeps_dismissals_founded(was: State, db: State) -> Bool {
   every id: Text {
-    if is_dismissed_unasked(db, id) { is_dismissed_unasked(was, id) }
+    if is_unfounded_dismissal(db, id) { is_unfounded_dismissal(was, id) }
   }
 }
 

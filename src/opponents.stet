@@ -53,7 +53,7 @@ pub fn add(edit db: State, edit tx: Tx, number: Int, party: Party) {
       and every i in 0..was.opposing.size { case.opposing[i] == was.opposing[i] }
   }
 
-  claim if succeeds and can_hear(old db, number, old tx.user_id) { stays_valid(old db, db) }
+  claim if succeeds and can_safely_amend(old db, number, old tx.user_id) { stays_valid(old db, db) }
 
   var case = db.cases.get(number) else panic("no case is ever deleted")
   check_count(case.opponents().size + 1)
@@ -72,7 +72,7 @@ pub fn add(edit db: State, edit tx: Tx, number: Int, party: Party) {
   }
 
   prove person_at(old db, added) is none and is_alone(db, added)
-  proof if holders_are_clear(old db) and can_hear(old db, number, old tx.user_id) {
+  proof if holders_are_clear(old db) and can_safely_amend(old db, number, old tx.user_id) {
     conflicts.strangers_add_no_conflict(old db, db)
   }
 
@@ -125,7 +125,7 @@ fn remove(user: User, edit db: State, edit tx: Tx, number: Int, opponent: Oppone
     user.role == Role.coordinator.rank() or decides_nothing(old db, db)
   }
 
-  claim if succeeds and can_hear(old db, number, old tx.user_id) { stays_valid(old db, db) }
+  claim if succeeds and can_safely_amend(old db, number, old tx.user_id) { stays_valid(old db, db) }
 
   mention = Mention { case_number: number, place: opponent.place }
   access.permit_removal(db, user, mention)
@@ -144,7 +144,7 @@ fn remove(user: User, edit db: State, edit tx: Tx, number: Int, opponent: Oppone
       or (person_at(db, it) == person_at(old db, it) and party_at(db, it) == party_at(old db, it))
   }
 
-  proof if holders_are_clear(old db) and can_hear(old db, number, old tx.user_id) {
+  proof if holders_are_clear(old db) and can_safely_amend(old db, number, old tx.user_id) {
     conflicts.strangers_add_no_conflict(old db, db)
   }
 
@@ -152,6 +152,6 @@ fn remove(user: User, edit db: State, edit tx: Tx, number: Int, opponent: Oppone
 }
 
 // Whether working on this case can't put someone in conflict over a case that they hold.
-pub spec fn can_hear(db: State, number: Int, user_id: Str) -> Bool {
+pub spec fn can_safely_amend(db: State, number: Int, user_id: Str) -> Bool {
   has_no_open_case(db, user_id) or db.cases.row(number)?.stage == :open(user_id)
 }

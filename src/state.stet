@@ -13,7 +13,7 @@ import ./case {
 }
 import ./conflicts { holders_are_clear }
 import ./identity
-import ./on_file { dismisses_nobody_unasked, matches_agree, overlooks_nobody_new }
+import ./on_file { keeps_dismissals_founded, matches_agree, overlooks_nobody_new }
 import ./returning
 import ./roles { Role }
 

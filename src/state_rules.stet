@@ -208,7 +208,7 @@ pub State is saved_state.Stored {
       proved require if before.is_valid() { overlooks_nobody_new(before, after) }
 
       // A match stays dismissed only while a coordinator's dismissal of those two people stands.
-      proved require if before.is_valid() { dismisses_nobody_unasked(before, after) }
+      proved require if before.is_valid() { keeps_dismissals_founded(before, after) }
     }
 
     nothing_is_taken = all_takings(before, after, (_, _, _) => false)

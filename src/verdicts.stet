@@ -4,13 +4,13 @@ import server/backend { Tx }
 import ../share/terms { caller_place }
 import ./advising
 import ./case { Case, Happening, Match, Mention, Verdict }
-import ./conflicts { has_clear_holder, holders_are_clear }
+import ./conflicts { has_clear_holder, has_no_open_case, holders_are_clear }
 import ./history
 import ./identity { case_of, mentions_of, person_of }
 import ./namesakes
 import ./on_file {
-  agrees, decides_nothing, dismisses_nobody_unasked, is_alone, is_as_it_was, is_at_most_requeued,
-  is_between, is_confirmed, is_current, is_dismissed_unasked, is_of_two_people, is_person,
+  agrees, decides_nothing, keeps_dismissals_founded, is_alone, is_as_it_was, is_at_most_requeued,
+  is_between, is_confirmed, is_current, is_unfounded_dismissal, is_of_two_people, is_person,
   is_searched_for, joins_nobody, keeps_history, matches_agree, only_people_change,
   overlooks_nobody_new, party_at, person_at,
 }
@@ -22,9 +22,12 @@ pub fn confirm(edit db: State, edit tx: Tx, saved: Match) -> List<Int> {
     matches_agree(db)
   }
 
-  claim if succeeds and can_hear(old db, old tx.user_id) { holders_are_clear(db) }
+  claim if succeeds and holders_are_clear(old db) and has_no_open_case(old db, old tx.user_id) {
+    holders_are_clear(db)
+  }
+
   claim if succeeds { overlooks_nobody_new(old db, db) }
-  claim if succeeds and is_of_two_people(old db, saved) { dismisses_nobody_unasked(old db, db) }
+  claim if succeeds and is_of_two_people(old db, saved) { keeps_dismissals_founded(old db, db) }
   claim if succeeds { keeps_history(old db, db) }
   claim if succeeds {
     every it: Mention { party_at(db, it) == party_at(old db, it) }
@@ -106,10 +109,13 @@ fn withdraw_conflicted(edit db: State, edit tx: Tx, person: Str) -> List<Int> {
 
 pub fn dismiss(edit db: State, edit tx: Tx, saved: Match) {
   claim if is_of_two_people(old db, saved) and matches_agree(old db) { matches_agree(db) }
-  claim if can_hear(old db, old tx.user_id) { holders_are_clear(db) }
+  claim if holders_are_clear(old db) and has_no_open_case(old db, old tx.user_id) {
+    holders_are_clear(db)
+  }
+
   claim overlooks_nobody_new(old db, db)
   claim if is_of_two_people(old db, saved) and awaits_verdict(old db, saved) {
-    dismisses_nobody_unasked(old db, db)
+    keeps_dismissals_founded(old db, db)
   }
 
   claim have_been_heard(db, saved, tx.user_id)
@@ -140,11 +146,6 @@ fn hear_both_calls(edit db: State, user_id: Str, saved: Match) {
   _ = db.cases.update(saved.candidate.case_number, case => case.add_handler(user_id))
 }
 
-// Whether no open case has a conflict, and none could get one from what this person hears.
-pub spec fn can_hear(db: State, user_id: Str) -> Bool {
-  holders_are_clear(db) and conflicts.has_no_open_case(db, user_id)
-}
-
 pub spec fn have_been_heard(db: State, saved: Match, user_id: Str) -> Bool {
   every number in [saved.subject.case_number, saved.candidate.case_number] {
     if db.cases.row(number) is some(case) { case.handled_by.has(user_id) }
@@ -154,7 +155,7 @@ pub spec fn have_been_heard(db: State, saved: Match, user_id: Str) -> Bool {
 // Takes a verdict back. One party may be joined to a person by several confirmed matches, so all of
 // those go back for review together.
 pub fn reopen(edit db: State, edit tx: Tx, saved: Match) {
-  claim if succeeds { only_undoes(old db, db) }
+  claim if succeeds { only_reopens(old db, db) }
   claim if succeeds and agrees(old db, saved) { stays_valid(old db, db) }
 
   if saved.verdict is :same {
@@ -166,7 +167,7 @@ pub fn reopen(edit db: State, edit tx: Tx, saved: Match) {
 
 // For parties whose details have been corrected, since every verdict rested on the old ones.
 pub fn review_afresh(edit db: State, edit tx: Tx, mentions: [Mention]) {
-  claim if succeeds { only_undoes(old db, db) and stays_valid(old db, db) }
+  claim if succeeds { only_reopens(old db, db) and stays_valid(old db, db) }
   claim if succeeds and (old db).is_valid() {
     every it in mentions { is_searched_for(db, it) }
   }
@@ -174,33 +175,33 @@ pub fn review_afresh(edit db: State, edit tx: Tx, mentions: [Mention]) {
   for mention in mentions { detach(edit db, edit tx, mention, [:same, :different]) }
 }
 
-pub spec fn only_undoes(was: State, db: State) -> Bool {
+pub spec fn only_reopens(was: State, db: State) -> Bool {
   only_people_change(was, db) and decides_nothing(was, db) and keeps_history(was, db)
 }
 
 pub spec fn stays_valid(was: State, db: State) -> Bool {
   if was.is_valid() {
-    db.is_valid() and overlooks_nobody_new(was, db) and dismisses_nobody_unasked(was, db)
+    db.is_valid() and overlooks_nobody_new(was, db) and keeps_dismissals_founded(was, db)
   }
 }
 
-// Makes a party a person of their own again. It reopens their matches that have these verdicts, and
-// any others that were only settled by way of those.
-fn detach(edit db: State, edit tx: Tx, mention: Mention, undone: [Verdict]) {
-  proved require undone.has(:same)
+// Makes a party a person of their own again. It sends back their matches whose verdicts are in
+// `to_reopen`, and any others that were only settled by way of those.
+fn detach(edit db: State, edit tx: Tx, mention: Mention, to_reopen: [Verdict]) {
+  proved require to_reopen.has(:same)
   claim if succeeds {
-    only_undoes(old db, db) and stays_valid(old db, db) and is_searched_for(db, mention)
+    only_reopens(old db, db) and stays_valid(old db, db) and is_searched_for(db, mention)
   }
 
   person = person_of(db, mention)
   members = mentions_of(db, person)
-  undo_verdicts(edit db, edit tx, mention, undone)
+  send_back_at(edit db, edit tx, mention, to_reopen)
   prove if (old db).is_valid() { not is_confirmed(db, mention) }
   affected = identity.matches_of(db, person)
   split(edit db, edit tx, person)
   send_back(edit db, edit tx, unfounded(db, affected))
   prove every id: Text {
-    if is_dismissed_unasked(db, id) { not affected.has(id) }
+    if is_unfounded_dismissal(db, id) { not affected.has(id) }
   }
 
   proof on_file.dividing_keeps_dismissals(old db, db, person)
@@ -217,22 +218,28 @@ fn detach(edit db: State, edit tx: Tx, mention: Mention, undone: [Verdict]) {
   }
 }
 
-fn undo_verdicts(edit db: State, edit tx: Tx, mention: Mention, undone: [Verdict]) {
+fn send_back_at(edit db: State, edit tx: Tx, mention: Mention, to_reopen: [Verdict]) {
   claim identical(db.cases, old db.cases)
-  claim every id: Text { is_undone(old db, db, id, mention, undone) }
+  claim every id: Text { is_sent_back_at(old db, db, id, mention, to_reopen) }
   claim keeps_history(old db, db)
 
   rows = identity.matches_at(db, mention).filter(((_, saved)) => {
-    undone.has(saved.verdict) and not identity.has_removed_party(db, saved)
+    to_reopen.has(saved.verdict) and not identity.has_removed_party(db, saved)
   })
 
   send_back(edit db, edit tx, rows.map(row => row.0))
 }
 
-spec fn is_undone(was: State, db: State, id: Str, mention: Mention, undone: [Verdict]) -> Bool {
+spec fn is_sent_back_at(
+  was: State,
+  db: State,
+  id: Str,
+  mention: Mention,
+  to_reopen: [Verdict],
+) -> Bool {
   if was.matches.row(id) is some(saved)
       and saved.names(mention)
-      and undone.has(saved.verdict)
+      and to_reopen.has(saved.verdict)
       and is_current(was, saved) {
     db.matches.row(id) == saved.reopened()
   } else {
@@ -240,7 +247,8 @@ spec fn is_undone(was: State, db: State, id: Str, mention: Mention, undone: [Ver
   }
 }
 
-// The ids of those matches, of a person who has been divided, that no given verdict settles now.
+// A verdict is unfounded if none that a coordinator gave, and that still stands, leads to it. This
+// takes all of the matches of a person who has been divided, and returns the ids of the unfounded.
 fn unfounded(db: State, matches: Map<Text, Match>) -> List<Text> {
   claim every id: Text {
     result.has(id) == (matches.get(id) is some(saved) and is_unfounded(db, matches, saved))
@@ -390,7 +398,7 @@ fn split(edit db: State, edit tx: Tx, person: Str) {
     if person_of(db, mention) != person { continue }
     make_one_person(
       edit db,
-      identity.confirmed_group(db, mention),
+      identity.group_by_given_links(db, mention),
       identity.new_person(db, edit tx),
     )
   }
