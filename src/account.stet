@@ -3,7 +3,7 @@ import calls { Edit }
 import server/backend { Password, Session, User }
 import ./access { Duty }
 import ./roles { Role }
-import ./state { database, State }
+import ./state { State, database }
 
 pub type UserName = state.UserName
 

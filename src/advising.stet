@@ -3,11 +3,13 @@ import calls { Seen }
 import server/backend { Tx, User }
 import ../share/terms { Outcome, Party }
 import ./access
-import ./case { Case, Happening }
+import ./case { Case, Happening, Mention }
 import ./cases { Summary }
-import ./conflicts
+import ./conflicts { has_clear_holder }
 import ./history
+import ./identity
 import ./intake
+import ./on_file { is_at_most_requeued, is_person, keeps_history }
 import ./opponents
 import ./state { State }
 
@@ -77,6 +79,42 @@ export mutation close(user: User, edit db: State, edit tx: Tx, number: Int, outc
 export mutation hand_back(user: User, edit db: State, edit tx: Tx, number: Int) {
   _ = access.open_case(db, user, number)
   return_to_queue(edit db, edit tx, number, :handed_back)
+}
+
+// Takes a person's open cases from any holders whom a confirmation has put in conflict. Refusing
+// the match instead would keep the truth off the record, and leave the adviser at work.
+pub fn withdraw_conflicted(edit db: State, edit tx: Tx, person: Str) -> List<Int> {
+  claim identical(db.matches, old db.matches)
+  claim every number: Int { is_at_most_requeued(old db, db, number) }
+  claim keeps_history(old db, db)
+  claim every mention: Mention {
+    if is_person(db, mention, person) { has_clear_holder(db, mention.case_number) }
+  }
+
+  // Nobody loses a case without a conflict.
+  claim every number: Int {
+    if has_clear_holder(old db, number) { db.cases.row(number) == (old db).cases.row(number) }
+  }
+
+  var withdrawn = List<Int>()
+  mentions = identity.mentions_of(db, person)
+  for done, mention in mentions {
+    invariant every it: Int { is_at_most_requeued(old db, db, it) }
+    invariant keeps_history(old db, db)
+    invariant every it: Int {
+      if has_clear_holder(old db, it) { db.cases.row(it) == (old db).cases.row(it) }
+    }
+
+    invariant every it in mentions[..done] { has_clear_holder(db, it.case_number) }
+
+    number = mention.case_number
+    adviser = conflicts.conflicted_holder(db, number) else continue
+    return_to_queue(edit db, edit tx, number, :conflict_found)
+    db.withdrawals.put((adviser, number), tx.now)
+    withdrawn.push(number)
+  }
+
+  withdrawn
 }
 
 export mutation acknowledge_withdrawal(user: User, edit db: State, number: Int) {

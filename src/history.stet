@@ -2,7 +2,7 @@
 import server/backend { Tx, User }
 import ./access
 import ./account
-import ./case { Event, FormerParty, Happening, Verdict }
+import ./case { Event, FormerParty, Happening, Match, Verdict }
 import ./state { State }
 
 pub fn add(
@@ -15,6 +15,19 @@ pub fn add(
 ) {
   event = Event { what, user_id: tx.user_id, at: tx.now, replaced, undone }
   db.history.insert((number, tx.new_id()), event)
+}
+
+// Each of the match's cases gets a line that names the other.
+pub fn add_for_match(
+  edit db: State,
+  edit tx: Tx,
+  saved: Match,
+  what: fn(Int) -> Happening,
+  undone: Verdict? = none,
+) {
+  (first, second) = (saved.subject.case_number, saved.candidate.case_number)
+  add(edit db, edit tx, first, what(second), undone: undone)
+  add(edit db, edit tx, second, what(first), undone: undone)
 }
 
 pub data Line {

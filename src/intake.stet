@@ -11,10 +11,10 @@ import ./conflicts { has_no_open_case, holders_are_clear }
 import ./history
 import ./identity
 import ./namesakes
-import ./on_file { decides_nothing, only_amends }
+import ./on_file { decides_nothing, only_amends, stays_valid }
 import ./opponents
 import ./state { State }
-import ./verdicts { stays_valid }
+import ./verdicts
 
 pub data CallDetails {
   caller: Party,

@@ -170,6 +170,13 @@ pub spec fn overlooks_nobody_new(was: State, db: State) -> Bool {
 
 // ## What a step leaves alone
 
+// `State.rules` asks this of a whole change, so each of its steps claims it.
+pub spec fn stays_valid(was: State, db: State) -> Bool {
+  if was.is_valid() {
+    db.is_valid() and overlooks_nobody_new(was, db) and keeps_dismissals_founded(was, db)
+  }
+}
+
 // Whether every case is as it was, apart from which people are in it.
 pub spec fn only_people_change(was: State, db: State) -> Bool {
   every number: Int {

@@ -3,15 +3,16 @@ import calls
 import server/backend { Tx, User }
 import ../share/terms { Opponent, Party, max_opponents }
 import ./access
-import ./case { Mention, Opposing }
+import ./case { Match, Mention, Opposing }
 import ./conflicts { has_no_open_case, holders_are_clear }
 import ./history
 import ./identity
 import ./namesakes
-import ./on_file { decides_nothing, is_alone, only_amends, party_at, person_at }
+import ./on_file {
+  decides_nothing, is_alone, keeps_history, only_amends, party_at, person_at, stays_valid,
+}
 import ./roles { Role }
 import ./state { State }
-import ./verdicts { stays_valid }
 
 pub fn check_count(count: Int) {
   if count > max_opponents {
@@ -112,7 +113,7 @@ fn remove(user: User, edit db: State, edit tx: Tx, number: Int, opponent: Oppone
   }
 
   claim if succeeds {
-    every id: Text { verdicts.has_lapsed(old db, db, id, removed) }
+    every id: Text { has_lapsed(old db, db, id, removed) }
   }
 
   claim if succeeds and (old db).is_valid() { not on_file.is_confirmed(old db, removed) }
@@ -138,7 +139,7 @@ fn remove(user: User, edit db: State, edit tx: Tx, number: Int, opponent: Oppone
   case.add_handler(tx.user_id)
   db.cases.put(number, case)
   history.add(edit db, edit tx, number, :opponent_removed(opponent.party))
-  verdicts.lapse_matches(edit db, edit tx, mention)
+  lapse_matches(edit db, edit tx, mention)
   prove every it: Mention {
     it == mention
       or (person_at(db, it) == person_at(old db, it) and party_at(db, it) == party_at(old db, it))
@@ -151,7 +152,37 @@ fn remove(user: User, edit db: State, edit tx: Tx, number: Int, opponent: Oppone
   proof on_file.searching_again_is_enough(old db, db)
 }
 
+fn lapse_matches(edit db: State, edit tx: Tx, mention: Mention) {
+  claim identical(db.cases, old db.cases)
+  claim every id: Text { has_lapsed(old db, db, id, mention) }
+  claim keeps_history(old db, db)
+
+  rows = identity.matches_at(db, mention)
+  for done, (id, saved) in rows {
+    invariant identical(db.cases, old db.cases)
+    invariant every it: Text {
+      has_lapsed(old db, db, it, mention) or db.matches.row(it) == (old db).matches.row(it)
+    }
+
+    invariant every row in rows[..done] { has_lapsed(old db, db, row.0, mention) }
+
+    if saved.verdict is not :unreviewed { continue }
+    db.matches.put(id, Match { ..saved, verdict: :lapsed })
+    history.add_for_match(edit db, edit tx, saved, other => :match_lapsed(other))
+  }
+}
+
+// ## Words for the claims above
+
 // Whether working on this case can't put someone in conflict over a case that they hold.
 pub spec fn can_safely_amend(db: State, number: Int, user_id: Str) -> Bool {
   has_no_open_case(db, user_id) or db.cases.row(number)?.stage == :open(user_id)
+}
+
+spec fn has_lapsed(was: State, db: State, id: Str, mention: Mention) -> Bool {
+  if was.matches.row(id) is some(saved) and saved.names(mention) and saved.verdict is :unreviewed {
+    db.matches.row(id) == Match { ..saved, verdict: :lapsed }
+  } else {
+    db.matches.row(id) == was.matches.row(id)
+  }
 }

@@ -11,7 +11,7 @@ import ./account { UserName }
 import ./account_mail
 import ./roles { Role }
 import ./roster
-import ./state { database, State }
+import ./state { State, database }
 
 // If the role went to whoever came first, a stranger could take over a new server. If no
 // coordinator can sign in, a new ADMIN_EMAIL adds another, who can then disable the old ones.

@@ -9,10 +9,10 @@ import ./history
 import ./identity { case_of, mentions_of, person_of }
 import ./namesakes
 import ./on_file {
-  agrees, decides_nothing, keeps_dismissals_founded, is_alone, is_as_it_was, is_at_most_requeued,
-  is_between, is_confirmed, is_current, is_unfounded_dismissal, is_of_two_people, is_person,
-  is_searched_for, joins_nobody, keeps_history, matches_agree, only_people_change,
-  overlooks_nobody_new, party_at, person_at,
+  agrees, decides_nothing, is_alone, is_as_it_was, is_at_most_requeued, is_between, is_confirmed,
+  is_current, is_of_two_people, is_person, is_searched_for, is_unfounded_dismissal, joins_nobody,
+  keeps_dismissals_founded, keeps_history, matches_agree, only_people_change, overlooks_nobody_new,
+  party_at, person_at, stays_valid,
 }
 import ./state { State }
 
@@ -44,11 +44,11 @@ pub fn confirm(edit db: State, edit tx: Tx, saved: Match) -> List<Int> {
   hear_both_calls(edit db, tx.user_id, saved)
   spec heard = db
   settle(edit db, saved, :same)
-  add_to_histories(edit db, edit tx, saved, other => :match_confirmed(other))
+  history.add_for_match(edit db, edit tx, saved, other => :match_confirmed(other))
   make_one_person(edit db, mentions_of(db, merged), kept)
   spec joined = db
   prove have_been_heard(heard, saved, tx.user_id) and have_been_heard(joined, saved, tx.user_id)
-  withdrawn = withdraw_conflicted(edit db, edit tx, kept)
+  withdrawn = advising.withdraw_conflicted(edit db, edit tx, kept)
   proof if holders_are_clear(heard) { conflicts.joining_only_affects(kept, heard, joined, db) }
   proof on_file.searching_again_is_enough(old db, db)
   proof if is_of_two_people(old db, saved) { on_file.joining_keeps_dismissals(old db, db, saved) }
@@ -72,41 +72,6 @@ pub spec fn keeps_case(was: State, db: State, number: Int) -> Bool {
   }
 }
 
-// Refusing the match instead would keep the truth off the record, and leave the adviser at work.
-fn withdraw_conflicted(edit db: State, edit tx: Tx, person: Str) -> List<Int> {
-  claim identical(db.matches, old db.matches)
-  claim every number: Int { is_at_most_requeued(old db, db, number) }
-  claim keeps_history(old db, db)
-  claim every mention: Mention {
-    if is_person(db, mention, person) { has_clear_holder(db, mention.case_number) }
-  }
-
-  // Nobody loses a case without a conflict.
-  claim every number: Int {
-    if has_clear_holder(old db, number) { db.cases.row(number) == (old db).cases.row(number) }
-  }
-
-  var withdrawn = List<Int>()
-  mentions = mentions_of(db, person)
-  for done, mention in mentions {
-    invariant every it: Int { is_at_most_requeued(old db, db, it) }
-    invariant keeps_history(old db, db)
-    invariant every it: Int {
-      if has_clear_holder(old db, it) { db.cases.row(it) == (old db).cases.row(it) }
-    }
-
-    invariant every it in mentions[..done] { has_clear_holder(db, it.case_number) }
-
-    number = mention.case_number
-    adviser = conflicts.conflicted_holder(db, number) else continue
-    advising.return_to_queue(edit db, edit tx, number, :conflict_found)
-    db.withdrawals.put((adviser, number), tx.now)
-    withdrawn.push(number)
-  }
-
-  withdrawn
-}
-
 pub fn dismiss(edit db: State, edit tx: Tx, saved: Match) {
   claim if is_of_two_people(old db, saved) and matches_agree(old db) { matches_agree(db) }
   claim if holders_are_clear(old db) and has_no_open_case(old db, old tx.user_id) {
@@ -123,7 +88,7 @@ pub fn dismiss(edit db: State, edit tx: Tx, saved: Match) {
 
   hear_both_calls(edit db, tx.user_id, saved)
   settle(edit db, saved, :different)
-  add_to_histories(edit db, edit tx, saved, other => :match_dismissed(other))
+  history.add_for_match(edit db, edit tx, saved, other => :match_dismissed(other))
   proof on_file.searching_again_is_enough(old db, db)
 }
 
@@ -177,12 +142,6 @@ pub fn review_afresh(edit db: State, edit tx: Tx, mentions: [Mention]) {
 
 pub spec fn only_reopens(was: State, db: State) -> Bool {
   only_people_change(was, db) and decides_nothing(was, db) and keeps_history(was, db)
-}
-
-pub spec fn stays_valid(was: State, db: State) -> Bool {
-  if was.is_valid() {
-    db.is_valid() and overlooks_nobody_new(was, db) and keeps_dismissals_founded(was, db)
-  }
 }
 
 // Makes a party a person of their own again. It sends back their matches whose verdicts are in
@@ -317,7 +276,7 @@ fn send_back(edit db: State, edit tx: Tx, ids: [Text]) {
     saved = db.matches.get(id) else panic("no match is ever deleted")
     db.matches.put(id, saved.reopened())
     if saved.verdict is :unreviewed { continue }
-    add_to_histories(
+    history.add_for_match(
       edit db,
       edit tx,
       saved,
@@ -330,35 +289,6 @@ fn send_back(edit db: State, edit tx: Tx, ids: [Text]) {
 spec fn is_sent_back(was: State, db: State, id: Text, ids: [Text]) -> Bool {
   if was.matches.row(id) is some(saved) and ids.has(id) {
     db.matches.row(id) == saved.reopened()
-  } else {
-    db.matches.row(id) == was.matches.row(id)
-  }
-}
-
-// For a party who is being removed.
-pub fn lapse_matches(edit db: State, edit tx: Tx, mention: Mention) {
-  claim identical(db.cases, old db.cases)
-  claim every id: Text { has_lapsed(old db, db, id, mention) }
-  claim keeps_history(old db, db)
-
-  rows = identity.matches_at(db, mention)
-  for done, (id, saved) in rows {
-    invariant identical(db.cases, old db.cases)
-    invariant every it: Text {
-      has_lapsed(old db, db, it, mention) or db.matches.row(it) == (old db).matches.row(it)
-    }
-
-    invariant every row in rows[..done] { has_lapsed(old db, db, row.0, mention) }
-
-    if saved.verdict is not :unreviewed { continue }
-    db.matches.put(id, Match { ..saved, verdict: :lapsed })
-    add_to_histories(edit db, edit tx, saved, other => :match_lapsed(other))
-  }
-}
-
-pub spec fn has_lapsed(was: State, db: State, id: Str, mention: Mention) -> Bool {
-  if was.matches.row(id) is some(saved) and saved.names(mention) and saved.verdict is :unreviewed {
-    db.matches.row(id) == Match { ..saved, verdict: :lapsed }
   } else {
     db.matches.row(id) == was.matches.row(id)
   }
@@ -402,19 +332,6 @@ fn split(edit db: State, edit tx: Tx, person: Str) {
       identity.new_person(db, edit tx),
     )
   }
-}
-
-// Each of the match's cases gets a line that names the other.
-fn add_to_histories(
-  edit db: State,
-  edit tx: Tx,
-  saved: Match,
-  what: fn(Int) -> Happening,
-  undone: Verdict? = none,
-) {
-  (first, second) = (saved.subject.case_number, saved.candidate.case_number)
-  history.add(edit db, edit tx, first, what(second), undone: undone)
-  history.add(edit db, edit tx, second, what(first), undone: undone)
 }
 
 // A verdict is about two people, so it goes on every match between them.
