@@ -1,12 +1,10 @@
 // Works out which parties are one person. Each party starts as a person of their own, and only a
 // confirmed match joins two people.
+import calls
 import server/backend { Tx }
-import ../share/terms { Party, Side, side_at }
+import ../share/terms { Party, Side, caller_place, side_at }
 import ./case { Case, Match, Mention }
-import ./on_file {
-  are_confirmed, is_about, is_between, is_confirmed, is_of_two_people, is_person, person_at,
-  share_a_match,
-}
+import ./on_file { is_about, is_between, is_of_two_people, is_person, only_people_change, person_at, share_a_match }
 import ./state { State }
 
 pub fn case_of(db: State, mention: Mention) -> Case {
@@ -37,6 +35,37 @@ pub fn new_person(db: State, edit tx: Tx) -> Text {
   id = tx.new_id()
   if not mentions_of(db, id).is_empty() { panic("an id is never given out twice") }
   id
+}
+
+pub fn make_one_person(edit db: State, mentions: [Mention], person: Str) {
+  claim identical(db.matches, old db.matches)
+  claim only_people_change(old db, db)
+  claim if succeeds {
+    every mention: Mention {
+      if mentions.has(mention) {
+        is_person(db, mention, person)
+      } else {
+        person_at(db, mention) == person_at(old db, mention)
+      }
+    }
+  }
+
+  for mention in mentions { set_person(edit db, mention, person) }
+}
+
+fn set_person(edit db: State, mention: Mention, person: Str) {
+  var case = case_of(db, mention)
+  if case.person(mention.place) is none { panic("a removed party has no confirmed match") }
+  is_caller = mention.place == caller_place
+  is_on_other_side = if is_caller { case.is_against(person) } else { case.caller_id == person }
+  if is_on_other_side {
+    fail calls.invalid(`They can't be one person, since they oppose each other in case {number}.`)
+      .with_value("number", "{mention.case_number}")
+  }
+
+  // allow(slow-guard): Its test goes through one case's parties.
+  if is_caller { case.caller_id = person } else { case.opposing[mention.place - 1].person = person }
+  db.cases.put(mention.case_number, case)
 }
 
 // The numbers of the cases that have this person on this side.
@@ -135,100 +164,6 @@ pub fn matches_like(db: State, saved: Match) -> Map<Text, Match> {
     (_, it) => person_if_any(db, it.subject) == other or person_if_any(db, it.candidate) == other
   )
   found
-}
-
-// A given link is a confirmation that a coordinator gave, and not one that only followed. This
-// returns a party, and all those whom a chain of such links makes the same person.
-pub fn group_by_given_links(db: State, start: Mention) -> List<Mention> {
-  claim result.has(start)
-  claim every id: Text {
-    if db.matches.row(id) is some(saved) and is_given_link(db, saved) {
-      result.has(saved.subject) == result.has(saved.candidate)
-    }
-  }
-
-  claim every member in result { goes_with(db, start, member) }
-
-  var group = List<Mention>(), to_visit: List<Mention> = [start]
-  while to_visit.pop() is some(mention) {
-    invariant group.has(start) or to_visit.has(start)
-    invariant every it in to_visit { goes_with(db, start, it) }
-    invariant every it in group {
-      every other: Mention {
-        if have_given_link(db, it, other) { group.has(other) or to_visit.has(other) }
-      }
-    }
-
-    if group.has(mention) { continue }
-    group.push(mention)
-    to_visit.extend(given_links_at(db, mention))
-  }
-
-  group
-}
-
-spec fn is_given_link(db: State, saved: Match) -> Bool {
-  saved.is_given
-    and saved.verdict is :same
-    and person_at(db, saved.subject) == person_at(db, saved.candidate)
-}
-
-spec fn have_given_link(db: State, one: Mention, other: Mention) -> Bool {
-  any id: Text {
-    db.matches.row(id) is some(saved)
-      and is_given_link(db, saved)
-      and saved.names(one)
-      and saved.names(other)
-  }
-}
-
-spec fn goes_with(db: State, start: Mention, member: Mention) -> Bool {
-  member == start
-    or (is_confirmed(db, start)
-      and is_confirmed(db, member)
-      and person_at(db, member) == person_at(db, start))
-}
-
-// Both parties of each confirmation that was given about this one.
-fn given_links_at(db: State, mention: Mention) -> List<Mention> {
-  claim every other in result {
-    are_confirmed(db, mention, other) and person_at(db, other) == person_at(db, mention)
-  }
-
-  claim every other: Mention {
-    if have_given_link(db, mention, other) { result.has(other) }
-  }
-
-  confirmed = matches_at(db, mention).filter(((_, saved)) => {
-    saved.verdict is :same
-      and (saved.is_given or history_shows_given(db, saved))
-      and person_if_any(db, saved.subject) == person_if_any(db, saved.candidate)
-  })
-
-  confirmed.flat_map(row => [row.1.subject, row.1.candidate])
-}
-
-// Whether a confirmation that isn't marked `is_given` was given all the same, under a release that
-// had no such mark. Each that was given got a line, and another when it was sent back. Those name
-// only the other case, so they have to account for every confirmed match between the two.
-// Dismissals could go back with no line, so this can't tell those.
-//
-// A match doesn't say which release saved it, so this is also asked about today's confirmations
-// that only followed. That's safe, since one of those adds a confirmed match and no line, and so
-// the lines fall short.
-fn history_shows_given(db: State, saved: Match) -> Bool {
-  (number, other) = (saved.subject.case_number, saved.candidate.case_number)
-  var standing = 0
-  for event in db.history.all().under(number).values() {
-    if event.what == :match_confirmed(other) { standing += 1 }
-    may_undo_one = event.what == :match_reopened(other) and event.undone != :different
-    if may_undo_one and standing > 0 { standing -= 1 }
-  }
-
-  standing > 0
-    and standing >= db.matches.all_by(it => it.mention).under(number).values().count(it => {
-      it.verdict is :same and (it.subject.case_number == other or it.candidate.case_number == other)
-    })
 }
 
 // The people whom a match is between, unless a party has been removed.

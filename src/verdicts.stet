@@ -1,10 +1,9 @@
 // What a coordinator's verdict does to the people on file.
-import calls
 import server/backend { Tx }
-import ../share/terms { caller_place }
 import ./advising
 import ./case { Case, Happening, Match, Mention, Verdict }
 import ./conflicts { has_clear_holder, has_no_open_case, holders_are_clear }
+import ./dividing
 import ./history
 import ./identity { case_of, mentions_of, person_of }
 import ./namesakes
@@ -45,7 +44,7 @@ pub fn confirm(edit db: State, edit tx: Tx, saved: Match) -> List<Int> {
   spec heard = db
   settle(edit db, saved, :same)
   history.add_for_match(edit db, edit tx, saved, other => :match_confirmed(other))
-  make_one_person(edit db, mentions_of(db, merged), kept)
+  identity.make_one_person(edit db, mentions_of(db, merged), kept)
   spec joined = db
   prove have_been_heard(heard, saved, tx.user_id) and have_been_heard(joined, saved, tx.user_id)
   withdrawn = advising.withdraw_conflicted(edit db, edit tx, kept)
@@ -157,7 +156,7 @@ fn detach(edit db: State, edit tx: Tx, mention: Mention, to_reopen: [Verdict]) {
   send_back_at(edit db, edit tx, mention, to_reopen)
   prove if (old db).is_valid() { not is_confirmed(db, mention) }
   affected = identity.matches_of(db, person)
-  split(edit db, edit tx, person)
+  dividing.split(edit db, edit tx, person)
   send_back(edit db, edit tx, unfounded(db, affected))
   prove every id: Text {
     if is_unfounded_dismissal(db, id) { not affected.has(id) }
@@ -294,46 +293,6 @@ spec fn is_sent_back(was: State, db: State, id: Text, ids: [Text]) -> Bool {
   }
 }
 
-// Divides a person into the groups that the confirmations that were given still hold together.
-fn split(edit db: State, edit tx: Tx, person: Str) {
-  claim identical(db.matches, old db.matches)
-  claim if succeeds { only_people_change(old db, db) }
-  claim if succeeds {
-    joins_nobody(old db, db) and every mention: Mention {
-      if is_person(old db, mention, person) and not is_confirmed(old db, mention) {
-        is_alone(db, mention)
-      }
-    }
-  }
-
-  claim if succeeds {
-    every it: Mention {
-      is_person(old db, it, person) or person_at(db, it) == person_at(old db, it)
-    }
-  }
-
-  mentions = mentions_of(db, person)
-  for done, mention in mentions {
-    invariant only_people_change(old db, db)
-    invariant every it in mentions[..done] { not is_person(db, it, person) }
-    invariant joins_nobody(old db, db)
-    invariant every it: Mention {
-      is_person(old db, it, person) or person_at(db, it) == person_at(old db, it)
-    }
-
-    invariant every it in mentions {
-      is_confirmed(old db, it) or is_person(db, it, person) or is_alone(db, it)
-    }
-
-    if person_of(db, mention) != person { continue }
-    make_one_person(
-      edit db,
-      identity.group_by_given_links(db, mention),
-      identity.new_person(db, edit tx),
-    )
-  }
-}
-
 // A verdict is about two people, so it goes on every match between them.
 fn settle(edit db: State, decided: Match, verdict: Verdict) {
   claim identical(db.cases, old db.cases)
@@ -363,35 +322,4 @@ fn settle(edit db: State, decided: Match, verdict: Verdict) {
 fn settled(saved: Match, decided: Match, verdict: Verdict) -> Match {
   if saved.verdict == verdict { return saved }
   Match { ..saved, verdict, is_given: saved == decided }
-}
-
-fn make_one_person(edit db: State, mentions: [Mention], person: Str) {
-  claim identical(db.matches, old db.matches)
-  claim only_people_change(old db, db)
-  claim if succeeds {
-    every mention: Mention {
-      if mentions.has(mention) {
-        is_person(db, mention, person)
-      } else {
-        person_at(db, mention) == person_at(old db, mention)
-      }
-    }
-  }
-
-  for mention in mentions { set_person(edit db, mention, person) }
-}
-
-fn set_person(edit db: State, mention: Mention, person: Str) {
-  var case = case_of(db, mention)
-  if case.person(mention.place) is none { panic("a removed party has no confirmed match") }
-  is_caller = mention.place == caller_place
-  is_on_other_side = if is_caller { case.is_against(person) } else { case.caller_id == person }
-  if is_on_other_side {
-    fail calls.invalid(`They can't be one person, since they oppose each other in case {number}.`)
-      .with_value("number", "{mention.case_number}")
-  }
-
-  // allow(slow-guard): Its test goes through one case's parties.
-  if is_caller { case.caller_id = person } else { case.opposing[mention.place - 1].person = person }
-  db.cases.put(mention.case_number, case)
 }
