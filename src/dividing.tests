@@ -4,6 +4,7 @@ import server/saved_state
 import ./case { Case, Opposing }
 import ./hotline { hung }
 import ./namesakes
+import ./reopening
 import ./verdicts
 
 // Every case is from a Hùng and against one, so two cases may have four matches.
@@ -49,7 +50,7 @@ test "the history never shows a confirmation that only followed as given" (seed:
     if saved.verdict is :unreviewed {
       decide(edit db, edit tx, saved)
     } else {
-      verdicts.reopen(edit db, edit tx, saved)
+      reopening.reopen(edit db, edit tx, saved)
     }
 
     var older = copy db
@@ -71,7 +72,7 @@ test "older confirmations stand, while the older dismissals between their cases 
 
   forget_what_was_given(edit db)
   for place in [0, 1] {
-    verdicts.review_afresh(edit db, edit tx, [Mention { case_number: 5, place }])
+    reopening.review_afresh(edit db, edit tx, [Mention { case_number: 5, place }])
     expect not db.matches.all().values().any(it => it.verdict is :different)
     first = person_of(db, Mention { case_number: 1, place })
     expect mentions_of(db, first).map(it => it.case_number) == [1, 2, 3, 4]

@@ -13,8 +13,8 @@ import ./identity
 import ./namesakes
 import ./on_file { decides_nothing, only_amends, stays_valid }
 import ./opponents
+import ./reopening
 import ./state { State }
-import ./verdicts
 
 pub data CallDetails {
   caller: Party,
@@ -157,7 +157,7 @@ fn replace_details(user: User, edit db: State, edit tx: Tx, number: Int, details
     conflicts.strangers_add_no_conflict(old db, db)
   }
 
-  verdicts.review_afresh(edit db, edit tx, mentions)
+  reopening.review_afresh(edit db, edit tx, mentions)
   proof on_file.amendments_add_up(old db, corrected, db, number, tx.user_id, tx.now)
   proof if (old db).is_valid() and has_no_open_case(old db, tx.user_id) {
     on_file.reviewing_the_corrected_is_enough(old db, corrected, db)

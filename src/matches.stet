@@ -7,6 +7,7 @@ import ./case { Match, Mention, Verdict }
 import ./identity
 import ./likeness { Likeness }
 import ./on_file
+import ./reopening
 import ./state { State }
 import ./verdicts
 
@@ -111,7 +112,7 @@ export mutation reopen(user: User, edit db: State, edit tx: Tx, seen: Seen<Pair>
   saved = access.match_to_decide(db, user, seen.value.id)
   if saved.verdict is :unreviewed { return }
   seen.check_unchanged(review(db, user, seen.value.id, saved).pair)
-  verdicts.reopen(edit db, edit tx, saved)
+  reopening.reopen(edit db, edit tx, saved)
 }
 
 // Either verdict covers every case that the two are in, so this checks that those were shown too.

@@ -4,7 +4,7 @@ import random
 import server/scenarios
 import ../share/terms { Party }
 import ./advising
-import ./case { Happening, Verdict }
+import ./case { Happening }
 import ./history
 import ./hotline { Team, available, correct, lan, new_team }
 import ./main { play }
