@@ -61,13 +61,23 @@ fn hung_match(verdict: Verdict) -> Match {
   }
 }
 
-// Returns the name of the rule that this edit of the sample breaks, if any.
-fn broken_rule(user_id: Str, role: Role = :adviser, make_edit: fn(edit State)) -> Text? {
-  before = sample_state()
+// Returns the name of the first rule that this user's edit of `before` breaks, if any.
+fn broken_rule_in(before: State, user_id: Str, role: Role, make_edit: fn(edit State)) -> Text? {
   var after = copy before, tx = saved_state.fake_tx(user_id, Moment.epoch(), role.rank())
   make_edit(edit after)
   saved_state.run_rules(before, after, edit tx)
   tx.broken_rule.map(rule => "{rule.text()}")
+}
+
+fn broken_rule(user_id: Str, role: Role = :adviser, make_edit: fn(edit State)) -> Text? {
+  broken_rule_in(sample_state(), user_id, role, make_edit)
+}
+
+// No rule sees what `prepare` does.
+fn sample_with(prepare: fn(edit State)) -> State {
+  var sample = sample_state()
+  prepare(edit sample)
+  sample
 }
 
 test "only a coordinator can set someone else's name" {
@@ -180,13 +190,13 @@ test "the history says who added a party" {
 }
 
 test "a call has been heard once anyone who worked on it is an adviser" {
-  var before = sample_state(), tx = saved_state.fake_tx("vy", Moment.epoch(), Role.intake.rank())
-  handle(edit before, [4], "ha")
-  before.advisers.insert(each("hoa", "ha"), Moment.epoch())
-  var after = copy before
-  correct(edit after, 4, each(Detail.all), "vy")
-  saved_state.run_rules(before, after, edit tx)
-  expect tx.broken_rule?.text() == details_rule
+  before = sample_with(db => {
+    handle(edit db, [4], "ha")
+    db.advisers.insert(each("hoa", "ha"), Moment.epoch())
+  })
+
+  expect broken_rule_in(before, "vy", :intake, db => correct(edit db, 4, each(Detail.all), "vy"))
+    == details_rule
 }
 
 test "no adviser records a call, and nobody deletes a caller's question" {
@@ -297,12 +307,7 @@ test "only its holder passes a case on, and it stays open, with an adviser" {
 
 // Returns the rule that's broken by Mai's pass to Son, once the sample has had this edit.
 fn rule_against_pass(prepare: fn(edit State)) -> Text? {
-  var before = sample_state(), tx = saved_state.fake_tx("mai", Moment.epoch(), Role.adviser.rank())
-  prepare(edit before)
-  var after = copy before
-  pass(edit after, "son")
-  saved_state.run_rules(before, after, edit tx)
-  tx.broken_rule.map(rule => "{rule.text()}")
+  broken_rule_in(sample_with(prepare), "mai", :adviser, db => pass(edit db, "son"))
 }
 
 test "no case is passed to its other side's adviser, or with an unreviewed match" {
@@ -346,12 +351,9 @@ test "no adviser takes both sides, even in one change" {
 }
 
 test "no adviser takes the other side of a call that they worked on at the desk" {
-  var before = sample_state(), tx = saved_state.fake_tx("vy", Moment.epoch(), Role.adviser.rank())
-  before.advisers.insert("vy", Moment.epoch())
-  var after = copy before
-  give(edit after, 4, "vy")
-  saved_state.run_rules(before, after, edit tx)
-  expect tx.broken_rule?.text() == "no adviser takes both sides"
+  before = sample_with(db => db.advisers.insert("vy", Moment.epoch()))
+  expect broken_rule_in(before, "vy", :adviser, db => give(edit db, 4, "vy"))
+    == "no adviser takes both sides"
 }
 
 test "no case is taken with an unreviewed match" {
@@ -400,13 +402,9 @@ test "no open case's adviser has heard its other side" {
 }
 
 test "an open case's adviser counts as having heard it" {
-  var before = sample_state()
-  var tx = saved_state.fake_tx("ha", Moment.epoch(), Role.coordinator.rank())
-  set_stage(edit before, 4, :open("son"))
-  var after = copy before
-  correct(edit after, 4, :topic, "ha")
-  saved_state.run_rules(before, after, edit tx)
-  expect tx.broken_rule?.text() == "an open case's adviser counts as having heard it"
+  before = sample_with(db => set_stage(edit db, 4, :open("son")))
+  expect broken_rule_in(before, "ha", :coordinator, db => correct(edit db, 4, :topic, "ha"))
+    == "an open case's adviser counts as having heard it"
 }
 
 test "a case has up to eight opposing parties, or else says why it has none" {
@@ -429,14 +427,13 @@ test "a case has up to eight opposing parties, or else says why it has none" {
 
 // Returns the rule that's broken by editing the sample, once its match has this verdict.
 fn broken_rule_after(verdict: Verdict, role: Role, make_edit: fn(edit State)) -> Text? {
-  var before = sample_state(), tx = saved_state.fake_tx("ha", Moment.epoch(), role.rank())
-  decide(edit before, verdict, "ha")
-  if verdict is :same { make_case_2_hungs(edit before) }
-  if verdict is :lapsed { remove_hung(edit before) }
-  var after = copy before
-  make_edit(edit after)
-  saved_state.run_rules(before, after, edit tx)
-  tx.broken_rule.map(rule => "{rule.text()}")
+  before = sample_with(db => {
+    decide(edit db, verdict, "ha")
+    if verdict is :same { make_case_2_hungs(edit db) }
+    if verdict is :lapsed { remove_hung(edit db) }
+  })
+
+  broken_rule_in(before, "ha", role, make_edit)
 }
 
 fn remove_hung(edit db: State) {
