@@ -37,7 +37,7 @@ export mutation take_case(user: User, edit db: State, edit tx: Tx, seen: Seen<Su
   assign(edit db, number, case, user.id, none)
   history.add(edit db, edit tx, number, :taken)
   proof if (old db).cases.row(number) is some(waiting) and db.cases.row(number) is some(taken) {
-    conflicts.taking_raises_no_doubt(old db, db, waiting, taken)
+    conflicts.a_new_holder_raises_no_doubt(old db, db, waiting, taken)
   }
 }
 
@@ -50,7 +50,7 @@ export mutation pass_on(user: User, edit db: State, edit tx: Tx, number: Int, co
   assign(edit db, number, case, colleague_id, user.id)
   history.add(edit db, edit tx, number, :passed(colleague_id))
   proof if (old db).cases.row(number) is some(held) and db.cases.row(number) is some(passed) {
-    conflicts.taking_raises_no_doubt(old db, db, held, passed)
+    conflicts.a_new_holder_raises_no_doubt(old db, db, held, passed)
   }
 }
 

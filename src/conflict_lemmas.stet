@@ -69,12 +69,13 @@ pub proof fn joining_only_affects(person: Text, was: State, joined: State, db: S
   }
 }
 
-pub proof fn taking_raises_no_doubt(was: State, db: State, waiting: Case, taken: Case) {
+// This suits a case that's taken from the queue, and one that's passed on.
+pub proof fn a_new_holder_raises_no_doubt(was: State, db: State, old_case: Case, case: Case) {
   require identical(db.matches, was.matches)
   require every it: Mention { person_at(db, it) == person_at(was, it) }
-  require every place: Int { taken.person(place) == waiting.person(place) }
-  require not is_in_doubt(was, waiting)
-  claim not is_in_doubt(db, taken)
+  require every place: Int { case.person(place) == old_case.person(place) }
+  require not is_in_doubt(was, old_case)
+  claim not is_in_doubt(db, case)
 }
 
 proof fn stays_clear(was: State, db: State, number: Int) {

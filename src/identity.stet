@@ -4,7 +4,9 @@ import calls
 import server/backend { Tx }
 import ../share/terms { Party, Side, caller_place, side_at }
 import ./case { Case, Match, Mention }
-import ./on_file { is_about, is_between, is_of_two_people, is_person, only_people_change, person_at, share_a_match }
+import ./on_file {
+  is_about, is_between, is_of_two_people, is_person, only_people_change, person_at, share_a_match,
+}
 import ./state { State }
 
 pub fn case_of(db: State, mention: Mention) -> Case {

@@ -1,5 +1,7 @@
 // What the server saves. Rows are held in memory, and each change is synced to a log on disk before
 // the reply is sent.
+part checked_rules
+part proved_rules
 part state_rules
 
 import server/members

@@ -5,7 +5,10 @@ import ./case { Case, Match, Mention, Verdict }
 import ./conflicts { has_no_open_case, holders_are_clear }
 import ./history
 import ./identity { mentions_of, person_of }
-import ./on_file { is_between, is_of_two_people, keeps_dismissals_founded, keeps_history, matches_agree, overlooks_nobody_new, party_at }
+import ./on_file {
+  is_between, is_of_two_people, keeps_dismissals_founded, keeps_history, matches_agree,
+  overlooks_nobody_new, party_at,
+}
 import ./state { State }
 
 // Joins the match's two people into one. Returns the cases that this takes from their advisers.
