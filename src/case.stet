@@ -5,7 +5,8 @@ import server/store
 import ../share/terms {
   Absence, NoteText, Opponent, Outcome, Party, Phone, Question, Side, Topic, caller_place,
 }
-import ./spelling
+import ./districts
+import ./names
 
 pub type Stage = waiting | open(adviser: Text) | closed(adviser: Text, outcome: Outcome) | canceled
 
@@ -97,7 +98,7 @@ pub proof fn every_opposing_party_counts(case: Case, person: Text) {
 
 pub spec fn Case.has_name_key(self, key: Str) -> Bool {
   any place: Int {
-    @party(place) is some(party) and spelling.has_key(party.name, key)
+    @party(place) is some(party) and names.has_key(party.name, key)
   }
 }
 
@@ -147,7 +148,7 @@ fn add_names(edit index: store.Index<Text>, case: Case) {
   for done, place in places {
     invariant every it in places[..done] {
       every key: Text {
-        if case.party(it) is some(party) and spelling.has_key(party.name, key) { index.has(key) }
+        if case.party(it) is some(party) and names.has_key(party.name, key) { index.has(key) }
       }
     }
 
@@ -156,7 +157,7 @@ fn add_names(edit index: store.Index<Text>, case: Case) {
 }
 
 fn add_districts(edit index: store.Index<Text>, case: Case) {
-  for party in case.parties() { index.add(spelling.district_key(party.district)) }
+  for party in case.parties() { index.add(districts.key_of(party.district)) }
 }
 
 fn add_opponents(edit index: store.Index<Text>, case: Case) {
@@ -176,10 +177,10 @@ fn add_opponents(edit index: store.Index<Text>, case: Case) {
 
 fn add_name(edit index: store.Index<Text>, name: Str) {
   claim every key: Text {
-    if (old index).has(key) or spelling.has_key(name, key) { index.has(key) }
+    if (old index).has(key) or names.has_key(name, key) { index.has(key) }
   }
 
-  keys = spelling.name_keys(name)
+  keys = names.keys_of(name)
   for done, key in keys {
     invariant every it: Text {
       if (old index).has(it) or keys[..done].has(it) { index.has(it) }

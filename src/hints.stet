@@ -2,9 +2,9 @@
 import server/backend { User }
 import ../share/terms { District, Party }
 import ./access
+import ./districts
 import ./identity
 import ./namesakes { lookalikes }
-import ./spelling
 import ./state { State }
 
 const max_hints = 8
@@ -12,12 +12,12 @@ const max_hints = 8
 // Districts that have been recorded before, each as it was last spelled.
 export query districts(user: User, db: State, typed: District) -> List<Text> {
   access.permit(user, :answer_calls)
-  start = spelling.district_key(typed)
+  start = districts.key_of(typed)
   if start.is_empty() { return [] }
   var found = Map<Text, Text>()
   for row in db.cases.all_by(it => it.district).with_prefix(start) {
     for party in row.value().parties() {
-      key = spelling.district_key(party.district)
+      key = districts.key_of(party.district)
       if key.starts_with(start) { found[key] = party.district }
     }
 

@@ -1,5 +1,7 @@
 // Compares two parties, to find those that a coordinator should look at.
 import ../share/terms { BirthYear, Party }
+import ./districts
+import ./names
 import ./spelling { Word }
 
 // The closest comes first.
@@ -17,7 +19,7 @@ pub fn compare(a: Party, b: Party) -> Likeness {
 
 pub fn may_be_same(a: Party, b: Party) -> Bool {
   // The search looks namesakes up by their keys, so it would miss a pair that had none in common.
-  claim if result { spelling.share_a_key(a.name, b.name) }
+  claim if result { names.share_a_key(a.name, b.name) }
 
   compare(a, b).strength is not :unlike
 }
@@ -30,7 +32,7 @@ pub proof fn it_makes_no_difference_who_called_first(a: Party, b: Party) {
 // Rule 8 in NOTES.md.
 pub proof fn a_title_loses_no_match(plain: Party, titled: Party, other: Party) {
   require titled.birth_year == plain.birth_year, titled.district == plain.district
-  claim if spelling.adds_a_title(spelling.words(plain.name), spelling.words(titled.name))
+  claim if names.adds_a_title(spelling.words(plain.name), spelling.words(titled.name))
       and may_be_same(plain, other) {
     may_be_same(titled, other)
   }
@@ -58,12 +60,11 @@ claim every name: NameLikeness {
 // Two names are as alike as their closest readings. But if both of those leave something out, that
 // may be just what tells the two apart.
 fn compare_names(a: Str, b: Str) -> NameLikeness {
-  claim result is :different or spelling.share_a_key(a, b)
-  claim spelling.readings(a) returns _ and spelling.readings(b) returns _
-  claim (result is not :different)
-    == have_alike_readings(spelling.readings(a), spelling.readings(b))
+  claim result is :different or names.share_a_key(a, b)
+  claim names.readings(a) returns _ and names.readings(b) returns _
+  claim (result is not :different) == have_alike_readings(names.readings(a), names.readings(b))
 
-  (readings, others) = (spelling.readings(a), spelling.readings(b))
+  (readings, others) = (names.readings(a), names.readings(b))
   var closest = NameLikeness.different
   for done, reading in readings {
     invariant (closest is not :different) == have_alike_readings(readings[..done], others)
@@ -75,12 +76,12 @@ fn compare_names(a: Str, b: Str) -> NameLikeness {
 
       var likeness = compare_readings(reading, other)
       if likeness is not :different
-          and spelling.is_shortened(reading, readings)
-          and spelling.is_shortened(other, others) {
+          and names.is_shortened(reading, readings)
+          and names.is_shortened(other, others) {
         likeness = :other_form
       }
 
-      prove if likeness is not :different { spelling.has_key(a, spelling.ends(reading)) }
+      prove if likeness is not :different { names.has_key(a, names.ends(reading)) }
       if Int(likeness) < Int(closest) { closest = likeness }
     }
   }
@@ -96,7 +97,7 @@ spec fn have_alike_readings(some_readings: [List<Word>], others: [List<Word>]) -
 
 // The same family and given names, in either order, and one has all of the other's middle names.
 spec fn are_alike(a: [Word], b: [Word]) -> Bool {
-  spelling.ends(a) == spelling.ends(b) and (has_every_word(a, b) or has_every_word(b, a))
+  names.ends(a) == names.ends(b) and (has_every_word(a, b) or has_every_word(b, a))
 }
 
 spec fn has_every_word(long: [Word], short: [Word]) -> Bool {
@@ -108,11 +109,9 @@ spec fn has_every_word(long: [Word], short: [Word]) -> Bool {
 fn compare_readings(a: [Word], b: [Word]) -> NameLikeness {
   claim (result is not :different) == are_alike(a, b)
   claim result is :different
-    or (spelling.ends(a) returns _
-      and spelling.ends(b) returns _
-      and spelling.ends(a) == spelling.ends(b))
+    or (names.ends(a) returns _ and names.ends(b) returns _ and names.ends(a) == names.ends(b))
 
-  if spelling.ends(a) != spelling.ends(b) { return :different }
+  if names.ends(a) != names.ends(b) { return :different }
   (bare_a, bare_b) = (a.map(word => word.bare), b.map(word => word.bare))
   if bare_a == bare_b {
     if a.map(word => word.marked) == b.map(word => word.marked) { return :same }
@@ -142,12 +141,12 @@ fn compare_years(a: BirthYear?, b: BirthYear?) -> Clue {
 }
 
 fn compare_districts(a: Str, b: Str) -> Clue {
-  (first, second) = (spelling.district_key(a), spelling.district_key(b))
+  (first, second) = (districts.key_of(a), districts.key_of(b))
   if first.is_empty() or second.is_empty() { return :unknown }
-  if spelling.says_unknown(a) or spelling.says_unknown(b) { return :unknown }
+  if districts.says_unknown(a) or districts.says_unknown(b) { return :unknown }
   if first == second {
     // What comes first may be a ward or a province, or a name that two provinces have.
-    (rest_of_a, rest_of_b) = (spelling.key_after_comma(a), spelling.key_after_comma(b))
+    (rest_of_a, rest_of_b) = (districts.key_after_comma(a), districts.key_after_comma(b))
     are_compatible = rest_of_a.is_empty() or rest_of_b.is_empty() or rest_of_a == rest_of_b
     return if are_compatible { :same } else { :close }
   }
@@ -156,9 +155,5 @@ fn compare_districts(a: Str, b: Str) -> Clue {
   if first.starts_with("{second} ") or second.starts_with("{first} ") { return :close }
 
   // Or each may have it in another spelling, or one may be a whole address.
-  if spelling.mentions_district(a, b) or spelling.mentions_district(b, a) {
-    :close
-  } else {
-    :different
-  }
+  if districts.mentions(a, b) or districts.mentions(b, a) { :close } else { :different }
 }

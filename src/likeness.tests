@@ -1,60 +1,62 @@
 import random
 import unicode
 
-fn names(a: Str, b: Str) -> NameLikeness {
+fn name_clue(a: Str, b: Str) -> NameLikeness {
   likeness = compare(Party { name: a }, Party { name: b }).name
 
   // The search finds namesakes by their keys, so it would miss a pair that had none in common.
   if likeness is not :different {
-    expect spelling.name_keys(a).any(key => spelling.name_keys(b).has(key))
+    expect names.keys_of(a).any(key => names.keys_of(b).has(key))
   }
 
   likeness
 }
 
 test "case, spacing and the way that accents are typed make no difference" {
-  expect names("Nguyễn Văn An", "  NGUYỄN  văn\u{a0}An. ") is :same
-  expect names("Nguyễn Văn An", "Nguye\u{302}\u{303}n Va\u{306}n A\u{200b}n") is :same
-  expect names("Lê Thị Hòa", "Lê Thị Hoà") is :same
-  expect names("H'Hen Niê", each("H’Hen Niê", "H Hen Niê", "HHen Niê")) is :same
-  expect names("Vũ Thúy", "Vũ Thuý") is :same
-  expect names("Đỗ Mỹ Lệ", "\u{d0}ỗ Mĩ Lệ") is :same
-  expect names("Ông Trần Văn Hùng", "Trần Văn Hùng") is :same
+  expect name_clue("Nguyễn Văn An", "  NGUYỄN  văn\u{a0}An. ") is :same
+  expect name_clue("Nguyễn Văn An", "Nguye\u{302}\u{303}n Va\u{306}n A\u{200b}n") is :same
+  expect name_clue("Lê Thị Hòa", "Lê Thị Hoà") is :same
+  expect name_clue("H'Hen Niê", each("H’Hen Niê", "H Hen Niê", "HHen Niê")) is :same
+  expect name_clue("Vũ Thúy", "Vũ Thuý") is :same
+  expect name_clue("Đỗ Mỹ Lệ", "\u{d0}ỗ Mĩ Lệ") is :same
+  expect name_clue("Ông Trần Văn Hùng", "Trần Văn Hùng") is :same
 }
 
 test "a name without its accents is told from one with other accents" {
-  expect names("Đặng Thị Phượng", "Dang Thi Phuong") is :without_accents
-  expect names("Trần Van Hùng", "Tran Văn Hùng") is :without_accents
-  expect names("Trần Văn Hùng", "Trần Văn Hưng") is :other_accents
-  expect names("Vũ Thúy", "Vũ Thủy") is :other_accents
+  expect name_clue("Đặng Thị Phượng", "Dang Thi Phuong") is :without_accents
+  expect name_clue("Trần Van Hùng", "Tran Văn Hùng") is :without_accents
+  expect name_clue("Trần Văn Hùng", "Trần Văn Hưng") is :other_accents
+  expect name_clue("Vũ Thúy", "Vũ Thủy") is :other_accents
 }
 
 test "a middle name may be left out, but not be another" {
-  expect names("Nguyễn Thị Lan", each("Nguyễn Lan", "Lan Nguyen", "Nguyễn Thị Ngọc Lan"))
+  expect name_clue("Nguyễn Thị Lan", each("Nguyễn Lan", "Lan Nguyen", "Nguyễn Thị Ngọc Lan"))
     is :other_form
-  expect names("Nguyễn Thị An", each("Nguyễn Văn An", "Nguyễn Thị Anh", "Nguyễn Thị An Hà"))
+  expect name_clue("Nguyễn Thị An", each("Nguyễn Văn An", "Nguyễn Thị Anh", "Nguyễn Thị An Hà"))
     is :different
 }
 
 test "names with titles are as alike as their closest readings" {
-  expect names("Cô Nguyễn Thị Lan", "Nguyễn Thị Lan") is :same
-  expect names("Cô Nguyễn Thị Lan", each("Co Nguyễn Thị Lan", "nguyen thi lan")) is :without_accents
-  expect names("Cô Nguyễn Thị Lan", each("Dì Nguyễn Lan", "di nguyen thi lan")) is :other_form
-  expect names("Chị H'Hen Niê", "HHen Niê") is :same and names("Chị HHen Niê", "H'Hen Niê") is :same
-  expect names("Ông Ông Văn Nam", "Ông Văn Nam") is :same
+  expect name_clue("Cô Nguyễn Thị Lan", "Nguyễn Thị Lan") is :same
+  expect name_clue("Cô Nguyễn Thị Lan", each("Co Nguyễn Thị Lan", "nguyen thi lan"))
+    is :without_accents
+  expect name_clue("Cô Nguyễn Thị Lan", each("Dì Nguyễn Lan", "di nguyen thi lan")) is :other_form
+  expect name_clue("Chị H'Hen Niê", "HHen Niê") is :same
+    and name_clue("Chị HHen Niê", "H'Hen Niê") is :same
+  expect name_clue("Ông Ông Văn Nam", "Ông Văn Nam") is :same
 }
 
-fn districts(a: Str, b: Str) -> Clue {
+fn district_clue(a: Str, b: Str) -> Clue {
   compare(Party { name: "An", district: a }, Party { name: "An", district: b }).district
 }
 
 test "a district is the same however it's written" {
-  expect districts("Đống Đa", each("dong da", "Q. Đống Đa", "Quận Đống Đa, Hà Nội")) is :same
-  expect districts("Quận 1", each("Q1", "q.1", "1")) is :same
-  expect districts("Quan Hóa", "Huyện Quan Hoá") is :same
-  expect districts("Đống Đa", "Đống Đa - Hà Nội") is :close
-  expect districts("Quận 1", "Quận 10") is :different
-  expect districts(each("Ba Vì", ""), " ") is :unknown
+  expect district_clue("Đống Đa", each("dong da", "Q. Đống Đa", "Quận Đống Đa, Hà Nội")) is :same
+  expect district_clue("Quận 1", each("Q1", "q.1", "1")) is :same
+  expect district_clue("Quan Hóa", "Huyện Quan Hoá") is :same
+  expect district_clue("Đống Đa", "Đống Đa - Hà Nội") is :close
+  expect district_clue("Quận 1", "Quận 10") is :different
+  expect district_clue(each("Ba Vì", ""), " ") is :unknown
 }
 
 // Each row has the ways of writing one district, and then its province.
@@ -88,7 +90,7 @@ fn ways_to_write(place: Int) -> List<Text> {
 test "no way of writing a district makes it another, or makes two of one province alike" {
   (one, other) = (each(0..places.size), each(0..places.size))
   for a in ways_to_write(one) {
-    for b in ways_to_write(other) { expect (districts(a, b) is :different) == (one != other) }
+    for b in ways_to_write(other) { expect (district_clue(a, b) is :different) == (one != other) }
   }
 }
 
@@ -97,7 +99,9 @@ test "a district is found after its ward or its province" {
   (spellings, provinces) = places[place]
   for before in provinces.map(it => "{it}, ") + ["Phường 7, ", "xa Tan Linh - ", "P.Láng Hạ "] {
     for district in spellings {
-      for way in ways_to_write(place) { expect districts(before + district, way) is not :different }
+      for way in ways_to_write(place) {
+        expect district_clue(before + district, way) is not :different
+      }
     }
   }
 }
@@ -122,7 +126,7 @@ test "addresses that start alike are the same district unless they go on differe
     List.filled_by(20, _ => List.filled_by(1 + rng.below(3), _ => rng.below(address_parts.size)))
   for a in drawn {
     for b in drawn {
-      said = districts(write_address(a, edit rng), write_address(b, edit rng))
+      said = district_clue(write_address(a, edit rng), write_address(b, edit rng))
       if a[0] != b[0] {
         expect said is not :same
       } else {
@@ -133,7 +137,7 @@ test "addresses that start alike are the same district unless they go on differe
 }
 
 test "a district of one word ends at its punctuation" {
-  expect districts("Vinh - Nghệ An", each("TP Vinh (NA)", "Vinh/tỉnh Nghệ An")) is :close
+  expect district_clue("Vinh - Nghệ An", each("TP Vinh (NA)", "Vinh/tỉnh Nghệ An")) is :close
 }
 
 test "no way of saying that a district isn't known rules out any place" {
@@ -144,7 +148,7 @@ test "no way of saying that a district isn't known rules out any place" {
       for (before, after) in [("", ""), (" ", "."), ("(", ")"), (", ", "?!")] {
         typed = before + letters.replace(" ", gap) + after
         for other in ["Ba Vì", "Q1 TPHCM", "Không rõ", typed] {
-          expect districts(typed, other) is :unknown and districts(other, typed) is :unknown
+          expect district_clue(typed, other) is :unknown and district_clue(other, typed) is :unknown
         }
       }
     }
@@ -152,7 +156,7 @@ test "no way of saying that a district isn't known rules out any place" {
 }
 
 test "a district that says more than that it isn't known is still compared" {
-  expect districts(each("Không rõ, Hà Nội", "Chưa rõ xã, Gò Vấp", "Rõ"), "Ba Vì") is :different
+  expect district_clue(each("Không rõ, Hà Nội", "Chưa rõ xã, Gò Vấp", "Rõ"), "Ba Vì") is :different
 }
 
 // Earlier releases asked only whether one key starts with the other.
@@ -165,8 +169,8 @@ test "no two districts that once counted as alike are now different" (seed: u32)
 
   for a in drawn {
     for b in drawn {
-      if "{spelling.district_key(a)} ".starts_with("{spelling.district_key(b)} ") {
-        expect districts(a, b) is not :different and districts(b, a) is not :different
+      if "{districts.key_of(a)} ".starts_with("{districts.key_of(b)} ") {
+        expect district_clue(a, b) is not :different and district_clue(b, a) is not :different
       }
     }
   }

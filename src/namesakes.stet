@@ -4,11 +4,11 @@ import ../share/terms { Party }
 import ./case { Match, Mention }
 import ./identity { compared_with, party_of, person_of }
 import ./likeness
+import ./names
 import ./on_file {
   agrees, are_compared, are_namesakes, is_person, is_searched_for, only_suggests,
   overlooks_nobody_new, party_at, person_at, resembles, share_a_match,
 }
-import ./spelling
 import ./state { State }
 
 // The parties in any case who might be this one, the likeliest and then the newest first.
@@ -50,12 +50,12 @@ fn lookalikes_in(db: State, party: Party, case_number: Int) -> List<Mention> {
 // The numbers of the cases that share a key with this name, each once and the newest first.
 fn cases_to_compare(db: State, name: Str) -> List<Int> {
   claim every it: Mention {
-    if party_at(db, it) is some(party) and spelling.share_a_key(name, party.name) {
+    if party_at(db, it) is some(party) and names.share_a_key(name, party.name) {
       result.has(it.case_number)
     }
   }
 
-  keys = spelling.name_keys(name)
+  keys = names.keys_of(name)
   var numbers = List<Int>()
   for done, key in keys {
     invariant every it in keys[..done] {
@@ -69,14 +69,14 @@ fn cases_to_compare(db: State, name: Str) -> List<Int> {
 
   prove every it: Mention {
     every key in keys {
-      if party_at(db, it) is some(party) and spelling.has_key(party.name, key) {
+      if party_at(db, it) is some(party) and names.has_key(party.name, key) {
         has_key(db, it.case_number, key)
       }
     }
   }
 
   prove every it: Mention {
-    if party_at(db, it) is some(party) and spelling.share_a_key(name, party.name) {
+    if party_at(db, it) is some(party) and names.share_a_key(name, party.name) {
       numbers.has(it.case_number)
     }
   }
