@@ -54,7 +54,7 @@ fn is_one_letter(word: Word) -> Bool {
   word.bare.char_count() == 1 and word.bare.chars.all(unicode.is_letter)
 }
 
-// "H'Hen" may be typed as "H Hen" or as "HHen", so it's read both as two words and as one.
+// "H'Hen" is read both as two words and as one.
 fn spacings(name: [Word]) -> List<List<Word>> {
   closed = closed_up(name)
   if closed == name { [name] } else { [name, closed] }

@@ -4,7 +4,7 @@ import server/backend { User }
 import ./access
 import ./case { Case }
 import ./cases { Summary }
-import ./spelling
+import ./spelling { Compound }
 import ./state { State }
 
 // The longest name and district fit in this. The rest is ignored, since each case is tried against
@@ -13,7 +13,7 @@ const max_search_bytes = 1_000
 
 // An adviser searches only the cases that they hold.
 export query find(user: User, db: State, query: Query) -> ServerPage<Summary> {
-  words = spelling.word_groups(query.search.first_bytes(max_search_bytes))
+  words = spelling.compounds(query.search.first_bytes(max_search_bytes))
   (statuses, topics) = (query.filter_values("status"), query.filter_values("topic"))
   var numbers = List<Int>()
   for row in db.cases.all() {
@@ -36,9 +36,8 @@ export query find(user: User, db: State, query: Query) -> ServerPage<Summary> {
 const min_phone_digits = 4
 
 // The words have to be in one party's name and district, or else be the case's or phone's number.
-// One with an apostrophe counts both whole and in its parts, on either side.
-fn has_words(db: State, user: User, number: Int, case: Case, words: [List<Text>]) -> Bool {
-  typed = words.flatten().join("")
+fn has_words(db: State, user: User, number: Int, case: Case, words: [Compound]) -> Bool {
+  typed = words.map(word => word.whole()).join("")
   if typed.bytes.all(byte => byte.is_digit()) {
     phone = access.inquiry(db, user, number)?.phone else ""
     digits = phone.bytes.filter(byte => byte.is_digit())
@@ -46,12 +45,7 @@ fn has_words(db: State, user: User, number: Int, case: Case, words: [List<Text>]
   }
 
   case.parties().any(party => {
-    groups = spelling.word_groups("{party.name} {party.district}")
-    saved = groups.flatten() + groups.filter(parts => parts.size > 1).map(parts => parts.join(""))
-    words.all(parts => {
-      parts.all(part => starts_any(part, saved)) or starts_any(parts.join(""), saved)
-    })
+    findable = spelling.findable_words("{party.name} {party.district}")
+    words.all(word => word.is_found_in(findable))
   })
 }
-
-fn starts_any(typed: Str, saved: [Text]) -> Bool { saved.any(it => it.starts_with(typed)) }

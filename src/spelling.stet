@@ -39,22 +39,12 @@ pub fn words(text: Str) -> List<Word> {
 
 pub fn bare_words(text: Str) -> List<Text> { words(text).map(word => word.bare) }
 
-// The bare words, with those that apostrophes join kept together, so "H'Hen Niê" has two groups.
-pub fn word_groups(text: Str) -> List<List<Text>> {
-  var groups = List<List<Text>>()
-  for word in words(text.replace(letter_apostrophe, "'")) {
-    start = if word.follows_apostrophe { groups.pop() else [] } else { [] }
-    groups.push(start + [word.bare])
+fn usual_gap(c: Char) -> Str {
+  match c {
+    '(' => " ( "
+    ')' => " ) "
+    else => if is_apostrophe(c) { "'" } else { " " }
   }
-
-  groups
-}
-
-table usual_gap(c: Char) -> Str {
-  '\'' or '’' or '‘' or '`' => "'"
-  '('                       => " ( "
-  ')'                       => " ) "
-  else                      => " "
 }
 
 table usual_letter(c: Char) -> Char {
@@ -80,7 +70,13 @@ fn is_tone_mark(c: Char) -> Bool {
   c is '\u{300}' | '\u{301}' | '\u{303}' | '\u{309}' | '\u{323}'
 }
 
-// Unicode counts this apostrophe as a letter.
+// ## Apostrophes
+// "H'Hen" may also be typed as "H Hen" or as "HHen". So `words` reads it as two words, and marks
+// the second, and what's below lets a name or a search read it as one too.
+
+fn is_apostrophe(c: Char) -> Bool { c is '\'' | '’' | '‘' | '`' }
+
+// Unicode counts this one as a letter, so `words` leaves it inside its word.
 const letter_apostrophe = "\u{2bc}"
 
 // Joins the words on each side of an apostrophe, and drops any accent that's on no letter.
@@ -99,3 +95,36 @@ pub fn closed_up(name: [Word]) -> List<Word> {
 
   closed
 }
+
+// The bare words that apostrophes join, or else a single one. "H'Hen Niê" has two compounds.
+pub type Compound { parts: List<Text> }
+
+pub fn compounds(text: Str) -> List<Compound> {
+  var found = List<Compound>()
+  for word in words(text.replace(letter_apostrophe, "'")) {
+    if not word.follows_apostrophe { found.push(Compound { parts: [] }) }
+    found[found.size - 1].parts.push(word.bare)
+  }
+
+  found
+}
+
+pub fn Compound.whole(self) -> Text { @parts.join("") }
+
+// Every word that a search may find in this text, which has each compound both in parts and whole.
+pub fn findable_words(text: Str) -> List<Text> {
+  var found = List<Text>()
+  for compound in compounds(text) {
+    found.extend(compound.parts)
+    if compound.parts.size > 1 { found.push(compound.whole()) }
+  }
+
+  found
+}
+
+// Whether each of its parts starts one of these words, or else the whole of it does.
+pub fn Compound.is_found_in(self, findable: [Text]) -> Bool {
+  @parts.all(part => starts_any(part, findable)) or starts_any(@whole(), findable)
+}
+
+fn starts_any(typed: Str, findable: [Text]) -> Bool { findable.any(it => it.starts_with(typed)) }
