@@ -16,9 +16,20 @@ pub fn key_of(district: Str) -> Text {
   key
 }
 
-// The same for the parts of an address that `key_of` leaves out. It's empty if there are
-// none.
-pub fn key_after_comma(address: Str) -> Text {
+// Whether two keys are the same, or one only goes on further, as that of "Đống Đa - Hà Nội" does.
+pub fn keys_start_alike(a: Str, b: Str) -> Bool {
+  a == b or a.starts_with("{b} ") or b.starts_with("{a} ")
+}
+
+// What comes first may be a ward or a province, or a name that two provinces have. So two addresses
+// with one key may still be told apart, if both go on.
+pub fn differ_after_comma(a: Str, b: Str) -> Bool {
+  (rest_of_a, rest_of_b) = (key_after_comma(a), key_after_comma(b))
+  not rest_of_a.is_empty() and not rest_of_b.is_empty() and rest_of_a != rest_of_b
+}
+
+// It's empty if nothing follows a comma.
+fn key_after_comma(address: Str) -> Text {
   rest = address.cut(',').1 else return ""
   rest.split(',').list().map(key_of).filter(key => not key.is_empty()).join(" ")
 }

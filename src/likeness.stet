@@ -57,8 +57,7 @@ claim every name: NameLikeness {
   }
 }
 
-// Two names are as alike as their closest readings. But if both of those leave something out, that
-// may be just what tells the two apart.
+// Two names are as alike as their closest readings.
 fn compare_names(a: Str, b: Str) -> NameLikeness {
   claim result is :different or names.share_a_key(a, b)
   claim names.readings(a) returns _ and names.readings(b) returns _
@@ -74,13 +73,7 @@ fn compare_names(a: Str, b: Str) -> NameLikeness {
         == (have_alike_readings(readings[..done], others)
           or any it in others[..tried] { are_alike(reading, it) })
 
-      var likeness = compare_readings(reading, other)
-      if likeness is not :different
-          and names.is_shortened(reading, readings)
-          and names.is_shortened(other, others) {
-        likeness = :other_form
-      }
-
+      likeness = compare_in_context(reading, readings, other, others)
       prove if likeness is not :different { names.has_key(a, names.ends(reading)) }
       if Int(likeness) < Int(closest) { closest = likeness }
     }
@@ -89,21 +82,18 @@ fn compare_names(a: Str, b: Str) -> NameLikeness {
   closest
 }
 
-spec fn have_alike_readings(some_readings: [List<Word>], others: [List<Word>]) -> Bool {
-  any reading in some_readings {
-    any other in others { are_alike(reading, other) }
-  }
-}
-
-// The same family and given names, in either order, and one has all of the other's middle names.
-spec fn are_alike(a: [Word], b: [Word]) -> Bool {
-  names.ends(a) == names.ends(b) and (has_every_word(a, b) or has_every_word(b, a))
-}
-
-spec fn has_every_word(long: [Word], short: [Word]) -> Bool {
-  every word in short {
-    any it in long { it.bare == word.bare }
-  }
+// Compares two readings, given all that each name has. If both leave something out, that may be
+// just what tells the two people apart, as in "Ông Lê Nam" and "Bà Lê Nam".
+fn compare_in_context(
+  a: [Word],
+  all_of_a: [List<Word>],
+  b: [Word],
+  all_of_b: [List<Word>],
+) -> NameLikeness {
+  likeness = compare_readings(a, b)
+  if likeness is :different { return :different }
+  are_both_shortened = names.is_shortened(a, all_of_a) and names.is_shortened(b, all_of_b)
+  if are_both_shortened { :other_form } else { likeness }
 }
 
 fn compare_readings(a: [Word], b: [Word]) -> NameLikeness {
@@ -144,16 +134,28 @@ fn compare_districts(a: Str, b: Str) -> Clue {
   (first, second) = (districts.key_of(a), districts.key_of(b))
   if first.is_empty() or second.is_empty() { return :unknown }
   if districts.says_unknown(a) or districts.says_unknown(b) { return :unknown }
-  if first == second {
-    // What comes first may be a ward or a province, or a name that two provinces have.
-    (rest_of_a, rest_of_b) = (districts.key_after_comma(a), districts.key_after_comma(b))
-    are_compatible = rest_of_a.is_empty() or rest_of_b.is_empty() or rest_of_a == rest_of_b
-    return if are_compatible { :same } else { :close }
-  }
+  if first == second and not districts.differ_after_comma(a, b) { return :same }
+  if districts.keys_start_alike(first, second) { return :close }
 
-  // One may have its province too, as "Đống Đa - Hà Nội" does.
-  if first.starts_with("{second} ") or second.starts_with("{first} ") { return :close }
-
-  // Or each may have it in another spelling, or one may be a whole address.
+  // Each may have its province in another spelling, or one may be a whole address.
   if districts.mentions(a, b) or districts.mentions(b, a) { :close } else { :different }
+}
+
+// ## Words for the claims above
+
+spec fn have_alike_readings(some_readings: [List<Word>], others: [List<Word>]) -> Bool {
+  any reading in some_readings {
+    any other in others { are_alike(reading, other) }
+  }
+}
+
+// The same family and given names, in either order, and one has all of the other's middle names.
+spec fn are_alike(a: [Word], b: [Word]) -> Bool {
+  names.ends(a) == names.ends(b) and (has_every_word(a, b) or has_every_word(b, a))
+}
+
+spec fn has_every_word(long: [Word], short: [Word]) -> Bool {
+  every word in short {
+    any it in long { it.bare == word.bare }
+  }
 }
