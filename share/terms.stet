@@ -22,8 +22,11 @@ pub fn side_at(place: Int) -> Side {
 
 pub const max_opponents = 8
 
-// A form gives a new row a place that no party has, and the server then gives it the next one.
 pub data Opponent { key place: Int, party: Party }
+
+// A form's new row has this place or a lower one, which no saved party can have. The server then
+// gives it the next real one.
+pub const unsaved_place = -1
 
 // What a case says while it has no opposing party.
 pub type Absence = nobody | name_not_known

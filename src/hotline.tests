@@ -1,7 +1,7 @@
 // The team, the callers and the steps that the scenes share.
 import calls { Edit, Seen }
 import server/scenarios { TestClient }
-import ../share/terms { Absence, Opponent, Party }
+import ../share/terms { Absence, Opponent, Party, unsaved_place }
 import ./account { signed_in }
 import ./advising
 import ./cases { Summary }
@@ -97,7 +97,7 @@ pub fn correct(client: TestClient, number: Int, change: fn(edit CallDetails)) {
   _ = client.send(Server.intake.correct(number, Edit.of(was, now)))
 }
 
-pub fn new_row(party: Party) -> Opponent { Opponent { place: 0, party } }
+pub fn new_row(party: Party) -> Opponent { Opponent { place: unsaved_place, party } }
 
 pub fn Team.opponents(self, number: Int) -> List<Party> {
   @summary(number).opponents.map(it => it.party)

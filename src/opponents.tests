@@ -129,6 +129,16 @@ test "a correction can't swap two parties by reordering them, or list one twice"
   })
 }
 
+test "a row is new if no opposing party has its place, and gets the next one" with scenarios {
+  play(() => {
+    team = new_team()
+    row = Opponent { place: each(-1, 0, 9), party: ha }
+    correct(team.hoa, team.record(lan, hung), it => it.opponents.push(row))
+    expect team.summary(1).opponents
+      == [Opponent { place: 1, party: hung }, Opponent { place: 2, party: ha }]
+  })
+}
+
 test "a correction that was opened before a party was added is refused" with scenarios {
   play(() => {
     team = new_team()

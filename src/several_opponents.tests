@@ -138,6 +138,7 @@ test "the form starts with one opposing party, and shows namesakes for each"
     team = new_team()
     _ = team.record(hung, ha)
     tab = team.hoa.open_tab("/new-call")
+    expect tab.is_focused("Caller's full name")
     tab.type("Caller's full name", "Nguyễn Thị Lan")
     tab.type("Question", "Whose land is it?")
     tab.type("Opposing party's full name", "tran van hung")

@@ -6,7 +6,7 @@ import icons { Icon }
 import messages { translate }
 import router
 import widgets/combobox
-import ../../share/terms { Absence, District, Party, Side, Topic, max_opponents }
+import ../../share/terms { Absence, District, Party, Side, Topic, max_opponents, unsaved_place }
 import ../../src/hints
 import ../../src/intake { CallDetails }
 import ./layout { Field }
@@ -58,13 +58,18 @@ pub view CallFields(edit call: Draft<CallDetails>, shows_namesakes: Bool = false
   </div>
 }
 
-// Saved parties count up from 1, so a new row can't be taken for one that someone else adds.
-fn add_row(edit call: Draft<CallDetails>) {
-  call.opponents.add().place.set(-Random.below(1 << 50))
+// Returns the row's place. That's also its key, so it's random, and won't be one that another row
+// has or once had.
+fn add_row(edit call: Draft<CallDetails>) -> Int {
+  place = unsaved_place - 1 - Random.below(1 << 50)
+  call.opponents.add().place.set(place)
   call.absence.set(none)
+  place
 }
 
 view OpponentFields(edit call: Draft<CallDetails>, shows_namesakes: Bool) {
+  var just_added: Int? = none  // The place of the row that takes the focus as it appears.
+
   <div class="stack">
     for i, row in @call.opponents {
       title = words.opponent_title(i, @call.opponents.size)
@@ -75,7 +80,7 @@ view OpponentFields(edit call: Draft<CallDetails>, shows_namesakes: Bool) {
           side={:opponent}
           party={edit @call.opponents[i].party}
           shows_namesakes={shows_namesakes}
-          has_focus={(row.place.value() else 0) < 0}
+          has_focus={row.place.value() == @just_added}
         />
         <button
           type="button"
@@ -106,7 +111,7 @@ view OpponentFields(edit call: Draft<CallDetails>, shows_namesakes: Bool) {
     }
     if @call.opponents.size < max_opponents {
       <div>
-        <button type="button" on.click={add_row(edit @call)}>
+        <button type="button" on.click={@just_added = add_row(edit @call)}>
           <Icon name={icons.plus}/>{translate("Add an opposing party")}
         </button>
       </div>

@@ -2,13 +2,15 @@
 import editing { Draft }
 import messages { translate }
 import router
+import ../../share/terms { unsaved_place }
 import ../../src/intake { CallDetails }
 import ./call_fields { CallFields }
 import ./layout { Shell }
 import ./words
 
 view NewCall() at "/new-call" in Shell {
-  var draft = Draft<CallDetails>.blank().preset((edit new) => new.opponents.add().place.set(1))
+  var draft =
+    Draft<CallDetails>.blank().preset((edit new) => new.opponents.add().place.set(unsaved_place))
 
   <title>{translate("New call")}</title>
   <header>
