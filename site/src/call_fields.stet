@@ -166,9 +166,7 @@ view Namesakes(party: Party) {
       <strong>{say(:on_file(found.size))}</strong>
       <ul>
         for i, namesake in found[..min(found.size, max_namesakes_shown)] key i {
-          <li>
-            "{namesake.name} · {words.particulars(namesake) else translate("No birth year or district")}"
-          </li>
+          <li>{words.party_line(namesake)}</li>
         }
       </ul>
     </div>

@@ -41,7 +41,7 @@ view PartyCard(side: Side, title: Str, party: Party) {
   <div class="party {side.name}">
     <h2 class="eyebrow">{title}</h2>
     <p class="party-name">{party.name}</p>
-    <p class="muted">{words.particulars(party) else translate("No birth year or district")}</p>
+    <p class="muted">{words.particulars(party)}</p>
   </div>
 }
 

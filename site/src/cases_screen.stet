@@ -84,6 +84,6 @@ view OpponentsCell(case: Summary) {
 
 view PartyCell(party: Party) {
   <div class="two-lines">
-    <strong>{party.name}</strong><small>{words.particulars(party) else ""}</small>
+    <strong>{party.name}</strong><small>{words.known_particulars(party) else ""}</small>
   </div>
 }

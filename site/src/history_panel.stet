@@ -1,7 +1,6 @@
 // What has happened to a case.
 import locale
 import messages { translate }
-import ../../share/terms { Party }
 import ../../src/case { FormerParty }
 import ../../src/history { Line }
 import ./words
@@ -41,12 +40,8 @@ pub view History(number: Int) {
   </section>
 }
 
-fn describe_party(party: Party) -> Text {
-  "{party.name} · {words.particulars(party) else translate("No birth year or district")}"
-}
-
 fn describe_former(former: FormerParty) -> Text {
-  party = describe_party(former.party)
+  party = words.party_line(former.party)
   say(if former.side is :caller { :caller_was(party) } else { :opponent_was(party) })
 }
 
@@ -54,8 +49,8 @@ fn describe(line: Line) -> Text {
   match line.what {
     :recorded => translate("Call recorded")
     :corrected => translate("Details corrected")
-    :opponent_added(party) => say(:added(describe_party(party)))
-    :opponent_removed(party) => say(:removed(describe_party(party)))
+    :opponent_added(party) => say(:added(words.party_line(party)))
+    :opponent_removed(party) => say(:removed(words.party_line(party)))
     :match_confirmed(number) => say(:confirmed("{number}"))
     :match_dismissed(number) => say(:dismissed("{number}"))
     :match_reopened(number) => say(:reopened("{number}"))

@@ -104,7 +104,7 @@ view AppearanceCard(seen: Appearance, other_cases: List<Int>) {
     if seen.is_removed {
       <p><span class="badge warning">{translate("Removed from the case")}</span></p>
     }
-    <p>{words.particulars(seen.party) else translate("No birth year or district")}</p>
+    <p>{words.particulars(seen.party)}</p>
     <p class="context muted">"{context(seen)}: “{seen.question}”"</p>
     if not other_cases.is_empty() {
       <p class="context muted">

@@ -23,12 +23,18 @@ pub fn adviser(name: Str) -> Text { say(:adviser(name)) }
 pub fn passed_by(name: Str) -> Text { say(:passed_by(name)) }
 
 // Whichever of a party's birth year and district are known.
-pub fn particulars(party: Party) -> Text? {
+pub fn known_particulars(party: Party) -> Text? {
   var known = List<Text>()
   if party.birth_year is some(year) { known.push(say(:born("{year}"))) }
   if not party.district.is_blank() { known.push(party.district) }
   if known.is_empty() { none } else { known.join(" · ") }
 }
+
+pub fn particulars(party: Party) -> Text {
+  known_particulars(party) else translate("No birth year or district")
+}
+
+pub fn party_line(party: Party) -> Text { "{party.name} · {particulars(party)}" }
 
 pub fn role_name(role: Role) -> Text {
   match role {
