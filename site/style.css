@@ -56,13 +56,13 @@ form.call { max-width: none }
 .sign-in { width: 100% }
 /* A browser shows a modal dialog even if what it's in is hidden. Stet's notices may quote what was
    typed, and they and the toasts move into whichever dialog is on top. */
-.signed-out, .signed-out dialog { visibility: hidden }
-:is(.signed-out, .sign-in-again) :is(#notices, [popover]),
-.signed-out ~ #notices { display: none !important }
-.sign-in-again { width: 26rem; border: 0; background: none; box-shadow: none }
-.sign-in-again[open] { display: grid; gap: 1rem }
-.sign-in-again > .row { order: -1 }
-.sign-in-again::backdrop { background: var(--background) }
+.covered, .covered dialog { visibility: hidden }
+:is(.covered, .screen-cover) :is(#notices, [popover]),
+.covered ~ #notices { display: none !important }
+.screen-cover { width: 26rem; border: 0; background: none; box-shadow: none }
+.screen-cover[open] { display: grid; gap: 1rem }
+.screen-cover > .row { order: -1 }
+.screen-cover::backdrop { background: var(--background) }
 
 /* The two sides of a dispute keep their colors on every screen. */
 .caller { --side: var(--caller) }

@@ -52,7 +52,7 @@ pub fn show() {
 pub view Cover() {
   var problem: Text? = none  // Stet would put this among its notices, which are hidden.
 
-  <dialog aria-label={translate("Hidden screen")} class="sign-in-again" on.cancel={}>
+  <dialog aria-label={translate("Hidden screen")} class="screen-cover" on.cancel={}>
     <div class="card stack">
       <p>{translate("This screen is hidden, because nobody has used it for an hour.")}</p>
       <button

@@ -12,15 +12,31 @@ import ./idle
 import ./sign_in { SignInAgain }
 import ./words
 
+// Why a screen is out of sight, behind a dialog.
+type Covering = session_ended | left_unused
+
 // Goes around every screen. A hotline's computers are shared, so nothing typed is stored on them.
 pub view Layout(children: view()) {
+  live covering: Covering? = if Server.session_ended {
+    :session_ended
+  } else if idle.is_hidden {
+    :left_unused
+  } else {
+    none
+  }
+
   <title>"Never Both Sides"</title>
-  if Server.session_ended { <SignInAgain/> } else if idle.is_hidden { <idle.Cover/> }
+  if @covering is some(covering) {
+    match covering {
+      :session_ended => <SignInAgain/>
+      :left_unused => <idle.Cover/>
+    }
+  }
 
   // An invisible screen keeps its typing and its scroll position. One that has just woken hides as
   // a press begins, so that the press can't open a dialog over the cover, or land on its button.
   <div
-    class.signed-out={Server.session_ended or idle.is_hidden}
+    class.covered={@covering is not none}
     data-never-store=""
     role="presentation"
     on.pointerdown={_ = idle.hide_if_unused()}
@@ -32,10 +48,13 @@ pub view Layout(children: view()) {
   </div>
 
   // The last title wins, and the screen's may be private.
-  if Server.session_ended {
-    <title>{translate("Sign in again")}</title>
-  } else if idle.is_hidden {
-    <title>{translate("Hidden screen")}</title>
+  if @covering is some(covering) { <title>{covering.title()}</title> }
+}
+
+fn Covering.title(self) -> Text {
+  match self {
+    :session_ended => translate("Sign in again")
+    :left_unused => translate("Hidden screen")
   }
 }
 

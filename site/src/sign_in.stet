@@ -29,7 +29,7 @@ pub view SignInForm() {
 // For a session that ends while a screen is open. The same member signs in with no reload.
 pub view SignInAgain() {
   // Escape does nothing, since there's no screen to go back to.
-  <dialog aria-label={translate("Sign in again")} class="sign-in-again" on.cancel={}>
+  <dialog aria-label={translate("Sign in again")} class="screen-cover" on.cancel={}>
     <SignInForm/>
 
     // This follows the form so that it doesn't get the focus, where a typed space would press it.
