@@ -7,7 +7,7 @@ import ./advising
 import ./cases { Summary }
 import ./intake { CallDetails }
 import ./matches { Pair, Review }
-import ./people { colleague }
+import ./people { colleague, id_of }
 
 // Hoa is an intake worker, and Mai and Son are advisers.
 pub data Team { coordinator: TestClient, hoa: TestClient, mai: TestClient, son: TestClient }
@@ -20,6 +20,8 @@ pub fn new_team() -> Team {
     son: colleague("son", :adviser),
   }
 }
+
+pub fn Team.id_of(self, login: Str) -> Text { id_of(@coordinator, login) }
 
 pub const lan = Party { name: "Nguyễn Thị Lan", birth_year: 1975, district: "Đống Đa" }
 pub const hung = Party { name: "Trần Văn Hùng", birth_year: 1968, district: "Ba Vì" }
@@ -89,6 +91,10 @@ pub fn Team.take_case(self, adviser: TestClient, number: Int) {
   adviser.send(Server.advising.take_case(Seen.of(@summary(number))))
 }
 
+pub fn Team.pass(self, holder: TestClient, number: Int, to_login: Str) {
+  holder.send(Server.advising.pass_on(number, @id_of(to_login)))
+}
+
 // Saves a correction, as from a form that has just been opened.
 pub fn correct(client: TestClient, number: Int, change: fn(edit CallDetails)) {
   was = client.send(Server.intake.details_of(number))
@@ -105,4 +111,8 @@ pub fn Team.opponents(self, number: Int) -> List<Party> {
 
 pub fn available(adviser: TestClient) -> List<Int> {
   adviser.send(Server.advising.workload()).available.map(case => case.number)
+}
+
+pub fn open_cases(adviser: TestClient) -> List<Int> {
+  adviser.send(Server.advising.workload()).open.map(case => case.number)
 }
