@@ -1,4 +1,4 @@
-// Tries the ways for an hour to go by against all that the next person at the screen may do.
+// What a screen hides once it has gone unused, or its sign-in has ended, and how it comes back.
 import test_tabs { BrowserTab, becomes_true, css, open_tab, role, wait }
 import server/scenarios { TestClient, move_clock }
 import ../share/terms { Party }
@@ -12,18 +12,34 @@ import ./people { id_of }
 
 type Connection = offline | online | in_use_elsewhere
 
-// The sleep ends at once, with no timer having run. Someone has to keep a sign-in in use, though.
-fn sleep_for_an_hour(client: TestClient, tab: BrowserTab, connection: Connection) {
+// A computer's clock goes on while it sleeps, and none of its timers runs. Any use of the sign-in
+// elsewhere comes 40 minutes in.
+fn sleep_for(time: Duration, client: TestClient, tab: BrowserTab, connection: Connection) {
   if connection is :offline { tab.set_network(:offline) }
-  move_clock(40m)
-  if connection is :in_use_elsewhere { _ = client.send(Server.account.me()) }
-  move_clock(20m)
+  if connection is :in_use_elsewhere {
+    move_clock(40m)
+    _ = client.send(Server.account.me())
+    move_clock(time - 40m)
+  } else {
+    move_clock(time)
+  }
 }
 
-// She comes by way of an address that has no screen, so that Back leaves the app's frame.
-fn open_case(team: Team) -> BrowserTab {
+fn give_mai_a_case(team: Team) {
   team.take_case(team.mai, team.record(lan, hung))
   team.mai.send(Server.notes.add(1, "Lan would settle."))
+}
+
+pub fn half_typed_note(team: Team) -> BrowserTab {
+  give_mai_a_case(team)
+  tab = team.mai.open_tab("/cases/1")
+  tab.type("New note", "She has the land")
+  tab
+}
+
+// Mai comes by way of an address that has no screen, so that Back leaves the app's frame.
+fn open_case(team: Team) -> BrowserTab {
+  give_mai_a_case(team)
   tab = team.mai.open_tab("/nowhere")
   tab.click("Back to the desk")
   tab.click(css("a[href='/cases/1']"))
@@ -31,9 +47,132 @@ fn open_case(team: Team) -> BrowserTab {
 }
 
 fn shows_case(tab: BrowserTab) -> Bool {
-  ["settle", "Whose land", "Lan", "Hùng", "0912"].any(it => tab.screen().contains(it))
+  ["settle", "She has", "Whose land", "Lan", "Hùng", "0912"].any(it => tab.screen().contains(it))
 }
 
+pub fn is_locked(tab: BrowserTab) -> Bool {
+  tab.is_visible("Your session has ended.") and not tab.screen().contains("Lan")
+}
+
+// ## An hour awake
+
+test "after an hour the screen hides a case, and keeps a half-typed note for its author"
+    with scenarios, test_tabs {
+  play(() => {
+    team = new_team()
+    tab = half_typed_note(team)
+    wait(59m)
+    expect tab.is_visible("Lan would settle.")
+    wait(2m)
+    expect is_locked(tab)
+    expect team.mai.send(Server.notes.of_case(1)) fails e and e.kind is :signed_out
+
+    sign_in_by_form(tab, "mai", "a-password")
+    expect tab.is_visible("Lan would settle.") and tab.value("New note") == "She has the land"
+    tab.click("Add note")
+    expect tab.texts(css(".note p")) == ["Lan would settle.", "She has the land"]
+  })
+}
+
+test "a half-typed call or correction is kept too" with scenarios, test_tabs {
+  play(() => {
+    team = new_team()
+    _ = team.record(lan, hung)
+    tab = team.hoa.open_tab(each("/new-call", "/cases/1/correct"))
+    tab.type("Question", "Who pays Lan")
+    wait(61m)
+    expect is_locked(tab)
+    sign_in_by_form(tab, "hoa", "a-password")
+    expect tab.value("Question") == "Who pays Lan"
+  })
+}
+
+test "whoever else signs in on that screen gets neither the case nor the typing"
+    with scenarios, test_tabs {
+  play(() => {
+    tab = half_typed_note(new_team())
+    wait(61m)
+    sign_in_by_form(tab, each("son", "admin"), "a-password")
+    expect tab.browser_messages().is_empty()
+    expect tab.is_visible("Sign out") and tab.count(css("#new-note")) == 0
+    expect not tab.screen().contains("settle") and not tab.screen().contains("She has")
+  })
+}
+
+test "a tab that was in the background hides its case as it comes back" with scenarios, test_tabs {
+  play(() => {
+    tab = half_typed_note(new_team())
+    tab.hide()
+    wait(61m)
+    tab.show()
+    expect is_locked(tab)
+  })
+}
+
+test "a screen that can't reach the server hides its case too" with scenarios, test_tabs {
+  play(() => {
+    tab = half_typed_note(new_team())
+    tab.set_network(:offline)
+    wait(61m)
+    tab.click("Continue")
+    wait(1m)
+    expect not tab.screen().contains("Lan")
+
+    tab.set_network(:ok)
+    wait(1m)
+    expect is_locked(tab)
+    sign_in_by_form(tab, "mai", "a-password")
+    expect tab.is_visible("Lan would settle.") and tab.value("New note") == "She has the land"
+  })
+}
+
+test "an unused screen whose sign-in is in use elsewhere comes back at a press"
+    with scenarios, test_tabs {
+  play(() => {
+    team = new_team()
+    tab = half_typed_note(team)
+    wait(40m)
+    _ = team.mai.send(Server.account.me())
+    wait(21m)
+    expect not tab.screen().contains("Lan")
+    tab.click("Continue")
+    expect tab.is_visible("Lan would settle.") and tab.value("New note") == "She has the land"
+  })
+}
+
+// ## Sleep
+
+test "a computer that wakes offline hides its case, even if someone clicks or types at once"
+    with scenarios, test_tabs {
+  play(() => {
+    team = new_team()
+    tab = half_typed_note(team)
+    sleep_for(14h, team.mai, tab, :offline)
+    match each("nothing", "click", "key") {
+      "click" => tab.click(css("h1"))
+      "key" => tab.press("a")
+      else => {}
+    }
+
+    wait(5s)
+    expect not shows_case(tab)
+    tab.click("Continue")
+    wait(1m)
+    expect not shows_case(tab)
+  })
+}
+
+test "a computer that has slept for half an hour still shows its case" with scenarios, test_tabs {
+  play(() => {
+    team = new_team()
+    tab = half_typed_note(team)
+    sleep_for(30m, team.mai, tab, :offline)
+    wait(5s)
+    expect tab.is_visible("Lan would settle.")
+  })
+}
+
+// What the next person at the screen may do.
 type Move =
   | click
   | type_a_note
@@ -71,7 +210,7 @@ test "after an hour untouched, nothing but asking the server brings a screen bac
   play(() => {
     team = new_team()
     tab = open_case(team)
-    sleep_for_an_hour(team.mai, tab, connection)
+    sleep_for(1h, team.mai, tab, connection)
     wait(delay)
     make_move(team, tab, move)
     for time in [5s, 1m] {
@@ -232,7 +371,7 @@ test "whatever was up, a hidden or signed-out screen shows only its own words"
   (message, connection) = (each(Message.all), each(Connection.all))
   play(() => {
     (tab, client) = bring_up(new_team(), message)
-    sleep_for_an_hour(client, tab, connection)
+    sleep_for(1h, client, tab, connection)
     wait(1m)
     (title, lines) = if connection is :online {
       ("Sign in again", sign_in_again)
@@ -256,7 +395,7 @@ test "nor does it show a message that comes up once it's hidden" with scenarios,
       tab.click("Add note")
     }
 
-    sleep_for_an_hour(team.mai, tab, :in_use_elsewhere)
+    sleep_for(1h, team.mai, tab, :in_use_elsewhere)
     wait(5s)
     team.mai.send(Server.advising.hand_back(1))
     tab.set_network(:ok)
@@ -269,7 +408,7 @@ test "a hidden or signed-out screen still says why it hasn't come back" with sce
   play(() => {
     team = new_team()
     tab = lose_a_typed_note(team)
-    sleep_for_an_hour(team.mai, tab, :offline)
+    sleep_for(1h, team.mai, tab, :offline)
     wait(5s)
     tab.click("Continue")
     wait(1m)
