@@ -141,7 +141,8 @@ test "a name that's all in brackets isn't read as having no words" {
   expect not finds(each("(chồng cũ)", "(chồng cũ) \u{301}"), "?")
 }
 
-// A slow, plain model of the rule in NOTES.md. It's told each name's words, and has no index.
+// A slow, plain model of the rules for names in README.md and NOTES.md. It's told each name's
+// words, and has no index.
 data PlainWord { bare: Text, is_bracketed: Bool }
 data PlainName { typed: Text, words: List<PlainWord> }
 
