@@ -70,7 +70,7 @@ test "a dismissal counts too, even once a colleague has overturned it" with scen
     team.take_case(ha, 1)
 
     dismissed = copy team.coordinator.send(Server.matches.of_case(1))[0].pair
-    team.coordinator.send(Server.matches.reopen(Seen.of(dismissed)))
+    team.review_again(dismissed)
     expect team.coordinator.send(Server.matches.confirm(Seen.of(team.to_review()[0]))) == [1]
     expect is_refused(team, ha, 1) and is_refused(team, ha, 2)
   })

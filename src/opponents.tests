@@ -239,8 +239,7 @@ test "removing a party takes a coordinator if they have a match, which then laps
     lapsed = copy team.hoa.send(Server.matches.of_case(3))[0]
     expect team.confirm(lapsed) fails e and e.message.contains("has been removed")
     expect team.dismiss(lapsed) fails e and e.message.contains("has been removed")
-    expect team.coordinator.send(Server.matches.reopen(Seen.of(lapsed.pair))) fails e
-      and e.message.contains("has been removed")
+    expect team.review_again(lapsed.pair) fails e and e.message.contains("has been removed")
     expect team.to_review().is_empty()
       and team.coordinator.send(Server.matches.count_to_review()) == 0
 
@@ -282,8 +281,7 @@ test "a removed party's matches stay as they are when the other party is correct
     correct(team.hoa, 2, it => { it.opponents[0].party.birth_year = 1969 })
     [review] = team.hoa.send(Server.matches.of_case(2)) else panic("there should be one match")
     expect review.pair.verdict == if is_dismissed { Verdict.different } else { Verdict.lapsed }
-    expect team.coordinator.send(Server.matches.reopen(Seen.of(review.pair))) fails e
-      and e.kind is :invalid
+    expect team.review_again(review.pair) fails e and e.kind is :invalid
     expect available(team.mai) == [1, 2]
     expect remove_party(team.hoa, 2, team.opponents(2)[0]) fails e and e.kind is :forbidden
   })

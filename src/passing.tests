@@ -222,7 +222,7 @@ test "a colleague loses a passed case to a late match, and can have it again if 
       and open_cases(team.son).is_empty()
 
     confirmed = copy team.hoa.send(Server.matches.of_case(1))[0]
-    team.coordinator.send(Server.matches.reopen(Seen.of(confirmed.pair)))
+    team.review_again(confirmed.pair)
     team.dismiss(team.to_review()[0])
     team.take_case(team.mai, 1)
     team.pass(team.mai, 1, "son")

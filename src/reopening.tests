@@ -1,24 +1,22 @@
 // A verdict settles every match between two people. These follow the others once they're three.
-import calls { Seen }
 import random
 import server/scenarios
 import ../share/terms { Party }
-import ./advising
 import ./case { Happening }
 import ./history
-import ./hotline { Team, available, correct, lan, new_team }
+import ./hotline { Team, available, correct, hung, lan, new_team, open_cases }
 import ./main { play }
 import ./matches { Appearance, Pair, Review }
-import ./people { id_of }
 
-const hung = Party { name: "Trần Văn Hùng", district: "Ba Vì" }
+// With no birth year, he may be any of his namesakes.
+const any_hung = Party { ..hung, birth_year: none }
 
 // Cases 1 and 2 are from two men, who have been confirmed as one. Case 3 is against the first.
 fn with_a_mistaken_confirmation() -> Team {
   team = new_team()
-  team.take_case(team.mai, team.record_alone(Party { ..hung, birth_year: 1970 }))
-  _ = team.record_alone(Party { ..hung, birth_year: 1990 })
-  _ = team.record(Party { ..lan, district: "Ba Vì" }, hung)
+  team.take_case(team.mai, team.record_alone(Party { ..any_hung, birth_year: 1970 }))
+  _ = team.record_alone(Party { ..any_hung, birth_year: 1990 })
+  _ = team.record(Party { ..lan, district: "Ba Vì" }, any_hung)
   team.confirm(between(team, 2, 1))
   team
 }
@@ -30,8 +28,8 @@ fn between(team: Team, subject: Int, candidate: Int) -> Review {
   copy (found else panic("those cases have a match"))
 }
 
-fn review_again(team: Team, subject: Int, candidate: Int) {
-  team.coordinator.send(Server.matches.reopen(Seen.of(between(team, subject, candidate).pair)))
+fn review_again_between(team: Team, subject: Int, candidate: Int) {
+  team.review_again(between(team, subject, candidate).pair)
 }
 
 // Those of 2–1, 3–2 and 3–1.
@@ -57,7 +55,7 @@ test "a dismissal that only followed goes back with the confirmation that it res
   play(() => {
     team = with_a_mistaken_confirmation()
     team.dismiss(between(team, 3, 2))
-    review_again(team, 2, 1)
+    review_again_between(team, 2, 1)
     team.dismiss(between(team, 2, 1))
     expect verdicts(team) == [:different, :different, :unreviewed] and is_on_hold(team, 3)
     expect has_line(team, 3, :match_reopened(1)) and has_line(team, 1, :match_reopened(3))
@@ -85,7 +83,7 @@ test "a confirmation that only followed goes back too" with scenarios {
   play(() => {
     team = with_a_mistaken_confirmation()
     team.confirm(between(team, 3, 2))
-    review_again(team, 2, 1)
+    review_again_between(team, 2, 1)
     expect verdicts(team) == [:unreviewed, :unreviewed, :unreviewed]
     for candidate in [1, 2] { expect between(team, 3, candidate).subject_cases.is_empty() }
     team.dismiss(between(team, 2, 1))
@@ -99,11 +97,10 @@ test "a dismissal that was given stands, and a holder keeps their case during th
     team = with_a_mistaken_confirmation()
     team.dismiss(between(team, 3, 1))
     team.take_case(team.son, 3)
-    review_again(team, 2, 1)
+    review_again_between(team, 2, 1)
     expect verdicts(team) == [:unreviewed, :unreviewed, :different]
-    expect team.son.send(Server.advising.pass_on(3, id_of(team.coordinator, "mai"))) fails e
-      and e.kind is :forbidden
-    expect team.son.send(Server.advising.workload()).open.map(it => it.number) == [3]
+    expect team.pass(team.son, 3, "mai") fails e and e.kind is :forbidden
+    expect open_cases(team.son) == [3]
   })
 }
 
@@ -111,7 +108,7 @@ test "taking back a dismissal leaves a line for each match that it had settled" 
   play(() => {
     team = with_a_mistaken_confirmation()
     team.dismiss(between(team, 3, 2))
-    review_again(team, 3, each(1, 2))
+    review_again_between(team, 3, each(1, 2))
     expect verdicts(team) == [:same, :unreviewed, :unreviewed]
     for other in [1, 2] {
       expect has_line(team, 3, :match_reopened(other)) and has_line(team, other, :match_reopened(3))
@@ -181,7 +178,7 @@ fn Ledger.read_lines(self, team: Team) -> List<(Int, Int)> {
 }
 
 fn Ledger.take_back(edit self, team: Team, pair: Pair) {
-  team.coordinator.send(Server.matches.reopen(Seen.of(pair)))
+  team.review_again(pair)
   if pair.verdict is :same {
     @confirmed.retain(it => not seats_in(it).has(seat_of(pair.subject)))
   } else if pair.verdict is :different {
@@ -212,7 +209,12 @@ fn Ledger.take_a_step(edit self, team: Team, reviews: [Review], edit rng: random
   current =
     reviews.filter(it => not it.pair.subject.is_removed and not it.pair.candidate.is_removed)
   if current.is_empty() or (@case_count < 6 and rng.below(3) == 0) {
-    @case_count = if rng.below(3) == 0 { team.record(hung, hung) } else { team.record_alone(hung) }
+    @case_count = if rng.below(3) == 0 {
+      team.record(any_hung, any_hung)
+    } else {
+      team.record_alone(any_hung)
+    }
+
     return none
   }
 

@@ -74,7 +74,7 @@ test "two parties who were joined only through a third are compared once it's ta
     )
     middle = copy team.hoa.send(Server.matches.of_case(1))[0].pair
     expect team.hoa.send(Server.matches.reopen(Seen.of(middle))) fails e and e.kind is :forbidden
-    team.coordinator.send(Server.matches.reopen(Seen.of(middle)))
+    team.review_again(middle)
     pairs = team.to_review().map(it => (it.pair.subject.case_number, it.pair.candidate.case_number))
     expect pairs == [(2, 1), (3, 2), (3, 1)]
   })
