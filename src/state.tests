@@ -80,11 +80,10 @@ fn sample_with(prepare: fn(edit State)) -> State {
   sample
 }
 
-test "only a coordinator can set someone else's name" {
-  expect broken_rule("mai", db => db.names.put("mai", "Mai")) is none
-  expect broken_rule("son", :coordinator, db => db.names.put("mai", "Mai")) is none
-  expect broken_rule("son", db => db.names.put("mai", "Mai"))
-    == "only a coordinator can set someone else's name"
+// ## Cases
+
+fn set_stage(edit db: State, number: Int, stage: Stage) {
+  _ = db.cases.update(number, case => { case.stage = stage })
 }
 
 test "no case is deleted, or forgets who has heard it" {
@@ -92,10 +91,6 @@ test "no case is deleted, or forgets who has heard it" {
   expect broken_rule("mai", db => db.cases.remove(4)) == rule
   expect broken_rule("mai", db => db.cases.put(3, dispute("Bình", "Cúc"))) == rule
   expect broken_rule("mai", db => db.cases.put(5, dispute("Dũng", "Bình"))) == rule
-}
-
-fn set_stage(edit db: State, number: Int, stage: Stage) {
-  _ = db.cases.update(number, case => { case.stage = stage })
 }
 
 test "closing and canceling are final" {
@@ -121,6 +116,8 @@ test "only a coordinator opens a case to everyone" {
   expect broken_rule("hoa", each(Role.intake, Role.adviser), db => db.cases.put(number, opened))
     == "only a coordinator opens a case to everyone"
 }
+
+// ## A call's parties, and its other details
 
 type Detail = caller | opponent | topic | inquiry
 
@@ -182,13 +179,6 @@ test "the holder of an open case may add an opposing party to it, and change not
   }) == details_rule
 }
 
-test "the history says who added a party" {
-  expect broken_rule("mai", db => {
-    add_party(edit db, 3, "mai")
-    _ = db.history.update((3, "c"), event => { event.user_id = "son" })
-  }) == "the history says who added or removed a party"
-}
-
 test "a call has been heard once anyone who worked on it is an adviser" {
   before = sample_with(db => {
     handle(edit db, [4], "ha")
@@ -215,6 +205,26 @@ test "a case names whoever corrected it" {
   expect broken_rule("ha", :coordinator, db => correct(edit db, 4, each(Detail.all), "vy"))
     == "a case names whoever corrected it"
 }
+
+test "a case has up to eight opposing parties, or else says why it has none" {
+  (count, absence, is_allowed) = each<(Int, Absence?, Bool)>(
+    (0, some(Absence.nobody), true),
+    (8, none, true),
+    (0, none, false),
+    (9, none, false),
+    (1, some(Absence.name_not_known), false),
+  )
+  opposing = List.filled_by(count, i => Opposing { party: Party { name: "Phúc" }, person: "{i}" })
+  case = Case { ..dispute("Oanh", "Phúc"), opposing, absence }
+  expect broken_rule("hoa", :intake, db => db.cases.put(7, case))
+    == if is_allowed {
+      none
+    } else {
+      some("a case has up to eight opposing parties, or else says why it has none")
+    }
+}
+
+// ## Matches
 
 fn decide(edit db: State, verdict: Verdict, user_id: Str) {
   db.matches.put("m", hung_match(verdict))
@@ -273,157 +283,7 @@ test "a match is between two cases that are on file" {
   })) == "a match's parties are one person exactly if it's confirmed"
 }
 
-const holding_rule =
-  "an adviser takes a waiting case for themselves, or is passed an open one by its holder"
-
-test "an adviser takes a waiting case for themselves" {
-  rule = holding_rule
-  expect broken_rule("son", db => give(edit db, 4, "son")) is none
-  expect broken_rule("mai", db => give(edit db, 4, "son")) == rule
-  expect broken_rule("ha", :coordinator, db => give(edit db, 4, "ha")) == rule
-  expect broken_rule("son", db => give(edit db, 3, "son")) == rule
-  expect broken_rule("left", db => give(edit db, 4, "left")) == rule
-}
-
-// Mai holds case 3, and this is her pass of it.
-fn pass(edit db: State, colleague: Str) {
-  give(edit db, 3, colleague)
-  db.history.insert((3, "p"), Event {
-    what: :passed(colleague),
-    user_id: "mai",
-    at: Moment.epoch(),
-  })
-}
-
-test "only its holder passes a case on, and it stays open, with an adviser" {
-  expect broken_rule("mai", db => pass(edit db, "son")) is none
-  expect broken_rule(each("son", "vy"), each(Role.all), db => pass(edit db, "son")) == holding_rule
-  expect broken_rule("mai", db => pass(edit db, "left")) == holding_rule
-  expect broken_rule("mai", db => {
-    pass(edit db, "son")
-    set_stage(edit db, 3, :closed("son", :advised))
-  }) == holding_rule
-}
-
-// Returns the rule that's broken by Mai's pass to Son, once the sample has had this edit.
-fn rule_against_pass(prepare: fn(edit State)) -> Text? {
-  broken_rule_in(sample_with(prepare), "mai", :adviser, db => pass(edit db, "son"))
-}
-
-test "no case is passed to its other side's adviser, or with an unreviewed match" {
-  expect rule_against_pass(db => give(edit db, each(4, 5), "son")) == "no adviser takes both sides"
-  expect rule_against_pass(db => db.matches.put("n", Match {
-    subject: Mention { case_number: 3, place: each(0, 1) },
-    candidate: Mention { case_number: 9, place: 0 },
-  })) == "no case is taken with an unreviewed match"
-}
-
-test "a case's new holder is told who passed it, if anyone" {
-  rule = "a case's new holder is told who passed it, if anyone"
-  expect broken_rule("mai", db => {
-    pass(edit db, "son")
-    _ = db.cases.update(3, case => { case.passed_by = each<Text?>(none, "vy") })
-  }) == rule
-
-  expect broken_rule("son", db => {
-    give(edit db, 4, "son")
-    _ = db.cases.update(4, case => { case.passed_by = "mai" })
-  }) == rule
-}
-
-test "the history says who passed a case to whom" {
-  expect broken_rule("mai", db => give(edit db, 3, "son"))
-    == "the history says who passed a case to whom"
-}
-
-test "an adviser who leaves keeps no open case" {
-  expect broken_rule("ha", :coordinator, db => db.advisers.remove("son")) is none
-  expect broken_rule("ha", :coordinator, db => db.advisers.remove("mai"))
-    == "an adviser who leaves keeps no open case"
-}
-
-test "no adviser takes both sides, even in one change" {
-  expect broken_rule("mai", db => give(edit db, each(4, 5), "mai")) == "no adviser takes both sides"
-  expect broken_rule("son", db => {
-    give(edit db, 4, "son")
-    give(edit db, 5, "son")
-  }) == "no adviser takes both sides"
-}
-
-test "no adviser takes the other side of a call that they worked on at the desk" {
-  before = sample_with(db => db.advisers.insert("vy", Moment.epoch()))
-  expect broken_rule_in(before, "vy", :adviser, db => give(edit db, 4, "vy"))
-    == "no adviser takes both sides"
-}
-
-test "no case is taken with an unreviewed match" {
-  expect broken_rule("son", db => give(edit db, each(1, 2), "son"))
-    == "no case is taken with an unreviewed match"
-}
-
-fn note_by(adviser: Str) -> Private<Note> {
-  Private(adviser, Note { text: "Advised.", written_at: Moment.epoch() })
-}
-
-test "notes are only added, by the holder of an open case" {
-  rule = "notes are only added, by the holder of an open case"
-  expect broken_rule("mai", db => db.notes.put((3, "b"), note_by("mai"))) is none
-  expect broken_rule(each("mai", "son"), db => db.notes.put((3, "b"), note_by("son"))) == rule
-  expect broken_rule("mai", db => db.notes.remove((3, "a"))) == rule
-}
-
-test "history is never rewritten" {
-  expect broken_rule("ha", :coordinator, db => db.history.remove((3, "a")))
-    == "history is never rewritten"
-}
-
-test "a party who is replaced stays in the history" {
-  side = each(Side.all)
-  expect broken_rule("ha", :coordinator, db => {
-    correct(edit db, 4, if side is :caller { :caller } else { :opponent }, "ha")
-    _ = db.history.update((4, "b"), event => event.replaced.retain(it => it.side != side))
-  }) == "a party who is replaced stays in the history"
-}
-
-test "a returning caller goes to their own adviser" {
-  expect broken_rule("mai", db => give(edit db, 6, "mai")) is none
-  expect broken_rule("son", db => give(edit db, 6, "son"))
-    == "a returning caller goes to their own adviser"
-}
-
-test "no open case's adviser has heard its other side" {
-  handed_back = Case {
-    ..each(dispute("Cúc", "Giang"), dispute("Giang", "Bình")),
-    taken_by: ["mai"],
-  }
-
-  expect broken_rule("hoa", :coordinator, db => db.cases.put(7, handed_back))
-    == "no open case's adviser has heard its other side"
-}
-
-test "an open case's adviser counts as having heard it" {
-  before = sample_with(db => set_stage(edit db, 4, :open("son")))
-  expect broken_rule_in(before, "ha", :coordinator, db => correct(edit db, 4, :topic, "ha"))
-    == "an open case's adviser counts as having heard it"
-}
-
-test "a case has up to eight opposing parties, or else says why it has none" {
-  (count, absence, is_allowed) = each<(Int, Absence?, Bool)>(
-    (0, some(Absence.nobody), true),
-    (8, none, true),
-    (0, none, false),
-    (9, none, false),
-    (1, some(Absence.name_not_known), false),
-  )
-  opposing = List.filled_by(count, i => Opposing { party: Party { name: "Phúc" }, person: "{i}" })
-  case = Case { ..dispute("Oanh", "Phúc"), opposing, absence }
-  expect broken_rule("hoa", :intake, db => db.cases.put(7, case))
-    == if is_allowed {
-      none
-    } else {
-      some("a case has up to eight opposing parties, or else says why it has none")
-    }
-}
+// ## Removing or correcting a party who has a match
 
 // Returns the rule that's broken by editing the sample, once its match has this verdict.
 fn broken_rule_after(verdict: Verdict, role: Role, make_edit: fn(edit State)) -> Text? {
@@ -493,9 +353,163 @@ test "a party who is corrected keeps no verdict" {
   ) == "a party who is corrected keeps no verdict"
 }
 
+// ## The team, and their notes
+
+test "only a coordinator can set someone else's name" {
+  expect broken_rule("mai", db => db.names.put("mai", "Mai")) is none
+  expect broken_rule("son", :coordinator, db => db.names.put("mai", "Mai")) is none
+  expect broken_rule("son", db => db.names.put("mai", "Mai"))
+    == "only a coordinator can set someone else's name"
+}
+
+test "an adviser who leaves keeps no open case" {
+  expect broken_rule("ha", :coordinator, db => db.advisers.remove("son")) is none
+  expect broken_rule("ha", :coordinator, db => db.advisers.remove("mai"))
+    == "an adviser who leaves keeps no open case"
+}
+
+fn note_by(adviser: Str) -> Private<Note> {
+  Private(adviser, Note { text: "Advised.", written_at: Moment.epoch() })
+}
+
+test "notes are only added, by the holder of an open case" {
+  rule = "notes are only added, by the holder of an open case"
+  expect broken_rule("mai", db => db.notes.put((3, "b"), note_by("mai"))) is none
+  expect broken_rule(each("mai", "son"), db => db.notes.put((3, "b"), note_by("son"))) == rule
+  expect broken_rule("mai", db => db.notes.remove((3, "a"))) == rule
+}
+
+// ## Holders
+
+const holding_rule =
+  "an adviser takes a waiting case for themselves, or is passed an open one by its holder"
+
+test "an adviser takes a waiting case for themselves" {
+  rule = holding_rule
+  expect broken_rule("son", db => give(edit db, 4, "son")) is none
+  expect broken_rule("mai", db => give(edit db, 4, "son")) == rule
+  expect broken_rule("ha", :coordinator, db => give(edit db, 4, "ha")) == rule
+  expect broken_rule("son", db => give(edit db, 3, "son")) == rule
+  expect broken_rule("left", db => give(edit db, 4, "left")) == rule
+}
+
+// Mai holds case 3, and this is her pass of it.
+fn pass(edit db: State, colleague: Str) {
+  give(edit db, 3, colleague)
+  db.history.insert((3, "p"), Event {
+    what: :passed(colleague),
+    user_id: "mai",
+    at: Moment.epoch(),
+  })
+}
+
+test "only its holder passes a case on, and it stays open, with an adviser" {
+  expect broken_rule("mai", db => pass(edit db, "son")) is none
+  expect broken_rule(each("son", "vy"), each(Role.all), db => pass(edit db, "son")) == holding_rule
+  expect broken_rule("mai", db => pass(edit db, "left")) == holding_rule
+  expect broken_rule("mai", db => {
+    pass(edit db, "son")
+    set_stage(edit db, 3, :closed("son", :advised))
+  }) == holding_rule
+}
+
+// Returns the rule that's broken by Mai's pass to Son, once the sample has had this edit.
+fn rule_against_pass(prepare: fn(edit State)) -> Text? {
+  broken_rule_in(sample_with(prepare), "mai", :adviser, db => pass(edit db, "son"))
+}
+
+test "no case is passed to its other side's adviser, or with an unreviewed match" {
+  expect rule_against_pass(db => give(edit db, each(4, 5), "son")) == "no adviser takes both sides"
+  expect rule_against_pass(db => db.matches.put("n", Match {
+    subject: Mention { case_number: 3, place: each(0, 1) },
+    candidate: Mention { case_number: 9, place: 0 },
+  })) == "no case is taken with an unreviewed match"
+}
+
+test "a case's new holder is told who passed it, if anyone" {
+  rule = "a case's new holder is told who passed it, if anyone"
+  expect broken_rule("mai", db => {
+    pass(edit db, "son")
+    _ = db.cases.update(3, case => { case.passed_by = each<Text?>(none, "vy") })
+  }) == rule
+
+  expect broken_rule("son", db => {
+    give(edit db, 4, "son")
+    _ = db.cases.update(4, case => { case.passed_by = "mai" })
+  }) == rule
+}
+
+test "no adviser takes both sides, even in one change" {
+  expect broken_rule("mai", db => give(edit db, each(4, 5), "mai")) == "no adviser takes both sides"
+  expect broken_rule("son", db => {
+    give(edit db, 4, "son")
+    give(edit db, 5, "son")
+  }) == "no adviser takes both sides"
+}
+
+test "no adviser takes the other side of a call that they worked on at the desk" {
+  before = sample_with(db => db.advisers.insert("vy", Moment.epoch()))
+  expect broken_rule_in(before, "vy", :adviser, db => give(edit db, 4, "vy"))
+    == "no adviser takes both sides"
+}
+
+test "no case is taken with an unreviewed match" {
+  expect broken_rule("son", db => give(edit db, each(1, 2), "son"))
+    == "no case is taken with an unreviewed match"
+}
+
+test "a returning caller goes to their own adviser" {
+  expect broken_rule("mai", db => give(edit db, 6, "mai")) is none
+  expect broken_rule("son", db => give(edit db, 6, "son"))
+    == "a returning caller goes to their own adviser"
+}
+
+test "no open case's adviser has heard its other side" {
+  handed_back = Case {
+    ..each(dispute("Cúc", "Giang"), dispute("Giang", "Bình")),
+    taken_by: ["mai"],
+  }
+
+  expect broken_rule("hoa", :coordinator, db => db.cases.put(7, handed_back))
+    == "no open case's adviser has heard its other side"
+}
+
+test "an open case's adviser counts as having heard it" {
+  before = sample_with(db => set_stage(edit db, 4, :open("son")))
+  expect broken_rule_in(before, "ha", :coordinator, db => correct(edit db, 4, :topic, "ha"))
+    == "an open case's adviser counts as having heard it"
+}
+
+// ## History
+
+test "history is never rewritten" {
+  expect broken_rule("ha", :coordinator, db => db.history.remove((3, "a")))
+    == "history is never rewritten"
+}
+
+test "a party who is replaced stays in the history" {
+  side = each(Side.all)
+  expect broken_rule("ha", :coordinator, db => {
+    correct(edit db, 4, if side is :caller { :caller } else { :opponent }, "ha")
+    _ = db.history.update((4, "b"), event => event.replaced.retain(it => it.side != side))
+  }) == "a party who is replaced stays in the history"
+}
+
+test "the history says who added a party" {
+  expect broken_rule("mai", db => {
+    add_party(edit db, 3, "mai")
+    _ = db.history.update((3, "c"), event => { event.user_id = "son" })
+  }) == "the history says who added or removed a party"
+}
+
 test "the history says who removed a party" {
   expect broken_rule_after(:different, :coordinator, db => {
     remove_hung(edit db)
     db.history.remove((1, "d"))
   }) == "the history says who added or removed a party"
+}
+
+test "the history says who passed a case to whom" {
+  expect broken_rule("mai", db => give(edit db, 3, "son"))
+    == "the history says who passed a case to whom"
 }
