@@ -1,11 +1,27 @@
 #!/usr/bin/env python3
-"""Starts the built server on the data that each earlier release saved, and carries on with its day.
+"""Starts the built server on data that earlier releases saved, and carries on with their work.
 
-earlier_releases/save.py has that day. A start also tests the old rows against today's invariants.
+earlier_releases/ has a day from each release, in a folder that starts with its number, and save.py there plays that
+day. earlier_scenes/ has data that was saved to show one thing. Never edit either, since they stand for the real disk.
+A start also tests the old rows against today's invariants.
 """
 import json, re, shutil, tempfile, time
+from contextlib import contextmanager
 from pathlib import Path
 from built_server import COORDINATOR, PASSWORD, Browser, against, server
+
+HERE = Path(__file__).parent
+
+
+@contextmanager
+def copy_of_data(saved):
+    with tempfile.TemporaryDirectory() as folder:
+        yield shutil.copytree(saved / "data", Path(folder, "data"))
+
+
+def sign_in(*advisers):
+    """Returns the coordinator's browser, and then each of these advisers'."""
+    return [Browser().sign_in(it) for it in [COORDINATOR] + [f"{name}@example.com" for name in advisers]]
 
 
 def verdicts(coordinator, case_count):
@@ -20,6 +36,8 @@ def summary(coordinator, number):
 def opponents(case):
     return [it["party"]["name"] for it in case["opponents"]]
 
+
+# Each release's day
 
 def check_old_answers(coordinator, old):
     assert verdicts(coordinator, len(old["statuses"])) == old["verdicts"]
@@ -80,6 +98,10 @@ def check_old_pass(coordinator):
     assert (line["who"], line["colleague"]) == ("son", "mai")
 
 
+# The day has grown. Each of these checks goes with the first release whose day has its cases.
+LATER_PARTS = [(4, check_old_remark), (6, check_old_removal), (7, check_old_pass)]
+
+
 def pass_old_case(coordinator, mai, son):
     """Son took case 4 under the earlier release."""
     assert summary(coordinator, 4).get("passed_by") is None
@@ -96,23 +118,21 @@ def change_address(browser, email, log):
     raise SystemExit("No code was mailed.")
 
 
-releases = sorted(path.parent for path in Path(__file__).parent.glob("earlier_releases/*/answers.json"))
-assert releases
-for release in releases:
-    with tempfile.TemporaryDirectory() as folder:
-        data, log = shutil.copytree(release / "data", f"{folder}/data"), Path(folder, "log")
+def number_of(release):
+    return int(release.name.split("-")[0])
+
+
+def upgrade_day(release):
+    with copy_of_data(release) as data:
+        log = data.with_name("log")
         with server(data, log=log.open("w"), SMTP="log"):
-            coordinator, mai, son = (Browser().sign_in(it) for it in [COORDINATOR, "mai@example.com", "son@example.com"])
-            old = json.loads((release / "answers.json").read_text())
-            check_old_answers(coordinator, old)
+            coordinator, mai, son = sign_in("mai", "son")
+            check_old_answers(coordinator, json.loads((release / "answers.json").read_text()))
             check_advisers(mai, son)
             carry_on(coordinator, son)
-            if len(old["statuses"]) >= 10:
-                check_old_remark(coordinator)
-            if len(old["statuses"]) >= 12:
-                check_old_removal(coordinator)
-            if len(old["statuses"]) >= 13:
-                check_old_pass(coordinator)
+            for first_release, check in LATER_PARTS:
+                if number_of(release) >= first_release:
+                    check(coordinator)
             pass_old_case(coordinator, mai, son)
             change_address(coordinator, "thu.ha@example.com", log)
         with server(data):
@@ -120,6 +140,8 @@ for release in releases:
             assert [it["email"] for it in team if it["role"] == "coordinator"] == ["thu.ha@example.com"]
     print(f"{release.name}: upgraded")
 
+
+# The scenes
 
 def check_two_in_one_field(coordinator, mai):
     """The fifth release saved these. Hà called against a stranger, and Lan against two people in one field.
@@ -140,12 +162,6 @@ def check_two_in_one_field(coordinator, mai):
     assert coordinator.call("matches/confirm", seen=review) == [2]
     workload = mai.call("advising/workload")
     assert workload["open"] == [] and workload["withdrawn"] == [2]
-
-
-with tempfile.TemporaryDirectory() as folder:
-    saved = Path(__file__).parent / "earlier_releases/5-two-in-one-field/data"
-    with server(shutil.copytree(saved, f"{folder}/data")):
-        check_two_in_one_field(*(Browser().sign_in(it) for it in [COORDINATOR, "mai@example.com"]))
 
 
 def check_followed_verdicts(coordinator, mai, tu):
@@ -184,7 +200,20 @@ def check_followed_verdicts(coordinator, mai, tu):
     assert unreviewed() == {(5, 4), (6, 5), (6, 4)}
 
 
-with tempfile.TemporaryDirectory() as folder:
-    saved = Path(__file__).parent / "earlier_releases/7-followed-verdicts/data"
-    with server(shutil.copytree(saved, f"{folder}/data")):
-        check_followed_verdicts(*(Browser().sign_in(it) for it in [COORDINATOR, "mai@example.com", "tu@example.com"]))
+def upgrade_scene(name, check, advisers):
+    with copy_of_data(HERE / "earlier_scenes" / name) as data, server(data):
+        check(*sign_in(*advisers))
+    print(f"{name}: upgraded")
+
+
+def main():
+    releases = sorted(HERE.glob("earlier_releases/[0-9]*"), key=number_of)
+    assert releases
+    for release in releases:
+        upgrade_day(release)
+    upgrade_scene("two-in-one-field", check_two_in_one_field, ["mai"])
+    upgrade_scene("followed-verdicts", check_followed_verdicts, ["mai", "tu"])
+
+
+if __name__ == "__main__":
+    main()

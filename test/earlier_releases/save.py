@@ -1,9 +1,10 @@
 """Plays a short day on the release in PROGRAM, and keeps its data and its answers in a new folder.
 
-    PROGRAM=tmp/main PORT=8099 URL=http://127.0.0.1:8099 python3 test/earlier_releases/save.py NAME
+    PROGRAM=tmp/main PORT=8099 URL=http://127.0.0.1:8099 python3 test/earlier_releases/save.py NUMBER-NAME
 
 Run it once, for a release that changes how names are matched or what is saved. test/upgrade.py then
 starts every later build on that data. Never edit or remake a folder, since it stands for the real disk.
+Give the folder the next number. If you add to the day, list a check for that in upgrade.py's LATER_PARTS.
 """
 import json, shutil, sys, tempfile
 from pathlib import Path
