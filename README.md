@@ -7,11 +7,11 @@ An intake worker records the call, with up to eight opposing parties, or none. T
 ## Trying it
 You need Stet, and Node 22.15 or later. Start the app from this folder:
 
-    ADMIN_EMAIL=you@example.com ADMIN_PASSWORD=a-long-password stet run --watch
+    ADMIN_EMAIL=you@example.com ADMIN_PASSWORD=a-long-password stet run
 
 It saves in data/, and prints each mail instead of sending it. The steps below assume an empty desk, and the page in English, which the sign-in screen has a link for.
 
-1. Open http://127.0.0.1:8081, and sign in with that address and password. You're the first coordinator.
+1. Open http://127.0.0.1:8080, and sign in with that address and password. You're the first coordinator.
 2. Go to **Team**, press **Invite someone**, and invite Mai, at mai@example.com, with the role **Adviser**. Invite Tú, at tu@example.com, in the same way.
 3. Go to **New call**. Enter Nguyễn Thị Lan, 1975, Ba Vì as the caller, and Trần Văn Hùng, 1970, Ba Vì as the opposing party. Type any question, and press **Record the call**. That's case 1.
 4. Record the other side's call, with Hùng as the caller and Lan as the opposing party. That's case 2, and both cases now say "Match to review".
@@ -122,7 +122,7 @@ The server is in src/, the screens are in site/src/, and what both use is in sha
 | Advising | advising and notes |
 | Stating and proving the claims | on_file, and the files that end in _lemmas |
 
-To check a change, run `stet prove --thorough` and `stet test --thorough --scripts`.
+Add `--watch` to `stet run` to see each edit as you make it. The page is then on port 8081, so change the port in any link that it prints. To check a change, run `stet prove --thorough` and `stet test --thorough --scripts`.
 
 The page uses Stet's look, data table, combobox, dialogs, menus, toasts and icons. It leaves out tabs, since a case's parts are read together, and tooltips and shortcuts, since its few actions have labeled buttons. MultiSelect isn't used, since no field takes several values, and nor is sortable, since opposing parties stay in the order entered. A colleague is chosen by radio buttons and not the combobox, since a team is short enough to read.
 
